@@ -1,0 +1,43 @@
+# Notes
+
+## Open questions
+The brief leaves these open. Each has the answer that the app gives today.
+
+- **Can a start be taken back?** A started page keeps its place, but people press the wrong button. So a side can undo its latest check-in for 15 minutes, and after that it stands.
+- **May the artist move the deadline too?** No. Whoever opens a chapter enters its first deadline, and only an editor moves it.
+- **Can the assistants have several pages going?** No. They're one team, so they have one page at a time, and their estimate is how long the whole team needs for it.
+- **Who is in charge?** Each artist, in their own studio. The server has no admin.
+- **What if two chapters are open at once?** Each is planned as if it had the studio to itself, and its board says so.
+
+## Rules that always hold
+A studio has one artist, and any number of assistants and editors. One person can have a different role in each studio.
+
+| | Artist | Assistant | Editor |
+|-|-|-|-|
+| See the studio's chapters, plans and team | yes | yes | yes |
+| Estimate inking, and check in on it | yes | | |
+| Estimate backgrounds, and check in on them | | yes | |
+| Move a deadline | | | yes |
+| Open a chapter | yes | | yes |
+| Change a chapter's title, length or page notes, or delete it | yes | | |
+| Invite and remove people, and change the studio's name and hours | yes | | |
+
+1. Nobody outside a studio sees or changes anything in it. Someone who is invited sees its name and its artist's.
+2. Nobody joins a studio without the artist's invitation, or in another role than it offers. The artist never leaves.
+3. The pages that aren't started are in the order of Johnson's rule: quick inking first, and quick backgrounds last.
+4. Backgrounds are never planned or started before the page's inking has ended.
+5. A page that's started keeps its place, and isn't dropped from its chapter.
+6. Only the artist changes the inking's estimates and check-ins, and only the assistants change the backgrounds'. So an editor never marks work done.
+7. Only an editor moves a deadline.
+
+## Other rules that you'd notice
+- Every time is Japan time, wherever the reader is.
+- The plan counts only the studio's working hours, which both sides share. Check-ins are accepted at any hour.
+- The order is advice. The artist can start any page, and the assistants any that's inked. It then goes next after those already started.
+- A page whose inking and backgrounds take equally long counts as quick inking. Pages that tie go by their numbers.
+- An estimate is from 0 to 99 hours. It can be changed until that work is finished.
+- A page with no estimate is planned at the average of that side's others, or at 3 hours if it has none.
+- Work that has run past its estimate is planned to take 15 more minutes.
+- A finished inking can't be undone once the page's backgrounds have started.
+- A chapter has 1 to 120 pages. A new deadline is in the future, and at most two years away.
+- An invitation isn't mailed. It waits on the home screen of whoever signs in with that address.
