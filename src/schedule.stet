@@ -1,0 +1,78 @@
+// When each page is worked on, given their order. Times here are working minutes from now.
+import ./johnson { Job }
+import ./optimality
+
+// It includes `from`, and stops short of `to`.
+pub data Span { from: Int, to: Int }
+
+pub fn Span.length(self) -> Int { @to - @from }
+
+pub data Slot { page: Int, inking: Span, backgrounds: Span }
+
+// The artist inks one page after another. The assistants take each as soon as it's inked and
+// they've finished the one before.
+pub fn lay_out(jobs: [Job]) -> List<Slot> {
+  claim result.size == jobs.size
+  claim every i in 0..jobs.size { has_time_for(result[i], jobs[i]) }
+  claim every slot in result { slot.inking.to <= slot.backgrounds.from }
+  claim is_one_at_a_time(result)
+  claim end_of(result) == optimality.finish(jobs, 0, 0)
+
+  var slots = List<Slot>(), artist = 0, assistants = 0
+  for done, job in jobs {
+    invariant slots.size == done and assistants == end_of(slots) and 0 <= artist <= assistants
+    invariant every i in 0..done { has_time_for(slots[i], jobs[i]) }
+    invariant every slot in slots {
+      slot.inking.to <= slot.backgrounds.from
+        and slot.inking.to <= artist
+        and slot.backgrounds.to <= assistants
+    }
+
+    invariant is_one_at_a_time(slots)
+    invariant optimality.finish(jobs[done..], artist, assistants) == optimality.finish(jobs, 0, 0)
+
+    inking = Span { from: artist, to: artist + job.inking }
+    handed_over = max(inking.to, assistants)
+    backgrounds = Span { from: handed_over, to: handed_over + job.backgrounds }
+    slots.push(Slot { page: job.page, inking, backgrounds })
+    (artist, assistants) = (inking.to, backgrounds.to)
+  }
+
+  slots
+}
+
+pub fn end_of(slots: [Slot]) -> Int { slots.last()?.backgrounds.to else 0 }
+
+// The stretches before the end in which the assistants have nothing to do.
+pub fn idle_stretches(slots: [Slot]) -> List<Span> {
+  var stretches = List<Span>(), free_from = 0
+  for slot in slots {
+    // A page that needs no backgrounds doesn't interrupt their wait.
+    if slot.backgrounds.length() == 0 { continue }
+    if free_from < slot.backgrounds.from {
+      stretches.push(Span { from: free_from, to: slot.backgrounds.from })
+    }
+
+    free_from = slot.backgrounds.to
+  }
+
+  if free_from < end_of(slots) { stretches.push(Span { from: free_from, to: end_of(slots) }) }
+  stretches
+}
+
+pub spec fn has_time_for(slot: Slot, job: Job) -> Bool {
+  slot.page == job.page
+    and slot.inking.from >= 0
+    and slot.inking.to - slot.inking.from == job.inking
+    and slot.backgrounds.to - slot.backgrounds.from == job.backgrounds
+}
+
+// Neither side is given a page before it has finished the earlier ones.
+pub spec fn is_one_at_a_time(slots: [Slot]) -> Bool {
+  every j in 0..slots.size {
+    every i in 0..j {
+      slots[i].inking.to <= slots[j].inking.from
+        and slots[i].backgrounds.to <= slots[j].backgrounds.from
+    }
+  }
+}

@@ -1,0 +1,36 @@
+import ./johnson { Minutes }
+
+type Short = Int where 0 <= it <= 5
+
+fn jobs_of(minutes: [(Minutes, Minutes)]) -> List<Job> {
+  var jobs = List<Job>()
+  for i, (inking, backgrounds) in minutes { jobs.push(Job { page: i + 1, inking, backgrounds }) }
+  jobs
+}
+
+fn ends(spans: [Span]) -> List<(Int, Int)> { spans.map(span => (span.from, span.to)) }
+
+test "backgrounds wait for the page's inking, and for the page before" {
+  slots = lay_out(jobs_of([(1, 6), (3, 2), (9, 4)]))
+  expect ends(slots.map(slot => slot.inking)) == [(0, 1), (1, 4), (4, 13)]
+  expect ends(slots.map(slot => slot.backgrounds)) == [(1, 7), (7, 9), (13, 17)]
+  expect ends(idle_stretches(slots)) == [(0, 1), (9, 13)]
+  expect end_of(slots) == 17
+}
+
+test "with no pages there's no waiting" {
+  expect end_of(lay_out([])) == 0 and idle_stretches([]).is_empty()
+}
+
+test "the idle stretches are just the minutes without backgrounds" (minutes: List<(Short, Short)>) {
+  slots = lay_out(jobs_of(minutes.map(((a, b)) => (Minutes(a), Minutes(b)))))
+  stretches = idle_stretches(slots)
+  for minute in -1..=end_of(slots) {
+    is_busy = slots.any(slot => slot.backgrounds.from <= minute < slot.backgrounds.to)
+    is_idle = 0 <= minute < end_of(slots) and not is_busy
+    expect stretches.count(it => it.from <= minute < it.to) == (if is_idle { 1 } else { 0 })
+  }
+
+  // One wait is never reported as two.
+  expect stretches.all(it => it.from < it.to and not stretches.any(next => next.from == it.to))
+}
