@@ -4,3 +4,13 @@ pub table Role | label: Str {
   assistant    | "Assistant"
   editor       | "Editor"
 }
+
+pub type Action = ink | draw_backgrounds | move_deadline | open_chapter | edit_chapter | run_studio
+
+// The server refuses by this table, and the page hides its buttons by it.
+pub table Role.may(self, action: Action) -> Bool {
+  :artist    | :ink or :open_chapter or :edit_chapter or :run_studio => true
+  :assistant | :draw_backgrounds               => true
+  :editor    | :move_deadline or :open_chapter => true
+  _          | _                               => false
+}

@@ -3,8 +3,8 @@
 import calls
 import server/backend { User }
 import server/private_rows { Reader }
-import ../share/roles { Role }
-import ./state { State, Studio }
+import ../share/roles { Action, Role }
+import ./state { InvitedRole, State, Studio }
 
 // Someone on a studio's team. Only `viewer` makes one, so no export can skip that check.
 pub check Viewer {
@@ -34,4 +34,52 @@ pub fn own_studio_ids(db: State, user: User) -> List<Text> {
 pub fn Viewer.studio(self, db: State) -> Studio {
   stored = db.studios.get(@studio_id) else fail calls.not_found(no_studio)
   stored.read(@reader) else fail calls.not_found(no_studio)
+}
+
+pub fn Viewer.permit(self, action: Action) {
+  if not @role.may(action) { fail calls.forbidden(refusal(action)) }
+}
+
+table refusal(action: Action) -> Str {
+  :ink              => "Only the artist can estimate the inking or check in on it."
+  :draw_backgrounds => "Only the assistants can estimate the backgrounds or check in on them."
+  :move_deadline    => "Only an editor can move the deadline."
+  :open_chapter     => "Only the artist or an editor can open a chapter."
+  :edit_chapter     => "Only the artist can change or delete a chapter."
+  :run_studio       => "Only the artist can change the studio or its team."
+}
+
+// ## The team
+
+// Each one's id and role.
+pub fn Viewer.teammates(self, db: State) -> List<(Text, Role)> {
+  db.team.all().under(@studio_id).map(row => (row.key().1, row.value()))
+}
+
+// Each one's address and role. Only the artist, who typed them, sees any.
+pub fn Viewer.invitees(self, db: State) -> List<(Text, InvitedRole)> {
+  if not @role.may(:run_studio) { return [] }
+  db.invitations.all().under(@studio_id).map(row => (row.key().1, row.value()))
+}
+
+// Returns why the viewer may not take this person off the team, or none if they may.
+pub fn Viewer.removal_refusal(self, person_id: Str, role: Role) -> Str? {
+  if role is :artist { return "The artist can't leave their own studio." }
+  if person_id == @id or @role.may(:run_studio) { none } else { refusal(:run_studio) }
+}
+
+pub fn inviting_studio_ids(db: State, user: User) -> List<Text> {
+  db.invitations.all_with_key(it => it.email, db.email_of(user.id)).keys().map(key => key.0)
+}
+
+// Returns the role that the user has been offered, and the studio's name.
+pub fn invitation(db: State, user: User, studio_id: Str) -> (InvitedRole, Text) {
+  claim if succeeds {
+    db.invitations.row((studio_id, db.email_of(user.id))) == result.0
+  }
+
+  gone = calls.not_found("That invitation has been withdrawn, or was already answered.")
+  role = db.invitations.get((studio_id, db.email_of(user.id))) else fail gone
+  stored = db.studios.get(studio_id) else fail gone
+  (role, stored.read(private_rows.read_as(studio_id))?.name else fail gone)
 }

@@ -2,6 +2,8 @@ import server/access_test { Customer }
 import server/scenarios
 import ./account { joined }
 import ./main { play }
+import ./studios
+import ./team { address_of, hired, id_of }
 
 // This finds each export by itself, and fails if one studio's people can see or change another's.
 test "each route keeps studios apart" with scenarios {
@@ -16,5 +18,15 @@ test "each route keeps studios apart" with scenarios {
 fn set_up_studio(name: Str) -> Customer {
   (artist, signed_out) = (joined(name), joined("old-{name}"))
   expect signed_out.post("/_calls/sign_out", "").status() == 204
-  Customer { people: [artist], refused: [(signed_out, "/_calls/account/my_name")] }
+  studio = artist.send(Server.studios.start("Studio {name}"))
+  assistant = hired(artist, studio, "assistant-{name}", :assistant)
+  editor = hired(artist, studio, "editor-{name}", :editor)
+  leaver = hired(artist, studio, "left-{name}", :assistant)
+  invitee = joined("invited-{name}")
+  artist.send(Server.team.invite(studio, address_of("invited-{name}"), :editor))
+  Customer {
+    people: [copy artist, assistant, editor, invitee],
+    refused: [(signed_out, "/_calls/account/my_name")],
+    leavers: [(copy leaver, artist.new_call(Server.team.remove(studio, id_of(leaver, studio))))],
+  }
 }

@@ -6,6 +6,7 @@ import ./account_mail
 import ./reset
 import ./state { database }
 import ./studios
+import ./team
 
 // To keep one user from filling the server, add `calls_per_tenant` (`stet doc OVERLOAD`).
 pub fn config() -> http.Config {
@@ -19,6 +20,7 @@ pub fn add(edit router: backend.Router) {
   account.add_routes(edit router)
   reset.add_routes(edit router)
   studios.add_routes(edit router)
+  team.add_routes(edit router)
   backend.add_sign_out(edit router, database)
   router.background(() => account_mail.send_codes(database))
   router.background(() => account_mail.send_links(database))

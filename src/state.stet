@@ -23,6 +23,14 @@ pub TeamIndexes is store.Indexes<(Text, Text), Role> {
   fn add_keys(edit self, key: (Text, Text), _role: Role) { @person.add(key.1) }
 }
 
+pub type InvitedRole = Role where it is not :artist, "A studio has only one artist."
+
+pub data InvitationIndexes { email: store.Index<Text> }
+
+pub InvitationIndexes is store.Indexes<(Text, Text), InvitedRole> {
+  fn add_keys(edit self, key: (Text, Text), _role: InvitedRole) { @email.add(key.1) }
+}
+
 // The owner of a Private row is its studio.
 pub type State {
   pub people: store.Table<Text, Person> = store.Table(),            // by account id
@@ -30,6 +38,10 @@ pub type State {
 
   // By studio and person.
   pub team: store.Table<(Text, Text), Role, store.InMemory, TeamIndexes> = store.Table(),
+
+  // By studio and email address, in lower case.
+  pub invitations: store.Table<(Text, Text), InvitedRole, store.InMemory, InvitationIndexes> =
+    store.Table(),
 }
 
 pub State is store.Tables
@@ -39,6 +51,13 @@ pub fn State.role_of(self, studio_id: Str, person_id: Str) -> Role? {
 
   @team.get((studio_id, person_id))
 }
+
+pub fn State.artist_of(self, studio_id: Str) -> Text {
+  keys = @team.all().under(studio_id).keys()
+  keys.first_where(key => @team.get(key) == :artist)?.1 else panic("the artist never leaves")
+}
+
+pub fn State.email_of(self, person_id: Str) -> Text { @people.get(person_id)?.email else "" }
 
 pub const database = saved_state.Database<State>.new()
 
@@ -53,7 +72,7 @@ pub State is saved_state.Stored {
 
   // This runs after every change, and if a rule is broken, nothing is saved.
   fn rules(before: State, after: State, edit tx: saved_state.Tx) {
-    State { people, studios, team } = after
+    State { people, studios, team, invitations } = after
 
     only_self = people.all_changes(before.people, (id, _, _) => id == tx.user_id)
     tx.guard_rule("nobody changes someone else's name or address", only_self)
@@ -64,10 +83,30 @@ pub State is saved_state.Stored {
 
     tx.guard_rule("only its artist changes a studio", only_artist)
 
-    only_founders = team.all_changes(before.team, (key, _, role) => {
-      key.1 == tx.user_id and role == :artist and not before.studios.has(key.0)
+    only_invited = team.all_changes(before.team, (key, old_role, new_role) => {
+      role = new_role else return true
+      key.1 == tx.user_id and old_role is none and before.may_join(key.0, tx.user_id, role)
     })
 
-    tx.guard_rule("only whoever starts a studio is its artist", only_founders)
+    tx.guard_rule("people join only as they're invited, and keep that role", only_invited)
+
+    fair_removals = team.all_changes(before.team, (key, old_role, new_role) => {
+      may_remove = key.1 == tx.user_id or before.role_of(key.0, tx.user_id) == :artist
+      new_role is not none or (may_remove and old_role != :artist)
+    })
+
+    tx.guard_rule("only the artist removes others, and the artist stays", fair_removals)
+
+    artist_invites = invitations.all_changes(before.invitations, (key, _, role) => {
+      is_answered = role is none and key.1 == before.email_of(tx.user_id)
+      is_answered or before.role_of(key.0, tx.user_id) == :artist
+    })
+
+    tx.guard_rule("only the artist invites people", artist_invites)
   }
+}
+
+fn State.may_join(self, studio_id: Str, person_id: Str, role: Role) -> Bool {
+  if role is :artist { return not @studios.has(studio_id) }
+  @invitations.get((studio_id, @email_of(person_id))) is some(offered) and offered == role
 }

@@ -1,7 +1,7 @@
 // These tests break each rule in `State.rules` on purpose. The mutations never do, so nothing else
 // would notice if a rule were weakened or removed.
 
-// Aoi is the artist of studio "s", where Ken assists and Emi edits. Mal isn't on its team.
+// Aoi is the artist of studio "s", where Ken assists and Emi edits. Mal is invited to edit too.
 fn sample_state() -> State {
   var sample = State {}
   for id in ["aoi", "ken", "emi", "mal"] { sample.people.insert(id, person(id)) }
@@ -9,6 +9,7 @@ fn sample_state() -> State {
   sample.team.insert(("s", "aoi"), :artist)
   sample.team.insert(("s", "ken"), :assistant)
   sample.team.insert(("s", "emi"), :editor)
+  sample.invitations.insert(("s", "mal@example.com"), :editor)
   sample
 }
 
@@ -42,4 +43,26 @@ test "only whoever starts a studio is its artist" {
 
   id = each("emi", "mal")
   expect not is_allowed(id, db => db.team.put(("s", id), :artist))
+}
+
+test "people join only as they're invited, and keep that role" {
+  expect is_allowed("mal", db => db.team.put(("s", "mal"), :editor))
+  expect not is_allowed("mal", db => db.team.put(("s", "mal"), :assistant))
+  expect not is_allowed("aoi", db => db.team.put(("s", "mal"), :editor))
+  expect not is_allowed("new", db => db.team.put(("s", "new"), :editor))
+  expect not is_allowed(each("emi", "aoi"), db => db.team.put(("s", "emi"), :assistant))
+}
+
+test "only the artist removes others, and the artist stays" {
+  expect is_allowed(each("aoi", "ken"), db => db.team.remove(("s", "ken")))
+  expect not is_allowed(each("emi", "mal"), db => db.team.remove(("s", "ken")))
+  expect not is_allowed(each("aoi", "emi"), db => db.team.remove(("s", "aoi")))
+}
+
+test "only the artist invites people" {
+  key = ("s", "mal@example.com")
+  expect is_allowed("aoi", db => db.invitations.put(key, :assistant))
+  expect not is_allowed(each("ken", "emi", "mal"), db => db.invitations.put(key, :assistant))
+  expect is_allowed(each("aoi", "mal"), db => db.invitations.remove(key))
+  expect not is_allowed("emi", db => db.invitations.remove(key))
 }

@@ -1,0 +1,112 @@
+import server/scenarios { TestClient, anonymous }
+import server/two_worlds
+import ./account { joined }
+import ./main { play }
+import ./studios
+
+with scenarios
+
+// A studio in which Aoi is the artist, Ken assists and Emi edits.
+pub type Crew {
+  pub studio: Text,
+  pub artist: TestClient,
+  pub assistant: TestClient,
+  pub editor: TestClient,
+}
+
+pub fn new_crew() -> Crew {
+  artist = joined("Aoi")
+  studio = artist.send(Server.studios.start("Harbor Lights"))
+  (assistant, editor) =
+    (hired(artist, studio, "Ken", :assistant), hired(artist, studio, "Emi", :editor))
+  Crew { studio, artist, assistant, editor }
+}
+
+pub fn hired(artist: TestClient, studio: Str, name: Str, role: InvitedRole) -> TestClient {
+  artist.send(Server.team.invite(studio, address_of(name), role))
+  newcomer = joined(name)
+  newcomer.send(Server.team.accept(Seen.of(newcomer.send(Server.team.my_invitations())[0])))
+  newcomer
+}
+
+pub fn address_of(name: Str) -> Email { Email.read("{name}@example.com") else panic("no address") }
+
+pub fn id_of(person: TestClient, studio: Str) -> Text {
+  person.send(Server.team.list(studio)).members.first_where(it => it.is_me)?.id else never
+}
+
+test "an invitation is for one address, however it's capitalized, and works once" {
+  play(() => {
+    crew = new_crew()
+    crew.artist.send(Server.team.invite(crew.studio, address_of("YUI"), :assistant))
+    (yui, mal) = (joined("Yui"), joined("mal"))
+    [invitation] = yui.send(Server.team.my_invitations()) else panic("she has one")
+    expect (invitation.studio, invitation.artist) == ("Harbor Lights", "Aoi")
+    expect yui.send(Server.team.list(crew.studio)) fails e and e.kind is :not_found
+
+    accept = Server.team.accept(Seen.of(invitation))
+    expect mal.send(accept) fails e and e.kind is :not_found
+    yui.send(accept)
+    expect yui.send(Server.studios.mine())[0].my_role is :assistant
+    crew.artist.send(Server.team.remove(crew.studio, id_of(yui, crew.studio)))
+    expect yui.send(accept) fails e and e.kind is :not_found
+    expect yui.send(Server.team.list(crew.studio)) fails e and e.kind is :not_found
+  })
+}
+
+test "an invitation that has been changed or withdrawn can't be accepted from an old screen" {
+  play(() => {
+    (crew, yui) = (new_crew(), joined("yui"))
+    crew.artist.send(Server.team.invite(crew.studio, address_of("yui"), :editor))
+    accept = Server.team.accept(Seen.of(yui.send(Server.team.my_invitations())[0]))
+    crew.artist.send(Server.team.invite(crew.studio, address_of("yui"), :assistant))
+    expect yui.send(accept) fails e and e.code == "changed_elsewhere"
+    crew.artist.send(Server.team.withdraw(crew.studio, "yui@example.com"))
+    expect yui.send(accept) fails e and e.message.contains("withdrawn")
+  })
+}
+
+test "only the artist runs the team, and the others can only leave" {
+  play(() => {
+    Crew { studio, artist, assistant, editor } = new_crew()
+    (aoi, ken) = (id_of(artist, studio), id_of(assistant, studio))
+    for other in [copy assistant, copy editor] {
+      inviting = Server.team.invite(studio, address_of("mal"), :assistant)
+      expect other.send(inviting) fails e and e.kind is :forbidden
+      expect other.send(Server.team.remove(studio, aoi)) fails e and e.kind is :forbidden
+    }
+
+    expect editor.send(Server.team.remove(studio, ken)) fails e and e.kind is :forbidden
+    expect artist.send(Server.team.remove(studio, aoi)) fails e and e.kind is :forbidden
+    expect artist.send(Server.team.invite(studio, address_of("emi"), :assistant)) fails e
+      and e.message == "They're already on the team."
+    assistant.send(Server.team.remove(studio, ken))
+    expect artist.send(Server.team.list(studio)).members.map(it => it.name) == ["Aoi", "Emi"]
+  })
+}
+
+test "a team stops at thirty" {
+  play(() => {
+    crew = new_crew()
+    for n in 4..=30 {
+      crew.artist.send(Server.team.invite(crew.studio, address_of("p{n}"), :editor))
+    }
+
+    expect crew.artist.send(Server.team.invite(crew.studio, address_of("p31"), :editor)) fails e
+      and e.message.contains("30 people")
+    expect crew.artist.send(Server.team.list(crew.studio)).invitees.size == 27
+  })
+}
+
+test "only the artist can tell which addresses are invited" {
+  set_time_limit(5m)
+  two_worlds.run(play, worlds => {
+    Crew { studio, artist, assistant, editor } = new_crew()
+    _ = worlds.secretly_either(
+      owner: artist,
+      outsiders: [assistant, editor, anonymous()],
+      () => artist.post_call(Server.team.invite(studio, address_of("yui"), :editor)),
+      () => artist.post_call(Server.team.invite(studio, address_of("rin"), :editor)),
+    )
+  })
+}
