@@ -4,6 +4,7 @@ import server/private_rows { Private }
 import server/saved_state
 import server/store
 import ../share/roles { Role }
+import ../share/working_hours { WorkingHours }
 
 // A form shows the message that follows each `where`.
 pub type UserName = Text
@@ -15,7 +16,7 @@ pub type StudioName = Text
 // `email` is in lower case, and its owner has confirmed it.
 pub data Person { name: UserName, email: Text }
 
-pub data Studio { name: StudioName }
+pub data Studio { name: StudioName, hours: WorkingHours = WorkingHours {} }
 
 pub data TeamIndexes { person: store.Index<Text> }
 

@@ -1,7 +1,9 @@
 // The studios that someone works in.
+import calls { Edit }
 import server/backend { Tx, User }
 import server/private_rows { Private }
 import ../share/roles { Role }
+import ../share/working_hours { WorkingHours }
 import ./access
 import ./state { State, Studio, StudioName }
 
@@ -20,4 +22,32 @@ export mutation start(user: User, edit db: State, edit tx: Tx, name: StudioName)
   db.studios.insert(id, Private(id, Studio { name }))
   db.team.insert((id, user.id), :artist)
   id
+}
+
+pub data Settings { name: StudioName, hours: WorkingHours }
+
+fn Settings.new(studio: Studio) -> Settings { Settings { name: studio.name, hours: studio.hours } }
+
+pub data OpenedStudio { settings: Settings, my_role: Role }
+
+export query one(user: User, db: State, studio_id: Text) -> OpenedStudio {
+  viewer = access.viewer(db, user, studio_id)
+  OpenedStudio { settings: Settings(viewer.studio(db)), my_role: viewer.role }
+}
+
+export mutation change(
+  user: User,
+  edit db: State,
+  studio_id: Text,
+  edited: Edit<Settings>,
+) -> Settings {
+  viewer = access.viewer(db, user, studio_id)
+  viewer.permit(:run_studio)
+  settings = edited.over(Settings(viewer.studio(db)))
+  db.studios.put(studio_id, Private(studio_id, Studio {
+    name: settings.name,
+    hours: settings.hours,
+  }))
+
+  settings
 }

@@ -1,0 +1,53 @@
+// When a studio works. Plans are made on a clock that runs only during those hours, and this turns
+// its minutes into moments and back.
+import time
+import ./japan_time { Weekday }
+
+pub type WorkingDays = List<Weekday>
+  where not it.is_empty() and it.size <= 7, "Choose at least one day."
+
+// A day that closes no later than it opens runs past midnight, and belongs to the day it opened on.
+pub data WorkingHours {
+  opens: time.Hour = 10,
+  closes: time.Hour = 22,
+  days: WorkingDays = [:monday, :tuesday, :wednesday, :thursday, :friday, :saturday, :sunday],
+}
+
+const minutes_a_day = 24 * 60
+
+// The work clock starts on Monday, 5 January 1970. This is that day's midnight in Japan, in
+// minutes.
+const first_monday = 4 * minutes_a_day - 9 * 60
+
+// How many minutes a working day has.
+pub fn WorkingHours.day_length(self) -> Int {
+  60 * (if @opens < @closes { @closes - @opens } else { @closes + 24 - @opens })
+}
+
+// The working days, counting from 0 for Monday.
+fn WorkingHours.day_numbers(self) -> List<Int> {
+  Weekday.all.filter(day => @days.has(day)).map(day => Int(day))
+}
+
+fn WorkingHours.first_opening(self) -> Int { first_monday + @opens * 60 }
+
+// What the work clock shows at this moment. It stands still from closing until the next opening.
+pub fn WorkingHours.clock_at(self, at: Moment) -> Int {
+  elapsed = at.ms().floor_div(60_000) - @first_opening()
+  (day, into_day) = (elapsed.floor_div(minutes_a_day), elapsed.floor_mod(minutes_a_day))
+  (working, weekday) = (@day_numbers(), day.floor_mod(7))
+  earlier_days = day.floor_div(7) * working.size + working.count(it => it < weekday)
+  today = if working.has(weekday) { min(into_day, @day_length()) } else { 0 }
+  earlier_days * @day_length() + today
+}
+
+// When work that begins at this reading of the clock begins. Between days, that's at the opening.
+pub fn WorkingHours.start_at(self, clock: Int) -> Moment {
+  (working, nth_day) = (@day_numbers(), clock.floor_div(@day_length()))
+  day = nth_day.floor_div(working.size) * 7 + working[nth_day.floor_mod(working.size)]
+  minute = @first_opening() + day * minutes_a_day + clock.floor_mod(@day_length())
+  Moment.from_ms(minute * 60_000)
+}
+
+// When work that ends at this reading of the clock ends. Between days, that's at the closing.
+pub fn WorkingHours.end_at(self, clock: Int) -> Moment { @start_at(clock - 1) + 1m }
