@@ -6,7 +6,12 @@
 :root { --radius: 6px }
 
 .me { display: flex; align-items: center; gap: 0.5rem; color: inherit; text-decoration: none }
+.back { display: inline-flex; align-items: center; gap: 0.25rem; font-size: 0.875rem; text-decoration: none }
 .short-form { max-width: 28rem }
+.field-pair { display: grid; grid-template-columns: repeat(auto-fit, minmax(9rem, 1fr)); gap: 1rem; align-items: start }
+.weekdays { display: flex; flex-wrap: wrap; gap: 0.5rem 1rem }
+.invitation { border-color: var(--primary-text) }
+.team .invited { opacity: 0.5 }
 
 .sign-in { width: 100%; max-width: 24rem; margin-inline: auto }
 .signed-out { visibility: hidden }

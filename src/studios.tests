@@ -11,8 +11,8 @@ test "whoever starts a studio is its artist, and nobody else sees it" with test_
     tab = open_tab("/")
     join_by_form(tab, "aoi")
     tab.type("Studio or series name", "Harbor Lights")
-    tab.click("Start the studio")
-    expect tab.is_visible("Harbor Lights") and tab.texts(css(".badge")) == ["Artist"]
+    tab.click("Start as its artist")
+    expect tab.texts(css("h1")) == ["Harbor Lights"] and tab.texts(css(".team small")) == ["Artist"]
     expect joined("mal").send(Server.studios.mine()).is_empty()
     expect anonymous().send(Server.studios.mine()) fails e and e.kind is :signed_out
   })
@@ -30,5 +30,25 @@ test "only the artist changes the working hours, and not from an old screen" {
     renaming = Edit.of(usual, Settings { ..usual, name: "Harbor" })
     expect crew.artist.send(Server.studios.change(crew.studio, renaming)) fails _
     expect crew.editor.send(Server.studios.one(crew.studio)).settings == nights
+  })
+}
+
+test "the artist sets night hours, but can't take every day off" with test_tabs {
+  play(() => {
+    crew = new_crew()
+    tab = crew.artist.open_tab("/studios/{crew.studio}")
+    expect tab.is_visible("10:00 to 22:00 Japan time, every day")
+    for day in ["Mon", "Tue", "Wed", "Thu", "Fri", "Sat", "Sun"] { tab.click(day) }
+    tab.click("Save")
+    expect tab.has_text(css("main"), "Choose at least one day.")
+    tab.click("Fri")
+    tab.click("Tue")
+    tab.type("From", "13:00")
+    tab.type("Until", "03:00")
+    tab.click("Save")
+
+    editor = crew.editor.open_tab("/studios/{crew.studio}")
+    expect editor.is_visible("13:00 to 03:00 the next day, Japan time, Tue, Fri")
+    expect not editor.is_visible("Save") and not editor.is_visible("Invite")
   })
 }

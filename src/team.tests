@@ -1,4 +1,5 @@
-import server/scenarios { TestClient, anonymous }
+import test_tabs { css }
+import server/scenarios { TestClient, anonymous, becomes_true, wait }
 import server/two_worlds
 import ./account { joined }
 import ./main { play }
@@ -108,5 +109,46 @@ test "only the artist can tell which addresses are invited" {
       () => artist.post_call(Server.team.invite(studio, address_of("yui"), :editor)),
       () => artist.post_call(Server.team.invite(studio, address_of("rin"), :editor)),
     )
+  })
+}
+
+test "one newcomer joins and then leaves, and another declines" with test_tabs {
+  play(() => {
+    crew = new_crew()
+    artist = crew.artist.open_tab("/studios/{crew.studio}")
+    for name in ["yui", "rin"] {
+      artist.type("Their email", "{name}@example.com")
+      artist.click("Invite")
+    }
+
+    expect artist.texts(css(".team small"))
+      == ["Artist", "Assistant", "Editor", "Assistant, invited", "Assistant, invited"]
+
+    (yui, rin) = (joined("Yui").open_tab("/"), joined("Rin").open_tab("/"))
+    expect yui.is_visible("Aoi invites you to Harbor Lights as an assistant.")
+    yui.click("Join Harbor Lights")
+    rin.click("Decline Harbor Lights")
+    expect not rin.has_text(css("main"), "Harbor Lights")
+    expect becomes_true(
+      2s,
+      () => artist.texts(css(".team div span")) == ["Aoi", "Ken", "Yui", "Emi"],
+    )
+
+    yui.click("Team and hours of Harbor Lights")
+    yui.click("Leave")
+    yui.click("Leave the studio")
+    expect yui.is_visible("Are you the artist?")
+  })
+}
+
+test "someone who is removed loses the screen that they have open" with test_tabs {
+  play(() => {
+    crew = new_crew()
+    path = "/studios/{crew.studio}"
+    (artist, ken) = (crew.artist.open_tab(path), crew.assistant.open_tab(path))
+    artist.click("Remove Ken")
+    artist.click("Remove them")
+    wait(3s)
+    expect ken.is_visible("There's no such studio, or you aren't on its team.")
   })
 }

@@ -6,6 +6,7 @@ import ./account_screen
 import ./home_screen
 import ./reset_screens
 import ./sign_in { SignInForm }
+import ./studio_screen
 
 const config = site.Config {}
 

@@ -1,0 +1,69 @@
+// A studio's team and its working hours. The artist changes them, and the others only look.
+import editing { Draft }
+import icons { Icon }
+import widgets/toasts
+import ../../share/japan_time { Weekday }
+import ../../src/studios { Settings }
+import ./layout { Field, Shell }
+import ./team_section { TeamSection }
+import ./wording
+import ../../src/team
+
+view StudioScreen(studio_id: Text) at "/studios/{studio_id}" in Shell {
+  live studio = await Server.studios.one(studio_id)
+  live team = await Server.team.list(studio_id)
+  live may_run = @studio.my_role.may(:run_studio)
+
+  <title>{@studio.settings.name}</title>
+  <header>
+    <hgroup>
+      <a class="back" href="/"><Icon name={icons.arrow_left}/>"All chapters"</a>
+      <h1>{@studio.settings.name}</h1>
+    </hgroup>
+  </header>
+  <div class="columns">
+    <TeamSection studio_id={studio_id} team={@team} may_invite={@may_run}/>
+    <section class="stack">
+      <h2>"Working hours"</h2>
+      <p id="working-hours">{wording.working_hours(@studio.settings.hours)}</p>
+      <p class="muted">"Plans count only these hours, for the artist and the assistants alike."</p>
+      if @may_run {
+        <SettingsForm studio_id={studio_id} settings={@studio.settings}/>
+      }
+    </section>
+  </div>
+}
+
+view SettingsForm(studio_id: Text, settings: Settings) {
+  var draft = Draft.of(settings)
+
+  <form
+    class="card"
+    edits={edit @draft}
+    key={studio_id}
+    on.submit={
+      await Server.studios.change(studio_id, form)
+      toasts.show("Saved. Every plan now uses these hours.", kind: :success)
+    }
+  >
+    <Field label="Studio or series name" value={edit @draft.name} required/>
+    <div class="field-pair">
+      <label>"From" <select value={edit @draft.hours.opens}><HourOptions/></select></label>
+      <label>"Until" <select value={edit @draft.hours.closes}><HourOptions/></select></label>
+    </div>
+    <fieldset class="weekdays">
+      <legend>"Working days"</legend>
+      for day in Weekday.all {
+        <label>
+          <input type="checkbox" value={day.name} checked={edit @draft.hours.days}/>
+          {day.label}
+        </label>
+      }
+    </fieldset>
+    <footer><button>"Save"</button></footer>
+  </form>
+}
+
+view HourOptions() {
+  for hour in 0..24 { <option value="{hour}">"{hour.zero_pad(2)}:00"</option> }
+}
