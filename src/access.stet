@@ -2,8 +2,9 @@
 // themselves.
 import calls
 import server/backend { User }
-import server/private_rows { Reader }
+import server/private_rows { Private, Reader }
 import ../share/roles { Action, Role }
+import ./chapter { Chapter }
 import ./state { InvitedRole, State, Studio }
 
 // Someone on a studio's team. Only `viewer` makes one, so no export can skip that check.
@@ -47,6 +48,31 @@ table refusal(action: Action) -> Str {
   :open_chapter     => "Only the artist or an editor can open a chapter."
   :edit_chapter     => "Only the artist can change or delete a chapter."
   :run_studio       => "Only the artist can change the studio or its team."
+}
+
+// ## Chapters
+
+// Everyone on the team sees all of a chapter. A stranger can't tell that it exists.
+pub fn chapter(db: State, user: User, id: Str) -> (Viewer, Chapter) {
+  missing = calls.not_found("That chapter has been deleted, or you aren't on its team.")
+  stored = db.chapters.get(id) else fail missing
+  if db.role_of(stored.owner, user.id) is none { fail missing }
+  found_by = viewer(db, user, stored.owner)
+  saved: Chapter = stored.read(found_by.reader) else never
+  (found_by, saved)
+}
+
+// The studio's chapters and their ids, oldest first.
+pub fn Viewer.chapters(self, db: State) -> List<(Text, Chapter)> {
+  db.chapters.all_with_key(it => it.studio, @studio_id).map(row => {
+    stored = row.value()
+    saved: Chapter = stored.read(@reader) else panic("the index goes by the owner")
+    (row.key(), saved)
+  })
+}
+
+pub fn Viewer.save(self, edit db: State, id: Str, take changed: Chapter) {
+  db.chapters.put(id, Private(@studio_id, changed))
 }
 
 // ## The team

@@ -1,6 +1,7 @@
 import server/access_test { Customer }
 import server/scenarios
 import ./account { joined }
+import ./chapters { Details, in_march }
 import ./main { play }
 import ./studios
 import ./team { address_of, hired, id_of }
@@ -22,6 +23,11 @@ fn set_up_studio(name: Str) -> Customer {
   assistant = hired(artist, studio, "assistant-{name}", :assistant)
   editor = hired(artist, studio, "editor-{name}", :editor)
   leaver = hired(artist, studio, "left-{name}", :assistant)
+  details = Details { title: "Chapter {name}", page_count: 3 }
+  chapter = artist.send(Server.chapters.open(studio, details, in_march(20, 18)))
+  _ = editor.send(
+    Server.chapters.move_deadline(chapter, calls.Edit.of(in_march(20, 18), in_march(21, 18)))
+  )
   invitee = joined("invited-{name}")
   artist.send(Server.team.invite(studio, address_of("invited-{name}"), :editor))
   Customer {

@@ -5,6 +5,8 @@ import server/saved_state
 import server/store
 import ../share/roles { Role }
 import ../share/working_hours { WorkingHours }
+import ./chapter { Chapter }
+import ./chapter_rules
 
 // A form shows the message that follows each `where`.
 pub type UserName = Text
@@ -32,6 +34,12 @@ pub InvitationIndexes is store.Indexes<(Text, Text), InvitedRole> {
   fn add_keys(edit self, key: (Text, Text), _role: InvitedRole) { @email.add(key.1) }
 }
 
+pub data ChapterIndexes { studio: store.Index<Text> }
+
+pub ChapterIndexes is store.Indexes<Text, Private<Chapter>> {
+  fn add_keys(edit self, _id: Text, chapter: Private<Chapter>) { @studio.add(chapter.owner) }
+}
+
 // The owner of a Private row is its studio.
 pub type State {
   pub people: store.Table<Text, Person> = store.Table(),            // by account id
@@ -43,6 +51,9 @@ pub type State {
   // By studio and email address, in lower case.
   pub invitations: store.Table<(Text, Text), InvitedRole, store.InMemory, InvitationIndexes> =
     store.Table(),
+
+  // By id.
+  pub chapters: store.Table<Text, Private<Chapter>, store.InMemory, ChapterIndexes> = store.Table(),
 }
 
 pub State is store.Tables
@@ -73,7 +84,7 @@ pub State is saved_state.Stored {
 
   // This runs after every change, and if a rule is broken, nothing is saved.
   fn rules(before: State, after: State, edit tx: saved_state.Tx) {
-    State { people, studios, team, invitations } = after
+    State { people, studios, team, invitations, chapters } = after
 
     only_self = people.all_changes(before.people, (id, _, _) => id == tx.user_id)
     tx.guard_rule("nobody changes someone else's name or address", only_self)
@@ -104,10 +115,46 @@ pub State is saved_state.Stored {
     })
 
     tx.guard_rule("only the artist invites people", artist_invites)
+
+    fair_lifetimes = chapters.all_changes(before.chapters, (_, was, now) => match (was, now) {
+      (none, some(added)) =>
+        chapter_rules.may_open(before.role_of(added.owner, tx.user_id), opened(added))
+      (some(removed), none) => before.role_of(removed.owner, tx.user_id) == :artist
+      else => was?.owner == now?.owner
+    })
+
+    tx.guard_rule(
+      "a chapter is opened by its artist or editor, and deleted by its artist",
+      fair_lifetimes,
+    )
+
+    deadlines = every_edit(before, after, tx.user_id, chapter_rules.only_editor_moves_deadline)
+    tx.guard_rule("only an editor moves a deadline", deadlines)
+
+    details = every_edit(before, after, tx.user_id, chapter_rules.only_artist_edits)
+    tx.guard_rule("only the artist changes a chapter's details", details)
   }
 }
 
 fn State.may_join(self, studio_id: Str, person_id: Str, role: Role) -> Bool {
   if role is :artist { return not @studios.has(studio_id) }
   @invitations.get((studio_id, @email_of(person_id))) is some(offered) and offered == role
+}
+
+// Tests each chapter that was edited, given the role that `user_id` has in its studio.
+fn every_edit(
+  before: State,
+  after: State,
+  user_id: Str,
+  rule: fn(Role?, Chapter, Chapter) -> Bool,
+) -> Bool {
+  after.chapters.all_changes(before.chapters, (_, old_row, new_row) => {
+    (some(was), some(now)) = (old_row, new_row) else return true
+    rule(before.role_of(was.owner, user_id), opened(was), opened(now))
+  })
+}
+
+// A claim in main.stet keeps this for the rules.
+fn opened(stored: Private<Chapter>) -> Chapter {
+  stored.read(private_rows.read_as(stored.owner)) else never
 }

@@ -10,7 +10,13 @@ fn sample_state() -> State {
   sample.team.insert(("s", "ken"), :assistant)
   sample.team.insert(("s", "emi"), :editor)
   sample.invitations.insert(("s", "mal@example.com"), :editor)
+  sample.chapters.insert("c", Private("s", sample_chapter()))
   sample
+}
+
+fn sample_chapter() -> Chapter {
+  due = Moment.epoch() + 100h
+  Chapter { title: "One", page_count: 4, first_deadline: due, deadline: due }
 }
 
 fn person(id: Str) -> Person { Person { name: "Someone", email: "{id}@example.com" } }
@@ -65,4 +71,32 @@ test "only the artist invites people" {
   expect not is_allowed(each("ken", "emi", "mal"), db => db.invitations.put(key, :assistant))
   expect is_allowed(each("aoi", "mal"), db => db.invitations.remove(key))
   expect not is_allowed("emi", db => db.invitations.remove(key))
+}
+
+fn may_edit(user_id: Str, make_edit: fn(edit Chapter)) -> Bool {
+  var edited = sample_chapter()
+  make_edit(edit edited)
+  is_allowed(user_id, db => db.chapters.put("c", Private("s", copy edited)))
+}
+
+test "a chapter is opened by its artist or editor, and deleted by its artist" {
+  added = Private("s", sample_chapter())
+  expect is_allowed(each("aoi", "emi"), db => db.chapters.put("d", copy added))
+  expect not is_allowed(each("ken", "mal"), db => db.chapters.put("d", copy added))
+  expect is_allowed("aoi", db => db.chapters.remove("c"))
+  expect not is_allowed(each("ken", "emi", "mal"), db => db.chapters.remove("c"))
+  expect not is_allowed("aoi", db => db.chapters.put("c", Private("t", sample_chapter())))
+}
+
+test "only an editor moves a deadline" {
+  expect may_edit("emi", it => it.deadline += 1h)
+  expect not may_edit(each("aoi", "ken", "mal"), it => it.deadline += 1h)
+  expect not may_edit("emi", it => it.first_deadline += 1h)
+}
+
+test "only the artist changes a chapter's details" {
+  expect may_edit("aoi", it => (it.title, it.page_count) = ("Two", 5))
+  other = each("ken", "emi", "mal")
+  expect not may_edit(other, it => it.title = "Two")
+  expect not may_edit(other, it => it.page_count = 5)
 }
