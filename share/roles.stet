@@ -14,3 +14,9 @@ pub table Role.may(self, action: Action) -> Bool {
   :editor    | :move_deadline or :open_chapter => true
   _          | _                               => false
 }
+
+// The two stages of a page. The artist has one, and the assistants share the other.
+pub table Side | label: Str    | action: Action {
+  inking       | "Inking"      | :ink
+  backgrounds  | "Backgrounds" | :draw_backgrounds
+}

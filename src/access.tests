@@ -2,6 +2,7 @@ import server/access_test { Customer }
 import server/scenarios
 import ./account { joined }
 import ./chapters { Details, in_march }
+import ./check_ins
 import ./main { play }
 import ./studios
 import ./team { address_of, hired, id_of }
@@ -28,6 +29,9 @@ fn set_up_studio(name: Str) -> Customer {
   _ = editor.send(
     Server.chapters.move_deadline(chapter, calls.Edit.of(in_march(20, 18), in_march(21, 18)))
   )
+  artist.send(Server.check_ins.start(chapter, :inking, 1))
+  artist.send(Server.check_ins.finish(chapter, :inking, 1))
+  assistant.send(Server.check_ins.start(chapter, :backgrounds, 1))
   invitee = joined("invited-{name}")
   artist.send(Server.team.invite(studio, address_of("invited-{name}"), :editor))
   Customer {

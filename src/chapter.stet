@@ -1,4 +1,7 @@
 // A chapter as it's saved.
+import calls
+import ../share/roles { Side }
+import ./desk { Desk }
 
 pub type Title = Text
   where not it.is_blank() and it.char_count() <= 80, "Enter a title of up to 80 characters."
@@ -10,4 +13,24 @@ pub data Chapter {
   page_count: PageCount,  // Pages are numbered from 1.
   first_deadline: Moment,
   deadline: Moment,
+  inking: Desk = Desk {},
+  backgrounds: Desk = Desk {},
+}
+
+pub fn Chapter.desk(self, side: Side) -> Desk {
+  match side {
+    :inking => @inking
+    :backgrounds => @backgrounds
+  }
+}
+
+pub fn Chapter.with_desk(self, side: Side, take changed: Desk) -> Chapter {
+  match side {
+    :inking => Chapter { ..self, inking: changed }
+    :backgrounds => Chapter { ..self, backgrounds: changed }
+  }
+}
+
+pub fn Chapter.check_has_page(self, page: Int) {
+  if not (1 <= page <= @page_count) { fail calls.invalid("This chapter has no page {page}.") }
 }

@@ -2,8 +2,12 @@
 // table of roles or the mutations' helpers, so that a slip in those can't be in both.
 import ../share/roles { Role }
 import ./chapter { Chapter }
+import ./desk { Desk }
 
-pub fn may_open(role: Role?, _chapter: Chapter) -> Bool { role == :artist or role == :editor }
+// Whoever opens a chapter can't bring either side's work in with it.
+pub fn may_open(role: Role?, added: Chapter) -> Bool {
+  (role == :artist or role == :editor) and added.inking == Desk {} and added.backgrounds == Desk {}
+}
 
 pub fn only_editor_moves_deadline(role: Role?, was: Chapter, now: Chapter) -> Bool {
   now.first_deadline == was.first_deadline and (role == :editor or now.deadline == was.deadline)
@@ -11,4 +15,29 @@ pub fn only_editor_moves_deadline(role: Role?, was: Chapter, now: Chapter) -> Bo
 
 pub fn only_artist_edits(role: Role?, was: Chapter, now: Chapter) -> Bool {
   role == :artist or (now.title == was.title and now.page_count == was.page_count)
+}
+
+pub fn each_side_keeps_its_own(role: Role?, was: Chapter, now: Chapter) -> Bool {
+  (role == :artist or now.inking == was.inking)
+    and (role == :assistant or now.backgrounds == was.backgrounds)
+}
+
+// This is true of a new chapter, so if no change makes it false, it's always true.
+pub fn backgrounds_follow_inking(chapter: Chapter) -> Bool {
+  chapter.backgrounds.started_pages().all(page => chapter.inking.has_finished(page))
+}
+
+pub fn started_pages_stay(was: Chapter, now: Chapter, at: Moment) -> Bool {
+  keeps_places(was.inking, now.inking, at)
+    and keeps_places(was.backgrounds, now.backgrounds, at)
+    and was.inking.started_pages().all(page => page > was.page_count or page <= now.page_count)
+}
+
+// New pages only go after the started ones. The one way out is to undo a start straight away.
+fn keeps_places(was: Desk, now: Desk, at: Moment) -> Bool {
+  is_undone = was.current is some(started)
+    and at <= started.start.at + 15m
+    and now.current is none
+    and now.done == was.done
+  is_undone or now.started_pages().starts_with(was.started_pages())
 }

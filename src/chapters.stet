@@ -40,6 +40,10 @@ export mutation change(user: User, edit db: State, id: Text, edited: Edit<Detail
   (viewer, saved) = access.chapter(db, user, id)
   viewer.permit(:edit_chapter)
   details = edited.over(Details(saved))
+  if saved.inking.started_pages().first_where(page => page > details.page_count) is some(page) {
+    fail calls.invalid("Page {page} has been started, so it has to stay.", field: "page_count")
+  }
+
   viewer.save(edit db, id, Chapter {
     ..saved,
     title: details.title,

@@ -4,6 +4,7 @@ import server/http
 import ./account
 import ./account_mail
 import ./chapters
+import ./check_ins
 import ./reset
 import ./state { database }
 import ./studios
@@ -20,6 +21,7 @@ pub fn config() -> http.Config {
 pub fn add(edit router: backend.Router) {
   account.add_routes(edit router)
   chapters.add_routes(edit router)
+  check_ins.add_routes(edit router)
   reset.add_routes(edit router)
   studios.add_routes(edit router)
   team.add_routes(edit router)

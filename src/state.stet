@@ -133,6 +133,22 @@ pub State is saved_state.Stored {
 
     details = every_edit(before, after, tx.user_id, chapter_rules.only_artist_edits)
     tx.guard_rule("only the artist changes a chapter's details", details)
+
+    own_sides = every_edit(before, after, tx.user_id, chapter_rules.each_side_keeps_its_own)
+    tx.guard_rule("each side changes only its own estimates and check-ins", own_sides)
+
+    inked_first = every_edit(before, after, tx.user_id, (_, was, now) => {
+      chapter_rules.backgrounds_follow_inking(now)
+        or not chapter_rules.backgrounds_follow_inking(was)
+    })
+
+    tx.guard_rule("backgrounds start only once the page is inked", inked_first)
+
+    places = every_edit(before, after, tx.user_id, (_, was, now) => {
+      chapter_rules.started_pages_stay(was, now, tx.now)
+    })
+
+    tx.guard_rule("a page that's started keeps its place", places)
   }
 }
 

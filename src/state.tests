@@ -1,5 +1,6 @@
 // These tests break each rule in `State.rules` on purpose. The mutations never do, so nothing else
 // would notice if a rule were weakened or removed.
+import ./desk { CheckIn, Desk, Finished, Started }
 
 // Aoi is the artist of studio "s", where Ken assists and Emi edits. Mal is invited to edit too.
 fn sample_state() -> State {
@@ -14,7 +15,18 @@ fn sample_state() -> State {
   sample
 }
 
+// Pages 3 and 1 are inked, and page 4 is being inked. The assistants are on page 3.
 fn sample_chapter() -> Chapter {
+  inking = Desk { done: [finished(3), finished(1)], current: started(4) }
+  Chapter { ..blank_chapter(), inking, backgrounds: Desk { current: started(3) } }
+}
+
+const long_ago = CheckIn { by: "someone", at: Moment.epoch() }
+
+fn started(page: Int) -> Started { Started { page, start: long_ago } }
+fn finished(page: Int) -> Finished { Finished { page, start: long_ago, finish: long_ago } }
+
+fn blank_chapter() -> Chapter {
   due = Moment.epoch() + 100h
   Chapter { title: "One", page_count: 4, first_deadline: due, deadline: due }
 }
@@ -23,9 +35,9 @@ fn person(id: Str) -> Person { Person { name: "Someone", email: "{id}@example.co
 
 fn studio(id: Str, name: StudioName) -> Private<Studio> { Private(id, Studio { name }) }
 
-fn is_allowed(user_id: Str, make_edit: fn(edit State)) -> Bool {
+fn is_allowed(user_id: Str, later: Duration = 0s, make_edit: fn(edit State)) -> Bool {
   before = sample_state()
-  var after = copy before, tx = saved_state.fake_tx(user_id, Moment.epoch())
+  var after = copy before, tx = saved_state.fake_tx(user_id, Moment.epoch() + later)
   make_edit(edit after)
   saved_state.run_rules(before, after, edit tx)
   tx.broken_rule is none
@@ -73,16 +85,17 @@ test "only the artist invites people" {
   expect not is_allowed("emi", db => db.invitations.remove(key))
 }
 
-fn may_edit(user_id: Str, make_edit: fn(edit Chapter)) -> Bool {
+fn may_edit(user_id: Str, later: Duration = 0s, make_edit: fn(edit Chapter)) -> Bool {
   var edited = sample_chapter()
   make_edit(edit edited)
-  is_allowed(user_id, db => db.chapters.put("c", Private("s", copy edited)))
+  is_allowed(user_id, later, db => db.chapters.put("c", Private("s", copy edited)))
 }
 
 test "a chapter is opened by its artist or editor, and deleted by its artist" {
-  added = Private("s", sample_chapter())
+  added = Private("s", blank_chapter())
   expect is_allowed(each("aoi", "emi"), db => db.chapters.put("d", copy added))
   expect not is_allowed(each("ken", "mal"), db => db.chapters.put("d", copy added))
+  expect not is_allowed("emi", db => db.chapters.put("d", Private("s", sample_chapter())))
   expect is_allowed("aoi", db => db.chapters.remove("c"))
   expect not is_allowed(each("ken", "emi", "mal"), db => db.chapters.remove("c"))
   expect not is_allowed("aoi", db => db.chapters.put("c", Private("t", sample_chapter())))
@@ -99,4 +112,28 @@ test "only the artist changes a chapter's details" {
   other = each("ken", "emi", "mal")
   expect not may_edit(other, it => it.title = "Two")
   expect not may_edit(other, it => it.page_count = 5)
+}
+
+fn finish_current(edit own: Desk) { own.done.push(finished(own.current.take()?.page else never)) }
+
+test "each side changes only its own check-ins, and an editor has none" {
+  expect may_edit("aoi", it => finish_current(edit it.inking))
+  expect not may_edit(each("ken", "emi", "mal"), it => finish_current(edit it.inking))
+  expect may_edit("ken", it => finish_current(edit it.backgrounds))
+  expect not may_edit(each("aoi", "emi", "mal"), it => finish_current(edit it.backgrounds))
+}
+
+test "backgrounds start only once the page is inked" {
+  page = each(1, 2, 4)
+  next = Desk { done: [finished(3)], current: started(page) }
+  expect may_edit("ken", it => it.backgrounds = next) == (page == 1)
+}
+
+test "a page that's started keeps its place" {
+  expect not may_edit("aoi", it => it.inking.done.reverse())
+  expect not may_edit("aoi", it => it.inking.current = started(2))
+  expect not may_edit("aoi", it => it.page_count = 3)
+  expect may_edit("aoi", 15m, it => it.inking.current = none)
+  expect not may_edit("aoi", 15m + 1ms, it => it.inking.current = none)
+  expect not may_edit("ken", 16m, it => it.backgrounds.current = none)
 }

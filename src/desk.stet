@@ -1,0 +1,61 @@
+// One side's work on a chapter: the artist's, or the assistants'.
+
+pub const undo_window = 15m
+
+// `by` is an account's id.
+pub data CheckIn { by: Text, at: Moment }
+
+pub data Started { page: Int, start: CheckIn }
+pub data Finished { page: Int, start: CheckIn, finish: CheckIn }
+
+// A side has one page in hand at a time. `done` is in the order that its pages were started.
+pub data Desk { done: List<Finished> = [], current: Started? = none }
+
+pub fn Desk.has_finished(self, page: Int) -> Bool { @done.any(it => it.page == page) }
+
+pub fn Desk.has_started(self, page: Int) -> Bool { @has_finished(page) or @current?.page == page }
+
+// In the order that they were started.
+pub fn Desk.started_pages(self) -> List<Int> {
+  var pages = @done.map(it => it.page)
+  if @current is some(started) { pages.push(started.page) }
+  pages
+}
+
+pub type Step = start | finish
+
+// A check-in, with what it said.
+pub data Entry { page: Int, step: Step, check_in: CheckIn }
+
+// Oldest first.
+pub fn Desk.entries(self) -> List<Entry> {
+  var entries = List<Entry>()
+  for Finished { page, start, finish } in @done {
+    entries.push(Entry { page, step: :start, check_in: start })
+    entries.push(Entry { page, step: :finish, check_in: finish })
+  }
+
+  if @current is some(Started { page, start }) {
+    entries.push(Entry { page, step: :start, check_in: start })
+  }
+
+  entries
+}
+
+pub fn Desk.latest_entry(self) -> Entry? {
+  if @current is some(Started { page, start }) {
+    return Entry { page, step: :start, check_in: start }
+  }
+
+  last = try @done.last()
+  Entry { page: last.page, step: :finish, check_in: last.finish }
+}
+
+// Takes back the latest check-in.
+pub fn Desk.undo(edit self) {
+  if @current is not none {
+    @current = none
+  } else if @done.pop() is some(last) {
+    @current = Started { page: last.page, start: last.start }
+  }
+}
