@@ -8,11 +8,14 @@ pub type Title = Text
 
 pub type PageCount = Int where 1 <= it <= 120, "A chapter has from 1 to 120 pages."
 
+pub type Note = Text where it.char_count() <= 120, "Keep a note to 120 characters."
+
 pub data Chapter {
   title: Title,
   page_count: PageCount,  // Pages are numbered from 1.
   first_deadline: Moment,
   deadline: Moment,
+  notes: Map<Int, Note> = Map(),  // by page
   inking: Desk = Desk {},
   backgrounds: Desk = Desk {},
 }

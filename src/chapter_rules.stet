@@ -14,7 +14,8 @@ pub fn only_editor_moves_deadline(role: Role?, was: Chapter, now: Chapter) -> Bo
 }
 
 pub fn only_artist_edits(role: Role?, was: Chapter, now: Chapter) -> Bool {
-  role == :artist or (now.title == was.title and now.page_count == was.page_count)
+  role == :artist
+    or (now.title == was.title and now.page_count == was.page_count and now.notes == was.notes)
 }
 
 pub fn each_side_keeps_its_own(role: Role?, was: Chapter, now: Chapter) -> Bool {

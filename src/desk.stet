@@ -1,4 +1,5 @@
 // One side's work on a chapter: the artist's, or the assistants'.
+import ../share/hours { Estimate }
 
 pub const undo_window = 15m
 
@@ -9,7 +10,11 @@ pub data Started { page: Int, start: CheckIn }
 pub data Finished { page: Int, start: CheckIn, finish: CheckIn }
 
 // A side has one page in hand at a time. `done` is in the order that its pages were started.
-pub data Desk { done: List<Finished> = [], current: Started? = none }
+pub data Desk {
+  estimates: Map<Int, Estimate> = Map(),  // by page
+  done: List<Finished> = [],
+  current: Started? = none,
+}
 
 pub fn Desk.has_finished(self, page: Int) -> Bool { @done.any(it => it.page == page) }
 

@@ -5,6 +5,7 @@ import ./account
 import ./account_mail
 import ./chapters
 import ./check_ins
+import ./pages
 import ./reset
 import ./state { database }
 import ./studios
@@ -22,6 +23,7 @@ pub fn add(edit router: backend.Router) {
   account.add_routes(edit router)
   chapters.add_routes(edit router)
   check_ins.add_routes(edit router)
+  pages.add_routes(edit router)
   reset.add_routes(edit router)
   studios.add_routes(edit router)
   team.add_routes(edit router)

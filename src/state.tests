@@ -112,6 +112,7 @@ test "only the artist changes a chapter's details" {
   other = each("ken", "emi", "mal")
   expect not may_edit(other, it => it.title = "Two")
   expect not may_edit(other, it => it.page_count = 5)
+  expect not may_edit(other, it => it.notes[1] = "Rain")
 }
 
 fn finish_current(edit own: Desk) { own.done.push(finished(own.current.take()?.page else never)) }
@@ -136,4 +137,10 @@ test "a page that's started keeps its place" {
   expect may_edit("aoi", 15m, it => it.inking.current = none)
   expect not may_edit("aoi", 15m + 1ms, it => it.inking.current = none)
   expect not may_edit("ken", 16m, it => it.backgrounds.current = none)
+}
+
+test "each side changes only its own estimates, and an editor has none" {
+  id = each("aoi", "ken", "emi", "mal")
+  expect may_edit(id, it => it.inking.estimates[2] = 1.00) == (id == "aoi")
+  expect may_edit(id, it => it.backgrounds.estimates[2] = 1.00) == (id == "ken")
 }
