@@ -9,9 +9,36 @@ pub spec fn finish(jobs: [Job], artist: Int, assistants: Int) -> Int {
   finish(jobs[1..], inked, max(inked, assistants) + jobs[0].backgrounds)
 }
 
+// Whatever has been started, no order of the rest ends sooner than one that follows the rule.
+pub proof fn nothing_is_sooner_after(
+  started: [Job],
+  ordered: [Job],
+  other: [Job],
+  artist: Int,
+  assistants: Int,
+) {
+  require is_in_order(ordered) and is_permutation(ordered, other)
+  claim finish(started + ordered, artist, assistants) <= finish(started + other, artist, assistants)
+  decreases started.size
+
+  if started.is_empty() {
+    nothing_is_sooner(ordered, other, artist, assistants)
+    return
+  }
+
+  inked = artist + started[0].inking
+  nothing_is_sooner_after(
+    started[1..],
+    ordered,
+    other,
+    inked,
+    max(inked, assistants) + started[0].backgrounds,
+  )
+}
+
 // No order of the same jobs ends sooner than one that follows the rule, however much work either
 // side already has in hand.
-pub proof fn nothing_is_sooner(ordered: [Job], other: [Job], artist: Int, assistants: Int) {
+proof fn nothing_is_sooner(ordered: [Job], other: [Job], artist: Int, assistants: Int) {
   require is_in_order(ordered) and is_permutation(ordered, other)
   claim finish(ordered, artist, assistants) <= finish(other, artist, assistants)
   decreases ordered.size

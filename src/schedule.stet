@@ -9,6 +9,36 @@ pub fn Span.length(self) -> Int { @to - @from }
 
 pub data Slot { page: Int, inking: Span, backgrounds: Span }
 
+// The started pages keep their places, and the waiting ones follow by Johnson's rule.
+pub fn plan(started: [Job], waiting: [Job]) -> List<Slot> {
+  claim result.size == started.size + waiting.size
+  claim every i in 0..started.size { has_time_for(result[i], started[i]) }
+  claim every i in 0..waiting.size {
+    has_time_for(result[started.size + i], johnson.order(waiting)[i])
+  }
+
+  claim every slot in result { slot.inking.to <= slot.backgrounds.from }
+  claim is_one_at_a_time(result)
+
+  // No other order of the waiting pages would finish the chapter sooner.
+  claim every other: List<Job> {
+    if is_permutation(waiting, other) { end_of(result) <= optimality.finish(started + other, 0, 0) }
+  }
+
+  ordered = johnson.order(waiting)
+  prove every other: List<Job> {
+    if is_permutation(waiting, other) {
+      optimality.finish(started + ordered, 0, 0) <= optimality.finish(started + other, 0, 0)
+    }
+  } by {
+    if is_permutation(waiting, other) {
+      optimality.nothing_is_sooner_after(started, ordered, other, 0, 0)
+    }
+  }
+
+  lay_out(started + ordered)
+}
+
 // The artist inks one page after another. The assistants take each as soon as it's inked and
 // they've finished the one before.
 pub fn lay_out(jobs: [Job]) -> List<Slot> {

@@ -34,3 +34,8 @@ test "the idle stretches are just the minutes without backgrounds" (minutes: Lis
   // One wait is never reported as two.
   expect stretches.all(it => it.from < it.to and not stretches.any(next => next.from == it.to))
 }
+
+test "a started page keeps its place, though the rule would put it last" {
+  jobs = jobs_of([(9, 1), (5, 2), (1, 6)])
+  expect plan(jobs[..1], jobs[1..]).map(slot => slot.page) == [1, 3, 2]
+}

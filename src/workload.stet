@@ -1,0 +1,89 @@
+// How much work a chapter has left, from its estimates and check-ins.
+import ../share/hours { minutes_in }
+import ../share/working_hours { WorkingHours }
+import ./chapter { Chapter }
+import ./desk { Desk }
+import ./johnson { Job, Minutes }
+
+const first_guess = 180
+
+// Work that's past its estimate isn't over until someone says so.
+const overrun_allowance = 15
+
+// What one side expects of a page.
+pub fn expected_minutes(own: Desk, page_count: Int, page: Int) -> Minutes {
+  if own.estimates.get(page) is some(estimate) {
+    minutes_in(estimate)
+  } else {
+    guess(own, page_count)
+  }
+}
+
+// What a page with no estimate is planned at. A chapter that was shortened may still have
+// estimates for pages past its end.
+pub fn guess(own: Desk, page_count: Int) -> Minutes {
+  var total = 0, count = 0
+  for page, estimate in own.estimates {
+    if page > page_count { continue }
+    total += minutes_in(estimate)
+    count += 1
+  }
+
+  if count == 0 { first_guess } else { total / count }
+}
+
+// The working minutes since `start`. That's never negative, even if the server's clock is set back.
+pub fn minutes_between(hours: WorkingHours, start: Moment, end: Moment) -> Size {
+  max(0, hours.clock_at(end) - hours.clock_at(start))
+}
+
+fn minutes_left(
+  own: Desk,
+  page_count: Int,
+  page: Int,
+  hours: WorkingHours,
+  now: Moment,
+) -> Minutes {
+  if own.has_finished(page) { return 0 }
+  expected = expected_minutes(own, page_count, page)
+  started = own.current else return expected
+  if started.page != page { return expected }
+  spent = minutes_between(hours, started.start.at, now)
+  if spent <= expected { expected - spent } else { overrun_allowance }
+}
+
+// `started` is in the order that the assistants will finish those pages, and `waiting` in the
+// order of their numbers.
+pub data Workload { started: List<Job>, waiting: List<Job> }
+
+pub fn of(chapter: Chapter, hours: WorkingHours, now: Moment) -> Workload {
+  Workload {
+    started: started_pages(chapter).map(page => job_for(chapter, page, hours, now)),
+    waiting: waiting_pages(chapter).map(page => job_for(chapter, page, hours, now)),
+  }
+}
+
+fn job_for(chapter: Chapter, page: Int, hours: WorkingHours, now: Moment) -> Job {
+  Job {
+    page,
+    inking: minutes_left(chapter.inking, chapter.page_count, page, hours, now),
+    backgrounds: minutes_left(chapter.backgrounds, chapter.page_count, page, hours, now),
+  }
+}
+
+// The assistants finish the page that they have, and take the others as the artist started them.
+fn started_pages(chapter: Chapter) -> List<Int> {
+  var pages =
+    chapter.inking.started_pages().filter(page => not chapter.backgrounds.has_started(page))
+  if chapter.backgrounds.current is some(started) { pages.insert(0, started.page) }
+  pages
+}
+
+fn waiting_pages(chapter: Chapter) -> List<Int> {
+  var pages = List<Int>()
+  for page in 1..=chapter.page_count {
+    if not chapter.inking.has_started(page) { pages.push(page) }
+  }
+
+  pages
+}
