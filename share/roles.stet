@@ -20,3 +20,5 @@ pub table Side | label: Str    | action: Action {
   inking       | "Inking"      | :ink
   backgrounds  | "Backgrounds" | :draw_backgrounds
 }
+
+pub fn Role.side(self) -> Side? { Side.all.first_where(side => @may(side.action)) }

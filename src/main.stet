@@ -13,7 +13,6 @@ import server/http
 import server/private_rows
 import server/saved_state
 import ./access
-import ./schedule
 import ./routes
 import ./state { database }
 

@@ -1,0 +1,131 @@
+// All that a chapter's screens show.
+import server/backend { Now, User }
+import ../share/hours { Estimate }
+import ../share/roles { Role, Side }
+import ../share/working_hours { WorkingHours }
+import ./access
+import ./account
+import ./chapter { Chapter }
+import ./chapters { Details }
+import ./check_ins { Undoable }
+import ./desk { Step }
+import ./forecast { Forecast, Idle, Outlook, Period }
+import ./state { State }
+import ./workload
+
+pub type Progress = waiting | under_way | done
+
+// One side's work on one page. Its period has the real times where they're known, and otherwise
+// the planned ones.
+pub data Work {
+  progress: Progress,
+  period: Period,
+  estimate: Estimate?,
+  minutes: Int,  // The estimate, or the guess that stands in for it.
+  is_overdue: Bool = false,
+  started_by: Text? = none,
+}
+
+pub data Page { key number: Int, note: Text, inking: Work, backgrounds: Work }
+
+pub data Activity { who: Text, side: Side, step: Step, page: Int, at: Moment }
+
+pub data Board {
+  studio_id: Text,
+  studio: Text,
+  hours: WorkingHours,
+  my_role: Role,
+  now: Moment,
+  details: Details,
+  first_deadline: Moment,
+  outlook: Outlook,
+  pages: List<Page>,  // in the order of inking
+  idle: List<Idle>,
+  minutes_saved: Int,
+  activity: List<Activity>,  // newest first
+  undoable: Undoable?,       // by this user
+  other_open_chapters: Int,
+}
+
+const activity_shown = 6
+
+export query show(user: User, db: State, now: Now, id: Text) -> Board {
+  (viewer, chapter) = access.chapter(db, user, id)
+  studio = viewer.studio(db)
+  forecast = Forecast(chapter, studio.hours, now)
+  Board {
+    studio_id: viewer.studio_id,
+    studio: studio.name,
+    hours: studio.hours,
+    my_role: viewer.role,
+    now: forecast.now,
+    details: Details(chapter),
+    first_deadline: chapter.first_deadline,
+    outlook: forecast.outlook(),
+    pages: forecast.order().map(number => Page {
+      number,
+      note: chapter.notes.get(number) else "",
+      inking: shown_work(db, forecast, :inking, number),
+      backgrounds: shown_work(db, forecast, :backgrounds, number),
+    }),
+    idle: forecast.idle(),
+    minutes_saved: forecast.minutes_saved(),
+    activity: latest_activity(db, chapter),
+    undoable: undoable(chapter, viewer.role, now),
+    other_open_chapters: viewer.chapters(db).count(((other_id, other)) => {
+      other_id != id and other.backgrounds.done.size < other.page_count
+    }),
+  }
+}
+
+fn shown_work(db: State, forecast: Forecast, side: Side, page: Int) -> Work {
+  own = forecast.chapter.desk(side)
+  estimate = own.estimates.get(page)
+  minutes = workload.expected_minutes(own, forecast.chapter.page_count, page)
+  if own.done.first_where(it => it.page == page) is some(done) {
+    period = Period { from: done.start.at, to: done.finish.at }
+    return Work { progress: :done, period, estimate, minutes }
+  }
+
+  planned = forecast.period(side, page)
+  if own.current is some(started) and started.page == page {
+    return Work {
+      progress: :under_way,
+      period: Period { from: started.start.at, to: planned.to },
+      estimate,
+      minutes,
+      is_overdue: workload.minutes_between(forecast.hours, started.start.at, forecast.now)
+        > minutes,
+      started_by: account.name_of(db, started.start.by),
+    }
+  }
+
+  Work { progress: :waiting, period: planned, estimate, minutes }
+}
+
+fn latest_activity(db: State, chapter: Chapter) -> List<Activity> {
+  var activity = List<Activity>()
+  for side in Side.all {
+    for entry in chapter.desk(side).entries() {
+      who = account.name_of(db, entry.check_in.by)
+      activity.push(Activity {
+        who,
+        side,
+        step: entry.step,
+        page: entry.page,
+        at: entry.check_in.at,
+      })
+    }
+  }
+
+  activity.sort_by(it => it.at.ms())
+  activity.reverse()
+  activity.truncate(activity_shown)
+  activity
+}
+
+fn undoable(chapter: Chapter, role: Role, now: Moment) -> Undoable? {
+  side = try role.side()
+  latest = try chapter.desk(side).latest_entry()
+  if check_ins.undo_refusal(chapter, side, latest, now) is none { Undoable(latest) } else { none }
+}

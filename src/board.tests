@@ -1,0 +1,131 @@
+import calls
+import tasks
+import server/scenarios { kill, start, wait }
+import ../share/japan_time { moment_text }
+import ./chapters { open_chapter }
+import ./check_ins { refusal, work_on }
+import ./main { play }
+import ./pages { EstimateChange }
+import ./team { Crew, new_crew }
+
+with scenarios
+
+// Opens a chapter with these hours of inking and of backgrounds, and returns its id.
+pub fn estimated_chapter(
+  crew: Crew,
+  hours: [(Estimate, Estimate)],
+  title: chapter.Title = "The Night Ferry",
+) -> Text {
+  id = open_chapter(crew, hours.size, title)
+  var inking = List<EstimateChange>(), backgrounds = List<EstimateChange>()
+  for i, both in hours {
+    inking.push(EstimateChange { page: i + 1, was: none, now: both.0 })
+    backgrounds.push(EstimateChange { page: i + 1, was: none, now: both.1 })
+  }
+
+  crew.artist.send(Server.pages.estimate(id, :inking, inking))
+  crew.assistant.send(Server.pages.estimate(id, :backgrounds, backgrounds))
+  id
+}
+
+// Worked by hand, in working hours from Monday at 18:00, with days from 10:00 to 22:00:
+//
+//     page          2      4      3       5       1
+//     inking       0-1    1-4    4-13   13-23   23-28
+//     backgrounds  1-7    7-15  15-22   23-27   28-30
+//
+// By their numbers, the pages would take 34 hours.
+pub fn textbook_chapter(crew: Crew) -> Text {
+  estimated_chapter(crew, [(5.00, 2.00), (1.00, 6.00), (9.00, 7.00), (3.00, 8.00), (10.00, 4.00)])
+}
+
+fn board_of(crew: Crew, id: Str) -> Board { crew.editor.send(Server.board.show(id)) }
+
+fn order_of(crew: Crew, id: Str) -> List<Int> { board_of(crew, id).pages.map(page => page.number) }
+
+fn waits(board: Board) -> List<(Text, Int, Int?)> {
+  board.idle.map(it => (moment_text(it.period.from), it.minutes, it.waiting_for))
+}
+
+test "the plan is the one that was worked by hand" {
+  play(() => {
+    crew = new_crew()
+    board = board_of(crew, textbook_chapter(crew))
+    expect board.pages.map(page => page.number) == [2, 4, 3, 5, 1]
+    expect moment_text(board.outlook.finish) == "Thu 4 Mar, 12:00"
+    expect board.outlook.spare_minutes == 6 * 60 and board.minutes_saved == 4 * 60
+    expect waits(board) == [
+      ("Mon 1 Mar, 18:00", 60, some(2)),
+      ("Wed 3 Mar, 16:00", 60, some(5)),
+      ("Wed 3 Mar, 21:00", 60, some(1)),
+    ]
+  })
+}
+
+test "a started page keeps its place through new estimates and a restart" {
+  play(() => {
+    crew = new_crew()
+    id = textbook_chapter(crew)
+    crew.artist.send(Server.check_ins.start(id, :inking, 1))
+    expect order_of(crew, id) == [1, 2, 4, 3, 5]
+    crew.artist.send(pages.estimating(id, :inking, 5, 10.00, 0.50))
+    crew.assistant.send(pages.estimating(id, :backgrounds, 1, 2.00, 0.00))
+    kill()
+    start([])
+    expect order_of(crew, id) == [1, 5, 2, 4, 3]
+  })
+}
+
+test "pages that need no backgrounds leave the assistants idle to the end" {
+  play(() => {
+    crew = new_crew()
+    board = board_of(crew, estimated_chapter(crew, [(1.00, 0.00), (0.00, 1.00), (3.00, 0.00)]))
+    expect waits(board) == [("Mon 1 Mar, 19:00", 180, none)]
+    expect moment_text(board.outlook.finish) == "Mon 1 Mar, 22:00"
+    expect board.pages.all(page => page.backgrounds.period.to <= board.outlook.finish)
+  })
+}
+
+test "a check-in can be undone for 15 minutes, by its own side, once" {
+  play(() => {
+    crew = new_crew()
+    (id, aoi) = (textbook_chapter(crew), copy crew.artist)
+    work_on(aoi, id, :inking, 5)
+    undo_finish = undoing(crew, id)
+    expect crew.editor.send(undo_finish) fails e and e.kind is :forbidden
+    expect crew.assistant.send(undo_finish) fails e and e.kind is :forbidden
+    aoi.send(undo_finish)
+    expect refusal(aoi, undo_finish) == "That's no longer the latest check-in."
+    expect board_of(crew, id).pages[0].inking.progress is :under_way
+    aoi.send(undoing(crew, id))
+    expect order_of(crew, id) == [2, 4, 3, 5, 1]
+
+    aoi.send(Server.check_ins.start(id, :inking, 3))
+    too_late = undoing(crew, id)
+    wait(15m + 1s)
+    expect refusal(aoi, too_late) == "A check-in can only be undone for 15 minutes."
+    expect aoi.send(Server.board.show(id)).undoable is none
+  })
+}
+
+fn undoing(crew: Crew, id: Str) -> calls.ExportCall<()> {
+  latest = crew.artist.send(Server.board.show(id)).undoable else panic("there's nothing to undo")
+  Server.check_ins.undo(id, :inking, calls.Seen.of(latest))
+}
+
+test "if the artist undoes a finish just as the assistants start that page, only one succeeds" {
+  play(() => {
+    simulate(only: [], () => {
+      crew = new_crew()
+      id = estimated_chapter(crew, [(1.00, 1.00)])
+      work_on(crew.artist, id, :inking, 1)
+      racers = [
+        (copy crew.artist, undoing(crew, id)),
+        (copy crew.assistant, Server.check_ins.start(id, :backgrounds, 1)),
+      ]
+      refusals = tasks.map_index(2, i => refusal(racers[i].0, racers[i].1))
+      expect refusals == ["", "Page 1 isn't inked yet, so its backgrounds have to wait."]
+        or refusals == ["The assistants have already started on that page.", ""]
+    })
+  })
+}

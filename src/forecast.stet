@@ -1,0 +1,89 @@
+// A chapter's plan, in real dates and times.
+import ../share/roles { Side }
+import ../share/working_hours { WorkingHours }
+import ./chapter { Chapter }
+import ./schedule { Slot, Span }
+import ./workload { Workload }
+
+pub data Period { from: Moment, to: Moment }
+
+// A stretch in which the assistants have nothing to do. It ends when the page `waiting_for` is
+// inked, which is none if no page that's left needs backgrounds.
+pub data Idle { period: Period, minutes: Int, waiting_for: Int? }
+
+// How a chapter stands against its deadline.
+pub data Outlook {
+  deadline: Moment,
+  finish: Moment,  // This is projected until the chapter is finished.
+  is_finished: Bool,
+  spare_minutes: Int,  // These are working minutes, and negative if it's late.
+  page_count: Int,
+  inked_count: Int,
+  finished_count: Int,
+}
+
+pub type Forecast {
+  pub readonly chapter: Chapter,
+  pub readonly hours: WorkingHours,
+  pub readonly now: Moment,
+  left: Workload,
+  slots: List<Slot>,
+}
+
+pub fn Forecast.new(chapter: Chapter, hours: WorkingHours, exact_now: Moment) -> Forecast {
+  // In whole minutes, so that an open screen is only sent a new plan once a minute.
+  now = Moment.from_ms(exact_now.ms().floor_div(60_000) * 60_000)
+  left = workload.of(chapter, hours, now)
+  Forecast { chapter, hours, now, slots: schedule.plan(left.started, left.waiting), left }
+}
+
+// Every page: those that the artist has started, and then the rest as they should be inked.
+pub fn Forecast.order(self) -> List<Int> {
+  @chapter.inking.started_pages() + @slots[@left.started.size..].map(slot => slot.page)
+}
+
+// When what's left of this work is planned. The page mustn't be finished.
+pub fn Forecast.period(self, side: Side, page: Int) -> Period {
+  slot = @slots.first_where(it => it.page == page) else panic("every unfinished page has a slot")
+  @period_of(if side is :inking { slot.inking } else { slot.backgrounds })
+}
+
+// Work that takes no time stays at the end of its day, and doesn't move to the next morning.
+fn Forecast.period_of(self, span: Span) -> Period {
+  to = @end_after(span.to)
+  Period { from: min(to, @hours.start_at(@hours.clock_at(@now) + span.from)), to }
+}
+
+fn Forecast.end_after(self, minutes: Int) -> Moment {
+  max(@now, @hours.end_at(@hours.clock_at(@now) + minutes))
+}
+
+pub fn Forecast.idle(self) -> List<Idle> {
+  schedule.idle_stretches(@slots).map(span => Idle {
+    period: @period_of(span),
+    minutes: span.length(),
+    waiting_for: @slots.first_where(
+      it => it.backgrounds.from == span.to and it.backgrounds.length() > 0
+    )?.page,
+  })
+}
+
+// How much later it would finish if the waiting pages were inked by their numbers.
+pub fn Forecast.minutes_saved(self) -> Int {
+  schedule.end_of(schedule.lay_out(@left.started + @left.waiting)) - schedule.end_of(@slots)
+}
+
+pub fn Forecast.outlook(self) -> Outlook {
+  Chapter { deadline, page_count, inking, backgrounds, .. } = @chapter
+  finished_at = if @slots.is_empty() { backgrounds.done.last()?.finish.at } else { none }
+  finish = finished_at else @end_after(schedule.end_of(@slots))
+  Outlook {
+    deadline,
+    finish,
+    is_finished: finished_at is not none,
+    spare_minutes: @hours.clock_at(deadline) - @hours.clock_at(finish),
+    page_count,
+    inked_count: inking.done.size,
+    finished_count: backgrounds.done.size,
+  }
+}
