@@ -3,13 +3,22 @@
 /* Black ink on manuscript paper, with the blue pencil that artists use for notes to assistants. */
 @palette { color: #1f6fb2; gray: warm; buttons: ink }
 
-:root { --radius: 6px }
+:root {
+  --radius: 6px;
+  --font-heading: "Hiragino Mincho ProN", "Yu Mincho", Georgia, "Liberation Serif", serif;
+
+  /* The artist's work is always this color, the assistants' the next, and their waiting the last. */
+  --ink: light-dark(#22201e, #ece8e1);
+  --tone: light-dark(#2b78bd, #6db3ee);
+  --idle: light-dark(#b96a00, #f0b04a);
+}
 
 .me { display: flex; align-items: center; gap: 0.5rem; color: inherit; text-decoration: none }
 .back { display: inline-flex; align-items: center; gap: 0.25rem; font-size: 0.875rem; text-decoration: none }
 .short-form { max-width: 28rem }
 .field-pair { display: grid; grid-template-columns: repeat(auto-fit, minmax(9rem, 1fr)); gap: 1rem; align-items: start }
 .weekdays { display: flex; flex-wrap: wrap; gap: 0.5rem 1rem }
+footer .apart { margin-inline-end: auto }
 .invitation { border-color: var(--primary-text) }
 .team .invited { opacity: 0.5 }
 

@@ -1,6 +1,9 @@
+import test_tabs { css }
 import time
 import server/scenarios { wait }
 import ./account { joined }
+import ./board { textbook_chapter }
+import ./check_ins
 import ./main { play }
 import ./team { Crew, new_crew }
 
@@ -72,5 +75,86 @@ test "only the artist changes or deletes a chapter" {
     crew.artist.send(Server.chapters.delete(id, Seen.of(second)))
     expect crew.artist.send(Server.chapters.delete(id, Seen.of(second))) fails e
       and e.kind is :not_found
+  })
+}
+
+// ## Through the page
+
+test "the artist opens a chapter, lengthens it and deletes it" with test_tabs {
+  play(() => {
+    tab = new_crew().artist.open_tab("/")
+    tab.click("New chapter of Harbor Lights")
+    tab.type("Title", "Low Tide")
+    tab.type("Pages", "3")
+    tab.type("Deadline", "2027-02-27")
+    tab.click("Open chapter")
+    expect tab.is_visible("That time has already passed in Japan.")
+    tab.type("Deadline", "2027-03-02")
+    tab.click("Open chapter")
+
+    // Three pages at three hours a side take twelve, which is just what's left.
+    expect tab.texts(css("#finish dd")) == ["Tue 2 Mar, 18:00", "Just in time"]
+    expect not tab.is_visible("Move deadline")
+    tab.click("Edit chapter")
+    tab.type("Pages", "4")
+    tab.click("Save")
+    expect tab.texts(css("#finish dd")) == ["Tue 2 Mar, 21:00", "Late by 3h of work"]
+
+    tab.click("Edit chapter")
+    tab.click("Delete chapter")
+    tab.click("Delete it")
+    expect tab.is_visible("No chapter is under way. Open one to plan its pages.")
+  })
+}
+
+test "the editor sees the projected finish, and everyone sees the deadline move" with test_tabs {
+  play(() => {
+    crew = new_crew()
+    path = "/chapters/{textbook_chapter(crew)}"
+    (editor, artist) = (crew.editor.open_tab(path), crew.artist.open_tab(path))
+    expect editor.texts(css("#finish dd")) == ["Thu 4 Mar, 12:00", "6h of work to spare"]
+    expect editor.texts(css("#idle dd")) == ["3h", "In 3 stretches"]
+    expect not editor.is_visible("Edit chapter")
+    editor.click("Move deadline")
+    editor.type("Date", "2027-03-03")
+    editor.type("Time in Japan", "20:30")
+    editor.click("Move it")
+    wait(3s)
+    expect artist.texts(css("#deadline dd")) == ["Wed 3 Mar, 20:30", "Moved from Thu 4 Mar, 18:00"]
+    expect artist.texts(css("#finish dd")) == ["Thu 4 Mar, 12:00", "Late by 3h 30m of work"]
+  })
+}
+
+test "a chapter that nobody touches slips past its deadline" with test_tabs {
+  play(() => {
+    crew = new_crew()
+    id = textbook_chapter(crew)
+    wait(73h)
+    tab = crew.editor.open_tab("/chapters/{id}")
+    expect tab.texts(css("#deadline dd")) == ["Thu 4 Mar, 18:00", "This has passed"]
+    expect tab.texts(css("#finish dd")) == ["Sun 7 Mar, 13:00", "Late by 31h of work"]
+  })
+}
+
+test "the home screen lists open chapters by deadline, and folds the finished away" with test_tabs {
+  play(() => {
+    crew = new_crew()
+    (ferry, extra) = (textbook_chapter(crew), open_chapter(crew, 1, "Extra"))
+    _ = crew.editor.send(
+      Server.chapters.open(crew.studio, Details { title: "Rush", page_count: 2 }, in_march(2, 12))
+    )
+    check_ins.work_on(crew.artist, ferry, :inking, 2)
+    check_ins.work_on(crew.artist, extra, :inking, 1)
+    check_ins.work_on(crew.assistant, extra, :backgrounds, 1)
+
+    tab = crew.assistant.open_tab("/")
+    expect not tab.is_visible("New chapter of Harbor Lights")
+    tab.click("1 finished chapter")
+    expect tab.texts(css(".chapter-card h3")) == ["Rush", "The Night Ferry", "Extra"]
+    expect tab.texts(css(".page-pips + small"))
+      == ["0 of 2 finished, 0 inked", "0 of 5 finished, 1 inked", "1 of 1 finished, 1 inked"]
+    expect tab.texts(css(".chapter-card .status"))
+      == ["Late by 3h of work", "7h of work to spare", "36h of work to spare"]
+    expect (tab.count(css("i.inked")), tab.count(css("i.finished"))) == (2, 1)
   })
 }

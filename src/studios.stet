@@ -1,18 +1,30 @@
 // The studios that someone works in.
 import calls { Edit }
-import server/backend { Tx, User }
+import server/backend { Now, Tx, User }
 import server/private_rows { Private }
 import ../share/roles { Role }
 import ../share/working_hours { WorkingHours }
 import ./access
+import ./forecast { Forecast, Outlook }
 import ./state { State, Studio, StudioName }
 
-pub data ListedStudio { key id: Text, name: Text, my_role: Role }
+pub data ListedChapter { key id: Text, title: Text, outlook: Outlook }
 
-export query mine(user: User, db: State) -> List<ListedStudio> {
+// Its chapters are in the order of their deadlines.
+pub data ListedStudio { key id: Text, name: Text, my_role: Role, chapters: List<ListedChapter> }
+
+export query mine(user: User, db: State, now: Now) -> List<ListedStudio> {
   access.own_studio_ids(db, user).map(id => {
     viewer = access.viewer(db, user, id)
-    ListedStudio { id, name: viewer.studio(db).name, my_role: viewer.role }
+    studio = viewer.studio(db)
+    var chapters = viewer.chapters(db).map(((chapter_id, chapter)) => ListedChapter {
+      id: chapter_id,
+      title: chapter.title,
+      outlook: Forecast(chapter, studio.hours, now).outlook(),
+    })
+
+    chapters.sort_by(chapter => chapter.outlook.deadline.ms())
+    ListedStudio { id, name: studio.name, my_role: viewer.role, chapters }
   })
 }
 

@@ -3,6 +3,7 @@ import calls { CallError }
 import site
 import ./layout { Layout }
 import ./account_screen
+import ./chapter_screen
 import ./home_screen
 import ./reset_screens
 import ./sign_in { SignInForm }

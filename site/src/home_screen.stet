@@ -1,11 +1,11 @@
 // The first screen, with someone's invitations and each studio that they work in.
 import calls
-import icons { Icon }
 import router
 import widgets/dialog
-import ../../src/studios { ListedStudio }
+import ../../src/studios
 import ../../src/team { Invitation }
 import ./layout { Field, Shell }
+import ./studio_section { StudioSection }
 
 view HomeScreen() at "/" in Shell {
   live mine = await Server.studios.mine()
@@ -56,21 +56,6 @@ view InvitationCard(invitation: Invitation) {
       "Join"
     </button>
   </div>
-}
-
-view StudioSection(studio: ListedStudio) {
-  <section class="stack">
-    <header>
-      <hgroup><h2>{studio.name}</h2><p>"Your role: {studio.my_role.name}"</p></hgroup>
-      <a
-        class="button ghost"
-        href="/studios/{studio.id}"
-        aria-label="Team and hours of {studio.name}"
-      >
-        <Icon name={icons.users}/>"Team and hours"
-      </a>
-    </header>
-  </section>
 }
 
 view FirstVisit() {

@@ -1,0 +1,43 @@
+// One chapter. Everyone on the team sees the same plan, with the buttons for their own role.
+import icons { Icon }
+import ../../src/board { Board }
+import ./chapter_forms { DeadlineDialog, DetailsDialog }
+import ./layout { Shell }
+import ./outlook { OutlookFigures }
+
+view ChapterScreen(id: Text) at "/chapters/{id}" in Shell {
+  live board = await Server.board.show(id)
+
+  <title>{@board.details.title}</title>
+  <ChapterHeader id={id} board={@board}/>
+  <OutlookFigures board={@board}/>
+}
+
+view ChapterHeader(id: Text, board: Board) {
+  var is_editing = false
+  var is_moving = false
+
+  <header>
+    <hgroup>
+      <a class="back" href="/"><Icon name={icons.arrow_left}/>"All chapters"</a>
+      <h1>{board.details.title}</h1>
+      <p>"{board.studio} · Your role: {board.my_role.name}"</p>
+    </hgroup>
+    if board.my_role.may(:edit_chapter) {
+      <button class="ghost" on.click={@is_editing = true}>
+        <Icon name={icons.pencil}/>"Edit chapter"
+      </button>
+    }
+    if board.my_role.may(:move_deadline) {
+      <button class="primary" on.click={@is_moving = true}>
+        <Icon name={icons.calendar_clock}/>"Move deadline"
+      </button>
+    }
+  </header>
+  if @is_editing {
+    <DetailsDialog id={id} details={board.details} on.close={@is_editing = false}/>
+  }
+  if @is_moving {
+    <DeadlineDialog id={id} deadline={board.outlook.deadline} on.close={@is_moving = false}/>
+  }
+}

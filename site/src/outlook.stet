@@ -1,0 +1,58 @@
+// How a chapter stands against its deadline.
+import ../../share/japan_time { moment_text }
+import ../../src/board { Board }
+import ../../src/forecast { Outlook }
+import ./wording { duration }
+
+pub view OutlookFigures(board: Board) {
+  live outlook = board.outlook
+  live idle_minutes = board.idle.sum(idle => idle.minutes)
+
+  <dl class="stats">
+    <div id="finish">
+      <dt>
+        if @outlook.is_finished { "Finished" } else { "Projected finish" }
+      </dt>
+      <dd>{moment_text(@outlook.finish)}</dd>
+      <dd><Verdict outlook={@outlook}/></dd>
+    </div>
+    <div id="deadline">
+      <dt>"Deadline"</dt>
+      <dd>{moment_text(@outlook.deadline)}</dd>
+      if @outlook.deadline < board.now and not @outlook.is_finished {
+        <dd class="danger">"This has passed"</dd>
+      } else if @outlook.deadline != board.first_deadline {
+        <dd>"Moved from {moment_text(board.first_deadline)}"</dd>
+      } else {
+        <dd>"All times are Japan time"</dd>
+      }
+    </div>
+    <div id="idle">
+      <dt>"Assistants' idle time ahead"</dt>
+      if board.idle.is_empty() {
+        <dd>"None"</dd>
+      } else {
+        <dd>{duration(@idle_minutes)}</dd>
+        <dd>"In {board.idle.size.with_noun("stretch", "stretches")}"</dd>
+      }
+    </div>
+    <div id="progress">
+      <dt>"Pages finished"</dt>
+      <dd>"{@outlook.finished_count} of {@outlook.page_count}"</dd>
+      <dd>"{@outlook.inked_count} inked"</dd>
+    </div>
+  </dl>
+}
+
+pub view Verdict(outlook: Outlook) {
+  live is_late = outlook.finish > outlook.deadline
+
+  <span class="status" class.danger={@is_late} class.success={not @is_late}>
+    match (@is_late, outlook.spare_minutes == 0) {
+      (true, true) => "After the deadline"
+      (true, false) => "Late by {duration(-outlook.spare_minutes)} of work"
+      (false, true) => "Just in time"
+      (false, false) => "{duration(outlook.spare_minutes)} of work to spare"
+    }
+  </span>
+}
