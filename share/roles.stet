@@ -16,9 +16,9 @@ pub table Role.may(self, action: Action) -> Bool {
 }
 
 // The two stages of a page. The artist has one, and the assistants share the other.
-pub table Side | label: Str    | action: Action {
-  inking       | "Inking"      | :ink
-  backgrounds  | "Backgrounds" | :draw_backgrounds
+pub table Side | label: Str    | worker: Str  | action: Action {
+  inking       | "Inking"      | "Artist"     | :ink
+  backgrounds  | "Backgrounds" | "Assistants" | :draw_backgrounds
 }
 
 pub fn Role.side(self) -> Side? { Side.all.first_where(side => @may(side.action)) }

@@ -17,6 +17,8 @@
 .back { display: inline-flex; align-items: center; gap: 0.25rem; font-size: 0.875rem; text-decoration: none }
 .short-form { max-width: 28rem }
 .field-pair { display: grid; grid-template-columns: repeat(auto-fit, minmax(9rem, 1fr)); gap: 1rem; align-items: start }
+.inline-form { display: flex; flex-flow: row wrap; align-items: end; gap: 0.5rem }
+.inline-form > div { flex: 1 }
 .weekdays { display: flex; flex-wrap: wrap; gap: 0.5rem 1rem }
 footer .apart { margin-inline-end: auto }
 .invitation { border-color: var(--primary-text) }

@@ -1,7 +1,9 @@
 import calls { ExportCall }
 import tasks
-import server/scenarios { TestClient, kill }
+import test_tabs { BrowserTab, css }
+import server/scenarios { TestClient, kill, wait }
 import ./account { joined }
+import ./board { estimated_chapter, textbook_chapter }
 import ./chapters { Details, open_chapter }
 import ./main { play }
 import ./team { hired, new_crew }
@@ -16,7 +18,7 @@ pub fn refusal(person: TestClient, call: ExportCall<()>) -> Text {
 
 pub fn work_on(person: TestClient, id: Str, side: Side, page: Int, length: Duration = 0s) {
   person.send(Server.check_ins.start(id, side, page))
-  scenarios.wait(length)
+  wait(length)
   person.send(Server.check_ins.finish(id, side, page))
 }
 
@@ -105,5 +107,109 @@ test "a check-in is saved once, even if the server crashes or its disk fails" {
     kill()
     scenarios.start([])
     expect refusal(crew.artist, Server.check_ins.finish(id, :inking, 2)) == ""
+  })
+}
+
+// ## Through the page
+
+fn headlines(tab: BrowserTab) -> List<Text> { tab.texts(css(".desk h2")) }
+
+fn still_to_ink(tab: BrowserTab) -> List<Text> { tab.texts(css("#waiting-pages text")) }
+
+test "a page passes from the artist to the assistants, while the editor watches" with test_tabs {
+  play(() => {
+    crew = new_crew()
+    path = "/chapters/{textbook_chapter(crew)}"
+    (aoi, ken, emi) =
+      (crew.artist.open_tab(path), crew.assistant.open_tab(path), crew.editor.open_tab(path))
+    expect headlines(emi) == ["Ink next: page 2", "Waiting for page 2"]
+    expect still_to_ink(emi) == ["2", "4", "3", "5", "1"]
+    expect emi.texts(css("#waiting-pages .hours"))
+      == ["1h", "6h", "3h", "8h", "9h", "7h", "10h", "4h", "5h", "2h"]
+    expect emi.texts(css("#saving strong")) == ["4h sooner"]
+    expect aoi.has_text(css("#desk-inking"), "1h of inking gives them 6h of work")
+    expect ken.is_visible("Its inking should end Mon 1 Mar, 19:00.")
+    expect ken.count(css(".desk button")) == 0
+
+    aoi.click("Start page 2")
+    wait(30m)
+    expect aoi.is_visible("Aoi started Mon 1 Mar, 18:00. It should be done Mon 1 Mar, 19:00.")
+    aoi.click("Finish page 2")
+    wait(3s)
+    expect headlines(ken) == ["Ink next: page 4", "Ready now: page 2"]
+    ken.click("Start page 2")
+    wait(3s)
+    expect headlines(emi) == ["Ink next: page 4", "Drawing page 2"]
+    expect emi.texts(css("#started-pages small")) == ["Backgrounds"]
+    expect emi.texts(css("#finish dd")) == ["Thu 4 Mar, 11:30", "6h 30m of work to spare"]
+    expect emi.texts(css("#progress dd")) == ["0 of 5", "1 inked"]
+    expect emi.count(css(".desk button")) == 0 and not aoi.is_visible("Undo finish of page 2")
+  })
+}
+
+test "the artist starts a page out of turn, and takes it back" with test_tabs {
+  play(() => {
+    crew = new_crew()
+    tab = crew.artist.open_tab("/chapters/{textbook_chapter(crew)}")
+    tab.click("Page 1")
+    expect tab.texts(css("dialog li small")) == [
+      "Planned for Wed 3 Mar, 17:00 to Wed 3 Mar, 22:00",
+      "Planned for Thu 4 Mar, 10:00 to Thu 4 Mar, 12:00",
+    ]
+
+    tab.click("Start page 1")
+    tab.click("Close")
+    expect headlines(tab)[0] == "Inking page 1" and still_to_ink(tab) == ["2", "4", "3", "5"]
+    expect tab.texts(css("#finish dd")) == ["Thu 4 Mar, 14:00", "4h of work to spare"]
+    tab.click("Undo start of page 1")
+    expect still_to_ink(tab) == ["2", "4", "3", "5", "1"]
+  })
+}
+
+test "work that runs over is flagged until it has a new estimate" with test_tabs {
+  play(() => {
+    crew = new_crew()
+    id = estimated_chapter(crew, [(1.00, 1.00)])
+    crew.artist.send(Server.check_ins.start(id, :inking, 1))
+    wait(90m)
+    tab = crew.artist.open_tab("/chapters/{id}")
+    expect tab.has_text(css("#desk-inking"), "It has run past the 1h planned")
+    expect tab.texts(css("#finish dd"))[0] == "Mon 1 Mar, 20:45"
+    tab.click("Page 1")
+    tab.type("Your estimate, in hours", "100")
+    tab.click("Save")
+    expect tab.is_visible("Enter from 0 to 99 hours.")
+    tab.type("Your estimate, in hours", "2.5")
+    tab.click("Save")
+    tab.click("Close")
+    expect tab.has_text(css("#desk-inking"), "It should be done Mon 1 Mar, 20:30.")
+  })
+}
+
+test "the slower of two assistants is told that the page is already finished" with test_tabs {
+  play(() => {
+    crew = new_crew()
+    id = estimated_chapter(crew, [(1.00, 1.00)])
+    work_on(crew.artist, id, :inking, 1)
+    crew.assistant.send(Server.check_ins.start(id, :backgrounds, 1))
+    yui = hired(crew.artist, crew.studio, "Yui", :assistant).open_tab("/chapters/{id}")
+    yui.set_network(:late_request(2s))
+    yui.click("Finish page 1")
+    crew.assistant.send(Server.check_ins.finish(id, :backgrounds, 1))
+    wait(10s)
+    expect yui.is_visible("Page 1 has already been finished.")
+    expect headlines(yui) == ["Every page is inked", "Every page is finished"]
+    expect yui.texts(css("#finish > *")) == ["Finished", "Mon 1 Mar, 18:00", "36h of work to spare"]
+  })
+}
+
+test "a check-in whose request or reply is lost is made once" with test_tabs {
+  play(() => {
+    crew = new_crew()
+    tab = crew.artist.open_tab("/chapters/{textbook_chapter(crew)}")
+    tab.set_network(each(:lost_request(1), :lost_reply(1), :repeat(5s)))
+    tab.click("Start page 2")
+    wait(45s)
+    expect headlines(tab)[0] == "Inking page 2" and not tab.has_text(css("body"), "already")
   })
 }

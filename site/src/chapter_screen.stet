@@ -1,9 +1,12 @@
 // One chapter. Everyone on the team sees the same plan, with the buttons for their own role.
 import icons { Icon }
+import ../../share/roles { Side }
 import ../../src/board { Board }
 import ./chapter_forms { DeadlineDialog, DetailsDialog }
+import ./desks { Desk }
 import ./layout { Shell }
 import ./outlook { OutlookFigures }
+import ./page_order { PageOrder }
 
 view ChapterScreen(id: Text) at "/chapters/{id}" in Shell {
   live board = await Server.board.show(id)
@@ -11,6 +14,10 @@ view ChapterScreen(id: Text) at "/chapters/{id}" in Shell {
   <title>{@board.details.title}</title>
   <ChapterHeader id={id} board={@board}/>
   <OutlookFigures board={@board}/>
+  <div class="columns">
+    for side in Side.all { <Desk id={id} board={@board} side={side}/> }
+  </div>
+  <PageOrder id={id} board={@board}/>
 }
 
 view ChapterHeader(id: Text, board: Board) {

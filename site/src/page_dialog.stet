@@ -1,0 +1,78 @@
+// One page, where its own side can change the estimate or start it out of turn.
+import widgets/dialog
+import ../../share/hours { Estimate }
+import ../../share/japan_time { moment_text }
+import ../../share/roles { Side }
+import ../../src/board { Board, Page, Work }
+import ../../src/pages { EstimateChange }
+import ./desks { CheckInButton }
+import ./layout { Field }
+import ./wording { duration, status }
+import ./work { work_of }
+
+pub view PageDialog(id: Text, board: Board, page: Page, on.close) {
+  live own_side = board.my_role.side()
+
+  <dialog.Dialog aria-label="About page {page.number}" on.close={on.close()}>
+    <hgroup>
+      <h2>"Page {page.number} " <span class="badge">{status(page)}</span></h2>
+      if not page.note.is_blank() { <p>{page.note}</p> }
+    </hgroup>
+    <ul class="list">
+      for side in Side.all {
+        own = work_of(page, side)
+        <li>
+          <div>{side.label}<small>{times(own)}</small></div>
+          <span>
+            {duration(own.minutes)} if own.estimate is none { ", a guess" }
+          </span>
+        </li>
+      }
+    </ul>
+    if @own_side is some(side) and work_of(page, side).progress is not :done {
+      <EstimateForm id={id} side={side} page={page}/>
+    }
+    <footer>
+      <button on.click={on.close()} autofocus>"Close"</button>
+      if @own_side is some(side) {
+        <CheckInButton
+          id={id}
+          board={board}
+          side={side}
+          page={page}
+          key={work_of(page, side).progress}
+        />
+      }
+    </footer>
+  </dialog.Dialog>
+}
+
+fn times(own: Work) -> Text {
+  (from, to) = (moment_text(own.period.from), moment_text(own.period.to))
+  match own.progress {
+    :waiting => "Planned for {from} to {to}"
+    :under_way => "Started {from}, expected by {to}"
+    :done => "Done from {from} to {to}"
+  }
+}
+
+view EstimateForm(id: Text, side: Side, page: Page) {
+  live saved = work_of(page, side).estimate
+
+  fn save(hours: Estimate?) {
+    await Server.pages.estimate(id, side, [
+      EstimateChange { page: page.number, was: @saved, now: hours },
+    ])
+  }
+
+  <form class="inline-form" on.submit={await save(form)}>
+    <Field
+      label="Your estimate, in hours"
+      name="hours"
+      inputmode="decimal"
+      value={@saved.map(wording.hours) else ""}
+      autocomplete="off"
+    />
+    <button>"Save"</button>
+  </form>
+}

@@ -1,0 +1,25 @@
+// Questions about a board that several views ask.
+import ../../share/roles { Side }
+import ../../src/board { Board, Page, Work }
+
+pub fn work_of(page: Page, side: Side) -> Work {
+  match side {
+    :inking => page.inking
+    :backgrounds => page.backgrounds
+  }
+}
+
+// The page that a side has in hand, or else the one that it should take next.
+pub fn next_page(board: Board, side: Side) -> Page? {
+  if board.pages.first_where(page => work_of(page, side).progress is :under_way) is some(page) {
+    return page
+  }
+
+  board.pages.first_where(page => work_of(page, side).progress is :waiting)
+}
+
+pub fn can_start(board: Board, side: Side, page: Page) -> Bool {
+  work_of(page, side).progress is :waiting
+    and (side is :inking or page.inking.progress is :done)
+    and not board.pages.any(other => work_of(other, side).progress is :under_way)
+}
