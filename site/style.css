@@ -15,6 +15,9 @@
 
 .me { display: flex; align-items: center; gap: 0.5rem; color: inherit; text-decoration: none }
 .back { display: inline-flex; align-items: center; gap: 0.25rem; font-size: 0.875rem; text-decoration: none }
+.with-aside { display: grid; gap: 2rem 2.5rem; align-items: start }
+.with-aside > .stack { --gap: 2rem }
+@media (width >= 60rem) { .with-aside { grid-template-columns: minmax(0, 1fr) 19rem } }
 .short-form { max-width: 28rem }
 .field-pair { display: grid; grid-template-columns: repeat(auto-fit, minmax(9rem, 1fr)); gap: 1rem; align-items: start }
 .inline-form { display: flex; flex-flow: row wrap; align-items: end; gap: 0.5rem }

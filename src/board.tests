@@ -1,11 +1,13 @@
 import calls
 import tasks
+import test_tabs { BrowserTab, css }
 import server/scenarios { kill, start, wait }
 import ../share/japan_time { moment_text }
 import ./chapters { open_chapter }
 import ./check_ins { refusal, work_on }
 import ./main { play }
 import ./pages { EstimateChange }
+import ./studios
 import ./team { Crew, new_crew }
 
 with scenarios
@@ -127,5 +129,97 @@ test "if the artist undoes a finish just as the assistants start that page, only
       expect refusals == ["", "Page 1 isn't inked yet, so its backgrounds have to wait."]
         or refusals == ["The assistants have already started on that page.", ""]
     })
+  })
+}
+
+// ## Through the page
+
+// Each bar in one lane of one day, as its label, left edge and width. The first day is 1.
+fn bars(tab: BrowserTab, day: Int, side: Side) -> List<Text> {
+  lane = ".day:nth-child({day + 1}) .lane-{side.name}"
+  var found = List<Text>()
+  for i, label in tab.texts(css("{lane} .bar")) {
+    style = tab.attribute(css("{lane} .bar:nth-child({i + 1})"), "style") else ""
+    place = style.replace("left: ", "").replace("width: ", "").replace(";", "")
+    found.push("{if label.is_empty() { "idle" } else { label }} {place}")
+  }
+
+  found
+}
+
+test "the timeline and the list of waits match the plan that was worked by hand" with test_tabs {
+  play(() => {
+    crew = new_crew()
+    tab = crew.editor.open_tab("/chapters/{textbook_chapter(crew)}")
+    expect tab.texts(css(".date")) == ["Mon 1 Mar", "Tue 2 Mar", "Wed 3 Mar", "Thu 4 Mar"]
+    expect tab.texts(css(".ruler span")) == ["10:00", "12:00", "14:00", "16:00", "18:00", "20:00"]
+    expect bars(tab, 1, :inking) == ["2 66.66% 8.33%", "4 75% 25%"]
+    expect bars(tab, 1, :backgrounds) == ["idle 66.66% 8.33%", "2 75% 25%"]
+    expect bars(tab, 2, :inking) == ["3 0% 75%", "5 75% 25%"]
+    expect bars(tab, 2, :backgrounds) == ["2 0% 25%", "4 25% 66.66%", "3 91.66% 8.33%"]
+    expect bars(tab, 3, :backgrounds)
+      == ["3 0% 50%", "idle 50% 8.33%", "5 58.33% 33.33%", "idle 91.66% 8.33%"]
+    expect bars(tab, 4, :inking).is_empty() and bars(tab, 4, :backgrounds) == ["1 0% 16.66%"]
+    expect tab.attribute(css(".day:nth-child(2) .now"), "style")?.contains("66.66%") == true
+    expect tab.attribute(css(".day:nth-child(5) .deadline"), "style")?.contains("66.66%") == true
+    expect tab.count(css(".now")) == 1 and tab.count(css(".late")) == 1
+
+    expect tab.texts(css("#waits div span"))
+      == ["Mon 1 Mar, 18:00 to 19:00", "Wed 3 Mar, 16:00 to 17:00", "Wed 3 Mar, 21:00 to 22:00"]
+    expect tab.texts(css("#waits small")) == [2, 5, 1].map(page => "Until page {page} is inked")
+    expect tab.texts(css("#waits .badge")) == ["1h", "1h", "1h"]
+  })
+}
+
+test "at night the timeline begins with the next working day, and skips days off" with test_tabs {
+  play(() => {
+    crew = new_crew()
+    id = textbook_chapter(crew)
+    usual = crew.artist.send(Server.studios.one(crew.studio)).settings
+    fewer = studios.Settings {
+      ..usual,
+      hours: WorkingHours { days: [:monday, :wednesday, :friday] },
+    }
+
+    _ = crew.artist.send(Server.studios.change(crew.studio, calls.Edit.of(usual, fewer)))
+    wait(5h)
+    tab = crew.editor.open_tab("/chapters/{id}")
+    expect tab.texts(css(".date")) == ["Wed 3 Mar", "Fri 5 Mar", "Mon 8 Mar"]
+    expect tab.texts(css("#finish dd")) == ["Mon 8 Mar, 16:00", "Late by 18h of work"]
+    expect tab.count(css(".now")) == 0 and tab.count(css(".late")) == 3
+    expect tab.attribute(css(".day:nth-child(2) .deadline"), "style")?.contains("100%") == true
+  })
+}
+
+test "the latest check-ins come first" with test_tabs {
+  play(() => {
+    crew = new_crew()
+    id = textbook_chapter(crew)
+    work_on(crew.artist, id, :inking, 2, 10m)
+    work_on(crew.assistant, id, :backgrounds, 2, 10m)
+    work_on(crew.artist, id, :inking, 4, 10m)
+    crew.assistant.send(Server.check_ins.start(id, :backgrounds, 4))
+    tab = crew.editor.open_tab("/chapters/{id}")
+    expect tab.texts(css("#activity span")) == [
+      "Ken started page 4's backgrounds",
+      "Aoi finished inking page 4",
+      "Aoi started inking page 4",
+      "Ken finished page 2's backgrounds",
+      "Ken started page 2's backgrounds",
+      "Aoi finished inking page 2",
+    ]
+
+    expect tab.texts(css("#activity small"))[0] == "Mon 1 Mar, 18:30"
+  })
+}
+
+test "the longest chapter still has a plan" with test_tabs {
+  play(() => {
+    crew = new_crew()
+    tab = crew.editor.open_tab(
+      "/chapters/{estimated_chapter(crew, List.filled(120, (Estimate(99.00), Estimate(99.00))))}"
+    )
+    expect tab.texts(css("#finish dd"))[1] == "Late by {121 * 99 - 36}h of work"
+    expect tab.is_visible("Only the next 21 working days are drawn.")
   })
 }

@@ -7,6 +7,8 @@ import ./desks { Desk }
 import ./layout { Shell }
 import ./outlook { OutlookFigures }
 import ./page_order { PageOrder }
+import ./side_lists { ActivityList, IdleList }
+import ./timeline { Timeline }
 
 view ChapterScreen(id: Text) at "/chapters/{id}" in Shell {
   live board = await Server.board.show(id)
@@ -18,6 +20,17 @@ view ChapterScreen(id: Text) at "/chapters/{id}" in Shell {
     for side in Side.all { <Desk id={id} board={@board} side={side}/> }
   </div>
   <PageOrder id={id} board={@board}/>
+  if @board.outlook.is_finished {
+    <ActivityList activity={@board.activity}/>
+  } else {
+    <div class="with-aside">
+      <Timeline board={@board}/>
+      <div class="stack">
+        <IdleList stretches={@board.idle}/>
+        <ActivityList activity={@board.activity}/>
+      </div>
+    </div>
+  }
 }
 
 view ChapterHeader(id: Text, board: Board) {

@@ -1,8 +1,9 @@
 // How amounts and states are put into words.
 import ../../share/hours { Estimate }
-import ../../share/japan_time { Weekday }
+import ../../share/japan_time { clock_text, JapanTime, moment_text, Weekday }
 import ../../share/working_hours { WorkingHours }
 import ../../src/board { Page, Work }
+import ../../src/forecast { Period }
 
 // As in "10:00 to 22:00 Japan time, every day".
 pub fn working_hours(open: WorkingHours) -> Text {
@@ -45,4 +46,10 @@ pub fn status(page: Page) -> Str {
     (:done, :under_way) => "Backgrounds"
     (:done, :done) => "Finished"
   }
+}
+
+// The second date is left out if it's the same as the first.
+pub fn period(span: Period) -> Text {
+  is_one_day = JapanTime(span.from).date == JapanTime(span.to).date
+  "{moment_text(span.from)} to {if is_one_day { clock_text(span.to) } else { moment_text(span.to) }}"
 }

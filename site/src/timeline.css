@@ -1,0 +1,52 @@
+.timeline { display: grid; gap: 1.125rem; --date-width: 6.25rem; font-size: 0.8125rem }
+.ruler { position: relative; height: 0.875rem; margin-left: var(--date-width); color: var(--muted-foreground) }
+.ruler span { position: absolute; font-size: 0.75rem }
+
+.day { display: grid; grid-template-columns: var(--date-width) minmax(0, 1fr); align-items: center }
+.date { font-weight: 600 }
+.lanes {
+  position: relative;
+  display: grid;
+  gap: 2px;
+  padding-block: 2px;
+  background-color: var(--muted);
+  background-image: linear-gradient(to right, var(--border) 1px, transparent 1px);
+}
+.lane { position: relative; height: 1.5rem }
+
+.bar {
+  position: absolute;
+  inset-block: 0;
+  overflow: hidden;
+  border-inline: 1px solid var(--muted);
+  border-radius: 4px;
+  color: var(--background);
+  font-weight: 600;
+  line-height: 1.5rem;
+  text-align: center;
+  print-color-adjust: exact;
+}
+.bar-inking { background: var(--ink) }
+.bar-backgrounds { background: var(--tone) }
+.kind-done { opacity: 0.35 }
+.kind-idle {
+  background: repeating-linear-gradient(135deg, var(--idle) 0 2px, color-mix(in srgb, var(--idle) 18%, var(--background)) 2px 6px);
+}
+
+.now, .late { position: absolute; inset-block: 0; pointer-events: none }
+.now { border-left: 2px solid var(--success); color: var(--success) }
+.late { right: 0; background: color-mix(in srgb, var(--destructive) 16%, transparent); color: var(--destructive) }
+.deadline { border-left: 2px solid var(--destructive) }
+.lanes b { position: absolute; left: -2px; font-size: 0.6875rem; line-height: 1rem; white-space: nowrap }
+.lanes b.flipped { translate: calc(2px - 100%) 0 }
+.now b { bottom: 100% }
+.deadline b { top: 100% }
+
+.legend { display: flex; flex-wrap: wrap; gap: 0.25rem 1rem; margin: 0; padding: 0; font-size: 0.8125rem; list-style: none }
+.legend li { display: flex; align-items: center; gap: 0.375rem; margin: 0 }
+.legend i { width: 1.125rem; height: 0.75rem; border-radius: 2px }
+
+@media (width < 48rem) {
+  .timeline { --date-width: 2.75rem; font-size: 0.6875rem }
+  .date { padding-right: 0.25rem; line-height: 1.2 }
+}

@@ -1,0 +1,80 @@
+// The plan as a row for each working day, with the artist's lane above the assistants'.
+import ../../share/japan_time { clock_text, day_text }
+import ../../share/roles { Side }
+import ../../share/working_hours { WorkingHours }
+import ../../src/board { Board }
+import ./days { Day }
+
+pub view Timeline(board: Board) {
+  live shown = days.of(board)
+
+  <section class="stack">
+    <header>
+      <h2>"Day by day"</h2>
+      <ul class="legend">
+        <li><i class="bar-inking"></i>"Inking"</li>
+        <li><i class="bar-backgrounds"></i>"Backgrounds"</li>
+        <li><i class="kind-idle"></i>"Assistants idle"</li>
+      </ul>
+    </header>
+    <div class="timeline">
+      <Ruler hours={board.hours}/>
+      for day in @shown key day.opens.ms() {
+        <DayRow day={day} length={board.hours.day_length()} deadline={board.outlook.deadline}/>
+      }
+    </div>
+    if days.is_cut_short(board) {
+      <p class="muted">"Only the next {@shown.size} working days are drawn."</p>
+    }
+  </section>
+}
+
+fn percent(minutes: Int, length: Int) -> F64 { F64(minutes * 10_000 / length) / 100.0 }
+
+view Ruler(hours: WorkingHours) {
+  live length = hours.day_length()
+
+  <div class="ruler" aria-hidden="true">
+    for hour in 0..@length / 60 if hour % (@length / 60).ceil_div(6) == 0 {
+      <span style.left="{percent(hour * 60, @length)}%">
+        "{((hours.opens + hour) % 24).zero_pad(2)}:00"
+      </span>
+    }
+  </div>
+}
+
+view DayRow(day: Day, length: Int, deadline: Moment) {
+  <div class="day">
+    <span class="date">{day_text(day.opens)}</span>
+    <div class="lanes" style.background-size="{percent(60, length)}% 100%">
+      for side in Side.all {
+        <div class="lane lane-{side.name}">
+          for i, bar in day.bars.filter(it => it.side == side) key i {
+            <span
+              class="bar bar-{side.name} kind-{bar.kind.name}"
+              style.left="{percent(bar.from, length)}%"
+              style.width="{percent(bar.to - bar.from, length)}%"
+              role="img"
+              aria-label={bar.tip}
+              data-tip={bar.tip}
+            >
+              {bar.label}
+            </span>
+          }
+        </div>
+      }
+      if day.late_from is some(late) {
+        <div class="late" class.deadline={day.has_deadline} style.left="{percent(late, length)}%">
+          if day.has_deadline {
+            <b class.flipped={late > length / 2}>"Deadline {clock_text(deadline)}"</b>
+          }
+        </div>
+      }
+      if day.now is some(now) {
+        <div class="now" style.left="{percent(now, length)}%">
+          <b class.flipped={now > length / 2}>"Now"</b>
+        </div>
+      }
+    </div>
+  </div>
+}
