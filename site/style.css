@@ -16,7 +16,7 @@
 .me { display: flex; align-items: center; gap: 0.5rem; color: inherit; text-decoration: none }
 .back { display: inline-flex; align-items: center; gap: 0.25rem; font-size: 0.875rem; text-decoration: none }
 .with-aside { display: grid; gap: 2rem 2.5rem; align-items: start }
-.with-aside > .stack { --gap: 2rem }
+.roomy { gap: 2rem }
 @media (width >= 60rem) { .with-aside { grid-template-columns: minmax(0, 1fr) 19rem } }
 .short-form { max-width: 28rem }
 .field-pair { display: grid; grid-template-columns: repeat(auto-fit, minmax(9rem, 1fr)); gap: 1rem; align-items: start }
@@ -25,6 +25,8 @@
 .weekdays { display: flex; flex-wrap: wrap; gap: 0.5rem 1rem }
 footer .apart { margin-inline-end: auto }
 .invitation { border-color: var(--primary-text) }
+.estimates { max-height: 75vh }
+.estimates td:has(.editable) { background: color-mix(in srgb, var(--tone) 9%, var(--background)); cursor: cell }
 .team .invited { opacity: 0.5 }
 
 .sign-in { width: 100%; max-width: 24rem; margin-inline: auto }

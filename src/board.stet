@@ -5,7 +5,7 @@ import ../share/roles { Role, Side }
 import ../share/working_hours { WorkingHours }
 import ./access
 import ./account
-import ./chapter { Chapter }
+import ./chapter { Chapter, Note }
 import ./chapters { Details }
 import ./check_ins { Undoable }
 import ./desk { Step }
@@ -26,7 +26,7 @@ pub data Work {
   started_by: Text? = none,
 }
 
-pub data Page { key number: Int, note: Text, inking: Work, backgrounds: Work }
+pub data Page { key number: Int, note: Note, inking: Work, backgrounds: Work }
 
 pub data Activity { who: Text, side: Side, step: Step, page: Int, at: Moment }
 

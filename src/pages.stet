@@ -4,7 +4,7 @@ import server/backend { User }
 import ../share/hours { Estimate }
 import ../share/roles { Side }
 import ./access
-import ./chapter { Chapter, Note }
+import ./chapter { Chapter }
 import ./state { State }
 
 // `was` is what the person saw. None is a blank.
@@ -49,6 +49,8 @@ export mutation fill_blanks(user: User, edit db: State, id: Text, side: Side, ho
 
   viewer.save(edit db, id, saved.with_desk(side, own))
 }
+
+pub type Note = chapter.Note
 
 pub data NoteChange { page: Int, was: Note, now: Note }
 

@@ -1,5 +1,7 @@
 import calls { ExportCall }
+import test_tabs { BrowserTab, css }
 import server/scenarios
+import ./board { textbook_chapter }
 import ./chapters { open_chapter }
 import ./check_ins { refusal, work_on }
 import ./main { play }
@@ -75,5 +77,79 @@ test "only the artist writes a page's note" {
     expect crew.assistant.send(noting) fails e and e.kind is :forbidden
     expect refusal(crew.artist, noting) == ""
     expect refusal(crew.artist, noting).contains("changed meanwhile")
+  })
+}
+
+// ## Through the page
+
+fn cell(row: Int, column: Int) -> Text {
+  "tbody tr[aria-rowindex='{row + 1}'] > :nth-child({column})"
+}
+
+fn enter(tab: BrowserTab, row: Int, column: Int, text: Str) {
+  tab.double_click(css(cell(row, column)))
+  tab.type(css("tbody input"), text)
+  tab.press("enter")
+}
+
+fn column(tab: BrowserTab, number: Int) -> List<Text> {
+  tab.texts(css("tbody tr[aria-rowindex] > :nth-child({number})"))
+}
+
+test "the plan is a guess until both sides have estimated" with test_tabs {
+  play(() => {
+    crew = new_crew()
+    path = "/chapters/{open_chapter(crew, 3)}?tab=estimates"
+    aoi = crew.artist.open_tab(path)
+    expect aoi.has_text(css(".alert"), "for the inking of 3 pages or the backgrounds of 3 pages.")
+    enter(aoi, 3, 2, "1.5")
+    enter(aoi, 3, 4, "Harbor at dawn")
+    expect column(aoi, 2) == ["Guessing 1h 30m", "Guessing 1h 30m", "1.5"]
+    aoi.type("Hours for each blank page", "4")
+    aoi.click("Fill 2 blanks")
+    expect column(aoi, 2) == ["4", "4", "1.5"]
+
+    ken = crew.assistant.open_tab(path)
+    expect ken.has_text(css(".alert"), "There's no estimate yet for the backgrounds of 3 pages.")
+    for row, hours in ["1", "2", "6"] { enter(ken, row + 1, 3, hours) }
+    expect ken.count(css(".alert")) == 0
+    expect column(ken, 4) == ["", "", "Harbor at dawn"] and column(ken, 5) == ["3", "2", "1"]
+    expect column(ken, 7) == ["Tue 2 Mar, 16:30", "Tue 2 Mar, 15:30", "Tue 2 Mar, 13:30"]
+  })
+}
+
+test "the sheet lets each person into only their own cells" with test_tabs {
+  play(() => {
+    crew = new_crew()
+    id = textbook_chapter(crew)
+    work_on(crew.artist, id, :inking, 1)
+    own_cells: List<(scenarios.TestClient, List<(Int, Int)>)> = [
+      (copy crew.artist, [(1, 4), (2, 2), (2, 4)]),
+      (copy crew.assistant, [(1, 3), (2, 3)]),
+      (copy crew.editor, []),
+    ]
+
+    for (person, expected) in own_cells {
+      tab = person.open_tab("/chapters/{id}?tab=estimates")
+      for place in [(1, 2), (1, 3), (1, 4), (2, 2), (2, 3), (2, 4)] {
+        tab.double_click(css(cell(place.0, place.1)))
+        expect (tab.count(css("tbody input")) == 1) == expected.has(place)
+        tab.press("escape")
+      }
+    }
+  })
+}
+
+test "a board warns that the studio has another chapter open" with test_tabs {
+  play(() => {
+    crew = new_crew()
+    (id, extra) = (textbook_chapter(crew), open_chapter(crew, 1))
+    tab = crew.editor.open_tab("/chapters/{id}")
+    expect tab.texts(css(".alert"))
+      == ["This plan leaves no time for the studio's 1 other open chapter."]
+    work_on(crew.artist, extra, :inking, 1)
+    work_on(crew.assistant, extra, :backgrounds, 1)
+    tab.reload()
+    expect tab.count(css(".alert")) == 0
   })
 }

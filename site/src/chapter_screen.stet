@@ -1,33 +1,53 @@
 // One chapter. Everyone on the team sees the same plan, with the buttons for their own role.
 import icons { Icon }
+import widgets/tabs
 import ../../share/roles { Side }
 import ../../src/board { Board }
 import ./chapter_forms { DeadlineDialog, DetailsDialog }
 import ./desks { Desk }
+import ./estimates { Estimates }
 import ./layout { Shell }
-import ./outlook { OutlookFigures }
+import ./outlook { Caveats, OutlookFigures }
 import ./page_order { PageOrder }
 import ./side_lists { ActivityList, IdleList }
 import ./timeline { Timeline }
 
-view ChapterScreen(id: Text) at "/chapters/{id}" in Shell {
+table Tab   | label: Str {
+  board     | "Board"
+  estimates | "Estimates"
+}
+
+view ChapterScreen(id: Text, edit tab: Tab = :board) at "/chapters/{id}" in Shell {
   live board = await Server.board.show(id)
 
   <title>{@board.details.title}</title>
   <ChapterHeader id={id} board={@board}/>
   <OutlookFigures board={@board}/>
-  <div class="columns">
-    for side in Side.all { <Desk id={id} board={@board} side={side}/> }
+  <Caveats board={@board}/>
+  <tabs.Tabs id="views" aria-label="Views" items={Tab.all} selected={@tab} on.select={@tab = value}>
+    view label(choice) { {choice.label} }
+  </tabs.Tabs>
+  <tabs.Panel id="views" class="stack roomy">
+    match @tab {
+      :board => <BoardTab id={id} board={@board}/>
+      :estimates => <Estimates id={id} board={@board}/>
+    }
+  </tabs.Panel>
+}
+
+view BoardTab(id: Text, board: Board) {
+  <div class="columns desks">
+    for side in Side.all { <Desk id={id} board={board} side={side}/> }
   </div>
-  <PageOrder id={id} board={@board}/>
-  if @board.outlook.is_finished {
-    <ActivityList activity={@board.activity}/>
+  <PageOrder id={id} board={board}/>
+  if board.outlook.is_finished {
+    <ActivityList activity={board.activity}/>
   } else {
     <div class="with-aside">
-      <Timeline board={@board}/>
-      <div class="stack">
-        <IdleList stretches={@board.idle}/>
-        <ActivityList activity={@board.activity}/>
+      <Timeline board={board}/>
+      <div class="stack roomy">
+        <IdleList stretches={board.idle}/>
+        <ActivityList activity={board.activity}/>
       </div>
     </div>
   }

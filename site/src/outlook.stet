@@ -1,8 +1,10 @@
 // How a chapter stands against its deadline.
 import ../../share/japan_time { moment_text }
+import ../../share/roles { Side }
 import ../../src/board { Board }
 import ../../src/forecast { Outlook }
 import ./wording { duration }
+import ./work { blank_count }
 
 pub view OutlookFigures(board: Board) {
   live outlook = board.outlook
@@ -42,6 +44,23 @@ pub view OutlookFigures(board: Board) {
       <dd>"{@outlook.inked_count} inked"</dd>
     </div>
   </dl>
+}
+
+// Reasons not to trust the projection too far.
+pub view Caveats(board: Board) {
+  live blanks = Side.all.filter(side => blank_count(board, side) > 0).map(side => {
+    "the {side.name} of {blank_count(board, side).with_noun("page", "pages")}"
+  })
+
+  if not @blanks.is_empty() {
+    <p class="alert warning">
+      "This plan is partly a guess. There's no estimate yet for {@blanks.join(" or ")}."
+    </p>
+  }
+  if board.other_open_chapters > 0 and not board.outlook.is_finished {
+    others = board.other_open_chapters.with_noun("other open chapter", "other open chapters")
+    <p class="alert">"This plan leaves no time for the studio's {others}."</p>
+  }
 }
 
 pub view Verdict(outlook: Outlook) {

@@ -23,3 +23,10 @@ pub fn can_start(board: Board, side: Side, page: Page) -> Bool {
     and (side is :inking or page.inking.progress is :done)
     and not board.pages.any(other => work_of(other, side).progress is :under_way)
 }
+
+// How many of a side's unfinished pages have no estimate.
+pub fn blank_count(board: Board, side: Side) -> Int {
+  board.pages
+    .map(page => work_of(page, side))
+    .count(it => it.estimate is none and it.progress is not :done)
+}

@@ -1,0 +1,160 @@
+// Every page's estimates and note, as a sheet to type in. Each person edits only their own columns.
+import fields
+import extra/data_table
+import extra/data_table/grid
+import ../../share/hours { Estimate }
+import ../../share/japan_time { moment_text }
+import ../../share/roles { Role, Side }
+import ../../src/board { Board, Page }
+import ../../src/pages { EstimateChange, Note, NoteChange }
+import ./layout { Field }
+import ./wording { duration }
+import ./work { blank_count, work_of }
+
+pub data Row {
+  page: Int,
+  inking: Estimate?,
+  backgrounds: Estimate?,
+  note: Note?,
+  place: Int,
+  status: Text,
+  finish: Moment,
+}
+
+pub Row is fields.Fields
+
+fn rows_of(board: Board) -> List<Row> {
+  var rows = List<Row>()
+  for i, page in board.pages {
+    rows.push(Row {
+      page: page.number,
+      inking: page.inking.estimate,
+      backgrounds: page.backgrounds.estimate,
+      note: if page.note.is_empty() { none } else { page.note },
+      place: i + 1,
+      status: wording.status(page),
+      finish: page.backgrounds.period.to,
+    })
+  }
+
+  rows
+}
+
+fn Row.estimate(self, side: Side) -> Estimate? {
+  if side is :inking { @inking } else { @backgrounds }
+}
+
+fn page_of(board: Board, row: Row) -> Page? {
+  board.pages.first_where(page => page.number == row.page)
+}
+
+fn can_edit(board: Board, row: Row, field: Str) -> Bool {
+  if field == "note" { return board.my_role.may(:edit_chapter) }
+  side = Side.from_name(field) else return false
+  page = page_of(board, row) else return false
+  board.my_role.may(side.action) and work_of(page, side).progress is not :done
+}
+
+// Entries are saved in the order that they were typed.
+action save(id: Text, role: Role, edits: List<grid.Edit<Row>>) {
+  queue if running
+
+  if role.side() is some(side) {
+    changes = edits.filter(it => it.fields.has(side.name)).map(it => EstimateChange {
+      page: it.before.page,
+      was: it.before.estimate(side),
+      now: it.after.estimate(side),
+    })
+
+    if not changes.is_empty() { await Server.pages.estimate(id, side, changes) }
+  }
+
+  notes = edits.filter(it => it.fields.has("note")).map(it => NoteChange {
+    page: it.before.page,
+    was: it.before.note else "",
+    now: it.after.note else "",
+  })
+
+  if not notes.is_empty() { await Server.pages.describe(id, notes) }
+}
+
+pub view Estimates(id: Text, board: Board) {
+  live columns = [
+    data_table.column("page", "Page", width: 80),
+    data_table.column("inking", "Inking hours", width: 140),
+    data_table.column("backgrounds", "Background hours", width: 180),
+    data_table.column("note", "What's on it"),
+    data_table.column("place", "Order", width: 90),
+    data_table.column("status", "Status", width: 130),
+    data_table.column("finish", "Finished by", width: 170),
+  ]
+  live table = data_table.table(
+    rows_of(board),
+    row => "{row.page}",
+    @columns,
+    default_sort: "page",
+    is_paged: false,
+  )
+  live cursor = grid.cursor(
+    @table,
+    can_edit: (row, field) => can_edit(board, row, field),
+    on.edit: save(id, board.my_role, value),
+  )
+
+  <section class="stack">
+    <div class="row">
+      <p class="muted">{instructions(board.my_role)}</p>
+      if board.my_role.side() is some(side) and blank_count(board, side) > 0 {
+        <FillForm id={id} side={side} blanks={blank_count(board, side)}/>
+      }
+    </div>
+    <grid.Grid table={@table} cursor={@cursor} label="Estimates" class="pin-first estimates">
+      view cell(row, field) {
+        if Side.from_name(field) is some(side) and page_of(board, row) is some(page) {
+          <EstimateCell page={page} side={side} is_editable={can_edit(board, row, field)}/>
+        } else if field == "finish" {
+          <span class.danger={row.finish > board.outlook.deadline}>{moment_text(row.finish)}</span>
+        } else {
+          "{@table.cell_text(row, field)}"
+        }
+      }
+    </grid.Grid>
+  </section>
+}
+
+table instructions(role: Role) -> Str {
+  :artist    => "Pick a cell and type your hours for inking, or a note. You can paste from a spreadsheet too."
+  :assistant => "Pick a cell and type how many hours the whole team needs for that page's backgrounds."
+  :editor    => "The artist and the assistants each keep their own estimates."
+}
+
+view EstimateCell(page: Page, side: Side, is_editable: Bool) {
+  live own = work_of(page, side)
+
+  <span
+    class="estimate estimate-{side.name}"
+    class.editable={is_editable}
+    class.muted={@own.estimate is none}
+  >
+    if @own.estimate is some(estimate) {
+      {wording.hours(estimate)}
+    } else if @own.progress is :done {
+      "None"
+    } else {
+      "Guessing {duration(@own.minutes)}"
+    }
+  </span>
+}
+
+view FillForm(id: Text, side: Side, blanks: Int) {
+  <form class="inline-form end" on.submit={await Server.pages.fill_blanks(id, side, form)}>
+    <Field
+      label="Hours for each blank page"
+      name="hours"
+      inputmode="decimal"
+      required
+      autocomplete="off"
+    />
+    <button>"Fill {blanks.with_noun("blank", "blanks")}"</button>
+  </form>
+}
