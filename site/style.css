@@ -11,6 +11,11 @@
   --ink: light-dark(#22201e, #ece8e1);
   --tone: light-dark(#2b78bd, #6db3ee);
   --idle: light-dark(#b96a00, #f0b04a);
+  --idle-hatching: repeating-linear-gradient(
+    135deg,
+    var(--idle) 0 2px,
+    color-mix(in srgb, var(--idle) 18%, var(--background)) 2px 6px
+  );
 }
 
 .me { display: flex; align-items: center; gap: 0.5rem; color: inherit; text-decoration: none }
@@ -18,15 +23,20 @@
 .with-aside { display: grid; gap: 2rem 2.5rem; align-items: start }
 .roomy { gap: 2rem }
 @media (width >= 60rem) { .with-aside { grid-template-columns: minmax(0, 1fr) 19rem } }
+@media (width < 48rem) { .stats dt + dd { font-size: 1.2rem } }
 .short-form { max-width: 28rem }
 .field-pair { display: grid; grid-template-columns: repeat(auto-fit, minmax(9rem, 1fr)); gap: 1rem; align-items: start }
 .inline-form { display: flex; flex-flow: row wrap; align-items: end; gap: 0.5rem }
 .inline-form > div { flex: 1 }
+.inline-form > button { align-self: end }
 .weekdays { display: flex; flex-wrap: wrap; gap: 0.5rem 1rem }
 footer .apart { margin-inline-end: auto }
+p.alert { max-width: none }
 .invitation { border-color: var(--primary-text) }
-.estimates { max-height: 75vh }
+.estimates { max-height: 85vh }
 .estimates td:has(.editable) { background: color-mix(in srgb, var(--tone) 9%, var(--background)); cursor: cell }
+.team > li { gap: 0.75rem }
+section > form.card { max-width: none }
 .team .invited { opacity: 0.5 }
 
 .sign-in { width: 100%; max-width: 24rem; margin-inline: auto }

@@ -153,7 +153,7 @@ test "the home screen lists open chapters by deadline, and folds the finished aw
     expect tab.texts(css(".chapter-card h3")) == ["Rush", "The Night Ferry", "Extra"]
     expect tab.texts(css(".page-pips + small"))
       == ["0 of 2 finished, 0 inked", "0 of 5 finished, 1 inked", "1 of 1 finished, 1 inked"]
-    expect tab.texts(css(".chapter-card .status"))
+    expect tab.texts(css(".chapter-card .verdict"))
       == ["Late by 3h of work", "7h of work to spare", "36h of work to spare"]
     expect (tab.count(css("i.inked")), tab.count(css("i.finished"))) == (2, 1)
   })

@@ -127,9 +127,9 @@ test "a page passes from the artist to the assistants, while the editor watches"
     expect emi.texts(css("#waiting-pages .hours"))
       == ["1h", "6h", "3h", "8h", "9h", "7h", "10h", "4h", "5h", "2h"]
     expect emi.texts(css("#saving strong")) == ["4h sooner"]
-    expect aoi.has_text(css("#desk-inking"), "1h of inking gives them 6h of work")
+    expect aoi.has_text(css("#desk-inking"), "1h of inking gives the assistants 6h of work")
     expect ken.is_visible("Its inking should end Mon 1 Mar, 19:00.")
-    expect ken.count(css(".desk button")) == 0
+    expect ken.texts(css(".desk button")) == ["Change estimate"]
 
     aoi.click("Start page 2")
     wait(30m)
@@ -140,6 +140,7 @@ test "a page passes from the artist to the assistants, while the editor watches"
     ken.click("Start page 2")
     wait(3s)
     expect headlines(emi) == ["Ink next: page 4", "Drawing page 2"]
+    expect emi.texts(css(".coming-up")) == ["Then 3, 5, 1", "Then 4, 3, 5, 1"]
     expect emi.texts(css("#started-pages small")) == ["Backgrounds"]
     expect emi.texts(css("#finish dd")) == ["Thu 4 Mar, 11:30", "6h 30m of work to spare"]
     expect emi.texts(css("#progress dd")) == ["0 of 5", "1 inked"]
@@ -152,10 +153,8 @@ test "the artist starts a page out of turn, and takes it back" with test_tabs {
     crew = new_crew()
     tab = crew.artist.open_tab("/chapters/{textbook_chapter(crew)}")
     tab.click("Page 1")
-    expect tab.texts(css("dialog li small")) == [
-      "Planned for Wed 3 Mar, 17:00 to Wed 3 Mar, 22:00",
-      "Planned for Thu 4 Mar, 10:00 to Thu 4 Mar, 12:00",
-    ]
+    expect tab.texts(css("dialog li small"))
+      == ["Planned for Wed 3 Mar, 17:00 to 22:00", "Planned for Thu 4 Mar, 10:00 to 12:00"]
 
     tab.click("Start page 1")
     tab.click("Close")
@@ -175,7 +174,7 @@ test "work that runs over is flagged until it has a new estimate" with test_tabs
     tab = crew.artist.open_tab("/chapters/{id}")
     expect tab.has_text(css("#desk-inking"), "It has run past the 1h planned")
     expect tab.texts(css("#finish dd"))[0] == "Mon 1 Mar, 20:45"
-    tab.click("Page 1")
+    tab.click("Change estimate")
     tab.type("Your estimate, in hours", "100")
     tab.click("Save")
     expect tab.is_visible("Enter from 0 to 99 hours.")

@@ -104,7 +104,7 @@ test "the plan is a guess until both sides have estimated" with test_tabs {
     expect aoi.has_text(css(".alert"), "for the inking of 3 pages or the backgrounds of 3 pages.")
     enter(aoi, 3, 2, "1.5")
     enter(aoi, 3, 4, "Harbor at dawn")
-    expect column(aoi, 2) == ["Guessing 1h 30m", "Guessing 1h 30m", "1.5"]
+    expect column(aoi, 2) == ["1h 30m?", "1h 30m?", "1.5"]
     aoi.type("Hours for each blank page", "4")
     aoi.click("Fill 2 blanks")
     expect column(aoi, 2) == ["4", "4", "1.5"]

@@ -6,8 +6,8 @@ import ./account_screen
 import ./chapter_screen
 import ./home_screen
 import ./reset_screens
-import ./sign_in { SignInForm }
 import ./studio_screen
+import ./welcome { Welcome }
 
 const config = site.Config {}
 
@@ -16,11 +16,11 @@ const config = site.Config {}
 view ErrorPage(error: CallError) at else in Layout {
   // If a session has just ended, the layout is already offering a sign-in.
   if error.kind is :signed_out and not Server.session_ended {
-    <main class="flow narrow"><SignInForm/></main>
+    <Welcome/>
   } else {
     <main class="flow narrow">
       <h1>{error.message}</h1>
-      <a href="/">"Go to your studios"</a>
+      <a href="/">"Go to your chapters"</a>
     </main>
   }
 }

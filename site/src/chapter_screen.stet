@@ -1,16 +1,12 @@
 // One chapter. Everyone on the team sees the same plan, with the buttons for their own role.
 import icons { Icon }
 import widgets/tabs
-import ../../share/roles { Side }
 import ../../src/board { Board }
+import ./board_tab { BoardTab }
 import ./chapter_forms { DeadlineDialog, DetailsDialog }
-import ./desks { Desk }
 import ./estimates { Estimates }
 import ./layout { Shell }
 import ./outlook { Caveats, OutlookFigures }
-import ./page_order { PageOrder }
-import ./side_lists { ActivityList, IdleList }
-import ./timeline { Timeline }
 
 table Tab   | label: Str {
   board     | "Board"
@@ -35,24 +31,6 @@ view ChapterScreen(id: Text, edit tab: Tab = :board) at "/chapters/{id}" in Shel
   </tabs.Panel>
 }
 
-view BoardTab(id: Text, board: Board) {
-  <div class="columns desks">
-    for side in Side.all { <Desk id={id} board={board} side={side}/> }
-  </div>
-  <PageOrder id={id} board={board}/>
-  if board.outlook.is_finished {
-    <ActivityList activity={board.activity}/>
-  } else {
-    <div class="with-aside">
-      <Timeline board={board}/>
-      <div class="stack roomy">
-        <IdleList stretches={board.idle}/>
-        <ActivityList activity={board.activity}/>
-      </div>
-    </div>
-  }
-}
-
 view ChapterHeader(id: Text, board: Board) {
   var is_editing = false
   var is_moving = false
@@ -64,7 +42,7 @@ view ChapterHeader(id: Text, board: Board) {
       <p>"{board.studio} · Your role: {board.my_role.name}"</p>
     </hgroup>
     if board.my_role.may(:edit_chapter) {
-      <button class="ghost" on.click={@is_editing = true}>
+      <button on.click={@is_editing = true}>
         <Icon name={icons.pencil}/>"Edit chapter"
       </button>
     }

@@ -9,7 +9,7 @@ import ./page_sheet { PageSheet }
 import ./wording { duration }
 import ./work { next_page, work_of }
 
-pub view Desk(id: Text, board: Board, side: Side) {
+pub view Desk(id: Text, board: Board, side: Side, on.open: Int) {
   live is_mine = board.my_role.may(side.action)
 
   <article id="desk-{side.name}" class="card desk {side.name}" class.mine={@is_mine}>
@@ -18,6 +18,7 @@ pub view Desk(id: Text, board: Board, side: Side) {
       <div class="desk-text">
         <small>{side.worker}</small>
         <PageInHand side={side} page={page}/>
+        <ComingUp pages={work.pages_after(board, side, page)}/>
         if @is_mine {
           <div class="row">
             <CheckInButton
@@ -27,6 +28,7 @@ pub view Desk(id: Text, board: Board, side: Side) {
               page={page}
               key={(page.number, work_of(page, side).progress)}
             />
+            <button class="ghost small" on.click={on.open(page.number)}>"Change estimate"</button>
             if board.undoable is some(latest) { <UndoButton id={id} side={side} latest={latest}/> }
           </div>
         }
@@ -67,6 +69,15 @@ view PageInHand(side: Side, page: Page) {
   }
 }
 
+view ComingUp(pages: List<Int>) {
+  if not pages.is_empty() {
+    <p class="muted coming-up">
+      "Then {pages[..min(pages.size, 5)].map(page => "{page}").join(", ")}"
+      if pages.size > 5 { "…" }
+    </p>
+  }
+}
+
 table headline_words(side: Side, own: Progress, inking: Progress) -> Str {
   :inking      | :under_way | _     => "Inking page"
   :inking      | _          | _     => "Ink next: page"
@@ -83,8 +94,9 @@ fn headline(side: Side, page: Page) -> Text {
 fn reason(side: Side, page: Page) -> Text {
   (inking, backgrounds) = (duration(page.inking.minutes), duration(page.backgrounds.minutes))
   match side {
-    :inking if page.inking.minutes <= page.backgrounds.minutes => "It's the quickest way to get ahead of the assistants: {inking} of inking gives them {backgrounds} of work."
-    :inking => "It takes {inking} to ink, and no page that's left has longer backgrounds than its {backgrounds}."
+    :inking if page.inking.minutes <= page.backgrounds.minutes =>
+      "Quick inking goes first. Its {inking} of inking gives the assistants {backgrounds} of work."
+    :inking => "It takes {inking} to ink, and no page still to ink has longer backgrounds than its {backgrounds}."
     :backgrounds if page.inking.progress is :done =>
       "It's inked, and its backgrounds should take {backgrounds}."
     :backgrounds => "Its inking should end {moment_text(page.inking.period.to)}."

@@ -8,7 +8,7 @@ import ../../share/roles { Role, Side }
 import ../../src/board { Board, Page }
 import ../../src/pages { EstimateChange, Note, NoteChange }
 import ./layout { Field }
-import ./wording { duration }
+import ./wording
 import ./work { blank_count, work_of }
 
 pub data Row {
@@ -80,12 +80,12 @@ action save(id: Text, role: Role, edits: List<grid.Edit<Row>>) {
 
 pub view Estimates(id: Text, board: Board) {
   live columns = [
-    data_table.column("page", "Page", width: 80),
-    data_table.column("inking", "Inking hours", width: 140),
-    data_table.column("backgrounds", "Background hours", width: 180),
+    data_table.column("page", "Page", width: 72),
+    data_table.column("inking", "Inking (h)", width: 124),
+    data_table.column("backgrounds", "Backgrounds (h)", width: 156),
     data_table.column("note", "What's on it"),
     data_table.column("place", "Order", width: 90),
-    data_table.column("status", "Status", width: 130),
+    data_table.column("status", "Status", width: 170),
     data_table.column("finish", "Finished by", width: 170),
   ]
   live table = data_table.table(
@@ -141,7 +141,7 @@ view EstimateCell(page: Page, side: Side, is_editable: Bool) {
     } else if @own.progress is :done {
       "None"
     } else {
-      "Guessing {duration(@own.minutes)}"
+      {wording.planned_hours(@own)}
     }
   </span>
 }

@@ -66,7 +66,7 @@ pub view Caveats(board: Board) {
 pub view Verdict(outlook: Outlook) {
   live is_late = outlook.finish > outlook.deadline
 
-  <span class="status" class.danger={@is_late} class.success={not @is_late}>
+  <span class="badge verdict" class.danger={@is_late} class.success={not @is_late}>
     match (@is_late, outlook.spare_minutes == 0) {
       (true, true) => "After the deadline"
       (true, false) => "Late by {duration(-outlook.spare_minutes)} of work"

@@ -48,11 +48,10 @@ pub view PageDialog(id: Text, board: Board, page: Page, on.close) {
 }
 
 fn times(own: Work) -> Text {
-  (from, to) = (moment_text(own.period.from), moment_text(own.period.to))
   match own.progress {
-    :waiting => "Planned for {from} to {to}"
-    :under_way => "Started {from}, expected by {to}"
-    :done => "Done from {from} to {to}"
+    :waiting => "Planned for {wording.period(own.period)}"
+    :under_way => "Started {moment_text(own.period.from)}, expected by {moment_text(own.period.to)}"
+    :done => "Done from {wording.period(own.period)}"
   }
 }
 

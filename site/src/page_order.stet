@@ -1,14 +1,12 @@
 // Every page in the order of inking. Pressing one opens it.
 import icons { Icon }
 import ../../src/board { Board, Page }
-import ./page_dialog { PageDialog }
 import ./page_sheet { PageSheet }
 import ./wording { duration, planned_hours, status }
 
-pub view PageOrder(id: Text, board: Board) {
+pub view PageOrder(board: Board, on.open: Int) {
   live started = board.pages.filter(page => page.inking.progress is not :waiting)
   live waiting = board.pages.filter(page => page.inking.progress is :waiting)
-  var opened: Int? = none
 
   <section class="stack">
     <hgroup>
@@ -25,17 +23,14 @@ pub view PageOrder(id: Text, board: Board) {
     <div class="page-groups">
       if not @waiting.is_empty() {
         <h3><Icon name={icons.list_ordered}/>"Still to ink, in this order"</h3>
-        <PageTiles id="waiting-pages" pages={@waiting} on.open={@opened = value}/>
+        <PageTiles id="waiting-pages" pages={@waiting} on.open={on.open(value)}/>
       }
       if not @started.is_empty() {
         <h3><Icon name={icons.pin}/>"Started, and keeping their places"</h3>
-        <PageTiles id="started-pages" pages={@started} on.open={@opened = value}/>
+        <PageTiles id="started-pages" pages={@started} on.open={on.open(value)}/>
       }
     </div>
   </section>
-  if board.pages.first_where(page => page.number == @opened) is some(page) {
-    <PageDialog id={id} board={board} page={page} on.close={@opened = none}/>
-  }
 }
 
 view PageTiles(pages: List<Page>, on.open: Int, ...ol) {

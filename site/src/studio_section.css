@@ -6,9 +6,9 @@
   text-decoration: none;
 }
 .chapter-card:hover { border-color: var(--foreground) }
-.chapter-card > div { display: grid; gap: 0.375rem; align-content: start; min-width: 0 }
+.chapter-card > div { display: grid; gap: 0.375rem; align-content: start; justify-items: start; min-width: 0 }
 .chapter-card small { color: var(--muted-foreground) }
-.chapter-card h3 { margin: 0; overflow-wrap: anywhere }
+.chapter-card h3 { margin: 0; font: 700 1.25rem/1.2 var(--font-heading); overflow-wrap: anywhere }
 
 .page-pips { display: flex; flex-wrap: wrap; gap: 3px }
 .page-pips i { width: 0.75rem; height: 1.05rem; border: 1px solid var(--input); border-radius: 1px }

@@ -26,12 +26,10 @@
   text-align: center;
   print-color-adjust: exact;
 }
-.bar-inking { background: var(--ink) }
-.bar-backgrounds { background: var(--tone) }
-.kind-done { opacity: 0.35 }
-.kind-idle {
-  background: repeating-linear-gradient(135deg, var(--idle) 0 2px, color-mix(in srgb, var(--idle) 18%, var(--background)) 2px 6px);
-}
+.bar-inking { --side: var(--ink); background: var(--side) }
+.bar-backgrounds { --side: var(--tone); background: var(--side) }
+.kind-done { background: color-mix(in srgb, var(--side) 28%, var(--background)); color: var(--foreground) }
+.kind-idle { background: var(--idle-hatching) }
 
 .now, .late { position: absolute; inset-block: 0; pointer-events: none }
 .now { border-left: 2px solid var(--success); color: var(--success) }

@@ -4,6 +4,7 @@ import ../../share/roles { Side }
 import ../../share/working_hours { WorkingHours }
 import ../../src/board { Board }
 import ./days { Day }
+import ./wording
 
 pub view Timeline(board: Board) {
   live shown = days.of(board)
@@ -23,6 +24,11 @@ pub view Timeline(board: Board) {
         <DayRow day={day} length={board.hours.day_length()} deadline={board.outlook.deadline}/>
       }
     </div>
+    <p class="muted">
+      "This counts only the "
+      <a href="/studios/{board.studio_id}">"studio's hours"</a>
+      ": {wording.working_hours(board.hours)}."
+    </p>
     if days.is_cut_short(board) {
       <p class="muted">"Only the next {@shown.size} working days are drawn."</p>
     }

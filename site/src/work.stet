@@ -18,6 +18,13 @@ pub fn next_page(board: Board, side: Side) -> Page? {
   board.pages.first_where(page => work_of(page, side).progress is :waiting)
 }
 
+// The numbers of the pages that a side has still to start, apart from `next`.
+pub fn pages_after(board: Board, side: Side, next: Page) -> List<Int> {
+  board.pages
+    .filter(page => page.number != next.number and work_of(page, side).progress is :waiting)
+    .map(page => page.number)
+}
+
 pub fn can_start(board: Board, side: Side, page: Page) -> Bool {
   work_of(page, side).progress is :waiting
     and (side is :inking or page.inking.progress is :done)
