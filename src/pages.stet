@@ -1,10 +1,11 @@
 // What people enter about each page: the two sides' estimates, and the artist's note.
-import calls
+import calls { Edit }
 import server/backend { User }
 import ../share/hours { Estimate }
 import ../share/roles { Side }
 import ./access
 import ./chapter { Chapter }
+import ./desk { Desk }
 import ./state { State }
 
 // `was` is what the person saw. None is a blank.
@@ -23,19 +24,44 @@ export mutation estimate(
   var own = saved.desk(side)
   for EstimateChange { page, was, now } in changes {
     saved.check_has_page(page)
-    if own.has_finished(page) {
-      fail calls.invalid("Page {page} is finished, so its estimate stays as it was.")
-    }
-
     if own.estimates.get(page) != was { fail changed_elsewhere("estimate", page) }
-    if now is some(hours) {
-      own.estimates[page] = hours
-    } else {
-      _ = own.estimates.swap_remove(page)
-    }
+    set_estimate(edit own, page, now)
   }
 
   viewer.save(edit db, id, saved.with_desk(side, own))
+}
+
+pub data PageEstimate { hours: Estimate? }
+
+// The same for one page, from a form.
+export mutation revise(
+  user: User,
+  edit db: State,
+  id: Text,
+  side: Side,
+  page: Int,
+  edited: Edit<PageEstimate>,
+) -> PageEstimate {
+  (viewer, saved) = access.chapter(db, user, id)
+  viewer.permit(side.action)
+  saved.check_has_page(page)
+  var own = saved.desk(side)
+  revised = edited.over(PageEstimate { hours: own.estimates.get(page) })
+  set_estimate(edit own, page, revised.hours)
+  viewer.save(edit db, id, saved.with_desk(side, own))
+  revised
+}
+
+fn set_estimate(edit own: Desk, page: Int, hours: Estimate?) {
+  if own.has_finished(page) {
+    fail calls.invalid("Page {page} is finished, so its estimate stays as it was.")
+  }
+
+  if hours is some(given) {
+    own.estimates[page] = given
+  } else {
+    _ = own.estimates.swap_remove(page)
+  }
 }
 
 // Gives the same estimate to each unfinished page that has none.

@@ -153,3 +153,29 @@ test "a board warns that the studio has another chapter open" with test_tabs {
     expect tab.count(css(".alert")) == 0
   })
 }
+
+test "an assistant is asked before overwriting what another saved meanwhile" with test_tabs {
+  play(() => {
+    crew = new_crew()
+    id = textbook_chapter(crew)
+    revising = Server.pages.revise(
+      id,
+      :backgrounds,
+      3,
+      Edit.of(PageEstimate { hours: 7.00 }, PageEstimate { hours: 9.00 }),
+    )
+    expect crew.editor.send(revising) fails e and e.kind is :forbidden
+    expect crew.artist.send(revising) fails e and e.kind is :forbidden
+
+    yui = hired(crew.artist, crew.studio, "Yui", :assistant).open_tab("/chapters/{id}")
+    yui.click("Page 3")
+    yui.type("Your estimate, in hours", "5")
+    _ = crew.assistant.send(revising)
+    yui.click("Save")
+    expect yui.has_text(css("dialog"), "while you were editing")
+    expect yui.texts(css("dialog li > span")) == ["9h", "9h"]
+    yui.click("Keep mine")
+    yui.click("Save")
+    expect yui.texts(css("dialog li > span")) == ["9h", "5h"]
+  })
+}

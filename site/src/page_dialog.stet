@@ -1,10 +1,10 @@
 // One page, where its own side can change the estimate or start it out of turn.
+import editing { Draft }
 import widgets/dialog
-import ../../share/hours { Estimate }
 import ../../share/japan_time { moment_text }
 import ../../share/roles { Side }
 import ../../src/board { Board, Page, Work }
-import ../../src/pages { EstimateChange }
+import ../../src/pages { PageEstimate }
 import ./desks { CheckInButton }
 import ./layout { Field }
 import ./wording { duration, status }
@@ -56,20 +56,18 @@ fn times(own: Work) -> Text {
 }
 
 view EstimateForm(id: Text, side: Side, page: Page) {
-  live saved = work_of(page, side).estimate
+  var draft = Draft.of(PageEstimate { hours: work_of(page, side).estimate })
 
-  fn save(hours: Estimate?) {
-    await Server.pages.estimate(id, side, [
-      EstimateChange { page: page.number, was: @saved, now: hours },
-    ])
-  }
-
-  <form class="inline-form" on.submit={await save(form)}>
+  <form
+    class="inline-form"
+    edits={edit @draft}
+    key={page.number}
+    on.submit={await Server.pages.revise(id, side, page.number, form)}
+  >
     <Field
       label="Your estimate, in hours"
-      name="hours"
       inputmode="decimal"
-      value={@saved.map(wording.hours) else ""}
+      value={edit @draft.hours}
       autocomplete="off"
     />
     <button>"Save"</button>
