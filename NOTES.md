@@ -7,7 +7,7 @@ The brief leaves these open. Each has the answer that the app gives today.
 - **May the artist move the deadline too?** No. Whoever opens a chapter enters its first deadline, and only an editor moves it.
 - **Can the assistants have several pages going?** No. They're one team, so they have one page at a time, and their estimate is how long the whole team needs for it.
 - **Who is in charge?** Each artist, in their own studio. The server has no admin.
-- **What if two chapters are open at once?** Each is planned as if it had the studio to itself, and its board says so.
+- **What if two chapters are open at once?** Each is planned as if it had the studio to itself, and the screens say so.
 
 ## Rules that always hold
 A studio has one artist, and any number of assistants and editors. One person can have a different role in each studio.

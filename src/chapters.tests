@@ -155,6 +155,9 @@ test "the home screen lists open chapters by deadline, and folds the finished aw
       == ["0 of 2 finished, 0 inked", "0 of 5 finished, 1 inked", "1 of 1 finished, 1 inked"]
     expect tab.texts(css(".chapter-card .verdict"))
       == ["Late by 3h of work", "7h of work to spare", "36h of work to spare"]
+    expect tab.texts(css(".finish-label"))
+      == ["Projected finish, partly a guess", "Projected finish", "Finished"]
+    expect tab.is_visible("Each of these is planned as if it had the studio to itself.")
     expect (tab.count(css("i.inked")), tab.count(css("i.finished"))) == (2, 1)
   })
 }

@@ -20,6 +20,10 @@ pub fn Desk.has_finished(self, page: Int) -> Bool { @done.any(it => it.page == p
 
 pub fn Desk.has_started(self, page: Int) -> Bool { @has_finished(page) or @current?.page == page }
 
+pub fn Desk.lacks_estimate(self, page: Int) -> Bool {
+  not @estimates.has(page) and not @has_finished(page)
+}
+
 // In the order that they were started.
 pub fn Desk.started_pages(self) -> List<Int> {
   var pages = @done.map(it => it.page)

@@ -16,6 +16,7 @@ pub data Outlook {
   deadline: Moment,
   finish: Moment,  // This is projected until the chapter is finished.
   is_finished: Bool,
+  has_guesses: Bool,   // Some work that's left has no estimate.
   spare_minutes: Int,  // These are working minutes, and negative if it's late.
   page_count: Int,
   inked_count: Int,
@@ -81,6 +82,9 @@ pub fn Forecast.outlook(self) -> Outlook {
     deadline,
     finish,
     is_finished: finished_at is not none,
+    has_guesses: @slots.any(
+      slot => inking.lacks_estimate(slot.page) or backgrounds.lacks_estimate(slot.page)
+    ),
     spare_minutes: @hours.clock_at(deadline) - @hours.clock_at(finish),
     page_count,
     inked_count: inking.done.size,

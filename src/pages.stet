@@ -70,7 +70,7 @@ export mutation fill_blanks(user: User, edit db: State, id: Text, side: Side, ho
   viewer.permit(side.action)
   var own = saved.desk(side)
   for page in 1..=saved.page_count {
-    if not own.estimates.has(page) and not own.has_finished(page) { own.estimates[page] = hours }
+    if own.lacks_estimate(page) { own.estimates[page] = hours }
   }
 
   viewer.save(edit db, id, saved.with_desk(side, own))

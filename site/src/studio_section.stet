@@ -29,6 +29,9 @@ pub view StudioSection(studio: ListedStudio) {
     for chapter in studio.chapters if not chapter.outlook.is_finished {
       <ChapterCard chapter={chapter}/>
     }
+    if studio.chapters.size - @finished.size > 1 {
+      <p class="muted">"Each of these is planned as if it had the studio to itself."</p>
+    }
     if @finished.size == studio.chapters.size {
       <p class="empty">
         if @may_open {
@@ -72,8 +75,14 @@ view ChapterCard(chapter: ListedChapter) {
     </div>
     <div><small>"Deadline"</small><strong>{moment_text(@outlook.deadline)}</strong></div>
     <div>
-      <small>
-        if @outlook.is_finished { "Finished" } else { "Projected finish" }
+      <small class="finish-label">
+        if @outlook.is_finished {
+          "Finished"
+        } else if @outlook.has_guesses {
+          "Projected finish, partly a guess"
+        } else {
+          "Projected finish"
+        }
       </small>
       <strong>{moment_text(@outlook.finish)}</strong>
       <Verdict outlook={@outlook}/>
