@@ -20,10 +20,10 @@ A studio has one artist, and any number of assistants and editors. One person ca
 | Move a deadline | | | yes |
 | Open a chapter | yes | | yes |
 | Change a chapter's title, length or page notes, or delete it | yes | | |
-| Invite and remove people, and change the studio's name and hours | yes | | |
+| Invite and remove people, and change or delete the studio | yes | | |
 
 1. Nobody outside a studio sees or changes anything in it. Someone who is invited sees its name and its artist's.
-2. Nobody joins a studio without the artist's invitation, or in another role than it offers. The artist never leaves.
+2. Nobody joins a studio without the artist's invitation, or in another role than it offers. The artist stays as long as the studio does.
 3. The pages that aren't started are in the order of Johnson's rule: quick inking first, and quick backgrounds last.
 4. Backgrounds are never planned or started before the page's inking has ended.
 5. A page that's started keeps its place, and isn't dropped from its chapter.
@@ -41,3 +41,5 @@ A studio has one artist, and any number of assistants and editors. One person ca
 - A finished inking can't be undone once the page's backgrounds have started.
 - A chapter has 1 to 120 pages. A new deadline is in the future, and at most two years away.
 - An invitation isn't mailed. It waits on the home screen of whoever signs in with that address.
+- A team has at most 30 people, counting those who are invited. Only the artist sees the invited addresses.
+- A studio can only be deleted once it has no chapters.

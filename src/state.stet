@@ -89,8 +89,8 @@ pub State is saved_state.Stored {
     only_self = people.all_changes(before.people, (id, _, _) => id == tx.user_id)
     tx.guard_rule("nobody changes someone else's name or address", only_self)
 
-    only_artist = studios.all_changes(before.studios, (id, _, _) => {
-      after.role_of(id, tx.user_id) == :artist
+    only_artist = studios.all_changes(before.studios, (id, was, _) => {
+      was is none or before.role_of(id, tx.user_id) == :artist
     })
 
     tx.guard_rule("only its artist changes a studio", only_artist)
@@ -104,7 +104,7 @@ pub State is saved_state.Stored {
 
     fair_removals = team.all_changes(before.team, (key, old_role, new_role) => {
       may_remove = key.1 == tx.user_id or before.role_of(key.0, tx.user_id) == :artist
-      new_role is not none or (may_remove and old_role != :artist)
+      new_role is not none or (may_remove and (old_role != :artist or not studios.has(key.0)))
     })
 
     tx.guard_rule("only the artist removes others, and the artist stays", fair_removals)

@@ -51,6 +51,7 @@ test "nobody changes someone else's name or address" {
 test "only its artist changes a studio" {
   expect is_allowed("aoi", db => db.studios.put("s", studio("s", "Renamed")))
   expect not is_allowed(each("ken", "emi", "mal"), db => db.studios.put("s", studio("s", "Mine")))
+  expect not is_allowed(each("ken", "emi", "mal"), db => db.studios.remove("s"))
 }
 
 test "only whoever starts a studio is its artist" {

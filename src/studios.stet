@@ -63,3 +63,16 @@ export mutation change(
 
   settings
 }
+
+// For a studio that was started by mistake, or whose series is over.
+export mutation delete(user: User, edit db: State, studio_id: Text) {
+  viewer = access.viewer(db, user, studio_id)
+  viewer.permit(:run_studio)
+  if not viewer.chapters(db).is_empty() {
+    fail calls.invalid("Delete the studio's chapters first.")
+  }
+
+  for key in db.invitations.keys_in(:under(studio_id)) { db.invitations.remove(key) }
+  for key in db.team.keys_in(:under(studio_id)) { db.team.remove(key) }
+  db.studios.remove(studio_id)
+}

@@ -1,8 +1,9 @@
 import test_tabs { css, open_tab }
 import server/scenarios { anonymous }
 import ./account { join_by_form, joined }
+import ./chapters { Details, open_chapter }
 import ./main { play }
-import ./team { new_crew }
+import ./team { address_of, new_crew }
 
 with scenarios
 
@@ -50,5 +51,30 @@ test "the artist sets night hours, but can't take every day off" with test_tabs 
     editor = crew.editor.open_tab("/studios/{crew.studio}")
     expect editor.is_visible("13:00 to 03:00 the next day, Japan time, Tue, Fri")
     expect not editor.is_visible("Save") and not editor.is_visible("Invite")
+  })
+}
+
+test "the artist deletes a studio once it has no chapters, and its invitations go" with test_tabs {
+  play(() => {
+    crew = new_crew()
+    (chapter, other_studio) =
+      (open_chapter(crew, 1, "One"), crew.artist.send(Server.studios.start("Next")))
+    crew.artist.send(Server.team.invite(crew.studio, address_of("yui"), :assistant))
+    deleting = Server.studios.delete(crew.studio)
+    expect crew.artist.send(deleting) fails e and e.message == "Delete the studio's chapters first."
+    crew.artist.send(Server.chapters.delete(chapter, calls.Seen.of(Details {
+      title: "One",
+      page_count: 1,
+    })))
+
+    expect crew.editor.send(deleting) fails e and e.kind is :forbidden
+
+    tab = crew.artist.open_tab("/studios/{crew.studio}")
+    tab.click("Delete studio")
+    tab.click("Delete it")
+    expect tab.address() == "/"
+    expect crew.artist.send(Server.studios.mine()).map(it => it.id) == [other_studio]
+    expect crew.editor.send(Server.studios.mine()).is_empty()
+    expect joined("yui").send(Server.team.my_invitations()).is_empty()
   })
 }

@@ -1,6 +1,8 @@
 // A studio's team and its working hours. The artist changes them, and the others only look.
 import editing { Draft }
 import icons { Icon }
+import router
+import widgets/dialog
 import widgets/toasts
 import ../../share/japan_time { Weekday }
 import ../../src/studios { Settings }
@@ -37,6 +39,19 @@ view StudioScreen(studio_id: Text) at "/studios/{studio_id}" in Shell {
 view SettingsForm(studio_id: Text, settings: Settings) {
   var draft = Draft.of(settings)
 
+  fn delete() {
+    detail = "Its team and its invitations go with it. This can't be undone."
+    if await dialog.confirm(
+      "Delete {settings.name}?",
+      detail,
+      accept: "Delete it",
+      is_destructive: true,
+    ) {
+      await Server.studios.delete(studio_id)
+      router.push("/")
+    }
+  }
+
   <form
     class="card"
     edits={edit @draft}
@@ -60,7 +75,10 @@ view SettingsForm(studio_id: Text, settings: Settings) {
         </label>
       }
     </fieldset>
-    <footer><button>"Save"</button></footer>
+    <footer>
+      <button type="button" class="ghost apart" on.click={await delete()}>"Delete studio"</button>
+      <button>"Save"</button>
+    </footer>
   </form>
 }
 
