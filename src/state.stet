@@ -87,34 +87,41 @@ pub State is saved_state.Stored {
     State { people, studios, team, invitations, chapters } = after
 
     only_self = people.all_changes(before.people, (id, _, _) => id == tx.user_id)
-    tx.guard_rule("nobody changes someone else's name or address", only_self)
+    kept_only_self = tx.keeps_rule("nobody changes someone else's name or address", only_self)
+    proved require kept_only_self
 
     only_artist = studios.all_changes(before.studios, (id, was, _) => {
       was is none or before.role_of(id, tx.user_id) == :artist
     })
 
-    tx.guard_rule("only its artist changes a studio", only_artist)
+    kept_only_artist = tx.keeps_rule("only its artist changes a studio", only_artist)
+    proved require kept_only_artist
 
     only_invited = team.all_changes(before.team, (key, old_role, new_role) => {
       role = new_role else return true
       key.1 == tx.user_id and old_role is none and before.may_join(key.0, tx.user_id, role)
     })
 
-    tx.guard_rule("people join only as they're invited, and keep that role", only_invited)
+    kept_only_invited =
+      tx.keeps_rule("people join only as they're invited, and keep that role", only_invited)
+    proved require kept_only_invited
 
     fair_removals = team.all_changes(before.team, (key, old_role, new_role) => {
       may_remove = key.1 == tx.user_id or before.role_of(key.0, tx.user_id) == :artist
       new_role is not none or (may_remove and (old_role != :artist or not studios.has(key.0)))
     })
 
-    tx.guard_rule("only the artist removes others, and the artist stays", fair_removals)
+    kept_fair_removals =
+      tx.keeps_rule("only the artist removes others, and the artist stays", fair_removals)
+    proved require kept_fair_removals
 
     artist_invites = invitations.all_changes(before.invitations, (key, _, role) => {
       is_answered = role is none and key.1 == before.email_of(tx.user_id)
       is_answered or before.role_of(key.0, tx.user_id) == :artist
     })
 
-    tx.guard_rule("only the artist invites people", artist_invites)
+    kept_artist_invites = tx.keeps_rule("only the artist invites people", artist_invites)
+    proved require kept_artist_invites
 
     fair_lifetimes = chapters.all_changes(before.chapters, (_, was, now) => match (was, now) {
       (none, some(added)) =>
@@ -123,32 +130,39 @@ pub State is saved_state.Stored {
       else => was?.owner == now?.owner
     })
 
-    tx.guard_rule(
+    kept_fair_lifetimes = tx.keeps_rule(
       "a chapter is opened by its artist or editor, and deleted by its artist",
       fair_lifetimes,
     )
+    proved require kept_fair_lifetimes
 
     deadlines = every_edit(before, after, tx.user_id, chapter_rules.only_editor_moves_deadline)
-    tx.guard_rule("only an editor moves a deadline", deadlines)
+    kept_deadlines = tx.keeps_rule("only an editor moves a deadline", deadlines)
+    proved require kept_deadlines
 
     details = every_edit(before, after, tx.user_id, chapter_rules.only_artist_edits)
-    tx.guard_rule("only the artist changes a chapter's details", details)
+    kept_details = tx.keeps_rule("only the artist changes a chapter's details", details)
+    proved require kept_details
 
     own_sides = every_edit(before, after, tx.user_id, chapter_rules.each_side_keeps_its_own)
-    tx.guard_rule("each side changes only its own estimates and check-ins", own_sides)
+    kept_own_sides =
+      tx.keeps_rule("each side changes only its own estimates and check-ins", own_sides)
+    proved require kept_own_sides
 
     inked_first = every_edit(before, after, tx.user_id, (_, was, now) => {
       chapter_rules.backgrounds_follow_inking(now)
         or not chapter_rules.backgrounds_follow_inking(was)
     })
 
-    tx.guard_rule("backgrounds start only once the page is inked", inked_first)
+    kept_inked_first = tx.keeps_rule("backgrounds start only once the page is inked", inked_first)
+    proved require kept_inked_first
 
     places = every_edit(before, after, tx.user_id, (_, was, now) => {
       chapter_rules.started_pages_stay(was, now, tx.now)
     })
 
-    tx.guard_rule("a page that's started keeps its place", places)
+    kept_places = tx.keeps_rule("a page that's started keeps its place", places)
+    proved require kept_places
   }
 }
 
