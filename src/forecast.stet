@@ -30,6 +30,7 @@ pub type Forecast {
   left: Workload,
   slots: List<Slot>,
 }
+  claim schedule.is_one_at_a_time(@slots) and schedule.runs_forward(@slots)
 
 pub fn Forecast.new(chapter: Chapter, hours: WorkingHours, exact_now: Moment) -> Forecast {
   // In whole minutes, so that an open screen is only sent a new plan once a minute.

@@ -18,7 +18,7 @@ pub fn plan(started: [Job], waiting: [Job]) -> List<Slot> {
   }
 
   claim every slot in result { slot.inking.to <= slot.backgrounds.from }
-  claim is_one_at_a_time(result)
+  claim is_one_at_a_time(result) and runs_forward(result)
 
   // No other order of the waiting pages would finish the chapter sooner.
   claim every other: List<Job> {
@@ -75,8 +75,23 @@ pub fn end_of(slots: [Slot]) -> Int { slots.last()?.backgrounds.to else 0 }
 
 // The stretches before the end in which the assistants have nothing to do.
 pub fn idle_stretches(slots: [Slot]) -> List<Span> {
+  proved require is_one_at_a_time(slots) and runs_forward(slots)
+  claim every minute: Int {
+    is_in_any(result, minute) == (0 <= minute < end_of(slots) and not is_busy(slots, minute))
+  }
+
   var stretches = List<Span>(), free_from = 0
-  for slot in slots {
+  for done, slot in slots {
+    invariant 0 <= free_from <= end_of(slots[..done])
+    invariant every minute: Int {
+      is_in_any(stretches, minute)
+        == (0 <= minute < free_from and not is_busy(slots[..done], minute))
+    }
+
+    invariant every minute: Int {
+      if is_busy(slots[..done], minute) { minute < free_from }
+    }
+
     // A page that needs no backgrounds doesn't interrupt their wait.
     if slot.backgrounds.length() == 0 { continue }
     if free_from < slot.backgrounds.from {
@@ -88,6 +103,14 @@ pub fn idle_stretches(slots: [Slot]) -> List<Span> {
 
   if free_from < end_of(slots) { stretches.push(Span { from: free_from, to: end_of(slots) }) }
   stretches
+}
+
+spec fn is_in_any(spans: [Span], minute: Int) -> Bool {
+  any span in spans { span.from <= minute < span.to }
+}
+
+spec fn is_busy(slots: [Slot], minute: Int) -> Bool {
+  any slot in slots { slot.backgrounds.from <= minute < slot.backgrounds.to }
 }
 
 pub spec fn has_time_for(slot: Slot, job: Job) -> Bool {
@@ -105,4 +128,8 @@ pub spec fn is_one_at_a_time(slots: [Slot]) -> Bool {
         and slots[i].backgrounds.to <= slots[j].backgrounds.from
     }
   }
+}
+
+pub spec fn runs_forward(slots: [Slot]) -> Bool {
+  every slot in slots { 0 <= slot.backgrounds.from <= slot.backgrounds.to }
 }

@@ -26,8 +26,8 @@ test "the idle stretches are just the minutes without backgrounds" (minutes: Lis
   slots = lay_out(jobs_of(minutes.map(((a, b)) => (Minutes(a), Minutes(b)))))
   stretches = idle_stretches(slots)
   for minute in -1..=end_of(slots) {
-    is_busy = slots.any(slot => slot.backgrounds.from <= minute < slot.backgrounds.to)
-    is_idle = 0 <= minute < end_of(slots) and not is_busy
+    has_work = slots.any(slot => slot.backgrounds.from <= minute < slot.backgrounds.to)
+    is_idle = 0 <= minute < end_of(slots) and not has_work
     expect stretches.count(it => it.from <= minute < it.to) == (if is_idle { 1 } else { 0 })
   }
 

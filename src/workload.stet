@@ -57,6 +57,12 @@ fn minutes_left(
 pub data Workload { started: List<Job>, waiting: List<Job> }
 
 pub fn of(chapter: Chapter, hours: WorkingHours, now: Moment) -> Workload {
+  // Only the pages that the artist hasn't started are put in a new order, and none is left out.
+  claim every page: Int {
+    (any job in result.waiting { job.page == page })
+      == (1 <= page <= chapter.page_count and not chapter.inking.has_started(page))
+  }
+
   Workload {
     started: started_pages(chapter).map(page => job_for(chapter, page, hours, now)),
     waiting: waiting_pages(chapter).map(page => job_for(chapter, page, hours, now)),
@@ -64,6 +70,8 @@ pub fn of(chapter: Chapter, hours: WorkingHours, now: Moment) -> Workload {
 }
 
 fn job_for(chapter: Chapter, page: Int, hours: WorkingHours, now: Moment) -> Job {
+  claim result.page == page
+
   Job {
     page,
     inking: minutes_left(chapter.inking, chapter.page_count, page, hours, now),
@@ -80,8 +88,16 @@ fn started_pages(chapter: Chapter) -> List<Int> {
 }
 
 fn waiting_pages(chapter: Chapter) -> List<Int> {
+  claim every page: Int {
+    result.has(page) == (1 <= page <= chapter.page_count and not chapter.inking.has_started(page))
+  }
+
   var pages = List<Int>()
   for page in 1..=chapter.page_count {
+    invariant every other: Int {
+      pages.has(other) == (1 <= other < page and not chapter.inking.has_started(other))
+    }
+
     if not chapter.inking.has_started(page) { pages.push(page) }
   }
 
