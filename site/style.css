@@ -18,6 +18,7 @@
   );
 }
 
+hgroup, .invitation p, .team div { min-width: 0; overflow-wrap: anywhere }
 .me { display: flex; align-items: center; gap: 0.5rem; color: inherit; text-decoration: none }
 .back { display: inline-flex; align-items: center; gap: 0.25rem; font-size: 0.875rem; text-decoration: none }
 .with-aside { display: grid; gap: 2rem 2.5rem; align-items: start }

@@ -1,8 +1,10 @@
 import calls
 import tasks
 import test_tabs { BrowserTab, css }
-import server/scenarios { kill, start, wait }
+import server/scenarios { anonymous, kill, start, wait }
+import server/two_worlds
 import ../share/japan_time { moment_text }
+import ./account { joined }
 import ./chapters { open_chapter }
 import ./check_ins { refusal, work_on }
 import ./main { play }
@@ -110,7 +112,7 @@ test "a check-in can be undone for 15 minutes, by its own side, once" {
   })
 }
 
-fn undoing(crew: Crew, id: Str) -> calls.ExportCall<()> {
+pub fn undoing(crew: Crew, id: Str) -> calls.ExportCall<()> {
   latest = crew.artist.send(Server.board.show(id)).undoable else panic("there's nothing to undo")
   Server.check_ins.undo(id, :inking, calls.Seen.of(latest))
 }
@@ -130,6 +132,28 @@ test "if the artist undoes a finish just as the assistants start that page, only
         or refusals == ["The assistants have already started on that page.", ""]
     })
   })
+}
+
+test "nobody outside the studio can tell what's in a chapter, even with an invitation" {
+  set_time_limit(5m)
+  two_worlds.run(
+    play,
+    worlds => {
+      crew = new_crew()
+      id = open_chapter(crew, 2)
+      crew.artist.send(Server.team.invite(crew.studio, team.address_of("yui"), :assistant))
+      spoiler = pages.NoteChange { page: 1, was: "", now: "The captain dies" }
+      _ = worlds.secretly(
+        owner: crew.artist,
+        outsiders: [joined("mal"), joined("yui"), anonymous()],
+        () => {
+          work_on(crew.artist, id, :inking, 1)
+          crew.artist.post_call(Server.pages.describe(id, [spoiler]))
+        },
+      )
+    },
+    except: ["POST /_calls/team/accept"],
+  )
 }
 
 // ## Through the page
@@ -221,5 +245,36 @@ test "the longest chapter still has a plan" with test_tabs {
     )
     expect tab.texts(css("#finish dd"))[1] == "Late by {121 * 99 - 36}h of work"
     expect tab.is_visible("Only the next 21 working days are drawn.")
+  })
+}
+
+test "every screen fits a phone, even with long names" with test_tabs {
+  play(() => {
+    crew = new_crew()
+    id = estimated_chapter(
+      crew,
+      [(12.25, 10.75), (1.00, 6.00)],
+      chapter.Title.of("W".repeat(80)) else never,
+    )
+    crew.artist.send(Server.pages.describe(id, [
+      pages.NoteChange { page: 2, was: "", now: "W".repeat(120) },
+    ]))
+    tab = crew.artist.open_tab("/")
+    tab.resize(360, 740)
+    for path in ["/", "/studios/{crew.studio}", "/chapters/{id}", "/chapters/{id}?tab=estimates"] {
+      tab.visit(path)
+      expect not tab.overflows_horizontally(css("html"))
+    }
+  })
+}
+
+test "pressing things at random breaks no screen" with test_tabs {
+  set_time_limit(2m)
+  play(() => {
+    crew = new_crew()
+    id = textbook_chapter(crew)
+    work_on(crew.artist, id, :inking, 2)
+    person = [crew.artist, crew.assistant, crew.editor][each(0..3)]
+    person.open_tab("/chapters/{id}").run_random_steps(60)
   })
 }

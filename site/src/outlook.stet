@@ -30,7 +30,7 @@ pub view OutlookFigures(board: Board) {
       }
     </div>
     <div id="idle">
-      <dt>"Assistants' idle time ahead"</dt>
+      <dt>"Assistants left idle"</dt>
       if board.idle.is_empty() {
         <dd>"None"</dd>
       } else {
