@@ -212,3 +212,13 @@ test "a check-in whose request or reply is lost is made once" with test_tabs {
     expect headlines(tab)[0] == "Inking page 2" and not tab.has_text(css("body"), "already")
   })
 }
+
+test "a double click on Start doesn't finish the page too" with test_tabs {
+  play(() => {
+    crew = new_crew()
+    tab = crew.artist.open_tab("/chapters/{textbook_chapter(crew)}")
+    tab.double_click("Start page 2")
+    wait(3s)
+    expect headlines(tab)[0] == "Inking page 2"
+  })
+}
