@@ -234,6 +234,10 @@ test "the latest check-ins come first" with test_tabs {
     ]
 
     expect tab.texts(css("#activity small"))[0] == "Mon 1 Mar, 18:30"
+
+    // Today's finished work stays on the timeline, faded.
+    expect tab.texts(css(".lane-inking .kind-done")) == ["2", "4"]
+    expect tab.texts(css(".lane-backgrounds .kind-done")) == ["2"]
   })
 }
 

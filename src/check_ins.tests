@@ -222,3 +222,28 @@ test "a double click on Start doesn't finish the page too" with test_tabs {
     expect headlines(tab)[0] == "Inking page 2"
   })
 }
+
+test "the drawings and the buttons follow each page's progress" with test_tabs {
+  play(() => {
+    crew = new_crew()
+    id = textbook_chapter(crew)
+    for page in [2, 4, 3] { work_on(crew.artist, id, :inking, page) }
+    work_on(crew.assistant, id, :backgrounds, 2)
+    crew.assistant.send(Server.check_ins.start(id, :backgrounds, 4))
+    tab = crew.assistant.open_tab("/chapters/{id}")
+    expect tab.texts(css(".page-tiles .inking-done text")) == ["2", "4", "3"]
+    expect tab.texts(css(".page-tiles .backgrounds-under_way text")) == ["4"]
+    expect tab.texts(css(".page-tiles .backgrounds-done text")) == ["2"]
+    expect tab.texts(css("#started-pages small")) == ["Finished", "Backgrounds", "Inked"]
+    expect tab.is_visible(
+      "It takes 10h to ink, and no page still to ink has longer backgrounds than its 4h."
+    )
+
+    // Page 3 is inked, but the assistants already have a page.
+    tab.click("Page 3")
+    expect tab.texts(css("dialog footer button")) == ["Close"]
+    crew.assistant.send(Server.check_ins.finish(id, :backgrounds, 4))
+    wait(3s)
+    expect tab.texts(css("dialog footer button")) == ["Close", "Start page 3"]
+  })
+}

@@ -179,3 +179,15 @@ test "an assistant is asked before overwriting what another saved meanwhile" wit
     expect yui.texts(css("dialog li > span")) == ["9h", "5h"]
   })
 }
+
+test "the sheet marks the pages that will miss the deadline" with test_tabs {
+  play(() => {
+    crew = new_crew()
+    id = textbook_chapter(crew)
+    earlier = Edit.of(chapters.in_march(4, 18), chapters.in_march(3, 16))
+    _ = crew.editor.send(Server.chapters.move_deadline(id, earlier))
+    tab = crew.editor.open_tab("/chapters/{id}?tab=estimates")
+    expect column(tab, 7)[2] == "Wed 3 Mar, 16:00"
+    expect tab.texts(css("tbody .danger")) == ["Thu 4 Mar, 12:00", "Wed 3 Mar, 21:00"]
+  })
+}
