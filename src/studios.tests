@@ -14,6 +14,8 @@ test "whoever starts a studio is its artist, and nobody else sees it" with test_
     tab.type("Studio or series name", "Harbor Lights")
     tab.click("Start as its artist")
     expect tab.texts(css("h1")) == ["Harbor Lights"] and tab.texts(css(".team small")) == ["Artist"]
+    tab.click("New chapter")
+    expect tab.is_visible("Open a chapter")
     expect joined("mal").send(Server.studios.mine()).is_empty()
     expect anonymous().send(Server.studios.mine()) fails e and e.kind is :signed_out
   })

@@ -123,8 +123,8 @@ pub view Estimates(id: Text, board: Board) {
 }
 
 table instructions(role: Role) -> Str {
-  :artist    => "Pick a cell and type your hours for inking, or a note. You can paste from a spreadsheet too."
-  :assistant => "Pick a cell and type how many hours the whole team needs for that page's backgrounds."
+  :artist    => "Double-click a cell to enter your inking hours or a note. You can also type over it, or paste from a spreadsheet."
+  :assistant => "Double-click a shaded cell, or type over it, to say how many hours the whole team needs for that page."
   :editor    => "The artist and the assistants each keep their own estimates."
 }
 

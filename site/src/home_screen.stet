@@ -14,7 +14,7 @@ view HomeScreen() at "/" in Shell {
 
   <title>"Chapters"</title>
   <header>
-    <h1>"Chapters"</h1>
+    <hgroup><h1>"Chapters"</h1><p>"All times are Japan time"</p></hgroup>
     if not @mine.is_empty() {
       <button class="ghost" on.click={@is_starting = true}>"Start a studio"</button>
     }

@@ -30,7 +30,7 @@ pub view OutlookFigures(board: Board) {
       }
     </div>
     <div id="idle">
-      <dt>"Assistants left idle"</dt>
+      <dt>"Assistants will wait"</dt>
       if board.idle.is_empty() {
         <dd>"None"</dd>
       } else {

@@ -6,6 +6,7 @@ import widgets/dialog
 import widgets/toasts
 import ../../share/japan_time { Weekday }
 import ../../src/studios { Settings }
+import ./chapter_forms { OpenChapterDialog }
 import ./layout { Field, Shell }
 import ./team_section { TeamSection }
 import ./wording
@@ -15,6 +16,7 @@ view StudioScreen(studio_id: Text) at "/studios/{studio_id}" in Shell {
   live studio = await Server.studios.one(studio_id)
   live team = await Server.team.list(studio_id)
   live may_run = @studio.my_role.may(:run_studio)
+  var is_opening = false
 
   <title>{@studio.settings.name}</title>
   <header>
@@ -22,7 +24,13 @@ view StudioScreen(studio_id: Text) at "/studios/{studio_id}" in Shell {
       <a class="back" href="/"><Icon name={icons.arrow_left}/>"All chapters"</a>
       <h1>{@studio.settings.name}</h1>
     </hgroup>
+    if @studio.my_role.may(:open_chapter) {
+      <button on.click={@is_opening = true}><Icon name={icons.plus}/>"New chapter"</button>
+    }
   </header>
+  if @is_opening {
+    <OpenChapterDialog studio_id={studio_id} on.close={@is_opening = false}/>
+  }
   <div class="columns">
     <TeamSection studio_id={studio_id} team={@team} may_invite={@may_run}/>
     <section class="stack">
