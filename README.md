@@ -19,7 +19,7 @@ Create an account with the code that's printed, start a studio, and invite your 
 - Only the artist changes the inking's estimates and check-ins, and only an assistant the backgrounds'. So an editor can't mark work done.
 - Only an editor moves a deadline, and only the artist edits or deletes a chapter.
 - A page's backgrounds aren't started unless its inking is finished.
-- A started page keeps its place and stays in its chapter, unless its start is undone within 15 minutes.
+- A started page keeps its place and stays in its chapter, unless its start is undone within 15 minutes, or the whole chapter is deleted.
 - Nobody joins a studio except by starting it or by its artist's invitation, and in the role that was offered.
 
 ## What's only tested

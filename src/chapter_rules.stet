@@ -1,5 +1,5 @@
 // How a saved chapter may change. `State.rules` holds every mutation to these. They don't use the
-// table of roles or the mutations' helpers, so that a slip in those can't be in both.
+// table of roles, so that a slip in it can't be in both.
 import ../share/roles { Role }
 import ./chapter { Chapter }
 import ./desk { Desk }

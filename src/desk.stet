@@ -16,9 +16,19 @@ pub data Desk {
   current: Started? = none,
 }
 
-pub fn Desk.has_finished(self, page: Int) -> Bool { @done.any(it => it.page == page) }
+// The rules call this and `started_pages` just as the mutations do, so only their claims would
+// notice a slip in them.
+pub fn Desk.has_finished(self, page: Int) -> Bool {
+  claim result == (any finished in @done { finished.page == page })
 
-pub fn Desk.has_started(self, page: Int) -> Bool { @has_finished(page) or @current?.page == page }
+  @done.any(it => it.page == page)
+}
+
+pub fn Desk.has_started(self, page: Int) -> Bool {
+  claim result == @started_pages().has(page)
+
+  @has_finished(page) or @current?.page == page
+}
 
 pub fn Desk.lacks_estimate(self, page: Int) -> Bool {
   not @estimates.has(page) and not @has_finished(page)
@@ -26,6 +36,9 @@ pub fn Desk.lacks_estimate(self, page: Int) -> Bool {
 
 // In the order that they were started.
 pub fn Desk.started_pages(self) -> List<Int> {
+  claim every i in 0..@done.size { result.get(i) == @done[i].page }
+  claim result.get(@done.size) == @current?.page and result.size <= @done.size + 1
+
   var pages = @done.map(it => it.page)
   if @current is some(started) { pages.push(started.page) }
   pages

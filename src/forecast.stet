@@ -30,6 +30,8 @@ pub type Forecast {
   left: Workload,
   slots: List<Slot>,
 }
+  claim @left == workload.of(@chapter, @hours, @now)
+  claim @slots == schedule.plan(@left.started, @left.waiting)
   claim schedule.is_one_at_a_time(@slots) and schedule.runs_forward(@slots)
 
 pub fn Forecast.new(chapter: Chapter, hours: WorkingHours, exact_now: Moment) -> Forecast {

@@ -69,7 +69,11 @@ pub fn State.artist_of(self, studio_id: Str) -> Text {
   keys.first_where(key => @team.get(key) == :artist)?.1 else panic("the artist never leaves")
 }
 
-pub fn State.email_of(self, person_id: Str) -> Text { @people.get(person_id)?.email else "" }
+pub fn State.email_of(self, person_id: Str) -> Text {
+  claim result == (@people.row(person_id)?.email else "")
+
+  @people.get(person_id)?.email else ""
+}
 
 pub const database = saved_state.Database<State>.new()
 
