@@ -119,14 +119,15 @@ pub fn undoing(crew: Crew, id: Str) -> calls.ExportCall<()> {
 
 test "if the artist undoes a finish just as the assistants start that page, only one succeeds" {
   play(() => {
+    crew = new_crew()
+    id = estimated_chapter(crew, [(1.00, 1.00)])
+    work_on(crew.artist, id, :inking, 1)
+    racers = [
+      (copy crew.artist, undoing(crew, id)),
+      (copy crew.assistant, Server.check_ins.start(id, :backgrounds, 1)),
+    ]
+
     simulate(only: [], () => {
-      crew = new_crew()
-      id = estimated_chapter(crew, [(1.00, 1.00)])
-      work_on(crew.artist, id, :inking, 1)
-      racers = [
-        (copy crew.artist, undoing(crew, id)),
-        (copy crew.assistant, Server.check_ins.start(id, :backgrounds, 1)),
-      ]
       refusals = tasks.map_index(2, i => refusal(racers[i].0, racers[i].1))
       expect refusals == ["", "Page 1 isn't inked yet, so its backgrounds have to wait."]
         or refusals == ["The assistants have already started on that page.", ""]

@@ -81,12 +81,13 @@ test "a check-in that makes no sense is explained" {
 
 test "of three assistants who each start a page at once, one does" {
   play(() => {
+    crew = new_crew()
+    id = open_chapter(crew, 3)
+    for page in 1..=3 { work_on(crew.artist, id, :inking, page) }
+    assistants =
+      ["yui", "rin", "sho"].map(name => hired(crew.artist, crew.studio, name, :assistant))
+
     simulate(only: [], () => {
-      crew = new_crew()
-      id = open_chapter(crew, 3)
-      for page in 1..=3 { work_on(crew.artist, id, :inking, page) }
-      assistants =
-        ["yui", "rin", "sho"].map(name => hired(crew.artist, crew.studio, name, :assistant))
       refusals = tasks.map_index(
         3,
         i => refusal(assistants[i], Server.check_ins.start(id, :backgrounds, i + 1)),
