@@ -4,10 +4,17 @@ import ../share/roles { Role }
 import ./chapter { Chapter }
 import ./desk { Desk }
 
-// Whoever opens a chapter can't bring either side's work in with it.
+// Whoever opens a chapter can't bring in what isn't theirs to write: either side's work, the
+// artist's notes, or a deadline that has already been moved.
 pub fn may_open(role: Role?, added: Chapter) -> Bool {
-  (role == :artist or role == :editor) and added.inking == Desk {} and added.backgrounds == Desk {}
+  (role == :artist or (role == :editor and added.notes.is_empty()))
+    and added.inking == Desk {}
+    and added.backgrounds == Desk {}
+    and added.deadline == added.first_deadline
 }
+
+// Tests a deadline that's set at this moment. Two years have at most 731 days.
+pub fn is_fair_deadline(deadline: Moment, at: Moment) -> Bool { at < deadline <= at + 24h * 731 }
 
 pub fn only_editor_moves_deadline(role: Role?, was: Chapter, now: Chapter) -> Bool {
   now.first_deadline == was.first_deadline and (role == :editor or now.deadline == was.deadline)

@@ -144,6 +144,15 @@ pub State is saved_state.Stored {
     kept_deadlines = tx.keeps_rule("only an editor moves a deadline", deadlines)
     proved require kept_deadlines
 
+    new_deadlines = chapters.all_new_values(
+      before.chapters,
+      row => opened(row).deadline,
+      deadline => chapter_rules.is_fair_deadline(deadline, tx.now),
+    )
+
+    kept_new_deadlines = tx.keeps_rule("a new deadline is in the next two years", new_deadlines)
+    proved require kept_new_deadlines
+
     details = every_edit(before, after, tx.user_id, chapter_rules.only_artist_edits)
     kept_details = tx.keeps_rule("only the artist changes a chapter's details", details)
     proved require kept_details

@@ -102,6 +102,30 @@ test "a chapter is opened by its artist or editor, and deleted by its artist" {
   expect not is_allowed("aoi", db => db.chapters.put("c", Private("t", sample_chapter())))
 }
 
+fn may_add(user_id: Str, make_edit: fn(edit Chapter)) -> Bool {
+  var added = blank_chapter()
+  make_edit(edit added)
+  is_allowed(user_id, db => db.chapters.put("d", Private("s", copy added)))
+}
+
+test "a new chapter has nothing in it that's someone else's to write" {
+  id = each("aoi", "emi")
+  expect may_add(id, it => it.notes[1] = "Rain") == (id == "aoi")
+  expect not may_add(id, it => it.deadline += 1h)
+  expect not may_add(id, it => it.backgrounds.estimates[1] = 1.00)
+  expect not may_add("emi", it => it.inking.estimates[1] = 1.00)
+}
+
+test "a new deadline is in the next two years" {
+  (ahead, is_fair) = each((0s, false), (1ms, true), (17_544h, true), (17_544h + 1ms, false))
+  due = Moment.epoch() + ahead
+  expect may_edit("emi", it => it.deadline = due) == is_fair
+  expect may_add("aoi", it => (it.first_deadline, it.deadline) = (due, due)) == is_fair
+
+  // Work goes on after the deadline has passed.
+  expect may_edit("aoi", 200h, it => it.notes[1] = "Rain")
+}
+
 test "only an editor moves a deadline" {
   expect may_edit("emi", it => it.deadline += 1h)
   expect not may_edit(each("aoi", "ken", "mal"), it => it.deadline += 1h)
