@@ -2,7 +2,7 @@
 // table of roles, so that a slip in it can't be in both.
 import ../share/roles { Role }
 import ./chapter { Chapter }
-import ./desk { Desk }
+import ./desk { CheckIn, Desk, Entry }
 
 // Whoever opens a chapter can't bring in what isn't theirs to write: either side's work, the
 // artist's notes, or a deadline that has already been moved.
@@ -48,4 +48,39 @@ fn keeps_places(was: Desk, now: Desk, at: Moment) -> Bool {
     and now.current is none
     and now.done == was.done
   is_undone or now.started_pages().starts_with(was.started_pages())
+}
+
+// ## One side's work
+
+// Every check-in stays just as it was made, apart from a latest one that's undone in time.
+pub fn check_ins_stand(was: Desk, now: Desk, at: Moment) -> Bool {
+  (earlier, later) = (log_of(was), log_of(now))
+  is_undone = earlier.last() is some(latest)
+    and at <= latest.check_in.at + 15m
+    and later == earlier[..earlier.size - 1]
+  is_undone or later.starts_with(earlier)
+}
+
+// Nobody checks in under another's name, or for another time.
+pub fn new_check_ins_are(made: CheckIn, was: Desk, now: Desk) -> Bool {
+  later = log_of(now)
+  later[min(log_of(was).size, later.size)..].all(entry => entry.check_in == made)
+}
+
+pub fn finished_estimates_stay(was: Desk, now: Desk) -> Bool {
+  was.done.all(finished => now.estimates.get(finished.page) == was.estimates.get(finished.page))
+}
+
+// The side's check-ins, oldest first. This is kept apart from `Desk.entries`, which the board uses.
+fn log_of(own: Desk) -> List<Entry> {
+  var log = own.done.flat_map(it => [
+    Entry { page: it.page, step: :start, check_in: it.start },
+    Entry { page: it.page, step: :finish, check_in: it.finish },
+  ])
+
+  if own.current is some(it) {
+    log.push(Entry { page: it.page, step: :start, check_in: it.start })
+  }
+
+  log
 }

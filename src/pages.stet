@@ -23,6 +23,8 @@ export mutation estimate(
   viewer.permit(side.action)
   var own = saved.desk(side)
   for EstimateChange { page, was, now } in changes {
+    invariant keeps_finished_work(saved.desk(side), own)
+
     saved.check_has_page(page)
     if own.estimates.get(page) != was { fail changed_elsewhere("estimate", page) }
     set_estimate(edit own, page, now)
@@ -70,10 +72,18 @@ export mutation fill_blanks(user: User, edit db: State, id: Text, side: Side, ho
   viewer.permit(side.action)
   var own = saved.desk(side)
   for page in 1..=saved.page_count {
+    invariant keeps_finished_work(saved.desk(side), own)
+
     if own.lacks_estimate(page) { own.estimates[page] = hours }
   }
 
   viewer.save(edit db, id, saved.with_desk(side, own))
+}
+
+spec fn keeps_finished_work(was: Desk, now: Desk) -> Bool {
+  every finished in was.done {
+    now.estimates.get(finished.page) == was.estimates.get(finished.page)
+  }
 }
 
 pub type Note = chapter.Note

@@ -7,6 +7,7 @@ import ../share/roles { Role }
 import ../share/working_hours { WorkingHours }
 import ./chapter { Chapter }
 import ./chapter_rules
+import ./desk { CheckIn, Desk }
 
 // A form shows the message that follows each `where`.
 pub type UserName = Text
@@ -176,6 +177,23 @@ pub State is saved_state.Stored {
 
     kept_places = tx.keeps_rule("a page that's started keeps its place", places)
     proved require kept_places
+
+    standing =
+      every_desk(before, after, (was, now) => { chapter_rules.check_ins_stand(was, now, tx.now) })
+
+    kept_standing = tx.keeps_rule("a check-in stands, unless it's undone in time", standing)
+    proved require kept_standing
+
+    signed = every_desk(before, after, (was, now) => {
+      chapter_rules.new_check_ins_are(CheckIn { by: tx.user_id, at: tx.now }, was, now)
+    })
+
+    kept_signed = tx.keeps_rule("a check-in has its real author and time", signed)
+    proved require kept_signed
+
+    settled = every_desk(before, after, chapter_rules.finished_estimates_stay)
+    kept_settled = tx.keeps_rule("finished work keeps its estimate", settled)
+    proved require kept_settled
   }
 }
 
@@ -194,6 +212,13 @@ fn every_edit(
   after.chapters.all_changes(before.chapters, (_, old_row, new_row) => {
     (some(was), some(now)) = (old_row, new_row) else return true
     rule(before.role_of(was.owner, user_id), opened(was), opened(now))
+  })
+}
+
+// Tests both sides' work on each chapter that was edited, whoever edited it.
+fn every_desk(before: State, after: State, rule: fn(Desk, Desk) -> Bool) -> Bool {
+  every_edit(before, after, "", (_, was, now) => {
+    rule(was.inking, now.inking) and rule(was.backgrounds, now.backgrounds)
   })
 }
 

@@ -1,6 +1,7 @@
 // These tests break each rule in `State.rules` on purpose. The mutations never do, so nothing else
 // would notice if a rule were weakened or removed.
-import ./desk { CheckIn, Desk, Finished, Started }
+import ../share/roles { Side }
+import ./desk { Finished, Started }
 
 // Aoi is the artist of studio "s", where Ken assists and Emi edits. Mal is invited to edit too.
 fn sample_state() -> State {
@@ -36,7 +37,15 @@ fn person(id: Str) -> Person { Person { name: "Someone", email: "{id}@example.co
 fn studio(id: Str, name: StudioName) -> Private<Studio> { Private(id, Studio { name }) }
 
 fn is_allowed(user_id: Str, later: Duration = 0s, make_edit: fn(edit State)) -> Bool {
-  before = sample_state()
+  is_allowed_from(sample_state(), user_id, later, make_edit)
+}
+
+fn is_allowed_from(
+  before: State,
+  user_id: Str,
+  later: Duration,
+  make_edit: fn(edit State),
+) -> Bool {
   var after = copy before, tx = saved_state.fake_tx(user_id, Moment.epoch() + later)
   make_edit(edit after)
   saved_state.run_rules(before, after, edit tx)
@@ -140,19 +149,30 @@ test "only the artist changes a chapter's details" {
   expect not may_edit(other, it => it.notes[1] = "Rain")
 }
 
-fn finish_current(edit own: Desk) { own.done.push(finished(own.current.take()?.page else never)) }
+fn made_by(user_id: Str, later: Duration = 0s) -> CheckIn {
+  CheckIn { by: user_id, at: Moment.epoch() + later }
+}
+
+fn finish_current(edit own: Desk, finish: CheckIn) {
+  Started { page, start } = own.current.take() else never
+  own.done.push(Finished { page, start, finish })
+}
+
+// The assistants finish their page and start this one.
+fn move_on(edit chapter: Chapter, page: Int, start: CheckIn) {
+  finish_current(edit chapter.backgrounds, made_by("ken"))
+  chapter.backgrounds.current = Started { page, start }
+}
 
 test "each side changes only its own check-ins, and an editor has none" {
-  expect may_edit("aoi", it => finish_current(edit it.inking))
-  expect not may_edit(each("ken", "emi", "mal"), it => finish_current(edit it.inking))
-  expect may_edit("ken", it => finish_current(edit it.backgrounds))
-  expect not may_edit(each("aoi", "emi", "mal"), it => finish_current(edit it.backgrounds))
+  id = each("aoi", "ken", "emi", "mal")
+  expect may_edit(id, it => finish_current(edit it.inking, made_by(id))) == (id == "aoi")
+  expect may_edit(id, it => finish_current(edit it.backgrounds, made_by(id))) == (id == "ken")
 }
 
 test "backgrounds start only once the page is inked" {
   page = each(1, 2, 4)
-  next = Desk { done: [finished(3)], current: started(page) }
-  expect may_edit("ken", it => it.backgrounds = next) == (page == 1)
+  expect may_edit("ken", it => move_on(edit it, page, made_by("ken"))) == (page == 1)
 }
 
 test "a page that's started keeps its place" {
@@ -168,4 +188,52 @@ test "each side changes only its own estimates, and an editor has none" {
   id = each("aoi", "ken", "emi", "mal")
   expect may_edit(id, it => it.inking.estimates[2] = 1.00) == (id == "aoi")
   expect may_edit(id, it => it.backgrounds.estimates[2] = 1.00) == (id == "ken")
+}
+
+test "a finish can be taken back for 15 minutes, however long ago the page was started" {
+  var done = sample_chapter(), before = sample_state()
+  finish_current(edit done.inking, made_by("aoi", 3h))
+  finish_current(edit done.backgrounds, made_by("ken", 3h))
+  before.chapters.put("c", Private("s", copy done))
+
+  (id, side) = each(("aoi", Side.inking), ("ken", Side.backgrounds))
+  undone = Private("s", done.with_desk(side, sample_chapter().desk(side)))
+  expect is_allowed_from(before, id, 3h + 15m, db => db.chapters.put("c", copy undone))
+  expect not is_allowed_from(before, id, 3h + 15m + 1ms, db => db.chapters.put("c", copy undone))
+}
+
+test "a check-in's time and author are never rewritten" {
+  forged = each(made_by("aoi"), made_by("someone", 1m))
+  expect not may_edit("aoi", it => it.inking.done[0].start = forged)
+  expect not may_edit("aoi", it => it.inking.done[1].finish = forged)
+  expect not may_edit("aoi", it => it.inking.current = Started { page: 4, start: forged })
+  expect not may_edit("ken", it => it.backgrounds.current = Started { page: 3, start: forged })
+
+  // Nor does finishing a page give a chance to change its start.
+  expect not may_edit("aoi", it => {
+    it.inking.current = Started { page: 4, start: forged }
+    finish_current(edit it.inking, made_by("aoi"))
+  })
+}
+
+test "a check-in has its real author and time" {
+  expect may_edit("aoi", 1h, it => finish_current(edit it.inking, made_by("aoi", 1h)))
+  forged = each(made_by("emi", 1h), made_by("aoi", 59m), made_by("aoi", 61m))
+  expect not may_edit("aoi", 1h, it => finish_current(edit it.inking, forged))
+  expect not may_edit("ken", it => move_on(edit it, 1, each(made_by("emi"), made_by("ken", 1m))))
+}
+
+test "finished work keeps its estimate" {
+  var estimated = sample_chapter(), before = sample_state()
+  finish_current(edit estimated.backgrounds, made_by("ken"))
+  (id, side) = each(("aoi", Side.inking), ("ken", Side.backgrounds))
+  var own = estimated.desk(side)
+  page = each(3, 4)
+  own.estimates[page] = 1.00
+  before.chapters.put("c", Private("s", estimated.with_desk(side, copy own)))
+
+  if each(true, false) { own.estimates[page] = 2.00 } else { own.estimates.clear() }
+  changed = Private("s", estimated.with_desk(side, own))
+  expect is_allowed_from(before, id, 0s, db => db.chapters.put("c", copy changed)) == (page == 4)
+  expect may_edit("aoi", it => it.inking.estimates[page] = 1.00) == (page == 4)
 }
