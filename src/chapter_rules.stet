@@ -30,9 +30,32 @@ pub fn each_side_keeps_its_own(role: Role?, was: Chapter, now: Chapter) -> Bool 
     and (role == :assistant or now.backgrounds == was.backgrounds)
 }
 
-// This is true of a new chapter, so if no change makes it false, it's always true.
 pub fn backgrounds_follow_inking(chapter: Chapter) -> Bool {
   chapter.backgrounds.started_pages().all(page => chapter.inking.has_finished(page))
+}
+
+// The artist starts only pages that the chapter has, and neither side starts one twice.
+pub fn pages_start_once(chapter: Chapter) -> Bool {
+  chapter.inking.started_pages().all(page => 1 <= page <= chapter.page_count)
+    and has_no_repeats(chapter.inking.started_pages())
+    and has_no_repeats(chapter.backgrounds.started_pages())
+}
+
+fn has_no_repeats(pages: [Int]) -> Bool {
+  claim result == pages.all_distinct(page => page)
+
+  for i, page in pages {
+    invariant pages[..i].all_distinct(it => it)
+
+    if pages[..i].has(page) { return false }
+  }
+
+  true
+}
+
+// `State.invariants` keeps this true of every saved chapter, and the plan's claims rest on it.
+pub spec fn is_sound(chapter: Chapter) -> Bool {
+  pages_start_once(chapter) and backgrounds_follow_inking(chapter)
 }
 
 pub fn started_pages_stay(was: Chapter, now: Chapter, at: Moment) -> Bool {

@@ -163,14 +163,6 @@ pub State is saved_state.Stored {
       tx.keeps_rule("each side changes only its own estimates and check-ins", own_sides)
     proved require kept_own_sides
 
-    inked_first = every_edit(before, after, tx.user_id, (_, was, now) => {
-      chapter_rules.backgrounds_follow_inking(now)
-        or not chapter_rules.backgrounds_follow_inking(was)
-    })
-
-    kept_inked_first = tx.keeps_rule("backgrounds start only once the page is inked", inked_first)
-    proved require kept_inked_first
-
     places = every_edit(before, after, tx.user_id, (_, was, now) => {
       chapter_rules.started_pages_stay(was, now, tx.now)
     })
@@ -194,6 +186,18 @@ pub State is saved_state.Stored {
     settled = every_desk(before, after, chapter_rules.finished_estimates_stay)
     kept_settled = tx.keeps_rule("finished work keeps its estimate", settled)
     proved require kept_settled
+  }
+
+  // These run after every change too, and on all the saved rows when a new build first starts.
+  fn invariants(before: State, after: State, edit checks: saved_state.Checks) {
+    inked_first = stays_true(before, after, chapter_rules.backgrounds_follow_inking)
+    kept_inked_first =
+      checks.keeps_rule("backgrounds start only once the page is inked", inked_first)
+    proved require kept_inked_first
+
+    once = stays_true(before, after, chapter_rules.pages_start_once)
+    kept_once = checks.keeps_rule("only a chapter's own pages are started, once each", once)
+    proved require kept_once
   }
 }
 
@@ -219,6 +223,14 @@ fn every_edit(
 fn every_desk(before: State, after: State, rule: fn(Desk, Desk) -> Bool) -> Bool {
   every_edit(before, after, "", (_, was, now) => {
     rule(was.inking, now.inking) and rule(was.backgrounds, now.backgrounds)
+  })
+}
+
+// A new chapter has to have this property, and no edit may take it away. So every chapter has it.
+fn stays_true(before: State, after: State, property: fn(Chapter) -> Bool) -> Bool {
+  after.chapters.all_changes(before.chapters, (_, old_row, new_row) => {
+    now = new_row else return true
+    property(opened(now)) or (old_row is some(was) and not property(opened(was)))
   })
 }
 

@@ -175,6 +175,17 @@ test "backgrounds start only once the page is inked" {
   expect may_edit("ken", it => move_on(edit it, page, made_by("ken"))) == (page == 1)
 }
 
+test "only a chapter's own pages are started, once each" {
+  page = each(0..6)
+  is_accepted = may_edit("aoi", it => {
+    finish_current(edit it.inking, made_by("aoi"))
+    it.inking.current = Started { page, start: made_by("aoi") }
+  })
+
+  expect is_accepted == (page == 2)
+  expect not may_edit("ken", it => move_on(edit it, 3, made_by("ken")))
+}
+
 test "a page that's started keeps its place" {
   expect not may_edit("aoi", it => it.inking.done.reverse())
   expect not may_edit("aoi", it => it.inking.current = started(2))
