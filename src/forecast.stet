@@ -2,6 +2,8 @@
 import ../share/roles { Side }
 import ../share/working_hours { WorkingHours }
 import ./chapter { Chapter }
+import ./chapter_rules { is_sound }
+import ./johnson
 import ./schedule { Slot, Span }
 import ./workload { Workload }
 
@@ -33,6 +35,12 @@ pub type Forecast {
   claim @left == workload.of(@chapter, @hours, @now)
   claim @slots == schedule.plan(@left.started, @left.waiting)
   claim schedule.is_one_at_a_time(@slots) and schedule.runs_forward(@slots)
+  claim workload.is_queue_of(@chapter, pages_of(@slots[..@left.started.size]))
+  claim if is_sound(@chapter) {
+    workload.has_each_unfinished_page_once(@chapter, pages_of(@slots))
+  }
+
+spec fn pages_of(slots: [Slot]) -> [Int] { slots.map(slot => slot.page) }
 
 pub fn Forecast.new(chapter: Chapter, hours: WorkingHours, exact_now: Moment) -> Forecast {
   // In whole minutes, so that an open screen is only sent a new plan once a minute.
@@ -43,7 +51,22 @@ pub fn Forecast.new(chapter: Chapter, hours: WorkingHours, exact_now: Moment) ->
 
 // Every page: those that the artist has started, and then the rest as they should be inked.
 pub fn Forecast.order(self) -> List<Int> {
+  spec started = @chapter.inking.started_pages()
+  claim result.starts_with(started)
+  claim every j in started.size..result.size {
+    every i in started.size..j { johnson.comes_before(@job(result[i]), @job(result[j])) }
+  }
+
+  claim if is_sound(@chapter) {
+    result.all_distinct(page => page)
+      and every page: Int { result.has(page) == (1 <= page <= @chapter.page_count) }
+  }
+
   @chapter.inking.started_pages() + @slots[@left.started.size..].map(slot => slot.page)
+}
+
+spec fn Forecast.job(self, page: Int) -> johnson.Job {
+  workload.job_for(@chapter, page, @hours, @now)
 }
 
 // When what's left of this work is planned. The page mustn't be finished.

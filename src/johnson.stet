@@ -19,6 +19,11 @@ fn rank(job: Job) -> Int {
 pub fn order(jobs: [Job]) -> List<Job> {
   claim is_permutation(result, jobs)
   claim is_in_order(result)
+  claim if is_by_number(jobs) {
+    every j in 0..result.size {
+      every i in 0..j { comes_before(result[i], result[j]) }
+    }
+  }
 
   jobs.sorted_by(job => rank(job))
 }
@@ -36,5 +41,16 @@ pub spec fn may_precede(a: Job, b: Job) -> Bool {
 pub spec fn is_in_order(jobs: [Job]) -> Bool {
   every j in 0..jobs.size {
     every i in 0..j { may_precede(jobs[i], jobs[j]) }
+  }
+}
+
+// The rule with its ties settled by the page numbers, which leaves just one order.
+pub spec fn comes_before(a: Job, b: Job) -> Bool {
+  may_precede(a, b) and (a.page < b.page or not may_precede(b, a))
+}
+
+pub spec fn is_by_number(jobs: [Job]) -> Bool {
+  every j in 0..jobs.size {
+    every i in 0..j { jobs[i].page < jobs[j].page }
   }
 }

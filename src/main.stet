@@ -17,7 +17,12 @@ import ./routes
 import ./state { database }
 
 // Only someone on a studio's team can look inside its saved rows. An invitee gets its name.
-claim never uses private_rows.read_as except [access.viewer, access.invitation, state.State.rules, state.State.invariants]
+claim never uses private_rows.read_as except [
+  access.viewer,
+  access.invitation,
+  state.State.rules,
+  state.State.invariants,
+]
 
 fn main() {
   system.private_file_modes()  // so that this machine's other users can't read what it saves

@@ -17,6 +17,7 @@ pub fn plan(started: [Job], waiting: [Job]) -> List<Slot> {
     has_time_for(result[started.size + i], johnson.order(waiting)[i])
   }
 
+  claim is_permutation(result.map(slot => slot.page), (started + waiting).map(job => job.page))
   claim every slot in result { slot.inking.to <= slot.backgrounds.from }
   claim is_one_at_a_time(result) and runs_forward(result)
 
@@ -36,7 +37,11 @@ pub fn plan(started: [Job], waiting: [Job]) -> List<Slot> {
     }
   }
 
-  lay_out(started + ordered)
+  jobs = started + ordered
+  slots = lay_out(jobs)
+  prove slots.map(slot => slot.page) == jobs.map(job => job.page)
+  proof permutation_map(jobs, started + waiting, job => job.page)
+  slots
 }
 
 // The artist inks one page after another. The assistants take each as soon as it's inked and

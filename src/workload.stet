@@ -2,6 +2,7 @@
 import ../share/hours { minutes_in }
 import ../share/working_hours { WorkingHours }
 import ./chapter { Chapter }
+import ./chapter_rules { is_sound }
 import ./desk { Desk }
 import ./johnson { Job, Minutes }
 
@@ -63,13 +64,40 @@ pub fn of(chapter: Chapter, hours: WorkingHours, now: Moment) -> Workload {
       == (1 <= page <= chapter.page_count and not chapter.inking.has_started(page))
   }
 
+  claim every job in result.started + result.waiting {
+    job == job_for(chapter, job.page, hours, now)
+  }
+
+  claim johnson.is_by_number(result.waiting)
+  claim is_queue_of(chapter, result.started.map(job => job.page))
+  claim if is_sound(chapter) {
+    has_each_unfinished_page_once(chapter, (result.started + result.waiting).map(job => job.page))
+  }
+
   Workload {
     started: started_pages(chapter).map(page => job_for(chapter, page, hours, now)),
     waiting: waiting_pages(chapter).map(page => job_for(chapter, page, hours, now)),
   }
 }
 
-fn job_for(chapter: Chapter, page: Int, hours: WorkingHours, now: Moment) -> Job {
+// The assistants' page in hand comes first. Then come those that the artist has started and the
+// assistants haven't, in the order that the artist started them.
+pub spec fn is_queue_of(chapter: Chapter, pages: [Int]) -> Bool {
+  queued = chapter.inking.started_pages().filter(page => not chapter.backgrounds.has_started(page))
+  match chapter.backgrounds.current {
+    some(in_hand) => pages == [in_hand.page] + queued
+    none => pages == queued
+  }
+}
+
+pub spec fn has_each_unfinished_page_once(chapter: Chapter, pages: [Int]) -> Bool {
+  pages.all_distinct(page => page) and every page: Int {
+    pages.has(page)
+      == (1 <= page <= chapter.page_count and not chapter.backgrounds.has_finished(page))
+  }
+}
+
+pub fn job_for(chapter: Chapter, page: Int, hours: WorkingHours, now: Moment) -> Job {
   claim result.page == page
 
   Job {
@@ -81,6 +109,15 @@ fn job_for(chapter: Chapter, page: Int, hours: WorkingHours, now: Moment) -> Job
 
 // The assistants finish the page that they have, and take the others as the artist started them.
 fn started_pages(chapter: Chapter) -> List<Int> {
+  claim is_queue_of(chapter, result)
+  claim if is_sound(chapter) { result.all_distinct(page => page) }
+  claim if is_sound(chapter) {
+    every page: Int {
+      result.has(page)
+        == (chapter.inking.has_started(page) and not chapter.backgrounds.has_finished(page))
+    }
+  }
+
   var pages =
     chapter.inking.started_pages().filter(page => not chapter.backgrounds.has_started(page))
   if chapter.backgrounds.current is some(started) { pages.insert(0, started.page) }
@@ -92,8 +129,16 @@ fn waiting_pages(chapter: Chapter) -> List<Int> {
     result.has(page) == (1 <= page <= chapter.page_count and not chapter.inking.has_started(page))
   }
 
+  claim every j in 0..result.size {
+    every i in 0..j { result[i] < result[j] }
+  }
+
   var pages = List<Int>()
   for page in 1..=chapter.page_count {
+    invariant every j in 0..pages.size {
+      pages[j] < page and every i in 0..j { pages[i] < pages[j] }
+    }
+
     invariant every other: Int {
       pages.has(other) == (1 <= other < page and not chapter.inking.has_started(other))
     }
