@@ -2,6 +2,7 @@
 // its minutes into moments and back.
 import time
 import ./japan_time { Weekday }
+import ./open_minutes { days_before, is_whole_minute, minute_of, reading }
 
 pub type WorkingDays = List<Weekday>
   where not it.is_empty() and it.size <= 7, "Choose at least one day."
@@ -21,18 +22,48 @@ const first_monday = 4 * minutes_a_day - 9 * 60
 
 // How many minutes a working day has.
 pub fn WorkingHours.day_length(self) -> Int {
+  claim 60 <= result <= minutes_a_day
+
   60 * (if @opens < @closes { @closes - @opens } else { @closes + 24 - @opens })
 }
 
 // The working days, counting from 0 for Monday.
 fn WorkingHours.day_numbers(self) -> List<Int> {
-  Weekday.all.filter(day => @days.has(day)).map(day => Int(day))
+  claim 1 <= result.size <= 7 and result.size == days_before(self, 7)
+  claim every weekday in 0..7 { result.has(weekday) == open_minutes.works_on(self, weekday) }
+  claim every weekday in 0..7 {
+    result.count(it => it < weekday) == days_before(self, weekday)
+  }
+
+  claim every i, weekday in result { 0 <= weekday < 7 and days_before(self, weekday) == i }
+
+  var numbers = List<Int>()
+  for number in 0..7 {
+    invariant numbers.size == days_before(self, number)
+    invariant every i, weekday in numbers {
+      0 <= weekday < number and days_before(self, weekday) == i
+    }
+
+    invariant every weekday in 0..number {
+      numbers.has(weekday) == open_minutes.works_on(self, weekday)
+    }
+
+    invariant every weekday in 0..=7 {
+      numbers.count(it => it < weekday) == days_before(self, min(weekday, number))
+    }
+
+    if @days.has(Weekday.all[number]) { numbers.push(number) }
+  }
+
+  numbers
 }
 
 fn WorkingHours.first_opening(self) -> Int { first_monday + @opens * 60 }
 
 // What the work clock shows at this moment. It stands still from closing until the next opening.
 pub fn WorkingHours.clock_at(self, at: Moment) -> Int {
+  claim result == reading(self, minute_of(at))
+
   elapsed = at.ms().floor_div(60_000) - @first_opening()
   (day, into_day) = (elapsed.floor_div(minutes_a_day), elapsed.floor_mod(minutes_a_day))
   (working, weekday) = (@day_numbers(), day.floor_mod(7))
@@ -43,6 +74,9 @@ pub fn WorkingHours.clock_at(self, at: Moment) -> Int {
 
 // When work that begins at this reading of the clock begins. Between days, that's at the opening.
 pub fn WorkingHours.start_at(self, clock: Int) -> Moment {
+  claim is_whole_minute(result)
+  claim reading(self, minute_of(result)) == clock and open_minutes.is_open(self, minute_of(result))
+
   (working, nth_day) = (@day_numbers(), clock.floor_div(@day_length()))
   day = nth_day.floor_div(working.size) * 7 + working[nth_day.floor_mod(working.size)]
   minute = @first_opening() + day * minutes_a_day + clock.floor_mod(@day_length())
@@ -50,4 +84,10 @@ pub fn WorkingHours.start_at(self, clock: Int) -> Moment {
 }
 
 // When work that ends at this reading of the clock ends. Between days, that's at the closing.
-pub fn WorkingHours.end_at(self, clock: Int) -> Moment { @start_at(clock - 1) + 1m }
+pub fn WorkingHours.end_at(self, clock: Int) -> Moment {
+  claim is_whole_minute(result)
+  claim reading(self, minute_of(result)) == clock
+    and open_minutes.is_open(self, minute_of(result) - 1)
+
+  Moment.from_ms(@start_at(clock - 1).ms() + 60_000)
+}

@@ -1,0 +1,76 @@
+// Which minutes a studio is open in, and a proof that the work clock counts just those. Minutes are
+// numbered from the start of 1970 in UTC. None of this is compiled.
+import ./working_hours { WorkingHours }
+
+pub spec fn minute_of(at: Moment) -> Int { at.micros().floor_div(60_000_000) }
+
+pub spec fn is_whole_minute(at: Moment) -> Bool { at.micros() == minute_of(at) * 60_000_000 }
+
+// This reads a clock and a calendar in Japan. The first day of 1970 was a Thursday.
+pub spec fn is_open(hours: WorkingHours, minute: Int) -> Bool {
+  in_japan = minute + 9 * 60
+  (day, hour) = (in_japan.floor_div(24 * 60), in_japan.floor_mod(24 * 60) / 60)
+  (weekday, yesterday) = ((day + 3).floor_mod(7), (day + 2).floor_mod(7))
+  if hours.opens < hours.closes {
+    return works_on(hours, weekday) and hours.opens <= hour < hours.closes
+  }
+
+  (works_on(hours, weekday) and hour >= hours.opens)
+    or (works_on(hours, yesterday) and hour < hours.closes)
+}
+
+// Monday is 0.
+pub spec fn works_on(hours: WorkingHours, weekday: Int) -> Bool {
+  any day in hours.days { Int(day) == weekday }
+}
+
+// What the work clock shows at the start of this minute.
+pub spec fn reading(hours: WorkingHours, minute: Int) -> Int {
+  opaque
+  elapsed = minute - (4 * 24 * 60 - 9 * 60 + hours.opens * 60)
+  (day, into_day) = (elapsed.floor_div(24 * 60), elapsed.floor_mod(24 * 60))
+  today = if works_on(hours, day.floor_mod(7)) { min(into_day, hours.day_length()) } else { 0 }
+  days_worked(hours, day) * hours.day_length() + today
+}
+
+// How many working days come before this one, if day 0 is a Monday.
+pub spec fn days_worked(hours: WorkingHours, day: Int) -> Int {
+  day.floor_div(7) * days_before(hours, 7) + days_before(hours, day.floor_mod(7))
+}
+
+pub spec fn days_before(hours: WorkingHours, weekday: Int) -> Int {
+  if weekday <= 0 { return 0 }
+  days_before(hours, weekday - 1) + Int(works_on(hours, weekday - 1))
+}
+
+pub proof fn ticks_while_open(hours: WorkingHours, minute: Int) {
+  claim reading(hours, minute + 1) == reading(hours, minute) + Int(is_open(hours, minute))
+
+  elapsed = minute - (4 * 24 * 60 - 9 * 60 + hours.opens * 60)
+  (day, into_day) = (elapsed.floor_div(24 * 60), elapsed.floor_mod(24 * 60))
+  prove is_open(hours, minute)
+    == (works_on(hours, day.floor_mod(7)) and into_day < hours.day_length())
+  prove days_worked(hours, day + 1)
+    == days_worked(hours, day) + Int(works_on(hours, day.floor_mod(7)))
+}
+
+pub proof fn counts_open_minutes(hours: WorkingHours, from: Int, to: Int) {
+  require from <= to
+  claim reading(hours, to) - reading(hours, from)
+    == range_list(from, to).count(minute => is_open(hours, minute))
+  decreases to - from
+
+  if from == to { return }
+  ticks_while_open(hours, to - 1)
+  counts_open_minutes(hours, from, to - 1)
+}
+
+pub proof fn never_runs_back(hours: WorkingHours, earlier: Int, later: Int) {
+  require earlier <= later
+  claim reading(hours, earlier) <= reading(hours, later)
+  decreases later - earlier
+
+  if earlier == later { return }
+  ticks_while_open(hours, earlier)
+  never_runs_back(hours, earlier + 1, later)
+}
