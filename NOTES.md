@@ -38,6 +38,7 @@ A studio has one artist, and any number of assistants and editors. One person ca
 - An estimate is from 0 to 99 hours. It can be changed until that work is finished.
 - A page with no estimate is planned at the average of that side's others, or at 3 hours if it has none.
 - Work that has run past its estimate is planned to take 15 more minutes.
+- If the server's clock is set back, the plan draws a check-in that's now in the future as if it had just been made. The list of check-ins keeps its own time.
 - A finished inking can't be undone once the page's backgrounds have started.
 - A chapter has 1 to 120 pages. A new deadline is in the future, and at most two years away.
 - An invitation isn't mailed. It waits on the home screen of whoever signs in with that address.

@@ -78,12 +78,18 @@ export query show(user: User, db: State, now: Now, id: Text) -> Board {
   }
 }
 
+// The plan begins at `forecast.now`, so a check-in is never drawn later than that. It can have a
+// later time, since that one is rounded down, and the server's clock may have been set back.
 fn shown_work(db: State, forecast: Forecast, side: Side, page: Int) -> Work {
   own = forecast.chapter.desk(side)
   estimate = own.estimates.get(page)
   minutes = workload.expected_minutes(own, forecast.chapter.page_count, page)
   if own.done.first_where(it => it.page == page) is some(done) {
-    period = Period { from: done.start.at, to: done.finish.at }
+    period = Period {
+      from: min(done.start.at, forecast.now),
+      to: min(done.finish.at, forecast.now),
+    }
+
     return Work { progress: :done, period, estimate, minutes }
   }
 
@@ -91,7 +97,7 @@ fn shown_work(db: State, forecast: Forecast, side: Side, page: Int) -> Work {
   if own.current is some(started) and started.page == page {
     return Work {
       progress: :under_way,
-      period: Period { from: started.start.at, to: planned.to },
+      period: Period { from: min(started.start.at, forecast.now), to: planned.to },
       estimate,
       minutes,
       is_overdue: workload.minutes_between(forecast.hours, started.start.at, forecast.now)

@@ -1,7 +1,7 @@
 import calls
 import tasks
 import test_tabs { BrowserTab, css }
-import server/scenarios { anonymous, kill, start, wait }
+import server/scenarios { anonymous, kill, move_clock, start, wait }
 import server/two_worlds
 import ../share/japan_time { moment_text }
 import ./account { joined }
@@ -87,6 +87,19 @@ test "pages that need no backgrounds leave the assistants idle to the end" {
     expect waits(board) == [("Mon 1 Mar, 19:00", 180, none)]
     expect moment_text(board.outlook.finish) == "Mon 1 Mar, 22:00"
     expect board.pages.all(page => page.backgrounds.period.to <= board.outlook.finish)
+  })
+}
+
+test "backgrounds aren't planned before the inking's end, even if the server's clock is set back" {
+  play(() => {
+    crew = new_crew()
+    id = estimated_chapter(crew, [(1.00, 1.00), (0.00, 1.00)])
+    work_on(crew.artist, id, :inking, 1, 30m + 20s)
+    crew.artist.send(Server.check_ins.start(id, :inking, 2))
+    move_clock(each(0s, -10m))
+    for page in board_of(crew, id).pages {
+      expect page.inking.period.from <= page.inking.period.to <= page.backgrounds.period.from
+    }
   })
 }
 
