@@ -44,6 +44,7 @@ pub spec fn days_before(hours: WorkingHours, weekday: Int) -> Int {
 }
 
 pub proof fn ticks_while_open(hours: WorkingHours, minute: Int) {
+  about is_open(hours, minute)
   claim reading(hours, minute + 1) == reading(hours, minute) + Int(is_open(hours, minute))
 
   elapsed = minute - (4 * 24 * 60 - 9 * 60 + hours.opens * 60)
@@ -66,8 +67,12 @@ pub proof fn counts_open_minutes(hours: WorkingHours, from: Int, to: Int) {
 }
 
 pub proof fn never_runs_back(hours: WorkingHours, earlier: Int, later: Int) {
+  about reading(hours, earlier), reading(hours, later)
+
   require earlier <= later
+
   claim reading(hours, earlier) <= reading(hours, later)
+
   decreases later - earlier
 
   if earlier == later { return }

@@ -50,6 +50,15 @@ pub data Board {
 const activity_shown = 6
 
 export query show(user: User, db: State, now: Now, id: Text) -> Board {
+  claim if succeeds {
+    every page in result.pages { is_inked_first(page) }
+  }
+
+  claim if succeeds {
+    (viewer, saved) = access.chapter(db, user, id)
+    result.pages.map(page => page.number) == Forecast(saved, viewer.studio(db).hours, now).order()
+  }
+
   (viewer, chapter) = access.chapter(db, user, id)
   studio = viewer.studio(db)
   forecast = Forecast(chapter, studio.hours, now)
@@ -62,12 +71,7 @@ export query show(user: User, db: State, now: Now, id: Text) -> Board {
     details: Details(chapter),
     first_deadline: chapter.first_deadline,
     outlook: forecast.outlook(),
-    pages: forecast.order().map(number => Page {
-      number,
-      note: chapter.notes.get(number) else "",
-      inking: shown_work(db, forecast, :inking, number),
-      backgrounds: shown_work(db, forecast, :backgrounds, number),
-    }),
+    pages: forecast.order().map(number => shown_page(db, forecast, number)),
     idle: forecast.idle(),
     minutes_saved: forecast.minutes_saved(),
     activity: latest_activity(db, chapter),
@@ -75,6 +79,22 @@ export query show(user: User, db: State, now: Now, id: Text) -> Board {
     other_open_chapters: viewer.chapters(db).count(((other_id, other)) => {
       other_id != id and other.backgrounds.done.size < other.page_count
     }),
+  }
+}
+
+// Backgrounds that are still to start aren't shown before the inking's real or planned end.
+spec fn is_inked_first(page: Page) -> Bool {
+  if page.backgrounds.progress is :waiting { page.inking.period.to <= page.backgrounds.period.from }
+}
+
+fn shown_page(db: State, forecast: Forecast, number: Int) -> Page {
+  claim result.number == number and is_inked_first(result)
+
+  Page {
+    number,
+    note: forecast.chapter.notes.get(number) else "",
+    inking: shown_work(db, forecast, :inking, number),
+    backgrounds: shown_work(db, forecast, :backgrounds, number),
   }
 }
 

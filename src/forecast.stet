@@ -1,4 +1,5 @@
 // A chapter's plan, in real dates and times.
+import ../share/open_minutes { is_whole_minute, minute_of, reading }
 import ../share/roles { Side }
 import ../share/working_hours { WorkingHours }
 import ./chapter { Chapter }
@@ -32,9 +33,13 @@ pub type Forecast {
   left: Workload,
   slots: List<Slot>,
 }
+  claim is_whole_minute(@now)
   claim @left == workload.of(@chapter, @hours, @now)
   claim @slots == schedule.plan(@left.started, @left.waiting)
   claim schedule.is_one_at_a_time(@slots) and schedule.runs_forward(@slots)
+  claim every slot in @slots {
+    0 <= slot.inking.from <= slot.inking.to <= slot.backgrounds.from
+  }
   claim workload.is_queue_of(@chapter, pages_of(@slots[..@left.started.size]))
   claim if is_sound(@chapter) {
     workload.has_each_unfinished_page_once(@chapter, pages_of(@slots))
@@ -43,6 +48,9 @@ pub type Forecast {
 spec fn pages_of(slots: [Slot]) -> [Int] { slots.map(slot => slot.page) }
 
 pub fn Forecast.new(chapter: Chapter, hours: WorkingHours, exact_now: Moment) -> Forecast {
+  claim result.chapter == chapter and result.hours == hours
+  claim minute_of(result.now) == minute_of(exact_now)
+
   // In whole minutes, so that an open screen is only sent a new plan once a minute.
   now = Moment.from_ms(exact_now.ms().floor_div(60_000) * 60_000)
   left = workload.of(chapter, hours, now)
@@ -71,17 +79,26 @@ spec fn Forecast.job(self, page: Int) -> johnson.Job {
 
 // When what's left of this work is planned. The page mustn't be finished.
 pub fn Forecast.period(self, side: Side, page: Int) -> Period {
+  claim @now <= result.from <= result.to
+  claim @is_planned(side, page, result)
+
   slot = @slots.first_where(it => it.page == page) else panic("every unfinished page has a slot")
   @period_of(if side is :inking { slot.inking } else { slot.backgrounds })
 }
 
 // Work that takes no time stays at the end of its day, and doesn't move to the next morning.
 fn Forecast.period_of(self, span: Span) -> Period {
+  proved require 0 <= span.from <= span.to
+  claim @is_time_of(result, span)
+
   to = @end_after(span.to)
   Period { from: min(to, @hours.start_at(@hours.clock_at(@now) + span.from)), to }
 }
 
 fn Forecast.end_after(self, minutes: Int) -> Moment {
+  proved require minutes >= 0
+  claim @is_first_with(result, minutes)
+
   max(@now, @hours.end_at(@hours.clock_at(@now) + minutes))
 }
 
@@ -116,4 +133,33 @@ pub fn Forecast.outlook(self) -> Outlook {
     inked_count: inking.done.size,
     finished_count: backgrounds.done.size,
   }
+}
+
+// ## What the claims mean by a time
+
+// How many working minutes there are from now until this one.
+spec fn Forecast.worked_by(self, minute: Int) -> Int {
+  reading(@hours, minute) - reading(@hours, minute_of(@now))
+}
+
+// Whether this is the first moment by which so many minutes have been worked.
+spec fn Forecast.is_first_with(self, at: Moment, minutes: Int) -> Bool {
+  is_whole_minute(at)
+    and @now <= at
+    and @worked_by(minute_of(at)) == minutes
+    and every minute: Int {
+      if minute_of(@now) <= minute < minute_of(at) { @worked_by(minute) < minutes }
+    }
+}
+
+spec fn Forecast.is_time_of(self, period: Period, span: Span) -> Bool {
+  is_whole_minute(period.from)
+    and @now <= period.from <= period.to
+    and @worked_by(minute_of(period.from)) == span.from
+    and @is_first_with(period.to, span.to)
+}
+
+spec fn Forecast.is_planned(self, side: Side, page: Int, period: Period) -> Bool {
+  slot = @slots.first_where(it => it.page == page) else return false
+  @is_time_of(period, if side is :inking { slot.inking } else { slot.backgrounds })
 }

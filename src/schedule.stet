@@ -81,6 +81,7 @@ pub fn end_of(slots: [Slot]) -> Int { slots.last()?.backgrounds.to else 0 }
 // The stretches before the end in which the assistants have nothing to do.
 pub fn idle_stretches(slots: [Slot]) -> List<Span> {
   proved require is_one_at_a_time(slots) and runs_forward(slots)
+  claim every span in result { 0 <= span.from < span.to }
   claim every minute: Int {
     is_in_any(result, minute) == (0 <= minute < end_of(slots) and not is_busy(slots, minute))
   }
@@ -88,6 +89,7 @@ pub fn idle_stretches(slots: [Slot]) -> List<Span> {
   var stretches = List<Span>(), free_from = 0
   for done, slot in slots {
     invariant 0 <= free_from <= end_of(slots[..done])
+    invariant every span in stretches { 0 <= span.from < span.to }
     invariant every minute: Int {
       is_in_any(stretches, minute)
         == (0 <= minute < free_from and not is_busy(slots[..done], minute))
