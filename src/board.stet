@@ -56,7 +56,10 @@ export query show(user: User, db: State, now: Now, id: Text) -> Board {
 
   claim if succeeds {
     (viewer, saved) = access.chapter(db, user, id)
-    result.pages.map(page => page.number) == Forecast(saved, viewer.studio(db).hours, now).order()
+    planned = Forecast(saved, viewer.studio(db).hours, now)
+    result.pages.map(page => page.number) == planned.order()
+      and result.idle == planned.idle()
+      and result.outlook == planned.outlook()
   }
 
   (viewer, chapter) = access.chapter(db, user, id)

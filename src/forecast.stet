@@ -1,5 +1,5 @@
 // A chapter's plan, in real dates and times.
-import ../share/open_minutes { is_whole_minute, minute_of, reading }
+import ../share/open_minutes { is_open, is_whole_minute, minute_of, reading }
 import ../share/roles { Side }
 import ../share/working_hours { WorkingHours }
 import ./chapter { Chapter }
@@ -103,6 +103,19 @@ fn Forecast.end_after(self, minutes: Int) -> Moment {
 }
 
 pub fn Forecast.idle(self) -> List<Idle> {
+  // A working minute is in a stretch just if it's before the end, and has no backgrounds planned.
+  claim every minute: Int {
+    if is_open(@hours, minute) {
+      (any idle in result { covers(idle.period, minute) })
+        == (0 <= @worked_by(minute) < schedule.end_of(@slots)
+          and not schedule.is_busy(@slots, @worked_by(minute)))
+    }
+  }
+
+  claim every idle in result {
+    idle.minutes == @worked_by(minute_of(idle.period.to)) - @worked_by(minute_of(idle.period.from))
+  }
+
   schedule.idle_stretches(@slots).map(span => Idle {
     period: @period_of(span),
     minutes: span.length(),
@@ -118,6 +131,16 @@ pub fn Forecast.minutes_saved(self) -> Int {
 }
 
 pub fn Forecast.outlook(self) -> Outlook {
+  claim if not result.is_finished { @is_first_with(result.finish, schedule.end_of(@slots)) }
+  claim if is_sound(@chapter) {
+    result.is_finished
+      == every page in 1..=@chapter.page_count { @chapter.backgrounds.has_finished(page) }
+  }
+
+  claim result.deadline == @chapter.deadline
+  claim result.spare_minutes
+    == @worked_by(minute_of(result.deadline)) - @worked_by(minute_of(result.finish))
+
   Chapter { deadline, page_count, inking, backgrounds, .. } = @chapter
   finished_at = if @slots.is_empty() { backgrounds.done.last()?.finish.at } else { none }
   finish = finished_at else @end_after(schedule.end_of(@slots))
@@ -136,6 +159,10 @@ pub fn Forecast.outlook(self) -> Outlook {
 }
 
 // ## What the claims mean by a time
+
+spec fn covers(period: Period, minute: Int) -> Bool {
+  minute_of(period.from) <= minute < minute_of(period.to)
+}
 
 // How many working minutes there are from now until this one.
 spec fn Forecast.worked_by(self, minute: Int) -> Int {
@@ -157,6 +184,11 @@ spec fn Forecast.is_time_of(self, period: Period, span: Span) -> Bool {
     and @now <= period.from <= period.to
     and @worked_by(minute_of(period.from)) == span.from
     and @is_first_with(period.to, span.to)
+    and every minute: Int {
+      if is_open(@hours, minute) {
+        covers(period, minute) == (span.from <= @worked_by(minute) < span.to)
+      }
+    }
 }
 
 spec fn Forecast.is_planned(self, side: Side, page: Int, period: Period) -> Bool {

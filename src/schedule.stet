@@ -81,7 +81,7 @@ pub fn end_of(slots: [Slot]) -> Int { slots.last()?.backgrounds.to else 0 }
 // The stretches before the end in which the assistants have nothing to do.
 pub fn idle_stretches(slots: [Slot]) -> List<Span> {
   proved require is_one_at_a_time(slots) and runs_forward(slots)
-  claim every span in result { 0 <= span.from < span.to }
+  claim every span in result { 0 <= span.from < span.to <= end_of(slots) }
   claim every minute: Int {
     is_in_any(result, minute) == (0 <= minute < end_of(slots) and not is_busy(slots, minute))
   }
@@ -89,7 +89,7 @@ pub fn idle_stretches(slots: [Slot]) -> List<Span> {
   var stretches = List<Span>(), free_from = 0
   for done, slot in slots {
     invariant 0 <= free_from <= end_of(slots[..done])
-    invariant every span in stretches { 0 <= span.from < span.to }
+    invariant every span in stretches { 0 <= span.from < span.to <= free_from }
     invariant every minute: Int {
       is_in_any(stretches, minute)
         == (0 <= minute < free_from and not is_busy(slots[..done], minute))
@@ -116,7 +116,7 @@ spec fn is_in_any(spans: [Span], minute: Int) -> Bool {
   any span in spans { span.from <= minute < span.to }
 }
 
-spec fn is_busy(slots: [Slot], minute: Int) -> Bool {
+pub spec fn is_busy(slots: [Slot], minute: Int) -> Bool {
   any slot in slots { slot.backgrounds.from <= minute < slot.backgrounds.to }
 }
 

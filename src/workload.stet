@@ -1,5 +1,6 @@
 // How much work a chapter has left, from its estimates and check-ins.
 import ../share/hours { minutes_in }
+import ../share/open_minutes { is_open, minute_of, reading }
 import ../share/working_hours { WorkingHours }
 import ./chapter { Chapter }
 import ./chapter_rules { is_sound }
@@ -13,6 +14,9 @@ const overrun_allowance = 15
 
 // What one side expects of a page.
 pub fn expected_minutes(own: Desk, page_count: Int, page: Int) -> Minutes {
+  // An estimate is in hundredths of an hour, and is planned to the nearest minute.
+  claim if own.estimates.get(page) is some(given) { (result * 100 - given.units * 60).abs() <= 50 }
+
   if own.estimates.get(page) is some(estimate) {
     minutes_in(estimate)
   } else {
@@ -35,6 +39,16 @@ pub fn guess(own: Desk, page_count: Int) -> Minutes {
 
 // The working minutes since `start`. That's never negative, even if the server's clock is set back.
 pub fn minutes_between(hours: WorkingHours, start: Moment, end: Moment) -> Size {
+  claim result
+    == range_list(minute_of(start), minute_of(end)).count(minute => is_open(hours, minute))
+
+  prove if minute_of(start) <= minute_of(end) {
+    reading(hours, minute_of(end)) - reading(hours, minute_of(start))
+      == range_list(minute_of(start), minute_of(end)).count(minute => is_open(hours, minute))
+  } by {
+    open_minutes.counts_open_minutes(hours, minute_of(start), minute_of(end))
+  }
+
   max(0, hours.clock_at(end) - hours.clock_at(start))
 }
 
@@ -99,12 +113,20 @@ pub spec fn has_each_unfinished_page_once(chapter: Chapter, pages: [Int]) -> Boo
 
 pub fn job_for(chapter: Chapter, page: Int, hours: WorkingHours, now: Moment) -> Job {
   claim result.page == page
+  claim is_work_left(result.inking, chapter, chapter.inking, page)
+  claim is_work_left(result.backgrounds, chapter, chapter.backgrounds, page)
 
   Job {
     page,
     inking: minutes_left(chapter.inking, chapter.page_count, page, hours, now),
     backgrounds: minutes_left(chapter.backgrounds, chapter.page_count, page, hours, now),
   }
+}
+
+// Finished work takes no more time, and work that isn't started takes all that's expected of it.
+spec fn is_work_left(left: Minutes, chapter: Chapter, own: Desk, page: Int) -> Bool {
+  if own.has_finished(page) { return left == 0 }
+  own.has_started(page) or left == expected_minutes(own, chapter.page_count, page)
 }
 
 // The assistants finish the page that they have, and take the others as the artist started them.
