@@ -1,35 +1,159 @@
+// Generated histories of one chapter. Each step goes through the real mutations and the saved
+// rules, and through the plain model too.
+import calls { Edit, Seen }
+import server/backend { Tx, User }
+import server/private_rows { Private }
+import server/saved_state
 import ../share/hours { Estimate }
-import ./desk { CheckIn, Desk, Finished, Started }
+import ./access
+import ./chapters { Details }
+import ./check_ins { Undoable }
+import ./pages { EstimateChange }
+import ./plain_studio { PlainStudio }
+import ./state { State, Studio }
+import ./studios { Settings }
 
 type Pick = Int where 0 <= it <= 6
+type Length = Int where 1 <= it <= 7
 
-// What may happen in a studio. A pick chooses among the pages that it could happen to.
-type Event = estimate(Side, Pick, Estimate) | check_in(Side, Pick) | pass(u8)
-
-const page_count = 7
-
-fn after_check_in(chapter: Chapter, side: Side, pick: Int, at: Moment) -> Chapter {
-  var own = chapter.desk(side)
-  check_in = CheckIn { by: "someone", at }
-  if own.current.take() is some(Started { page, start }) {
-    own.done.push(Finished { page, start, finish: check_in })
-  } else {
-    ready = [1, 2, 3, 4, 5, 6, 7].filter(page => {
-      not own.has_started(page) and (side is :inking or chapter.inking.has_finished(page))
-    })
-
-    if not ready.is_empty() {
-      own.current = Started { page: ready[pick % ready.size], start: check_in }
-    }
-  }
-
-  chapter.with_desk(side, own)
+// With so few estimates, pages often tie or need no work.
+table Usual | hours: Estimate {
+  nothing   | 0.00
+  brief     | 0.25
+  hour      | 1.00
+  long      | 4.00
 }
 
-// The schedule's claims are in working minutes. This checks them as people see them, in real time.
+// What may happen in a studio. In `check_in`, a pick chooses among the pages that can be started,
+// and elsewhere among them all, even past the chapter's end.
+type Event =
+  | estimate(Side, Pick, Estimate)
+  | estimate_both(Pick, Usual, Usual)
+  | clear_estimate(Side, Pick)
+  | fill_blanks(Side, Usual)
+  | check_in(Side, Pick)
+  | hand_over(Pick)
+  | start(Side, Pick)
+  | finish(Side, Pick)
+  | undo(Side)
+  | resize(Length)
+  | change_hours(WorkingHours)
+  | pass(u8)
+  | pass_minutes(Length)
+  | set_clock_back(Length)
+
+type History { db: State, model: PlainStudio }
+
+const deadline = Moment.from_ms(1_800_200_000_000)
+
+fn History.new(page_count: Length, hours: WorkingHours) -> History {
+  var db = State {}
+  db.studios.insert("s", Private("s", Studio { name: "Harbor Lights", hours }))
+  db.team.insert(("s", worker(:inking)), :artist)
+  db.team.insert(("s", worker(:backgrounds)), :assistant)
+  opened = Chapter { title: "One", page_count, first_deadline: deadline, deadline }
+  db.chapters.insert("c", Private("s", opened))
+  History { db, model: PlainStudio { page_count, hours, now: Moment.from_ms(1_800_000_000_000) } }
+}
+
+fn worker(side: Side) -> Text {
+  if side is :inking { "aoi" } else { "ken" }
+}
+
+fn History.chapter(self) -> Chapter { access.chapter(@db, backend.fake_user("aoi"), "c").1 }
+
+// Runs a mutation as the store would, and returns whether it was saved.
+fn History.saves<E>(edit self, side: Side, call: fn(User, edit State, edit Tx) fails E) -> Bool {
+  var after = copy @db, tx = saved_state.fake_tx(worker(side), @model.now)
+  call(backend.fake_user(worker(side)), edit after, edit tx) catch _ { return false }
+  saved_state.run_rules(@db, after, edit tx)
+  expect tx.broken_rule is none
+  @db = after
+  true
+}
+
+fn History.estimate(edit self, side: Side, page: Int, now: Estimate?) {
+  change = EstimateChange { page, was: @model.desk(side).estimates.get(page), now }
+  is_saved = @saves(side, (user, db, _) => pages.estimate(user, edit db, "c", side, [change]))
+  expect is_saved == @model.estimate(side, page, now)
+}
+
+fn History.start(edit self, side: Side, page: Int) {
+  is_saved =
+    @saves(side, (user, db, tx) => check_ins.start(user, edit db, edit tx, "c", side, page))
+  expect is_saved == @model.start(side, page)
+}
+
+fn History.finish(edit self, side: Side, page: Int) {
+  is_saved =
+    @saves(side, (user, db, tx) => check_ins.finish(user, edit db, edit tx, "c", side, page))
+  expect is_saved == @model.finish(side, page)
+}
+
+fn History.check_in(edit self, side: Side, pick: Int) {
+  ready = @model.pages().filter(page => @model.can_start(side, page))
+  if @model.desk(side).in_hand() is some(page) {
+    @finish(side, page)
+  } else if not ready.is_empty() {
+    @start(side, ready[pick % ready.size])
+  }
+}
+
+fn History.undo(edit self, side: Side) {
+  latest = @chapter().desk(side).latest_entry().map(entry => Undoable(entry))
+  seen = Seen.of(latest else Undoable { page: 1, step: :start, at: @model.now })
+  is_saved = @saves(side, (user, db, tx) => check_ins.undo(user, edit db, edit tx, "c", side, seen))
+  expect is_saved == @model.undo(side)
+}
+
+fn History.resize(edit self, page_count: Length) {
+  was = Details(@chapter())
+  edited = Edit.of(was, Details { ..was, page_count })
+  is_saved = @saves(:inking, (user, db, _) => { _ = chapters.change(user, edit db, "c", edited) })
+  expect is_saved == @model.resize(page_count)
+}
+
+fn History.change_hours(edit self, hours: WorkingHours) {
+  was = Settings { name: "Harbor Lights", hours: @model.hours }
+  edited = Edit.of(was, Settings { ..was, hours })
+  is_saved = @saves(:inking, (user, db, _) => { _ = studios.change(user, edit db, "s", edited) })
+  expect is_saved
+  @model.hours = hours
+}
+
+fn History.add(edit self, event: Event) {
+  match event {
+    :estimate(side, pick, estimate) => @estimate(side, pick + 1, estimate)
+    :estimate_both(pick, inking, backgrounds) => {
+      @estimate(:inking, pick + 1, inking.hours)
+      @estimate(:backgrounds, pick + 1, backgrounds.hours)
+    }
+    :clear_estimate(side, pick) => @estimate(side, pick + 1, none)
+    :fill_blanks(side, usual) => {
+      is_saved =
+        @saves(side, (user, db, _) => pages.fill_blanks(user, edit db, "c", side, usual.hours))
+      expect is_saved == @model.fill_blanks(side, usual.hours)
+    }
+    :check_in(side, pick) => @check_in(side, pick)
+
+    // Several check-ins at once, so that a history often gets to the chapter's end.
+    :hand_over(pick) => for side in [Side.inking, :inking, :backgrounds] { @check_in(side, pick) }
+    :start(side, pick) => @start(side, pick + 1)
+    :finish(side, pick) => @finish(side, pick + 1)
+    :undo(side) => @undo(side)
+    :resize(page_count) => @resize(page_count)
+    :change_hours(hours) => @change_hours(hours)
+    :pass(steps) => @model.now += 421s * Int(steps)
+    :pass_minutes(steps) => @model.now += 5m * steps
+    :set_clock_back(steps) => @model.now -= 421s * steps
+  }
+}
+
+// The harms that a plan must never do, whatever the model says.
 fn expect_sound(forecast: Forecast) {
   (chapter, outlook) = (copy forecast.chapter, forecast.outlook())
-  expect forecast.order().sorted() == [1, 2, 3, 4, 5, 6, 7]
+  page_count = chapter.page_count
+  expect forecast.order().sorted() == List.filled_by(page_count, i => i + 1)
   expect forecast.order().starts_with(chapter.inking.started_pages())
   expect outlook.is_finished == (chapter.backgrounds.done.size == page_count)
   expect forecast.minutes_saved() >= 0
@@ -45,22 +169,13 @@ fn expect_sound(forecast: Forecast) {
 }
 
 test "whatever happens, each page is planned once, and inked before its backgrounds" (
+  page_count: Length,
   hours: WorkingHours,
   events: List<Event>,
 ) {
-  var now = Moment.from_ms(1_800_000_000_000)
-  var chapter = Chapter { title: "One", page_count, first_deadline: now, deadline: now }
+  var history = History(page_count, hours)
   for event in events {
-    match event {
-      :estimate(side, pick, estimate) => {
-        var own = chapter.desk(side)
-        own.estimates[pick + 1] = estimate
-        chapter = chapter.with_desk(side, own)
-      }
-      :check_in(side, pick) => chapter = after_check_in(chapter, side, pick, now)
-      :pass(steps) => now += 421s * Int(steps)
-    }
-
-    expect_sound(Forecast(chapter, hours, now))
+    history.add(event)
+    expect_sound(Forecast(history.chapter(), history.model.hours, history.model.now))
   }
 }
