@@ -1,15 +1,16 @@
 // Generated histories of one chapter. Each step goes through the real mutations and the saved
 // rules, and through the plain model too.
 import calls { Edit, Seen }
-import server/backend { Tx, User }
+import server/backend { Now, Tx, User }
 import server/private_rows { Private }
 import server/saved_state
 import ../share/hours { Estimate }
 import ./access
+import ./board { Board, Progress, Work }
 import ./chapters { Details }
 import ./check_ins { Undoable }
 import ./pages { EstimateChange }
-import ./plain_studio { PlainStudio }
+import ./plain_studio { PlainPlan, PlainStudio }
 import ./state { State, Studio }
 import ./studios { Settings }
 
@@ -177,5 +178,80 @@ test "whatever happens, each page is planned once, and inked before its backgrou
   for event in events {
     history.add(event)
     expect_sound(Forecast(history.chapter(), history.model.hours, history.model.now))
+  }
+}
+
+fn History.board(self, side: Side) -> Board {
+  board.show(backend.fake_user(worker(side)), @db, Now.of(@model.now) else never, "c")
+}
+
+fn History.expect_work(self, shown: Work, plan: PlainPlan, side: Side, page: Int) {
+  times = @model.desk(side).log.filter(entry => entry.0 == page).map(entry => entry.1)
+  expect shown.progress == [Progress.waiting, :under_way, :done][times.size]
+  expect shown.estimate == @model.desk(side).estimates.get(page)
+  expect shown.minutes == @model.expected(side, page)
+  expect shown.is_overdue == @model.is_overdue(side, page)
+
+  // A check-in takes the place of the planned time.
+  (from, to) = plan.span(side, page)
+  for i, (at, planned) in [(shown.period.from, from), (shown.period.to, to)] {
+    if times.get(i) is some(real) {
+      expect at == min(real, @model.now.round_down(1m))
+    } else {
+      expect @model.minutes_to(at) == planned
+    }
+  }
+}
+
+fn History.expect_outlook(self, outlook: Outlook, plan: PlainPlan) {
+  model = copy @model
+  counts = Side.all.map(side => model.desk(side).log.size / 2)
+  expect [outlook.inked_count, outlook.finished_count] == counts
+  expect outlook.page_count == model.page_count
+  expect outlook.is_finished == (counts[1] == model.page_count)
+  if outlook.is_finished {
+    expect outlook.finish == model.desk(:backgrounds).log.last()?.1
+  } else {
+    expect model.minutes_to(outlook.finish) == plan.end
+  }
+
+  expect outlook.spare_minutes == model.minutes_to(deadline) - model.minutes_to(outlook.finish)
+  expect outlook.has_guesses == Side.all.any(side => model.pages().any(page => {
+    model.desk(side).check_ins(page) < 2 and not model.desk(side).estimates.has(page)
+  }))
+}
+
+fn History.expect_board(self) {
+  (shown, model) = (@board(:inking), copy @model)
+  expect shown.pages.map(page => page.number) == model.order()
+  plan = model.plan(model.order())
+  for page in shown.pages {
+    @expect_work(page.inking, plan, :inking, page.number)
+    @expect_work(page.backgrounds, plan, :backgrounds, page.number)
+  }
+
+  waits = shown.idle.map(
+    it => (model.minutes_to(it.period.from), model.minutes_to(it.period.to), it.waiting_for)
+  )
+  expect waits == plan.waits
+  expect shown.idle.map(it => it.minutes) == plan.waits.map(wait => wait.1 - wait.0)
+  expect shown.minutes_saved == model.plan(model.by_numbers()).end - plan.end
+  @expect_outlook(shown.outlook, plan)
+  for side in Side.all {
+    var trial = copy model
+    expect (@board(side).undoable is not none) == trial.undo(side)
+  }
+}
+
+test "whatever happens, the board shows the plain model's order, times and waits" (
+  page_count: Length,
+  hours: WorkingHours,
+  events: List<Event>,
+) {
+  set_time_limit(2m)
+  var history = History(page_count, hours)
+  for event in events {
+    history.add(event)
+    history.expect_board()
   }
 }

@@ -71,3 +71,78 @@ pub fn PlainStudio.resize(edit self, page_count: Int) -> Bool {
   @page_count = page_count
   true
 }
+
+// ## The plan, in working minutes from now
+
+// This is all that the model borrows. The work clock has its own proof and tests.
+pub fn PlainStudio.minutes_to(self, at: Moment) -> Int { @hours.clock_at(at) - @hours.clock_at(@now) }
+
+fn nearest_minutes(estimate: Estimate) -> Int { (estimate.units * 36 + 30) / 60 }
+
+pub fn PlainStudio.expected(self, side: Side, page: Int) -> Int {
+  estimates = @desk(side).estimates
+  if estimates.get(page) is some(given) { return nearest_minutes(given) }
+  others = @pages().filter_map(other => estimates.get(other).map(nearest_minutes))
+  if others.is_empty() { 3 * 60 } else { others.sum() / others.size }
+}
+
+// How long the side has had its page in hand.
+fn PlainStudio.spent(self, side: Side) -> Int {
+  max(0, -@minutes_to(@desk(side).log.last()?.1 else never))
+}
+
+pub fn PlainStudio.is_overdue(self, side: Side, page: Int) -> Bool {
+  @desk(side).in_hand() == page and @spent(side) > @expected(side, page)
+}
+
+fn PlainStudio.left(self, side: Side, page: Int) -> Int {
+  match @desk(side).check_ins(page) {
+    0 => @expected(side, page)
+    1 => if @is_overdue(side, page) { 15 } else { @expected(side, page) - @spent(side) }
+    else => 0
+  }
+}
+
+fn PlainStudio.started(self) -> List<Int> { @desk(:inking).log.chunks(2).map(pair => pair[0].0) }
+
+fn PlainStudio.unstarted(self) -> List<Int> { @pages().filter(page => not @started().has(page)) }
+
+pub fn PlainStudio.order(self) -> List<Int> {
+  quick = @unstarted().filter(page => @left(:inking, page) <= @left(:backgrounds, page))
+  slow = @unstarted().filter(page => not quick.has(page))
+  @started()
+    + quick.sorted_by(page => (@left(:inking, page), page))
+    + slow.sorted_by(page => (-@left(:backgrounds, page), page))
+}
+
+pub fn PlainStudio.by_numbers(self) -> List<Int> { @started() + @unstarted() }
+
+pub data PlainPlan {
+  spans: Map<(Side, Int), (Int, Int)> = Map(),  // by side and page
+  waits: List<(Int, Int, Int?)> = [],           // from, to, and the page that's waited for
+  end: Int = 0,
+}
+
+pub fn PlainStudio.plan(self, order: [Int]) -> PlainPlan {
+  var plan = PlainPlan {}, artist = 0
+  for page in order {
+    plan.spans[(:inking, page)] = (artist, artist + @left(:inking, page))
+    artist += @left(:inking, page)
+  }
+
+  var busy_until = 0
+  for page in order.sorted_by(page => @desk(:backgrounds).in_hand() != page) {
+    inked = if @desk(:inking).check_ins(page) == 2 { 0 } else { plan.span(:inking, page).1 }
+    from = max(inked, plan.end)
+    plan.end = from + @left(:backgrounds, page)
+    plan.spans[(:backgrounds, page)] = (from, plan.end)
+    if from == plan.end { continue }
+    if busy_until < inked { plan.waits.push((busy_until, inked, page)) }
+    busy_until = plan.end
+  }
+
+  if busy_until < plan.end { plan.waits.push((busy_until, plan.end, none)) }
+  plan
+}
+
+pub fn PlainPlan.span(self, side: Side, page: Int) -> (Int, Int) { @spans.get((side, page)) else never }
