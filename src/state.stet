@@ -95,12 +95,35 @@ pub State is saved_state.Stored {
     kept_only_self = tx.keeps_rule("nobody changes someone else's name or address", only_self)
     proved require kept_only_self
 
+    // An invitation goes by the address, so a new one would let its owner in on someone else's.
+    same_address = people.all_changes(before.people, (_, was, now) => {
+      was is none or now is none or was?.email == now?.email
+    })
+
+    kept_same_address =
+      tx.keeps_rule("an account keeps the address that it confirmed", same_address)
+    proved require kept_same_address
+
     only_artist = studios.all_changes(before.studios, (id, was, _) => {
       was is none or before.role_of(id, tx.user_id) == :artist
     })
 
     kept_only_artist = tx.keeps_rule("only its artist changes a studio", only_artist)
     proved require kept_only_artist
+
+    has_artist = studios.all_changes(before.studios, (id, was, _) => {
+      was is not none or after.role_of(id, tx.user_id) == :artist
+    })
+
+    kept_has_artist = tx.keeps_rule("a new studio has its starter as its artist", has_artist)
+    proved require kept_has_artist
+
+    emptied = studios.all_changes(before.studios, (id, _, now) => {
+      now is not none or chapters.count_by(it => it.studio, id) == 0
+    })
+
+    kept_emptied = tx.keeps_rule("a studio that has chapters isn't deleted", emptied)
+    proved require kept_emptied
 
     only_invited = team.all_changes(before.team, (key, old_role, new_role) => {
       role = new_role else return true
@@ -140,6 +163,11 @@ pub State is saved_state.Stored {
       fair_lifetimes,
     )
     proved require kept_fair_lifetimes
+
+    // The rules below go field by field, and this one covers a field that's added later too.
+    insiders = every_edit(before, after, tx.user_id, (role, _, _) => role is not none)
+    kept_insiders = tx.keeps_rule("nobody outside its studio changes a chapter", insiders)
+    proved require kept_insiders
 
     deadlines = every_edit(before, after, tx.user_id, chapter_rules.only_editor_moves_deadline)
     kept_deadlines = tx.keeps_rule("only an editor moves a deadline", deadlines)

@@ -55,6 +55,15 @@ fn is_allowed_from(
 test "nobody changes someone else's name or address" {
   expect is_allowed("new", db => db.people.put("new", person("new")))
   expect not is_allowed("aoi", db => db.people.put("ken", person("mal")))
+  expect not is_allowed("aoi", db => db.people.put("ken", Person {
+    ..person("ken"),
+    name: "Kenji",
+  }))
+}
+
+test "nobody takes the address that an invitation is for" {
+  expect is_allowed("ken", db => db.people.put("ken", Person { ..person("ken"), name: "Kenji" }))
+  expect not is_allowed("ken", db => db.people.put("ken", person("mal")))
 }
 
 test "only its artist changes a studio" {
@@ -63,12 +72,21 @@ test "only its artist changes a studio" {
   expect not is_allowed(each("ken", "emi", "mal"), db => db.studios.remove("s"))
 }
 
+test "a studio is deleted only by its artist, once it has no chapters" {
+  var emptied = sample_state()
+  emptied.chapters.remove("c")
+  id = each("aoi", "ken", "emi", "mal")
+  expect is_allowed_from(emptied, id, 0s, db => db.studios.remove("s")) == (id == "aoi")
+  expect not is_allowed("aoi", db => db.studios.remove("s"))
+}
+
 test "only whoever starts a studio is its artist" {
   expect is_allowed("mal", db => {
     db.studios.put("t", studio("t", "Mine"))
     db.team.put(("t", "mal"), :artist)
   })
 
+  expect not is_allowed("mal", db => db.studios.put("t", studio("t", "Nobody's")))
   id = each("emi", "mal")
   expect not is_allowed(id, db => db.team.put(("s", id), :artist))
 }
@@ -133,6 +151,14 @@ test "a new deadline is in the next two years" {
 
   // Work goes on after the deadline has passed.
   expect may_edit("aoi", 200h, it => it.notes[1] = "Rain")
+}
+
+// Every field that a chapter has today breaks a later rule too, so this asks which rule refused.
+test "nobody outside its studio changes a chapter" {
+  var after = sample_state(), tx = saved_state.fake_tx("mal", Moment.epoch())
+  after.chapters.put("c", Private("s", Chapter { ..sample_chapter(), title: "Two" }))
+  saved_state.run_rules(sample_state(), after, edit tx)
+  expect tx.broken_rule is some(broken) and "{broken}".contains("nobody outside its studio")
 }
 
 test "only an editor moves a deadline" {

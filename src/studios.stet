@@ -68,7 +68,7 @@ export mutation change(
 export mutation delete(user: User, edit db: State, studio_id: Text) {
   viewer = access.viewer(db, user, studio_id)
   viewer.permit(:run_studio)
-  if not viewer.chapters(db).is_empty() {
+  if db.chapters.count_by(it => it.studio, studio_id) > 0 {
     fail calls.invalid("Delete the studio's chapters first.")
   }
 
