@@ -1,4 +1,5 @@
 import calls
+import json
 import tasks
 import test_tabs { BrowserTab, css }
 import server/scenarios { anonymous, kill, move_clock, start, wait }
@@ -168,6 +169,36 @@ test "nobody outside the studio can tell what's in a chapter, even with an invit
     },
     except: ["POST /_calls/team/accept"],
   )
+}
+
+// These two have a home screen and a board of their own, which are made from the same table.
+test "a rival artist and someone who has left can't tell that a chapter exists" {
+  set_time_limit(5m)
+  two_worlds.run(play, worlds => {
+    crew = new_crew()
+    crew.artist.send(Server.team.remove(crew.studio, team.id_of(crew.assistant, crew.studio)))
+    rival = joined("mal")
+    details = Details { title: "One", page_count: 1 }
+    for outsider in [copy rival, copy crew.assistant] {
+      own_studio = outsider.send(Server.studios.start("Elsewhere"))
+      _ = outsider.send(Server.chapters.open(own_studio, details, chapters.in_march(4, 18)))
+    }
+
+    opening = Server.chapters.open(crew.studio, details, chapters.in_march(9, 12))
+    outsiders = [rival, copy crew.assistant]
+    opened = worlds.secretly(owner: crew.artist, outsiders, () => crew.artist.post_call(opening))
+
+    // The test can't make up these calls by itself.
+    id = json.decode<Text>(opened.body)
+    moved = calls.Edit.of(chapters.in_march(9, 12), chapters.in_march(10, 12))
+    for outsider in outsiders {
+      _ = outsider.post_call(Server.pages.describe(id, [
+        pages.NoteChange { page: 1, was: "", now: "Rain" },
+      ]))
+      _ = outsider.post_call(Server.chapters.move_deadline(id, moved))
+      _ = outsider.post_call(Server.studios.delete(crew.studio))
+    }
+  })
 }
 
 // ## Through the page

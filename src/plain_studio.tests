@@ -9,7 +9,9 @@ pub data PlainDesk { estimates: Map<Int, Estimate> = Map(), log: List<(Int, Mome
 
 pub fn PlainDesk.check_ins(self, page: Int) -> Int { @log.count(entry => entry.0 == page) }
 
-pub fn PlainDesk.in_hand(self) -> Int? { if @log.size % 2 == 1 { @log.last()?.0 } else { none } }
+pub fn PlainDesk.in_hand(self) -> Int? {
+  if @log.size % 2 == 1 { @log.last()?.0 } else { none }
+}
 
 pub data PlainStudio {
   page_count: Int,
@@ -75,7 +77,9 @@ pub fn PlainStudio.resize(edit self, page_count: Int) -> Bool {
 // ## The plan, in working minutes from now
 
 // This is all that the model borrows. The work clock has its own proof and tests.
-pub fn PlainStudio.minutes_to(self, at: Moment) -> Int { @hours.clock_at(at) - @hours.clock_at(@now) }
+pub fn PlainStudio.minutes_to(self, at: Moment) -> Int {
+  @hours.clock_at(at) - @hours.clock_at(@now)
+}
 
 fn nearest_minutes(estimate: Estimate) -> Int { (estimate.units * 36 + 30) / 60 }
 
@@ -145,4 +149,6 @@ pub fn PlainStudio.plan(self, order: [Int]) -> PlainPlan {
   plan
 }
 
-pub fn PlainPlan.span(self, side: Side, page: Int) -> (Int, Int) { @spans.get((side, page)) else never }
+pub fn PlainPlan.span(self, side: Side, page: Int) -> (Int, Int) {
+  @spans.get((side, page)) else never
+}

@@ -14,6 +14,10 @@ pub data ListedChapter { key id: Text, title: Text, outlook: Outlook }
 pub data ListedStudio { key id: Text, name: Text, my_role: Role, chapters: List<ListedChapter> }
 
 export query mine(user: User, db: State, now: Now) -> List<ListedStudio> {
+  claim if succeeds {
+    every listed in result { db.role_of(listed.id, user.id) == listed.my_role }
+  }
+
   access.own_studio_ids(db, user).map(id => {
     viewer = access.viewer(db, user, id)
     studio = viewer.studio(db)

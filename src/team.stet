@@ -17,6 +17,8 @@ pub data Invitee { key email: Text, role: Role }
 pub data Team { members: List<Teammate>, invitees: List<Invitee> }
 
 export query list(user: User, db: State, studio_id: Text) -> Team {
+  claim if succeeds and db.role_of(studio_id, user.id) != :artist { result.invitees.is_empty() }
+
   viewer = access.viewer(db, user, studio_id)
   members = viewer.teammates(db).map(((id, role)) => Teammate {
     id,
