@@ -58,6 +58,7 @@ export query show(user: User, db: State, now: Now, id: Text) -> Board {
     (viewer, saved) = access.chapter(db, user, id)
     planned = Forecast(saved, viewer.studio(db).hours, now)
     result.pages.map(page => page.number) == planned.order()
+      and (every page in result.pages { follows_plan(page, planned) })
       and result.idle == planned.idle()
       and result.outlook == planned.outlook()
   }
@@ -90,8 +91,19 @@ spec fn is_inked_first(page: Page) -> Bool {
   if page.backgrounds.progress is :waiting { page.inking.period.to <= page.backgrounds.period.from }
 }
 
+// Work is shown as waiting just until it's started, and until then has the plan's times.
+spec fn follows_plan(page: Page, planned: Forecast) -> Bool {
+  (inking, backgrounds) = (planned.chapter.inking, planned.chapter.backgrounds)
+  (page.inking.progress is :waiting) == (not inking.has_started(page.number))
+    and (page.backgrounds.progress is :waiting) == (not backgrounds.has_started(page.number))
+    and (inking.has_started(page.number)
+      or planned.is_planned(:inking, page.number, page.inking.period))
+    and (backgrounds.has_started(page.number)
+      or planned.is_planned(:backgrounds, page.number, page.backgrounds.period))
+}
+
 fn shown_page(db: State, forecast: Forecast, number: Int) -> Page {
-  claim result.number == number and is_inked_first(result)
+  claim result.number == number and is_inked_first(result) and follows_plan(result, forecast)
 
   Page {
     number,

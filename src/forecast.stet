@@ -191,7 +191,7 @@ spec fn Forecast.is_time_of(self, period: Period, span: Span) -> Bool {
     }
 }
 
-spec fn Forecast.is_planned(self, side: Side, page: Int, period: Period) -> Bool {
+pub spec fn Forecast.is_planned(self, side: Side, page: Int, period: Period) -> Bool {
   slot = @slots.first_where(it => it.page == page) else return false
   @is_time_of(period, if side is :inking { slot.inking } else { slot.backgrounds })
 }

@@ -7,6 +7,7 @@ import server/saved_state
 import ../share/hours { Estimate }
 import ./access
 import ./board { Board, Progress, Work }
+import ./chapter { PageCount }
 import ./chapters { Details }
 import ./check_ins { Undoable }
 import ./pages { EstimateChange }
@@ -47,7 +48,7 @@ type History { db: State, model: PlainStudio }
 
 const deadline = Moment.from_ms(1_800_200_000_000)
 
-fn History.new(page_count: Length, hours: WorkingHours) -> History {
+fn History.new(page_count: PageCount, hours: WorkingHours) -> History {
   var db = State {}
   db.studios.insert("s", Private("s", Studio { name: "Harbor Lights", hours }))
   db.team.insert(("s", worker(:inking)), :artist)
@@ -254,4 +255,23 @@ test "whatever happens, the board shows the plain model's order, times and waits
     history.add(event)
     history.expect_board()
   }
+}
+
+test "the longest chapter follows the model from its first check-in to its last" {
+  var history = History(120, WorkingHours { opens: 13, closes: 3, days: [:tuesday, :sunday] })
+  for page in 1..=120 {
+    history.estimate(:inking, page, Usual.all[page % 4].hours)
+    history.estimate(:backgrounds, page, Usual.all[page / 4 % 4].hours)
+  }
+
+  // The assistants keep half the artist's pace, so that a long queue builds up.
+  for step in 1..=480 {
+    history.check_in(:inking, step * 7)
+    if step % 2 == 0 { history.check_in(:backgrounds, step) }
+    history.model.now += 37m
+    if step % 53 == 0 { history.expect_board() }
+  }
+
+  history.expect_board()
+  expect history.board(:inking).outlook.is_finished
 }
