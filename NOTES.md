@@ -29,6 +29,8 @@ A studio has one artist, and any number of assistants and editors. One person ca
 5. A page that's started keeps its place, and isn't dropped from its chapter.
 6. Only the artist changes the inking's estimates and check-ins, and only the assistants change the backgrounds'. So an editor never marks work done.
 7. Only an editor moves a deadline.
+8. A check-in keeps its author and its time. Only a side's latest can be undone, for 15 minutes.
+9. Each side starts a page at most once, and each unfinished page is planned exactly once.
 
 ## Other rules that you'd notice
 - Every time is Japan time, wherever the reader is.

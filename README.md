@@ -9,28 +9,42 @@ A progress board for a comic chapter. The artist inks each page's characters, an
 Create an account with the code that's printed, start a studio, and invite your assistants and your editor by their email addresses. Anyone can join, and sees only the studios that they're in. [NOTES.md](NOTES.md) says who may do what, and lists the rules.
 
 ## What's proved
-**Of the plan,** in working minutes, given how much work each page has left:
-- The pages that are reordered are just those that the artist hasn't started. They follow Johnson's rule, and no other order of them would finish the chapter sooner.
-- The started pages stay ahead of them, in the order that the planner is given.
-- Backgrounds never begin before the page's inking ends, and neither side has two pages at once.
-- The idle stretches are exactly the minutes before the finish in which the assistants have no work.
+**Of the board that the server sends,** for any estimates, check-ins and working hours:
+- It lists each page once. The pages that the artist has started come first, in the order that they were started. The rest follow Johnson's rule, with ties by their numbers, and no other order of them would finish the chapter sooner.
+- Each unfinished page is planned exactly once, and neither side has two at a time. The assistants' page in hand comes first, and then the others as the artist started them.
+- Backgrounds that are still to start are never shown before the inking's end, whether that's real or planned. This holds in dates and times, even if the server's clock is set back.
+- The plan counts just the minutes in which the studio is open, in Japan. Work that isn't started is given its estimate, to the nearest minute, and finished work is given no more time.
+- The idle stretches cover exactly the working minutes before the finish in which the assistants have no work.
+- The projected finish is the first moment by which all the planned work is done, and the time to spare is the working minutes from then to the deadline. A chapter is called finished just when every page's backgrounds are.
+
+These take the guess for a blank estimate, and the time that's left on a page in hand, as given. They're about a board that is sent, and don't prove that making one never panics.
 
 **Of every change that the server saves,** whichever call makes it:
-- Only the artist changes the inking's estimates and check-ins, and only an assistant the backgrounds'. So an editor can't mark work done.
-- Only an editor moves a deadline, and only the artist edits or deletes a chapter.
-- A page's backgrounds aren't started unless its inking is finished.
-- A started page keeps its place and stays in its chapter, unless its start is undone within 15 minutes, or the whole chapter is deleted.
-- Nobody joins a studio except by starting it or by its artist's invitation, and in the role that was offered.
+- Nobody outside a studio changes it or its chapters.
+- Only the artist changes the inking's estimates and check-ins, and only an assistant the backgrounds'. So an editor can't mark work done. Finished work keeps its estimate.
+- A check-in has its caller's name and the server's time, and is never rewritten. Only a side's latest can be taken back, within 15 minutes. So a started page keeps its place and stays in its chapter, unless its start is undone in that time, or the whole chapter is deleted.
+- A page's backgrounds aren't started unless its inking is finished. Only a chapter's own pages are started, and each side starts one at most once. The board's proofs rest on these, so they're also checked on the saved chapters when a new build first starts.
+- Only the artist or an editor opens a chapter, with no work in it. Only the artist writes its notes, even as it's opened, or edits or deletes it.
+- Only an editor moves a deadline. A new deadline is in the future, and at most 731 days away.
+- Nobody joins a studio except by starting it or by its artist's invitation, and in the role that was offered. An account's address is never edited. A studio keeps its artist, and isn't deleted while it has chapters.
+
+The server checks these again as it saves. They trust Stet's libraries to say who is calling, and to store the rows.
+
+**Of who sees what:**
+- Someone outside a studio who asks for its board, its settings or its team gets exactly the refusal that they'd get if it didn't exist. This says nothing of how long that takes.
+- The home screen lists only studios that its reader is in, and a team's list has the invited addresses only for its artist.
+- Only the rules, and the two functions that check for a member or an invitation, can make a key to a studio's private rows.
 
 ## What's only tested
-- Working out what's left of each page, the order that the started pages are given in, and turning working minutes into dates and times. These are tried on generated histories, and against plans that were worked by hand.
-- That outsiders see nothing of a studio. Its chapters are private rows, and the compiler limits which functions can open one, but what each query sends is tested.
-- That a fair change is accepted and saved, through races, lost replies, crashes and restarts.
-- Everything that the page shows.
+- The guess for a blank estimate, the time that's left on a page in hand, the page that an idle stretch waits for, the time that the order saves, and the times shown for work that has started. Generated histories compare all of these with a plain model, through undos, cleared estimates, and changes of length, hours and clock. Other tests use plans that were worked by hand.
+- That a fair change is accepted, and saves what was asked for, through races, lost replies, crashes and restarts. Only the check on which pages can be started is proved exact.
+- That nothing else gives a studio away, such as a refused change, or a count on an outsider's own screens. Scenes are played with and without the secret, and compared.
+- That an account's address is the one that it confirmed, and that a team stops at 30.
+- The list of latest check-ins, the chapters on the home screen, and everything that the page does with what it's sent, including how it writes a date.
 
 ## The code
-- src/ is the server. Start with state.stet and chapter_rules.stet for the data and its rules, and access.stet for who sees what. A plan goes through workload, johnson, schedule, forecast and board, in that order, and optimality.stet is the proof that it's the soonest.
-- site/ is the page, which starts in site/src/app.stet. share/ has what both need, such as the work clock.
+- src/ is the server. Start with state.stet and chapter_rules.stet for the data and its rules, and access.stet for who sees what. A plan goes through workload, johnson, schedule, forecast and board, in that order. optimality.stet is the proof that it's the soonest, and privacy.stet that outsiders are refused. plain_studio.tests is the model for the histories in forecast.tests.
+- site/ is the page, which starts in site/src/app.stet. share/ has what both need, such as the work clock, whose proof is in open_minutes.stet.
 - The page uses Stet's look, its data grid, dialogs, tabs, toasts, tooltips and icons. It leaves out extra/sortable, since the rule decides the order and nobody drags pages, and extra/zoomable, since the timeline wraps by day and fits a phone.
 
 ## Putting it online
