@@ -24,10 +24,13 @@ pub spec fn works_on(hours: WorkingHours, weekday: Int) -> Bool {
   any day in hours.days { Int(day) == weekday }
 }
 
+// The opening hour on day 0, which is Monday 5 January 1970.
+spec fn first_opening(hours: WorkingHours) -> Int { (4 * 24 - 9 + hours.opens) * 60 }
+
 // What the work clock shows at the start of this minute.
 pub spec fn reading(hours: WorkingHours, minute: Int) -> Int {
   opaque
-  elapsed = minute - (4 * 24 * 60 - 9 * 60 + hours.opens * 60)
+  elapsed = minute - first_opening(hours)
   (day, into_day) = (elapsed.floor_div(24 * 60), elapsed.floor_mod(24 * 60))
   today = if works_on(hours, day.floor_mod(7)) { min(into_day, hours.day_length()) } else { 0 }
   days_worked(hours, day) * hours.day_length() + today
@@ -43,14 +46,20 @@ pub spec fn days_before(hours: WorkingHours, weekday: Int) -> Int {
   days_before(hours, weekday - 1) + Int(works_on(hours, weekday - 1))
 }
 
+// The same as `is_open`, for a minute that's given by its day and the time since that day opened.
+pub proof fn is_open_by_day(hours: WorkingHours, day: Int, into_day: Int) {
+  require 0 <= into_day < 24 * 60
+  claim is_open(hours, first_opening(hours) + day * 24 * 60 + into_day)
+    == (works_on(hours, day.floor_mod(7)) and into_day < hours.day_length())
+}
+
 pub proof fn ticks_while_open(hours: WorkingHours, minute: Int) {
   about is_open(hours, minute)
   claim reading(hours, minute + 1) == reading(hours, minute) + Int(is_open(hours, minute))
 
-  elapsed = minute - (4 * 24 * 60 - 9 * 60 + hours.opens * 60)
+  elapsed = minute - first_opening(hours)
   (day, into_day) = (elapsed.floor_div(24 * 60), elapsed.floor_mod(24 * 60))
-  prove is_open(hours, minute)
-    == (works_on(hours, day.floor_mod(7)) and into_day < hours.day_length())
+  is_open_by_day(hours, day, into_day)
   prove days_worked(hours, day + 1)
     == days_worked(hours, day) + Int(works_on(hours, day.floor_mod(7)))
 }

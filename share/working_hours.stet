@@ -80,6 +80,9 @@ pub fn WorkingHours.start_at(self, clock: Int) -> Moment {
   (working, nth_day) = (@day_numbers(), clock.floor_div(@day_length()))
   day = nth_day.floor_div(working.size) * 7 + working[nth_day.floor_mod(working.size)]
   minute = @first_opening() + day * minutes_a_day + clock.floor_mod(@day_length())
+  prove day.floor_mod(7) == working[nth_day.floor_mod(working.size)]
+  prove open_minutes.days_worked(self, day) == nth_day
+  proof open_minutes.is_open_by_day(self, day, clock.floor_mod(@day_length()))
   Moment.from_ms(minute * 60_000)
 }
 
