@@ -55,6 +55,21 @@ test "an invitation is for one address, however it's capitalized, and works once
   })
 }
 
+// Each of these is another mailbox, with an account of its own. Unicode's rules for case or for
+// width turn it into Kris's. The first has a Kelvin sign.
+test "an invitation doesn't reach an address that only looks like the invited one" {
+  play(() => {
+    crew = new_crew()
+    crew.artist.send(Server.team.invite(crew.studio, address_of("kris"), :editor))
+    [invitation] = joined("Kris").send(Server.team.my_invitations()) else panic("Kris has one")
+    for lookalike in ["\u{212a}ris", "kr\u{130}s", "kr\u{131}s", "kri\u{17f}", "\u{ff4b}ris"] {
+      mal = joined(lookalike)
+      expect mal.send(Server.team.my_invitations()).is_empty()
+      expect mal.send(Server.team.accept(Seen.of(invitation))) fails e and e.kind is :not_found
+    }
+  })
+}
+
 test "an invitation that has been changed or withdrawn can't be accepted from an old screen" {
   play(() => {
     (crew, yui) = (new_crew(), joined("yui"))
