@@ -104,6 +104,15 @@ pub State is saved_state.Stored {
       tx.keeps_rule("an account keeps the address that it confirmed", same_address)
     proved require kept_same_address
 
+    // The code to join was mailed to the member's name. Only ASCII capitals make no difference.
+    confirmed = people.all_changes(before.people, (id, was, now) => {
+      (none, some(added), some(member)) = (was, now, tx.members.get(id)) else return true
+      added.email == member.name.lower_ascii()
+    })
+
+    kept_confirmed = tx.keeps_rule("a new account has the address that it confirmed", confirmed)
+    proved require kept_confirmed
+
     only_artist = studios.all_changes(before.studios, (id, was, _) => {
       was is none or before.role_of(id, tx.user_id) == :artist
     })

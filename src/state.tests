@@ -66,6 +66,23 @@ test "nobody takes the address that an invitation is for" {
   expect not is_allowed("ken", db => db.people.put("ken", person("mal")))
 }
 
+test "a new account has the address that it confirmed" {
+  (address, is_fair) = each(("Kris", true), ("mal", false), ("\u{212a}ris", false))
+  var signing_up = saved_state.fake_tx("", Moment.epoch())
+  id = members.add_account(
+    edit signing_up,
+    "{address}@example.com",
+    members.no_password(),
+    database,
+  ).id
+
+  var after = sample_state(), tx = saved_state.fake_tx(id, Moment.epoch())
+  tx.members = signing_up.members
+  after.people.insert(id, person("kris"))
+  saved_state.run_rules(sample_state(), after, edit tx)
+  expect (tx.broken_rule is none) == is_fair
+}
+
 test "only its artist changes a studio" {
   expect is_allowed("aoi", db => db.studios.put("s", studio("s", "Renamed")))
   expect not is_allowed(each("ken", "emi", "mal"), db => db.studios.put("s", studio("s", "Mine")))
