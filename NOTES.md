@@ -43,6 +43,6 @@ A studio has one artist, and any number of assistants and editors. One person ca
 - If the server's clock is set back, the plan draws a check-in that's now in the future as if it had just been made. The list of check-ins keeps its own time.
 - A finished inking can't be undone once the page's backgrounds have started.
 - A chapter has 1 to 120 pages. A new deadline is in the future, and at most two years away.
-- An invitation isn't mailed. It waits on the home screen of whoever signs in with that address.
+- An invitation isn't mailed. It waits on the home screen of whoever signs in with that address. Capitals from A to Z make no difference, but any other letter does. Only an ASCII address can be invited.
 - A team has at most 30 people, counting those who are invited. Only the artist sees the invited addresses.
 - A studio can only be deleted once it has no chapters.

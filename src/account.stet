@@ -1,5 +1,4 @@
 // Joining, signing in, and a user's own account.
-import unicode
 import server/backend { Password, Session, User }
 import ./account_mail
 import ./state { database, Person, State }
@@ -24,7 +23,8 @@ export mutation join(
 
   account_mail.check_can_send()
   backend.sign_up_with_code(edit session, email, password, code, database, (draft, user) => {
-    draft.state.people.insert(user.id, Person { name, email: unicode.lower(user.to_member().name) })
+    member = draft.tx.members.get(user.id) else panic("they've just been added")
+    draft.state.people.insert(user.id, Person { name, email: member.name.lower_ascii() })
   })
 }
 

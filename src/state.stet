@@ -16,7 +16,7 @@ pub type UserName = Text
 pub type StudioName = Text
   where not it.is_blank() and it.char_count() <= 60, "Enter a name of up to 60 characters."
 
-// `email` is in lower case, and its owner has confirmed it.
+// `email` is the address that its owner confirmed, with its ASCII letters in lower case.
 pub data Person { name: UserName, email: Text }
 
 pub data Studio { name: StudioName, hours: WorkingHours = WorkingHours {} }

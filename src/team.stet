@@ -1,7 +1,6 @@
 // Who works in a studio, and how they come and go.
 import calls { Seen }
 import email { Email }
-import unicode
 import server/backend { User }
 import ../share/roles { Role }
 import ./access
@@ -44,7 +43,7 @@ export mutation invite(
 ) {
   viewer = access.viewer(db, user, studio_id)
   viewer.permit(:run_studio)
-  lowered = unicode.lower("{address}")
+  lowered: Text = "{address}"  // An Email is ASCII, and in lower case.
   if viewer.teammates(db).any(((id, _)) => db.email_of(id) == lowered) {
     fail calls.invalid("They're already on the team.", field: "address")
   }
