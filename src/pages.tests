@@ -1,6 +1,6 @@
 import calls { ExportCall }
 import test_tabs { BrowserTab, css }
-import server/scenarios
+import server/scenarios { wait }
 import ./board { textbook_chapter }
 import ./chapters { open_chapter }
 import ./check_ins { refusal, work_on }
@@ -115,6 +115,21 @@ test "the plan is a guess until both sides have estimated" with test_tabs {
     expect ken.count(css(".alert")) == 0
     expect column(ken, 4) == ["", "", "Harbor at dawn"] and column(ken, 5) == ["3", "2", "1"]
     expect column(ken, 7) == ["Tue 2 Mar, 16:30", "Tue 2 Mar, 15:30", "Tue 2 Mar, 13:30"]
+  })
+}
+
+test "a slip that's corrected before it has been saved doesn't stay" with test_tabs {
+  play(() => {
+    crew = new_crew()
+    tab = crew.assistant.open_tab("/chapters/{textbook_chapter(crew)}?tab=estimates")
+    tab.set_network(:late_request(3s))
+
+    // The cell had 2 to begin with.
+    corrected = each("4", "2")
+    enter(tab, 1, 3, "40")
+    enter(tab, 1, 3, corrected)
+    wait(10s)
+    expect column(tab, 3)[0] == corrected
   })
 }
 
