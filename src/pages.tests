@@ -1,7 +1,9 @@
 import calls { ExportCall }
+import random
+import test_server { NetworkMode }
 import test_tabs { BrowserTab, css }
 import server/scenarios { wait }
-import ./board { textbook_chapter }
+import ./board { estimated_chapter, textbook_chapter }
 import ./chapters { open_chapter }
 import ./check_ins { refusal, work_on }
 import ./main { play }
@@ -130,6 +132,59 @@ test "a slip that's corrected before it has been saved doesn't stay" with test_t
     enter(tab, 1, 3, corrected)
     wait(10s)
     expect column(tab, 3)[0] == corrected
+  })
+}
+
+test "on any line, the sheet shows each entry at once, and saves each cell's last" with test_tabs {
+  set_time_limit(3m)
+  play(() => {
+    crew = new_crew()
+    id = estimated_chapter(crew, [(1.00, 1.00), (1.00, 1.00)])
+    tab = crew.artist.open_tab("/chapters/{id}?tab=estimates")
+    seed = each(0..4)
+    var rng = random.new(seed), hours: List<Text> = ["1", "1"], notes: List<Text> = ["", ""]
+    for step in 0..12 {
+      if step % 4 == 0 { tab.set_network(slow_lines[seed], optional: true) }
+
+      (row, pick) = (rng.below(2), rng.below(3))
+      if rng.below(2) == 0 {
+        hours[row] = ["1", "2.5", "40"][pick]
+        enter(tab, row + 1, 2, hours[row])
+      } else {
+        notes[row] = ["", "Rain", "Fog"][pick]
+        enter(tab, row + 1, 4, notes[row])
+      }
+
+      expect column(tab, 2) == hours and column(tab, 4) == notes
+      wait(1s * rng.below(2))
+    }
+
+    wait(30s)
+    expect not tab.has_text(css("body"), "wasn't saved")
+    tab.reload()
+    expect column(tab, 2) == hours and column(tab, 4) == notes
+  })
+}
+
+const slow_lines: List<NetworkMode> = [
+  :late_request(3s),
+  :late_reply(3s),
+  :lost_request(1),
+  :lost_reply(1),
+]
+
+test "a refused estimate gives way to the saved one, and its pasted note is kept" with test_tabs {
+  play(() => {
+    crew = new_crew()
+    id = textbook_chapter(crew)
+    tab = crew.artist.open_tab("/chapters/{id}?tab=estimates")
+    tab.set_network(:late_request(3s))
+    tab.click(css(cell(1, 2)))
+    tab.paste(css("[role=grid]"), "1\t\tRain")
+    crew.artist.send(estimating(id, :inking, 1, 5.00, 7.00))
+    wait(10s)
+    expect tab.is_visible("The estimate for page 1 was changed meanwhile, so yours wasn't saved.")
+    expect column(tab, 2)[0] == "7" and column(tab, 4)[0] == "Rain"
   })
 }
 
