@@ -38,6 +38,7 @@ A studio has one artist, and any number of assistants and editors. One person ca
 - The order is advice. The artist can start any page, and the assistants any that's inked. It then goes next after those already started.
 - A page whose inking and backgrounds take equally long counts as quick inking. Pages that tie go by their numbers.
 - An estimate is from 0 to 99 hours. It can be changed until that work is finished.
+- The sheet shows an entry at once. If it's refused, or the server is out of reach for 30 seconds, the cell goes back and the page says so.
 - A page with no estimate is planned at the average of that side's others, or at 3 hours if it has none.
 - Work that has run past its estimate is planned to take 15 more minutes.
 - If the server's clock is set back, the plan draws a check-in that's now in the future as if it had just been made. The list of check-ins keeps its own time.

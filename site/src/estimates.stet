@@ -55,10 +55,25 @@ fn can_edit(board: Board, row: Row, field: Str) -> Bool {
   board.my_role.may(side.action) and work_of(page, side).progress is not :done
 }
 
-// Entries are saved in the order that they were typed.
-action save(id: Text, role: Role, edits: List<grid.Edit<Row>>) {
-  queue if running
+// The board as it will be once these entries are saved. The sheet is drawn from this, so that a
+// second entry in a cell starts from the first.
+fn with_entries(board: Board, estimates: [EstimateChange], notes: [NoteChange]) -> Board {
+  var entered = copy board
+  for edit page in entered.pages {
+    if estimates.last_where(it => it.page == page.number) is some(change) {
+      edit own = if board.my_role.side() == :inking { page.inking } else { page.backgrounds }
+      own.estimate = change.now
+    }
 
+    if notes.last_where(it => it.page == page.number) is some(change) { page.note = change.now }
+  }
+
+  entered
+}
+
+// These calls aren't awaited, so each is pending at once. They're sent in the order that they're
+// made.
+fn save(id: Text, role: Role, edits: [grid.Edit<Row>]) {
   if role.side() is some(side) {
     changes = edits.filter(it => it.fields.has(side.name)).map(it => EstimateChange {
       page: it.before.page,
@@ -66,7 +81,7 @@ action save(id: Text, role: Role, edits: List<grid.Edit<Row>>) {
       now: it.after.estimate(side),
     })
 
-    if not changes.is_empty() { await Server.pages.estimate(id, side, changes) }
+    if not changes.is_empty() { Server.pages.estimate(id, side, changes) }
   }
 
   notes = edits.filter(it => it.fields.has("note")).map(it => NoteChange {
@@ -75,10 +90,15 @@ action save(id: Text, role: Role, edits: List<grid.Edit<Row>>) {
     now: it.after.note else "",
   })
 
-  if not notes.is_empty() { await Server.pages.describe(id, notes) }
+  if not notes.is_empty() { Server.pages.describe(id, notes) }
 }
 
 pub view Estimates(id: Text, board: Board) {
+  live entered = with_entries(
+    board,
+    Server.pages.estimate.pending.filter(it => it.args.id == id).flat_map(it => it.args.changes),
+    Server.pages.describe.pending.filter(it => it.args.id == id).flat_map(it => it.args.changes),
+  )
   live columns = [
     data_table.column("page", "Page", width: 72),
     data_table.column("inking", "Inking (h)", width: 124),
@@ -89,7 +109,7 @@ pub view Estimates(id: Text, board: Board) {
     data_table.column("finish", "Finished by", width: 170),
   ]
   live table = data_table.table(
-    rows_of(board),
+    rows_of(@entered),
     row => "{row.page}",
     @columns,
     default_sort: "page",
@@ -110,7 +130,7 @@ pub view Estimates(id: Text, board: Board) {
     </div>
     <grid.Grid table={@table} cursor={@cursor} label="Estimates" class="pin-first estimates">
       view cell(row, field) {
-        if Side.from_name(field) is some(side) and page_of(board, row) is some(page) {
+        if Side.from_name(field) is some(side) and page_of(@entered, row) is some(page) {
           <EstimateCell page={page} side={side} is_editable={can_edit(board, row, field)}/>
         } else if field == "finish" {
           <span class.danger={row.finish > board.outlook.deadline}>{moment_text(row.finish)}</span>
