@@ -6,6 +6,7 @@ import ./board { textbook_chapter }
 import ./check_ins
 import ./main { play }
 import ./team { Crew, new_crew }
+import ./studios
 
 with scenarios
 
@@ -37,6 +38,28 @@ test "the artist or an editor opens a chapter, with a deadline that's still ahea
     mistyped = JapanTime { ..in_march(4, 18), date: time.Date.of(2072, 3, 4) else never }
     expect artist.send(Server.chapters.open(studio, details, mistyped)) fails e
       and e.message.contains("two years")
+  })
+}
+
+// That's nearly five years of a weekly series.
+test "a studio keeps 250 chapters, and deleting one makes room" {
+  play(() => {
+    crew = new_crew()
+    ids = List.filled_by(250, _ => open_chapter(crew, 19, "One"))
+    details = Details { title: "One", page_count: 19 }
+    opening = Server.chapters.open(crew.studio, details, in_march(4, 18))
+    for opener in [copy crew.artist, copy crew.editor] {
+      expect opener.send(opening) fails e and e.message.contains("250 chapters")
+    }
+
+    // The work goes on, and so does the artist's other series.
+    check_ins.work_on(crew.artist, ids[249], :inking, 1)
+    other_studio = crew.artist.send(Server.studios.start("Next"))
+    _ = crew.artist.send(Server.chapters.open(other_studio, details, in_march(4, 18)))
+
+    crew.artist.send(Server.chapters.delete(ids[0], Seen.of(details)))
+    _ = crew.editor.send(opening)
+    expect crew.assistant.send(Server.studios.mine())[0].chapters.size == 250
   })
 }
 

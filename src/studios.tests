@@ -21,6 +21,24 @@ test "whoever starts a studio is its artist, and nobody else sees it" with test_
   })
 }
 
+test "an artist runs ten studios, not counting those where they have another role" {
+  play(() => {
+    ken = new_crew().assistant
+    own = List.filled_by(10, _ => ken.send(Server.studios.start("Side project")))
+    starting = Server.studios.start("One more")
+    expect ken.send(starting) fails e and e.message.contains("10 studios")
+
+    // He can still take a job elsewhere.
+    rin = joined("rin")
+    rin.send(Server.team.invite(rin.send(starting), address_of("ken"), :editor))
+    ken.send(Server.team.accept(calls.Seen.of(ken.send(Server.team.my_invitations())[0])))
+
+    ken.send(Server.studios.delete(own[0]))
+    _ = ken.send(starting)
+    expect ken.send(Server.studios.mine()).size == 12
+  })
+}
+
 test "only the artist changes the working hours, and not from an old screen" {
   play(() => {
     crew = new_crew()
