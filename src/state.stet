@@ -21,10 +21,13 @@ pub data Person { name: UserName, email: Text }
 
 pub data Studio { name: StudioName, hours: WorkingHours = WorkingHours {} }
 
-pub data TeamIndexes { person: store.Index<Text> }
+pub data TeamIndexes { person: store.Index<Text>, artist: store.Index<Text> }
 
 pub TeamIndexes is store.Indexes<(Text, Text), Role> {
-  fn add_keys(edit self, key: (Text, Text), _role: Role) { @person.add(key.1) }
+  fn add_keys(edit self, key: (Text, Text), role: Role) {
+    @person.add(key.1)
+    if role is :artist { @artist.add(key.1) }
+  }
 }
 
 pub type InvitedRole = Role where it is not :artist, "A studio has only one artist."
@@ -223,6 +226,30 @@ pub State is saved_state.Stored {
     settled = every_desk(before, after, chapter_rules.finished_estimates_stay)
     kept_settled = tx.keeps_rule("finished work keeps its estimate", settled)
     proved require kept_settled
+
+    // Anyone can join, so each table that an account can add rows to needs a limit here.
+    few_studios = team.all_changes(before.team, (key, _, role) => {
+      role != :artist or team.count_by(it => it.artist, key.1) <= 10
+    })
+
+    kept_few_studios = tx.keeps_rule("an artist has at most 10 studios", few_studios)
+    proved require kept_few_studios
+
+    few_chapters = chapters.all_new_values(
+      before.chapters,
+      row => row.owner,
+      studio_id => chapters.count_by(it => it.studio, studio_id) <= 250,
+    )
+
+    kept_few_chapters = tx.keeps_rule("a studio has at most 250 chapters", few_chapters)
+    proved require kept_few_chapters
+
+    few_people = invitations.all_changes(before.invitations, (key, _, role) => {
+      role is none or team.count_under(key.0) + invitations.count_under(key.0) <= 30
+    })
+
+    kept_few_people = tx.keeps_rule("invitations stop at a team of 30", few_people)
+    proved require kept_few_people
   }
 
   // These run after every change too, and on all the saved rows when a new build first starts.

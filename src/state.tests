@@ -291,3 +291,39 @@ test "finished work keeps its estimate" {
   expect is_allowed_from(before, id, 0s, db => db.chapters.put("c", copy changed)) == (page == 4)
   expect may_edit("aoi", it => it.inking.estimates[page] = 1.00) == (page == 4)
 }
+
+test "an artist has at most 10 studios" {
+  count = each(10, 11)
+  is_accepted = is_allowed(
+    "ken",
+    db => for n in 0..count {
+      db.studios.put("t{n}", studio("t{n}", "Mine"))
+      db.team.put(("t{n}", "ken"), :artist)
+    },
+  )
+
+  expect is_accepted == (count == 10)
+}
+
+test "a studio has at most 250 chapters" {
+  var full = sample_state()
+  count = each(249, 250, 300)
+  for n in 1..count { full.chapters.put("c{n}", Private("s", blank_chapter())) }
+  added = Private("s", blank_chapter())
+  expect is_allowed_from(full, "aoi", 0s, db => db.chapters.put("d", copy added)) == (count == 249)
+
+  // A studio that was over the limit before there was one can still edit and delete.
+  retitled = Private("s", Chapter { ..sample_chapter(), title: "Two" })
+  expect is_allowed_from(full, "aoi", 0s, db => db.chapters.put("c", copy retitled))
+  expect is_allowed_from(full, "aoi", 0s, db => db.chapters.remove("c"))
+}
+
+test "invitations stop at a team of 30" {
+  count = each(30, 31)
+  is_accepted = is_allowed(
+    "aoi",
+    db => for n in 4..count { db.invitations.put(("s", "p{n}@example.com"), :editor) },
+  )
+
+  expect is_accepted == (count == 30)
+}
