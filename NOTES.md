@@ -46,4 +46,5 @@ A studio has one artist, and any number of assistants and editors. One person ca
 - A chapter has 1 to 120 pages. A new deadline is in the future, and at most two years away.
 - An invitation isn't mailed. It waits on the home screen of whoever signs in with that address. Capitals from A to Z make no difference, but any other letter does. Only an ASCII address can be invited.
 - A team has at most 30 people, counting those who are invited. Only the artist sees the invited addresses.
+- One person is the artist of at most 10 studios, and a studio keeps at most 250 chapters, counting the finished ones.
 - A studio can only be deleted once it has no chapters.

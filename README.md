@@ -27,6 +27,7 @@ These take the guess for a blank estimate, and the time that's left on a page in
 - Only the artist or an editor opens a chapter, with no work in it. Only the artist writes its notes, even as it's opened, or edits or deletes it.
 - Only an editor moves a deadline. A new deadline is in the future, and at most 731 days away.
 - Nobody joins a studio except by starting it or by its artist's invitation, and in the role that was offered. An account is saved with the address that it signed up with, apart from ASCII capitals, and that's never edited. A studio keeps its artist, and isn't deleted while it has chapters.
+- Nobody starts an 11th studio of their own, opens a studio's 251st chapter, or invites a team's 31st person. Nothing limits the number of accounts.
 
 The server checks these again as it saves. They trust Stet's libraries to say who is calling, and to store the rows.
 
@@ -39,7 +40,7 @@ The server checks these again as it saves. They trust Stet's libraries to say wh
 - The guess for a blank estimate, the time that's left on a page in hand, the page that an idle stretch waits for, the time that the order saves, and the times shown for work that has started. Generated histories compare all of these with a plain model, through undos, cleared estimates, and changes of length, hours and clock. Other tests use plans that were worked by hand.
 - That a fair change is accepted, and saves what was asked for, through races, lost replies, crashes and restarts. Only the check on which pages can be started is proved exact.
 - That nothing else gives a studio away, such as a refused change, or a count on an outsider's own screens. Scenes are played with and without the secret, and compared.
-- That signing up takes the code that was mailed to the address, and that a team stops at 30.
+- That signing up takes the code that was mailed to the address.
 - The list of latest check-ins, the chapters on the home screen, and everything that the page does with what it's sent, including how it writes a date.
 
 ## The code

@@ -7,6 +7,8 @@ import ./access
 import ./chapter { Chapter, PageCount, Title }
 import ./state { State }
 
+const max_chapters = 250
+
 pub data Details { title: Title, page_count: PageCount }
 
 pub fn Details.new(chapter: Chapter) -> Details {
@@ -23,6 +25,12 @@ export mutation open(
   deadline: JapanTime,
 ) -> Text {
   access.viewer(db, user, studio_id).permit(:open_chapter)
+  if db.chapters.count_by(it => it.studio, studio_id) >= max_chapters {
+    fail calls.invalid(
+      "A studio keeps {max_chapters} chapters. The artist has to delete one first."
+    )
+  }
+
   due = checked_deadline(deadline, tx.now)
   Details { title, page_count } = details
   id = tx.new_id()

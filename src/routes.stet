@@ -12,7 +12,7 @@ import ./state { database }
 import ./studios
 import ./team
 
-// To keep one user from filling the server, add `calls_per_tenant` (`stet doc OVERLOAD`).
+// `State.rules` limits what one account can store. To limit its calls too, add `calls_per_tenant`.
 pub fn config() -> http.Config {
   http.Config {
     logged_params: ["id"],  // The log shows each mutation's id, so it mustn't be a secret.

@@ -8,6 +8,8 @@ import ./access
 import ./forecast { Forecast, Outlook }
 import ./state { State, Studio, StudioName }
 
+const max_studios = 10
+
 pub data ListedChapter { key id: Text, title: Text, outlook: Outlook }
 
 // Its chapters are in the order of their deadlines.
@@ -34,6 +36,10 @@ export query mine(user: User, db: State, now: Now) -> List<ListedStudio> {
 
 // Whoever starts a studio is its artist. Returns its id.
 export mutation start(user: User, edit db: State, edit tx: Tx, name: StudioName) -> Text {
+  if db.team.count_by(it => it.artist, user.id) >= max_studios {
+    fail calls.invalid("You can be the artist of {max_studios} studios. Delete one first.")
+  }
+
   id = tx.new_id()
   db.studios.insert(id, Private(id, Studio { name }))
   db.team.insert((id, user.id), :artist)
