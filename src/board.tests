@@ -104,6 +104,29 @@ test "backgrounds aren't planned before the inking's end, even if the server's c
   })
 }
 
+test "finished work is shown in its real order, even if the clock was set back during it" {
+  play(() => {
+    crew = new_crew()
+    id = estimated_chapter(crew, [(1.00, 1.00)])
+    set_back_at = each(1..4)
+    for i, (worker, side) in [
+      (copy crew.artist, Side.inking),
+      (copy crew.assistant, Side.backgrounds),
+    ] {
+      if set_back_at == 2 * i { move_clock(-20m) }
+      worker.send(Server.check_ins.start(id, side, 1))
+      wait(5m)
+      if set_back_at == 2 * i + 1 { move_clock(-20m) }
+      worker.send(Server.check_ins.finish(id, side, 1))
+    }
+
+    wait(1h)
+    Page { inking, backgrounds, .. } = board_of(crew, id).pages[0]
+    expect inking.period.to <= backgrounds.period.from
+    expect [inking.period, backgrounds.period].all(it => it.from <= it.to)
+  })
+}
+
 test "a check-in can be undone for 15 minutes, by its own side, once" {
   play(() => {
     crew = new_crew()
