@@ -6,6 +6,7 @@ import ../share/working_hours { WorkingHours }
 import ./access
 import ./account
 import ./chapter { Chapter, Note }
+import ./chapter_rules { is_sound }
 import ./chapters { Details }
 import ./check_ins { Undoable }
 import ./desk { Step }
@@ -54,6 +55,10 @@ export query show(user: User, db: State, now: Now, id: Text) -> Board {
     every page in result.pages { is_inked_first(page) }
   }
 
+  claim if succeeds and is_sound(access.chapter(db, user, id).1) {
+    every page in result.pages { runs_in_order(page) }
+  }
+
   claim if succeeds {
     (viewer, saved) = access.chapter(db, user, id)
     planned = Forecast(saved, viewer.studio(db).hours, now)
@@ -91,6 +96,12 @@ spec fn is_inked_first(page: Page) -> Bool {
   if page.backgrounds.progress is :waiting { page.inking.period.to <= page.backgrounds.period.from }
 }
 
+// This is about work in any state, whether its times are real or planned.
+spec fn runs_in_order(page: Page) -> Bool {
+  (inking, backgrounds) = (page.inking.period, page.backgrounds.period)
+  inking.from <= inking.to <= backgrounds.from <= backgrounds.to
+}
+
 // Work is shown as waiting just until it's started, and until then has the plan's times.
 spec fn follows_plan(page: Page, planned: Forecast) -> Bool {
   (inking, backgrounds) = (planned.chapter.inking, planned.chapter.backgrounds)
@@ -104,6 +115,7 @@ spec fn follows_plan(page: Page, planned: Forecast) -> Bool {
 
 fn shown_page(db: State, forecast: Forecast, number: Int) -> Page {
   claim result.number == number and is_inked_first(result) and follows_plan(result, forecast)
+  claim if is_sound(forecast.chapter) { runs_in_order(result) }
 
   Page {
     number,
