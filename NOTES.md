@@ -41,7 +41,7 @@ A studio has one artist, and any number of assistants and editors. One person ca
 - The sheet shows an entry at once. If it's refused, or the server is out of reach for 30 seconds, the cell goes back and the page says so.
 - A page with no estimate is planned at the average of that side's others, or at 3 hours if it has none.
 - Work that has run past its estimate is planned to take 15 more minutes.
-- If the server's clock is set back, the plan draws a check-in that's now in the future as if it had just been made. The list of check-ins keeps its own time.
+- If the server's clock is set back, the plan draws a check-in that's now in the future as if it had just been made, and none later than its page's next. The list of check-ins and a finished chapter's date keep their own times, and the 15 minutes for an undo go by that clock.
 - A finished inking can't be undone once the page's backgrounds have started.
 - A chapter has 1 to 120 pages. A new deadline is in the future, and at most two years away.
 - An invitation isn't mailed. It waits on the home screen of whoever signs in with that address. Capitals from A to Z make no difference, but any other letter does. Only an ASCII address can be invited.

@@ -12,7 +12,7 @@ Create an account with the code that's printed, start a studio, and invite your 
 **Of the board that the server sends,** for any estimates, check-ins and working hours:
 - It lists each page once. The pages that the artist has started come first, in the order that they were started. The rest follow Johnson's rule, with ties by their numbers, and no other order of them would finish the chapter sooner.
 - Each unfinished page is planned exactly once, and neither side has two at a time. The assistants' page in hand comes first, and then the others as the artist started them.
-- Backgrounds that are still to start are never shown before the inking's end, whether that's real or planned. This holds in dates and times, even if the server's clock is set back.
+- A page's backgrounds are never shown before its inking's end, and no work ends before it begins, whether it's finished, in hand or planned. This holds in dates and times, even if the server's clock is set back.
 - The plan counts just the minutes in which the studio is open, in Japan. Work that isn't started is given its estimate, to the nearest minute, and finished work is given no more time.
 - The idle stretches cover exactly the working minutes before the finish in which the assistants have no work.
 - The projected finish is the first moment by which all the planned work is done, and the time to spare is the working minutes from then to the deadline. A chapter is called finished just when every page's backgrounds are.

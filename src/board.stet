@@ -117,26 +117,21 @@ fn shown_page(db: State, forecast: Forecast, number: Int) -> Page {
   claim result.number == number and is_inked_first(result) and follows_plan(result, forecast)
   claim if is_sound(forecast.chapter) { runs_in_order(result) }
 
-  Page {
-    number,
-    note: forecast.chapter.notes.get(number) else "",
-    inking: shown_work(db, forecast, :inking, number),
-    backgrounds: shown_work(db, forecast, :backgrounds, number),
-  }
+  backgrounds = shown_work(db, forecast, :backgrounds, number, forecast.now)
+  inking = shown_work(db, forecast, :inking, number, min(backgrounds.period.from, forecast.now))
+  Page { number, note: forecast.chapter.notes.get(number) else "", inking, backgrounds }
 }
 
-// The plan begins at `forecast.now`, so a check-in is never drawn later than that. It can have a
-// later time, since that one is rounded down, and the server's clock may have been set back.
-fn shown_work(db: State, forecast: Forecast, side: Side, page: Int) -> Work {
+// A check-in is never drawn later than the page's next one, or than `forecast.now`, where the plan
+// begins. It can have a later time, since that one is rounded down, and the server's clock may have
+// been set back. `latest` is that limit for this side's last check-in.
+fn shown_work(db: State, forecast: Forecast, side: Side, page: Int, latest: Moment) -> Work {
   own = forecast.chapter.desk(side)
   estimate = own.estimates.get(page)
   minutes = workload.expected_minutes(own, forecast.chapter.page_count, page)
   if own.done.first_where(it => it.page == page) is some(done) {
-    period = Period {
-      from: min(done.start.at, forecast.now),
-      to: min(done.finish.at, forecast.now),
-    }
-
+    to = min(done.finish.at, latest)
+    period = Period { from: min(done.start.at, to), to }
     return Work { progress: :done, period, estimate, minutes }
   }
 
@@ -144,7 +139,7 @@ fn shown_work(db: State, forecast: Forecast, side: Side, page: Int) -> Work {
   if own.current is some(started) and started.page == page {
     return Work {
       progress: :under_way,
-      period: Period { from: min(started.start.at, forecast.now), to: planned.to },
+      period: Period { from: min(started.start.at, latest), to: planned.to },
       estimate,
       minutes,
       is_overdue: workload.minutes_between(forecast.hours, started.start.at, forecast.now)

@@ -193,11 +193,13 @@ fn History.expect_work(self, shown: Work, plan: PlainPlan, side: Side, page: Int
   expect shown.minutes == @model.expected(side, page)
   expect shown.is_overdue == @model.is_overdue(side, page)
 
-  // A check-in takes the place of the planned time.
+  // A check-in takes the place of the planned time, and is drawn no later than what followed it.
+  log = Side.all[Int(side)..].flat_map(each_side => @model.desk(each_side).log)
+  onward = log.filter(entry => entry.0 == page).map(entry => entry.1) + [@model.now.round_down(1m)]
   (from, to) = plan.span(side, page)
   for i, (at, planned) in [(shown.period.from, from), (shown.period.to, to)] {
-    if times.get(i) is some(real) {
-      expect at == min(real, @model.now.round_down(1m))
+    if i < times.size {
+      expect at == onward[i..].min()
     } else {
       expect @model.minutes_to(at) == planned
     }
