@@ -280,6 +280,9 @@ test "at night the timeline begins with the next working day, and skips days off
     expect tab.texts(css("#finish dd")) == ["Mon 8 Mar, 16:00", "Late by 18h of work"]
     expect tab.count(css(".now")) == 0 and tab.count(css(".late")) == 3
     expect tab.attribute(css(".day:nth-child(2) .deadline"), "style")?.contains("100%") == true
+
+    // That row is Wednesday's, and the deadline is on a day off.
+    expect tab.texts(css(".deadline")) == ["Deadline Thu 4 Mar, 18:00"]
   })
 }
 
