@@ -286,6 +286,36 @@ test "at night the timeline begins with the next working day, and skips days off
   })
 }
 
+test "whatever the hours, the timeline's deadline reads as the real date and time" with test_tabs {
+  play(() => {
+    crew = new_crew()
+    id = textbook_chapter(crew)
+    usual = crew.artist.send(Server.studios.one(crew.studio)).settings
+    hours = each(
+      WorkingHours {},
+      WorkingHours { opens: 13, closes: 3 },
+      WorkingHours { opens: 0, closes: 0 },
+      WorkingHours { days: [:monday, :tuesday, :friday] },
+    )
+
+    changed = calls.Edit.of(usual, studios.Settings { ..usual, hours })
+    _ = crew.artist.send(Server.studios.change(crew.studio, changed))
+    tab = crew.editor.open_tab("/chapters/{id}")
+    var due = chapters.in_march(4, 18)
+    for (day, hour) in [(2, 15), (2, 23), (3, 0), (3, 2), (3, 9), (3, 10), (4, 9), (4, 22)] {
+      moved = calls.Edit.of(due, chapters.in_march(day, hour))
+      due = crew.editor.send(Server.chapters.move_deadline(id, moved))
+      tab.reload()
+
+      // A time by itself is read with the date of its row.
+      label = tab.texts(css(".deadline"))[0].replace("Deadline ", "")
+      row = tab.texts(css(".day:has(.deadline) .date"))[0]
+      reading = if label.has(',') { label } else { "{row}, {label}" }
+      expect reading == moment_text(due.moment())
+    }
+  })
+}
+
 test "the latest check-ins come first" with test_tabs {
   play(() => {
     crew = new_crew()
