@@ -1,5 +1,5 @@
 // The plan as a row for each working day, with the artist's lane above the assistants'.
-import ../../share/japan_time { clock_text, day_text }
+import ../../share/japan_time { day_text }
 import ../../share/roles { Side }
 import ../../share/working_hours { WorkingHours }
 import ../../src/board { Board }
@@ -72,7 +72,7 @@ view DayRow(day: Day, length: Int, deadline: Moment) {
       if day.late_from is some(late) {
         <div class="late" class.deadline={day.has_deadline} style.left="{percent(late, length)}%">
           if day.has_deadline {
-            <b class.flipped={late > length / 2}>"Deadline {clock_text(deadline)}"</b>
+            <b class.flipped={late > length / 2}>"Deadline {wording.time_from(day.opens, deadline)}"</b>
           }
         </div>
       }

@@ -48,8 +48,11 @@ pub fn status(page: Page) -> Str {
   }
 }
 
-// The second date is left out if it's the same as the first.
+// The date is left out if it's the same as that of `shown`, which the reader has just seen.
+pub fn time_from(shown: Moment, at: Moment) -> Text {
+  if JapanTime(shown).date == JapanTime(at).date { clock_text(at) } else { moment_text(at) }
+}
+
 pub fn period(span: Period) -> Text {
-  is_one_day = JapanTime(span.from).date == JapanTime(span.to).date
-  "{moment_text(span.from)} to {if is_one_day { clock_text(span.to) } else { moment_text(span.to) }}"
+  "{moment_text(span.from)} to {time_from(span.from, span.to)}"
 }
