@@ -15,6 +15,7 @@ Create an account with the code that's printed, start a studio, and invite your 
 - A page's backgrounds are never shown before its inking's end, and no work ends before it begins, whether it's finished, in hand or planned. This holds in dates and times, even if the server's clock is set back.
 - The plan counts just the minutes in which the studio is open, in Japan. Work that isn't started is given its estimate, to the nearest minute, and finished work is given no more time.
 - The idle stretches cover exactly the working minutes before the finish in which the assistants have no work.
+- The artist is never planned to pause between pages, and the assistants never to be idle while an inked page waits for them.
 - The projected finish is the first moment by which all the planned work is done, and the time to spare is the working minutes from then to the deadline. A chapter is called finished just when every page's backgrounds are.
 
 These take the guess for a blank estimate, and the time that's left on a page in hand, as given. They're about a board that is sent, and don't prove that making one never panics.

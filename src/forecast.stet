@@ -37,6 +37,7 @@ pub type Forecast {
   claim @left == workload.of(@chapter, @hours, @now)
   claim @slots == schedule.plan(@left.started, @left.waiting)
   claim schedule.is_one_at_a_time(@slots) and schedule.runs_forward(@slots)
+  claim schedule.has_no_needless_wait(@slots)
   claim every slot in @slots {
     0 <= slot.inking.from <= slot.inking.to <= slot.backgrounds.from
   }

@@ -20,6 +20,7 @@ pub fn plan(started: [Job], waiting: [Job]) -> List<Slot> {
   claim is_permutation(result.map(slot => slot.page), (started + waiting).map(job => job.page))
   claim every slot in result { slot.inking.to <= slot.backgrounds.from }
   claim is_one_at_a_time(result) and runs_forward(result)
+  claim has_no_needless_wait(result)
 
   // No other order of the waiting pages would finish the chapter sooner.
   claim every other: List<Job> {
@@ -50,7 +51,7 @@ pub fn lay_out(jobs: [Job]) -> List<Slot> {
   claim result.size == jobs.size
   claim every i in 0..jobs.size { has_time_for(result[i], jobs[i]) }
   claim every slot in result { slot.inking.to <= slot.backgrounds.from }
-  claim is_one_at_a_time(result)
+  claim is_one_at_a_time(result) and has_no_needless_wait(result)
   claim end_of(result) == optimality.finish(jobs, 0, 0)
 
   var slots = List<Slot>(), artist = 0, assistants = 0
@@ -63,7 +64,12 @@ pub fn lay_out(jobs: [Job]) -> List<Slot> {
         and slot.backgrounds.to <= assistants
     }
 
-    invariant is_one_at_a_time(slots)
+    invariant is_one_at_a_time(slots) and has_no_needless_wait(slots)
+    invariant artist == (slots.last()?.inking.to else 0)
+    invariant every minute: Int {
+      if artist <= minute < assistants { is_busy(slots, minute) }
+    }
+
     invariant optimality.finish(jobs[done..], artist, assistants) == optimality.finish(jobs, 0, 0)
 
     inking = Span { from: artist, to: artist + job.inking }
@@ -133,6 +139,15 @@ pub spec fn is_one_at_a_time(slots: [Slot]) -> Bool {
     every i in 0..j {
       slots[i].inking.to <= slots[j].inking.from
         and slots[i].backgrounds.to <= slots[j].backgrounds.from
+    }
+  }
+}
+
+// The artist never pauses between pages, and the assistants are never idle while one is ready.
+pub spec fn has_no_needless_wait(slots: [Slot]) -> Bool {
+  every i, slot in slots {
+    slot.inking.from == (if i == 0 { 0 } else { slots[i - 1].inking.to }) and every minute: Int {
+      if slot.inking.to <= minute < slot.backgrounds.from { is_busy(slots, minute) }
     }
   }
 }

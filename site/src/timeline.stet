@@ -72,7 +72,9 @@ view DayRow(day: Day, length: Int, deadline: Moment) {
       if day.late_from is some(late) {
         <div class="late" class.deadline={day.has_deadline} style.left="{percent(late, length)}%">
           if day.has_deadline {
-            <b class.flipped={late > length / 2}>"Deadline {wording.time_from(day.opens, deadline)}"</b>
+            <b class.flipped={late > length / 2}>
+              "Deadline {wording.time_from(day.opens, deadline)}"
+            </b>
           }
         </div>
       }
