@@ -27,7 +27,7 @@ These take the guess for a blank estimate, and the time that's left on a page in
 - A page's backgrounds aren't started unless its inking is finished. Only a chapter's own pages are started, and each side starts one at most once. The board's proofs rest on these, so they're also checked on the saved chapters when a new build first starts.
 - Only the artist or an editor opens a chapter, with no work in it. Only the artist writes its notes, even as it's opened, or edits or deletes it.
 - Only an editor moves a deadline. A new deadline is in the future, and at most 731 days away.
-- Nobody joins a studio except by starting it or by its artist's invitation, and in the role that was offered. An account is saved with the address that it signed up with, apart from ASCII capitals, and that's never edited. A studio keeps its artist, and isn't deleted while it has chapters.
+- Nobody joins a studio except by starting it or by its artist's invitation, and in the role that was offered. An account is saved with the address that it signed up with, apart from ASCII capitals, and that's never edited. A studio keeps its artist, isn't deleted while it has chapters, and takes its team and invitations with it.
 - Nobody starts an 11th studio of their own, opens a studio's 251st chapter, or invites a team's 31st person. Nothing limits the number of accounts.
 
 The server checks these again as it saves. They trust Stet's libraries to say who is calling, and to store the rows.

@@ -137,6 +137,14 @@ pub State is saved_state.Stored {
     kept_emptied = tx.keeps_rule("a studio that has chapters isn't deleted", emptied)
     proved require kept_emptied
 
+    // The home screen of anyone who was left with a row would be refused from then on.
+    cleared = studios.all_changes(before.studios, (id, _, now) => {
+      now is not none or (team.count_under(id) == 0 and invitations.count_under(id) == 0)
+    })
+
+    kept_cleared = tx.keeps_rule("a deleted studio leaves no team or invitations", cleared)
+    proved require kept_cleared
+
     only_invited = team.all_changes(before.team, (key, old_role, new_role) => {
       role = new_role else return true
       key.1 == tx.user_id and old_role is none and before.may_join(key.0, tx.user_id, role)

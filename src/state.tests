@@ -93,8 +93,27 @@ test "a studio is deleted only by its artist, once it has no chapters" {
   var emptied = sample_state()
   emptied.chapters.remove("c")
   id = each("aoi", "ken", "emi", "mal")
-  expect is_allowed_from(emptied, id, 0s, db => db.studios.remove("s")) == (id == "aoi")
-  expect not is_allowed("aoi", db => db.studios.remove("s"))
+  expect is_allowed_from(emptied, id, 0s, db => delete_studio(edit db)) == (id == "aoi")
+  expect not is_allowed("aoi", db => delete_studio(edit db))
+}
+
+fn delete_studio(edit db: State) {
+  db.studios.remove("s")
+  for id in ["aoi", "ken", "emi"] { db.team.remove(("s", id)) }
+  db.invitations.remove(("s", "mal@example.com"))
+}
+
+test "a deleted studio leaves no team or invitations" {
+  var emptied = sample_state()
+  emptied.chapters.remove("c")
+  expect not is_allowed_from(emptied, "aoi", 0s, db => {
+    delete_studio(edit db)
+    if each(true, false) {
+      db.team.put(("s", "ken"), :assistant)
+    } else {
+      db.invitations.put(("s", "mal@example.com"), :editor)
+    }
+  })
 }
 
 test "only whoever starts a studio is its artist" {

@@ -82,7 +82,7 @@ export mutation delete(user: User, edit db: State, studio_id: Text) {
     fail calls.invalid("Delete the studio's chapters first.")
   }
 
-  for key in db.invitations.keys_in(:under(studio_id)) { db.invitations.remove(key) }
-  for key in db.team.keys_in(:under(studio_id)) { db.team.remove(key) }
+  _ = db.invitations.remove_range(:under(studio_id))
+  _ = db.team.remove_range(:under(studio_id))
   db.studios.remove(studio_id)
 }
