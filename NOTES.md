@@ -3,11 +3,16 @@
 ## Open questions
 The brief leaves these open. Each has the answer that the app gives today.
 
-- **Can a start be taken back?** A started page keeps its place, but people press the wrong button. So a side can undo its latest check-in for 15 minutes, and after that it stands.
-- **May the artist move the deadline too?** No. Whoever opens a chapter enters its first deadline, and only an editor moves it.
+- **Can a start be taken back?** A started page keeps its place, but people press the wrong button. So a side can undo its latest check-in for 15 minutes, and after that it stands. Those go by the server's clock, so setting it back lets older check-ins be undone.
+- **May the artist move the deadline too?** No. Whoever opens a chapter enters its first deadline, and only an editor moves it. But the artist chooses the editors, and could invite a second account of their own.
+- **May the artist delete a chapter that has work in it?** Yes, and the assistants' estimates and check-ins and the editor's deadline go with it, for good. It could instead need the editor's agreement once a page is started.
 - **Can the assistants have several pages going?** No. They're one team, so they have one page at a time, and their estimate is how long the whole team needs for it.
 - **Who is in charge?** Each artist, in their own studio. The server has no admin.
-- **What if two chapters are open at once?** Each is planned as if it had the studio to itself, and the screens say so.
+- **What if two chapters are open at once?** Each is planned as if it had the studio to itself, and the screens say so. A side can have a page in hand in each.
+- **Should new working hours apply to the past?** Today they do, for a page in hand. If a 9-hour page was started at 21:00 and the studio goes round the clock next morning, the night counts as worked, and the finish looks nearly 8 hours too early until the estimate is raised. The alternative is to save each earlier set of hours.
+- **Should a page that's dropped and added again start blank?** No. It gets its note and both estimates back, so a mistyped length loses nothing.
+- **Should dates show their year?** None does, though a deadline can be two years away, and a finish further. It could be added when it isn't this year.
+- **Should anyone be able to join?** Yes, today. One account can store about 200 MB within the limits below, so a few could fill a small server, and a stranger can invite someone again after each decline. The alternative is a list of who may start a studio.
 
 ## Rules that always hold
 A studio has one artist, and any number of assistants and editors. One person can have a different role in each studio.
@@ -41,7 +46,7 @@ A studio has one artist, and any number of assistants and editors. One person ca
 - The sheet shows an entry at once. If it's refused, or the server is out of reach for 30 seconds, the cell goes back and the page says so.
 - A page with no estimate is planned at the average of that side's others, or at 3 hours if it has none.
 - Work that has run past its estimate is planned to take 15 more minutes.
-- If the server's clock is set back, the plan draws a check-in that's now in the future as if it had just been made, and none later than its page's next. The list of check-ins and a finished chapter's date keep their own times, and the 15 minutes for an undo go by that clock.
+- If the server's clock is set back, the plan draws a check-in that's now in the future as if it had just been made, and none later than its page's next. The list of check-ins and a finished chapter's date keep their own times.
 - A finished inking can't be undone once the page's backgrounds have started.
 - A chapter has 1 to 120 pages. A new deadline is in the future, and at most two years away.
 - An invitation isn't mailed. It waits on the home screen of whoever signs in with that address. Capitals from A to Z make no difference, but any other letter does. Only an ASCII address can be invited.

@@ -23,7 +23,7 @@ These take the guess for a blank estimate, and the time that's left on a page in
 **Of every change that the server saves,** whichever call makes it:
 - Nobody outside a studio changes its settings or its chapters.
 - Only the artist changes the inking's estimates and check-ins, and only an assistant the backgrounds'. So an editor can't mark work done. Finished work keeps its estimate.
-- A check-in has its caller's name and the server's time, and is never rewritten. Only a side's latest can be taken back, within 15 minutes. So a started page keeps its place and stays in its chapter, unless its start is undone in that time, or the whole chapter is deleted.
+- A check-in has its caller's name and the server's time, and is never rewritten. Only a side's latest can be taken back, within 15 minutes by the server's clock. So a started page keeps its place and stays in its chapter, unless its start is undone in that time, or the whole chapter is deleted.
 - A page's backgrounds aren't started unless its inking is finished. Only a chapter's own pages are started, and each side starts one at most once. The board's proofs rest on these, so they're also checked on the saved chapters when a new build first starts.
 - Only the artist or an editor opens a chapter, with no work in it. Only the artist writes its notes, even as it's opened, or edits or deletes it.
 - Only an editor moves a deadline. A new deadline is in the future, and at most 731 days away.
