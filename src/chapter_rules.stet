@@ -96,6 +96,8 @@ pub fn finished_estimates_stay(was: Desk, now: Desk) -> Bool {
 
 // The side's check-ins, oldest first. This is kept apart from `Desk.entries`, which the board uses.
 fn log_of(own: Desk) -> List<Entry> {
+  claim result.size == 2 * own.done.size + Int(own.current is not none)
+
   var log = own.done.flat_map(it => [
     Entry { page: it.page, step: :start, check_in: it.start },
     Entry { page: it.page, step: :finish, check_in: it.finish },
