@@ -1,9 +1,12 @@
 import test_tabs { css, open_tab }
-import server/scenarios { anonymous }
+import server/scenarios { anonymous, kill, wait }
+import ../share/roles { Side }
 import ./account { join_by_form, joined }
-import ./chapters { Details, open_chapter }
+import ./board { estimated_chapter }
+import ./chapters { Details, in_march, open_chapter }
+import ./check_ins { work_on }
 import ./main { play }
-import ./team { address_of, new_crew }
+import ./team { Crew, address_of, new_crew }
 
 with scenarios
 
@@ -96,5 +99,90 @@ test "the artist deletes a studio once it has no chapters, and its invitations g
     expect crew.artist.send(Server.studios.mine()).map(it => it.id) == [other_studio]
     expect crew.editor.send(Server.studios.mine()).is_empty()
     expect joined("yui").send(Server.team.my_invitations()).is_empty()
+  })
+}
+
+// ## New hours, while a page is in hand
+
+const usual_hours = WorkingHours { opens: 10, closes: 22 }
+const round_the_clock = WorkingHours { opens: 0, closes: 0 }
+
+fn set_hours(crew: Crew, hours: WorkingHours) {
+  was = crew.artist.send(Server.studios.one(crew.studio)).settings
+  _ = crew.artist.send(Server.studios.change(crew.studio, Edit.of(was, Settings { ..was, hours })))
+}
+
+// Waits until halfway through that minute, in March.
+fn wait_until(day: Int, hour: Int, minute: Int = 0) {
+  wait(in_march(day, hour).moment() + 1m * minute + 30s - Clock.now())
+}
+
+// Returns a chapter whose one page the artist starts on Monday at 21:00.
+fn started_on_monday(crew: Crew) -> Text {
+  id = estimated_chapter(crew, [(9.00, 2.00)])
+  wait_until(1, 21)
+  crew.artist.send(Server.check_ins.start(id, :inking, 1))
+  id
+}
+
+// Reads the board and the home screen. An overdue page isn't said when it should be done.
+fn expect_ends(crew: Crew, id: Str, side: Side, page_end: Str, finish: Str) {
+  tab = crew.editor.open_tab("/chapters/{id}")
+  expect tab.has_text(css("#desk-{side.name}"), "It should be done {page_end}.")
+  expect tab.texts(css("#finish dd"))[0] == finish
+  tab.visit("/")
+  expect tab.texts(css(".finish-label + strong")) == [finish]
+}
+
+test "going round the clock doesn't count last night as worked" with test_tabs {
+  play(() => {
+    crew = new_crew()
+    id = started_on_monday(crew)
+    wait_until(2, 10)
+    set_hours(crew, round_the_clock)
+    expect_ends(crew, id, :inking, "Tue 2 Mar, 18:00", "Tue 2 Mar, 20:00")
+  })
+}
+
+test "going back to short hours keeps the night's work" with test_tabs {
+  play(() => {
+    crew = new_crew()
+    set_hours(crew, round_the_clock)
+    id = started_on_monday(crew)
+    wait_until(2, 5)
+    set_hours(crew, usual_hours)
+    expect_ends(crew, id, :inking, "Tue 2 Mar, 11:00", "Tue 2 Mar, 13:00")
+  })
+}
+
+test "the hours worked last through two changes and a restart" with test_tabs {
+  play(() => {
+    crew = new_crew()
+    id = started_on_monday(crew)
+    wait_until(1, 23)
+    set_hours(crew, round_the_clock)
+    wait_until(2, 2)
+    set_hours(crew, usual_hours)
+    kill()
+    scenarios.start([])
+    wait_until(2, 12)
+    expect_ends(crew, id, :inking, "Tue 2 Mar, 15:00", "Tue 2 Mar, 17:00")
+  })
+}
+
+test "a page that's put back in hand keeps its hours from before a change" with test_tabs {
+  play(() => {
+    crew = new_crew()
+    id = estimated_chapter(crew, [(9.00, 4.00)])
+    work_on(crew.artist, id, :inking, 1)
+    wait_until(1, 21)
+    crew.assistant.send(Server.check_ins.start(id, :backgrounds, 1))
+    wait_until(2, 10, 30)
+    crew.assistant.send(Server.check_ins.finish(id, :backgrounds, 1))
+    wait_until(2, 10, 35)
+    set_hours(crew, round_the_clock)
+    wait_until(2, 10, 40)
+    crew.assistant.open_tab("/chapters/{id}").click("Undo finish of page 1")
+    expect_ends(crew, id, :backgrounds, "Tue 2 Mar, 13:00", "Tue 2 Mar, 13:00")
   })
 }
