@@ -145,9 +145,9 @@ fn History.add(edit self, event: Event) {
     :undo(side) => @undo(side)
     :resize(page_count) => @resize(page_count)
     :change_hours(hours) => @change_hours(hours)
-    :pass(steps) => @model.now += 421s * Int(steps)
-    :pass_minutes(steps) => @model.now += 5m * steps
-    :set_clock_back(steps) => @model.now -= 421s * steps
+    :pass(steps) => @model.move_clock(421s * Int(steps))
+    :pass_minutes(steps) => @model.move_clock(5m * steps)
+    :set_clock_back(steps) => @model.move_clock(-421s * steps)
   }
 }
 
@@ -259,6 +259,46 @@ test "whatever happens, the board shows the plain model's order, times and waits
   }
 }
 
+// The assistants have page 1 in hand and the artist page 2, and each should take 30 hours.
+fn History.with_pages_in_hand(hours: WorkingHours) -> History {
+  var history = History(3, hours)
+  history.estimate(:inking, 2, 30.00)
+  history.estimate(:backgrounds, 1, 30.00)
+  for side in [Side.inking, :inking, :inking, :backgrounds] { history.check_in(side, 0) }
+  history
+}
+
+// Each page in hand, as whether it's overdue and the working minutes until its end. This is read
+// from the board alone.
+fn History.work_in_hand(self) -> List<(Bool, Int)> {
+  shown = @board(:inking)
+  shown.pages
+    .flat_map(page => [copy page.inking, copy page.backgrounds])
+    .filter(work => work.progress is :under_way)
+    .map(
+      work => (
+        work.is_overdue,
+        shown.hours.clock_at(work.period.to) - shown.hours.clock_at(shown.now),
+      )
+    )
+}
+
+test "new hours never change how long a page has been worked on, whatever else happens" (
+  first_hours: WorkingHours,
+  steps: List<(u8, WorkingHours, Event)>,
+) {
+  set_time_limit(2m)
+  var history = History.with_pages_in_hand(first_hours)
+  for (waited, hours, event) in steps {
+    history.add(:pass(waited))
+    history.add(event)
+    before = history.work_in_hand()
+    history.change_hours(hours)
+    expect history.work_in_hand() == before
+    history.expect_board()
+  }
+}
+
 test "the longest chapter follows the model from its first check-in to its last" {
   var history = History(120, WorkingHours { opens: 13, closes: 3, days: [:tuesday, :sunday] })
   for page in 1..=120 {
@@ -270,7 +310,7 @@ test "the longest chapter follows the model from its first check-in to its last"
   for step in 1..=480 {
     history.check_in(:inking, step * 7)
     if step % 2 == 0 { history.check_in(:backgrounds, step) }
-    history.model.now += 37m
+    history.model.move_clock(37m)
     if step % 53 == 0 { history.expect_board() }
   }
 

@@ -18,6 +18,7 @@ pub data PlainStudio {
   hours: WorkingHours,
   now: Moment,
   desks: List<PlainDesk> = [PlainDesk {}, PlainDesk {}],  // by side
+  worked: Map<(Side, Int), Int> = Map(),  // the minutes since each start, by side and page
 }
 
 pub fn PlainStudio.desk(self, side: Side) -> PlainDesk { @desks[Int(side)] }
@@ -31,10 +32,19 @@ pub fn PlainStudio.can_start(self, side: Side, page: Int) -> Bool {
     and (side is :inking or @desk(:inking).check_ins(page) == 2)
 }
 
+// Minutes are counted as they pass, by the hours in force. That goes on after a page is finished,
+// since an undo may put it back in hand.
+pub fn PlainStudio.move_clock(edit self, by: Duration) {
+  open_minutes = @minutes_to(@now + by)
+  for key in @worked.keys() { @worked.get_or_insert(key, 0) += open_minutes }
+  @now += by
+}
+
 // ## Changes, each of which returns whether it's accepted
 
 pub fn PlainStudio.start(edit self, side: Side, page: Int) -> Bool {
   if not @can_start(side, page) { return false }
+  @worked[(side, page)] = 0
   @desks[Int(side)].log.push((page, @now))
   true
 }
@@ -90,19 +100,18 @@ pub fn PlainStudio.expected(self, side: Side, page: Int) -> Int {
   if others.is_empty() { 3 * 60 } else { others.sum() / others.size }
 }
 
-// How long the side has had its page in hand.
-fn PlainStudio.spent(self, side: Side) -> Int {
-  max(0, -@minutes_to(@desk(side).log.last()?.1 else never))
+fn PlainStudio.spent(self, side: Side, page: Int) -> Int {
+  max(0, @worked.get((side, page)) else never)
 }
 
 pub fn PlainStudio.is_overdue(self, side: Side, page: Int) -> Bool {
-  @desk(side).in_hand() == page and @spent(side) > @expected(side, page)
+  @desk(side).in_hand() == page and @spent(side, page) > @expected(side, page)
 }
 
 fn PlainStudio.left(self, side: Side, page: Int) -> Int {
   match @desk(side).check_ins(page) {
     0 => @expected(side, page)
-    1 => if @is_overdue(side, page) { 15 } else { @expected(side, page) - @spent(side) }
+    1 => if @is_overdue(side, page) { 15 } else { @expected(side, page) - @spent(side, page) }
     else => 0
   }
 }
