@@ -9,7 +9,6 @@ The brief leaves these open. Each has the answer that the app gives today.
 - **Can the assistants have several pages going?** No. They're one team, so they have one page at a time, and their estimate is how long the whole team needs for it.
 - **Who is in charge?** Each artist, in their own studio. The server has no admin.
 - **What if two chapters are open at once?** Each is planned as if it had the studio to itself, and the screens say so. A side can have a page in hand in each.
-- **Should new working hours apply to the past?** Today they do, for a page in hand. If a 9-hour page was started at 21:00 and the studio goes round the clock next morning, the night counts as worked, and the finish looks nearly 8 hours too early until the estimate is raised. The alternative is to save each earlier set of hours.
 - **Should a page that's dropped and added again start blank?** No. It gets its note and both estimates back, so a mistyped length loses nothing.
 - **Should dates show their year?** None does, though a deadline can be two years away, and a finish further. It could be added when it isn't this year.
 - **Should anyone be able to join?** Yes, today. One account can store about 200 MB within the limits below, so a few could fill a small server, and a stranger can invite someone again after each decline. The alternative is a list of who may start a studio.
@@ -36,17 +35,20 @@ A studio has one artist, and any number of assistants and editors. One person ca
 7. Only an editor moves a deadline.
 8. A check-in keeps its author and its time. Only a side's latest can be undone, for 15 minutes.
 9. Each side starts a page at most once, and each unfinished page is planned exactly once.
+10. Changing the working hours never changes how long a page has already been worked on, and doesn't add to what's saved each time.
 
 ## Other rules that you'd notice
 - Every time is Japan time, wherever the reader is.
 - The plan counts only the studio's working hours, which both sides share. Check-ins are accepted at any hour.
+- New hours apply from the minute in which they're saved. A past minute counts as worked on a page in hand just if the hours in force at that minute were open, even if the page was put back in hand by an undo. That decides whether it's overdue. The work still to do, the time to spare and the timeline's rows go by the present hours.
+- If a studio was saved by a release that didn't keep the hours worked, the hours that it had at the upgrade are taken to have applied until then.
 - The order is advice. The artist can start any page, and the assistants any that's inked. It then goes next after those already started.
 - A page whose inking and backgrounds take equally long counts as quick inking. Pages that tie go by their numbers.
 - An estimate is from 0 to 99 hours. It can be changed until that work is finished.
 - The sheet shows an entry at once. If it's refused, or the server is out of reach for 30 seconds, the cell goes back and the page says so.
 - A page with no estimate is planned at the average of that side's others, or at 3 hours if it has none.
 - Work that has run past its estimate is planned to take 15 more minutes.
-- If the server's clock is set back, the plan draws a check-in that's now in the future as if it had just been made, and none later than its page's next. The list of check-ins and a finished chapter's date keep their own times.
+- If the server's clock is set back, the plan draws a check-in that's now in the future as if it had just been made, and none later than its page's next. The list of check-ins and a finished chapter's date keep their own times. The minutes that the clock goes back over come off a page in hand by the present hours, and count again as they pass.
 - A finished inking can't be undone once the page's backgrounds have started.
 - A chapter has 1 to 120 pages. A new deadline is in the future, and at most two years away.
 - An invitation isn't mailed. It waits on the home screen of whoever signs in with that address. Capitals from A to Z make no difference, but any other letter does. Only an ASCII address can be invited.

@@ -5,7 +5,8 @@ import server/backend { User }
 import server/private_rows { Private, Reader }
 import ../share/roles { Action, Role }
 import ./chapter { Chapter }
-import ./state { InvitedRole, State, Studio }
+import ./state { InvitedRole, State }
+import ./studio { Studio }
 
 // Someone on a studio's team. Only `viewer` makes one, so no export can skip that check.
 pub check Viewer {

@@ -61,7 +61,7 @@ export query show(user: User, db: State, now: Now, id: Text) -> Board {
 
   claim if succeeds {
     (viewer, saved) = access.chapter(db, user, id)
-    planned = Forecast(saved, viewer.studio(db).hours, now)
+    planned = Forecast(saved, viewer.studio(db), now)
     result.pages.map(page => page.number) == planned.order()
       and (every page in result.pages { follows_plan(page, planned) })
       and result.idle == planned.idle()
@@ -70,7 +70,7 @@ export query show(user: User, db: State, now: Now, id: Text) -> Board {
 
   (viewer, chapter) = access.chapter(db, user, id)
   studio = viewer.studio(db)
-  forecast = Forecast(chapter, studio.hours, now)
+  forecast = Forecast(chapter, studio, now)
   Board {
     studio_id: viewer.studio_id,
     studio: studio.name,
@@ -142,8 +142,7 @@ fn shown_work(db: State, forecast: Forecast, side: Side, page: Int, latest: Mome
       period: Period { from: min(started.start.at, latest), to: planned.to },
       estimate,
       minutes,
-      is_overdue: workload.minutes_between(forecast.hours, started.start.at, forecast.now)
-        > minutes,
+      is_overdue: forecast.studio.minutes_worked(started.start, forecast.now) > minutes,
       started_by: account.name_of(db, started.start.by),
     }
   }

@@ -3,8 +3,12 @@ import ../share/hours { Estimate }
 
 pub const undo_window = 15m
 
-// `by` is an account's id.
-pub data CheckIn { by: Text, at: Moment }
+// This spans far more than a Moment can. It lets a proof know that a sum of these can't overflow.
+pub type ClockMinutes = Int where -(1 << 40) <= it <= 1 << 40
+
+// `by` is an account's id. `punched` is what the studio's punch clock showed, and is none in a
+// check-in that was saved before there was one.
+pub data CheckIn { by: Text, at: Moment, punched: ClockMinutes? = none }
 
 pub data Started { page: Int, start: CheckIn }
 pub data Finished { page: Int, start: CheckIn, finish: CheckIn }

@@ -1,11 +1,11 @@
 // A chapter's plan, in real dates and times.
 import ../share/open_minutes { is_open, is_whole_minute, minute_of, reading }
 import ../share/roles { Side }
-import ../share/working_hours { WorkingHours }
 import ./chapter { Chapter }
 import ./chapter_rules { is_sound }
 import ./johnson
 import ./schedule { Slot, Span }
+import ./studio { Studio }
 import ./workload { Workload }
 
 pub data Period { from: Moment, to: Moment }
@@ -28,13 +28,19 @@ pub data Outlook {
 
 pub type Forecast {
   pub readonly chapter: Chapter,
-  pub readonly hours: WorkingHours,
+  pub readonly studio: Studio,
   pub readonly now: Moment,
   left: Workload,
   slots: List<Slot>,
 }
   claim is_whole_minute(@now)
-  claim @left == workload.of(@chapter, @hours, @now)
+  claim @left == workload.of(@chapter, @studio, @now)
+  claim every job in @left.waiting { job == workload.job_for(@chapter, job.page, @studio, @now) }
+  claim johnson.is_by_number(@left.waiting)
+  claim every page: Int {
+    (any job in @left.waiting { job.page == page })
+      == (1 <= page <= @chapter.page_count and not @chapter.inking.has_started(page))
+  }
   claim @slots == schedule.plan(@left.started, @left.waiting)
   claim schedule.is_one_at_a_time(@slots) and schedule.runs_forward(@slots)
   claim schedule.has_no_needless_wait(@slots)
@@ -48,14 +54,14 @@ pub type Forecast {
 
 spec fn pages_of(slots: [Slot]) -> [Int] { slots.map(slot => slot.page) }
 
-pub fn Forecast.new(chapter: Chapter, hours: WorkingHours, exact_now: Moment) -> Forecast {
-  claim result.chapter == chapter and result.hours == hours
+pub fn Forecast.new(chapter: Chapter, studio: Studio, exact_now: Moment) -> Forecast {
+  claim result.chapter == chapter and result.studio == studio
   claim minute_of(result.now) == minute_of(exact_now)
 
   // In whole minutes, so that an open screen is only sent a new plan once a minute.
   now = Moment.from_ms(exact_now.ms().floor_div(60_000) * 60_000)
-  left = workload.of(chapter, hours, now)
-  Forecast { chapter, hours, now, slots: schedule.plan(left.started, left.waiting), left }
+  left = workload.of(chapter, studio, now)
+  Forecast { chapter, studio, now, slots: schedule.plan(left.started, left.waiting), left }
 }
 
 // Every page: those that the artist has started, and then the rest as they should be inked.
@@ -71,11 +77,16 @@ pub fn Forecast.order(self) -> List<Int> {
       and every page: Int { result.has(page) == (1 <= page <= @chapter.page_count) }
   }
 
+  spec ordered = johnson.order(@left.waiting)
+  prove every job in ordered { @left.waiting.has(job) }
+  prove every job in ordered { job == @job(job.page) }
+  prove every i in 0..ordered.size { @slots[@left.started.size + i].page == ordered[i].page }
+  prove @slots[@left.started.size..].map(slot => slot.page) == ordered.map(job => job.page)
   @chapter.inking.started_pages() + @slots[@left.started.size..].map(slot => slot.page)
 }
 
 spec fn Forecast.job(self, page: Int) -> johnson.Job {
-  workload.job_for(@chapter, page, @hours, @now)
+  workload.job_for(@chapter, page, @studio, @now)
 }
 
 // When what's left of this work is planned. The page mustn't be finished.
@@ -93,20 +104,20 @@ fn Forecast.period_of(self, span: Span) -> Period {
   claim @is_time_of(result, span)
 
   to = @end_after(span.to)
-  Period { from: min(to, @hours.start_at(@hours.clock_at(@now) + span.from)), to }
+  Period { from: min(to, @studio.hours.start_at(@studio.hours.clock_at(@now) + span.from)), to }
 }
 
 fn Forecast.end_after(self, minutes: Int) -> Moment {
   proved require minutes >= 0
   claim @is_first_with(result, minutes)
 
-  max(@now, @hours.end_at(@hours.clock_at(@now) + minutes))
+  max(@now, @studio.hours.end_at(@studio.hours.clock_at(@now) + minutes))
 }
 
 pub fn Forecast.idle(self) -> List<Idle> {
   // A working minute is in a stretch just if it's before the end, and has no backgrounds planned.
   claim every minute: Int {
-    if is_open(@hours, minute) {
+    if is_open(@studio.hours, minute) {
       (any idle in result { covers(idle.period, minute) })
         == (0 <= @worked_by(minute) < schedule.end_of(@slots)
           and not schedule.is_busy(@slots, @worked_by(minute)))
@@ -152,7 +163,7 @@ pub fn Forecast.outlook(self) -> Outlook {
     has_guesses: @slots.any(
       slot => inking.lacks_estimate(slot.page) or backgrounds.lacks_estimate(slot.page)
     ),
-    spare_minutes: @hours.clock_at(deadline) - @hours.clock_at(finish),
+    spare_minutes: @studio.hours.clock_at(deadline) - @studio.hours.clock_at(finish),
     page_count,
     inked_count: inking.done.size,
     finished_count: backgrounds.done.size,
@@ -167,7 +178,7 @@ spec fn covers(period: Period, minute: Int) -> Bool {
 
 // How many working minutes there are from now until this one.
 spec fn Forecast.worked_by(self, minute: Int) -> Int {
-  reading(@hours, minute) - reading(@hours, minute_of(@now))
+  reading(@studio.hours, minute) - reading(@studio.hours, minute_of(@now))
 }
 
 // Whether this is the first moment by which so many minutes have been worked.
@@ -186,7 +197,7 @@ spec fn Forecast.is_time_of(self, period: Period, span: Span) -> Bool {
     and @worked_by(minute_of(period.from)) == span.from
     and @is_first_with(period.to, span.to)
     and every minute: Int {
-      if is_open(@hours, minute) {
+      if is_open(@studio.hours, minute) {
         covers(period, minute) == (span.from <= @worked_by(minute) < span.to)
       }
     }

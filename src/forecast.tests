@@ -5,6 +5,7 @@ import server/backend { Now, Tx, User }
 import server/private_rows { Private }
 import server/saved_state
 import ../share/hours { Estimate }
+import ../share/working_hours { WorkingHours }
 import ./access
 import ./board { Board, Progress, Work }
 import ./chapter { PageCount }
@@ -12,7 +13,7 @@ import ./chapters { Details }
 import ./check_ins { Undoable }
 import ./pages { EstimateChange }
 import ./plain_studio { PlainPlan, PlainStudio }
-import ./state { State, Studio }
+import ./state { State }
 import ./studios { Settings }
 
 type Pick = Int where 0 <= it <= 6
@@ -63,6 +64,10 @@ fn worker(side: Side) -> Text {
 }
 
 fn History.chapter(self) -> Chapter { access.chapter(@db, backend.fake_user("aoi"), "c").1 }
+
+fn History.studio(self) -> Studio {
+  access.viewer(@db, backend.fake_user("aoi"), "s").studio(@db)
+}
 
 // Runs a mutation as the store would, and returns whether it was saved.
 fn History.saves<E>(edit self, side: Side, call: fn(User, edit State, edit Tx) fails E) -> Bool {
@@ -118,7 +123,8 @@ fn History.resize(edit self, page_count: Length) {
 fn History.change_hours(edit self, hours: WorkingHours) {
   was = Settings { name: "Harbor Lights", hours: @model.hours }
   edited = Edit.of(was, Settings { ..was, hours })
-  is_saved = @saves(:inking, (user, db, _) => { _ = studios.change(user, edit db, "s", edited) })
+  is_saved =
+    @saves(:inking, (user, db, tx) => { _ = studios.change(user, edit db, edit tx, "s", edited) })
   expect is_saved
   @model.hours = hours
 }
@@ -178,7 +184,7 @@ test "whatever happens, each page is planned once, and inked before its backgrou
   var history = History(page_count, hours)
   for event in events {
     history.add(event)
-    expect_sound(Forecast(history.chapter(), history.model.hours, history.model.now))
+    expect_sound(Forecast(history.chapter(), history.studio(), history.model.now))
   }
 }
 
@@ -268,6 +274,19 @@ fn History.with_pages_in_hand(hours: WorkingHours) -> History {
   history
 }
 
+// Check-ins that were saved before the punch clock have no reading.
+fn History.drop_readings(edit self) {
+  var saved = @chapter()
+  for side in Side.all {
+    var own = saved.desk(side)
+    for edit done in own.done { (done.start.punched, done.finish.punched) = (none, none) }
+    if edit own.current is some(started) { started.start.punched = none }
+    saved = saved.with_desk(side, own)
+  }
+
+  @db.chapters.put("c", Private("s", saved))
+}
+
 // Each page in hand, as whether it's overdue and the working minutes until its end. This is read
 // from the board alone.
 fn History.work_in_hand(self) -> List<(Bool, Int)> {
@@ -285,10 +304,12 @@ fn History.work_in_hand(self) -> List<(Bool, Int)> {
 
 test "new hours never change how long a page has been worked on, whatever else happens" (
   first_hours: WorkingHours,
+  is_old_data: Bool,
   steps: List<(u8, WorkingHours, Event)>,
 ) {
   set_time_limit(2m)
   var history = History.with_pages_in_hand(first_hours)
+  if is_old_data { history.drop_readings() }
   for (waited, hours, event) in steps {
     history.add(:pass(waited))
     history.add(event)
@@ -297,6 +318,20 @@ test "new hours never change how long a page has been worked on, whatever else h
     expect history.work_in_hand() == before
     history.expect_board()
   }
+}
+
+test "a thousand changes of hours save no more than one does" {
+  var history = History.with_pages_in_hand(WorkingHours {})
+  history.change_hours(WorkingHours {})
+  (studio, chapter) = (history.studio(), history.chapter())
+  for step in 0..1_000 {
+    history.add(:pass_minutes(1))
+    history.change_hours(WorkingHours { opens: step % 24, closes: step * 7 % 24 })
+  }
+
+  history.change_hours(WorkingHours {})
+  history.expect_board()
+  expect Studio { ..history.studio(), clock_offset: 0 } == studio and history.chapter() == chapter
 }
 
 test "the longest chapter follows the model from its first check-in to its last" {

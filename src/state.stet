@@ -4,22 +4,17 @@ import server/private_rows { Private }
 import server/saved_state
 import server/store
 import ../share/roles { Role }
-import ../share/working_hours { WorkingHours }
 import ./chapter { Chapter }
 import ./chapter_rules
 import ./desk { CheckIn, Desk }
+import ./studio { Studio }
 
 // A form shows the message that follows each `where`.
 pub type UserName = Text
   where not it.is_blank() and it.char_count() <= 60, "Enter a name of up to 60 characters."
 
-pub type StudioName = Text
-  where not it.is_blank() and it.char_count() <= 60, "Enter a name of up to 60 characters."
-
 // `email` is the address that its owner confirmed, with its ASCII letters in lower case.
 pub data Person { name: UserName, email: Text }
-
-pub data Studio { name: StudioName, hours: WorkingHours = WorkingHours {} }
 
 pub data TeamIndexes { person: store.Index<Text>, artist: store.Index<Text> }
 
@@ -224,8 +219,12 @@ pub State is saved_state.Stored {
     kept_standing = tx.keeps_rule("a check-in stands, unless it's undone in time", standing)
     proved require kept_standing
 
-    signed = every_desk(before, after, (was, now) => {
-      chapter_rules.new_check_ins_are(CheckIn { by: tx.user_id, at: tx.now }, was, now)
+    signed = chapters.all_changes(before.chapters, (_, old_row, new_row) => {
+      (some(was), some(now)) = (old_row, new_row) else return true
+      punched = studios.get(was.owner).map(row => opened(row).punch_clock(tx.now))
+      made = CheckIn { by: tx.user_id, at: tx.now, punched }
+      chapter_rules.new_check_ins_are(made, opened(was).inking, opened(now).inking)
+        and chapter_rules.new_check_ins_are(made, opened(was).backgrounds, opened(now).backgrounds)
     })
 
     kept_signed = tx.keeps_rule("a check-in has its real author and time", signed)
@@ -307,6 +306,6 @@ fn stays_true(before: State, after: State, property: fn(Chapter) -> Bool) -> Boo
 }
 
 // A claim in main.stet keeps this for the rules.
-fn opened(stored: Private<Chapter>) -> Chapter {
+fn opened<T: Copy>(stored: Private<T>) -> T {
   stored.read(private_rows.read_as(stored.owner)) else never
 }

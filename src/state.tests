@@ -2,12 +2,13 @@
 // would notice if a rule were weakened or removed.
 import ../share/roles { Side }
 import ./desk { Finished, Started }
+import ./studio { StudioName }
 
 // Aoi is the artist of studio "s", where Ken assists and Emi edits. Mal is invited to edit too.
 fn sample_state() -> State {
   var sample = State {}
   for id in ["aoi", "ken", "emi", "mal"] { sample.people.insert(id, person(id)) }
-  sample.studios.insert("s", studio("s", "Harbor Lights"))
+  sample.studios.insert("s", studio_row("s", "Harbor Lights"))
   sample.team.insert(("s", "aoi"), :artist)
   sample.team.insert(("s", "ken"), :assistant)
   sample.team.insert(("s", "emi"), :editor)
@@ -34,7 +35,7 @@ fn blank_chapter() -> Chapter {
 
 fn person(id: Str) -> Person { Person { name: "Someone", email: "{id}@example.com" } }
 
-fn studio(id: Str, name: StudioName) -> Private<Studio> { Private(id, Studio { name }) }
+fn studio_row(id: Str, name: StudioName) -> Private<Studio> { Private(id, Studio { name }) }
 
 fn is_allowed(user_id: Str, later: Duration = 0s, make_edit: fn(edit State)) -> Bool {
   is_allowed_from(sample_state(), user_id, later, make_edit)
@@ -84,8 +85,11 @@ test "a new account has the address that it confirmed" {
 }
 
 test "only its artist changes a studio" {
-  expect is_allowed("aoi", db => db.studios.put("s", studio("s", "Renamed")))
-  expect not is_allowed(each("ken", "emi", "mal"), db => db.studios.put("s", studio("s", "Mine")))
+  expect is_allowed("aoi", db => db.studios.put("s", studio_row("s", "Renamed")))
+  expect not is_allowed(
+    each("ken", "emi", "mal"),
+    db => db.studios.put("s", studio_row("s", "Mine")),
+  )
   expect not is_allowed(each("ken", "emi", "mal"), db => db.studios.remove("s"))
 }
 
@@ -118,11 +122,11 @@ test "a deleted studio leaves no team or invitations" {
 
 test "only whoever starts a studio is its artist" {
   expect is_allowed("mal", db => {
-    db.studios.put("t", studio("t", "Mine"))
+    db.studios.put("t", studio_row("t", "Mine"))
     db.team.put(("t", "mal"), :artist)
   })
 
-  expect not is_allowed("mal", db => db.studios.put("t", studio("t", "Nobody's")))
+  expect not is_allowed("mal", db => db.studios.put("t", studio_row("t", "Nobody's")))
   id = each("emi", "mal")
   expect not is_allowed(id, db => db.team.put(("s", id), :artist))
 }
@@ -212,7 +216,7 @@ test "only the artist changes a chapter's details" {
 }
 
 fn made_by(user_id: Str, later: Duration = 0s) -> CheckIn {
-  CheckIn { by: user_id, at: Moment.epoch() + later }
+  Studio { name: "Harbor Lights" }.check_in(user_id, Moment.epoch() + later)
 }
 
 fn finish_current(edit own: Desk, finish: CheckIn) {
@@ -296,6 +300,15 @@ test "a check-in has its real author and time" {
   expect not may_edit("ken", it => move_on(edit it, 1, each(made_by("emi"), made_by("ken", 1m))))
 }
 
+test "a check-in has the punch clock's real reading" {
+  real = made_by("aoi", 3h)
+  forged = CheckIn { ..real, punched: each(none, real.punched.map(it => it - 1)) }
+  expect may_edit("aoi", 3h, it => finish_current(edit it.inking, real))
+  expect not may_edit("aoi", 3h, it => finish_current(edit it.inking, forged))
+  rewritten = Started { page: 4, start: CheckIn { ..long_ago, punched: 0 } }
+  expect not may_edit("aoi", it => it.inking.current = rewritten)
+}
+
 test "finished work keeps its estimate" {
   var estimated = sample_chapter(), before = sample_state()
   finish_current(edit estimated.backgrounds, made_by("ken"))
@@ -316,7 +329,7 @@ test "an artist has at most 10 studios" {
   is_accepted = is_allowed(
     "ken",
     db => for n in 0..count {
-      db.studios.put("t{n}", studio("t{n}", "Mine"))
+      db.studios.put("t{n}", studio_row("t{n}", "Mine"))
       db.team.put(("t{n}", "ken"), :artist)
     },
   )

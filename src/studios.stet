@@ -6,7 +6,8 @@ import ../share/roles { Role }
 import ../share/working_hours { WorkingHours }
 import ./access
 import ./forecast { Forecast, Outlook }
-import ./state { State, Studio, StudioName }
+import ./state { State }
+import ./studio { Studio, StudioName }
 
 const max_studios = 10
 
@@ -26,7 +27,7 @@ export query mine(user: User, db: State, now: Now) -> List<ListedStudio> {
     var chapters = viewer.chapters(db).map(((chapter_id, chapter)) => ListedChapter {
       id: chapter_id,
       title: chapter.title,
-      outlook: Forecast(chapter, studio.hours, now).outlook(),
+      outlook: Forecast(chapter, studio, now).outlook(),
     })
 
     chapters.sort_by(chapter => chapter.outlook.deadline.ms())
@@ -60,17 +61,16 @@ export query one(user: User, db: State, studio_id: Text) -> OpenedStudio {
 export mutation change(
   user: User,
   edit db: State,
+  edit tx: Tx,
   studio_id: Text,
   edited: Edit<Settings>,
 ) -> Settings {
   viewer = access.viewer(db, user, studio_id)
   viewer.permit(:run_studio)
-  settings = edited.over(Settings(viewer.studio(db)))
-  db.studios.put(studio_id, Private(studio_id, Studio {
-    name: settings.name,
-    hours: settings.hours,
-  }))
-
+  saved = viewer.studio(db)
+  settings = edited.over(Settings(saved))
+  changed = Studio { ..saved.with_hours(settings.hours, tx.now), name: settings.name }
+  db.studios.put(studio_id, Private(studio_id, changed))
   settings
 }
 

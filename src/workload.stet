@@ -1,11 +1,10 @@
 // How much work a chapter has left, from its estimates and check-ins.
 import ../share/hours { minutes_in }
-import ../share/open_minutes { is_open, minute_of, reading }
-import ../share/working_hours { WorkingHours }
 import ./chapter { Chapter }
 import ./chapter_rules { is_sound }
 import ./desk { Desk }
 import ./johnson { Job, Minutes }
+import ./studio { Studio }
 
 const first_guess = 180
 
@@ -37,33 +36,12 @@ pub fn guess(own: Desk, page_count: Int) -> Minutes {
   if count == 0 { first_guess } else { total / count }
 }
 
-// The working minutes since `start`. That's never negative, even if the server's clock is set back.
-pub fn minutes_between(hours: WorkingHours, start: Moment, end: Moment) -> Size {
-  claim result
-    == range_list(minute_of(start), minute_of(end)).count(minute => is_open(hours, minute))
-
-  prove if minute_of(start) <= minute_of(end) {
-    reading(hours, minute_of(end)) - reading(hours, minute_of(start))
-      == range_list(minute_of(start), minute_of(end)).count(minute => is_open(hours, minute))
-  } by {
-    open_minutes.counts_open_minutes(hours, minute_of(start), minute_of(end))
-  }
-
-  max(0, hours.clock_at(end) - hours.clock_at(start))
-}
-
-fn minutes_left(
-  own: Desk,
-  page_count: Int,
-  page: Int,
-  hours: WorkingHours,
-  now: Moment,
-) -> Minutes {
+fn minutes_left(own: Desk, page_count: Int, page: Int, studio: Studio, now: Moment) -> Minutes {
   if own.has_finished(page) { return 0 }
   expected = expected_minutes(own, page_count, page)
   started = own.current else return expected
   if started.page != page { return expected }
-  spent = minutes_between(hours, started.start.at, now)
+  spent = studio.minutes_worked(started.start, now)
   if spent <= expected { expected - spent } else { overrun_allowance }
 }
 
@@ -71,7 +49,7 @@ fn minutes_left(
 // order of their numbers.
 pub data Workload { started: List<Job>, waiting: List<Job> }
 
-pub fn of(chapter: Chapter, hours: WorkingHours, now: Moment) -> Workload {
+pub fn of(chapter: Chapter, studio: Studio, now: Moment) -> Workload {
   // Only the pages that the artist hasn't started are put in a new order, and none is left out.
   claim every page: Int {
     (any job in result.waiting { job.page == page })
@@ -79,7 +57,7 @@ pub fn of(chapter: Chapter, hours: WorkingHours, now: Moment) -> Workload {
   }
 
   claim every job in result.started + result.waiting {
-    job == job_for(chapter, job.page, hours, now)
+    job == job_for(chapter, job.page, studio, now)
   }
 
   claim johnson.is_by_number(result.waiting)
@@ -89,8 +67,8 @@ pub fn of(chapter: Chapter, hours: WorkingHours, now: Moment) -> Workload {
   }
 
   Workload {
-    started: started_pages(chapter).map(page => job_for(chapter, page, hours, now)),
-    waiting: waiting_pages(chapter).map(page => job_for(chapter, page, hours, now)),
+    started: started_pages(chapter).map(page => job_for(chapter, page, studio, now)),
+    waiting: waiting_pages(chapter).map(page => job_for(chapter, page, studio, now)),
   }
 }
 
@@ -111,15 +89,15 @@ pub spec fn has_each_unfinished_page_once(chapter: Chapter, pages: [Int]) -> Boo
   }
 }
 
-pub fn job_for(chapter: Chapter, page: Int, hours: WorkingHours, now: Moment) -> Job {
+pub fn job_for(chapter: Chapter, page: Int, studio: Studio, now: Moment) -> Job {
   claim result.page == page
   claim is_work_left(result.inking, chapter, chapter.inking, page)
   claim is_work_left(result.backgrounds, chapter, chapter.backgrounds, page)
 
   Job {
     page,
-    inking: minutes_left(chapter.inking, chapter.page_count, page, hours, now),
-    backgrounds: minutes_left(chapter.backgrounds, chapter.page_count, page, hours, now),
+    inking: minutes_left(chapter.inking, chapter.page_count, page, studio, now),
+    backgrounds: minutes_left(chapter.backgrounds, chapter.page_count, page, studio, now),
   }
 }
 

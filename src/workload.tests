@@ -1,6 +1,8 @@
 import time
 import ./desk { CheckIn, Finished, Started }
 
+const harbor_lights = Studio { name: "Harbor Lights" }
+
 fn on_monday(clock: Str) -> Moment { time.parse("2027-03-01T{clock}:00+09:00") else never }
 
 fn check_in(clock: Str) -> CheckIn { CheckIn { by: "someone", at: on_monday(clock) } }
@@ -23,7 +25,7 @@ test "a blank is planned at its side's average, or at three hours" {
   inking.estimates[1] = 1.00
   inking.estimates[3] = 2.00
   inking.estimates[4] = 50.00
-  left = of(chapter_of(3, inking, Desk {}), WorkingHours {}, on_monday("12:00"))
+  left = of(chapter_of(3, inking, Desk {}), harbor_lights, on_monday("12:00"))
   expect plain(left.waiting) == [(1, 60, 180), (2, 90, 180), (3, 120, 180)]
 }
 
@@ -34,7 +36,7 @@ test "the assistants' own page comes first, and then the rest as they were start
   }
 
   backgrounds = Desk { done: [finished(5)], current: Started { page: 6, start: check_in("11:00") } }
-  left = of(chapter_of(6, inking, backgrounds), WorkingHours {}, on_monday("12:00"))
+  left = of(chapter_of(6, inking, backgrounds), harbor_lights, on_monday("12:00"))
   expect plain(left.started) == [(6, 0, 120), (4, 0, 180), (1, 0, 180), (2, 150, 180)]
   expect plain(left.waiting) == [(3, 180, 180)]
 }
@@ -42,7 +44,7 @@ test "the assistants' own page comes first, and then the rest as they were start
 test "a page under way counts down in working hours, and never to less than nothing" {
   chapter = chapter_of(1, Desk { current: Started { page: 1, start: check_in("21:00") } }, Desk {})
   left = [-2h, 0s, 1h, 12h, 14h, 15h, 15h + 1m, 900h].map(later => {
-    Int(of(chapter, WorkingHours {}, on_monday("21:00") + later).started[0].inking)
+    Int(of(chapter, harbor_lights, on_monday("21:00") + later).started[0].inking)
   })
 
   expect left == [180, 180, 120, 120, 60, 0, 15, 15]
