@@ -118,6 +118,16 @@ pub State is saved_state.Stored {
     kept_only_artist = tx.keeps_rule("only its artist changes a studio", only_artist)
     proved require kept_only_artist
 
+    // Check-ins are never rewritten, so these are all that the time worked on a page depends on.
+    same_work = studios.all_changes(before.studios, (_, old_row, new_row) => {
+      (some(was), some(now)) = (old_row, new_row) else return true
+      opened(now).punch_clock(tx.now) == opened(was).punch_clock(tx.now)
+        and opened(now).original_hours() == opened(was).original_hours()
+    })
+
+    kept_same_work = tx.keeps_rule("new hours don't change the time already worked", same_work)
+    proved require kept_same_work
+
     has_artist = studios.all_changes(before.studios, (id, was, _) => {
       was is not none or after.role_of(id, tx.user_id) == :artist
     })

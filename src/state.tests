@@ -1,6 +1,7 @@
 // These tests break each rule in `State.rules` on purpose. The mutations never do, so nothing else
 // would notice if a rule were weakened or removed.
 import ../share/roles { Side }
+import ../share/working_hours { WorkingHours }
 import ./desk { Finished, Started }
 import ./studio { StudioName }
 
@@ -91,6 +92,21 @@ test "only its artist changes a studio" {
     db => db.studios.put("s", studio_row("s", "Mine")),
   )
   expect not is_allowed(each("ken", "emi", "mal"), db => db.studios.remove("s"))
+}
+
+fn may_save(later: Duration, changed: Studio) -> Bool {
+  is_allowed("aoi", later, db => db.studios.put("s", Private("s", copy changed)))
+}
+
+test "new hours don't change the time already worked" {
+  usual = Studio { name: "Harbor Lights" }
+  changed = usual.with_hours(WorkingHours { opens: 0, closes: 0 }, Moment.epoch() + 20h)
+  expect may_save(20h, changed)
+  expect not may_save(20h, Studio { ..changed, clock_offset: 0 })
+  expect not may_save(20h, Studio { ..changed, first_hours: none })
+
+  // That would have the new hours apply from a minute ago.
+  expect not may_save(20h + 1m, changed)
 }
 
 test "a studio is deleted only by its artist, once it has no chapters" {
