@@ -1,5 +1,6 @@
 // How the screens write their dates.
-import test_tabs { css }
+import calls { Edit }
+import test_tabs { BrowserTab, css }
 import time
 import server/scenarios { wait }
 import ../share/hours { Estimate }
@@ -7,9 +8,10 @@ import ../share/japan_time { JapanTime }
 import ./board { estimated_chapter }
 import ./chapters { Details }
 import ./main { play }
+import ./pages
 import ./team { Crew, new_crew }
 import ./chapter
-import ./check_ins
+import ./check_ins { work_on }
 
 with scenarios
 
@@ -50,5 +52,77 @@ test "the year turns when it does in Japan, even on a screen that's left open" w
     expect board.texts(css("#activity small")) == ["Fri 31 Dec 2027, 23:30"]
     expect board.texts(css("#deadline dd"))[0] == "Wed 5 Jan, 18:00"
     expect home.texts(css(".chapter-card strong"))[0] == "Wed 5 Jan, 18:00"
+  })
+}
+
+// This chapter's check-ins are in 2027, and its plan and both of its deadlines run into 2028.
+fn new_year_chapter(crew: Crew) -> Text {
+  id = chapter_due(crew, 3, "2028-01-05T18:00")
+  (first, moved) = (in_japan("2028-01-05T18:00"), in_japan("2028-01-12T23:00"))
+  _ = crew.editor.send(
+    Server.chapters.move_deadline(id, Edit.of(JapanTime(first), JapanTime(moved)))
+  )
+  crew.artist.send(Server.pages.fill_blanks(id, :inking, 70.00))
+  crew.assistant.send(Server.pages.fill_blanks(id, :backgrounds, 20.00))
+  work_on(crew.artist, id, :inking, 1, 1h)
+  work_on(crew.assistant, id, :backgrounds, 1, 1h)
+  crew.artist.send(Server.check_ins.start(id, :inking, 2))
+  id
+}
+
+// Goes to each screen that has dates, and to each page's dialog.
+fn on_each_screen(tab: BrowserTab, id: Str, look: fn()) {
+  for path in ["/", "/chapters/{id}?tab=estimates", "/chapters/{id}"] {
+    tab.visit(path)
+    look()
+  }
+
+  for page in 1..=3 {
+    tab.click("Page {page}")
+    look()
+    tab.click("Close")
+  }
+}
+
+const weekdays: List<Text> = ["Mon", "Tue", "Wed", "Thu", "Fri", "Sat", "Sun"]
+
+// Finds the dates in a text, and reads each as a person would. One with no year is in this year.
+fn dates_in(text: Str, this_year: Int) -> List<time.Date> {
+  spaced = text.replace(",", " ").replace("(", " ").replace(")", " ")
+  words = spaced.words().list() + ["", ""]
+  var dates = List<time.Date>()
+  for i in 1..words.size - 2 {
+    month = time.month_names.find_where(name => name.first_bytes(3) == words[i + 1]) else continue
+    year = words[i + 2].to_int()
+    expect year != this_year
+    day = words[i].to_int() else panic("a month has no day")
+    date = time.Date.of(year else this_year, month + 1, day) else panic("there's no such date")
+
+    // A date has another weekday in the next year, so this notices a year that's wrong or missing.
+    expect words[i - 1] == weekdays[date.weekday() - 1]
+    dates.push(date)
+  }
+
+  dates
+}
+
+test "on either side of New Year, every date on every screen reads as the real one" with test_tabs {
+  set_time_limit(2m)
+  play(() => {
+    wait_until("2027-12-29T18:00")
+    crew = new_crew()
+    id = new_year_chapter(crew)
+    (now, this_year) = each(("2027-12-31T23:50", 2027), ("2028-01-01T00:00", 2028))
+    wait_until(now)
+    tab = crew.artist.open_tab("/")
+    var years = Set<Int>()
+    on_each_screen(tab, id, () => {
+      // The screen's text has the timeline's tooltips in it, as the names of its bars.
+      dates = tab.screen().lines().flat_map(line => dates_in(line, this_year))
+      expect not dates.is_empty()
+      for date in dates { years.add(date.year) }
+    })
+
+    expect years == Set.of([2027, 2028])
   })
 }
