@@ -10,7 +10,6 @@ The brief leaves these open. Each has the answer that the app gives today.
 - **Who is in charge?** Each artist, in their own studio. The server has no admin.
 - **What if two chapters are open at once?** Each is planned as if it had the studio to itself, and the screens say so. A side can have a page in hand in each.
 - **Should a page that's dropped and added again start blank?** No. It gets its note and both estimates back, so a mistyped length loses nothing.
-- **Should dates show their year?** None does, though a deadline can be two years away, and a finish further. It could be added when it isn't this year.
 - **Should anyone be able to join?** Yes, today. One account can store about 200 MB within the limits below, so a few could fill a small server, and a stranger can invite someone again after each decline. The alternative is a list of who may start a studio.
 
 ## Rules that always hold
@@ -38,7 +37,7 @@ A studio has one artist, and any number of assistants and editors. One person ca
 10. Changing the working hours never changes how long a page has already been worked on, and doesn't add to what's saved each time.
 
 ## Other rules that you'd notice
-- Every time is Japan time, wherever the reader is.
+- Every time is Japan time, wherever the reader is. A date that isn't in the current year there, by the server's clock, has its year after the month, as in "Fri 23 Nov 2029, 21:00".
 - The plan counts only the studio's working hours, which both sides share. Check-ins are accepted at any hour.
 - New hours apply from the minute in which they're saved. A past minute counts as worked on a page in hand just if the hours in force at that minute were open, even if the page was put back in hand by an undo. That decides whether it's overdue. The work still to do, the time to spare and the timeline's rows go by the present hours.
 - If a studio was saved by a release that didn't keep the hours worked, the hours that it had at the upgrade are taken to have applied until then.

@@ -22,11 +22,14 @@ pub fn JapanTime.new(at: Moment) -> JapanTime {
 
 pub fn JapanTime.moment(self) -> Moment { @date.at(@time) - ahead_of_utc }
 
-// As in "Mon 1 Mar".
-pub fn day_text(at: Moment) -> Text {
+pub fn year_of(at: Moment) -> Int { JapanTime(at).date.year }
+
+// As in "Mon 1 Mar", or "Fri 23 Nov 2029" if that isn't this year.
+pub fn day_text(at: Moment, this_year: Int) -> Text {
   date = JapanTime(at).date
   month = time.month_names[date.month - 1].first_bytes(3)
-  "{Weekday.all[date.weekday() - 1].label} {date.day} {month}"
+  year = if date.year == this_year { "" } else { " {date.year}" }
+  "{Weekday.all[date.weekday() - 1].label} {date.day} {month}{year}"
 }
 
 // As in "18:05".
@@ -35,6 +38,7 @@ pub fn clock_text(at: Moment) -> Text {
   "{clock.hour.zero_pad(2)}:{clock.minute.zero_pad(2)}"
 }
 
-pub fn moment_text(at: Moment) -> Text { "{day_text(at)}, {clock_text(at)}" }
+pub fn moment_text(at: Moment, this_year: Int) -> Text { "{day_text(at, this_year)}, {clock_text(at)}" }
 
-expect moment_text(time.parse("2027-02-28T15:05:00Z") else never) == "Mon 1 Mar, 00:05"
+expect moment_text(time.parse("2027-02-28T15:05:00Z") else never, 2027) == "Mon 1 Mar, 00:05"
+expect day_text(time.parse("2027-12-31T15:00:00Z") else never, 2027) == "Sat 1 Jan 2028"

@@ -5,16 +5,16 @@ fn in_japan(text: Str) -> Moment { time.parse("{text}:00+09:00") else panic("not
 test "work that doesn't fit in Friday goes on after the weekend" {
   hours = WorkingHours { days: [:friday, :monday] }
   clock = hours.clock_at(in_japan("2027-03-05T20:30"))
-  expect moment_text(hours.end_at(clock + 90)) == "Fri 5 Mar, 22:00"
-  expect moment_text(hours.start_at(clock + 90)) == "Mon 8 Mar, 10:00"
-  expect moment_text(hours.end_at(clock + 120)) == "Mon 8 Mar, 10:30"
+  expect moment_text(hours.end_at(clock + 90), 2027) == "Fri 5 Mar, 22:00"
+  expect moment_text(hours.start_at(clock + 90), 2027) == "Mon 8 Mar, 10:00"
+  expect moment_text(hours.end_at(clock + 120), 2027) == "Mon 8 Mar, 10:30"
 }
 
 test "a night's work belongs to the day that it began on" {
   hours = WorkingHours { opens: 13, closes: 3, days: [:saturday] }
   clock = hours.clock_at(in_japan("2027-03-07T01:00"))
-  expect moment_text(hours.end_at(clock + 120)) == "Sun 7 Mar, 03:00"
-  expect moment_text(hours.end_at(clock + 121)) == "Sat 13 Mar, 13:01"
+  expect moment_text(hours.end_at(clock + 120), 2027) == "Sun 7 Mar, 03:00"
+  expect moment_text(hours.end_at(clock + 121), 2027) == "Sat 13 Mar, 13:01"
 }
 
 // This reads the wall clock, and shares no arithmetic with the work clock.

@@ -1,6 +1,7 @@
 // All that a chapter's screens show.
 import server/backend { Now, User }
 import ../share/hours { Estimate }
+import ../share/japan_time { year_of }
 import ../share/roles { Role, Side }
 import ../share/working_hours { WorkingHours }
 import ./access
@@ -37,6 +38,7 @@ pub data Board {
   hours: WorkingHours,
   my_role: Role,
   now: Moment,
+  this_year: Int,  // in Japan
   details: Details,
   first_deadline: Moment,
   outlook: Outlook,
@@ -77,6 +79,7 @@ export query show(user: User, db: State, now: Now, id: Text) -> Board {
     hours: studio.hours,
     my_role: viewer.role,
     now: forecast.now,
+    this_year: year_of(now),
     details: Details(chapter),
     first_deadline: chapter.first_deadline,
     outlook: forecast.outlook(),

@@ -49,7 +49,7 @@ fn board_of(crew: Crew, id: Str) -> Board { crew.editor.send(Server.board.show(i
 fn order_of(crew: Crew, id: Str) -> List<Int> { board_of(crew, id).pages.map(page => page.number) }
 
 fn waits(board: Board) -> List<(Text, Int, Int?)> {
-  board.idle.map(it => (moment_text(it.period.from), it.minutes, it.waiting_for))
+  board.idle.map(it => (moment_text(it.period.from, 2027), it.minutes, it.waiting_for))
 }
 
 test "the plan is the one that was worked by hand" {
@@ -57,7 +57,7 @@ test "the plan is the one that was worked by hand" {
     crew = new_crew()
     board = board_of(crew, textbook_chapter(crew))
     expect board.pages.map(page => page.number) == [2, 4, 3, 5, 1]
-    expect moment_text(board.outlook.finish) == "Thu 4 Mar, 12:00"
+    expect moment_text(board.outlook.finish, 2027) == "Thu 4 Mar, 12:00"
     expect board.outlook.spare_minutes == 6 * 60 and board.minutes_saved == 4 * 60
     expect waits(board) == [
       ("Mon 1 Mar, 18:00", 60, some(2)),
@@ -86,7 +86,7 @@ test "pages that need no backgrounds leave the assistants idle to the end" {
     crew = new_crew()
     board = board_of(crew, estimated_chapter(crew, [(1.00, 0.00), (0.00, 1.00), (3.00, 0.00)]))
     expect waits(board) == [("Mon 1 Mar, 19:00", 180, none)]
-    expect moment_text(board.outlook.finish) == "Mon 1 Mar, 22:00"
+    expect moment_text(board.outlook.finish, 2027) == "Mon 1 Mar, 22:00"
     expect board.pages.all(page => page.backgrounds.period.to <= board.outlook.finish)
   })
 }
@@ -311,7 +311,7 @@ test "whatever the hours, the timeline's deadline reads as the real date and tim
       label = tab.texts(css(".deadline"))[0].replace("Deadline ", "")
       row = tab.texts(css(".day:has(.deadline) .date"))[0]
       reading = if label.has(',') { label } else { "{row}, {label}" }
-      expect reading == moment_text(due.moment())
+      expect reading == moment_text(due.moment(), 2027)
     }
   })
 }

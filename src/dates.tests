@@ -99,7 +99,8 @@ fn dates_in(text: Str, this_year: Int) -> List<time.Date> {
     date = time.Date.of(year else this_year, month + 1, day) else panic("there's no such date")
 
     // A date has another weekday in the next year, so this notices a year that's wrong or missing.
-    expect words[i - 1] == weekdays[date.weekday() - 1]
+    // The weekday may be run together with the label before it.
+    expect words[i - 1].ends_with(weekdays[date.weekday() - 1])
     dates.push(date)
   }
 

@@ -2,6 +2,7 @@
 import calls { Edit }
 import server/backend { Now, Tx, User }
 import server/private_rows { Private }
+import ../share/japan_time { year_of }
 import ../share/roles { Role }
 import ../share/working_hours { WorkingHours }
 import ./access
@@ -13,8 +14,8 @@ const max_studios = 10
 
 pub data ListedChapter { key id: Text, title: Text, outlook: Outlook }
 
-// Its chapters are in the order of their deadlines.
-pub data ListedStudio { key id: Text, name: Text, my_role: Role, chapters: List<ListedChapter> }
+// Its chapters are in the order of their deadlines. `this_year` is Japan's.
+pub data ListedStudio { key id: Text, name: Text, my_role: Role, chapters: List<ListedChapter>, this_year: Int }
 
 export query mine(user: User, db: State, now: Now) -> List<ListedStudio> {
   claim if succeeds {
@@ -31,7 +32,7 @@ export query mine(user: User, db: State, now: Now) -> List<ListedStudio> {
     })
 
     chapters.sort_by(chapter => chapter.outlook.deadline.ms())
-    ListedStudio { id, name: studio.name, my_role: viewer.role, chapters }
+    ListedStudio { id, name: studio.name, my_role: viewer.role, chapters, this_year: year_of(now) }
   })
 }
 

@@ -24,8 +24,8 @@ pub view BoardTab(id: Text, board: Board) {
       if @has_days_left and board.my_role is not :editor { <Timeline board={board}/> }
     </div>
     <div class="stack roomy">
-      if @has_days_left { <IdleList stretches={board.idle}/> }
-      <ActivityList activity={board.activity}/>
+      if @has_days_left { <IdleList stretches={board.idle} this_year={board.this_year}/> }
+      <ActivityList activity={board.activity} this_year={board.this_year}/>
     </div>
   </div>
   if board.pages.first_where(page => page.number == @opened) is some(page) {

@@ -87,7 +87,7 @@ fn all_bars(board: Board) -> List<Bar> {
 }
 
 fn bar_for(board: Board, period: Period, side: Side, kind: BarKind, label: Str, what: Str) -> Bar {
-  tip = "{what}: {moment_text(period.from)} to {moment_text(period.to)}"
+  tip = "{what}: {moment_text(period.from, board.this_year)} to {moment_text(period.to, board.this_year)}"
   Bar {
     side,
     kind,

@@ -17,7 +17,7 @@ pub view Desk(id: Text, board: Board, side: Side, on.open: Int) {
       <PageSheet page={page}/>
       <div class="desk-text">
         <small>{side.worker}</small>
-        <PageInHand side={side} page={page}/>
+        <PageInHand side={side} page={page} this_year={board.this_year}/>
         <ComingUp pages={work.pages_after(board, side, page)}/>
         if @is_mine {
           <div class="row">
@@ -48,24 +48,24 @@ pub view Desk(id: Text, board: Board, side: Side, on.open: Int) {
   </article>
 }
 
-view PageInHand(side: Side, page: Page) {
+view PageInHand(side: Side, page: Page, this_year: Int) {
   live own = work_of(page, side)
 
   <h2>{headline(side, page)}</h2>
   if not page.note.is_blank() { <p class="note">{page.note}</p> }
   if @own.progress is :under_way {
     <p class="muted">
-      "{@own.started_by else ""} started {moment_text(@own.period.from)}. "
+      "{@own.started_by else ""} started {moment_text(@own.period.from, this_year)}. "
       if @own.is_overdue {
         <strong class="warning">
           "It has run past the {duration(@own.minutes)} planned, so it needs a new estimate."
         </strong>
       } else {
-        "It should be done {moment_text(@own.period.to)}."
+        "It should be done {moment_text(@own.period.to, this_year)}."
       }
     </p>
   } else {
-    <p class="muted">{reason(side, page)}</p>
+    <p class="muted">{reason(side, page, this_year)}</p>
   }
 }
 
@@ -91,7 +91,7 @@ fn headline(side: Side, page: Page) -> Text {
 }
 
 // Why the page is next, or when it will come.
-fn reason(side: Side, page: Page) -> Text {
+fn reason(side: Side, page: Page, this_year: Int) -> Text {
   (inking, backgrounds) = (duration(page.inking.minutes), duration(page.backgrounds.minutes))
   match side {
     :inking if page.inking.minutes <= page.backgrounds.minutes =>
@@ -99,7 +99,7 @@ fn reason(side: Side, page: Page) -> Text {
     :inking => "It takes {inking} to ink, and no page still to ink has longer backgrounds than its {backgrounds}."
     :backgrounds if page.inking.progress is :done =>
       "It's inked, and its backgrounds should take {backgrounds}."
-    :backgrounds => "Its inking should end {moment_text(page.inking.period.to)}."
+    :backgrounds => "Its inking should end {moment_text(page.inking.period.to, this_year)}."
   }
 }
 

@@ -15,16 +15,16 @@ pub view OutlookFigures(board: Board) {
       <dt>
         if @outlook.is_finished { "Finished" } else { "Projected finish" }
       </dt>
-      <dd>{moment_text(@outlook.finish)}</dd>
+      <dd>{moment_text(@outlook.finish, board.this_year)}</dd>
       <dd><Verdict outlook={@outlook}/></dd>
     </div>
     <div id="deadline">
       <dt>"Deadline"</dt>
-      <dd>{moment_text(@outlook.deadline)}</dd>
+      <dd>{moment_text(@outlook.deadline, board.this_year)}</dd>
       if @outlook.deadline < board.now and not @outlook.is_finished {
         <dd class="danger">"This has passed"</dd>
       } else if @outlook.deadline != board.first_deadline {
-        <dd>"Moved from {moment_text(board.first_deadline)}"</dd>
+        <dd>"Moved from {moment_text(board.first_deadline, board.this_year)}"</dd>
       } else {
         <dd>"All times are Japan time"</dd>
       }

@@ -22,7 +22,7 @@ pub view PageDialog(id: Text, board: Board, page: Page, on.close) {
       for side in Side.all {
         own = work_of(page, side)
         <li>
-          <div>{side.label}<small>{times(own)}</small></div>
+          <div>{side.label}<small>{times(own, board.this_year)}</small></div>
           <span>
             {duration(own.minutes)} if own.estimate is none { ", a guess" }
           </span>
@@ -47,11 +47,11 @@ pub view PageDialog(id: Text, board: Board, page: Page, on.close) {
   </dialog.Dialog>
 }
 
-fn times(own: Work) -> Text {
+fn times(own: Work, this_year: Int) -> Text {
   match own.progress {
-    :waiting => "Planned for {wording.period(own.period)}"
-    :under_way => "Started {moment_text(own.period.from)}, expected by {moment_text(own.period.to)}"
-    :done => "Done from {wording.period(own.period)}"
+    :waiting => "Planned for {wording.period(own.period, this_year)}"
+    :under_way => "Started {moment_text(own.period.from, this_year)}, expected by {moment_text(own.period.to, this_year)}"
+    :done => "Done from {wording.period(own.period, this_year)}"
   }
 }
 

@@ -4,7 +4,7 @@ import ../../src/board { Activity }
 import ../../src/forecast { Idle }
 import ./wording { duration }
 
-pub view IdleList(stretches: List<Idle>) {
+pub view IdleList(stretches: List<Idle>, this_year: Int) {
   <section class="stack">
     <h2>"When the assistants wait"</h2>
     if stretches.is_empty() {
@@ -14,7 +14,7 @@ pub view IdleList(stretches: List<Idle>) {
         for i, idle in stretches key i {
           <li>
             <div>
-              <span>{wording.period(idle.period)}</span>
+              <span>{wording.period(idle.period, this_year)}</span>
               <small>
                 if idle.waiting_for is some(page) {
                   "Until page {page} is inked"
@@ -31,7 +31,7 @@ pub view IdleList(stretches: List<Idle>) {
   </section>
 }
 
-pub view ActivityList(activity: List<Activity>) {
+pub view ActivityList(activity: List<Activity>, this_year: Int) {
   <section class="stack">
     <h2>"Latest check-ins"</h2>
     if activity.is_empty() {
@@ -39,7 +39,7 @@ pub view ActivityList(activity: List<Activity>) {
     } else {
       <ul id="activity" class="list">
         for i, entry in activity key i {
-          <li><div><span>{sentence(entry)}</span><small>{moment_text(entry.at)}</small></div></li>
+          <li><div><span>{sentence(entry)}</span><small>{moment_text(entry.at, this_year)}</small></div></li>
         }
       </ul>
     }

@@ -27,7 +27,7 @@ pub view StudioSection(studio: ListedStudio) {
       }
     </header>
     for chapter in studio.chapters if not chapter.outlook.is_finished {
-      <ChapterCard chapter={chapter}/>
+      <ChapterCard chapter={chapter} this_year={studio.this_year}/>
     }
     if studio.chapters.size - @finished.size > 1 {
       <p class="muted">"Each of these is planned as if it had the studio to itself."</p>
@@ -45,7 +45,7 @@ pub view StudioSection(studio: ListedStudio) {
       <details>
         <summary>{@finished.size.with_noun("finished chapter", "finished chapters")}</summary>
         <div class="stack">
-          for chapter in @finished { <ChapterCard chapter={chapter}/> }
+          for chapter in @finished { <ChapterCard chapter={chapter} this_year={studio.this_year}/> }
         </div>
       </details>
     }
@@ -55,7 +55,7 @@ pub view StudioSection(studio: ListedStudio) {
   }
 }
 
-view ChapterCard(chapter: ListedChapter) {
+view ChapterCard(chapter: ListedChapter, this_year: Int) {
   live outlook = chapter.outlook
 
   <a class="card chapter-card" href="/chapters/{chapter.id}">
@@ -73,7 +73,7 @@ view ChapterCard(chapter: ListedChapter) {
         "{@outlook.finished_count} of {@outlook.page_count} finished, {@outlook.inked_count} inked"
       </small>
     </div>
-    <div><small>"Deadline"</small><strong>{moment_text(@outlook.deadline)}</strong></div>
+    <div><small>"Deadline"</small><strong>{moment_text(@outlook.deadline, this_year)}</strong></div>
     <div>
       <small class="finish-label">
         if @outlook.is_finished {
@@ -84,7 +84,7 @@ view ChapterCard(chapter: ListedChapter) {
           "Projected finish"
         }
       </small>
-      <strong>{moment_text(@outlook.finish)}</strong>
+      <strong>{moment_text(@outlook.finish, this_year)}</strong>
       <Verdict outlook={@outlook}/>
     </div>
   </a>

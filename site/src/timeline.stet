@@ -21,7 +21,7 @@ pub view Timeline(board: Board) {
     <div class="timeline">
       <Ruler hours={board.hours}/>
       for day in @shown key day.opens.ms() {
-        <DayRow day={day} length={board.hours.day_length()} deadline={board.outlook.deadline}/>
+        <DayRow day={day} length={board.hours.day_length()} deadline={board.outlook.deadline} this_year={board.this_year}/>
       }
     </div>
     <p class="muted">
@@ -49,9 +49,9 @@ view Ruler(hours: WorkingHours) {
   </div>
 }
 
-view DayRow(day: Day, length: Int, deadline: Moment) {
+view DayRow(day: Day, length: Int, deadline: Moment, this_year: Int) {
   <div class="day">
-    <span class="date">{day_text(day.opens)}</span>
+    <span class="date">{day_text(day.opens, this_year)}</span>
     <div class="lanes" style.background-size="{percent(60, length)}% 100%">
       for side in Side.all {
         <div class="lane lane-{side.name}">
@@ -73,7 +73,7 @@ view DayRow(day: Day, length: Int, deadline: Moment) {
         <div class="late" class.deadline={day.has_deadline} style.left="{percent(late, length)}%">
           if day.has_deadline {
             <b class.flipped={late > length / 2}>
-              "Deadline {wording.time_from(day.opens, deadline)}"
+              "Deadline {wording.time_from(day.opens, deadline, this_year)}"
             </b>
           }
         </div>

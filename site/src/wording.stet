@@ -49,10 +49,10 @@ pub fn status(page: Page) -> Str {
 }
 
 // The date is left out if it's the same as that of `shown`, which the reader has just seen.
-pub fn time_from(shown: Moment, at: Moment) -> Text {
-  if JapanTime(shown).date == JapanTime(at).date { clock_text(at) } else { moment_text(at) }
+pub fn time_from(shown: Moment, at: Moment, this_year: Int) -> Text {
+  if JapanTime(shown).date == JapanTime(at).date { clock_text(at) } else { moment_text(at, this_year) }
 }
 
-pub fn period(span: Period) -> Text {
-  "{moment_text(span.from)} to {time_from(span.from, span.to)}"
+pub fn period(span: Period, this_year: Int) -> Text {
+  "{moment_text(span.from, this_year)} to {time_from(span.from, span.to, this_year)}"
 }
