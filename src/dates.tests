@@ -5,10 +5,12 @@ import time
 import server/scenarios { wait }
 import ../share/hours { Estimate }
 import ../share/japan_time { JapanTime }
+import ../share/working_hours { WorkingHours }
 import ./board { estimated_chapter }
 import ./chapters { Details }
 import ./main { play }
 import ./pages
+import ./studios { set_hours }
 import ./team { Crew, new_crew }
 import ./chapter
 import ./check_ins { work_on }
@@ -125,5 +127,30 @@ test "on either side of New Year, every date on every screen reads as the real o
     })
 
     expect years == Set.of([2027, 2028])
+  })
+}
+
+test "dates with a year fit every screen, on a phone too" with test_tabs {
+  set_time_limit(2m)
+  play(() => {
+    wait_until("2027-12-29T18:00")
+    crew = new_crew()
+    id = new_year_chapter(crew)
+    tab = crew.artist.open_tab("/")
+    tab.resize(each(320, 1280), 800)
+    boxes = css("html, dialog, .stats dd, .chapter-card > div, .date, .list li, .estimates td")
+    on_each_screen(tab, id, () => { expect not tab.overflows_horizontally(boxes) })
+
+    // From noon to noon, midnight is in the middle of a row, and has the next day's date.
+    set_hours(crew, WorkingHours { opens: 12, closes: 12 })
+    var due = JapanTime(in_japan("2028-01-12T23:00"))
+    for hour in ["00", "01", "11"] {
+      moved = Edit.of(due, JapanTime(in_japan("2028-01-05T{hour}:00")))
+      due = crew.editor.send(Server.chapters.move_deadline(id, moved))
+      tab.reload()
+      expect tab.texts(css(".deadline")) == ["Deadline Wed 5 Jan 2028, {hour}:00"]
+      (label, room) = (tab.bounding_box(css(".deadline b")), tab.bounding_box(css(".timeline")))
+      expect room.x <= label.x and label.x + label.width <= room.x + room.width
+    }
   })
 }

@@ -107,7 +107,7 @@ test "the artist deletes a studio once it has no chapters, and its invitations g
 const usual_hours = WorkingHours { opens: 10, closes: 22 }
 const round_the_clock = WorkingHours { opens: 0, closes: 0 }
 
-fn set_hours(crew: Crew, hours: WorkingHours) {
+pub fn set_hours(crew: Crew, hours: WorkingHours) {
   was = crew.artist.send(Server.studios.one(crew.studio)).settings
   _ = crew.artist.send(Server.studios.change(crew.studio, Edit.of(was, Settings { ..was, hours })))
 }

@@ -106,7 +106,7 @@ pub view Estimates(id: Text, board: Board) {
     data_table.column("note", "What's on it"),
     data_table.column("place", "Order", width: 90),
     data_table.column("status", "Status", width: 170),
-    data_table.column("finish", "Finished by", width: 170),
+    data_table.column("finish", "Finished by", width: 210),
   ]
   live table = data_table.table(
     rows_of(@entered),

@@ -1,10 +1,11 @@
-.timeline { display: grid; gap: 1.125rem; --date-width: 6.25rem; font-size: 0.8125rem }
+.timeline { display: grid; gap: 1.125rem; --date-width: 7.5rem; font-size: 0.8125rem }
 .ruler { position: relative; height: 0.875rem; margin-left: var(--date-width); color: var(--muted-foreground) }
 .ruler span { position: absolute; font-size: 0.75rem }
 
 .day { display: grid; grid-template-columns: var(--date-width) minmax(0, 1fr); align-items: center }
 .date { font-weight: 600 }
 .lanes {
+  container-type: inline-size;
   position: relative;
   display: grid;
   gap: 2px;
@@ -36,9 +37,12 @@
 .late { right: 0; background: color-mix(in srgb, var(--destructive) 16%, transparent); color: var(--destructive) }
 .deadline { border-left: 2px solid var(--destructive) }
 .lanes b { position: absolute; left: -2px; font-size: 0.6875rem; line-height: 1rem; white-space: nowrap }
-.lanes b.flipped { translate: calc(2px - 100%) 0 }
+.now b.flipped { translate: calc(2px - 100%) 0 }
 .now b { bottom: 100% }
-.deadline b { top: 100% }
+
+/* This label may have a whole date, so it slides along its row where there's no room beside the line. */
+.deadline b { top: 100%; right: 0; left: auto; min-width: calc(100% + 2px) }
+.deadline b.flipped { right: auto; left: calc(100% - 100cqw); min-width: calc(100cqw - 100%); text-align: right }
 
 .legend { display: flex; flex-wrap: wrap; gap: 0.25rem 1rem; margin: 0; padding: 0; font-size: 0.8125rem; list-style: none }
 .legend li { display: flex; align-items: center; gap: 0.375rem; margin: 0 }
