@@ -35,6 +35,7 @@ A studio has one artist, and any number of assistants and editors. One person ca
 8. A check-in keeps its author and its time. Only a side's latest can be undone, for 15 minutes.
 9. Each side starts a page at most once, and each unfinished page is planned exactly once.
 10. Changing the working hours never changes how long a page has already been worked on, and doesn't add to what's saved each time.
+11. The timeline never shows part of a page's number. A bar that's too narrow for it, or that another lies over, has no label, and its tooltip still names the page.
 
 ## Other rules that you'd notice
 - Every time is Japan time, wherever the reader is. A date that isn't in the current year there, by the server's clock, has its year after the month, as in "Fri 23 Nov 2029, 21:00".

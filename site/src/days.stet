@@ -48,15 +48,26 @@ fn one_day(board: Board, bars: [Bar], number: Int) -> Day {
   start = number * length
   opens = board.hours.start_at(start)
   deadline = board.hours.clock_at(board.outlook.deadline) - start
+  own_bars = bars
+    .map(bar => Bar { ..bar, from: max(bar.from - start, 0), to: min(bar.to - start, length) })
+    .filter(bar => bar.from < bar.to)
   Day {
     opens,
-    bars: bars
-      .map(bar => Bar { ..bar, from: max(bar.from - start, 0), to: min(bar.to - start, length) })
-      .filter(bar => bar.from < bar.to),
+    bars: without_covered_labels(own_bars),
     now: if opens <= board.now { board.hours.clock_at(board.now) - start } else { none },
     late_from: if deadline <= length { max(deadline, 0) } else { none },
     has_deadline: 0 < deadline <= length,
   }
+}
+
+// If the server's clock was set back, a bar can begin on top of an earlier one, and hide part of its
+// page's number.
+fn without_covered_labels(bars: [Bar]) -> List<Bar> {
+  List.filled_by(bars.size, i => {
+    bar = bars[i]
+    is_covered = bars[i + 1..].any(later => later.side == bar.side and later.from < bar.to)
+    Bar { ..bar, label: if is_covered { "" } else { bar.label } }
+  })
 }
 
 // These bars are still on the work clock, and may span several days.

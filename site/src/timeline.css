@@ -5,6 +5,7 @@
 .day { display: grid; grid-template-columns: var(--date-width) minmax(0, 1fr); align-items: center }
 .date { font-weight: 600 }
 .lanes {
+  isolation: isolate;
   container-type: inline-size;
   position: relative;
   display: grid;
@@ -16,6 +17,7 @@
 .lane { position: relative; height: 1.5rem }
 
 .bar {
+  container-type: inline-size;
   position: absolute;
   inset-block: 0;
   overflow: hidden;
@@ -23,10 +25,19 @@
   border-radius: 4px;
   color: var(--background);
   font-weight: 600;
+  font-variant-numeric: tabular-nums;
   line-height: 1.5rem;
   text-align: center;
   print-color-adjust: exact;
 }
+
+/* Part of a page's number would name another page. So it's drawn over the lines for now and the
+   deadline, and left out of a bar that's too narrow for it. */
+.bar span { position: relative; z-index: 1 }
+@container (width < 1ch) { .digits-1 { display: none } }
+@container (width < 2ch) { .digits-2 { display: none } }
+@container (width < 3ch) { .digits-3 { display: none } }
+
 .bar-inking { --side: var(--ink); background: var(--side) }
 .bar-backgrounds { --side: var(--tone); background: var(--side) }
 .kind-done { background: color-mix(in srgb, var(--side) 28%, var(--background)); color: var(--foreground) }

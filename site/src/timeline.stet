@@ -64,7 +64,7 @@ view DayRow(day: Day, length: Int, deadline: Moment, this_year: Int) {
               aria-label={bar.tip}
               data-tip={bar.tip}
             >
-              {bar.label}
+              <span class="digits-{bar.label.size}">{bar.label}</span>
             </span>
           }
         </div>
