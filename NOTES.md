@@ -1,19 +1,10 @@
 # Notes
 
 ## Open questions
-The brief leaves these open. Each has the answer that the app gives today.
-
-- **Can a start be taken back?** A started page keeps its place, but people press the wrong button. So a side can undo its latest check-in for 15 minutes, and after that it stands. Those go by the server's clock, so setting it back lets older check-ins be undone.
-- **May the artist move the deadline too?** No. Whoever opens a chapter enters its first deadline, and only an editor moves it. But the artist chooses the editors, and could invite a second account of their own.
-- **May the artist delete a chapter that has work in it?** Yes, and the assistants' estimates and check-ins and the editor's deadline go with it, for good. It could instead need the editor's agreement once a page is started.
-- **Can the assistants have several pages going?** No. They're one team, so they have one page at a time, and their estimate is how long the whole team needs for it.
-- **Who is in charge?** Each artist, in their own studio. The server has no admin.
-- **What if two chapters are open at once?** Each is planned as if it had the studio to itself, and the screens say so. A side can have a page in hand in each.
-- **Should a page that's dropped and added again start blank?** No. It gets its note and both estimates back, so a mistyped length loses nothing.
-- **Should anyone be able to join?** Yes, today. One account can store about 200 MB within the limits below, so a few could fill a small server, and a stranger can invite someone again after each decline. The alternative is a list of who may start a studio.
+There are none.
 
 ## Rules that always hold
-A studio has one artist, and any number of assistants and editors. One person can have a different role in each studio.
+A studio has one artist, and any number of assistants and editors. One person can have a different role in each studio. Anyone can join, and the server has no admin.
 
 | | Artist | Assistant | Editor |
 |-|-|-|-|
@@ -31,8 +22,8 @@ A studio has one artist, and any number of assistants and editors. One person ca
 4. Backgrounds are never planned or started before the page's inking has ended.
 5. A page that's started keeps its place, and isn't dropped from its chapter.
 6. Only the artist changes the inking's estimates and check-ins, and only the assistants change the backgrounds'. So an editor never marks work done.
-7. Only an editor moves a deadline.
-8. A check-in keeps its author and its time. Only a side's latest can be undone, for 15 minutes.
+7. Only an editor moves a deadline. Whoever opens a chapter enters its first one, and the artist chooses the editors.
+8. A check-in keeps its author and its time. Only a side's latest can be undone, for 15 minutes by the server's clock.
 9. Each side starts a page at most once, and each unfinished page is planned exactly once.
 10. Changing the working hours never changes how long a page has already been worked on, and doesn't add to what's saved each time.
 11. The timeline never shows part of a page's number. A bar that's too narrow for it, or that another lies over, has no label, and its tooltip still names the page.
@@ -42,6 +33,8 @@ A studio has one artist, and any number of assistants and editors. One person ca
 - The plan counts only the studio's working hours, which both sides share. Check-ins are accepted at any hour.
 - New hours apply from the minute in which they're saved. A past minute counts as worked on a page in hand just if the hours in force at that minute were open, even if the page was put back in hand by an undo. That decides whether it's overdue. The work still to do, the time to spare and the timeline's rows go by the present hours.
 - If a studio was saved by a release that didn't keep the hours worked, the hours that it had at the upgrade are taken to have applied until then.
+- The assistants are one team, with one page in hand in a chapter. Their estimate is how long the whole team needs.
+- Each open chapter is planned as if it had the studio to itself, and the screens say so. A side can have a page in hand in each.
 - The order is advice. The artist can start any page, and the assistants any that's inked. It then goes next after those already started.
 - A page whose inking and backgrounds take equally long counts as quick inking. Pages that tie go by their numbers.
 - An estimate is from 0 to 99 hours. It can be changed until that work is finished.
@@ -51,7 +44,9 @@ A studio has one artist, and any number of assistants and editors. One person ca
 - If the server's clock is set back, the plan draws a check-in that's now in the future as if it had just been made, and none later than its page's next. The list of check-ins and a finished chapter's date keep their own times. The minutes that the clock goes back over come off a page in hand by the present hours, and count again as they pass.
 - A finished inking can't be undone once the page's backgrounds have started.
 - A chapter has 1 to 120 pages. A new deadline is in the future, and at most two years away.
-- An invitation isn't mailed. It waits on the home screen of whoever signs in with that address. Capitals from A to Z make no difference, but any other letter does. Only an ASCII address can be invited.
+- A page that's dropped and added again gets its note and both estimates back.
+- The artist may delete a chapter that has work in it. Its estimates, check-ins and deadline go with it, for good.
+- An invitation isn't mailed. It waits on the home screen of whoever signs in with that address. Capitals from A to Z make no difference, but any other letter does. Only an ASCII address can be invited. Someone who declines can be invited again.
 - A team has at most 30 people, counting those who are invited. Only the artist sees the invited addresses.
 - One person is the artist of at most 10 studios, and a studio keeps at most 250 chapters, counting the finished ones.
 - A studio can only be deleted once it has no chapters.

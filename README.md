@@ -57,3 +57,7 @@ For a hosting service, run `stet release --verify --target x86_64-linux-gnu` and
 - STET_BEHIND_PROXY=https says that a proxy in front of it handles TLS. With no proxy, as on a local network, set it to `none`. Passwords and cookies then travel unencrypted.
 - DATA is the folder that it saves in, which has to be on a disk that lasts. After the first start, set DATA_THERE=1, so that it won't start empty if that disk is missing. Back it up with `out/backup --from FOLDER --to NEW_FOLDER`, and never with cp.
 - SMTP is the mail relay's HOST:PORT, and SMTP_LOGIN is user:password@HOST if it needs a login. MAIL_FROM is the sender's address, and SITE_URL is where a mail's links lead.
+
+**Anyone can join, and one account can store about 200 MB.** That's 10 studios of 250 chapters, each with 120 pages of the longest notes and all of the artist's check-ins. The server keeps it all in memory, where it takes about 250 MB, and its log takes more of the disk for a while. There's no admin and no limit on accounts, so a few could fill a small server. Watch its memory and its disk.
+
+Back up the data before you upgrade. A release from before check-ins had a punch clock's reading won't start on data that a later one has saved, unless you tell it to drop the hours worked.
