@@ -20,10 +20,17 @@ Create an account with the code that's printed, start a studio, and invite your 
 
 These take the guess for a blank estimate, and the time that's left on a page in hand, as given. They're about a board that is sent, and don't prove that making one never panics.
 
+**Of the time worked on a page,** which is read from the studio's punch clock:
+- It's nothing at the page's start, and then grows by just the minutes in which the hours in force are open, as long as the server's clock isn't set back.
+- New hours leave it as it was at that minute, for every page, including one that an earlier release saved.
+
+That the board takes this time from the right check-in, and works out what's left and what's overdue from it, is only tested.
+
 **Of every change that the server saves,** whichever call makes it:
 - Nobody outside a studio changes its settings or its chapters.
 - Only the artist changes the inking's estimates and check-ins, and only an assistant the backgrounds'. So an editor can't mark work done. Finished work keeps its estimate.
-- A check-in has its caller's name and the server's time, and is never rewritten. Only a side's latest can be taken back, within 15 minutes by the server's clock. So a started page keeps its place and stays in its chapter, unless its start is undone in that time, or the whole chapter is deleted.
+- No change to a studio, such as new hours, alters the time already worked on any of its pages.
+- A check-in has its caller's name, the server's time and the punch clock's reading, and is never rewritten. Only a side's latest can be taken back, within 15 minutes by the server's clock. So a started page keeps its place and stays in its chapter, unless its start is undone in that time, or the whole chapter is deleted.
 - A page's backgrounds aren't started unless its inking is finished. Only a chapter's own pages are started, and each side starts one at most once. The board's proofs rest on these, so they're also checked on the saved chapters when a new build first starts.
 - Only the artist or an editor opens a chapter, with no work in it. Only the artist writes its notes, even as it's opened, or edits or deletes it.
 - Only an editor moves a deadline. A new deadline is in the future, and at most 731 days away.
@@ -38,14 +45,15 @@ The server checks these again as it saves. They trust Stet's libraries to say wh
 - Only the rules, and the two functions that check for a member or an invitation, can make a key to a studio's private rows.
 
 ## What's only tested
-- The guess for a blank estimate, the time that's left on a page in hand, the page that an idle stretch waits for, the time that the order saves, and the times shown for work that has started. Generated histories compare all of these with a plain model, through undos, cleared estimates, and changes of length, hours and clock. Other tests use plans that were worked by hand.
+- The guess for a blank estimate, the time that's left on a page in hand and whether it's overdue, the page that an idle stretch waits for, the time that the order saves, and the times shown for work that has started. Generated histories compare all of these with a plain model, through undos, cleared estimates, and changes of length, hours and clock. Other tests use plans that were worked by hand.
 - That a fair change is accepted, and saves what was asked for, through races, lost replies, crashes and restarts. Only the check on which pages can be started is proved exact.
 - That nothing else gives a studio away, such as a refused change, or a count on an outsider's own screens. Scenes are played with and without the secret, and compared.
+- That changing the hours over and over saves no more than changing them once.
 - That signing up takes the code that was mailed to the address.
-- The list of latest check-ins, the chapters on the home screen, and everything that the page does with what it's sent, including how it writes a date.
+- The list of latest check-ins, the chapters on the home screen, and everything that the page does with what it's sent, including how it writes a date. Tests in Chromium check that dates with a year fit a phone, and that no page's number on the timeline is cut off by its bar or covered by another.
 
 ## The code
-- src/ is the server. Start with state.stet and chapter_rules.stet for the data and its rules, and access.stet for who sees what. A plan goes through workload, johnson, schedule, forecast and board, in that order. optimality.stet is the proof that it's the soonest, and privacy.stet that outsiders are refused. plain_studio.tests is the model for the histories in forecast.tests.
+- src/ is the server. Start with state.stet and chapter_rules.stet for the data and its rules, and access.stet for who sees what. studio.stet has the punch clock. A plan goes through workload, johnson, schedule, forecast and board, in that order. optimality.stet is the proof that it's the soonest, and privacy.stet that outsiders are refused. plain_studio.tests is the model for the histories in forecast.tests.
 - site/ is the page, which starts in site/src/app.stet. share/ has what both need, such as the work clock, whose proof is in open_minutes.stet.
 - The page uses Stet's look, its data grid, dialogs, tabs, toasts, tooltips and icons. It leaves out extra/sortable, since the rule decides the order and nobody drags pages, and extra/zoomable, since the timeline wraps by day and fits a phone.
 
