@@ -15,7 +15,13 @@ const max_studios = 10
 pub data ListedChapter { key id: Text, title: Text, outlook: Outlook }
 
 // Its chapters are in the order of their deadlines. `this_year` is Japan's.
-pub data ListedStudio { key id: Text, name: Text, my_role: Role, chapters: List<ListedChapter>, this_year: Int }
+pub data ListedStudio {
+  key id: Text,
+  name: Text,
+  my_role: Role,
+  chapters: List<ListedChapter>,
+  this_year: Int,
+}
 
 export query mine(user: User, db: State, now: Now) -> List<ListedStudio> {
   claim if succeeds {

@@ -1,3 +1,4 @@
+import tasks
 import test_tabs { css, open_tab }
 import server/scenarios { anonymous, kill, wait }
 import ../share/roles { Side }
@@ -184,5 +185,28 @@ test "a page that's put back in hand keeps its hours from before a change" with 
     wait_until(2, 10, 40)
     crew.assistant.open_tab("/chapters/{id}").click("Undo finish of page 1")
     expect_ends(crew, id, :backgrounds, "Tue 2 Mar, 13:00", "Tue 2 Mar, 13:00")
+  })
+}
+
+test "new hours hold for every chapter, even one that's started just as they're saved" {
+  play(() => {
+    crew = new_crew()
+    second = estimated_chapter(crew, [(0.00, 2.00)])
+    work_on(crew.artist, second, :inking, 1)
+    _ = started_on_monday(crew)
+    wait_until(1, 23)
+    simulate(only: [], () => {
+      _ = tasks.map_index(2, i => if i == 0 {
+        set_hours(crew, round_the_clock)
+      } else {
+        crew.assistant.send(Server.check_ins.start(second, :backgrounds, 1))
+      })
+
+      // The backgrounds have had one of their two hours, and the inking two of its nine.
+      wait_until(2, 0)
+      listed = crew.editor.send(Server.studios.mine())[0].chapters
+      expect listed.map(it => it.outlook.finish)
+        == [in_march(2, 1).moment(), in_march(2, 9).moment()]
+    })
   })
 }
