@@ -68,4 +68,4 @@ For a hosting service, run `stet release --verify --target x86_64-linux-gnu` and
 
 **Anyone can join, and one account can store about 200 MB.** That's 10 studios of 250 chapters, each with 120 pages of the longest notes and all of the artist's check-ins. The server keeps it all in memory, where it takes about 250 MB, and its log takes more of the disk for a while. There's no admin and no limit on accounts, so a few could fill a small server. Watch its memory and its disk.
 
-Back up the data before you upgrade. A release from before check-ins had a punch clock's reading won't start on data that a later one has saved, unless you tell it to drop the hours worked.
+Back up the data before you upgrade. A release with no punch clock refuses data that has one, so going back to it takes the backup, or loses the hours worked.

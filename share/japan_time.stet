@@ -38,7 +38,9 @@ pub fn clock_text(at: Moment) -> Text {
   "{clock.hour.zero_pad(2)}:{clock.minute.zero_pad(2)}"
 }
 
-pub fn moment_text(at: Moment, this_year: Int) -> Text { "{day_text(at, this_year)}, {clock_text(at)}" }
+pub fn moment_text(at: Moment, this_year: Int) -> Text {
+  "{day_text(at, this_year)}, {clock_text(at)}"
+}
 
 expect moment_text(time.parse("2027-02-28T15:05:00Z") else never, 2027) == "Mon 1 Mar, 00:05"
 expect day_text(time.parse("2027-12-31T15:00:00Z") else never, 2027) == "Sat 1 Jan 2028"

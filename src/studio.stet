@@ -2,7 +2,7 @@
 //
 // Like a punch clock, it's read at each check-in. It runs while the studio is open, and carries on
 // from the same reading when the hours change. So no list of earlier hours is needed.
-import ../share/open_minutes { is_open, minute_of, reading }
+import ../share/open_minutes { is_open, minute_of }
 import ../share/working_hours { WorkingHours }
 import ./desk { CheckIn, ClockMinutes }
 

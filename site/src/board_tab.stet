@@ -24,7 +24,9 @@ pub view BoardTab(id: Text, board: Board) {
       if @has_days_left and board.my_role is not :editor { <Timeline board={board}/> }
     </div>
     <div class="stack roomy">
-      if @has_days_left { <IdleList stretches={board.idle} this_year={board.this_year}/> }
+      if @has_days_left {
+        <IdleList stretches={board.idle} this_year={board.this_year}/>
+      }
       <ActivityList activity={board.activity} this_year={board.this_year}/>
     </div>
   </div>

@@ -60,8 +60,8 @@ fn one_day(board: Board, bars: [Bar], number: Int) -> Day {
   }
 }
 
-// If the server's clock was set back, a bar can begin on top of an earlier one, and hide part of its
-// page's number.
+// If the server's clock was set back, a bar can begin on top of an earlier one, and hide part of
+// its page's number.
 fn without_covered_labels(bars: [Bar]) -> List<Bar> {
   List.filled_by(bars.size, i => {
     bar = bars[i]

@@ -133,7 +133,9 @@ pub view Estimates(id: Text, board: Board) {
         if Side.from_name(field) is some(side) and page_of(@entered, row) is some(page) {
           <EstimateCell page={page} side={side} is_editable={can_edit(board, row, field)}/>
         } else if field == "finish" {
-          <span class.danger={row.finish > board.outlook.deadline}>{moment_text(row.finish, board.this_year)}</span>
+          <span class.danger={row.finish > board.outlook.deadline}>
+            {moment_text(row.finish, board.this_year)}
+          </span>
         } else {
           "{@table.cell_text(row, field)}"
         }

@@ -39,7 +39,11 @@ pub view ActivityList(activity: List<Activity>, this_year: Int) {
     } else {
       <ul id="activity" class="list">
         for i, entry in activity key i {
-          <li><div><span>{sentence(entry)}</span><small>{moment_text(entry.at, this_year)}</small></div></li>
+          <li>
+            <div>
+              <span>{sentence(entry)}</span><small>{moment_text(entry.at, this_year)}</small>
+            </div>
+          </li>
         }
       </ul>
     }

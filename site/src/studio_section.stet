@@ -45,7 +45,9 @@ pub view StudioSection(studio: ListedStudio) {
       <details>
         <summary>{@finished.size.with_noun("finished chapter", "finished chapters")}</summary>
         <div class="stack">
-          for chapter in @finished { <ChapterCard chapter={chapter} this_year={studio.this_year}/> }
+          for chapter in @finished {
+            <ChapterCard chapter={chapter} this_year={studio.this_year}/>
+          }
         </div>
       </details>
     }

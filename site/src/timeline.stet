@@ -21,7 +21,12 @@ pub view Timeline(board: Board) {
     <div class="timeline">
       <Ruler hours={board.hours}/>
       for day in @shown key day.opens.ms() {
-        <DayRow day={day} length={board.hours.day_length()} deadline={board.outlook.deadline} this_year={board.this_year}/>
+        <DayRow
+          day={day}
+          length={board.hours.day_length()}
+          deadline={board.outlook.deadline}
+          this_year={board.this_year}
+        />
       }
     </div>
     <p class="muted">

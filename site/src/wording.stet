@@ -50,7 +50,11 @@ pub fn status(page: Page) -> Str {
 
 // The date is left out if it's the same as that of `shown`, which the reader has just seen.
 pub fn time_from(shown: Moment, at: Moment, this_year: Int) -> Text {
-  if JapanTime(shown).date == JapanTime(at).date { clock_text(at) } else { moment_text(at, this_year) }
+  if JapanTime(shown).date == JapanTime(at).date {
+    clock_text(at)
+  } else {
+    moment_text(at, this_year)
+  }
 }
 
 pub fn period(span: Period, this_year: Int) -> Text {
