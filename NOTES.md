@@ -8,31 +8,40 @@ A studio has one artist, and any number of assistants and editors. One person ca
 
 | | Artist | Assistant | Editor |
 |-|-|-|-|
-| See the studio's chapters, plans and team | yes | yes | yes |
+| See the studio's chapters, plans, team, hours and days off | yes | yes | yes |
 | Estimate inking, and check in on it | yes | | |
 | Estimate backgrounds, and check in on them | | yes | |
 | Move a deadline | | | yes |
 | Open a chapter | yes | | yes |
 | Change a chapter's title, length or page notes, or delete it | yes | | |
-| Invite and remove people, and change or delete the studio | yes | | |
+| Mark and clear the assistants' days off | yes | yes | |
+| Mark and clear the artist's days off | yes | | |
+| Invite and remove people, set both timetables, and rename or delete the studio | yes | | |
 
 1. Nobody outside a studio sees or changes anything in it. Someone who is invited sees its name and its artist's.
 2. Nobody joins a studio without the artist's invitation, or in another role than it offers. The artist stays as long as the studio does.
 3. The pages that aren't started are in the order of Johnson's rule: quick inking first, and quick backgrounds last.
-4. Backgrounds are never planned or started before the page's inking has ended.
+4. Backgrounds are never planned or started before the page's inking has ended, whatever the two sides' hours.
 5. A page that's started keeps its place, and isn't dropped from its chapter.
 6. Only the artist changes the inking's estimates and check-ins, and only the assistants change the backgrounds'. So an editor never marks work done.
 7. Only an editor moves a deadline. Whoever opens a chapter enters its first one, and the artist chooses the editors.
 8. A check-in keeps its author and its time. Only a side's latest can be undone, for 15 minutes by the server's clock.
 9. Each side starts a page at most once, and each unfinished page is planned exactly once.
-10. Changing the working hours never changes how long a page has already been worked on, and doesn't add to what's saved each time.
+10. Changing hours or days off never changes how long a page has already been worked on. Changing hours doesn't add to what's saved each time.
 11. The timeline never shows part of a page's number. A bar that's too narrow for it, or that another lies over, has no label, and its tooltip still names the page.
+12. No work is planned, and no idle time is counted, while its side is off.
 
 ## Other rules that you'd notice
 - Every time is Japan time, wherever the reader is. A date that isn't in the current year there, by the server's clock, has its year after the month, as in "Fri 23 Nov 2029, 21:00".
-- The plan counts only the studio's working hours, which both sides share. Check-ins are accepted at any hour.
-- New hours apply from the minute in which they're saved. A past minute counts as worked on a page in hand just if the hours in force at that minute were open, even if the page was put back in hand by an undo. That decides whether it's overdue. The work still to do, the time to spare and the timeline's rows go by the present hours.
-- If a studio was saved by a release that didn't keep the hours worked, the hours that it had at the upgrade are taken to have applied until then.
+- The artist and the assistants each have a weekly timetable, which starts as 10:00 to 22:00 every day. A side's working time is its timetable less its days off. Check-ins are accepted at any hour.
+- A day off is a date in Japan. It removes that side's working day that opens on that date, with its hours after midnight, in every chapter. It can be a date on which the timetable has no work, and then counts if the timetable changes.
+- A day off can be marked or cleared from today to 731 days ahead, and a side has at most 100 from today on. Marking a date that's marked, or clearing one that isn't, changes nothing. Past days off still count, but aren't listed.
+- Inking is planned in the artist's working time. Backgrounds begin at the assistants' first working minute once the page is inked and their previous page is done. Work with no time left ends as soon as it's ready, even if its side is off.
+- The assistants' idle time, the time to spare or late by, and the time that the order saves are counted in the assistants' working time. One idle stretch can run across their time off. The saving is shown only when it's above zero.
+- The order is Johnson's rule on the estimates, whatever the hours. Another order can finish sooner, unless both sides have the same timetable and days off.
+- New hours, and marking or clearing today, apply from the minute in which they're saved. A past minute counts as worked on a page in hand just if its side was working by the hours and days off in force at that minute, even if the page was put back in hand by an undo. That decides whether it's overdue. The work still to do, the time to spare and the timeline go by the present hours and days off.
+- A studio that was saved with one timetable has it on both sides. If it was saved by a release that didn't keep the hours worked, the hours that it had at the upgrade are taken to have applied until then.
+- The timeline's rows run from the earlier side's opening to the later side's closing, for at most 24 hours. A row in which neither side works is left out. A lane is shaded while its side is off, and has no bars there, even for work that was checked in.
 - The assistants are one team, with one page in hand in a chapter. Their estimate is how long the whole team needs.
 - Each open chapter is planned as if it had the studio to itself, and the screens say so. A side can have a page in hand in each.
 - The order is advice. The artist can start any page, and the assistants any that's inked. It then goes next after those already started.
@@ -41,7 +50,7 @@ A studio has one artist, and any number of assistants and editors. One person ca
 - The sheet shows an entry at once. If it's refused, or the server is out of reach for 30 seconds, the cell goes back and the page says so.
 - A page with no estimate is planned at the average of that side's others, or at 3 hours if it has none.
 - Work that has run past its estimate is planned to take 15 more minutes.
-- If the server's clock is set back, the plan draws a check-in that's now in the future as if it had just been made, and none later than its page's next. The list of check-ins and a finished chapter's date keep their own times. The minutes that the clock goes back over come off a page in hand by the present hours, and count again as they pass.
+- If the server's clock is set back, the plan draws a check-in that's now in the future as if it had just been made, and none later than its page's next. The list of check-ins and a finished chapter's date keep their own times. The minutes that the clock goes back over come off a page in hand by its side's present working time, and count again as they pass.
 - A finished inking can't be undone once the page's backgrounds have started.
 - A chapter has 1 to 120 pages. A new deadline is in the future, and at most two years away.
 - A page that's dropped and added again gets its note and both estimates back.
