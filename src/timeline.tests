@@ -25,7 +25,7 @@ test "ten minutes on page 18 don't read as page 1" with test_tabs {
     tab.hover(first)
     expect test_tabs.becomes_true(
       2s,
-      () => tab.has_text(test_tabs.role(:tooltip), "Inking, page 18:"),
+      () => tab.count(test_tabs.role(:tooltip), showing: "Inking, page 18:") == 1,
     )
   })
 }
