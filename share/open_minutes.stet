@@ -1,4 +1,4 @@
-// Which minutes a studio is open in, and a proof that the work clock counts just those. Minutes are
+// Which minutes a timetable is open in, and a proof that its clock counts just those. Minutes are
 // numbered from the start of 1970 in UTC. None of this is compiled.
 import ./working_hours { WorkingHours }
 

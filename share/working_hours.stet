@@ -1,5 +1,5 @@
-// When a studio works. Plans are made on a clock that runs only during those hours, and this turns
-// its minutes into moments and back.
+// A side's weekly timetable. It has a clock that runs only during those hours, and this turns its
+// minutes into moments and back.
 import time
 import ./japan_time { Weekday }
 import ./open_minutes { days_before, is_whole_minute, minute_of, reading }
@@ -59,6 +59,13 @@ fn WorkingHours.day_numbers(self) -> List<Int> {
 }
 
 fn WorkingHours.first_opening(self) -> Int { first_monday + @opens * 60 }
+
+// The opening hour on a date in Japan, given by its number, whether or not that's a working day.
+pub fn WorkingHours.opening_on(self, day: Int) -> Moment {
+  claim minute_of(result) == (day * 24 - 9 + @opens) * 60
+
+  Moment.from_ms((day * 24 - 9 + @opens) * 3_600_000)
+}
 
 // What the work clock shows at this moment. It stands still from closing until the next opening.
 pub fn WorkingHours.clock_at(self, at: Moment) -> Int {

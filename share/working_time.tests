@@ -1,0 +1,58 @@
+import ./japan_time { JapanTime, moment_text, Weekday }
+
+fn in_japan(text: Str) -> Moment { time.parse("{text}:00+09:00") else panic("not a time") }
+
+fn day_of(at: Moment) -> DayNumber { JapanTime(at).date.day_number() }
+
+test "a day off takes its hours after midnight, and leaves those of the night before" {
+  tuesday = day_of(in_japan("2027-03-02T12:00"))
+  nights =
+    WorkClock(WorkingTime { hours: WorkingHours { opens: 14, closes: 2 }, days_off: [tuesday] })
+  clock = nights.clock_at(in_japan("2027-03-01T18:00"))
+  expect moment_text(nights.end_at(clock + 8 * 60), 2027) == "Tue 2 Mar, 02:00"
+  expect moment_text(nights.start_at(clock + 8 * 60), 2027) == "Wed 3 Mar, 14:00"
+  expect nights.clock_at(in_japan("2027-03-03T01:00")) == clock + 8 * 60
+}
+
+test "a hundred days off put a side that works one day a week off for a hundred weeks" {
+  monday = day_of(in_japan("2027-03-01T12:00"))
+  days_off = DaysOff.of(List.filled_by(100, week => DayNumber(monday + 7 * week))) else never
+  weekly = WorkClock(WorkingTime { hours: WorkingHours { days: [:monday] }, days_off })
+  clock = weekly.clock_at(in_japan("2027-03-01T18:00"))
+  expect moment_text(weekly.start_at(clock), 2027) == "Mon 29 Jan 2029, 10:00"
+}
+
+// This reads the wall clock, and shares no arithmetic with the work clock.
+fn is_at_work(working: WorkingTime, at: Moment) -> Bool {
+  (hours, hour) = (copy working.hours, JapanTime(at).time.hour)
+  if hours.opens < hours.closes {
+    return works_on(working, at) and hours.opens <= hour < hours.closes
+  }
+
+  (works_on(working, at) and hour >= hours.opens)
+    or (works_on(working, at - 24h) and hour < hours.closes)
+}
+
+fn works_on(working: WorkingTime, at: Moment) -> Bool {
+  working.hours.days.has(Weekday.all[JapanTime(at).date.weekday() - 1])
+    and not working.days_off.has(day_of(at))
+}
+
+// Each bit of `pattern` says whether a day is off, from four days before the first minute.
+test "the clock runs just while its side works" (hours: WorkingHours, minute: u32, pattern: u16) {
+  first = Moment.from_ms(Int(minute) / 8 * 60_000)
+  days = List.filled_by(16, i => i).filter(i => ((pattern >> i) & 1) == 1)
+  days_off = DaysOff.of(days.map(i => DayNumber(day_of(first) + i - 4))) else never
+  clock = WorkClock(WorkingTime { hours, days_off })
+  for step in 0..10 * 24 {
+    at = first + 61m * step
+    reading = clock.clock_at(at)
+    if is_at_work(clock.time, at) {
+      expect clock.clock_at(at + 1m) == reading + 1
+      expect clock.start_at(reading) == at and clock.end_at(reading + 1) == at + 1m
+    } else {
+      expect clock.clock_at(at + 1m) == reading
+      expect clock.end_at(reading) <= at < clock.start_at(reading)
+    }
+  }
+}
