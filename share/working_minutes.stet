@@ -13,10 +13,13 @@ pub spec fn opening_date(hours: WorkingHours, minute: Int) -> Int {
 }
 
 pub spec fn is_working(working: WorkingTime, minute: Int) -> Bool {
-  is_open(working.hours, minute) and not is_off(working.days_off, opening_date(working.hours, minute))
+  is_open(working.hours, minute)
+    and not is_off(working.days_off, opening_date(working.hours, minute))
 }
 
-spec fn is_off(days_off: [DayNumber], date: Int) -> Bool { any day in days_off { day == date } }
+spec fn is_off(days_off: [DayNumber], date: Int) -> Bool {
+  any day in days_off { day == date }
+}
 
 // What the timetable's clock shows at this date's opening hour.
 pub spec fn opening_reading(hours: WorkingHours, day: Int) -> Int {
@@ -68,8 +71,11 @@ pub proof fn counts_working_minutes(working: WorkingTime, from: Int, to: Int) {
 
 pub proof fn never_runs_back(working: WorkingTime, earlier: Int, later: Int) {
   about worked(working, earlier), worked(working, later)
+
   require earlier <= later
+
   claim worked(working, earlier) <= worked(working, later)
+
   decreases later - earlier
 
   if earlier == later { return }

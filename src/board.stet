@@ -76,7 +76,7 @@ export query show(user: User, db: State, now: Now, id: Text) -> Board {
   Board {
     studio_id: viewer.studio_id,
     studio: studio.name,
-    hours: studio.hours,
+    hours: studio.time(:inking).hours,
     my_role: viewer.role,
     now: forecast.now,
     this_year: year_of(now),
@@ -145,7 +145,7 @@ fn shown_work(db: State, forecast: Forecast, side: Side, page: Int, latest: Mome
       period: Period { from: min(started.start.at, latest), to: planned.to },
       estimate,
       minutes,
-      is_overdue: forecast.studio.minutes_worked(started.start, forecast.now) > minutes,
+      is_overdue: forecast.studio.minutes_worked(side, started.start, forecast.now) > minutes,
       started_by: account.name_of(db, started.start.by),
     }
   }

@@ -13,7 +13,7 @@ export mutation start(user: User, edit db: State, edit tx: Tx, id: Text, side: S
   viewer.permit(side.action)
   check_can_start(saved, side, page)
   var own = saved.desk(side)
-  own.current = Started { page, start: viewer.studio(db).check_in(user.id, tx.now) }
+  own.current = Started { page, start: viewer.studio(db).check_in(side, user.id, tx.now) }
   viewer.save(edit db, id, saved.with_desk(side, own))
 }
 
@@ -49,7 +49,7 @@ export mutation finish(user: User, edit db: State, edit tx: Tx, id: Text, side: 
   own.done.push(Finished {
     page,
     start: started.start,
-    finish: viewer.studio(db).check_in(user.id, tx.now),
+    finish: viewer.studio(db).check_in(side, user.id, tx.now),
   })
 
   viewer.save(edit db, id, saved.with_desk(side, own))

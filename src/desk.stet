@@ -6,7 +6,7 @@ pub const undo_window = 15m
 // This spans far more than a Moment can. It lets a proof know that a sum of these can't overflow.
 pub type ClockMinutes = Int where -(1 << 40) <= it <= 1 << 40
 
-// `by` is an account's id. `punched` is what the studio's punch clock showed, and is none in a
+// `by` is an account's id. `punched` is what its side's punch clock showed, and is none in a
 // check-in that was saved before there was one.
 pub data CheckIn { by: Text, at: Moment, punched: ClockMinutes? = none }
 

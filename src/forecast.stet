@@ -104,20 +104,26 @@ fn Forecast.period_of(self, span: Span) -> Period {
   claim @is_time_of(result, span)
 
   to = @end_after(span.to)
-  Period { from: min(to, @studio.hours.start_at(@studio.hours.clock_at(@now) + span.from)), to }
+  Period {
+    from: min(
+      to,
+      @studio.inking.time.hours.start_at(@studio.inking.time.hours.clock_at(@now) + span.from),
+    ),
+    to,
+  }
 }
 
 fn Forecast.end_after(self, minutes: Int) -> Moment {
   proved require minutes >= 0
   claim @is_first_with(result, minutes)
 
-  max(@now, @studio.hours.end_at(@studio.hours.clock_at(@now) + minutes))
+  max(@now, @studio.inking.time.hours.end_at(@studio.inking.time.hours.clock_at(@now) + minutes))
 }
 
 pub fn Forecast.idle(self) -> List<Idle> {
   // A working minute is in a stretch just if it's before the end, and has no backgrounds planned.
   claim every minute: Int {
-    if is_open(@studio.hours, minute) {
+    if is_open(@studio.inking.time.hours, minute) {
       (any idle in result { covers(idle.period, minute) })
         == (0 <= @worked_by(minute) < schedule.end_of(@slots)
           and not schedule.is_busy(@slots, @worked_by(minute)))
@@ -163,7 +169,8 @@ pub fn Forecast.outlook(self) -> Outlook {
     has_guesses: @slots.any(
       slot => inking.lacks_estimate(slot.page) or backgrounds.lacks_estimate(slot.page)
     ),
-    spare_minutes: @studio.hours.clock_at(deadline) - @studio.hours.clock_at(finish),
+    spare_minutes: @studio.inking.time.hours.clock_at(deadline)
+      - @studio.inking.time.hours.clock_at(finish),
     page_count,
     inked_count: inking.done.size,
     finished_count: backgrounds.done.size,
@@ -178,7 +185,7 @@ spec fn covers(period: Period, minute: Int) -> Bool {
 
 // How many working minutes there are from now until this one.
 spec fn Forecast.worked_by(self, minute: Int) -> Int {
-  reading(@studio.hours, minute) - reading(@studio.hours, minute_of(@now))
+  reading(@studio.inking.time.hours, minute) - reading(@studio.inking.time.hours, minute_of(@now))
 }
 
 // Whether this is the first moment by which so many minutes have been worked.
@@ -197,7 +204,7 @@ spec fn Forecast.is_time_of(self, period: Period, span: Span) -> Bool {
     and @worked_by(minute_of(period.from)) == span.from
     and @is_first_with(period.to, span.to)
     and every minute: Int {
-      if is_open(@studio.hours, minute) {
+      if is_open(@studio.inking.time.hours, minute) {
         covers(period, minute) == (span.from <= @worked_by(minute) < span.to)
       }
     }

@@ -6,6 +6,7 @@ import server/private_rows { Private }
 import server/saved_state
 import ../share/hours { Estimate }
 import ../share/working_hours { WorkingHours }
+import ../share/working_time { WorkingTime }
 import ./access
 import ./board { Board, Progress, Work }
 import ./chapter { PageCount }
@@ -14,6 +15,7 @@ import ./check_ins { Undoable }
 import ./pages { EstimateChange }
 import ./plain_studio { PlainPlan, PlainStudio }
 import ./state { State }
+import ./studio { PunchClock }
 import ./studios { Settings }
 
 type Pick = Int where 0 <= it <= 6
@@ -51,7 +53,9 @@ const deadline = Moment.from_ms(1_800_200_000_000)
 
 fn History.new(page_count: PageCount, hours: WorkingHours) -> History {
   var db = State {}
-  db.studios.insert("s", Private("s", Studio { name: "Harbor Lights", hours }))
+  both = PunchClock { time: WorkingTime { hours } }
+  saved = Studio { name: "Harbor Lights", inking: both, backgrounds: both, first_hours: hours }
+  db.studios.insert("s", Private("s", saved))
   db.team.insert(("s", worker(:inking)), :artist)
   db.team.insert(("s", worker(:backgrounds)), :assistant)
   opened = Chapter { title: "One", page_count, first_deadline: deadline, deadline }
@@ -331,7 +335,9 @@ test "a thousand changes of hours save no more than one does" {
 
   history.change_hours(WorkingHours {})
   history.expect_board()
-  expect Studio { ..history.studio(), clock_offset: 0 } == studio and history.chapter() == chapter
+  var last = history.studio()
+  (last.inking.offset, last.backgrounds.offset) = (0, 0)
+  expect last == studio and history.chapter() == chapter
 }
 
 test "the longest chapter follows the model from its first check-in to its last" {

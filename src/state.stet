@@ -3,7 +3,7 @@ import server/members
 import server/private_rows { Private }
 import server/saved_state
 import server/store
-import ../share/roles { Role }
+import ../share/roles { Role, Side }
 import ./chapter { Chapter }
 import ./chapter_rules
 import ./desk { CheckIn, Desk }
@@ -121,8 +121,10 @@ pub State is saved_state.Stored {
     // Check-ins are never rewritten, so these are all that the time worked on a page depends on.
     same_work = studios.all_changes(before.studios, (_, old_row, new_row) => {
       (some(was), some(now)) = (old_row, new_row) else return true
-      opened(now).punch_clock(tx.now) == opened(was).punch_clock(tx.now)
-        and opened(now).original_hours() == opened(was).original_hours()
+      (earlier, later) = (opened(was), opened(now))
+      later.punch_clock(:inking, tx.now) == earlier.punch_clock(:inking, tx.now)
+        and later.punch_clock(:backgrounds, tx.now) == earlier.punch_clock(:backgrounds, tx.now)
+        and later.first_hours == earlier.first_hours
     })
 
     kept_same_work = tx.keeps_rule("new hours don't change the time already worked", same_work)
@@ -231,10 +233,15 @@ pub State is saved_state.Stored {
 
     signed = chapters.all_changes(before.chapters, (_, old_row, new_row) => {
       (some(was), some(now)) = (old_row, new_row) else return true
-      punched = studios.get(was.owner).map(row => opened(row).punch_clock(tx.now))
-      made = CheckIn { by: tx.user_id, at: tx.now, punched }
-      chapter_rules.new_check_ins_are(made, opened(was).inking, opened(now).inking)
-        and chapter_rules.new_check_ins_are(made, opened(was).backgrounds, opened(now).backgrounds)
+      own_studio = studios.get(was.owner).map(row => opened(row))
+      is_signed(own_studio, :inking, opened(was).inking, opened(now).inking, tx)
+        and is_signed(
+          own_studio,
+          :backgrounds,
+          opened(was).backgrounds,
+          opened(now).backgrounds,
+          tx,
+        )
     })
 
     kept_signed = tx.keeps_rule("a check-in has its real author and time", signed)
@@ -285,6 +292,12 @@ pub State is saved_state.Stored {
 fn State.may_join(self, studio_id: Str, person_id: Str, role: Role) -> Bool {
   if role is :artist { return not @studios.has(studio_id) }
   @invitations.get((studio_id, @email_of(person_id))) is some(offered) and offered == role
+}
+
+// Each of the side's new check-ins has the caller, the time, and that side's punch clock's reading.
+fn is_signed(own_studio: Studio?, side: Side, was: Desk, now: Desk, tx: saved_state.Tx) -> Bool {
+  punched = own_studio.map(it => it.punch_clock(side, tx.now))
+  chapter_rules.new_check_ins_are(CheckIn { by: tx.user_id, at: tx.now, punched }, was, now)
 }
 
 // Tests each chapter that was edited, given the role that `user_id` has in its studio.

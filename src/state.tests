@@ -1,9 +1,8 @@
 // These tests break each rule in `State.rules` on purpose. The mutations never do, so nothing else
 // would notice if a rule were weakened or removed.
-import ../share/roles { Side }
 import ../share/working_hours { WorkingHours }
 import ./desk { Finished, Started }
-import ./studio { StudioName }
+import ./studio { PunchClock, StudioName }
 
 // Aoi is the artist of studio "s", where Ken assists and Emi edits. Mal is invited to edit too.
 fn sample_state() -> State {
@@ -100,10 +99,13 @@ fn may_save(later: Duration, changed: Studio) -> Bool {
 
 test "new hours don't change the time already worked" {
   usual = Studio { name: "Harbor Lights" }
-  changed = usual.with_hours(WorkingHours { opens: 0, closes: 0 }, Moment.epoch() + 20h)
+  round_the_clock = WorkingHours { opens: 0, closes: 0 }
+  changed = usual.with_hours(each(Side.inking, :backgrounds), round_the_clock, Moment.epoch() + 20h)
   expect may_save(20h, changed)
-  expect not may_save(20h, Studio { ..changed, clock_offset: 0 })
-  expect not may_save(20h, Studio { ..changed, first_hours: none })
+  var reset = copy changed
+  (reset.inking.offset, reset.backgrounds.offset) = (0, 0)
+  expect not may_save(20h, reset)
+  expect not may_save(20h, Studio { ..changed, first_hours: round_the_clock })
 
   // That would have the new hours apply from a minute ago.
   expect not may_save(20h + 1m, changed)
@@ -231,8 +233,9 @@ test "only the artist changes a chapter's details" {
   expect not may_edit(other, it => it.notes[1] = "Rain")
 }
 
+// The sample's two punch clocks agree.
 fn made_by(user_id: Str, later: Duration = 0s) -> CheckIn {
-  Studio { name: "Harbor Lights" }.check_in(user_id, Moment.epoch() + later)
+  Studio { name: "Harbor Lights" }.check_in(:inking, user_id, Moment.epoch() + later)
 }
 
 fn finish_current(edit own: Desk, finish: CheckIn) {
@@ -323,6 +326,19 @@ test "a check-in has the punch clock's real reading" {
   expect not may_edit("aoi", 3h, it => finish_current(edit it.inking, forged))
   rewritten = Started { page: 4, start: CheckIn { ..long_ago, punched: 0 } }
   expect not may_edit("aoi", it => it.inking.current = rewritten)
+}
+
+test "a check-in has its own side's reading, and not the other's" {
+  apart = Studio { name: "Harbor Lights", backgrounds: PunchClock { offset: 7 } }
+  var before = sample_state(), edited = sample_chapter()
+  before.studios.put("s", Private("s", apart))
+  (id, side) = each(("aoi", Side.inking), ("ken", Side.backgrounds))
+  read_from = each(Side.inking, :backgrounds)
+  var own = edited.desk(side)
+  finish_current(edit own, apart.check_in(read_from, id, Moment.epoch()))
+  changed = Private("s", edited.with_desk(side, own))
+  expect is_allowed_from(before, id, 0s, db => db.chapters.put("c", copy changed))
+    == (read_from == side)
 }
 
 test "finished work keeps its estimate" {

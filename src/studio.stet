@@ -1,63 +1,136 @@
-// A studio as it's saved, with the clock that measures how long a page has been worked on.
+// A studio as it's saved, with the clocks that measure how long a page has been worked on.
 //
-// Like a punch clock, it's read at each check-in. It runs while the studio is open, and carries on
-// from the same reading when the hours change. So no list of earlier hours is needed.
-import ../share/open_minutes { is_open, minute_of }
+// Each side has a punch clock, which is read at its check-ins. It runs while that side works, and
+// carries on from the same reading when its hours or days off change. So no list of earlier hours
+// is needed.
+import server/store
+import ../share/open_minutes { minute_of }
+import ../share/roles { Side }
 import ../share/working_hours { WorkingHours }
+import ../share/working_minutes { is_working }
+import ../share/working_time { WorkClock, WorkingTime }
 import ./desk { CheckIn, ClockMinutes }
 
 pub type StudioName = Text
   where not it.is_blank() and it.char_count() <= 60, "Enter a name of up to 60 characters."
 
+// It's `offset` minutes ahead of the work clock for `time`.
+pub data PunchClock { time: WorkingTime = WorkingTime {}, offset: ClockMinutes = 0 }
+
+fn PunchClock.reading(self, at: Moment) -> Int { WorkClock(@time).clock_at(at) + @offset }
+
 pub data Studio {
   name: StudioName,
-  hours: WorkingHours = WorkingHours {},
-  clock_offset: ClockMinutes = 0,     // The punch clock is this far ahead of `hours.clock_at`.
-  first_hours: WorkingHours? = none,  // This is none until the settings are first saved.
+  inking: PunchClock = PunchClock {},
+  backgrounds: PunchClock = PunchClock {},
+
+  // A check-in that was saved with no reading is taken to have been made under these.
+  first_hours: WorkingHours = WorkingHours {},
 }
 
-pub fn Studio.punch_clock(self, at: Moment) -> Int { @hours.clock_at(at) + @clock_offset }
-
-pub fn Studio.check_in(self, by: Str, at: Moment) -> CheckIn {
-  claim @punched_at(result) == @punch_clock(at) and @minutes_worked(result, at) == 0
-
-  CheckIn { by, at, punched: @punch_clock(at) }
+fn Studio.clock(self, side: Side) -> PunchClock {
+  match side {
+    :inking => @inking
+    :backgrounds => @backgrounds
+  }
 }
 
-// A check-in that was saved with no reading is taken to have been made under these.
-pub fn Studio.original_hours(self) -> WorkingHours { @first_hours else @hours }
+pub fn Studio.time(self, side: Side) -> WorkingTime { @clock(side).time }
+
+pub fn Studio.punch_clock(self, side: Side, at: Moment) -> Int { @clock(side).reading(at) }
+
+pub fn Studio.check_in(self, side: Side, by: Str, at: Moment) -> CheckIn {
+  claim @punched_at(result) == @punch_clock(side, at) and @minutes_worked(side, result, at) == 0
+
+  CheckIn { by, at, punched: @punch_clock(side, at) }
+}
 
 fn Studio.punched_at(self, made: CheckIn) -> Int {
-  made.punched else @original_hours().clock_at(made.at)
+  made.punched else @first_hours.clock_at(made.at)
 }
 
-// The working minutes since `start`. That's never negative, even if the server's clock is set back.
-pub fn Studio.minutes_worked(self, start: CheckIn, now: Moment) -> Size {
-  max(0, @punch_clock(now) - @punched_at(start))
+// The side's working minutes since `start`. That's never negative, even if the server's clock is
+// set back.
+pub fn Studio.minutes_worked(self, side: Side, start: CheckIn, now: Moment) -> Size {
+  max(0, @punch_clock(side, now) - @punched_at(start))
 }
 
-// The new hours apply from the minute that `now` is in.
-pub fn Studio.with_hours(self, hours: WorkingHours, now: Moment) -> Studio {
-  claim result.hours == hours and result.name == @name
-  claim every start: CheckIn {
-    result.minutes_worked(start, now) == @minutes_worked(start, now)
+// The side's new working time applies from the minute that `now` is in.
+pub fn Studio.with_time(self, side: Side, working: WorkingTime, now: Moment) -> Studio {
+  claim result.name == @name and result.time(side) == working
+  claim every other: Side { other == side or result.clock(other) == @clock(other) }
+  claim every any_side: Side {
+    every start: CheckIn {
+      result.minutes_worked(any_side, start, now) == @minutes_worked(any_side, start, now)
+    }
   }
 
+  offset = @punch_clock(side, now) - WorkClock(working).clock_at(now)
+  match side {
+    :inking => Studio { ..self, inking: PunchClock { time: working, offset } }
+    :backgrounds => Studio { ..self, backgrounds: PunchClock { time: working, offset } }
+  }
+}
+
+pub fn Studio.with_hours(self, side: Side, hours: WorkingHours, now: Moment) -> Studio {
+  @with_time(side, WorkingTime { ..@time(side), hours }, now)
+}
+
+// With the claims on `check_in` and `with_time`, this says that a minute counts just if its side
+// was working, by the hours and days off in force at that minute.
+pub proof fn adds_working_minutes(
+  studio: Studio,
+  side: Side,
+  start: CheckIn,
+  from: Moment,
+  to: Moment,
+) {
+  require from <= to and studio.punched_at(start) <= studio.punch_clock(side, from)
+  claim studio.minutes_worked(side, start, to)
+    == studio.minutes_worked(side, start, from) + range_list(minute_of(from), minute_of(to))
+      .count(minute => is_working(studio.time(side), minute))
+
+  working_minutes.counts_working_minutes(studio.time(side), minute_of(from), minute_of(to))
+}
+
+// ## Studios that were saved with one timetable
+
+pub Studio is store.Row {
+  version = 2
+
+  fn upgrade(take old: StudioV1) -> Studio { with_two_clocks(old) }
+}
+
+data StudioV1 {
+  name: StudioName,
+  hours: WorkingHours = WorkingHours {},
+  clock_offset: ClockMinutes = 0,
+  first_hours: WorkingHours? = none,  // This was none until the settings were first saved.
+}
+
+pub StudioV1 is store.Row
+
+fn with_two_clocks(was: StudioV1) -> Studio {
+  claim every side: Side { result.time(side) == WorkingTime { hours: was.hours } }
+  claim every side: Side {
+    every start: CheckIn {
+      every now: Moment {
+        result.minutes_worked(side, start, now) == was.minutes_worked(start, now)
+      }
+    }
+  }
+
+  both = PunchClock { time: WorkingTime { hours: was.hours }, offset: was.clock_offset }
   Studio {
-    ..self,
-    hours,
-    clock_offset: @punch_clock(now) - hours.clock_at(now),
-    first_hours: @original_hours(),
+    name: was.name,
+    inking: both,
+    backgrounds: both,
+    first_hours: was.first_hours else was.hours,
   }
 }
 
-// With the claims on `check_in` and `with_hours`, this says that a minute counts just if the hours
-// in force at that minute were open.
-pub proof fn adds_open_minutes(studio: Studio, start: CheckIn, from: Moment, to: Moment) {
-  require from <= to and studio.punched_at(start) <= studio.punch_clock(from)
-  claim studio.minutes_worked(start, to)
-    == studio.minutes_worked(start, from)
-      + range_list(minute_of(from), minute_of(to)).count(minute => is_open(studio.hours, minute))
-
-  open_minutes.counts_open_minutes(studio.hours, minute_of(from), minute_of(to))
+// As the earlier release worked it out.
+spec fn StudioV1.minutes_worked(self, start: CheckIn, now: Moment) -> Int {
+  punched = start.punched else (@first_hours else @hours).clock_at(start.at)
+  max(0, @hours.clock_at(now) + @clock_offset - punched)
 }

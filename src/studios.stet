@@ -56,7 +56,9 @@ export mutation start(user: User, edit db: State, edit tx: Tx, name: StudioName)
 
 pub data Settings { name: StudioName, hours: WorkingHours }
 
-fn Settings.new(studio: Studio) -> Settings { Settings { name: studio.name, hours: studio.hours } }
+fn Settings.new(studio: Studio) -> Settings {
+  Settings { name: studio.name, hours: studio.time(:inking).hours }
+}
 
 pub data OpenedStudio { settings: Settings, my_role: Role }
 
@@ -76,7 +78,9 @@ export mutation change(
   viewer.permit(:run_studio)
   saved = viewer.studio(db)
   settings = edited.over(Settings(saved))
-  changed = Studio { ..saved.with_hours(settings.hours, tx.now), name: settings.name }
+  changed = Studio { ..saved, name: settings.name }
+    .with_hours(:inking, settings.hours, tx.now)
+    .with_hours(:backgrounds, settings.hours, tx.now)
   db.studios.put(studio_id, Private(studio_id, changed))
   settings
 }

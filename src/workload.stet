@@ -1,5 +1,6 @@
 // How much work a chapter has left, from its estimates and check-ins.
 import ../share/hours { minutes_in }
+import ../share/roles { Side }
 import ./chapter { Chapter }
 import ./chapter_rules { is_sound }
 import ./desk { Desk }
@@ -36,12 +37,13 @@ pub fn guess(own: Desk, page_count: Int) -> Minutes {
   if count == 0 { first_guess } else { total / count }
 }
 
-fn minutes_left(own: Desk, page_count: Int, page: Int, studio: Studio, now: Moment) -> Minutes {
+fn minutes_left(chapter: Chapter, side: Side, page: Int, studio: Studio, now: Moment) -> Minutes {
+  own = if side is :inking { chapter.inking } else { chapter.backgrounds }
   if own.has_finished(page) { return 0 }
-  expected = expected_minutes(own, page_count, page)
+  expected = expected_minutes(own, chapter.page_count, page)
   started = own.current else return expected
   if started.page != page { return expected }
-  spent = studio.minutes_worked(started.start, now)
+  spent = studio.minutes_worked(side, started.start, now)
   if spent <= expected { expected - spent } else { overrun_allowance }
 }
 
@@ -96,8 +98,8 @@ pub fn job_for(chapter: Chapter, page: Int, studio: Studio, now: Moment) -> Job 
 
   Job {
     page,
-    inking: minutes_left(chapter.inking, chapter.page_count, page, studio, now),
-    backgrounds: minutes_left(chapter.backgrounds, chapter.page_count, page, studio, now),
+    inking: minutes_left(chapter, :inking, page, studio, now),
+    backgrounds: minutes_left(chapter, :backgrounds, page, studio, now),
   }
 }
 
