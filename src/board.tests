@@ -227,7 +227,7 @@ test "a rival artist and someone who has left can't tell that a chapter exists" 
 // ## Through the page
 
 // Each bar in one lane of one day, as its label, left edge and width. The first day is 1.
-fn bars(tab: BrowserTab, day: Int, side: Side) -> List<Text> {
+pub fn bars(tab: BrowserTab, day: Int, side: Side) -> List<Text> {
   lane = ".day:nth-child({day + 1}) .lane-{side.name}"
   var found = List<Text>()
   for i, label in tab.texts(css("{lane} .bar")) {
@@ -267,13 +267,7 @@ test "at night the timeline begins with the next working day, and skips days off
   play(() => {
     crew = new_crew()
     id = textbook_chapter(crew)
-    usual = crew.artist.send(Server.studios.one(crew.studio)).settings
-    fewer = studios.Settings {
-      ..usual,
-      hours: WorkingHours { days: [:monday, :wednesday, :friday] },
-    }
-
-    _ = crew.artist.send(Server.studios.change(crew.studio, calls.Edit.of(usual, fewer)))
+    studios.set_hours(crew, WorkingHours { days: [:monday, :wednesday, :friday] })
     wait(5h)
     tab = crew.editor.open_tab("/chapters/{id}")
     expect tab.texts(css(".date")) == ["Wed 3 Mar", "Fri 5 Mar", "Mon 8 Mar"]
@@ -290,7 +284,6 @@ test "whatever the hours, the timeline's deadline reads as the real date and tim
   play(() => {
     crew = new_crew()
     id = textbook_chapter(crew)
-    usual = crew.artist.send(Server.studios.one(crew.studio)).settings
     hours = each(
       WorkingHours {},
       WorkingHours { opens: 13, closes: 3 },
@@ -298,8 +291,7 @@ test "whatever the hours, the timeline's deadline reads as the real date and tim
       WorkingHours { days: [:monday, :tuesday, :friday] },
     )
 
-    changed = calls.Edit.of(usual, studios.Settings { ..usual, hours })
-    _ = crew.artist.send(Server.studios.change(crew.studio, changed))
+    studios.set_hours(crew, hours)
     tab = crew.editor.open_tab("/chapters/{id}")
     var due = chapters.in_march(4, 18)
     for (day, hour) in [(2, 15), (2, 23), (3, 0), (3, 2), (3, 9), (3, 10), (4, 9), (4, 22)] {

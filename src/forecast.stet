@@ -1,10 +1,12 @@
 // A chapter's plan, in real dates and times.
-import ../share/open_minutes { is_open, is_whole_minute, minute_of, reading }
+import ../share/open_minutes { is_whole_minute, minute_of }
 import ../share/roles { Side }
+import ../share/working_minutes { is_working }
 import ./chapter { Chapter }
 import ./chapter_rules { is_sound }
 import ./johnson
 import ./schedule { Slot, Span }
+import ./stopwatch { Stopwatch, Stopwatches }
 import ./studio { Studio }
 import ./workload { Workload }
 
@@ -20,7 +22,7 @@ pub data Outlook {
   finish: Moment,  // This is projected until the chapter is finished.
   is_finished: Bool,
   has_guesses: Bool,   // Some work that's left has no estimate.
-  spare_minutes: Int,  // These are working minutes, and negative if it's late.
+  spare_minutes: Int,  // These are the assistants' working minutes, and negative if it's late.
   page_count: Int,
   inked_count: Int,
   finished_count: Int,
@@ -30,10 +32,13 @@ pub type Forecast {
   pub readonly chapter: Chapter,
   pub readonly studio: Studio,
   pub readonly now: Moment,
+  watches: Stopwatches,
   left: Workload,
   slots: List<Slot>,
 }
-  claim is_whole_minute(@now)
+  claim is_whole_minute(@now) and @watches.artist.now == @now
+  claim @watches.artist.time() == @studio.time(:inking)
+  claim @watches.assistants.time() == @studio.time(:backgrounds)
   claim @left == workload.of(@chapter, @studio, @now)
   claim every job in @left.waiting { job == workload.job_for(@chapter, job.page, @studio, @now) }
   claim johnson.is_by_number(@left.waiting)
@@ -41,11 +46,11 @@ pub type Forecast {
     (any job in @left.waiting { job.page == page })
       == (1 <= page <= @chapter.page_count and not @chapter.inking.has_started(page))
   }
-  claim @slots == schedule.plan(@left.started, @left.waiting)
+  claim @slots == schedule.plan(@left.started, @left.waiting, @watches)
   claim schedule.is_one_at_a_time(@slots) and schedule.runs_forward(@slots)
-  claim schedule.has_no_needless_wait(@slots)
+  claim schedule.has_no_needless_wait(@slots, @watches)
   claim every slot in @slots {
-    0 <= slot.inking.from <= slot.inking.to <= slot.backgrounds.from
+    0 <= slot.inking.from <= slot.inking.to and schedule.is_inked_first(slot, @watches)
   }
   claim workload.is_queue_of(@chapter, pages_of(@slots[..@left.started.size]))
   claim if is_sound(@chapter) {
@@ -61,7 +66,13 @@ pub fn Forecast.new(chapter: Chapter, studio: Studio, exact_now: Moment) -> Fore
   // In whole minutes, so that an open screen is only sent a new plan once a minute.
   now = Moment.from_ms(exact_now.ms().floor_div(60_000) * 60_000)
   left = workload.of(chapter, studio, now)
-  Forecast { chapter, studio, now, slots: schedule.plan(left.started, left.waiting), left }
+  watches = Stopwatches {
+    artist: Stopwatch(studio.time(:inking), now),
+    assistants: Stopwatch(studio.time(:backgrounds), now),
+  }
+
+  slots = schedule.plan(left.started, left.waiting, watches)
+  Forecast { chapter, studio, now, watches, left, slots }
 }
 
 // Every page: those that the artist has started, and then the rest as they should be inked.
@@ -95,47 +106,43 @@ pub fn Forecast.period(self, side: Side, page: Int) -> Period {
   claim @is_planned(side, page, result)
 
   slot = @slots.first_where(it => it.page == page) else panic("every unfinished page has a slot")
-  @period_of(if side is :inking { slot.inking } else { slot.backgrounds })
-}
-
-// Work that takes no time stays at the end of its day, and doesn't move to the next morning.
-fn Forecast.period_of(self, span: Span) -> Period {
-  proved require 0 <= span.from <= span.to
-  claim @is_time_of(result, span)
-
-  to = @end_after(span.to)
-  Period {
-    from: min(
-      to,
-      @studio.inking.time.hours.start_at(@studio.inking.time.hours.clock_at(@now) + span.from),
-    ),
-    to,
+  match side {
+    :inking => period_of(slot.inking, @watches.artist, @now)
+    :backgrounds => period_of(slot.backgrounds, @watches.assistants, slot.inked)
   }
 }
 
-fn Forecast.end_after(self, minutes: Int) -> Moment {
-  proved require minutes >= 0
-  claim @is_first_with(result, minutes)
+fn period_of(span: Span, watch: Stopwatch, ready: Moment) -> Period {
+  proved require is_whole_minute(ready)
+    and watch.worked_by(minute_of(ready)) <= span.from <= span.to
+  claim is_time_of(result, span, watch, ready)
 
-  max(@now, @studio.inking.time.hours.end_at(@studio.inking.time.hours.clock_at(@now) + minutes))
+  to = watch.end_after(span.to, ready)
+  Period { from: min(to, watch.start_after(span.from)), to }
 }
 
 pub fn Forecast.idle(self) -> List<Idle> {
-  // A working minute is in a stretch just if it's before the end, and has no backgrounds planned.
+  spec assistants = @watches.assistants
+
+  // A minute that the assistants work is in a stretch just if it's before the end, and has no
+  // backgrounds planned.
   claim every minute: Int {
-    if is_open(@studio.inking.time.hours, minute) {
+    if is_working(@studio.time(:backgrounds), minute) {
       (any idle in result { covers(idle.period, minute) })
-        == (0 <= @worked_by(minute) < schedule.end_of(@slots)
-          and not schedule.is_busy(@slots, @worked_by(minute)))
+        == (0 <= assistants.worked_by(minute) < schedule.end_of(@slots)
+          and not schedule.is_busy(@slots, assistants.worked_by(minute)))
     }
   }
 
+  // No minute that they're off is counted.
   claim every idle in result {
-    idle.minutes == @worked_by(minute_of(idle.period.to)) - @worked_by(minute_of(idle.period.from))
+    idle.minutes
+      == assistants.worked_by(minute_of(idle.period.to))
+        - assistants.worked_by(minute_of(idle.period.from))
   }
 
   schedule.idle_stretches(@slots).map(span => Idle {
-    period: @period_of(span),
+    period: period_of(span, @watches.assistants, @now),
     minutes: span.length(),
     waiting_for: @slots.first_where(
       it => it.backgrounds.from == span.to and it.backgrounds.length() > 0
@@ -143,13 +150,26 @@ pub fn Forecast.idle(self) -> List<Idle> {
   })
 }
 
-// How much later it would finish if the waiting pages were inked by their numbers.
+// How much later it would finish if the waiting pages were inked by their numbers, in the
+// assistants' working minutes. That can be negative, if the two sides work at different times.
 pub fn Forecast.minutes_saved(self) -> Int {
-  schedule.end_of(schedule.lay_out(@left.started + @left.waiting)) - schedule.end_of(@slots)
+  by_numbers = schedule.lay_out(@left.started + @left.waiting, @watches)
+  schedule.end_of(by_numbers) - schedule.end_of(@slots)
+}
+
+// When the last inking is planned to end. The chapter ends then, if it leaves no backgrounds.
+fn Forecast.all_inked(self) -> Moment {
+  claim every slot in @slots { slot.inked <= result }
+  claim result == @now or any slot in @slots { slot.inked == result }
+
+  @slots.last()?.inked else @now
 }
 
 pub fn Forecast.outlook(self) -> Outlook {
-  claim if not result.is_finished { @is_first_with(result.finish, schedule.end_of(@slots)) }
+  claim if not result.is_finished {
+    @watches.assistants.is_first_with(result.finish, schedule.end_of(@slots), @all_inked())
+  }
+
   claim if is_sound(@chapter) {
     result.is_finished
       == every page in 1..=@chapter.page_count { @chapter.backgrounds.has_finished(page) }
@@ -157,11 +177,12 @@ pub fn Forecast.outlook(self) -> Outlook {
 
   claim result.deadline == @chapter.deadline
   claim result.spare_minutes
-    == @worked_by(minute_of(result.deadline)) - @worked_by(minute_of(result.finish))
+    == @watches.assistants.worked_by(minute_of(result.deadline))
+      - @watches.assistants.worked_by(minute_of(result.finish))
 
   Chapter { deadline, page_count, inking, backgrounds, .. } = @chapter
   finished_at = if @slots.is_empty() { backgrounds.done.last()?.finish.at } else { none }
-  finish = finished_at else @end_after(schedule.end_of(@slots))
+  finish = finished_at else @watches.assistants.end_after(schedule.end_of(@slots), @all_inked())
   Outlook {
     deadline,
     finish,
@@ -169,8 +190,8 @@ pub fn Forecast.outlook(self) -> Outlook {
     has_guesses: @slots.any(
       slot => inking.lacks_estimate(slot.page) or backgrounds.lacks_estimate(slot.page)
     ),
-    spare_minutes: @studio.inking.time.hours.clock_at(deadline)
-      - @studio.inking.time.hours.clock_at(finish),
+    spare_minutes: @watches.assistants.minutes_to(deadline)
+      - @watches.assistants.minutes_to(finish),
     page_count,
     inked_count: inking.done.size,
     finished_count: backgrounds.done.size,
@@ -183,34 +204,23 @@ spec fn covers(period: Period, minute: Int) -> Bool {
   minute_of(period.from) <= minute < minute_of(period.to)
 }
 
-// How many working minutes there are from now until this one.
-spec fn Forecast.worked_by(self, minute: Int) -> Int {
-  reading(@studio.inking.time.hours, minute) - reading(@studio.inking.time.hours, minute_of(@now))
-}
-
-// Whether this is the first moment by which so many minutes have been worked.
-spec fn Forecast.is_first_with(self, at: Moment, minutes: Int) -> Bool {
-  is_whole_minute(at)
-    and @now <= at
-    and @worked_by(minute_of(at)) == minutes
-    and every minute: Int {
-      if minute_of(@now) <= minute < minute_of(at) { @worked_by(minute) < minutes }
-    }
-}
-
-spec fn Forecast.is_time_of(self, period: Period, span: Span) -> Bool {
+// The period has just the span's working minutes, and doesn't begin before it's `ready`.
+spec fn is_time_of(period: Period, span: Span, watch: Stopwatch, ready: Moment) -> Bool {
   is_whole_minute(period.from)
-    and @now <= period.from <= period.to
-    and @worked_by(minute_of(period.from)) == span.from
-    and @is_first_with(period.to, span.to)
+    and ready <= period.from <= period.to
+    and watch.worked_by(minute_of(period.from)) == span.from
+    and watch.is_first_with(period.to, span.to, ready)
     and every minute: Int {
-      if is_open(@studio.inking.time.hours, minute) {
-        covers(period, minute) == (span.from <= @worked_by(minute) < span.to)
+      if is_working(watch.time(), minute) {
+        covers(period, minute) == (span.from <= watch.worked_by(minute) < span.to)
       }
     }
 }
 
 pub spec fn Forecast.is_planned(self, side: Side, page: Int, period: Period) -> Bool {
   slot = @slots.first_where(it => it.page == page) else return false
-  @is_time_of(period, if side is :inking { slot.inking } else { slot.backgrounds })
+  match side {
+    :inking => is_time_of(period, slot.inking, @watches.artist, @now)
+    :backgrounds => is_time_of(period, slot.backgrounds, @watches.assistants, slot.inked)
+  }
 }

@@ -42,7 +42,7 @@ type Event =
   | finish(Side, Pick)
   | undo(Side)
   | resize(Length)
-  | change_hours(WorkingHours)
+  | change_hours(Timetables)
   | pass(u8)
   | pass_minutes(Length)
   | set_clock_back(Length)
@@ -51,11 +51,21 @@ type History { db: State, model: PlainStudio }
 
 const deadline = Moment.from_ms(1_800_200_000_000)
 
-fn History.new(page_count: PageCount, hours: WorkingHours) -> History {
+// The assistants have the artist's hours, unless they have their own.
+data Timetables { artist: WorkingHours, assistants: WorkingHours? = none }
+
+fn Timetables.by_side(self) -> List<WorkingHours> { [copy @artist, @assistants else @artist] }
+
+fn History.new(page_count: PageCount, timetables: Timetables) -> History {
   var db = State {}
-  both = PunchClock { time: WorkingTime { hours } }
-  saved = Studio { name: "Harbor Lights", inking: both, backgrounds: both, first_hours: hours }
-  db.studios.insert("s", Private("s", saved))
+  hours = timetables.by_side()
+  db.studios.insert("s", Private("s", Studio {
+    name: "Harbor Lights",
+    inking: PunchClock { time: WorkingTime { hours: hours[0] } },
+    backgrounds: PunchClock { time: WorkingTime { hours: hours[1] } },
+    first_hours: hours[0],
+  }))
+
   db.team.insert(("s", worker(:inking)), :artist)
   db.team.insert(("s", worker(:backgrounds)), :assistant)
   opened = Chapter { title: "One", page_count, first_deadline: deadline, deadline }
@@ -124,9 +134,13 @@ fn History.resize(edit self, page_count: Length) {
   expect is_saved == @model.resize(page_count)
 }
 
-fn History.change_hours(edit self, hours: WorkingHours) {
-  was = Settings { name: "Harbor Lights", hours: @model.hours }
-  edited = Edit.of(was, Settings { ..was, hours })
+fn settings_with(hours: [WorkingHours]) -> Settings {
+  Settings { name: "Harbor Lights", inking_hours: hours[0], backgrounds_hours: hours[1] }
+}
+
+fn History.change_hours(edit self, timetables: Timetables) {
+  hours = timetables.by_side()
+  edited = Edit.of(settings_with(@model.hours), settings_with(hours))
   is_saved =
     @saves(:inking, (user, db, tx) => { _ = studios.change(user, edit db, edit tx, "s", edited) })
   expect is_saved
@@ -168,7 +182,10 @@ fn expect_sound(forecast: Forecast) {
   expect forecast.order().sorted() == List.filled_by(page_count, i => i + 1)
   expect forecast.order().starts_with(chapter.inking.started_pages())
   expect outlook.is_finished == (chapter.backgrounds.done.size == page_count)
-  expect forecast.minutes_saved() >= 0
+  if forecast.studio.time(:inking) == forecast.studio.time(:backgrounds) {
+    expect forecast.minutes_saved() >= 0
+  }
+
   for page in 1..=page_count {
     if chapter.backgrounds.has_finished(page) { continue }
     backgrounds = forecast.period(:backgrounds, page)
@@ -182,7 +199,7 @@ fn expect_sound(forecast: Forecast) {
 
 test "whatever happens, each page is planned once, and inked before its backgrounds" (
   page_count: Length,
-  hours: WorkingHours,
+  hours: Timetables,
   events: List<Event>,
 ) {
   var history = History(page_count, hours)
@@ -206,13 +223,9 @@ fn History.expect_work(self, shown: Work, plan: PlainPlan, side: Side, page: Int
   // A check-in takes the place of the planned time, and is drawn no later than what followed it.
   log = Side.all[Int(side)..].flat_map(each_side => @model.desk(each_side).log)
   onward = log.filter(entry => entry.0 == page).map(entry => entry.1) + [@model.now.round_down(1m)]
-  (from, to) = plan.span(side, page)
+  (from, to) = plan.period(side, page)
   for i, (at, planned) in [(shown.period.from, from), (shown.period.to, to)] {
-    if i < times.size {
-      expect at == onward[i..].min()
-    } else {
-      expect @model.minutes_to(at) == planned
-    }
+    expect some(at) == if i < times.size { onward[i..].min() } else { some(planned) }
   }
 }
 
@@ -225,10 +238,10 @@ fn History.expect_outlook(self, outlook: Outlook, plan: PlainPlan) {
   if outlook.is_finished {
     expect outlook.finish == model.desk(:backgrounds).log.last()?.1
   } else {
-    expect model.minutes_to(outlook.finish) == plan.end
+    expect outlook.finish == plan.end
   }
 
-  expect outlook.spare_minutes == model.minutes_to(deadline) - model.minutes_to(outlook.finish)
+  expect outlook.spare_minutes == model.minutes_between(:backgrounds, outlook.finish, deadline)
   expect outlook.has_guesses == Side.all.any(side => model.pages().any(page => {
     model.desk(side).check_ins(page) < 2 and not model.desk(side).estimates.has(page)
   }))
@@ -243,12 +256,10 @@ fn History.expect_board(self) {
     @expect_work(page.backgrounds, plan, :backgrounds, page.number)
   }
 
-  waits = shown.idle.map(
-    it => (model.minutes_to(it.period.from), model.minutes_to(it.period.to), it.waiting_for)
-  )
+  waits = shown.idle.map(it => (it.period.from, it.period.to, it.minutes, it.waiting_for))
   expect waits == plan.waits
-  expect shown.idle.map(it => it.minutes) == plan.waits.map(wait => wait.1 - wait.0)
-  expect shown.minutes_saved == model.plan(model.by_numbers()).end - plan.end
+  expect shown.minutes_saved
+    == model.minutes_between(:backgrounds, plan.end, model.plan(model.by_numbers()).end)
   @expect_outlook(shown.outlook, plan)
   for side in Side.all {
     var trial = copy model
@@ -258,7 +269,7 @@ fn History.expect_board(self) {
 
 test "whatever happens, the board shows the plain model's order, times and waits" (
   page_count: Length,
-  hours: WorkingHours,
+  hours: Timetables,
   events: List<Event>,
 ) {
   set_time_limit(2m)
@@ -270,7 +281,7 @@ test "whatever happens, the board shows the plain model's order, times and waits
 }
 
 // The assistants have page 1 in hand and the artist page 2, and each should take 30 hours.
-fn History.with_pages_in_hand(hours: WorkingHours) -> History {
+fn History.with_pages_in_hand(hours: Timetables) -> History {
   var history = History(3, hours)
   history.estimate(:inking, 2, 30.00)
   history.estimate(:backgrounds, 1, 30.00)
@@ -291,28 +302,30 @@ fn History.drop_readings(edit self) {
   @db.chapters.put("c", Private("s", saved))
 }
 
-// Each page in hand, as whether it's overdue and the working minutes until its end. This is read
-// from the board alone.
+// Each page in hand, as whether it's overdue and its side's working minutes until its end. This is
+// read from the board, and not from the model's count of the time worked.
 fn History.work_in_hand(self) -> List<(Bool, Int)> {
   shown = @board(:inking)
   shown.pages
-    .flat_map(page => [copy page.inking, copy page.backgrounds])
-    .filter(work => work.progress is :under_way)
+    .flat_map(page => [(Side.inking, copy page.inking), (Side.backgrounds, copy page.backgrounds)])
+    .filter(((_, work)) => work.progress is :under_way)
     .map(
-      work => (
-        work.is_overdue,
-        shown.hours.clock_at(work.period.to) - shown.hours.clock_at(shown.now),
-      )
+      ((side, work)) => (work.is_overdue, @model.minutes_between(side, shown.now, work.period.to))
     )
 }
 
 test "new hours never change how long a page has been worked on, whatever else happens" (
-  first_hours: WorkingHours,
+  first_hours: Timetables,
   is_old_data: Bool,
-  steps: List<(u8, WorkingHours, Event)>,
+  steps: List<(u8, Timetables, Event)>,
 ) {
   set_time_limit(2m)
-  var history = History.with_pages_in_hand(first_hours)
+
+  // The releases without a punch clock had one timetable.
+  var history = History.with_pages_in_hand(
+    if is_old_data { Timetables { artist: first_hours.artist } } else { first_hours }
+  )
+
   if is_old_data { history.drop_readings() }
   for (waited, hours, event) in steps {
     history.add(:pass(waited))
@@ -325,15 +338,19 @@ test "new hours never change how long a page has been worked on, whatever else h
 }
 
 test "a thousand changes of hours save no more than one does" {
-  var history = History.with_pages_in_hand(WorkingHours {})
-  history.change_hours(WorkingHours {})
+  usual = Timetables { artist: WorkingHours {} }
+  var history = History.with_pages_in_hand(usual)
+  history.change_hours(usual)
   (studio, chapter) = (history.studio(), history.chapter())
   for step in 0..1_000 {
     history.add(:pass_minutes(1))
-    history.change_hours(WorkingHours { opens: step % 24, closes: step * 7 % 24 })
+    history.change_hours(Timetables {
+      artist: WorkingHours { opens: step % 24, closes: step * 7 % 24 },
+      assistants: WorkingHours { opens: step * 5 % 24, closes: step % 23 },
+    })
   }
 
-  history.change_hours(WorkingHours {})
+  history.change_hours(usual)
   history.expect_board()
   var last = history.studio()
   (last.inking.offset, last.backgrounds.offset) = (0, 0)
@@ -341,7 +358,11 @@ test "a thousand changes of hours save no more than one does" {
 }
 
 test "the longest chapter follows the model from its first check-in to its last" {
-  var history = History(120, WorkingHours { opens: 13, closes: 3, days: [:tuesday, :sunday] })
+  var history = History(120, Timetables {
+    artist: WorkingHours { opens: 13, closes: 3, days: [:tuesday, :sunday] },
+    assistants: each(none, some(WorkingHours { opens: 9, closes: 17, days: [:monday, :tuesday] })),
+  })
+
   for page in 1..=120 {
     history.estimate(:inking, page, Usual.all[page % 4].hours)
     history.estimate(:backgrounds, page, Usual.all[page / 4 % 4].hours)

@@ -1,6 +1,7 @@
 // A plain model of one chapter, written from NOTES.md, for the generated histories in
 // forecast.tests. Keep it apart from the code that it checks.
 import ../share/hours { Estimate }
+import ../share/japan_time { Weekday }
 import ../share/roles { Side }
 import ../share/working_hours { WorkingHours }
 
@@ -15,7 +16,7 @@ pub fn PlainDesk.in_hand(self) -> Int? {
 
 pub data PlainStudio {
   page_count: Int,
-  hours: WorkingHours,
+  hours: List<WorkingHours>,  // by side
   now: Moment,
   desks: List<PlainDesk> = [PlainDesk {}, PlainDesk {}],  // by side
   worked: Map<(Side, Int), Int> = Map(),  // the minutes since each start, by side and page
@@ -32,11 +33,11 @@ pub fn PlainStudio.can_start(self, side: Side, page: Int) -> Bool {
     and (side is :inking or @desk(:inking).check_ins(page) == 2)
 }
 
-// Minutes are counted as they pass, by the hours in force. That goes on after a page is finished,
-// since an undo may put it back in hand.
+// Minutes are counted as they pass, by the side's hours in force. That goes on after a page is
+// finished, since an undo may put it back in hand.
 pub fn PlainStudio.move_clock(edit self, by: Duration) {
-  open_minutes = @minutes_to(@now + by)
-  for key in @worked.keys() { @worked.get_or_insert(key, 0) += open_minutes }
+  passed = Side.all.map(side => @minutes_between(side, @now, @now + by))
+  for key in @worked.keys() { @worked.get_or_insert(key, 0) += passed[Int(key.0)] }
   @now += by
 }
 
@@ -84,12 +85,52 @@ pub fn PlainStudio.resize(edit self, page_count: Int) -> Bool {
   true
 }
 
-// ## The plan, in working minutes from now
+// ## Working time, a day at a time
 
-// This is all that the model borrows. The work clock has its own proof and tests.
-pub fn PlainStudio.minutes_to(self, at: Moment) -> Int {
-  @hours.clock_at(at) - @hours.clock_at(@now)
+// In days from the start of 1970, in Japan.
+pub fn date_of(at: Moment) -> Int { (at + 9h).ms() / 86_400_000 }
+
+// The side's working day that opens on this date, if it has one. 1970 began on a Thursday.
+fn PlainStudio.shift(self, side: Side, date: Int) -> (Moment, Moment)? {
+  hours = @hours[Int(side)]
+  if not hours.days.has(Weekday.all[(date + 3) % 7]) { return none }
+  midnight = Moment.from_ms(date * 86_400_000) - 9h
+  next_day = if hours.closes <= hours.opens { 24h } else { 0h }
+  (midnight + 1h * hours.opens, midnight + next_day + 1h * hours.closes)
 }
+
+// This is negative if `to` comes first.
+pub fn PlainStudio.minutes_between(self, side: Side, from: Moment, to: Moment) -> Int {
+  if to < from { return -@minutes_between(side, to, from) }
+  var total = 0
+  for date in date_of(from) - 1..=date_of(to) {
+    (opens, closes) = @shift(side, date) else continue
+    total += max(
+      0,
+      (min(closes, to.round_down(1m)) - max(opens, from.round_down(1m))).ms() / 60_000,
+    )
+  }
+
+  total
+}
+
+// When work that's ready at this moment begins and ends.
+fn PlainStudio.fit(self, side: Side, ready: Moment, minutes: Int) -> (Moment, Moment) {
+  var date = date_of(ready) - 2, left = 1m * minutes, begins: Moment? = none, ends = ready
+  while left > 0s {
+    date += 1
+    (opens, closes) = @shift(side, date) else continue
+    from = max(opens, ready)
+    if from >= closes { continue }
+    if begins is none { begins = from }
+    ends = min(closes, from + left)
+    left -= ends - from
+  }
+
+  (begins else ready, ends)
+}
+
+// ## The plan
 
 fn nearest_minutes(estimate: Estimate) -> Int { (estimate.units * 36 + 30) / 60 }
 
@@ -131,33 +172,43 @@ pub fn PlainStudio.order(self) -> List<Int> {
 pub fn PlainStudio.by_numbers(self) -> List<Int> { @started() + @unstarted() }
 
 pub data PlainPlan {
-  spans: Map<(Side, Int), (Int, Int)> = Map(),  // by side and page
-  waits: List<(Int, Int, Int?)> = [],           // from, to, and the page that's waited for
-  end: Int = 0,
+  periods: Map<(Side, Int), (Moment, Moment)> = Map(),  // by side and page
+  // from, to, minutes, and the page that's waited for
+  waits: List<(Moment, Moment, Int, Int?)> = [],
+  end: Moment,
 }
 
 pub fn PlainStudio.plan(self, order: [Int]) -> PlainPlan {
-  var plan = PlainPlan {}, artist = 0
+  now = @now.round_down(1m)
+  var plan = PlainPlan { end: now }, artist = now
   for page in order {
-    plan.spans[(:inking, page)] = (artist, artist + @left(:inking, page))
-    artist += @left(:inking, page)
+    plan.periods[(:inking, page)] = @fit(:inking, artist, @left(:inking, page))
+    artist = plan.period(:inking, page).1
   }
 
-  var busy_until = 0
+  var busy_until = now
   for page in order.sorted_by(page => @desk(:backgrounds).in_hand() != page) {
-    inked = if @desk(:inking).check_ins(page) == 2 { 0 } else { plan.span(:inking, page).1 }
-    from = max(inked, plan.end)
-    plan.end = from + @left(:backgrounds, page)
-    plan.spans[(:backgrounds, page)] = (from, plan.end)
-    if from == plan.end { continue }
-    if busy_until < inked { plan.waits.push((busy_until, inked, page)) }
-    busy_until = plan.end
+    inked = if @desk(:inking).check_ins(page) == 2 { now } else { plan.period(:inking, page).1 }
+    (from, to) = @fit(:backgrounds, max(inked, plan.end), @left(:backgrounds, page))
+    plan.periods[(:backgrounds, page)] = (from, to)
+    plan.end = to
+    if from == to { continue }
+    if @wait(busy_until, from, page) is some(wait) { plan.waits.push(wait) }
+    busy_until = to
   }
 
-  if busy_until < plan.end { plan.waits.push((busy_until, plan.end, none)) }
+  if @wait(busy_until, plan.end, none) is some(wait) { plan.waits.push(wait) }
   plan
 }
 
-pub fn PlainPlan.span(self, side: Side, page: Int) -> (Int, Int) {
-  @spans.get((side, page)) else never
+// The assistants wait only while they're in.
+fn PlainStudio.wait(self, from: Moment, to: Moment, page: Int?) -> (Moment, Moment, Int, Int?)? {
+  minutes = @minutes_between(:backgrounds, from, to)
+  if minutes == 0 { return none }
+  (begins, ends) = @fit(:backgrounds, from, minutes)
+  (begins, ends, minutes, page)
+}
+
+pub fn PlainPlan.period(self, side: Side, page: Int) -> (Moment, Moment) {
+  @periods.get((side, page)) else never
 }

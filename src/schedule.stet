@@ -1,16 +1,20 @@
-// When each page is worked on, given their order. Times here are working minutes from now.
+// When each page is worked on, given their order. A span is in its own side's working minutes from
+// now, so only a moment can pass from one side to the other.
+import ../share/open_minutes { minute_of }
 import ./johnson { Job }
 import ./optimality
+import ./stopwatch { Stopwatches }
 
 // It includes `from`, and stops short of `to`.
 pub data Span { from: Int, to: Int }
 
 pub fn Span.length(self) -> Int { @to - @from }
 
-pub data Slot { page: Int, inking: Span, backgrounds: Span }
+// `inked` is when its inking ends, or now if it already has.
+pub data Slot { page: Int, inking: Span, inked: Moment, backgrounds: Span }
 
 // The started pages keep their places, and the waiting ones follow by Johnson's rule.
-pub fn plan(started: [Job], waiting: [Job]) -> List<Slot> {
+pub fn plan(started: [Job], waiting: [Job], watches: Stopwatches) -> List<Slot> {
   claim result.size == started.size + waiting.size
   claim every i in 0..started.size { has_time_for(result[i], started[i]) }
   claim every i in 0..waiting.size {
@@ -18,13 +22,15 @@ pub fn plan(started: [Job], waiting: [Job]) -> List<Slot> {
   }
 
   claim is_permutation(result.map(slot => slot.page), (started + waiting).map(job => job.page))
-  claim every slot in result { slot.inking.to <= slot.backgrounds.from }
+  claim every slot in result { is_inked_first(slot, watches) }
   claim is_one_at_a_time(result) and runs_forward(result)
-  claim has_no_needless_wait(result)
+  claim has_no_needless_wait(result, watches)
 
-  // No other order of the waiting pages would finish the chapter sooner.
+  // If both sides work at the same times, no other order of the waiting pages would finish sooner.
   claim every other: List<Job> {
-    if is_permutation(waiting, other) { end_of(result) <= optimality.finish(started + other, 0, 0) }
+    if watches.are_alike() and is_permutation(waiting, other) {
+      end_of(result) <= optimality.finish(started + other, 0, 0)
+    }
   }
 
   ordered = johnson.order(waiting)
@@ -39,43 +45,51 @@ pub fn plan(started: [Job], waiting: [Job]) -> List<Slot> {
   }
 
   jobs = started + ordered
-  slots = lay_out(jobs)
+  slots = lay_out(jobs, watches)
   prove slots.map(slot => slot.page) == jobs.map(job => job.page)
   proof permutation_map(jobs, started + waiting, job => job.page)
   slots
 }
 
-// The artist inks one page after another. The assistants take each as soon as it's inked and
-// they've finished the one before.
-pub fn lay_out(jobs: [Job]) -> List<Slot> {
+// The artist inks one page after another. The assistants take each in their first working minute
+// once it's inked and they've finished the one before.
+pub fn lay_out(jobs: [Job], watches: Stopwatches) -> List<Slot> {
   claim result.size == jobs.size
   claim every i in 0..jobs.size { has_time_for(result[i], jobs[i]) }
-  claim every slot in result { slot.inking.to <= slot.backgrounds.from }
-  claim is_one_at_a_time(result) and has_no_needless_wait(result)
-  claim end_of(result) == optimality.finish(jobs, 0, 0)
+  claim every slot in result { is_inked_first(slot, watches) }
+  claim is_one_at_a_time(result) and has_no_needless_wait(result, watches)
+  claim if watches.are_alike() { end_of(result) == optimality.finish(jobs, 0, 0) }
 
-  var slots = List<Slot>(), artist = 0, assistants = 0
+  var slots = List<Slot>(), artist = 0, assistants = 0, inked = watches.artist.now
   for done, job in jobs {
-    invariant slots.size == done and assistants == end_of(slots) and 0 <= artist <= assistants
+    invariant slots.size == done and assistants == end_of(slots) and 0 <= artist
+    invariant watches.artist.is_first_with(inked, artist, watches.artist.now)
+    invariant 0 <= watches.assistants.worked_by(minute_of(inked)) <= assistants
     invariant every i in 0..done { has_time_for(slots[i], jobs[i]) }
     invariant every slot in slots {
-      slot.inking.to <= slot.backgrounds.from
+      is_inked_first(slot, watches)
         and slot.inking.to <= artist
+        and slot.inked <= inked
         and slot.backgrounds.to <= assistants
     }
 
-    invariant is_one_at_a_time(slots) and has_no_needless_wait(slots)
+    invariant is_one_at_a_time(slots) and has_no_needless_wait(slots, watches)
     invariant artist == (slots.last()?.inking.to else 0)
     invariant every minute: Int {
-      if artist <= minute < assistants { is_busy(slots, minute) }
+      if watches.assistants.worked_by(minute_of(inked)) <= minute < assistants {
+        is_busy(slots, minute)
+      }
     }
 
-    invariant optimality.finish(jobs[done..], artist, assistants) == optimality.finish(jobs, 0, 0)
+    invariant if watches.are_alike() {
+      optimality.finish(jobs[done..], artist, assistants) == optimality.finish(jobs, 0, 0)
+    }
 
     inking = Span { from: artist, to: artist + job.inking }
-    handed_over = max(inking.to, assistants)
+    inked = watches.artist.end_after(inking.to, watches.artist.now)
+    handed_over = max(watches.assistants.minutes_to(inked), assistants)
     backgrounds = Span { from: handed_over, to: handed_over + job.backgrounds }
-    slots.push(Slot { page: job.page, inking, backgrounds })
+    slots.push(Slot { page: job.page, inking, inked, backgrounds })
     (artist, assistants) = (inking.to, backgrounds.to)
   }
 
@@ -133,21 +147,29 @@ pub spec fn has_time_for(slot: Slot, job: Job) -> Bool {
     and slot.backgrounds.to - slot.backgrounds.from == job.backgrounds
 }
 
+pub spec fn is_inked_first(slot: Slot, watches: Stopwatches) -> Bool {
+  watches.artist.is_first_with(slot.inked, slot.inking.to, watches.artist.now)
+    and watches.assistants.worked_by(minute_of(slot.inked)) <= slot.backgrounds.from
+}
+
 // Neither side is given a page before it has finished the earlier ones.
 pub spec fn is_one_at_a_time(slots: [Slot]) -> Bool {
   every j in 0..slots.size {
     every i in 0..j {
       slots[i].inking.to <= slots[j].inking.from
+        and slots[i].inked <= slots[j].inked
         and slots[i].backgrounds.to <= slots[j].backgrounds.from
     }
   }
 }
 
 // The artist never pauses between pages, and the assistants are never idle while one is ready.
-pub spec fn has_no_needless_wait(slots: [Slot]) -> Bool {
+pub spec fn has_no_needless_wait(slots: [Slot], watches: Stopwatches) -> Bool {
   every i, slot in slots {
     slot.inking.from == (if i == 0 { 0 } else { slots[i - 1].inking.to }) and every minute: Int {
-      if slot.inking.to <= minute < slot.backgrounds.from { is_busy(slots, minute) }
+      if watches.assistants.worked_by(minute_of(slot.inked)) <= minute < slot.backgrounds.from {
+        is_busy(slots, minute)
+      }
     }
   }
 }

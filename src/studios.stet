@@ -54,10 +54,14 @@ export mutation start(user: User, edit db: State, edit tx: Tx, name: StudioName)
   id
 }
 
-pub data Settings { name: StudioName, hours: WorkingHours }
+pub data Settings { name: StudioName, inking_hours: WorkingHours, backgrounds_hours: WorkingHours }
 
 fn Settings.new(studio: Studio) -> Settings {
-  Settings { name: studio.name, hours: studio.time(:inking).hours }
+  Settings {
+    name: studio.name,
+    inking_hours: studio.time(:inking).hours,
+    backgrounds_hours: studio.time(:backgrounds).hours,
+  }
 }
 
 pub data OpenedStudio { settings: Settings, my_role: Role }
@@ -79,8 +83,8 @@ export mutation change(
   saved = viewer.studio(db)
   settings = edited.over(Settings(saved))
   changed = Studio { ..saved, name: settings.name }
-    .with_hours(:inking, settings.hours, tx.now)
-    .with_hours(:backgrounds, settings.hours, tx.now)
+    .with_hours(:inking, settings.inking_hours, tx.now)
+    .with_hours(:backgrounds, settings.backgrounds_hours, tx.now)
   db.studios.put(studio_id, Private(studio_id, changed))
   settings
 }

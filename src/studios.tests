@@ -47,7 +47,9 @@ test "only the artist changes the working hours, and not from an old screen" {
   play(() => {
     crew = new_crew()
     usual = crew.editor.send(Server.studios.one(crew.studio)).settings
-    nights = Settings { ..usual, hours: WorkingHours { opens: 13, closes: 3 } }
+    late = WorkingHours { opens: 13, closes: 3 }
+    nights =
+      each(Settings { ..usual, inking_hours: late }, Settings { ..usual, backgrounds_hours: late })
     change = Server.studios.change(crew.studio, Edit.of(usual, nights))
     expect crew.editor.send(change) fails e and e.kind is :forbidden
     expect crew.assistant.send(change) fails e and e.kind is :forbidden
@@ -58,22 +60,30 @@ test "only the artist changes the working hours, and not from an old screen" {
   })
 }
 
-test "the artist sets night hours, but can't take every day off" with test_tabs {
+test "the artist sets night hours for either side, but can't take every day off" with test_tabs {
   play(() => {
     crew = new_crew()
     tab = crew.artist.open_tab("/studios/{crew.studio}")
-    expect tab.is_visible("10:00 to 22:00 Japan time, every day")
-    for day in ["Mon", "Tue", "Wed", "Thu", "Fri", "Sat", "Sun"] { tab.click(day) }
+    usual = "10:00 to 22:00 Japan time, every day"
+    expect tab.texts(css("#working-hours dd")) == [usual, usual]
+    side = each(Side.inking, :backgrounds)
+    for day in ["Mon", "Tue", "Wed", "Thu", "Fri", "Sat", "Sun"] {
+      tab.click("{side.worker} on {day}")
+    }
+
     tab.click("Save")
     expect tab.has_text(css("main"), "Choose at least one day.")
-    tab.click("Fri")
-    tab.click("Tue")
-    tab.type("From", "13:00")
-    tab.type("Until", "03:00")
+    tab.click("{side.worker} on Fri")
+    tab.click("{side.worker} on Tue")
+    tab.type("{side.worker} from", "13:00")
+    tab.type("{side.worker} until", "03:00")
     tab.click("Save")
 
     editor = crew.editor.open_tab("/studios/{crew.studio}")
-    expect editor.is_visible("13:00 to 03:00 the next day, Japan time, Tue, Fri")
+    nights = "13:00 to 03:00 the next day, Japan time, Tue, Fri"
+    expect editor.texts(css("#working-hours dt")) == ["Artist", "Assistants"]
+    expect editor.texts(css("#working-hours dd"))
+      == if side is :inking { [nights, usual] } else { [usual, nights] }
     expect not editor.is_visible("Save") and not editor.is_visible("Invite")
   })
 }
@@ -108,13 +118,17 @@ test "the artist deletes a studio once it has no chapters, and its invitations g
 const usual_hours = WorkingHours { opens: 10, closes: 22 }
 const round_the_clock = WorkingHours { opens: 0, closes: 0 }
 
-pub fn set_hours(crew: Crew, hours: WorkingHours) {
+pub fn set_timetables(crew: Crew, inking_hours: WorkingHours, backgrounds_hours: WorkingHours) {
   was = crew.artist.send(Server.studios.one(crew.studio)).settings
-  _ = crew.artist.send(Server.studios.change(crew.studio, Edit.of(was, Settings { ..was, hours })))
+  edited = Edit.of(was, Settings { ..was, inking_hours, backgrounds_hours })
+  _ = crew.artist.send(Server.studios.change(crew.studio, edited))
 }
 
+// For both sides.
+pub fn set_hours(crew: Crew, hours: WorkingHours) { set_timetables(crew, hours, hours) }
+
 // Waits until halfway through that minute, in March.
-fn wait_until(day: Int, hour: Int, minute: Int = 0) {
+pub fn wait_until(day: Int, hour: Int, minute: Int = 0) {
   wait(in_march(day, hour).moment() + 1m * minute + 30s - Clock.now())
 }
 
@@ -127,7 +141,7 @@ fn started_on_monday(crew: Crew) -> Text {
 }
 
 // Reads the board and the home screen. An overdue page isn't said when it should be done.
-fn expect_ends(crew: Crew, id: Str, side: Side, page_end: Str, finish: Str) {
+pub fn expect_ends(crew: Crew, id: Str, side: Side, page_end: Str, finish: Str) {
   tab = crew.editor.open_tab("/chapters/{id}")
   expect tab.has_text(css("#desk-{side.name}"), "It should be done {page_end}.")
   expect tab.texts(css("#finish dd"))[0] == finish

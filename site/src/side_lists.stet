@@ -8,7 +8,9 @@ pub view IdleList(stretches: List<Idle>, this_year: Int) {
   <section class="stack">
     <h2>"When the assistants wait"</h2>
     if stretches.is_empty() {
-      <p class="muted">"Never. They have work from now until the chapter is finished."</p>
+      <p class="muted">
+        "Never. They have work whenever they're in, until the chapter is finished."
+      </p>
     } else {
       <ul id="waits" class="list">
         for i, idle in stretches key i {

@@ -1,10 +1,12 @@
-// A studio's team and its working hours. The artist changes them, and the others only look.
+// A studio's team and each side's working hours. The artist changes them, and the others only look.
 import editing { Draft }
 import icons { Icon }
 import router
 import widgets/dialog
 import widgets/toasts
 import ../../share/japan_time { Weekday }
+import ../../share/roles { Side }
+import ../../share/working_hours { WorkingHours }
 import ../../src/studios { Settings }
 import ./chapter_forms { OpenChapterDialog }
 import ./layout { Field, Shell }
@@ -35,8 +37,15 @@ view StudioScreen(studio_id: Text) at "/studios/{studio_id}" in Shell {
     <TeamSection studio_id={studio_id} team={@team} may_invite={@may_run}/>
     <section class="stack">
       <h2>"Working hours"</h2>
-      <p id="working-hours">{wording.working_hours(@studio.settings.hours)}</p>
-      <p class="muted">"Plans count only these hours, for the artist and the assistants alike."</p>
+      <dl id="working-hours" class="by-side">
+        <dt>{Side.inking.worker}</dt>
+        <dd>{wording.working_hours(@studio.settings.inking_hours)}</dd>
+        <dt>{Side.backgrounds.worker}</dt>
+        <dd>{wording.working_hours(@studio.settings.backgrounds_hours)}</dd>
+      </dl>
+      <p class="muted">
+        "Inking is planned in the artist's hours, and backgrounds in the assistants'."
+      </p>
       if @may_run {
         <SettingsForm studio_id={studio_id} settings={@studio.settings}/>
       }
@@ -70,24 +79,44 @@ view SettingsForm(studio_id: Text, settings: Settings) {
     }
   >
     <Field label="Studio or series name" value={edit @draft.name} required/>
-    <div class="field-pair">
-      <label>"From" <select value={edit @draft.hours.opens}><HourOptions/></select></label>
-      <label>"Until" <select value={edit @draft.hours.closes}><HourOptions/></select></label>
-    </div>
-    <fieldset class="weekdays">
-      <legend>"Working days"</legend>
-      for day in Weekday.all {
-        <label>
-          <input type="checkbox" value={day.name} checked={edit @draft.hours.days}/>
-          {day.label}
-        </label>
-      }
-    </fieldset>
+    <HoursFields side={:inking} hours={edit @draft.inking_hours}/>
+    <HoursFields side={:backgrounds} hours={edit @draft.backgrounds_hours}/>
     <footer>
       <button type="button" class="ghost apart" on.click={await delete()}>"Delete studio"</button>
       <button>"Save"</button>
     </footer>
   </form>
+}
+
+// Each field's name has its side, since the form has two of them.
+view HoursFields(side: Side, edit hours: Draft<WorkingHours>) {
+  <fieldset>
+    <legend>{side.worker}</legend>
+    <div class="field-pair">
+      <label>
+        "From"
+        <select aria-label="{side.worker} from" value={edit @hours.opens}><HourOptions/></select>
+      </label>
+      <label>
+        "Until"
+        <select aria-label="{side.worker} until" value={edit @hours.closes}><HourOptions/></select>
+      </label>
+    </div>
+    <fieldset class="weekdays">
+      <legend>"Working days"</legend>
+      for day in Weekday.all {
+        <label>
+          <input
+            type="checkbox"
+            aria-label="{side.worker} on {day.label}"
+            value={day.name}
+            checked={edit @hours.days}
+          />
+          {day.label}
+        </label>
+      }
+    </fieldset>
+  </fieldset>
 }
 
 view HourOptions() {
