@@ -32,7 +32,7 @@ hgroup, .invitation p, .team div { min-width: 0; overflow-wrap: anywhere }
 .inline-form > div { flex: 1 }
 .inline-form > button { align-self: end }
 .weekdays { display: flex; flex-wrap: wrap; gap: 0.5rem 1rem }
-.by-side { display: grid; grid-template-columns: auto minmax(0, 1fr); gap: 0.25rem 1rem; margin: 0 }
+.by-side { display: grid; grid-template-columns: auto minmax(0, 1fr); gap: 0.25rem 1rem; align-items: baseline; margin: 0 }
 .by-side dt { font-weight: 600 }
 .by-side dd { grid-column: 2; margin: 0 }
 footer .apart { margin-inline-end: auto }

@@ -3,7 +3,7 @@ import server/backend { Now, User }
 import ../share/hours { Estimate }
 import ../share/japan_time { year_of }
 import ../share/roles { Role, Side }
-import ../share/working_hours { WorkingHours }
+import ../share/working_time { WorkingTime }
 import ./access
 import ./account
 import ./chapter { Chapter, Note }
@@ -35,7 +35,8 @@ pub data Activity { who: Text, side: Side, step: Step, page: Int, at: Moment }
 pub data Board {
   studio_id: Text,
   studio: Text,
-  hours: WorkingHours,
+  inking_time: WorkingTime,
+  backgrounds_time: WorkingTime,
   my_role: Role,
   now: Moment,
   this_year: Int,  // in Japan
@@ -76,7 +77,8 @@ export query show(user: User, db: State, now: Now, id: Text) -> Board {
   Board {
     studio_id: viewer.studio_id,
     studio: studio.name,
-    hours: studio.time(:inking).hours,
+    inking_time: studio.time(:inking),
+    backgrounds_time: studio.time(:backgrounds),
     my_role: viewer.role,
     now: forecast.now,
     this_year: year_of(now),

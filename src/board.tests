@@ -12,6 +12,7 @@ import ./main { play }
 import ./pages { EstimateChange }
 import ./studios
 import ./team { Crew, new_crew }
+import ../share/working_hours { WorkingHours }
 
 with scenarios
 

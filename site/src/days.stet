@@ -1,63 +1,141 @@
-// Cuts a plan into working days, for the timeline to draw. Positions are minutes since the day
-// opened.
+// Cuts a plan into days, for the timeline to draw. Positions are minutes since the day opened.
 import ../../share/japan_time { moment_text }
 import ../../share/roles { Side }
+import ../../share/working_hours { WorkingHours }
+import ../../share/working_time { WorkClock }
 import ../../src/board { Board }
 import ../../src/forecast { Period }
 import ./wording { duration }
-import ./work { work_of }
+import ./work { time_of, work_of }
 
 const max_days = 21
+
+// The deadline is drawn if it's no more than this many days after the finish.
+const days_to_deadline = 2
 
 pub type BarKind = planned | under_way | done | idle
 
 pub data Bar { side: Side, kind: BarKind, label: Text, tip: Text, from: Int, to: Int }
 
+// A part of a day in which one side doesn't work.
+pub data TimeOff { side: Side, tip: Text, from: Int, to: Int }
+
 // `late_from` is where the deadline is, or 0 on each day after it.
-pub data Day { opens: Moment, bars: List<Bar>, now: Int?, late_from: Int?, has_deadline: Bool }
+pub data Day {
+  opens: Moment,
+  bars: List<Bar>,
+  time_off: List<TimeOff>,
+  now: Int?,
+  late_from: Int?,
+  has_deadline: Bool,
+}
+
+// The hours that every row covers, from the earlier side's opening to the later side's closing. If
+// that's over 24 hours, the end of a side's day is on the next row.
+pub fn hours_drawn(board: Board) -> WorkingHours {
+  (artist, assistants) = (board.inking_time.hours, board.backgrounds_time.hours)
+  opens = min(artist.opens, assistants.opens)
+  closes =
+    max(artist.opens + artist.day_length() / 60, assistants.opens + assistants.day_length() / 60)
+  WorkingHours { opens, closes: min(closes, opens + 24) % 24 }
+}
 
 // The days from today to the finish, and on to the deadline if that's close behind.
 pub fn of(board: Board) -> List<Day> {
-  length = board.hours.day_length()
-  first = board.hours.clock_at(board.now).floor_div(length)
+  (openings, clocks, bars) = (next_openings(board), clocks_of(board), all_bars(board))
   (finish, deadline) =
-    (day_ending(board, board.outlook.finish), day_ending(board, board.outlook.deadline))
-  last = if finish < deadline <= finish + 2 { deadline } else { finish }
-  bars = all_bars(board)
-  var days = List<Day>()
-  for number in first..=last.clamp(first, first + max_days - 1) {
-    days.push(one_day(board, bars, number))
-  }
-
-  days
+    (day_ending(openings, board.outlook.finish), day_ending(openings, board.outlook.deadline))
+  last = if finish < deadline <= finish + days_to_deadline { deadline } else { finish }
+  List.filled_by(last.clamp(0, max_days - 1) + 1, number => {
+    one_day(board, clocks, bars, openings[number], number == deadline)
+  })
 }
 
 // Whether the plan goes on past the last day that's drawn.
 pub fn is_cut_short(board: Board) -> Bool {
-  first = board.hours.clock_at(board.now).floor_div(board.hours.day_length())
-  day_ending(board, board.outlook.finish) >= first + max_days
+  day_ending(next_openings(board), board.outlook.finish) >= max_days
 }
 
-// A moment at which the studio is closed counts as the end of the day before.
-fn day_ending(board: Board, at: Moment) -> Int {
-  (board.hours.clock_at(at) - 1).floor_div(board.hours.day_length())
+// By side.
+fn clocks_of(board: Board) -> List<WorkClock> {
+  Side.all.map(side => WorkClock(time_of(board, side)))
 }
 
-fn one_day(board: Board, bars: [Bar], number: Int) -> Day {
-  length = board.hours.day_length()
-  start = number * length
-  opens = board.hours.start_at(start)
-  deadline = board.hours.clock_at(board.outlook.deadline) - start
-  own_bars = bars
-    .map(bar => Bar { ..bar, from: max(bar.from - start, 0), to: min(bar.to - start, length) })
-    .filter(bar => bar.from < bar.to)
+// When the rows open in which either side works, from the first that hasn't closed. There are
+// enough to tell a deadline that's just past the last row from one that's far past it.
+fn next_openings(board: Board) -> List<Moment> {
+  (drawn, clocks) = (hours_drawn(board), clocks_of(board))
+  var openings = List<Moment>(), from = row_opening(drawn, board.now)
+  for _ in 0..=max_days + days_to_deadline {
+    next_work = clocks.map(clock => clock.start_at(clock.clock_at(from))).min() else never
+    opens = row_opening(drawn, next_work)
+    openings.push(opens)
+    from = opens + 24h
+  }
+
+  openings
+}
+
+// A moment between two rows belongs to the later one.
+fn row_opening(drawn: WorkingHours, at: Moment) -> Moment {
+  drawn.start_at(drawn.clock_at(at).floor_div(drawn.day_length()) * drawn.day_length())
+}
+
+// A moment between two rows counts as the end of the earlier one. Before the first, this is -1.
+fn day_ending(openings: [Moment], at: Moment) -> Int {
+  openings.count(opens => minutes_from(opens, at) > 0) - 1
+}
+
+fn minutes_from(opens: Moment, at: Moment) -> Int { (at - opens).ms().floor_div(60_000) }
+
+fn one_day(
+  board: Board,
+  clocks: [WorkClock],
+  bars: [WholeBar],
+  opens: Moment,
+  has_deadline: Bool,
+) -> Day {
+  length = hours_drawn(board).day_length()
+  var pieces = List<Bar>(), time_off = List<TimeOff>()
+  for side in Side.all {
+    for Stretch { from, to, is_working } in stretches(clocks[Int(side)], opens, length) {
+      if is_working {
+        pieces.append(
+          bars.filter(bar => bar.side == side).filter_map(bar => bar.piece(opens, from, to))
+        )
+      } else {
+        period = Period { from: opens + 1m * from, to: opens + 1m * to }
+        time_off.push(TimeOff { side, tip: tip_for(board, "{side.worker} off", period), from, to })
+      }
+    }
+  }
+
+  deadline = minutes_from(opens, board.outlook.deadline)
   Day {
     opens,
-    bars: without_covered_labels(own_bars),
-    now: if opens <= board.now { board.hours.clock_at(board.now) - start } else { none },
-    late_from: if deadline <= length { max(deadline, 0) } else { none },
-    has_deadline: 0 < deadline <= length,
+    bars: without_covered_labels(pieces),
+    time_off,
+    now: if opens <= board.now { minutes_from(opens, board.now) } else { none },
+    late_from: if has_deadline or deadline <= 0 { deadline.clamp(0, length) } else { none },
+    has_deadline,
   }
+}
+
+data Stretch { from: Int, to: Int, is_working: Bool }
+
+// Divides a row into a side's working time and its time off, which only change on the hour.
+fn stretches(clock: WorkClock, opens: Moment, length: Int) -> List<Stretch> {
+  var found = List<Stretch>()
+  for from in 0..length by 60 {
+    is_working = clock.clock_at(opens + 1m * from) < clock.clock_at(opens + 1m * (from + 60))
+    if found.last()?.is_working == is_working {
+      found[found.size - 1].to += 60
+    } else {
+      found.push(Stretch { from, to: from + 60, is_working })
+    }
+  }
+
+  found
 }
 
 // If the server's clock was set back, a bar can begin on top of an earlier one, and hide part of
@@ -70,9 +148,19 @@ fn without_covered_labels(bars: [Bar]) -> List<Bar> {
   })
 }
 
-// These bars are still on the work clock, and may span several days.
-fn all_bars(board: Board) -> List<Bar> {
-  var bars = List<Bar>()
+// A bar before it's cut up. It may span several days, and its side's time off.
+data WholeBar { side: Side, kind: BarKind, label: Text, tip: Text, period: Period }
+
+// The part of it between two positions in a row, if there is one.
+fn WholeBar.piece(self, opens: Moment, from: Int, to: Int) -> Bar? {
+  (left, right) =
+    (max(minutes_from(opens, @period.from), from), min(minutes_from(opens, @period.to), to))
+  if left >= right { return none }
+  Bar { side: @side, kind: @kind, label: @label, tip: @tip, from: left, to: right }
+}
+
+fn all_bars(board: Board) -> List<WholeBar> {
+  var bars = List<WholeBar>()
   for page in board.pages {
     for side in Side.all {
       own = work_of(page, side)
@@ -94,17 +182,20 @@ fn all_bars(board: Board) -> List<Bar> {
     )
   }
 
-  bars.sorted_by(bar => bar.from)
+  bars.sorted_by(bar => bar.period.from.ms())
 }
 
-fn bar_for(board: Board, period: Period, side: Side, kind: BarKind, label: Str, what: Str) -> Bar {
-  tip = "{what}: {moment_text(period.from, board.this_year)} to {moment_text(period.to, board.this_year)}"
-  Bar {
-    side,
-    kind,
-    label,
-    tip,
-    from: board.hours.clock_at(period.from),
-    to: board.hours.clock_at(period.to),
-  }
+fn bar_for(
+  board: Board,
+  period: Period,
+  side: Side,
+  kind: BarKind,
+  label: Str,
+  what: Str,
+) -> WholeBar {
+  WholeBar { side, kind, label, tip: tip_for(board, what, period), period }
+}
+
+fn tip_for(board: Board, what: Str, period: Period) -> Text {
+  "{what}: {moment_text(period.from, board.this_year)} to {moment_text(period.to, board.this_year)}"
 }

@@ -1,4 +1,5 @@
-.timeline { display: grid; gap: 1.125rem; --date-width: 7.5rem; font-size: 0.8125rem }
+/* The padding is for a deadline's line at the very end of a row. */
+.timeline { display: grid; gap: 1.125rem; padding-right: 2px; --date-width: 7.5rem; font-size: 0.8125rem }
 .ruler { position: relative; height: 0.875rem; margin-left: var(--date-width); color: var(--muted-foreground) }
 .ruler span { position: absolute; font-size: 0.75rem }
 
@@ -43,6 +44,14 @@
 .kind-done { background: color-mix(in srgb, var(--side) 28%, var(--background)); color: var(--foreground) }
 .kind-idle { background: var(--idle-hatching) }
 
+/* Gray dots, like a screentone. Idle time has orange stripes, and finished work is plain. */
+.time-off {
+  --dot: color-mix(in srgb, var(--muted-foreground) 55%, transparent);
+  background: radial-gradient(var(--dot) 0.75px, transparent 1px) 0 0 / 4px 4px var(--border);
+  print-color-adjust: exact;
+}
+.lane .time-off { position: absolute; inset-block: 0 }
+
 .now, .late { position: absolute; inset-block: 0; pointer-events: none }
 .now { border-left: 2px solid var(--success); color: var(--success) }
 .late { right: 0; background: color-mix(in srgb, var(--destructive) 16%, transparent); color: var(--destructive) }
@@ -57,7 +66,7 @@
 
 .legend { display: flex; flex-wrap: wrap; gap: 0.25rem 1rem; margin: 0; padding: 0; font-size: 0.8125rem; list-style: none }
 .legend li { display: flex; align-items: center; gap: 0.375rem; margin: 0 }
-.legend i { width: 1.125rem; height: 0.75rem; border-radius: 2px }
+.legend i { flex: none; width: 1.125rem; height: 0.75rem; border-radius: 2px }
 
 @media (width < 48rem) {
   .timeline { --date-width: 2.75rem; font-size: 0.6875rem }

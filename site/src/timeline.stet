@@ -1,13 +1,16 @@
-// The plan as a row for each working day, with the artist's lane above the assistants'.
+// The plan as a row for each day that either side works, with the artist's lane above the
+// assistants'.
 import ../../share/japan_time { day_text }
 import ../../share/roles { Side }
 import ../../share/working_hours { WorkingHours }
 import ../../src/board { Board }
 import ./days { Day }
 import ./wording
+import ./work { time_of }
 
 pub view Timeline(board: Board) {
   live shown = days.of(board)
+  live drawn = days.hours_drawn(board)
 
   <section class="stack">
     <header>
@@ -16,24 +19,31 @@ pub view Timeline(board: Board) {
         <li><i class="bar-inking"></i>"Inking"</li>
         <li><i class="bar-backgrounds"></i>"Backgrounds"</li>
         <li><i class="kind-idle"></i>"Assistants idle"</li>
+        <li><i class="time-off"></i>"Off: outside that side's hours, or a day off"</li>
       </ul>
     </header>
     <div class="timeline">
-      <Ruler hours={board.hours}/>
+      <Ruler hours={@drawn}/>
       for day in @shown key day.opens.ms() {
         <DayRow
           day={day}
-          length={board.hours.day_length()}
+          length={@drawn.day_length()}
           deadline={board.outlook.deadline}
           this_year={board.this_year}
         />
       }
     </div>
     <p class="muted">
-      "This counts only the "
-      <a href="/studios/{board.studio_id}">"studio's hours"</a>
-      ": {wording.working_hours(board.hours)}."
+      "This counts only each side's "
+      <a href="/studios/{board.studio_id}">"working hours"</a>
+      "."
     </p>
+    <dl id="timetables" class="by-side muted">
+      for side in Side.all {
+        <dt>{side.worker}</dt>
+        <dd>{wording.working_hours(time_of(board, side).hours)}</dd>
+      }
+    </dl>
     if days.is_cut_short(board) {
       <p class="muted">"Only the next {@shown.size} working days are drawn."</p>
     }
@@ -47,7 +57,11 @@ view Ruler(hours: WorkingHours) {
 
   <div class="ruler" aria-hidden="true">
     for hour in 0..@length / 60 if hour % (@length / 60).ceil_div(6) == 0 {
-      <span style.left="{percent(hour * 60, @length)}%">
+      // A phone has no room for a time in the last seventh of a row.
+      <span
+        class.wide-only={hour * 60 * 7 > @length * 6}
+        style.left="{percent(hour * 60, @length)}%"
+      >
         "{((hours.opens + hour) % 24).zero_pad(2)}:00"
       </span>
     }
@@ -71,6 +85,16 @@ view DayRow(day: Day, length: Int, deadline: Moment, this_year: Int) {
             >
               <span class="digits-{bar.label.size}">{bar.label}</span>
             </span>
+          }
+          for off in day.time_off.filter(it => it.side == side) key off.from {
+            <span
+              class="time-off"
+              style.left="{percent(off.from, length)}%"
+              style.width="{percent(off.to - off.from, length)}%"
+              role="img"
+              aria-label={off.tip}
+              data-tip={off.tip}
+            ></span>
           }
         </div>
       }

@@ -1,11 +1,19 @@
 // Questions about a board that several views ask.
 import ../../share/roles { Side }
+import ../../share/working_time { WorkingTime }
 import ../../src/board { Board, Page, Work }
 
 pub fn work_of(page: Page, side: Side) -> Work {
   match side {
     :inking => page.inking
     :backgrounds => page.backgrounds
+  }
+}
+
+pub fn time_of(board: Board, side: Side) -> WorkingTime {
+  match side {
+    :inking => board.inking_time
+    :backgrounds => board.backgrounds_time
   }
 }
 
