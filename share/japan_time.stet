@@ -24,6 +24,9 @@ pub fn JapanTime.moment(self) -> Moment { @date.at(@time) - ahead_of_utc }
 
 pub fn year_of(at: Moment) -> Int { JapanTime(at).date.year }
 
+// The date's number, in days from the start of 1970.
+pub fn day_of(at: Moment) -> Int { (at + ahead_of_utc).ms().floor_div(86_400_000) }
+
 // As in "Mon 1 Mar", or "Fri 23 Nov 2029" if that isn't this year.
 pub fn day_text(at: Moment, this_year: Int) -> Text {
   date = JapanTime(at).date
@@ -44,3 +47,8 @@ pub fn moment_text(at: Moment, this_year: Int) -> Text {
 
 expect moment_text(time.parse("2027-02-28T15:05:00Z") else never, 2027) == "Mon 1 Mar, 00:05"
 expect day_text(time.parse("2027-12-31T15:00:00Z") else never, 2027) == "Sat 1 Jan 2028"
+
+test "a date's number is the calendar's" (minute: u32) {
+  at = Moment.from_ms(Int(minute) / 2 * 60_000)
+  expect day_of(at) == JapanTime(at).date.day_number()
+}

@@ -2,10 +2,10 @@ import ./japan_time { JapanTime, moment_text, Weekday }
 
 fn in_japan(text: Str) -> Moment { time.parse("{text}:00+09:00") else panic("not a time") }
 
-fn day_of(at: Moment) -> DayNumber { JapanTime(at).date.day_number() }
+fn date_of(at: Moment) -> DayNumber { JapanTime(at).date.day_number() }
 
 test "a day off takes its hours after midnight, and leaves those of the night before" {
-  tuesday = day_of(in_japan("2027-03-02T12:00"))
+  tuesday = date_of(in_japan("2027-03-02T12:00"))
   nights =
     WorkClock(WorkingTime { hours: WorkingHours { opens: 14, closes: 2 }, days_off: [tuesday] })
   clock = nights.clock_at(in_japan("2027-03-01T18:00"))
@@ -15,7 +15,7 @@ test "a day off takes its hours after midnight, and leaves those of the night be
 }
 
 test "a hundred days off put a side that works one day a week off for a hundred weeks" {
-  monday = day_of(in_japan("2027-03-01T12:00"))
+  monday = date_of(in_japan("2027-03-01T12:00"))
   days_off = DaysOff.of(List.filled_by(100, week => DayNumber(monday + 7 * week))) else never
   weekly = WorkClock(WorkingTime { hours: WorkingHours { days: [:monday] }, days_off })
   clock = weekly.clock_at(in_japan("2027-03-01T18:00"))
@@ -35,14 +35,14 @@ fn is_at_work(working: WorkingTime, at: Moment) -> Bool {
 
 fn works_on(working: WorkingTime, at: Moment) -> Bool {
   working.hours.days.has(Weekday.all[JapanTime(at).date.weekday() - 1])
-    and not working.days_off.has(day_of(at))
+    and not working.days_off.has(date_of(at))
 }
 
 // Each bit of `pattern` says whether a day is off, from four days before the first minute.
 test "the clock runs just while its side works" (hours: WorkingHours, minute: u32, pattern: u16) {
   first = Moment.from_ms(Int(minute) / 8 * 60_000)
   days = List.filled_by(16, i => i).filter(i => ((pattern >> i) & 1) == 1)
-  days_off = DaysOff.of(days.map(i => DayNumber(day_of(first) + i - 4))) else never
+  days_off = DaysOff.of(days.map(i => DayNumber(date_of(first) + i - 4))) else never
   clock = WorkClock(WorkingTime { hours, days_off })
   for step in 0..10 * 24 {
     at = first + 61m * step

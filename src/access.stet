@@ -43,12 +43,14 @@ pub fn Viewer.permit(self, action: Action) {
 }
 
 table refusal(action: Action) -> Str {
-  :ink              => "Only the artist can estimate the inking or check in on it."
-  :draw_backgrounds => "Only the assistants can estimate the backgrounds or check in on them."
-  :move_deadline    => "Only an editor can move the deadline."
-  :open_chapter     => "Only the artist or an editor can open a chapter."
-  :edit_chapter     => "Only the artist can change or delete a chapter."
-  :run_studio       => "Only the artist can change the studio or its team."
+  :ink                 => "Only the artist can estimate the inking or check in on it."
+  :draw_backgrounds    => "Only the assistants can estimate the backgrounds or check in on them."
+  :move_deadline       => "Only an editor can move the deadline."
+  :open_chapter        => "Only the artist or an editor can open a chapter."
+  :edit_chapter        => "Only the artist can change or delete a chapter."
+  :run_studio          => "Only the artist can change the studio or its team."
+  :mark_artist_off     => "Only the artist can change the artist's days off."
+  :mark_assistants_off => "Only the artist or an assistant can change the assistants' days off."
 }
 
 // ## Chapters

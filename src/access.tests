@@ -7,6 +7,7 @@ import ./board { undoing }
 import ./chapter { Title }
 import ./chapters { in_march, open_chapter }
 import ./check_ins { work_on }
+import ./days_off
 import ./main { play }
 import ./pages { estimating, NoteChange }
 import ./studios
@@ -36,6 +37,9 @@ fn set_up_studio(name: Str) -> Customer {
   leaver = hired(artist, studio, "left-{name}", :assistant)
   assistant = hired(artist, studio, "assistant-{name}", :assistant)
   editor = hired(artist, studio, "editor-{name}", :editor)
+  artist.send(Server.days_off.mark(studio, :inking, in_march(9, 0).date))
+  assistant.send(Server.days_off.mark(studio, :backgrounds, in_march(9, 0).date))
+  assistant.send(Server.days_off.clear(studio, :backgrounds, in_march(9, 0).date))
   set_up_chapter(name, Crew {
     studio,
     artist: copy artist,

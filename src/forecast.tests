@@ -1,6 +1,7 @@
 // Generated histories of one chapter. Each step goes through the real mutations and the saved
 // rules, and through the plain model too.
 import calls { Edit, Seen }
+import time
 import server/backend { Now, Tx, User }
 import server/private_rows { Private }
 import server/saved_state
@@ -12,6 +13,7 @@ import ./board { Board, Progress, Work }
 import ./chapter { PageCount }
 import ./chapters { Details }
 import ./check_ins { Undoable }
+import ./days_off
 import ./pages { EstimateChange }
 import ./plain_studio { PlainPlan, PlainStudio }
 import ./state { State }
@@ -29,6 +31,9 @@ table Usual | hours: Estimate {
   long      | 4.00
 }
 
+// Someone from the side `by` marks or clears a date. A pick of 0 is yesterday, and 1 is today.
+data DayOff { by: Side, side: Side, pick: Pick, is_off: Bool }
+
 // What may happen in a studio. In `check_in`, a pick chooses among the pages that can be started,
 // and elsewhere among them all, even past the chapter's end.
 type Event =
@@ -43,6 +48,7 @@ type Event =
   | undo(Side)
   | resize(Length)
   | change_hours(Timetables)
+  | day_off(DayOff)
   | pass(u8)
   | pass_minutes(Length)
   | set_clock_back(Length)
@@ -147,6 +153,19 @@ fn History.change_hours(edit self, timetables: Timetables) {
   @model.hours = hours
 }
 
+fn History.set_day_off(edit self, change: DayOff) {
+  DayOff { by, side, pick, is_off } = change
+  day = plain_studio.date_of(@model.now) + pick - 1
+  date = time.Date.from_day_number(time.DayNumber(day))
+  is_saved = @saves(by, (user, db, tx) => if is_off {
+    days_off.mark(user, edit db, edit tx, "s", side, date)
+  } else {
+    days_off.clear(user, edit db, edit tx, "s", side, date)
+  })
+
+  expect is_saved == @model.set_day_off(by, side, day, is_off)
+}
+
 fn History.add(edit self, event: Event) {
   match event {
     :estimate(side, pick, estimate) => @estimate(side, pick + 1, estimate)
@@ -169,6 +188,7 @@ fn History.add(edit self, event: Event) {
     :undo(side) => @undo(side)
     :resize(page_count) => @resize(page_count)
     :change_hours(hours) => @change_hours(hours)
+    :day_off(change) => @set_day_off(change)
     :pass(steps) => @model.move_clock(421s * Int(steps))
     :pass_minutes(steps) => @model.move_clock(5m * steps)
     :set_clock_back(steps) => @model.move_clock(-421s * steps)
@@ -337,6 +357,26 @@ test "new hours never change how long a page has been worked on, whatever else h
   }
 }
 
+test "days off never change how long a page has been worked on, whatever else happens" (
+  hours: Timetables,
+  steps: List<(u8, DayOff, Event)>,
+) {
+  set_time_limit(2m)
+  var history = History.with_pages_in_hand(hours)
+  for (waited, change, event) in steps {
+    history.add(:pass(waited))
+    history.add(event)
+
+    // Today is the date that's most likely to go wrong.
+    for each_change in [change, DayOff { ..change, pick: 1 }] {
+      before = history.work_in_hand()
+      history.set_day_off(each_change)
+      expect history.work_in_hand() == before
+      history.expect_board()
+    }
+  }
+}
+
 test "a thousand changes of hours save no more than one does" {
   usual = Timetables { artist: WorkingHours {} }
   var history = History.with_pages_in_hand(usual)
@@ -373,6 +413,15 @@ test "the longest chapter follows the model from its first check-in to its last"
     history.check_in(:inking, step * 7)
     if step % 2 == 0 { history.check_in(:backgrounds, step) }
     history.model.move_clock(37m)
+    if step % 90 == 0 {
+      history.set_day_off(DayOff {
+        by: :inking,
+        side: Side.all[step / 90 % 2],
+        pick: 3,
+        is_off: true,
+      })
+    }
+
     if step % 53 == 0 { history.expect_board() }
   }
 

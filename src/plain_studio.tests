@@ -17,6 +17,7 @@ pub fn PlainDesk.in_hand(self) -> Int? {
 pub data PlainStudio {
   page_count: Int,
   hours: List<WorkingHours>,  // by side
+  days_off: Set<(Side, Int)> = Set(),  // by side and date
   now: Moment,
   desks: List<PlainDesk> = [PlainDesk {}, PlainDesk {}],  // by side
   worked: Map<(Side, Int), Int> = Map(),  // the minutes since each start, by side and page
@@ -33,8 +34,8 @@ pub fn PlainStudio.can_start(self, side: Side, page: Int) -> Bool {
     and (side is :inking or @desk(:inking).check_ins(page) == 2)
 }
 
-// Minutes are counted as they pass, by the side's hours in force. That goes on after a page is
-// finished, since an undo may put it back in hand.
+// Minutes are counted as they pass, by the side's hours and days off in force. That goes on after a
+// page is finished, since an undo may put it back in hand.
 pub fn PlainStudio.move_clock(edit self, by: Duration) {
   passed = Side.all.map(side => @minutes_between(side, @now, @now + by))
   for key in @worked.keys() { @worked.get_or_insert(key, 0) += passed[Int(key.0)] }
@@ -85,6 +86,17 @@ pub fn PlainStudio.resize(edit self, page_count: Int) -> Bool {
   true
 }
 
+pub fn PlainStudio.set_day_off(edit self, by: Side, side: Side, date: Int, is_off: Bool) -> Bool {
+  today = date_of(@now)
+  if (by is :backgrounds and side is :inking) or date < today or date > today + 731 { return false }
+  var changed = copy @days_off
+  if is_off { changed.add((side, date)) } else { _ = changed.swap_remove((side, date)) }
+  ahead = changed.count(it => it.0 == side and it.1 >= today)
+  if changed.size > @days_off.size and ahead > 100 { return false }
+  @days_off = changed
+  true
+}
+
 // ## Working time, a day at a time
 
 // In days from the start of 1970, in Japan.
@@ -93,7 +105,7 @@ pub fn date_of(at: Moment) -> Int { (at + 9h).ms() / 86_400_000 }
 // The side's working day that opens on this date, if it has one. 1970 began on a Thursday.
 fn PlainStudio.shift(self, side: Side, date: Int) -> (Moment, Moment)? {
   hours = @hours[Int(side)]
-  if not hours.days.has(Weekday.all[(date + 3) % 7]) { return none }
+  if not hours.days.has(Weekday.all[(date + 3) % 7]) or @days_off.has((side, date)) { return none }
   midnight = Moment.from_ms(date * 86_400_000) - 9h
   next_day = if hours.closes <= hours.opens { 24h } else { 0h }
   (midnight + 1h * hours.opens, midnight + next_day + 1h * hours.closes)

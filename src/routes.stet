@@ -6,6 +6,7 @@ import ./account_mail
 import ./board
 import ./chapters
 import ./check_ins
+import ./days_off
 import ./pages
 import ./reset
 import ./state { database }
@@ -25,6 +26,7 @@ pub fn add(edit router: backend.Router) {
   board.add_routes(edit router)
   chapters.add_routes(edit router)
   check_ins.add_routes(edit router)
+  days_off.add_routes(edit router)
   pages.add_routes(edit router)
   reset.add_routes(edit router)
   studios.add_routes(edit router)

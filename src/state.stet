@@ -8,6 +8,7 @@ import ./chapter { Chapter }
 import ./chapter_rules
 import ./desk { CheckIn, Desk }
 import ./studio { Studio }
+import ./studio_rules
 
 // A form shows the message that follows each `where`.
 pub type UserName = Text
@@ -111,24 +112,38 @@ pub State is saved_state.Stored {
     kept_confirmed = tx.keeps_rule("a new account has the address that it confirmed", confirmed)
     proved require kept_confirmed
 
-    only_artist = studios.all_changes(before.studios, (id, was, _) => {
-      was is none or before.role_of(id, tx.user_id) == :artist
+    only_artist = studios.all_changes(before.studios, (id, old_row, new_row) => {
+      was = old_row else return true
+      role = before.role_of(id, tx.user_id)
+      now = new_row else return role == :artist
+      studio_rules.may_change(role, opened(was), opened(now))
     })
 
-    kept_only_artist = tx.keeps_rule("only its artist changes a studio", only_artist)
+    kept_only_artist = tx.keeps_rule(
+      "only its artist changes a studio, apart from the assistants' days off",
+      only_artist,
+    )
     proved require kept_only_artist
 
-    // Check-ins are never rewritten, so these are all that the time worked on a page depends on.
     same_work = studios.all_changes(before.studios, (_, old_row, new_row) => {
       (some(was), some(now)) = (old_row, new_row) else return true
-      (earlier, later) = (opened(was), opened(now))
-      later.punch_clock(:inking, tx.now) == earlier.punch_clock(:inking, tx.now)
-        and later.punch_clock(:backgrounds, tx.now) == earlier.punch_clock(:backgrounds, tx.now)
-        and later.first_hours == earlier.first_hours
+      studio_rules.keeps_time_worked(opened(was), opened(now), tx.now)
     })
 
-    kept_same_work = tx.keeps_rule("new hours don't change the time already worked", same_work)
+    kept_same_work =
+      tx.keeps_rule("new hours or days off don't change the time already worked", same_work)
     proved require kept_same_work
+
+    fair_days_off = studios.all_changes(before.studios, (_, old_row, new_row) => {
+      now = opened(new_row else return true)
+      was = old_row.map(row => opened(row)) else Studio { name: now.name }
+      studio_rules.are_fair_days_off(was.inking.time, now.inking.time, tx.now)
+        and studio_rules.are_fair_days_off(was.backgrounds.time, now.backgrounds.time, tx.now)
+    })
+
+    kept_fair_days_off =
+      tx.keeps_rule("days off change only in the next two years, and stop at 100", fair_days_off)
+    proved require kept_fair_days_off
 
     has_artist = studios.all_changes(before.studios, (id, was, _) => {
       was is not none or after.role_of(id, tx.user_id) == :artist

@@ -1,6 +1,8 @@
 // These tests break each rule in `State.rules` on purpose. The mutations never do, so nothing else
 // would notice if a rule were weakened or removed.
+import time
 import ../share/working_hours { WorkingHours }
+import ../share/working_time { DaysOff, WorkingTime }
 import ./desk { Finished, Started }
 import ./studio { PunchClock, StudioName }
 
@@ -93,6 +95,58 @@ test "only its artist changes a studio" {
   expect not is_allowed(each("ken", "emi", "mal"), db => db.studios.remove("s"))
 }
 
+// It's day 0 in Japan until 15 hours have passed.
+fn with_days_off(studio: Studio, side: Side, days: [Int], later: Duration = 0s) -> Studio {
+  days_off = DaysOff.of(days.map(day => time.DayNumber(day))) else panic("they're out of order")
+  studio.with_time(side, WorkingTime { ..studio.time(side), days_off }, Moment.epoch() + later)
+}
+
+fn may_replace(user_id: Str, was: Studio, now: Studio, later: Duration = 0s) -> Bool {
+  var before = sample_state()
+  before.studios.put("s", Private("s", was))
+  is_allowed_from(before, user_id, later, db => db.studios.put("s", Private("s", copy now)))
+}
+
+test "an assistant changes the assistants' days off, and nothing else in a studio" {
+  (usual, id) = (Studio { name: "Harbor Lights" }, each("aoi", "ken", "emi", "mal"))
+  resting = with_days_off(usual, :backgrounds, [0, 5], 3h)
+  expect may_replace(id, usual, resting, 3h) == (id == "aoi" or id == "ken")
+  expect may_replace(id, resting, with_days_off(resting, :backgrounds, [], 5h), 5h)
+    == (id == "aoi" or id == "ken")
+  for other in [
+    with_days_off(resting, :inking, [5], 3h),
+    resting.with_hours(:inking, WorkingHours { opens: 9 }, Moment.epoch() + 3h),
+    resting.with_hours(:backgrounds, WorkingHours { opens: 9 }, Moment.epoch() + 3h),
+    Studio { ..resting, name: "Mine" },
+  ] {
+    expect may_replace(id, usual, other, 3h) == (id == "aoi")
+  }
+}
+
+test "a day off changes only from today to 731 days ahead" {
+  (usual, side) = (Studio { name: "Harbor Lights" }, each(Side.inking, :backgrounds))
+  (later, today) = each((15h - 1ms, 0), (15h, 1))
+  (ahead, is_fair) = each((-1, false), (0, true), (731, true), (732, false))
+  marked = with_days_off(usual, side, [today + ahead], later)
+  expect may_replace("aoi", usual, marked, later) == is_fair
+  expect may_replace("aoi", marked, with_days_off(marked, side, [], later), later) == is_fair
+  expect is_allowed("mal", later, db => {
+    db.studios.put("t", Private("t", copy marked))
+    db.team.put(("t", "mal"), :artist)
+  }) == is_fair
+}
+
+test "a side has at most 100 days off from today on" {
+  side = each(Side.inking, :backgrounds)
+  past = with_days_off(Studio { name: "Harbor Lights" }, side, [-1])
+  count = each(100, 101, 102)
+  full = with_days_off(past, side, List.filled_by(count + 1, i => i - 1))
+  expect may_replace("aoi", past, full) == (count == 100)
+
+  // Setting the server's clock back can leave it with more, and it can still clear them.
+  expect may_replace("aoi", full, with_days_off(full, side, List.filled_by(count, i => i - 1)))
+}
+
 fn may_save(later: Duration, changed: Studio) -> Bool {
   is_allowed("aoi", later, db => db.studios.put("s", Private("s", copy changed)))
 }
@@ -109,6 +163,12 @@ test "new hours don't change the time already worked" {
 
   // That would have the new hours apply from a minute ago.
   expect not may_save(20h + 1m, changed)
+}
+
+test "taking today off doesn't change the time already worked" {
+  resting =
+    with_days_off(Studio { name: "Harbor Lights" }, each(Side.inking, :backgrounds), [0], 3h)
+  expect may_save(3h, resting) and not may_save(3h + 1m, resting)
 }
 
 test "a studio is deleted only by its artist, once it has no chapters" {
