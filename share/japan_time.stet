@@ -28,12 +28,13 @@ pub fn year_of(at: Moment) -> Int { JapanTime(at).date.year }
 pub fn day_of(at: Moment) -> Int { (at + ahead_of_utc).ms().floor_div(86_400_000) }
 
 // As in "Mon 1 Mar", or "Fri 23 Nov 2029" if that isn't this year.
-pub fn day_text(at: Moment, this_year: Int) -> Text {
-  date = JapanTime(at).date
+pub fn date_text(date: time.Date, this_year: Int) -> Text {
   month = time.month_names[date.month - 1].first_bytes(3)
   year = if date.year == this_year { "" } else { " {date.year}" }
   "{Weekday.all[date.weekday() - 1].label} {date.day} {month}{year}"
 }
+
+pub fn day_text(at: Moment, this_year: Int) -> Text { date_text(JapanTime(at).date, this_year) }
 
 // As in "18:05".
 pub fn clock_text(at: Moment) -> Text {

@@ -18,15 +18,15 @@ pub type Action =
 // The server refuses by this table, and the page hides its buttons by it.
 pub table Role.may(self, action: Action) -> Bool {
   :artist    | :ink or :open_chapter or :edit_chapter or :run_studio => true
-  :artist    | :mark_artist_off or :mark_assistants_off => true
+  :artist    | :mark_artist_off or :mark_assistants_off  => true
   :assistant | :draw_backgrounds or :mark_assistants_off => true
-  :editor    | :move_deadline or :open_chapter => true
-  _          | _                               => false
+  :editor    | :move_deadline or :open_chapter           => true
+  _          | _                                         => false
 }
 
 // The two stages of a page. The artist has one, and the assistants share the other.
-pub table Side | label: Str    | worker: Str  | action: Action | days_off_action: Action {
-  inking       | "Inking"      | "Artist"     | :ink | :mark_artist_off
+pub table Side | label: Str    | worker: Str  | action: Action    | days_off_action: Action {
+  inking       | "Inking"      | "Artist"     | :ink              | :mark_artist_off
   backgrounds  | "Backgrounds" | "Assistants" | :draw_backgrounds | :mark_assistants_off
 }
 

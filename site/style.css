@@ -31,6 +31,7 @@ hgroup, .invitation p, .team div { min-width: 0; overflow-wrap: anywhere }
 .inline-form { display: flex; flex-flow: row wrap; align-items: end; gap: 0.5rem }
 .inline-form > div { flex: 1 }
 .inline-form > button { align-self: end }
+.side-hours > legend { font-weight: 700 }
 .weekdays { display: flex; flex-wrap: wrap; gap: 0.5rem 1rem }
 .by-side { display: grid; grid-template-columns: auto minmax(0, 1fr); gap: 0.25rem 1rem; align-items: baseline; margin: 0 }
 .by-side dt { font-weight: 600 }

@@ -1,8 +1,8 @@
 // Marking a date in Japan as a day off for one side, and clearing it again.
 import calls
+import time { Date, DayNumber }
 import server/backend { Tx, User }
 import server/private_rows { Private }
-import time { Date, DayNumber }
 import ../share/japan_time { day_of }
 import ../share/roles { Side }
 import ../share/working_time { DaysOff, WorkingTime }

@@ -16,7 +16,7 @@ pub fn PlainDesk.in_hand(self) -> Int? {
 
 pub data PlainStudio {
   page_count: Int,
-  hours: List<WorkingHours>,  // by side
+  hours: List<WorkingHours>,           // by side
   days_off: Set<(Side, Int)> = Set(),  // by side and date
   now: Moment,
   desks: List<PlainDesk> = [PlainDesk {}, PlainDesk {}],  // by side

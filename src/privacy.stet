@@ -25,12 +25,14 @@ pub fn hides_chapter(db: State, user: User, now: Now, id: Text) -> ProofOnly<Boo
   proof_only(real is :refused(_) and identical(real, absent))
 }
 
-pub fn hides_studio(db: State, user: User, id: Text) -> ProofOnly<Bool> fails nothing {
+pub fn hides_studio(db: State, user: User, now: Now, id: Text) -> ProofOnly<Bool> fails nothing {
   claim result
 
   if db.team.has((id, user.id)) { return proof_only(true) }
-  real = (outcome(() => studios.one(user, db, id)), outcome(() => team.list(user, db, id)))
-  absent =
-    (outcome(() => studios.one(user, State {}, id)), outcome(() => team.list(user, State {}, id)))
+  real = (outcome(() => studios.one(user, db, now, id)), outcome(() => team.list(user, db, id)))
+  absent = (
+    outcome(() => studios.one(user, State {}, now, id)),
+    outcome(() => team.list(user, State {}, id)),
+  )
   proof_only(real is (:refused(_), :refused(_)) and identical(real, absent))
 }

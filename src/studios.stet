@@ -1,9 +1,10 @@
 // The studios that someone works in.
 import calls { Edit }
+import time
 import server/backend { Now, Tx, User }
 import server/private_rows { Private }
-import ../share/japan_time { year_of }
-import ../share/roles { Role }
+import ../share/japan_time { day_of, year_of }
+import ../share/roles { Role, Side }
 import ../share/working_hours { WorkingHours }
 import ./access
 import ./forecast { Forecast, Outlook }
@@ -64,11 +65,25 @@ fn Settings.new(studio: Studio) -> Settings {
   }
 }
 
-pub data OpenedStudio { settings: Settings, my_role: Role }
+pub data DayOff { date: time.Date, side: Side }
 
-export query one(user: User, db: State, studio_id: Text) -> OpenedStudio {
+// Its days off are those from today on, in the order of their dates.
+pub data OpenedStudio { settings: Settings, days_off: List<DayOff>, my_role: Role, this_year: Int }
+
+export query one(user: User, db: State, now: Now, studio_id: Text) -> OpenedStudio {
   viewer = access.viewer(db, user, studio_id)
-  OpenedStudio { settings: Settings(viewer.studio(db)), my_role: viewer.role }
+  studio = viewer.studio(db)
+  days_off = Side.all.flat_map(side => {
+    coming = studio.time(side).days_off.filter(day => day >= day_of(now))
+    coming.map(day => DayOff { date: time.Date.from_day_number(day), side })
+  })
+
+  OpenedStudio {
+    settings: Settings(studio),
+    days_off: days_off.sorted_by(it => it.date.day_number()),
+    my_role: viewer.role,
+    this_year: year_of(now),
+  }
 }
 
 export mutation change(

@@ -147,6 +147,7 @@ pub fn expect_ends(crew: Crew, id: Str, side: Side, page_end: Str, finish: Str) 
   expect tab.texts(css("#finish dd"))[0] == finish
   tab.visit("/")
   expect tab.texts(css(".finish-label + strong")) == [finish]
+  tab.close()  // Otherwise it's redrawn for each minute that the scene waits.
 }
 
 test "going round the clock doesn't count last night as worked" with test_tabs {

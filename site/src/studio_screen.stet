@@ -1,4 +1,5 @@
-// A studio's team and each side's working hours. The artist changes them, and the others only look.
+// A studio's team, and each side's working hours and days off. The artist changes them all, and an
+// assistant only the assistants' days off.
 import editing { Draft }
 import icons { Icon }
 import router
@@ -9,6 +10,7 @@ import ../../share/roles { Side }
 import ../../share/working_hours { WorkingHours }
 import ../../src/studios { Settings }
 import ./chapter_forms { OpenChapterDialog }
+import ./days_off_section { DaysOffSection }
 import ./layout { Field, Shell }
 import ./team_section { TeamSection }
 import ./wording
@@ -50,6 +52,7 @@ view StudioScreen(studio_id: Text) at "/studios/{studio_id}" in Shell {
         <SettingsForm studio_id={studio_id} settings={@studio.settings}/>
       }
     </section>
+    <DaysOffSection studio_id={studio_id} studio={@studio}/>
   </div>
 }
 
@@ -90,7 +93,7 @@ view SettingsForm(studio_id: Text, settings: Settings) {
 
 // Each field's name has its side, since the form has two of them.
 view HoursFields(side: Side, edit hours: Draft<WorkingHours>) {
-  <fieldset>
+  <fieldset class="side-hours">
     <legend>{side.worker}</legend>
     <div class="field-pair">
       <label>

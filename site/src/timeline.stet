@@ -1,6 +1,7 @@
 // The plan as a row for each day that either side works, with the artist's lane above the
 // assistants'.
-import ../../share/japan_time { day_text }
+import time
+import ../../share/japan_time { date_text, day_of, day_text }
 import ../../share/roles { Side }
 import ../../share/working_hours { WorkingHours }
 import ../../src/board { Board }
@@ -35,19 +36,28 @@ pub view Timeline(board: Board) {
     </div>
     <p class="muted">
       "This counts only each side's "
-      <a href="/studios/{board.studio_id}">"working hours"</a>
+      <a href="/studios/{board.studio_id}">"hours, less its days off"</a>
       "."
     </p>
     <dl id="timetables" class="by-side muted">
       for side in Side.all {
         <dt>{side.worker}</dt>
         <dd>{wording.working_hours(time_of(board, side).hours)}</dd>
+        if days_off_text(board, side) is some(dates) { <dd>"Days off: {dates}"</dd> }
       }
     </dl>
     if days.is_cut_short(board) {
       <p class="muted">"Only the next {@shown.size} working days are drawn."</p>
     }
   </section>
+}
+
+// The side's days off from today to the finish, if it has any.
+fn days_off_text(board: Board, side: Side) -> Text? {
+  (today, finish) = (day_of(board.now), day_of(board.outlook.finish))
+  coming = time_of(board, side).days_off.filter(day => today <= day <= finish)
+  if coming.is_empty() { return none }
+  coming.map(day => date_text(time.Date.from_day_number(day), board.this_year)).join(", ")
 }
 
 fn percent(minutes: Int, length: Int) -> F64 { F64(minutes * 10_000 / length) / 100.0 }
