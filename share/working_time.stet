@@ -25,9 +25,12 @@ pub fn is_ascending(days: [DayNumber]) -> Bool {
 
 pub data WorkingTime { hours: WorkingHours = WorkingHours {}, days_off: DaysOff = [] }
 
+// This spans every date. It lets a proof know that a sum of gaps can't overflow.
+type Reading = Int where -(1 << 38) <= it <= 1 << 38
+
 // The readings of the timetable's clock that a day off takes out. There are none if the timetable
 // has no work on that day.
-data Gap { from: Int, to: Int }
+data Gap { from: Reading, to: Reading }
 
 // A clock that runs only in one side's working time. It's the timetable's clock, less the gaps.
 pub type WorkClock { pub readonly time: WorkingTime, gaps: List<Gap> }
@@ -39,6 +42,7 @@ pub type WorkClock { pub readonly time: WorkingTime, gaps: List<Gap> }
 
 pub fn WorkClock.new(take working: WorkingTime) -> WorkClock {
   claim result.time == working
+  claim never panics
 
   gaps = working.days_off.map(day => Gap {
     from: working.hours.clock_at(working.hours.opening_on(day)),
@@ -50,12 +54,14 @@ pub fn WorkClock.new(take working: WorkingTime) -> WorkClock {
 
 // What the clock shows at this moment.
 pub fn WorkClock.clock_at(self, at: Moment) -> Int {
-  claim result == worked(@time, minute_of(at))
+  claim result == worked(@time, minute_of(at)) and result.abs() <= 1 << 40
+  claim never panics
 
   reading = @time.hours.clock_at(at)
   var lost = 0
   for done, gap in @gaps {
     invariant lost == working_minutes.lost(@time.hours, @time.days_off[..done], reading)
+    invariant 0 <= lost <= (if done == 0 { 0 } else { @gaps[done - 1].to + (1 << 38) })
 
     lost += max(0, min(reading, gap.to) - gap.from)
   }

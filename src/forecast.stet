@@ -2,6 +2,7 @@
 import ../share/open_minutes { is_whole_minute, minute_of }
 import ../share/roles { Side }
 import ../share/working_minutes { is_working }
+import ../share/working_time { WorkingTime }
 import ./chapter { Chapter }
 import ./chapter_rules { is_sound }
 import ./johnson
@@ -47,6 +48,8 @@ pub type Forecast {
       == (1 <= page <= @chapter.page_count and not @chapter.inking.has_started(page))
   }
   claim @slots == schedule.plan(@left.started, @left.waiting, @watches)
+  claim schedule.has_time_for_all(@slots, @left.started, @left.waiting)
+  claim if @watches.are_alike() { schedule.is_soonest(@slots, @left.started, @left.waiting) }
   claim schedule.is_one_at_a_time(@slots) and schedule.runs_forward(@slots)
   claim schedule.has_no_needless_wait(@slots, @watches)
   claim every slot in @slots {
@@ -103,7 +106,7 @@ spec fn Forecast.job(self, page: Int) -> johnson.Job {
 // When what's left of this work is planned. The page mustn't be finished.
 pub fn Forecast.period(self, side: Side, page: Int) -> Period {
   claim @now <= result.from <= result.to
-  claim @is_planned(side, page, result)
+  claim @is_planned(side, page, result) and has_working_ends(result, @studio.time(side))
 
   slot = @slots.first_where(it => it.page == page) else panic("every unfinished page has a slot")
   match side {
@@ -135,6 +138,7 @@ pub fn Forecast.idle(self) -> List<Idle> {
   }
 
   // No minute that they're off is counted.
+  claim every idle in result { has_working_ends(idle.period, @studio.time(:backgrounds)) }
   claim every idle in result {
     idle.minutes
       == assistants.worked_by(minute_of(idle.period.to))
@@ -204,12 +208,20 @@ spec fn covers(period: Period, minute: Int) -> Bool {
   minute_of(period.from) <= minute < minute_of(period.to)
 }
 
+// It may run across time off, but unless it's empty, it neither begins nor ends there.
+spec fn has_working_ends(period: Period, working: WorkingTime) -> Bool {
+  if period.from < period.to {
+    is_working(working, minute_of(period.from)) and is_working(working, minute_of(period.to) - 1)
+  }
+}
+
 // The period has just the span's working minutes, and doesn't begin before it's `ready`.
 spec fn is_time_of(period: Period, span: Span, watch: Stopwatch, ready: Moment) -> Bool {
   is_whole_minute(period.from)
     and ready <= period.from <= period.to
     and watch.worked_by(minute_of(period.from)) == span.from
     and watch.is_first_with(period.to, span.to, ready)
+    and has_working_ends(period, watch.time())
     and every minute: Int {
       if is_working(watch.time(), minute) {
         covers(period, minute) == (span.from <= watch.worked_by(minute) < span.to)

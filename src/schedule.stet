@@ -15,23 +15,12 @@ pub data Slot { page: Int, inking: Span, inked: Moment, backgrounds: Span }
 
 // The started pages keep their places, and the waiting ones follow by Johnson's rule.
 pub fn plan(started: [Job], waiting: [Job], watches: Stopwatches) -> List<Slot> {
-  claim result.size == started.size + waiting.size
-  claim every i in 0..started.size { has_time_for(result[i], started[i]) }
-  claim every i in 0..waiting.size {
-    has_time_for(result[started.size + i], johnson.order(waiting)[i])
-  }
-
+  claim has_time_for_all(result, started, waiting)
   claim is_permutation(result.map(slot => slot.page), (started + waiting).map(job => job.page))
   claim every slot in result { is_inked_first(slot, watches) }
   claim is_one_at_a_time(result) and runs_forward(result)
   claim has_no_needless_wait(result, watches)
-
-  // If both sides work at the same times, no other order of the waiting pages would finish sooner.
-  claim every other: List<Job> {
-    if watches.are_alike() and is_permutation(waiting, other) {
-      end_of(result) <= optimality.finish(started + other, 0, 0)
-    }
-  }
+  claim if watches.are_alike() { is_soonest(result, started, waiting) }
 
   ordered = johnson.order(waiting)
   prove every other: List<Job> {
@@ -87,6 +76,12 @@ pub fn lay_out(jobs: [Job], watches: Stopwatches) -> List<Slot> {
 
     inking = Span { from: artist, to: artist + job.inking }
     inked = watches.artist.end_after(inking.to, watches.artist.now)
+    prove if watches.are_alike() {
+      watches.assistants.worked_by(minute_of(inked)) == inking.to
+    } by {
+      watches.keep_in_step(minute_of(inked))
+    }
+
     handed_over = max(watches.assistants.minutes_to(inked), assistants)
     backgrounds = Span { from: handed_over, to: handed_over + job.backgrounds }
     slots.push(Slot { page: job.page, inking, inked, backgrounds })
@@ -145,6 +140,21 @@ pub spec fn has_time_for(slot: Slot, job: Job) -> Bool {
     and slot.inking.from >= 0
     and slot.inking.to - slot.inking.from == job.inking
     and slot.backgrounds.to - slot.backgrounds.from == job.backgrounds
+}
+
+pub spec fn has_time_for_all(slots: [Slot], started: [Job], waiting: [Job]) -> Bool {
+  slots.size == started.size + waiting.size
+    and (every i in 0..started.size { has_time_for(slots[i], started[i]) })
+    and every i in 0..waiting.size {
+      has_time_for(slots[started.size + i], johnson.order(waiting)[i])
+    }
+}
+
+// No other order of the waiting pages would finish sooner, if both sides work at the same times.
+pub spec fn is_soonest(slots: [Slot], started: [Job], waiting: [Job]) -> Bool {
+  every other: List<Job> {
+    if is_permutation(waiting, other) { end_of(slots) <= optimality.finish(started + other, 0, 0) }
+  }
 }
 
 pub spec fn is_inked_first(slot: Slot, watches: Stopwatches) -> Bool {

@@ -52,6 +52,8 @@ fn Studio.punched_at(self, made: CheckIn) -> Int {
 // The side's working minutes since `start`. That's never negative, even if the server's clock is
 // set back.
 pub fn Studio.minutes_worked(self, side: Side, start: CheckIn, now: Moment) -> Size {
+  claim never panics
+
   max(0, @punch_clock(side, now) - @punched_at(start))
 }
 
