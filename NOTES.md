@@ -35,7 +35,7 @@ A studio has one artist, and any number of assistants and editors. One person ca
 - Every time is Japan time, wherever the reader is. A date that isn't in the current year there, by the server's clock, has its year after the month, as in "Fri 23 Nov 2029, 21:00".
 - The artist and the assistants each have a weekly timetable, which starts as 10:00 to 22:00 every day. A side's working time is its timetable less its days off. Check-ins are accepted at any hour.
 - A day off is a date in Japan. It removes that side's working day that opens on that date, with its hours after midnight, in every chapter. It can be a date on which the timetable has no work, and then counts if the timetable changes.
-- A day off can be marked or cleared from today to 731 days ahead, and a side has at most 100 from today on. Marking a date that's marked, or clearing one that isn't, changes nothing. Past days off still count, but aren't listed.
+- A day off can be marked or cleared from today to 731 days ahead, and a side has at most 100 from today on. Marking a date that's marked, or clearing one that isn't, changes nothing. Past days off still count, but can't be changed and aren't listed.
 - Inking is planned in the artist's working time. Backgrounds begin at the assistants' first working minute once the page is inked and their previous page is done. Work with no time left ends as soon as it's ready, even if its side is off.
 - The assistants' idle time, the time to spare or late by, and the time that the order saves are counted in the assistants' working time. One idle stretch can run across their time off. The saving is shown only when it's above zero.
 - The order is Johnson's rule on the estimates, whatever the hours. Another order can finish sooner, unless both sides have the same timetable and days off.

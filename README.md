@@ -1,6 +1,6 @@
 # Which Page to Ink Next
 
-A progress board for a comic chapter. The artist inks each page's characters, and the assistants then finish its backgrounds. Both sides estimate their hours and check in as they work. The board orders the remaining pages by Johnson's rule, and shows the projected finish and every stretch when the assistants will have nothing to do. The editor follows along, and can move the deadline.
+A progress board for a comic chapter. The artist inks each page's characters, and the assistants then finish its backgrounds. Each side has its own weekly timetable and days off, estimates its hours, and checks in as it works. The board orders the remaining pages by Johnson's rule, and shows the projected finish and every stretch when the assistants will have nothing to do. The editor follows along, and can move the deadline.
 
     stet run --watch    # serves it at http://127.0.0.1:8081, with no settings, and prints the mail
     stet test           # checks the code and runs its tests, which need Node 22.15 or later and Chromium
@@ -9,28 +9,32 @@ A progress board for a comic chapter. The artist inks each page's characters, an
 Create an account with the code that's printed, start a studio, and invite your assistants and your editor by their email addresses. Anyone can join, and sees only the studios that they're in. [NOTES.md](NOTES.md) says who may do what, and lists the rules.
 
 ## What's proved
-**Of the board that the server sends,** for any estimates, check-ins and working hours:
-- It lists each page once. The pages that the artist has started come first, in the order that they were started. The rest follow Johnson's rule, with ties by their numbers, and no other order of them would finish the chapter sooner.
+**Of the board that the server sends,** for any estimates, check-ins, timetables and days off. A side's working time is its timetable less its days off, in Japan.
+- It lists each page once. The pages that the artist has started come first, in the order that they were started. The rest follow Johnson's rule, with ties by their numbers.
+- If both sides have the same timetable and days off, no other order of those pages would finish the chapter sooner. **If they differ, another order may,** since the rule only looks at the estimates.
 - Each unfinished page is planned exactly once, and neither side has two at a time. The assistants' page in hand comes first, and then the others as the artist started them.
-- A page's backgrounds are never shown before its inking's end, and no work ends before it begins, whether it's finished, in hand or planned. This holds in dates and times, even if the server's clock is set back.
-- The plan counts just the minutes in which the studio is open, in Japan. Work that isn't started is given its estimate, to the nearest minute, and finished work is given no more time.
-- The idle stretches cover exactly the working minutes before the finish in which the assistants have no work.
-- The artist is never planned to pause between pages, and the assistants never to be idle while an inked page waits for them.
-- The projected finish is the first moment by which all the planned work is done, and the time to spare is the working minutes from then to the deadline. A chapter is called finished just when every page's backgrounds are.
+- A page's backgrounds are never shown before its inking's end, and no work ends before it begins, whether it's finished, in hand or planned. This holds in dates and times, whatever the two sides' hours, and even if the server's clock is set back.
+- The plan counts just the artist's working minutes for inking, and the assistants' for backgrounds. Work that isn't started is given its estimate, to the nearest minute, and finished work is given no more time. Planned work can run across its side's time off, but doesn't begin or end there, unless it takes no time. Then it ends as soon as it's ready.
+- The idle stretches count exactly the assistants' working minutes before the finish in which they have no work, and none of their time off.
+- In their own working time, the artist is never planned to pause between pages, and the assistants never to be idle while an inked page waits for them.
+- The projected finish is the first moment by which all the planned work is done, and the time to spare is the assistants' working minutes from then to the deadline. A chapter is called finished just when every page's backgrounds are.
 
 These take the guess for a blank estimate, and the time that's left on a page in hand, as given. They're about a board that is sent, and don't prove that making one never panics.
 
-**Of the time worked on a page,** which is read from the studio's punch clock:
-- It's nothing at the page's start, and then grows by just the minutes in which the hours in force are open, as long as the server's clock isn't set back.
-- New hours leave it as it was at that minute, for every page, including one that an earlier release saved.
+**Of the time worked on a page,** which is read from its side's punch clock:
+- It's nothing at the page's start, and then grows by just the minutes in which that side works, by the hours and days off then in force, as long as the server's clock isn't set back.
+- New hours or days off leave it as it was at that minute, for every page, including one that an earlier release saved.
+- Upgrading a studio that had one timetable gives it to both sides, and leaves every page's time as it was.
 
-That the board takes this time from the right check-in, and works out what's left and what's overdue from it, is only tested.
+That the board takes this time from the right check-in and the right side's clock, and works out what's left and what's overdue from it, is only tested.
 
 **Of every change that the server saves,** whichever call makes it:
 - Nobody outside a studio changes its settings or its chapters.
 - Only the artist changes the inking's estimates and check-ins, and only an assistant the backgrounds'. So an editor can't mark work done. Finished work keeps its estimate.
-- No change to a studio, such as new hours, alters the time already worked on any of its pages.
-- A check-in has its caller's name, the server's time and the punch clock's reading, and is never rewritten. Only a side's latest can be taken back, within 15 minutes by the server's clock. So a started page keeps its place and stays in its chapter, unless its start is undone in that time, or the whole chapter is deleted.
+- Only the artist changes a studio's name, its timetables or the artist's days off. An assistant can change the assistants' days off and nothing else there, and an editor nothing.
+- A day off is marked or cleared only from today to 731 days ahead, and none is added beyond a side's 100th from today on.
+- No change to a studio, such as new hours or a day off, alters the time already worked on any of its pages.
+- A check-in has its caller's name, the server's time and its side's punch clock's reading, and is never rewritten. Only a side's latest can be taken back, within 15 minutes by the server's clock. So a started page keeps its place and stays in its chapter, unless its start is undone in that time, or the whole chapter is deleted.
 - A page's backgrounds aren't started unless its inking is finished. Only a chapter's own pages are started, and each side starts one at most once. The board's proofs rest on these, so they're also checked on the saved chapters when a new build first starts.
 - Only the artist or an editor opens a chapter, with no work in it. Only the artist writes its notes, even as it's opened, or edits or deletes it.
 - Only an editor moves a deadline. A new deadline is in the future, and at most 731 days away.
@@ -45,17 +49,18 @@ The server checks these again as it saves. They trust Stet's libraries to say wh
 - Only the rules, and the two functions that check for a member or an invitation, can make a key to a studio's private rows.
 
 ## What's only tested
-- The guess for a blank estimate, the time that's left on a page in hand and whether it's overdue, the page that an idle stretch waits for, the time that the order saves, and the times shown for work that has started. Generated histories compare all of these with a plain model, through undos, cleared estimates, and changes of length, hours and clock. Other tests use plans that were worked by hand.
-- That a fair change is accepted, and saves what was asked for, through races, lost replies, crashes and restarts. Only the check on which pages can be started is proved exact.
+- The guess for a blank estimate, the time that's left on a page in hand and whether it's overdue, the page that an idle stretch waits for, the time that the order saves, and the times shown for work that has started. Generated histories compare all of these with a plain model, through undos, cleared estimates, and changes of length, either side's hours, days off and the clock. Other tests use plans that were worked by hand.
+- That a fair change is accepted, and saves what was asked for, through races, lost replies, crashes and restarts. Only the checks on which pages can be started, and which dates can be marked off, are proved exact.
 - That nothing else gives a studio away, such as a refused change, or a count on an outsider's own screens. Scenes are played with and without the secret, and compared.
 - That changing the hours over and over saves no more than changing them once.
 - That signing up takes the code that was mailed to the address.
-- The list of latest check-ins, the chapters on the home screen, and everything that the page does with what it's sent, including how it writes a date. Tests in Chromium check that dates with a year fit a phone, and that no page's number on the timeline is cut off by its bar or covered by another.
+- That a studio which the last release saved can be read, from bytes that it wrote.
+- The lists of latest check-ins and of days off, the chapters on the home screen, and everything that the page does with what it's sent, including how it writes a date. The timeline's bars and shading are tested on generated timetables and days off. Tests in Chromium check that the timeline, the days off and dates with a year fit a phone, and that no page's number on the timeline is cut off by its bar or covered by another.
 
 ## The code
-- src/ is the server. Start with state.stet and chapter_rules.stet for the data and its rules, and access.stet for who sees what. studio.stet has the punch clock. A plan goes through workload, johnson, schedule, forecast and board, in that order. optimality.stet is the proof that it's the soonest, and privacy.stet that outsiders are refused. plain_studio.tests is the model for the histories in forecast.tests.
-- site/ is the page, which starts in site/src/app.stet. share/ has what both need, such as the work clock, whose proof is in open_minutes.stet.
-- The page uses Stet's look, its data grid, dialogs, tabs, toasts, tooltips and icons. It leaves out extra/sortable, since the rule decides the order and nobody drags pages, and extra/zoomable, since the timeline wraps by day and fits a phone.
+- src/ is the server. Start with state.stet, studio_rules.stet and chapter_rules.stet for the data and its rules, and access.stet for who sees what. studio.stet has the punch clocks. A plan goes through workload, johnson, schedule, forecast and board, in that order, and stopwatch.stet turns each side's minutes into moments. optimality.stet is the proof that it's the soonest when both sides keep the same hours, and privacy.stet that outsiders are refused. plain_studio.tests is the model for the histories in forecast.tests.
+- site/ is the page, which starts in site/src/app.stet. share/ has what both need, such as the work clock. working_hours.stet has a timetable's, and working_time.stet takes out the days off. Their proofs are in open_minutes.stet and working_minutes.stet.
+- The page uses Stet's look, its data grid, dialogs, tabs, toasts, tooltips and icons. It leaves out extra/sortable, since the rule decides the order and nobody drags pages, and extra/zoomable, since the timeline wraps by day and fits a phone. The team and the days off are plain lists, with nothing to sort or filter.
 
 ## Putting it online
 Stet's pages are experimental, and `stet doc KNOWN.pages` lists their known bugs.
@@ -66,6 +71,6 @@ For a hosting service, run `stet release --verify --target x86_64-linux-gnu` and
 - DATA is the folder that it saves in, which has to be on a disk that lasts. After the first start, set DATA_THERE=1, so that it won't start empty if that disk is missing. Back it up with `out/backup --from FOLDER --to NEW_FOLDER`, and never with cp.
 - SMTP is the mail relay's HOST:PORT, and SMTP_LOGIN is user:password@HOST if it needs a login. MAIL_FROM is the sender's address, and SITE_URL is where a mail's links lead.
 
-**Anyone can join, and one account can store about 200 MB.** That's 10 studios of 250 chapters, each with 120 pages of the longest notes and all of the artist's check-ins. The server keeps it all in memory, where it takes about 250 MB, and its log takes more of the disk for a while. There's no admin and no limit on accounts, so a few could fill a small server. Watch its memory and its disk.
+**Anyone can join, and one account can store about 200 MB.** That's 10 studios of 250 chapters, each with 120 pages of the longest notes and all of the artist's check-ins. The server keeps it all in memory, where it takes about 250 MB, and its log takes more of the disk for a while. Past days off are kept too, which adds at most one date a day for each side. There's no admin and no limit on accounts, so a few could fill a small server. Watch its memory and its disk.
 
-Back up the data before you upgrade. A release with no punch clock refuses data that has one, so going back to it takes the backup, or loses the hours worked.
+Back up the data before you upgrade. A release with one timetable for both sides refuses a studio that this one has saved, so going back to it takes the backup.
