@@ -51,7 +51,7 @@ fn with_day_off(saved: Studio, side: Side, day: DayNumber, now: Moment) -> Studi
   saved.with_time(side, WorkingTime { ..working, days_off: with_day(working.days_off, day) }, now)
 }
 
-// Nor does clearing one that isn't.
+// Clearing a date that isn't marked changes nothing.
 export mutation clear(
   user: User,
   edit db: State,
