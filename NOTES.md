@@ -1,7 +1,7 @@
 # Notes
 
 ## Open questions
-There are none.
+- Should the artist be able to mark a page "No backgrounds" once the assistants have started or finished its backgrounds? For now that's refused, since the mark would set aside their check-ins, against rules 5, 6 and 8. If they undo their start, it can be marked.
 
 ## Rules that always hold
 A studio has one artist, and any number of assistants and editors. One person can have a different role in each studio. Anyone can join, and the server has no admin.
@@ -14,6 +14,7 @@ A studio has one artist, and any number of assistants and editors. One person ca
 | Move a deadline | | | yes |
 | Open a chapter | yes | | yes |
 | Change a chapter's title, length or page notes, or delete it | yes | | |
+| Put a page's "No backgrounds" mark on, or take it off | yes | | |
 | Mark and clear the assistants' days off | yes | yes | |
 | Mark and clear the artist's days off | yes | | |
 | Invite and remove people, set both timetables, and rename or delete the studio | yes | | |
@@ -30,6 +31,8 @@ A studio has one artist, and any number of assistants and editors. One person ca
 10. Changing hours or days off never changes how long a page has already been worked on. Changing hours doesn't add to what's saved each time.
 11. The timeline never shows part of a page's number. A bar that's too narrow for it, or that another lies over, has no label, and its tooltip still names the page.
 12. No work is planned, and no idle time is counted, while its side is off.
+13. A page that's marked "No backgrounds" is never finished before its inking is, and its backgrounds are never started.
+14. A chapter is called finished just when every one of its pages is.
 
 ## Other rules that you'd notice
 - Every time is Japan time, wherever the reader is. A date that isn't in the current year there, by the server's clock, has its year after the month, as in "Fri 23 Nov 2029, 21:00".
@@ -46,6 +49,10 @@ A studio has one artist, and any number of assistants and editors. One person ca
 - Each open chapter is planned as if it had the studio to itself, and the screens say so. A side can have a page in hand in each.
 - The order is advice. The artist can start any page, and the assistants any that's inked. It then goes next after those already started.
 - A page whose inking and backgrounds take equally long counts as quick inking. Pages that tie go by their numbers.
+- The "No backgrounds" mark is in a page's dialog, and can be put on or taken off before or after the page is inked. Doing either twice changes nothing. Every member sees it there, on the page's tile and on the Estimates sheet.
+- A marked page's backgrounds count as 0 hours and aren't a blank. The assistants' card leaves it out, and estimating or starting them is refused. An estimate that they already had is kept for when the mark comes off, and still counts in the guess for other pages.
+- A page is finished when its backgrounds are, even at 0 hours. A marked page is finished as of its inking's finish, whenever it was marked and whatever the assistants' hours or queue, with no check-in of its own. Taking the mark off, or undoing that finish, reopens the page and its chapter.
+- A finished chapter's date is that of the page that was finished last. If the server's clock was set back, that's the later of the assistants' last finish and the artist's last finish of a marked page.
 - An estimate is from 0 to 99 hours. It can be changed until that work is finished.
 - The sheet shows an entry at once. If it's refused, or the server is out of reach for 30 seconds, the cell goes back and the page says so.
 - A page with no estimate is planned at the average of that side's others, or at 3 hours if it has none.
@@ -53,7 +60,7 @@ A studio has one artist, and any number of assistants and editors. One person ca
 - If the server's clock is set back, the plan draws a check-in that's now in the future as if it had just been made, and none later than its page's next. The list of check-ins and a finished chapter's date keep their own times. The minutes that the clock goes back over come off a page in hand by its side's present working time, and count again as they pass.
 - A finished inking can't be undone once the page's backgrounds have started.
 - A chapter has 1 to 120 pages. A new deadline is in the future, and at most two years away.
-- A page that's dropped and added again gets its note and both estimates back.
+- A page that's dropped and added again gets its note, its mark and both estimates back.
 - The artist may delete a chapter that has work in it. Its estimates, check-ins and deadline go with it, for good.
 - An invitation isn't mailed. It waits on the home screen of whoever signs in with that address. Capitals from A to Z make no difference, but any other letter does. Only an ASCII address can be invited. Someone who declines can be invited again.
 - A team has at most 30 people, counting those who are invited. Only the artist sees the invited addresses.
