@@ -11,6 +11,7 @@ pub type Action =
   | move_deadline
   | open_chapter
   | edit_chapter
+  | mark_page
   | run_studio
   | mark_artist_off
   | mark_assistants_off
@@ -18,7 +19,7 @@ pub type Action =
 // The server refuses by this table, and the page hides its buttons by it.
 pub table Role.may(self, action: Action) -> Bool {
   :artist    | :ink or :open_chapter or :edit_chapter or :run_studio => true
-  :artist    | :mark_artist_off or :mark_assistants_off  => true
+  :artist    | :mark_page or :mark_artist_off or :mark_assistants_off => true
   :assistant | :draw_backgrounds or :mark_assistants_off => true
   :editor    | :move_deadline or :open_chapter           => true
   _          | _                                         => false

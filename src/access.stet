@@ -48,6 +48,7 @@ table refusal(action: Action) -> Str {
   :move_deadline       => "Only an editor can move the deadline."
   :open_chapter        => "Only the artist or an editor can open a chapter."
   :edit_chapter        => "Only the artist can change or delete a chapter."
+  :mark_page           => "Only the artist can say whether a page has backgrounds."
   :run_studio          => "Only the artist can change the studio or its team."
   :mark_artist_off     => "Only the artist can change the artist's days off."
   :mark_assistants_off => "Only the artist or an assistant can change the assistants' days off."

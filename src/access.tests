@@ -67,6 +67,7 @@ fn set_up_chapter(name: Str, crew: Crew) {
   crew.artist.send(estimating(id, :inking, 3, none, 1.00))
   crew.artist.send(estimating(id, :inking, 3, 1.00, 2.00))
   crew.assistant.send(estimating(id, :backgrounds, 3, none, 1.00))
+  crew.artist.send(Server.pages.mark(id, 2, true))
   work_on(crew.artist, id, :inking, 1)
   work_on(crew.assistant, id, :backgrounds, 1)
   work_on(crew.artist, id, :inking, 2)

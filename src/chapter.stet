@@ -18,6 +18,10 @@ pub data Chapter {
   notes: Map<Int, Note> = Map(),  // by page
   inking: Desk = Desk {},
   backgrounds: Desk = Desk {},
+
+  // The pages that the artist has marked as having none. Like the notes and the estimates, a mark
+  // stays when its page is dropped.
+  no_backgrounds: Set<Int> = Set(),
 }
 
 pub fn Chapter.desk(self, side: Side) -> Desk {
@@ -36,4 +40,15 @@ pub fn Chapter.with_desk(self, side: Side, take changed: Desk) -> Chapter {
 
 pub fn Chapter.check_has_page(self, page: Int) {
   if not (1 <= page <= @page_count) { fail calls.invalid("This chapter has no page {page}.") }
+}
+
+pub fn Chapter.has_work(self, side: Side, page: Int) -> Bool {
+  side is :inking or not @no_backgrounds.has(page)
+}
+
+pub fn Chapter.check_has_work(self, side: Side, page: Int) {
+  @check_has_page(page)
+  if not @has_work(side, page) {
+    fail calls.invalid("The artist has marked page {page} as having no backgrounds.")
+  }
 }

@@ -5,9 +5,9 @@ import ./chapter { Chapter }
 import ./desk { CheckIn, Desk, Entry }
 
 // Whoever opens a chapter can't bring in what isn't theirs to write: either side's work, the
-// artist's notes, or a deadline that has already been moved.
+// artist's notes or marks, or a deadline that has already been moved.
 pub fn may_open(role: Role?, added: Chapter) -> Bool {
-  (role == :artist or (role == :editor and added.notes.is_empty()))
+  (role == :artist or (role == :editor and added.notes.is_empty() and added.no_backgrounds.is_empty()))
     and added.inking == Desk {}
     and added.backgrounds == Desk {}
     and added.deadline == added.first_deadline
@@ -25,6 +25,10 @@ pub fn only_artist_edits(role: Role?, was: Chapter, now: Chapter) -> Bool {
     or (now.title == was.title and now.page_count == was.page_count and now.notes == was.notes)
 }
 
+pub fn only_artist_marks(role: Role?, was: Chapter, now: Chapter) -> Bool {
+  role == :artist or now.no_backgrounds == was.no_backgrounds
+}
+
 pub fn each_side_keeps_its_own(role: Role?, was: Chapter, now: Chapter) -> Bool {
   (role == :artist or now.inking == was.inking)
     and (role == :assistant or now.backgrounds == was.backgrounds)
@@ -32,6 +36,15 @@ pub fn each_side_keeps_its_own(role: Role?, was: Chapter, now: Chapter) -> Bool 
 
 pub fn backgrounds_follow_inking(chapter: Chapter) -> Bool {
   chapter.backgrounds.started_pages().all(page => chapter.inking.has_finished(page))
+}
+
+pub fn marked_pages_skip_backgrounds(chapter: Chapter) -> Bool {
+  chapter.backgrounds.started_pages().all(page => not chapter.no_backgrounds.has(page))
+}
+
+// What the assistants had estimated is still there when the mark comes off.
+pub fn marked_estimates_stay(was: Chapter, now: Chapter) -> Bool {
+  was.no_backgrounds.all(page => now.backgrounds.estimates.get(page) == was.backgrounds.estimates.get(page))
 }
 
 // The artist starts only pages that the chapter has, and neither side starts one twice.
@@ -55,7 +68,7 @@ fn has_no_repeats(pages: [Int]) -> Bool {
 
 // `State.invariants` keeps this true of every saved chapter, and the plan's claims rest on it.
 pub spec fn is_sound(chapter: Chapter) -> Bool {
-  pages_start_once(chapter) and backgrounds_follow_inking(chapter)
+  pages_start_once(chapter) and backgrounds_follow_inking(chapter) and marked_pages_skip_backgrounds(chapter)
 }
 
 pub fn started_pages_stay(was: Chapter, now: Chapter, at: Moment) -> Bool {

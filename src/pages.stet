@@ -1,4 +1,4 @@
-// What people enter about each page: the two sides' estimates, and the artist's note.
+// What people enter about each page: the two sides' estimates, and the artist's note and mark.
 import calls { Edit }
 import server/backend { User }
 import ../share/hours { Estimate }
@@ -25,7 +25,7 @@ export mutation estimate(
   for EstimateChange { page, was, now } in changes {
     invariant keeps_finished_work(saved.desk(side), own)
 
-    saved.check_has_page(page)
+    saved.check_has_work(side, page)
     if own.estimates.get(page) != was { fail changed_elsewhere("estimate", page) }
     set_estimate(edit own, page, now)
   }
@@ -46,7 +46,7 @@ export mutation revise(
 ) -> PageEstimate {
   (viewer, saved) = access.chapter(db, user, id)
   viewer.permit(side.action)
-  saved.check_has_page(page)
+  saved.check_has_work(side, page)
   var own = saved.desk(side)
   revised = edited.over(PageEstimate { hours: own.estimates.get(page) })
   set_estimate(edit own, page, revised.hours)
@@ -66,7 +66,7 @@ fn set_estimate(edit own: Desk, page: Int, hours: Estimate?) {
   }
 }
 
-// Gives the same estimate to each unfinished page that has none.
+// Gives the same estimate to each page that still needs this side's work, and has none.
 export mutation fill_blanks(user: User, edit db: State, id: Text, side: Side, hours: Estimate) {
   (viewer, saved) = access.chapter(db, user, id)
   viewer.permit(side.action)
@@ -74,7 +74,7 @@ export mutation fill_blanks(user: User, edit db: State, id: Text, side: Side, ho
   for page in 1..=saved.page_count {
     invariant keeps_finished_work(saved.desk(side), own)
 
-    if own.lacks_estimate(page) { own.estimates[page] = hours }
+    if saved.has_work(side, page) and own.lacks_estimate(page) { own.estimates[page] = hours }
   }
 
   viewer.save(edit db, id, saved.with_desk(side, own))
@@ -101,6 +101,34 @@ export mutation describe(user: User, edit db: State, id: Text, changes: List<Not
   }
 
   viewer.save(edit db, id, Chapter { ..saved, notes })
+}
+
+// Puts the "No backgrounds" mark on, or takes it off. Doing either twice changes nothing.
+export mutation mark(user: User, edit db: State, id: Text, page: Int, is_marked: Bool) {
+  (viewer, saved) = access.chapter(db, user, id)
+  viewer.permit(:mark_page)
+  viewer.save(edit db, id, with_mark(saved, page, is_marked))
+}
+
+fn with_mark(saved: Chapter, page: Int, is_marked: Bool) -> Chapter {
+  claim succeeds
+    == (1 <= page <= saved.page_count and not (is_marked and saved.backgrounds.has_started(page)))
+  claim if succeeds {
+    identical(result, Chapter { ..saved, no_backgrounds: result.no_backgrounds })
+      and every other: Int {
+        result.no_backgrounds.has(other)
+          == (if other == page { is_marked } else { saved.no_backgrounds.has(other) })
+      }
+  }
+
+  saved.check_has_page(page)
+  if is_marked and saved.backgrounds.has_started(page) {
+    fail calls.invalid("The assistants have already started on page {page}'s backgrounds.")
+  }
+
+  var marked = copy saved.no_backgrounds
+  if is_marked { marked.add(page) } else { marked.swap_remove(page) }
+  Chapter { ..saved, no_backgrounds: marked }
 }
 
 fn changed_elsewhere(what: Str, page: Int) -> calls.CallError {

@@ -228,6 +228,17 @@ pub State is saved_state.Stored {
     kept_details = tx.keeps_rule("only the artist changes a chapter's details", details)
     proved require kept_details
 
+    marks = every_edit(before, after, tx.user_id, chapter_rules.only_artist_marks)
+    kept_marks = tx.keeps_rule("only the artist marks a page, or takes its mark off", marks)
+    proved require kept_marks
+
+    set_aside = every_edit(before, after, tx.user_id, (_, was, now) => {
+      chapter_rules.marked_estimates_stay(was, now)
+    })
+
+    kept_set_aside = tx.keeps_rule("a marked page's backgrounds aren't estimated", set_aside)
+    proved require kept_set_aside
+
     own_sides = every_edit(before, after, tx.user_id, chapter_rules.each_side_keeps_its_own)
     kept_own_sides =
       tx.keeps_rule("each side changes only its own estimates and check-ins", own_sides)
@@ -301,6 +312,10 @@ pub State is saved_state.Stored {
     once = stays_true(before, after, chapter_rules.pages_start_once)
     kept_once = checks.keeps_rule("only a chapter's own pages are started, once each", once)
     proved require kept_once
+
+    skipped = stays_true(before, after, chapter_rules.marked_pages_skip_backgrounds)
+    kept_skipped = checks.keeps_rule("no marked page has its backgrounds started", skipped)
+    proved require kept_skipped
   }
 }
 

@@ -256,6 +256,7 @@ fn may_add(user_id: Str, make_edit: fn(edit Chapter)) -> Bool {
 test "a new chapter has nothing in it that's someone else's to write" {
   id = each("aoi", "emi")
   expect may_add(id, it => it.notes[1] = "Rain") == (id == "aoi")
+  expect may_add(id, it => it.no_backgrounds = Set.of([1])) == (id == "aoi")
   expect not may_add(id, it => it.deadline += 1h)
   expect not may_add(id, it => it.backgrounds.estimates[1] = 1.00)
   expect not may_add("emi", it => it.inking.estimates[1] = 1.00)
@@ -291,6 +292,33 @@ test "only the artist changes a chapter's details" {
   expect not may_edit(other, it => it.title = "Two")
   expect not may_edit(other, it => it.page_count = 5)
   expect not may_edit(other, it => it.notes[1] = "Rain")
+}
+
+fn may_edit_marked(user_id: Str, page: Int, make_edit: fn(edit Chapter)) -> Bool {
+  var edited = Chapter { ..sample_chapter(), no_backgrounds: Set.of([page]) }
+  var before = sample_state()
+  before.chapters.put("c", Private("s", copy edited))
+  make_edit(edit edited)
+  is_allowed_from(before, user_id, 0s, db => db.chapters.put("c", Private("s", copy edited)))
+}
+
+test "only the artist marks a page, or takes its mark off" {
+  id = each("aoi", "ken", "emi", "mal")
+  expect may_edit(id, it => it.no_backgrounds = Set.of([1])) == (id == "aoi")
+  expect may_edit_marked(id, 1, it => it.no_backgrounds.clear()) == (id == "aoi")
+}
+
+test "a marked page's backgrounds aren't estimated" {
+  page = each(1, 2)
+  expect may_edit_marked("ken", page, it => it.backgrounds.estimates[1] = 1.00) == (page == 2)
+}
+
+test "no marked page has its backgrounds started" {
+  page = each(1, 2, 3)
+  expect may_edit("aoi", it => it.no_backgrounds = Set.of([page])) == (page != 3)
+  if page != 3 {
+    expect may_edit_marked("ken", page, it => move_on(edit it, 1, made_by("ken"))) == (page == 2)
+  }
 }
 
 // The sample's two punch clocks agree.
