@@ -28,7 +28,8 @@ pub data Work {
   started_by: Text? = none,
 }
 
-pub data Page { key number: Int, note: Note, inking: Work, backgrounds: Work }
+// If the artist has marked it as having no backgrounds, they take no time and end with its inking.
+pub data Page { key number: Int, note: Note, is_marked: Bool, inking: Work, backgrounds: Work }
 
 pub data Activity { who: Text, side: Side, step: Step, page: Int, at: Moment }
 
@@ -91,7 +92,7 @@ export query show(user: User, db: State, now: Now, id: Text) -> Board {
     activity: latest_activity(db, chapter),
     undoable: undoable(chapter, viewer.role, now),
     other_open_chapters: viewer.chapters(db).count(((other_id, other)) => {
-      other_id != id and other.backgrounds.done.size < other.page_count
+      other_id != id and other.finished_count() < other.page_count
     }),
   }
 }
@@ -122,9 +123,25 @@ fn shown_page(db: State, forecast: Forecast, number: Int) -> Page {
   claim result.number == number and is_inked_first(result) and follows_plan(result, forecast)
   claim if is_sound(forecast.chapter) { runs_in_order(result) }
 
+  note = forecast.chapter.notes.get(number) else ""
+  if forecast.chapter.no_backgrounds.has(number) {
+    inking = shown_work(db, forecast, :inking, number, forecast.now)
+    return Page { number, note, is_marked: true, inking, backgrounds: no_work_after(inking) }
+  }
+
   backgrounds = shown_work(db, forecast, :backgrounds, number, forecast.now)
   inking = shown_work(db, forecast, :inking, number, min(backgrounds.period.from, forecast.now))
-  Page { number, note: forecast.chapter.notes.get(number) else "", inking, backgrounds }
+  Page { number, note, is_marked: false, inking, backgrounds }
+}
+
+// A marked page doesn't wait for its turn in the assistants' queue.
+fn no_work_after(inking: Work) -> Work {
+  Work {
+    progress: if inking.progress is :done { :done } else { :waiting },
+    period: Period { from: inking.period.to, to: inking.period.to },
+    estimate: 0.00,
+    minutes: 0,
+  }
 }
 
 // A check-in is never drawn later than the page's next one, or than `forecast.now`, where the plan

@@ -52,3 +52,29 @@ pub fn Chapter.check_has_work(self, side: Side, page: Int) {
     fail calls.invalid("The artist has marked page {page} as having no backgrounds.")
   }
 }
+
+// Whether this work is still to do, and has only a guess for its length.
+pub fn Chapter.lacks_estimate(self, side: Side, page: Int) -> Bool {
+  own = if side is :inking { @inking } else { @backgrounds }
+  @has_work(side, page) and own.lacks_estimate(page)
+}
+
+pub fn Chapter.has_finished(self, page: Int) -> Bool {
+  if @no_backgrounds.has(page) {
+    @inking.has_finished(page)
+  } else {
+    @backgrounds.has_finished(page)
+  }
+}
+
+pub fn Chapter.finished_count(self) -> Int {
+  @backgrounds.done.size + @inking.done.count(it => @no_backgrounds.has(it.page))
+}
+
+// When the latest page was finished, if any has been. Each side's check-ins are taken in the order
+// that they were made, in case the server's clock was set back.
+pub fn Chapter.last_finish(self) -> Moment? {
+  drawn = @backgrounds.done.last()?.finish.at
+  inked = @inking.done.last_where(it => @no_backgrounds.has(it.page))?.finish.at else return drawn
+  max(inked, drawn else inked)
+}

@@ -175,8 +175,7 @@ pub fn Forecast.outlook(self) -> Outlook {
   }
 
   claim if is_sound(@chapter) {
-    result.is_finished
-      == every page in 1..=@chapter.page_count { @chapter.backgrounds.has_finished(page) }
+    result.is_finished == every page in 1..=@chapter.page_count { @chapter.has_finished(page) }
   }
 
   claim result.deadline == @chapter.deadline
@@ -184,21 +183,19 @@ pub fn Forecast.outlook(self) -> Outlook {
     == @watches.assistants.worked_by(minute_of(result.deadline))
       - @watches.assistants.worked_by(minute_of(result.finish))
 
-  Chapter { deadline, page_count, inking, backgrounds, .. } = @chapter
-  finished_at = if @slots.is_empty() { backgrounds.done.last()?.finish.at } else { none }
+  Chapter { deadline, page_count, inking, .. } = @chapter
+  finished_at = if @slots.is_empty() { @chapter.last_finish() } else { none }
   finish = finished_at else @watches.assistants.end_after(schedule.end_of(@slots), @all_inked())
   Outlook {
     deadline,
     finish,
     is_finished: finished_at is not none,
-    has_guesses: @slots.any(
-      slot => inking.lacks_estimate(slot.page) or backgrounds.lacks_estimate(slot.page)
-    ),
+    has_guesses: @slots.any(slot => Side.all.any(side => @chapter.lacks_estimate(side, slot.page))),
     spare_minutes: @watches.assistants.minutes_to(deadline)
       - @watches.assistants.minutes_to(finish),
     page_count,
     inked_count: inking.done.size,
-    finished_count: backgrounds.done.size,
+    finished_count: @chapter.finished_count(),
   }
 }
 

@@ -35,12 +35,14 @@ table Usual | hours: Estimate {
 data DayOff { by: Side, side: Side, pick: Pick, is_off: Bool }
 
 // What may happen in a studio. In `check_in`, a pick chooses among the pages that can be started,
-// and elsewhere among them all, even past the chapter's end.
+// in `mark` among the chapter's, and elsewhere among them all, even past the chapter's end.
 type Event =
   | estimate(Side, Pick, Estimate)
   | estimate_both(Pick, Usual, Usual)
   | clear_estimate(Side, Pick)
   | fill_blanks(Side, Usual)
+  | mark(Pick)
+  | set_mark(Side, Pick, Bool)
   | check_in(Side, Pick)
   | hand_over(Pick)
   | start(Side, Pick)
@@ -103,6 +105,11 @@ fn History.estimate(edit self, side: Side, page: Int, now: Estimate?) {
   change = EstimateChange { page, was: @model.desk(side).estimates.get(page), now }
   is_saved = @saves(side, (user, db, _) => pages.estimate(user, edit db, "c", side, [change]))
   expect is_saved == @model.estimate(side, page, now)
+}
+
+fn History.mark(edit self, by: Side, page: Int, is_marked: Bool) {
+  is_saved = @saves(by, (user, db, _) => pages.mark(user, edit db, "c", page, is_marked))
+  expect is_saved == @model.mark(by, page, is_marked)
 }
 
 fn History.start(edit self, side: Side, page: Int) {
@@ -179,6 +186,8 @@ fn History.add(edit self, event: Event) {
         @saves(side, (user, db, _) => pages.fill_blanks(user, edit db, "c", side, usual.hours))
       expect is_saved == @model.fill_blanks(side, usual.hours)
     }
+    :mark(pick) => @mark(:inking, pick % @model.page_count + 1, true)
+    :set_mark(by, pick, is_marked) => @mark(by, pick + 1, is_marked)
     :check_in(side, pick) => @check_in(side, pick)
 
     // Several check-ins at once, so that a history often gets to the chapter's end.
@@ -201,13 +210,15 @@ fn expect_sound(forecast: Forecast) {
   page_count = chapter.page_count
   expect forecast.order().sorted() == List.filled_by(page_count, i => i + 1)
   expect forecast.order().starts_with(chapter.inking.started_pages())
-  expect outlook.is_finished == (chapter.backgrounds.done.size == page_count)
+  expect outlook.is_finished == forecast.order().all(page => chapter.has_finished(page))
+  expect outlook.is_finished == (outlook.finished_count == page_count)
+  expect outlook.finished_count <= outlook.inked_count
   if forecast.studio.time(:inking) == forecast.studio.time(:backgrounds) {
     expect forecast.minutes_saved() >= 0
   }
 
   for page in 1..=page_count {
-    if chapter.backgrounds.has_finished(page) { continue }
+    if chapter.has_finished(page) { continue }
     backgrounds = forecast.period(:backgrounds, page)
     expect forecast.now <= backgrounds.from <= backgrounds.to <= outlook.finish
     expect forecast.period(:inking, page).to <= backgrounds.from
@@ -249,21 +260,30 @@ fn History.expect_work(self, shown: Work, plan: PlainPlan, side: Side, page: Int
   }
 }
 
+fn expect_no_backgrounds(page: board.Page) {
+  Work { progress, period, estimate, minutes, .. } = page.backgrounds
+  expect progress == if page.inking.progress is :done { Progress.done } else { :waiting }
+  expect period.from == page.inking.period.to and period.to == page.inking.period.to
+  expect estimate == 0.00 and minutes == 0
+}
+
 fn History.expect_outlook(self, outlook: Outlook, plan: PlainPlan) {
   model = copy @model
-  counts = Side.all.map(side => model.desk(side).log.size / 2)
+  counts = [model.desk(:inking).log.size / 2, Side.all.sum(side => model.finishes(side).size)]
   expect [outlook.inked_count, outlook.finished_count] == counts
   expect outlook.page_count == model.page_count
   expect outlook.is_finished == (counts[1] == model.page_count)
   if outlook.is_finished {
-    expect outlook.finish == model.desk(:backgrounds).log.last()?.1
+    expect outlook.finish == Side.all.filter_map(side => model.finishes(side).last()?.1).max()
   } else {
     expect outlook.finish == plan.end
   }
 
   expect outlook.spare_minutes == model.minutes_between(:backgrounds, outlook.finish, deadline)
   expect outlook.has_guesses == Side.all.any(side => model.pages().any(page => {
-    model.desk(side).check_ins(page) < 2 and not model.desk(side).estimates.has(page)
+    not model.skips(side, page)
+      and model.desk(side).check_ins(page) < 2
+      and not model.desk(side).estimates.has(page)
   }))
 }
 
@@ -273,7 +293,12 @@ fn History.expect_board(self) {
   plan = model.plan(model.order())
   for page in shown.pages {
     @expect_work(page.inking, plan, :inking, page.number)
-    @expect_work(page.backgrounds, plan, :backgrounds, page.number)
+    expect page.is_marked == model.marked.has(page.number)
+    if page.is_marked {
+      expect_no_backgrounds(page)
+    } else {
+      @expect_work(page.backgrounds, plan, :backgrounds, page.number)
+    }
   }
 
   waits = shown.idle.map(it => (it.period.from, it.period.to, it.minutes, it.waiting_for))
@@ -298,6 +323,36 @@ test "whatever happens, the board shows the plain model's order, times and waits
     history.add(event)
     history.expect_board()
   }
+}
+
+// Random events seldom finish a chapter, so this one is worked through to its end.
+test "with any pages marked, a chapter follows the model to its end, and as the marks come off" (
+  page_count: Length,
+  hours: Timetables,
+  marked: List<Pick>,
+  steps: List<(Pick, Event)>,
+) {
+  set_time_limit(2m)
+  var history = History(page_count, hours)
+  for pick in marked { history.mark(:inking, pick + 1, true) }
+  for (pick, event) in steps {
+    history.add(:hand_over(pick))
+    history.add(event)
+    history.expect_board()
+  }
+
+  for step in 0..28 {
+    history.check_in(Side.all[step / 14], 0)
+    history.model.move_clock(7m)
+  }
+
+  expect history.board(:inking).outlook.is_finished
+  for page in history.model.pages() {
+    history.expect_board()
+    history.mark(:inking, page, false)
+  }
+
+  history.expect_board()
 }
 
 // The assistants have page 1 in hand and the artist page 2, and each should take 30 hours.

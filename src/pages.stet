@@ -74,7 +74,7 @@ export mutation fill_blanks(user: User, edit db: State, id: Text, side: Side, ho
   for page in 1..=saved.page_count {
     invariant keeps_finished_work(saved.desk(side), own)
 
-    if saved.has_work(side, page) and own.lacks_estimate(page) { own.estimates[page] = hours }
+    if saved.lacks_estimate(side, page) { own.estimates[page] = hours }
   }
 
   viewer.save(edit db, id, saved.with_desk(side, own))

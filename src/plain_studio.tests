@@ -21,14 +21,26 @@ pub data PlainStudio {
   now: Moment,
   desks: List<PlainDesk> = [PlainDesk {}, PlainDesk {}],  // by side
   worked: Map<(Side, Int), Int> = Map(),  // the minutes since each start, by side and page
+  marked: List<Int> = [],  // as having no backgrounds
 }
 
 pub fn PlainStudio.desk(self, side: Side) -> PlainDesk { @desks[Int(side)] }
 
 pub fn PlainStudio.pages(self) -> List<Int> { List.filled_by(@page_count, i => i + 1) }
 
+pub fn PlainStudio.skips(self, side: Side, page: Int) -> Bool {
+  side is :backgrounds and @marked.has(page)
+}
+
+// Each finished page and when it was finished, from the side that had it last.
+pub fn PlainStudio.finishes(self, side: Side) -> List<(Int, Moment)> {
+  finishes = @desk(side).log.chunks(2).filter_map(pair => pair.get(1))
+  finishes.filter(entry => @marked.has(entry.0) == (side is :inking))
+}
+
 pub fn PlainStudio.can_start(self, side: Side, page: Int) -> Bool {
   @pages().has(page)
+    and not @skips(side, page)
     and @desk(side).in_hand() is none
     and @desk(side).check_ins(page) == 0
     and (side is :inking or @desk(:inking).check_ins(page) == 2)
@@ -67,6 +79,7 @@ pub fn PlainStudio.undo(edit self, side: Side) -> Bool {
 
 pub fn PlainStudio.estimate(edit self, side: Side, page: Int, estimate: Estimate?) -> Bool {
   if not @pages().has(page) or @desk(side).check_ins(page) == 2 { return false }
+  if @skips(side, page) { return false }
   @desks[Int(side)].estimates.retain((other, _) => other != page)
   if estimate is some(given) { @desks[Int(side)].estimates[page] = given }
   true
@@ -77,6 +90,14 @@ pub fn PlainStudio.fill_blanks(edit self, side: Side, estimate: Estimate) -> Boo
     if not @desk(side).estimates.has(page) { _ = @estimate(side, page, estimate) }
   }
 
+  true
+}
+
+pub fn PlainStudio.mark(edit self, by: Side, page: Int, is_marked: Bool) -> Bool {
+  if by is :backgrounds or not @pages().has(page) { return false }
+  if is_marked and @desk(:backgrounds).check_ins(page) > 0 { return false }
+  @marked.retain(other => other != page)
+  if is_marked { @marked.push(page) }
   true
 }
 
@@ -147,6 +168,7 @@ fn PlainStudio.fit(self, side: Side, ready: Moment, minutes: Int) -> (Moment, Mo
 fn nearest_minutes(estimate: Estimate) -> Int { (estimate.units * 36 + 30) / 60 }
 
 pub fn PlainStudio.expected(self, side: Side, page: Int) -> Int {
+  if @skips(side, page) { return 0 }
   estimates = @desk(side).estimates
   if estimates.get(page) is some(given) { return nearest_minutes(given) }
   others = @pages().filter_map(other => estimates.get(other).map(nearest_minutes))
@@ -201,6 +223,11 @@ pub fn PlainStudio.plan(self, order: [Int]) -> PlainPlan {
   var busy_until = now
   for page in order.sorted_by(page => @desk(:backgrounds).in_hand() != page) {
     inked = if @desk(:inking).check_ins(page) == 2 { now } else { plan.period(:inking, page).1 }
+    if @marked.has(page) {
+      plan.periods[(:backgrounds, page)] = (inked, inked)
+      continue
+    }
+
     (from, to) = @fit(:backgrounds, max(inked, plan.end), @left(:backgrounds, page))
     plan.periods[(:backgrounds, page)] = (from, to)
     plan.end = to
@@ -209,6 +236,7 @@ pub fn PlainStudio.plan(self, order: [Int]) -> PlainPlan {
     busy_until = to
   }
 
+  plan.end = max(plan.end, artist)
   if @wait(busy_until, plan.end, none) is some(wait) { plan.waits.push(wait) }
   plan
 }

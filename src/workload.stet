@@ -25,7 +25,7 @@ pub fn expected_minutes(own: Desk, page_count: Int, page: Int) -> Minutes {
 }
 
 // What a page with no estimate is planned at. A chapter that was shortened may still have
-// estimates for pages past its end.
+// estimates for pages past its end. A marked page's still counts, so that a mark changes no guess.
 pub fn guess(own: Desk, page_count: Int) -> Minutes {
   var total = 0, count = 0
   for page, estimate in own.estimates {
@@ -39,7 +39,7 @@ pub fn guess(own: Desk, page_count: Int) -> Minutes {
 
 fn minutes_left(chapter: Chapter, side: Side, page: Int, studio: Studio, now: Moment) -> Minutes {
   own = if side is :inking { chapter.inking } else { chapter.backgrounds }
-  if own.has_finished(page) { return 0 }
+  if own.has_finished(page) or not chapter.has_work(side, page) { return 0 }
   expected = expected_minutes(own, chapter.page_count, page)
   started = own.current else return expected
   if started.page != page { return expected }
@@ -75,9 +75,14 @@ pub fn of(chapter: Chapter, studio: Studio, now: Moment) -> Workload {
 }
 
 // The assistants' page in hand comes first. Then come those that the artist has started and the
-// assistants haven't, in the order that the artist started them.
+// assistants haven't, in the order that the artist started them. A marked page leaves once it's
+// inked.
 pub spec fn is_queue_of(chapter: Chapter, pages: [Int]) -> Bool {
-  queued = chapter.inking.started_pages().filter(page => not chapter.backgrounds.has_started(page))
+  queued = chapter.inking.started_pages().filter(page => {
+    not chapter.backgrounds.has_started(page)
+      and not (chapter.no_backgrounds.has(page) and chapter.inking.has_finished(page))
+  })
+
   match chapter.backgrounds.current {
     some(in_hand) => pages == [in_hand.page] + queued
     none => pages == queued
@@ -86,15 +91,18 @@ pub spec fn is_queue_of(chapter: Chapter, pages: [Int]) -> Bool {
 
 pub spec fn has_each_unfinished_page_once(chapter: Chapter, pages: [Int]) -> Bool {
   pages.all_distinct(page => page) and every page: Int {
-    pages.has(page)
-      == (1 <= page <= chapter.page_count and not chapter.backgrounds.has_finished(page))
+    pages.has(page) == (1 <= page <= chapter.page_count and not chapter.has_finished(page))
   }
 }
 
 pub fn job_for(chapter: Chapter, page: Int, studio: Studio, now: Moment) -> Job {
   claim result.page == page
   claim is_work_left(result.inking, chapter, chapter.inking, page)
-  claim is_work_left(result.backgrounds, chapter, chapter.backgrounds, page)
+  claim if chapter.no_backgrounds.has(page) {
+    result.backgrounds == 0
+  } else {
+    is_work_left(result.backgrounds, chapter, chapter.backgrounds, page)
+  }
 
   Job {
     page,
@@ -115,13 +123,15 @@ fn started_pages(chapter: Chapter) -> List<Int> {
   claim if is_sound(chapter) { result.all_distinct(page => page) }
   claim if is_sound(chapter) {
     every page: Int {
-      result.has(page)
-        == (chapter.inking.has_started(page) and not chapter.backgrounds.has_finished(page))
+      result.has(page) == (chapter.inking.has_started(page) and not chapter.has_finished(page))
     }
   }
 
-  var pages =
-    chapter.inking.started_pages().filter(page => not chapter.backgrounds.has_started(page))
+  var pages = chapter.inking.started_pages().filter(page => {
+    not chapter.backgrounds.has_started(page)
+      and not (chapter.no_backgrounds.has(page) and chapter.inking.has_finished(page))
+  })
+
   if chapter.backgrounds.current is some(started) { pages.insert(0, started.page) }
   pages
 }

@@ -33,7 +33,7 @@ test "whatever their hours, each side's work fills its lane, apart from its time
     inking_time: with_days_off(artist.0, artist.1, now),
     backgrounds_time: with_days_off(assistants.0, assistants.1, now),
     outlook: Outlook { ..rest.outlook, finish, deadline: finish },
-    pages: [Page { number: 1, note: "", inking: busy, backgrounds: busy }],
+    pages: [Page { number: 1, note: "", is_marked: false, inking: busy, backgrounds: busy }],
     idle: [],
   }
 
