@@ -24,7 +24,8 @@ fn check_can_start(chapter: Chapter, side: Side, page: Int) {
     == (1 <= page <= chapter.page_count
       and chapter.desk(side).current is none
       and not chapter.desk(side).has_finished(page)
-      and (side is :inking or (chapter.inking.has_finished(page) and not chapter.no_backgrounds.has(page))))
+      and (side is :inking
+        or (chapter.inking.has_finished(page) and not chapter.no_backgrounds.has(page))))
 
   chapter.check_has_work(side, page)
   own = chapter.desk(side)

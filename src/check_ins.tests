@@ -113,9 +113,9 @@ test "a check-in is saved once, even if the server crashes or its disk fails" {
 
 // ## Through the page
 
-fn headlines(tab: BrowserTab) -> List<Text> { tab.texts(css(".desk h2")) }
+pub fn headlines(tab: BrowserTab) -> List<Text> { tab.texts(css(".desk h2")) }
 
-fn still_to_ink(tab: BrowserTab) -> List<Text> { tab.texts(css("#waiting-pages text")) }
+pub fn still_to_ink(tab: BrowserTab) -> List<Text> { tab.texts(css("#waiting-pages text")) }
 
 test "a page passes from the artist to the assistants, while the editor watches" with test_tabs {
   play(() => {

@@ -84,7 +84,7 @@ test "only the artist writes a page's note" {
 
 // ## Through the page
 
-fn cell(row: Int, column: Int) -> Text {
+pub fn cell(row: Int, column: Int) -> Text {
   "tbody tr[aria-rowindex='{row + 1}'] > :nth-child({column})"
 }
 
@@ -94,7 +94,7 @@ fn enter(tab: BrowserTab, row: Int, column: Int, text: Str) {
   tab.press("enter")
 }
 
-fn column(tab: BrowserTab, number: Int) -> List<Text> {
+pub fn column(tab: BrowserTab, number: Int) -> List<Text> {
   tab.texts(css("tbody tr[aria-rowindex] > :nth-child({number})"))
 }
 

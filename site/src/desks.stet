@@ -37,15 +37,20 @@ pub view Desk(id: Text, board: Board, side: Side, on.open: Int) {
       <span class="all-done"><Icon name={icons.check}/></span>
       <div class="desk-text">
         <small>{side.worker}</small>
-        <h2>
-          if side is :inking { "Every page is inked" } else { "Every page is finished" }
-        </h2>
+        <h2>{all_done(side, board.outlook.is_finished)}</h2>
         if @is_mine and board.undoable is some(latest) {
           <div class="row"><UndoButton id={id} side={side} latest={latest}/></div>
         }
       </div>
     }
   </article>
+}
+
+// The assistants can be done while a page with no backgrounds is still to ink.
+table all_done(side: Side, is_finished: Bool) -> Str {
+  :inking      | _     => "Every page is inked"
+  :backgrounds | true  => "Every page is finished"
+  :backgrounds | false => "No backgrounds left to draw"
 }
 
 view PageInHand(side: Side, page: Page, this_year: Int) {
@@ -94,6 +99,7 @@ fn headline(side: Side, page: Page) -> Text {
 fn reason(side: Side, page: Page, this_year: Int) -> Text {
   (inking, backgrounds) = (duration(page.inking.minutes), duration(page.backgrounds.minutes))
   match side {
+    :inking if page.is_marked => "It takes {inking} to ink, and has no backgrounds."
     :inking if page.inking.minutes <= page.backgrounds.minutes =>
       "Quick inking goes first. Its {inking} of inking gives the assistants {backgrounds} of work."
     :inking => "It takes {inking} to ink, and no page still to ink has longer backgrounds than its {backgrounds}."

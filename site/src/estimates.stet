@@ -52,7 +52,7 @@ fn can_edit(board: Board, row: Row, field: Str) -> Bool {
   if field == "note" { return board.my_role.may(:edit_chapter) }
   side = Side.from_name(field) else return false
   page = page_of(board, row) else return false
-  board.my_role.may(side.action) and work_of(page, side).progress is not :done
+  board.my_role.may(side.action) and work.can_estimate(page, side)
 }
 
 // The board as it will be once these entries are saved. The sheet is drawn from this, so that a
@@ -158,7 +158,9 @@ view EstimateCell(page: Page, side: Side, is_editable: Bool) {
     class.editable={is_editable}
     class.muted={@own.estimate is none}
   >
-    if @own.estimate is some(estimate) {
+    if not work.has_work(page, side) {
+      "No backgrounds"
+    } else if @own.estimate is some(estimate) {
       {wording.hours(estimate)}
     } else if @own.progress is :done {
       "None"

@@ -1,4 +1,5 @@
-// One page, where its own side can change the estimate or start it out of turn.
+// One page, where its own side can change the estimate or start it out of turn, and the artist
+// can mark it as having no backgrounds.
 import editing { Draft }
 import widgets/dialog
 import ../../share/japan_time { moment_text }
@@ -22,14 +23,20 @@ pub view PageDialog(id: Text, board: Board, page: Page, on.close) {
       for side in Side.all {
         own = work_of(page, side)
         <li>
-          <div>{side.label}<small>{times(own, board.this_year)}</small></div>
-          <span>
-            {duration(own.minutes)} if own.estimate is none { ", a guess" }
-          </span>
+          if work.has_work(page, side) {
+            <div>{side.label}<small>{times(own, board.this_year)}</small></div>
+            <span>
+              {duration(own.minutes)} if own.estimate is none { ", a guess" }
+            </span>
+          } else {
+            <div>{side.label}<small>"Inking finishes the page"</small></div>
+            <span>"No backgrounds"</span>
+          }
         </li>
       }
     </ul>
-    if @own_side is some(side) and work_of(page, side).progress is not :done {
+    if board.my_role.may(:mark_page) { <MarkBox id={id} page={page}/> }
+    if @own_side is some(side) and work.can_estimate(page, side) {
       <EstimateForm id={id} side={side} page={page}/>
     }
     <footer>
@@ -53,6 +60,26 @@ fn times(own: Work, this_year: Int) -> Text {
     :under_way => "Started {moment_text(own.period.from, this_year)}, expected by {moment_text(own.period.to, this_year)}"
     :done => "Done from {wording.period(own.period, this_year)}"
   }
+}
+
+// The call isn't awaited, so the box shows the latest one until it's saved or refused.
+view MarkBox(id: Text, page: Page) {
+  live sent =
+    Server.pages.mark.pending.last_where(it => it.args.id == id and it.args.page == page.number)
+  live is_too_late = not page.is_marked and page.backgrounds.progress is not :waiting
+
+  <div>
+    <label>
+      <input
+        type="checkbox"
+        checked={@sent?.args.is_marked else page.is_marked}
+        disabled={@is_too_late}
+        on.change={Server.pages.mark(id, page.number, checked)}
+      />
+      "No backgrounds"
+    </label>
+    if @is_too_late { <small class="muted">"The assistants have already started on this page."</small> }
+  </div>
 }
 
 view EstimateForm(id: Text, side: Side, page: Page) {

@@ -13,6 +13,7 @@ h3 { display: flex; align-items: center; gap: 0.5rem; margin: 0; color: var(--mu
 .page-tiles button { display: grid; grid-template-columns: 100%; gap: 0.125rem; width: 100%; padding: 0; transition: translate 0.12s }
 .page-tiles button:hover { translate: 0 -3px }
 .page-tiles small { font-size: 0.75rem; text-align: center; white-space: nowrap }
+.page-tiles .marked { line-height: 1.2; white-space: normal }
 .hours { display: flex; align-items: center; justify-content: center; gap: 0.25rem }
 .inking { color: var(--ink) }
 .backgrounds { color: var(--tone) }

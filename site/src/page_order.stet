@@ -43,12 +43,15 @@ view PageTiles(pages: List<Page>, on.open: Int, ...ol) {
             <small class="hours inking">
               <Icon name={icons.pen_tool}/>{planned_hours(page.inking)}
             </small>
-            <small class="hours backgrounds">
-              <Icon name={icons.building_2}/>{planned_hours(page.backgrounds)}
-            </small>
+            if not page.is_marked {
+              <small class="hours backgrounds">
+                <Icon name={icons.building_2}/>{planned_hours(page.backgrounds)}
+              </small>
+            }
           } else {
             <small>{status(page)}</small>
           }
+          if page.is_marked { <small class="marked backgrounds">"No backgrounds"</small> }
         </button>
       </li>
     }

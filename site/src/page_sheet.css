@@ -8,3 +8,4 @@ text { fill: var(--sumi); font: 700 23px var(--font-heading); font-variant-numer
 .inking-done .figure { fill: var(--sumi); stroke: none }
 .backgrounds-under_way .panel { fill: #d9eaf9 }
 .backgrounds-done .panel { fill: #6aaae0 }
+.marked .panel { fill: none }

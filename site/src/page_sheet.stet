@@ -1,10 +1,11 @@
 // A small drawing of a manuscript page. Its characters fill with ink, and then its panels with
-// tone.
+// tone, unless it has no backgrounds.
 import ../../src/board { Page }
 
 pub view PageSheet(page: Page) {
   <svg
     class="sheet inking-{page.inking.progress.name} backgrounds-{page.backgrounds.progress.name}"
+    class.marked={page.is_marked}
     viewBox="0 0 60 84"
     aria-hidden="true"
   >

@@ -17,24 +17,34 @@ pub fn time_of(board: Board, side: Side) -> WorkingTime {
   }
 }
 
+pub fn has_work(page: Page, side: Side) -> Bool { side is :inking or not page.is_marked }
+
+pub fn can_estimate(page: Page, side: Side) -> Bool {
+  has_work(page, side) and work_of(page, side).progress is not :done
+}
+
+fn is_to_start(page: Page, side: Side) -> Bool {
+  has_work(page, side) and work_of(page, side).progress is :waiting
+}
+
 // The page that a side has in hand, or else the one that it should take next.
 pub fn next_page(board: Board, side: Side) -> Page? {
   if board.pages.first_where(page => work_of(page, side).progress is :under_way) is some(page) {
     return page
   }
 
-  board.pages.first_where(page => work_of(page, side).progress is :waiting)
+  board.pages.first_where(page => is_to_start(page, side))
 }
 
 // The numbers of the pages that a side has still to start, apart from `next`.
 pub fn pages_after(board: Board, side: Side, next: Page) -> List<Int> {
   board.pages
-    .filter(page => page.number != next.number and work_of(page, side).progress is :waiting)
+    .filter(page => page.number != next.number and is_to_start(page, side))
     .map(page => page.number)
 }
 
 pub fn can_start(board: Board, side: Side, page: Page) -> Bool {
-  work_of(page, side).progress is :waiting
+  is_to_start(page, side)
     and (side is :inking or page.inking.progress is :done)
     and not board.pages.any(other => work_of(other, side).progress is :under_way)
 }
