@@ -64,6 +64,14 @@ export query show(user: User, db: State, now: Now, id: Text) -> Board {
   }
 
   claim if succeeds {
+    every page in result.pages { ends_with_inking_if_marked(page) }
+  }
+
+  claim if succeeds and is_sound(access.chapter(db, user, id).1) {
+    result.outlook.is_finished == every page in result.pages { page.backgrounds.progress is :done }
+  }
+
+  claim if succeeds {
     (viewer, saved) = access.chapter(db, user, id)
     planned = Forecast(saved, viewer.studio(db), now)
     result.pages.map(page => page.number) == planned.order()
@@ -86,7 +94,7 @@ export query show(user: User, db: State, now: Now, id: Text) -> Board {
     details: Details(chapter),
     first_deadline: chapter.first_deadline,
     outlook: forecast.outlook(),
-    pages: forecast.order().map(number => shown_page(db, forecast, number)),
+    pages: shown_pages(db, forecast),
     idle: forecast.idle(),
     minutes_saved: forecast.minutes_saved(),
     activity: latest_activity(db, chapter),
@@ -108,19 +116,60 @@ spec fn runs_in_order(page: Page) -> Bool {
   inking.from <= inking.to <= backgrounds.from <= backgrounds.to
 }
 
-// Work is shown as waiting just until it's started, and until then has the plan's times.
+// A marked page is finished just when it's inked, and gives the assistants nothing to do.
+spec fn ends_with_inking_if_marked(page: Page) -> Bool {
+  (inking, backgrounds) = (page.inking, page.backgrounds)
+  if page.is_marked {
+    (backgrounds.progress is :done) == (inking.progress is :done)
+      and backgrounds.progress is not :under_way
+      and backgrounds.period == Period { from: inking.period.to, to: inking.period.to }
+      and backgrounds.minutes == 0
+      and backgrounds.estimate is not none
+  }
+}
+
+// It's shown as marked, and as finished, just if it is.
 spec fn follows_plan(page: Page, planned: Forecast) -> Bool {
-  (inking, backgrounds) = (planned.chapter.inking, planned.chapter.backgrounds)
-  (page.inking.progress is :waiting) == (not inking.has_started(page.number))
-    and (page.backgrounds.progress is :waiting) == (not backgrounds.has_started(page.number))
-    and (inking.has_started(page.number)
-      or planned.is_planned(:inking, page.number, page.inking.period))
-    and (backgrounds.has_started(page.number)
-      or planned.is_planned(:backgrounds, page.number, page.backgrounds.period))
+  page.is_marked == planned.chapter.no_backgrounds.has(page.number)
+    and (page.backgrounds.progress is :done) == planned.chapter.has_finished(page.number)
+    and is_as_planned(page.inking, planned, :inking, page.number)
+    and (page.is_marked or is_as_planned(page.backgrounds, planned, :backgrounds, page.number))
+}
+
+// Work is shown as waiting just until it's started, and until then has the plan's times.
+spec fn is_as_planned(work: Work, planned: Forecast, side: Side, page: Int) -> Bool {
+  is_started = planned.chapter.desk(side).has_started(page)
+  (work.progress is :waiting) == (not is_started)
+    and (is_started or planned.is_planned(side, page, work.period))
+}
+
+fn shown_pages(db: State, forecast: Forecast) -> List<Page> {
+  claim result.map(page => page.number) == forecast.order()
+  claim every page in result {
+    is_inked_first(page) and follows_plan(page, forecast) and ends_with_inking_if_marked(page)
+  }
+
+  claim if is_sound(forecast.chapter) {
+    every page in result { runs_in_order(page) }
+  }
+
+  claim if is_sound(forecast.chapter) {
+    (every page in result { page.backgrounds.progress is :done })
+      == every number in 1..=forecast.chapter.page_count { forecast.chapter.has_finished(number) }
+  }
+
+  order = forecast.order()
+  pages = order.map(number => shown_page(db, forecast, number))
+  prove every i, number in order {
+    (pages[i].backgrounds.progress is :done) == forecast.chapter.has_finished(number)
+  }
+
+  pages
 }
 
 fn shown_page(db: State, forecast: Forecast, number: Int) -> Page {
   claim result.number == number and is_inked_first(result) and follows_plan(result, forecast)
+  claim ends_with_inking_if_marked(result)
   claim if is_sound(forecast.chapter) { runs_in_order(result) }
 
   note = forecast.chapter.notes.get(number) else ""

@@ -1,7 +1,8 @@
 // A chapter as it's saved.
 import calls
 import ../share/roles { Side }
-import ./desk { Desk }
+import ./chapter_rules { is_sound }
+import ./desk { Desk, Finished }
 
 pub type Title = Text
   where not it.is_blank() and it.char_count() <= 80, "Enter a title of up to 80 characters."
@@ -59,7 +60,10 @@ pub fn Chapter.lacks_estimate(self, side: Side, page: Int) -> Bool {
   @has_work(side, page) and own.lacks_estimate(page)
 }
 
+// The plan's claims mean this by a finished page.
 pub fn Chapter.has_finished(self, page: Int) -> Bool {
+  claim if result and is_sound(self) { @inking.has_finished(page) }
+
   if @no_backgrounds.has(page) {
     @inking.has_finished(page)
   } else {
@@ -68,13 +72,59 @@ pub fn Chapter.has_finished(self, page: Int) -> Bool {
 }
 
 pub fn Chapter.finished_count(self) -> Int {
+  claim if is_sound(self) {
+    (result >= @page_count) == every page in 1..=@page_count { @has_finished(page) }
+  }
+
+  proof if is_sound(self) { each_page_finishes_once(self) }
   @backgrounds.done.size + @inking.done.count(it => @no_backgrounds.has(it.page))
 }
 
 // When the latest page was finished, if any has been. Each side's check-ins are taken in the order
 // that they were made, in case the server's clock was set back.
 pub fn Chapter.last_finish(self) -> Moment? {
+  claim if result is some(at) {
+    any done in @page_finishes() { done.finish.at == at }
+  } else {
+    @page_finishes().is_empty()
+  }
+
+  claim if is_in_time_order(@inking) and is_in_time_order(@backgrounds) {
+    every done in @page_finishes() { result is some(at) and done.finish.at <= at }
+  }
+
   drawn = @backgrounds.done.last()?.finish.at
   inked = @inking.done.last_where(it => @no_backgrounds.has(it.page))?.finish.at else return drawn
   max(inked, drawn else inked)
+}
+
+// The work that finished each page.
+spec fn Chapter.page_finishes(self) -> [Finished] {
+  @backgrounds.done + @inking.done.filter(it => @no_backgrounds.has(it.page))
+}
+
+spec fn is_in_time_order(own: Desk) -> Bool {
+  every j in 0..own.done.size {
+    every i in 0..j { own.done[i].finish.at <= own.done[j].finish.at }
+  }
+}
+
+proof fn each_page_finishes_once(chapter: Chapter) {
+  require is_sound(chapter)
+  claim (chapter.page_finishes().size >= chapter.page_count)
+    == every page in 1..=chapter.page_count { chapter.has_finished(page) }
+
+  finishes = chapter.page_finishes()
+  prove chapter.inking.done.all_distinct(it => it.page)
+  prove chapter.backgrounds.done.all_distinct(it => it.page)
+  prove every done in chapter.backgrounds.done { not chapter.no_backgrounds.has(done.page) }
+  prove finishes.all_distinct(it => it.page)
+  prove every page: Int {
+    chapter.has_finished(page) == finishes.map(it => it.page).has(page)
+  }
+
+  pigeonhole_in_range(finishes, it => it.page, 1, chapter.page_count + 1)
+  if every page in 1..=chapter.page_count { chapter.has_finished(page) } {
+    pigeonhole(range_list(1, chapter.page_count + 1), page => page, finishes.map(it => it.page))
+  }
 }

@@ -7,7 +7,8 @@ import ./desk { CheckIn, Desk, Entry }
 // Whoever opens a chapter can't bring in what isn't theirs to write: either side's work, the
 // artist's notes or marks, or a deadline that has already been moved.
 pub fn may_open(role: Role?, added: Chapter) -> Bool {
-  (role == :artist or (role == :editor and added.notes.is_empty() and added.no_backgrounds.is_empty()))
+  (role == :artist
+      or (role == :editor and added.notes.is_empty() and added.no_backgrounds.is_empty()))
     and added.inking == Desk {}
     and added.backgrounds == Desk {}
     and added.deadline == added.first_deadline
@@ -44,7 +45,9 @@ pub fn marked_pages_skip_backgrounds(chapter: Chapter) -> Bool {
 
 // What the assistants had estimated is still there when the mark comes off.
 pub fn marked_estimates_stay(was: Chapter, now: Chapter) -> Bool {
-  was.no_backgrounds.all(page => now.backgrounds.estimates.get(page) == was.backgrounds.estimates.get(page))
+  was.no_backgrounds.all(
+    page => now.backgrounds.estimates.get(page) == was.backgrounds.estimates.get(page)
+  )
 }
 
 // The artist starts only pages that the chapter has, and neither side starts one twice.
@@ -68,7 +71,9 @@ fn has_no_repeats(pages: [Int]) -> Bool {
 
 // `State.invariants` keeps this true of every saved chapter, and the plan's claims rest on it.
 pub spec fn is_sound(chapter: Chapter) -> Bool {
-  pages_start_once(chapter) and backgrounds_follow_inking(chapter) and marked_pages_skip_backgrounds(chapter)
+  pages_start_once(chapter)
+    and backgrounds_follow_inking(chapter)
+    and marked_pages_skip_backgrounds(chapter)
 }
 
 pub fn started_pages_stay(was: Chapter, now: Chapter, at: Moment) -> Bool {

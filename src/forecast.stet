@@ -63,7 +63,7 @@ pub type Forecast {
 spec fn pages_of(slots: [Slot]) -> [Int] { slots.map(slot => slot.page) }
 
 pub fn Forecast.new(chapter: Chapter, studio: Studio, exact_now: Moment) -> Forecast {
-  claim result.chapter == chapter and result.studio == studio
+  claim identical(result.chapter, chapter) and result.studio == studio
   claim minute_of(result.now) == minute_of(exact_now)
 
   // In whole minutes, so that an open screen is only sent a new plan once a minute.
@@ -178,6 +178,7 @@ pub fn Forecast.outlook(self) -> Outlook {
     result.is_finished == every page in 1..=@chapter.page_count { @chapter.has_finished(page) }
   }
 
+  claim if result.is_finished { result.finish == @chapter.last_finish() }
   claim result.deadline == @chapter.deadline
   claim result.spare_minutes
     == @watches.assistants.worked_by(minute_of(result.deadline))

@@ -24,6 +24,7 @@ export mutation estimate(
   var own = saved.desk(side)
   for EstimateChange { page, was, now } in changes {
     invariant keeps_finished_work(saved.desk(side), own)
+    invariant keeps_marked_pages(saved, side, own)
 
     saved.check_has_work(side, page)
     if own.estimates.get(page) != was { fail changed_elsewhere("estimate", page) }
@@ -73,6 +74,7 @@ export mutation fill_blanks(user: User, edit db: State, id: Text, side: Side, ho
   var own = saved.desk(side)
   for page in 1..=saved.page_count {
     invariant keeps_finished_work(saved.desk(side), own)
+    invariant keeps_marked_pages(saved, side, own)
 
     if saved.lacks_estimate(side, page) { own.estimates[page] = hours }
   }
@@ -83,6 +85,12 @@ export mutation fill_blanks(user: User, edit db: State, id: Text, side: Side, ho
 spec fn keeps_finished_work(was: Desk, now: Desk) -> Bool {
   every finished in was.done {
     now.estimates.get(finished.page) == was.estimates.get(finished.page)
+  }
+}
+
+spec fn keeps_marked_pages(saved: Chapter, side: Side, own: Desk) -> Bool {
+  side is :inking or every page in saved.no_backgrounds {
+    own.estimates.get(page) == saved.backgrounds.estimates.get(page)
   }
 }
 

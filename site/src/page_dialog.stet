@@ -78,7 +78,9 @@ view MarkBox(id: Text, page: Page) {
       />
       "No backgrounds"
     </label>
-    if @is_too_late { <small class="muted">"The assistants have already started on this page."</small> }
+    if @is_too_late {
+      <small class="muted">"The assistants have already started on this page."</small>
+    }
   </div>
 }
 
