@@ -1,6 +1,6 @@
 # Which Page to Ink Next
 
-A progress board for a comic chapter. The artist inks each page's characters, and the assistants then finish its backgrounds. Each side has its own weekly timetable and days off, estimates its hours, and checks in as it works. The board orders the remaining pages by Johnson's rule, and shows the projected finish and every stretch when the assistants will have nothing to do. The editor follows along, and can move the deadline.
+A progress board for a comic chapter. The artist inks each page's characters, and the assistants then finish its backgrounds, unless the artist marks it as having none. Each side has its own weekly timetable and days off, estimates its hours, and checks in as it works. The board orders the remaining pages by Johnson's rule, and shows the projected finish and every stretch when the assistants will have nothing to do. The editor follows along, and can move the deadline.
 
     stet run --watch    # serves it at http://127.0.0.1:8081, with no settings, and prints the mail
     stet test           # checks the code and runs its tests, which need Node 22.15 or later and Chromium
@@ -14,10 +14,12 @@ Create an account with the code that's printed, start a studio, and invite your 
 - If both sides have the same timetable and days off, no other order of those pages would finish the chapter sooner. **If they differ, another order may,** since the rule only looks at the estimates.
 - Each unfinished page is planned exactly once, and neither side has two at a time. The assistants' page in hand comes first, and then the others as the artist started them.
 - A page's backgrounds are never shown before its inking's end, and no work ends before it begins, whether it's finished, in hand or planned. This holds in dates and times, whatever the two sides' hours, and even if the server's clock is set back.
-- The plan counts just the artist's working minutes for inking, and the assistants' for backgrounds. Work that isn't started is given its estimate, to the nearest minute, and finished work is given no more time. Planned work can run across its side's time off, but doesn't begin or end there, unless it takes no time. Then it ends as soon as it's ready.
+- The plan counts just the artist's working minutes for inking, and the assistants' for backgrounds. Work that isn't started is given its estimate, to the nearest minute. Finished work is given no more time, and a marked page's backgrounds none at all. Planned work can run across its side's time off, but doesn't begin or end there, unless it takes no time. Then it ends as soon as it's ready.
 - The idle stretches count exactly the assistants' working minutes before the finish in which they have no work, and none of their time off.
 - In their own working time, the artist is never planned to pause between pages, and the assistants never to be idle while an inked page waits for them.
-- The projected finish is the first moment by which all the planned work is done, and the time to spare is the assistants' working minutes from then to the deadline. A chapter is called finished just when every page's backgrounds are.
+- The projected finish is the first moment by which all the planned work is done, and the time to spare is the assistants' working minutes from then to the deadline.
+- A page is shown as marked "No backgrounds" just if it is. It's then finished just when its inking is, at the same time, and its backgrounds are 0 hours and not a blank. Any other page is finished just when its backgrounds are.
+- A chapter is called finished just when every one of its pages is. Its date is then when one of its pages was finished, and none was finished later, unless the server's clock was set back.
 
 These take the guess for a blank estimate, and the time that's left on a page in hand, as given. They're about a board that is sent, and don't prove that making one never panics.
 
@@ -31,11 +33,12 @@ That the board takes this time from the right check-in and the right side's cloc
 **Of every change that the server saves,** whichever call makes it:
 - Nobody outside a studio changes its settings or its chapters.
 - Only the artist changes the inking's estimates and check-ins, and only an assistant the backgrounds'. So an editor can't mark work done. Finished work keeps its estimate.
+- Only the artist puts a page's mark on or takes it off. While it's on, the estimate for that page's backgrounds doesn't change.
 - Only the artist changes a studio's name, its timetables or the artist's days off. An assistant can change the assistants' days off and nothing else there, and an editor nothing.
 - A day off is marked or cleared only from today to 731 days ahead, and none is added beyond a side's 100th from today on.
 - No change to a studio, such as new hours or a day off, alters the time already worked on any of its pages.
 - A check-in has its caller's name, the server's time and its side's punch clock's reading, and is never rewritten. Only a side's latest can be taken back, within 15 minutes by the server's clock. So a started page keeps its place and stays in its chapter, unless its start is undone in that time, or the whole chapter is deleted.
-- A page's backgrounds aren't started unless its inking is finished. Only a chapter's own pages are started, and each side starts one at most once. The board's proofs rest on these, so they're also checked on the saved chapters when a new build first starts.
+- A page's backgrounds aren't started unless its inking is finished, and no page has both a mark and backgrounds that are started. Only a chapter's own pages are started, and each side starts one at most once. The board's proofs rest on these, so they're also checked on the saved chapters when a new build first starts.
 - Only the artist or an editor opens a chapter, with no work in it. Only the artist writes its notes, even as it's opened, or edits or deletes it.
 - Only an editor moves a deadline. A new deadline is in the future, and at most 731 days away.
 - Nobody joins a studio except by starting it or by its artist's invitation, and in the role that was offered. An account is saved with the address that it signed up with, apart from ASCII capitals, and that's never edited. A studio keeps its artist, isn't deleted while it has chapters, and takes its team and invitations with it.
@@ -49,13 +52,13 @@ The server checks these again as it saves. They trust Stet's libraries to say wh
 - Only the rules, and the two functions that check for a member or an invitation, can make a key to a studio's private rows.
 
 ## What's only tested
-- The guess for a blank estimate, the time that's left on a page in hand and whether it's overdue, the page that an idle stretch waits for, the time that the order saves, and the times shown for work that has started. Generated histories compare all of these with a plain model, through undos, cleared estimates, and changes of length, either side's hours, days off and the clock. Other tests use plans that were worked by hand.
-- That a fair change is accepted, and saves what was asked for, through races, lost replies, crashes and restarts. Only the checks on which pages can be started, and which dates can be marked off, are proved exact.
+- The guess for a blank estimate, the time that's left on a page in hand and whether it's overdue, the page that an idle stretch waits for, the time that the order saves, and the times shown for work that has started. Generated histories compare all of these with a plain model, through undos, cleared estimates, marks, and changes of length, either side's hours, days off and the clock. Other tests use plans that were worked by hand.
+- That a fair change is accepted, and saves what was asked for, through races, lost replies, crashes and restarts. Only the checks on which pages can be started or marked, and which dates can be marked off, are proved exact.
 - That nothing else gives a studio away, such as a refused change, or a count on an outsider's own screens. Scenes are played with and without the secret, and compared.
 - That changing the hours over and over saves no more than changing them once.
 - That signing up takes the code that was mailed to the address.
-- That a studio which the last release saved can be read, from bytes that it wrote.
-- The lists of latest check-ins and of days off, the chapters on the home screen, and everything that the page does with what it's sent, including how it writes a date. The timeline's bars and shading are tested on generated timetables and days off. Tests in Chromium check that the timeline, the days off and dates with a year fit a phone, and that no page's number on the timeline is cut off by its bar or covered by another.
+- That a studio and a chapter which earlier releases saved can be read, from bytes that they wrote.
+- The lists of latest check-ins and of days off, the counts of finished pages and of other open chapters, the warning of a guess, the chapters on the home screen, and everything that the page does with what it's sent, including how it writes a date, and that the assistants' card leaves out a marked page. The timeline's bars and shading are tested on generated timetables and days off. Tests in Chromium check that the timeline, the days off and dates with a year fit a phone, and that no page's number on the timeline is cut off by its bar or covered by another.
 
 ## The code
 - src/ is the server. Start with state.stet, studio_rules.stet and chapter_rules.stet for the data and its rules, and access.stet for who sees what. studio.stet has the punch clocks. A plan goes through workload, johnson, schedule, forecast and board, in that order, and stopwatch.stet turns each side's minutes into moments. optimality.stet is the proof that it's the soonest when both sides keep the same hours, and privacy.stet that outsiders are refused. plain_studio.tests is the model for the histories in forecast.tests.
@@ -73,4 +76,4 @@ For a hosting service, run `stet release --verify --target x86_64-linux-gnu` and
 
 **Anyone can join, and one account can store about 200 MB.** That's 10 studios of 250 chapters, each with 120 pages of the longest notes and all of the artist's check-ins. The server keeps it all in memory, where it takes about 250 MB, and its log takes more of the disk for a while. Past days off are kept too, which adds at most one date a day for each side. There's no admin and no limit on accounts, so a few could fill a small server. Watch its memory and its disk.
 
-Back up the data before you upgrade. A release with one timetable for both sides refuses a studio that this one has saved, so going back to it takes the backup.
+Back up the data before you upgrade. A release without the "No backgrounds" mark refuses a chapter that this one has saved, so going back to it takes the backup.
