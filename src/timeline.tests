@@ -17,7 +17,9 @@ test "ten minutes on page 18 don't read as page 1" with test_tabs {
     var hours = List.filled(19, (Estimate(3.00), Estimate(3.00)))
     hours[17].0 = 0.17
     tab = crew.editor.open_tab("/chapters/{estimated_chapter(crew, hours)}")
-    tab.resize(each(1280, 360), 800)
+
+    // In a shorter window, hovering would scroll to the bar, and a scroll hides the tooltip.
+    tab.resize(each(1280, 360), 3_000)
     lane = ".day:nth-child(2) .lane-inking"
     first = css("{lane} .bar:nth-child(1)")
     expect not tab.overflows_horizontally(first)
