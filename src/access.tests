@@ -9,7 +9,7 @@ import ./chapters { in_march, open_chapter }
 import ./check_ins { work_on }
 import ./days_off
 import ./main { play }
-import ./pages { estimating, NoteChange }
+import ./pages { estimating, NoteChange, PageEstimate }
 import ./studios
 import ./team { address_of, Crew, hired, id_of }
 
@@ -67,6 +67,8 @@ fn set_up_chapter(name: Str, crew: Crew) {
   crew.artist.send(estimating(id, :inking, 3, none, 1.00))
   crew.artist.send(estimating(id, :inking, 3, 1.00, 2.00))
   crew.assistant.send(estimating(id, :backgrounds, 3, none, 1.00))
+  revised = calls.Edit.of(PageEstimate { hours: 1.00 }, PageEstimate { hours: 2.00 })
+  _ = crew.assistant.send(Server.pages.revise(id, :backgrounds, 3, revised))
   crew.artist.send(Server.pages.mark(id, 2, true))
   work_on(crew.artist, id, :inking, 1)
   work_on(crew.assistant, id, :backgrounds, 1)
