@@ -9,21 +9,23 @@ A progress board for a comic chapter. The artist inks each page's characters, an
 Create an account with the code that's printed, start a studio, and invite your assistants and your editor by their email addresses. Anyone can join, and sees only the studios that they're in. [NOTES.md](NOTES.md) says who may do what, and lists the rules.
 
 ## What's proved
-**Of the board that the server sends,** for any estimates, check-ins, timetables and days off. A side's working time is its timetable less its days off, in Japan.
+**Of the board that the server sends,** for any estimates, check-ins, timetables and days off. The two sides are the artist and the assistants. A side's working time is its timetable less its days off, in Japan. **Each chapter is planned as if it had the studio to itself,** so none of this holds across two open chapters.
 - It lists each page once. The pages that the artist has started come first, in the order that they were started. The rest follow Johnson's rule, with ties by their numbers.
 - If both sides have the same timetable and days off, no other order of those pages would finish the chapter sooner. **If they differ, another order may,** since the rule only looks at the estimates.
-- Each unfinished page is planned exactly once, and neither side has two at a time. The assistants' page in hand comes first, and then the others as the artist started them.
+- Each unfinished page is planned exactly once, and neither side has two at a time. The assistants finish the page that they have in hand, and then take the others in the order of inking.
 - A page's backgrounds are never shown before its inking's end, and no work ends before it begins, whether it's finished, in hand or planned. This holds in dates and times, whatever the two sides' hours, and even if the server's clock is set back.
-- The plan counts just the artist's working minutes for inking, and the assistants' for backgrounds. Work that isn't started is given its estimate, to the nearest minute. Finished work is given no more time, and a marked page's backgrounds none at all. Planned work can run across its side's time off, but doesn't begin or end there, unless it takes no time. Then it ends as soon as it's ready.
-- The idle stretches count exactly the assistants' working minutes before the finish in which they have no work, and none of their time off.
+- Work that isn't started is given its estimate, to the nearest minute, in its own side's working time. Finished work is given no more time.
+- Planned work can run across its side's time off, but doesn't begin or end there. The exception is work that takes no time, which ends as soon as it's ready.
+- The idle stretches cover just those of the assistants' working minutes before the finish in which they have no work. No stretch counts their time off in its length. That stretches never overlap, so that the total wait is right, is only tested.
 - In their own working time, the artist is never planned to pause between pages, and the assistants never to be idle while an inked page waits for them.
 - The projected finish is the first moment by which all the planned work is done, and the time to spare is the assistants' working minutes from then to the deadline.
-- A page is shown as marked "No backgrounds" just if it is. It's then finished just when its inking is, at the same time, and its backgrounds are 0 hours and not a blank. Any other page is finished just when its backgrounds are.
-- A chapter is called finished just when every one of its pages is. Its date is then when one of its pages was finished, and none was finished later, unless the server's clock was set back.
+- The board shows the "No backgrounds" mark on just the pages that have it. Their backgrounds count as 0 hours, and not as a blank.
+- A marked page is finished when its inking is, and any other page when its backgrounds are.
+- A chapter is called finished just when every one of its pages is. Its date is that of the page that was finished last. If the server's clock was set back, it may be another of its pages' dates.
 
-These take the guess for a blank estimate, and the time that's left on a page in hand, as given. They're about a board that is sent, and don't prove that making one never panics.
+The plan also rests on two figures that are only tested: the guess for a blank estimate, and the time that's left on a page in hand. And these proofs are about a board that is sent. That a member always gets one, and not an error, is only tested.
 
-**Of the time worked on a page,** which is read from its side's punch clock:
+**Of the time worked on a page,** which is read from its side's punch clock, a running count of that side's working minutes:
 - It's nothing at the page's start, and then grows by just the minutes in which that side works, by the hours and days off then in force, as long as the server's clock isn't set back.
 - New hours or days off leave it as it was at that minute, for every page, including one that an earlier release saved.
 - Upgrading a studio that had one timetable gives it to both sides, and leaves every page's time as it was.
@@ -39,7 +41,7 @@ That the board takes this time from the right check-in and the right side's cloc
 - No change to a studio, such as new hours or a day off, alters the time already worked on any of its pages.
 - A check-in has its caller's name, the server's time and its side's punch clock's reading, and is never rewritten. Only a side's latest can be taken back, within 15 minutes by the server's clock. So a started page keeps its place and stays in its chapter, unless its start is undone in that time, or the whole chapter is deleted.
 - A page's backgrounds aren't started unless its inking is finished, and no page has both a mark and backgrounds that are started. Only a chapter's own pages are started, and each side starts one at most once. The board's proofs rest on these, so they're also checked on the saved chapters when a new build first starts.
-- Only the artist or an editor opens a chapter, with no work in it. Only the artist writes its notes, even as it's opened, or edits or deletes it.
+- Only the artist or an editor opens a chapter, and it starts with no estimates or check-ins. Only the artist writes its notes, changes its title or length, or deletes it.
 - Only an editor moves a deadline. A new deadline is in the future, and at most 731 days away.
 - Nobody joins a studio except by starting it or by its artist's invitation, and in the role that was offered. An account is saved with the address that it signed up with, apart from ASCII capitals, and that's never edited. A studio keeps its artist, isn't deleted while it has chapters, and takes its team and invitations with it.
 - Nobody starts an 11th studio of their own, opens a studio's 251st chapter, or invites a team's 31st person. Nothing limits the number of accounts.
@@ -49,7 +51,7 @@ The server checks these again as it saves. They trust Stet's libraries to say wh
 **Of who sees what:**
 - Someone outside a studio who asks for its board, its settings or its team gets exactly the refusal that they'd get if it didn't exist. This says nothing of how long that takes.
 - The home screen lists only studios that its reader is in, and a team's list has the invited addresses only for its artist.
-- Only the rules, and the two functions that check for a member or an invitation, can make a key to a studio's private rows.
+- The server's code can look inside a saved studio or chapter only through the check for a member, the check for an invitation, or the rules above. That someone who is only invited can't see into a chapter is only tested. Teams, invitations and people's addresses aren't locked in this way, so the two lines above are all that's proved about who sees them.
 
 ## What's only tested
 - The guess for a blank estimate, the time that's left on a page in hand and whether it's overdue, the page that an idle stretch waits for, the time that the order saves, and the times shown for work that has started. Generated histories compare all of these with a plain model, through undos, cleared estimates, marks, and changes of length, either side's hours, days off and the clock. Other tests use plans that were worked by hand.
