@@ -1,12 +1,13 @@
 // Which cells a person chooses on the Estimates sheet. These need a real layout, so they run in
 // Chromium.
-import test_tabs { BrowserTab, css }
+import random
+import test_tabs { BoundingBox, BrowserTab, css }
 import server/scenarios { TestClient, wait }
 import ../share/hours { Estimate }
 import ../share/roles { Side }
 import ./board { estimated_chapter }
 import ./main { play }
-import ./pages { cell }
+import ./pages { cell, column }
 import ./team { Crew, new_crew }
 
 with scenarios
@@ -44,9 +45,20 @@ fn point_at(tab: BrowserTab, spot: Spot) {
   tab.point_at(css("body"), spot.x - body.x, spot.y - body.y)
 }
 
-fn tap_at(tab: BrowserTab, spot: Spot) {
+fn click_at(tab: BrowserTab, spot: Spot) {
+  point_at(tab, spot)
+  tab.pointer_down()
+  wait(100ms)
+  tab.pointer_up()
+}
+
+fn touch_at(tab: BrowserTab, spot: Spot) {
   body = tab.bounding_box(css("body"))
   tab.finger_down(css("body"), spot.x - body.x, spot.y - body.y)
+}
+
+fn tap_at(tab: BrowserTab, spot: Spot) {
+  touch_at(tab, spot)
   tab.finger_up()
 }
 
@@ -70,6 +82,9 @@ test "a first double click or double tap edits the page that's under it" with te
     if size.0 == 390 {
       spot = middle_of(tab, 1, own)
       for _ in 0..2 { tap_at(tab, spot) }
+
+      // A test's taps don't make the dblclick that a phone's do.
+      tab.press("enter")
     } else {
       tab.double_click(css(cell(1, own)))
     }
@@ -85,10 +100,7 @@ test "a first click chooses one cell to clear or paste over" with test_tabs {
     crew = new_crew()
     id = nineteen_pages(crew)
     tab = open_sheet(crew.assistant, id, (1366, 768))
-    point_at(tab, middle_of(tab, 1, backgrounds_column))
-    tab.pointer_down()
-    wait(100ms)
-    tab.pointer_up()
+    click_at(tab, middle_of(tab, 1, backgrounds_column))
     entry = each("-", "7")
     if entry == "-" { tab.press("delete") } else { tab.paste(css("[role=grid]"), entry) }
     expect saved(crew, id, :backgrounds) == entry + " 3".repeat(18)
@@ -107,5 +119,118 @@ test "a first drag chooses just the cells that it covers" with test_tabs {
     tab.pointer_up()
     tab.press("delete")
     expect saved(crew, id, :backgrounds) == "- - -" + " 3".repeat(16)
+  })
+}
+
+// ## Any press, anywhere
+
+type Gesture = click | unsteady_click | double_click | slow_double_click | tap | double_tap
+
+fn make(tab: BrowserTab, gesture: Gesture, spot: Spot) {
+  match gesture {
+    :click => click_at(tab, spot)
+    :unsteady_click => {
+      point_at(tab, spot)
+      tab.pointer_down()
+      wait(100ms)
+      point_at(tab, Spot { x: spot.x + 1.0, y: spot.y + 1.0 })
+      tab.pointer_up()
+    }
+    :double_click => {
+      point_at(tab, spot)
+      tab.double_click(css("body"))
+    }
+    :slow_double_click => for _ in 0..2 { click_at(tab, spot) }
+    :tap => tap_at(tab, spot)
+    :double_tap => for _ in 0..2 { tap_at(tab, spot) }
+  }
+}
+
+// Each cell that can be pressed, with the part of it that shows. The window's bar, the headings
+// and the page numbers stay in front of the cells.
+fn cells_in_view(tab: BrowserTab, height: Int) -> List<(Text, BoundingBox)> {
+  (bar, sheet) = (tab.bounding_box(css(".shell > header")), tab.bounding_box(css(".estimates")))
+  corner = tab.bounding_box(css("thead th:first-child"))
+  (left, right) = (corner.x + corner.width, sheet.x + sheet.width)
+  top = max(bar.y + bar.height, corner.y + corner.height)
+  bottom = min(F64(height), sheet.y + sheet.height)
+  pages = column(tab, 1).filter_map(text => text.to_int())
+  var found = List<(Text, BoundingBox)>()
+  for i, box in tab.bounding_boxes(css("tbody tr[aria-rowindex] > *")) {
+    (x, y) = (max(box.x, left), max(box.y, top))
+    (wide, tall) = (min(box.x + box.width, right) - x, min(box.y + box.height, bottom) - y)
+    if wide >= 8.0 and tall >= 8.0 {
+      found.push((cell(pages[i / 7], i % 7 + 1), BoundingBox { x, y, width: wide, height: tall }))
+    }
+  }
+
+  found
+}
+
+// A spot near a corner of a cell, which is most often in the first or the last row that shows.
+fn any_spot(tab: BrowserTab, edit rng: random.Rng, height: Int) -> (Text, Spot) {
+  cells = cells_in_view(tab, height)
+  near_end = rng.below(min(cells.size, 6))
+  index = [near_end, rng.below(cells.size), cells.size - 1 - near_end][rng.below(3)]
+  (target, box) = cells[index]
+  x = box.x + [3.0, box.width - 4.0][rng.below(2)]
+  y = box.y + [3.0, box.height - 4.0][rng.below(2)]
+  (target, Spot { x, y })
+}
+
+fn expect_only_chosen(tab: BrowserTab, target: Str) {
+  expect tab.count(css("tbody [aria-selected=true]")) == 1
+  expect tab.attribute(css(target), "aria-selected") == "true"
+  expect tab.count(css("tbody input")) == tab.count(css("{target} input"))
+}
+
+const windows: List<(Int, Int)> = [(1366, 768), (1920, 1080), (768, 600), (390, 800)]
+
+test "however the sheet is scrolled, any press chooses just the cell that's under it"
+    with test_tabs {
+  set_time_limit(3m)
+  play(() => {
+    crew = new_crew()
+    seed = each(0..windows.size)
+    (size, page_count) = (windows[seed], [19, 40][seed % 2])
+    id = estimated_chapter(crew, List.filled(page_count, (Estimate(2.00), Estimate(3.00))))
+    tab = open_sheet(crew.artist, id, size)
+    var rng = random.new(seed)
+    for step in 0..18 {
+      // The sheet may have the focus, or be editing a cell, or neither.
+      match rng.below(3) {
+        0 => tab.focus("All chapters")
+        1 => if tab.is_focused(css("[role=grid]")) { tab.press("enter") }
+        else => {}
+      }
+
+      tab.scroll_by(css(".shell > header"), 0.0, F64(rng.between(-400, 300)))
+      (across, down) = (F64(rng.between(-90, 110)), F64(rng.between(-90, 110)))
+      tab.scroll_by(css(any_spot(tab, edit rng, size.1).0), across, down)
+      (target, spot) = any_spot(tab, edit rng, size.1)
+      make(tab, Gesture.all[step % Gesture.all.size], spot)
+      expect_only_chosen(tab, target)
+
+      // A finger that lands only to scroll chooses nothing.
+      touch_at(tab, any_spot(tab, edit rng, size.1).1)
+      tab.cancel_touch()
+      expect_only_chosen(tab, target)
+      wait(1s)
+    }
+  })
+}
+
+test "typing down a long sheet scrolls it only to keep the cursor in view" with test_tabs {
+  play(() => {
+    crew = new_crew()
+    tab = open_sheet(crew.assistant, nineteen_pages(crew), (1366, 768))
+    first_row = middle_of(tab, 1, backgrounds_column)
+    click_at(tab, first_row)
+    for row in 2..=12 {
+      for key in ["4", "enter"] { tab.press(key) }
+      box = tab.bounding_box(css(cell(row, backgrounds_column)))
+      expect box.y + box.height <= 769.0
+      expect box.y + box.height >= 767.0 or middle_of(tab, 1, backgrounds_column) == first_row
+    }
   })
 }
