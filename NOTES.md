@@ -33,6 +33,7 @@ A studio has one artist, and any number of assistants and editors. One person ca
 12. No work is planned, and no idle time is counted, while its side is off.
 13. A page that's marked "No backgrounds" is never finished before its inking is, and its backgrounds are never started.
 14. A chapter is called finished just when every one of its pages is.
+15. A click, double click or tap on the sheet chooses the cell that was under the pointer when it began, and an entry changes only the cells that were chosen.
 
 ## Other rules that you'd notice
 - Every time is Japan time, wherever the reader is. A date that isn't in the current year there, by the server's clock, has its year after the month, as in "Fri 23 Nov 2029, 21:00".

@@ -8,6 +8,7 @@ import ../../share/roles { Role, Side }
 import ../../src/board { Board, Page }
 import ../../src/pages { EstimateChange, Note, NoteChange }
 import ./layout { Field }
+import ./steady { Steady }
 import ./wording
 import ./work { blank_count, work_of }
 
@@ -128,19 +129,21 @@ pub view Estimates(id: Text, board: Board) {
         <FillForm id={id} side={side} blanks={blank_count(board, side)}/>
       }
     </div>
-    <grid.Grid table={@table} cursor={@cursor} label="Estimates" class="pin-first estimates">
-      view cell(row, field) {
-        if Side.from_name(field) is some(side) and page_of(@entered, row) is some(page) {
-          <EstimateCell page={page} side={side} is_editable={can_edit(board, row, field)}/>
-        } else if field == "finish" {
-          <span class.danger={row.finish > board.outlook.deadline}>
-            {moment_text(row.finish, board.this_year)}
-          </span>
-        } else {
-          "{@table.cell_text(row, field)}"
+    <Steady cursor={@cursor}>
+      <grid.Grid table={@table} cursor={@cursor} label="Estimates" class="pin-first estimates">
+        view cell(row, field) {
+          if Side.from_name(field) is some(side) and page_of(@entered, row) is some(page) {
+            <EstimateCell page={page} side={side} is_editable={can_edit(board, row, field)}/>
+          } else if field == "finish" {
+            <span class.danger={row.finish > board.outlook.deadline}>
+              {moment_text(row.finish, board.this_year)}
+            </span>
+          } else {
+            "{@table.cell_text(row, field)}"
+          }
         }
-      }
-    </grid.Grid>
+      </grid.Grid>
+    </Steady>
   </section>
 }
 
