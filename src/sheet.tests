@@ -7,7 +7,7 @@ import ../share/hours { Estimate }
 import ../share/roles { Side }
 import ./board { estimated_chapter }
 import ./main { play }
-import ./pages { cell, column }
+import ./pages { cell, column, estimating }
 import ./team { Crew, new_crew }
 
 with scenarios
@@ -119,6 +119,33 @@ test "a first drag chooses just the cells that it covers" with test_tabs {
     tab.pointer_up()
     tab.press("delete")
     expect saved(crew, id, :backgrounds) == "- - -" + " 3".repeat(16)
+  })
+}
+
+// The warning of a guess, and the form that fills the blanks, come and go above the sheet.
+test "a click that saves the last blank, or the first, chooses the cell that's under it"
+    with test_tabs {
+  play(() => {
+    crew = new_crew()
+    id = estimated_chapter(crew, List.filled(5, (Estimate(1.00), Estimate(1.00))))
+    has_blank = each(true, false)
+    if has_blank {
+      crew.assistant.send(estimating(id, :backgrounds, 5, 1.00, none))
+    }
+
+    tab = open_sheet(crew.assistant, id, (1920, 1080))
+    if has_blank {
+      tab.click(css(cell(5, backgrounds_column)))
+      tab.press("7")
+    } else {
+      tab.double_click(css(cell(1, backgrounds_column)))
+      tab.type(css("tbody input"), "")
+    }
+
+    click_at(tab, middle_of(tab, if has_blank { 1 } else { 5 }, backgrounds_column))
+    for key in ["9", "enter"] { tab.press(key) }
+    expect saved(crew, id, :backgrounds) == if has_blank { "9 1 1 1 7" } else { "- 1 1 1 9" }
+    expect tab.count(css(".alert"), showing: "partly a guess") == Int(not has_blank)
   })
 }
 
