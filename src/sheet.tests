@@ -1,14 +1,18 @@
 // Which cells a person chooses on the Estimates sheet. These need a real layout, so they run in
 // Chromium.
+import calls { Edit, Seen }
 import random
 import test_tabs { BoundingBox, BrowserTab, css }
 import server/scenarios { TestClient, wait }
 import ../share/hours { Estimate }
 import ../share/roles { Side }
 import ./board { estimated_chapter }
+import ./chapter { Title }
+import ./chapters { Details, open_chapter }
 import ./main { play }
 import ./pages { cell, column, estimating }
 import ./team { Crew, new_crew }
+import ./studios
 
 with scenarios
 
@@ -243,6 +247,83 @@ test "however the sheet is scrolled, any press chooses just the cell that's unde
       tab.cancel_touch()
       expect_only_chosen(tab, target)
       wait(1s)
+    }
+  })
+}
+
+// Each of these adds lines above the sheet, and takes them away when it's made again.
+type Upheaval = blank_inking | blank_backgrounds | long_title | other_chapter
+
+fn toggle(crew: Crew, id: Str, upheaval: Upheaval) {
+  board = crew.editor.send(Server.board.show(id))
+  first = board.pages.first_where(page => page.number == 1) else panic("there's no page 1")
+  match upheaval {
+    :blank_inking | :blank_backgrounds => {
+      (person, side, was) = if upheaval is :blank_inking {
+        (copy crew.artist, Side.inking, first.inking.estimate)
+      } else {
+        (copy crew.assistant, Side.backgrounds, first.backgrounds.estimate)
+      }
+
+      person.send(estimating(id, side, 1, was, if was is none { 99.00 } else { none }))
+    }
+    :long_title => {
+      title: Title = if board.details.title.size > 20 { "One" } else { "Wow ".repeat(19) + "Wow" }
+      renamed = Edit.of(board.details, Details { ..board.details, title })
+      _ = crew.artist.send(Server.chapters.change(id, renamed))
+    }
+    :other_chapter => if board.other_open_chapters == 0 {
+      _ = open_chapter(crew, 1, "Extra")
+    } else {
+      for listed in crew.artist.send(Server.studios.mine())[0].chapters {
+        if listed.id == id { continue }
+        seen = Seen.of(Details { title: "Extra", page_count: 1 })
+        crew.artist.send(Server.chapters.delete(listed.id, seen))
+      }
+    }
+  }
+
+  wait(2s)
+}
+
+test "whatever comes or goes above the sheet during a press, it chooses the cell that it began on"
+    with test_tabs {
+  set_time_limit(3m)
+  play(() => {
+    crew = new_crew()
+    seed = each(0..windows.size)
+    (size, page_count) = (windows[seed], [19, 5][seed % 2])
+    id = estimated_chapter(crew, List.filled(page_count, (Estimate(2.00), Estimate(3.00))))
+    var rng = random.new(seed)
+    for upheaval in rng.sample(Upheaval.all, 2) { toggle(crew, id, upheaval) }
+    tab = open_sheet(crew.assistant, id, size)
+    for step in 0..12 {
+      // The window is at its top, at its bottom, or as the last press left it.
+      tab.scroll_by(css(".shell > header"), 0.0, [-2_000.0, 2_000.0, 0.0][rng.below(3)])
+      if cells_in_view(tab, size.1).is_empty() { tab.scroll_by(css(".shell > header"), 0.0, 300.0) }
+      (target, spot) = any_spot(tab, edit rng, size.1)
+      upheaval = Upheaval.all[step % Upheaval.all.size]
+      match rng.below(3) {
+        0 => {
+          point_at(tab, spot)
+          tab.pointer_down()
+          toggle(crew, id, upheaval)
+          point_at(tab, Spot { x: spot.x + 1.0, y: spot.y + 1.0 })
+          tab.pointer_up()
+        }
+        1 => {
+          touch_at(tab, spot)
+          toggle(crew, id, upheaval)
+          tab.finger_up()
+        }
+        else => {
+          click_at(tab, spot)
+          toggle(crew, id, upheaval)
+          click_at(tab, spot)
+        }
+      }
+
+      expect_only_chosen(tab, target)
     }
   })
 }
