@@ -56,6 +56,7 @@ A studio has one artist, and any number of assistants and editors. One person ca
 - A finished chapter's date is that of the page that was finished last. If the server's clock was set back, that's the later of the assistants' last finish and the artist's last finish of a marked page.
 - An estimate is from 0 to 99 hours. It can be changed until that work is finished.
 - The sheet shows an entry at once. If it's refused, or the server is out of reach for 30 seconds, the cell goes back and the page says so.
+- Once you've pressed the sheet or typed in it, it stays where it is in the window. When a warning above it comes or goes, the window scrolls by as much, or a gap is left above the sheet.
 - A page with no estimate is planned at the average of that side's others, or at 3 hours if it has none.
 - Work that has run past its estimate is planned to take 15 more minutes.
 - If the server's clock is set back, the plan draws a check-in that's now in the future as if it had just been made, and none later than its page's next. The list of check-ins and a finished chapter's date keep their own times. The minutes that the clock goes back over come off a page in hand by its side's present working time, and count again as they pass.
