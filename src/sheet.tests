@@ -16,10 +16,10 @@ import ./studios
 
 with scenarios
 
-const inking_column = 2
-const backgrounds_column = 3
+pub const inking_column = 2
+pub const backgrounds_column = 3
 
-fn open_sheet(person: TestClient, id: Str, size: (Int, Int)) -> BrowserTab {
+pub fn open_sheet(person: TestClient, id: Str, size: (Int, Int)) -> BrowserTab {
   tab = person.open_tab("/")
   tab.resize(size.0, size.1)
   tab.visit("/chapters/{id}?tab=estimates")
@@ -27,7 +27,7 @@ fn open_sheet(person: TestClient, id: Str, size: (Int, Int)) -> BrowserTab {
 }
 
 // A side's hours as the server has them, by page number. A blank is "-".
-fn saved(crew: Crew, id: Str, side: Side) -> Text {
+pub fn saved(crew: Crew, id: Str, side: Side) -> Text {
   wait(1s)
   pages = crew.editor.send(Server.board.show(id)).pages.sorted_by(page => page.number)
   estimates =
