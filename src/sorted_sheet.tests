@@ -1,17 +1,22 @@
 // The order of the Estimates sheet's rows.
+import calls { Edit }
+import random
 import test_tabs { BrowserTab, css }
 import server/scenarios { wait }
-import ./board { textbook_chapter }
+import ../share/hours { Estimate, Hours }
+import ./board { estimated_chapter, textbook_chapter }
+import ./chapters { Details }
+import ./check_ins { work_on }
 import ./main { play }
-import ./pages { cell, column, estimating }
+import ./pages { cell, column, estimating, NoteChange }
 import ./sheet { backgrounds_column, inking_column, open_sheet, saved }
-import ./team { new_crew }
+import ./team { Crew, new_crew }
 
 with scenarios
 
 const laptop = (1366, 768)
 
-fn sort_by(tab: BrowserTab, heading: Str) { tab.click(css("thead button", text: heading)) }
+fn sort_by(tab: BrowserTab, heading: Str) { tab.click(css("thead button", showing: heading)) }
 
 fn rows(tab: BrowserTab) -> Text { column(tab, 1).join(" ") }
 
@@ -54,5 +59,89 @@ test "typing down the column that sorts the sheet reaches each page once" with t
 
     type_down(tab, "7 6 4")
     expect saved(crew, id, :inking) == "7 9 6 8 4"
+  })
+}
+
+const headings: List<Text> = [
+  "Page", "Inking (h)", "Backgrounds (h)", "What's on it", "Order", "Status", "Finished by",
+]
+
+// The artist changes a page's inking hours, its note and its status.
+fn meddle(crew: Crew, id: Str, edit rng: random.Rng) {
+  waiting =
+    crew.artist.send(Server.board.show(id)).pages.filter(it => it.inking.progress is :waiting)
+  page = rng.choice(waiting) else panic("every page is inked")
+  hours = Estimate(Hours.units(100 * rng.between(1, 9)))
+  crew.artist.send(estimating(id, :inking, page.number, page.inking.estimate, hours))
+  note = NoteChange { page: page.number, was: page.note, now: ["Fog", "Rain", "Sun"][rng.below(3)] }
+  crew.artist.send(Server.pages.describe(id, [note]))
+  if rng.below(2) == 0 { work_on(crew.artist, id, :inking, page.number) }
+}
+
+fn lines(tab: BrowserTab) -> List<Text> { tab.texts(css("tbody tr[aria-rowindex]")) }
+
+test "however it's sorted, no entry moves a row, until its heading is clicked" with test_tabs {
+  set_time_limit(3m)
+  play(() => {
+    crew = new_crew()
+    id = textbook_chapter(crew)
+    seed = each(0..2 * headings.size)
+    var rng = random.new(seed)
+    (heading, clicks) = (headings[seed / 2], 1 + seed % 2)
+    tab = open_sheet(crew.assistant, id, laptop)
+    for _ in 0..clicks { sort_by(tab, heading) }
+    seen = column(tab, 1)
+    tab.click(css(cell(1, backgrounds_column)))
+    var typed = List.filled(5, Text(""))
+    for page in seen {
+      meddle(crew, id, edit rng)
+      hours = "{rng.between(1, 9)}"
+      typed[(page.to_int() else panic("a row has no number")) - 1] = hours
+      type_down(tab, hours)
+      expect column(tab, 1) == seen
+    }
+
+    expect saved(crew, id, :backgrounds) == typed.join(" ")
+
+    // It has the same figures as a sheet that's just been opened and sorted in the same way.
+    fresh = open_sheet(crew.editor, id, laptop)
+    for _ in 0..clicks { sort_by(fresh, heading) }
+    expect lines(tab).sorted() == lines(fresh).sorted()
+    if lines(tab) != lines(fresh) { sort_by(tab, heading) }
+    expect lines(tab) == lines(fresh)
+  })
+}
+
+test "pages that are added go below a sorted sheet's rows" with test_tabs {
+  play(() => {
+    crew = new_crew()
+    id = textbook_chapter(crew)
+    tab = open_sheet(crew.assistant, id, laptop)
+    sort_by(tab, "Order")
+    var details = crew.artist.send(Server.board.show(id)).details
+    for (page_count, expected) in [(7, "2 4 3 5 1 6 7"), (3, "2 3 1")] {
+      resized = Edit.of(details, Details { ..details, page_count })
+      details = crew.artist.send(Server.chapters.change(id, resized))
+      wait(2s)
+      expect rows(tab) == expected
+    }
+  })
+}
+
+test "a heading that's clicked with Shift settles ties, and blanks go last" with test_tabs {
+  play(() => {
+    crew = new_crew()
+    id = estimated_chapter(crew, [(2.00, 10.00), (1.00, 5.00), (2.00, 9.00), (1.00, 4.00)])
+    crew.assistant.send(estimating(id, :backgrounds, 4, 4.00, none))
+    tab = open_sheet(crew.editor, id, laptop)
+    sort_by(tab, "Inking (h)")
+    tab.key_down("shift")
+    sort_by(tab, "Backgrounds (h)")
+    tab.key_up("shift")
+    expect rows(tab) == "2 4 3 1"
+    for expected in ["2 3 1 4", "1 3 2 4", "1 2 3 4"] {
+      sort_by(tab, "Backgrounds (h)")
+      expect rows(tab) == expected
+    }
   })
 }
