@@ -34,6 +34,7 @@ A studio has one artist, and any number of assistants and editors. One person ca
 13. A page that's marked "No backgrounds" is never finished before its inking is, and its backgrounds are never started.
 14. A chapter is called finished just when every one of its pages is.
 15. A click, double click or tap on the sheet chooses the cell that was under the pointer when it began, and an entry changes only the cells that were chosen.
+16. No entry, by anyone, makes the sheet's rows change places. So typing down a column reaches the pages in the order that was seen at the start.
 
 ## Other rules that you'd notice
 - Every time is Japan time, wherever the reader is. A date that isn't in the current year there, by the server's clock, has its year after the month, as in "Fri 23 Nov 2029, 21:00".
@@ -56,6 +57,7 @@ A studio has one artist, and any number of assistants and editors. One person ca
 - A finished chapter's date is that of the page that was finished last. If the server's clock was set back, that's the later of the assistants' last finish and the artist's last finish of a marked page.
 - An estimate is from 0 to 99 hours. It can be changed until that work is finished.
 - The sheet shows an entry at once. If it's refused, or the server is out of reach for 30 seconds, the cell goes back and the page says so.
+- The sheet is sorted only when a heading is clicked, though its figures update at once. If its rows are no longer in the order of the heading that has the arrow, a click there sorts them again in the same direction. Otherwise it turns the order round. Pages that are added meanwhile go at the bottom.
 - Once you've pressed the sheet or typed in it, it stays where it is in the window. When a warning above it comes or goes, the window scrolls by as much, or a gap is left above the sheet.
 - A page with no estimate is planned at the average of that side's others, or at 3 hours if it has none.
 - Work that has run past its estimate is planned to take 15 more minutes.

@@ -109,12 +109,19 @@ pub view Estimates(id: Text, board: Board) {
     data_table.column("status", "Status", width: 170),
     data_table.column("finish", "Finished by", width: 210),
   ]
+  live rows = rows_of(@entered)
+  live order = row_order(@rows, @columns)
+
+  // A table that has a `server_total` leaves its rows in the order that it's given them.
   live table = data_table.table(
-    rows_of(@entered),
+    @order.rows,
     row => "{row.page}",
     @columns,
-    default_sort: "page",
+    @order.query,
     is_paged: false,
+    server_total: @rows.size,
+    server_sorts: @columns.size,
+    on.query: @order.sort_by(value.sort),
   )
   live cursor = grid.cursor(
     @table,
@@ -145,6 +152,30 @@ pub view Estimates(id: Text, board: Board) {
       </grid.Grid>
     </Steady>
   </section>
+}
+
+// Sorts the rows only when a heading is clicked, so that no entry moves them under the cursor.
+helper row_order(given: List<Row>, columns: [data_table.Column]) {
+  var sort = "page"
+
+  // The page numbers as that click left them. Any other pages follow by their numbers.
+  var pages: List<Int> = []
+
+  pub live query = data_table.Query { sort: @sort }
+  pub live rows = given.sorted_by(row => (@pages.find(row.page) else @pages.size, row.page))
+  live sorter = data_table.table(given, row => "{row.page}", columns, @query, is_paged: false)
+  live sorted_pages = @sorter.matching_rows().map(row => row.page)
+
+  // A second click on a heading asks for the other direction, and a third for none. But if the rows
+  // are no longer in that heading's order, the click just puts them back in it.
+  pub fn sort_by(asked: Str) {
+    is_same_heading = data_table.read_sorts(asked).all(it => it.field == @sorter.sort?.field)
+    if not is_same_heading or @rows.map(row => row.page) == @sorted_pages {
+      @sort = if asked.is_empty() { "page" } else { asked }
+    }
+
+    @pages = @sorted_pages
+  }
 }
 
 table instructions(role: Role) -> Str {
