@@ -6,7 +6,7 @@ import server/scenarios { wait }
 import ../share/hours { Estimate }
 import ../share/japan_time { JapanTime }
 import ../share/working_hours { WorkingHours }
-import ./board { estimated_chapter }
+import ./board { estimated_chapter, textbook_chapter }
 import ./chapters { Details }
 import ./main { play }
 import ./pages
@@ -152,5 +152,26 @@ test "dates with a year fit every screen, on a phone too" with test_tabs {
       (label, room) = (tab.bounding_box(css(".deadline b")), tab.bounding_box(css(".timeline")))
       expect room.x <= label.x and label.x + label.width <= room.x + room.width
     }
+  })
+}
+
+test "on a phone, a page's dialog shows when its work ends" with test_tabs {
+  play(() => {
+    crew = new_crew()
+    id = textbook_chapter(crew)
+    crew.artist.send(Server.check_ins.start(id, :inking, 2))
+    tab = crew.artist.open_tab("/chapters/{id}")
+    tab.resize(each(360, 390, 430), 800)
+    tab.click("Page 2")
+    (lines, boxes) = (css("dialog li small"), css("html, dialog, dialog li, dialog li small"))
+    expect tab.texts(lines) == [
+      "Started Mon 1 Mar, 18:00, expected by Mon 1 Mar, 19:00",
+      "Planned for Mon 1 Mar, 19:00 to Tue 2 Mar, 13:00",
+    ]
+    expect not tab.overflows_horizontally(boxes)
+    wait_until("2027-03-01T19:00")
+    tab.click(css("dialog button", showing: "Finish"))
+    expect tab.texts(lines)[0] == "Done from Mon 1 Mar, 18:00 to 19:00"
+    expect not tab.overflows_horizontally(boxes)
   })
 }
