@@ -175,3 +175,22 @@ test "on a phone, a page's dialog shows when its work ends" with test_tabs {
     expect not tab.overflows_horizontally(boxes)
   })
 }
+
+test "no time is cut short on any screen, for planned, started or finished work" with test_tabs {
+  set_time_limit(2m)
+  play(() => {
+    wait_until("2027-12-29T18:00")
+    crew = new_crew()
+    id = new_year_chapter(crew)
+
+    // Either the plan's dates have a year, or the check-ins' do.
+    wait_until(each("2027-12-31T23:50", "2028-01-01T00:00"))
+    tab = crew.artist.open_tab("/")
+    tab.resize(each(360, 430, 960), 800)
+    times = css("body :not(:has(*), .sr-only)", showing: ":")
+    on_each_screen(tab, id, () => {
+      expect tab.count(times) > 0 and not tab.overflows_horizontally(times)
+      expect not tab.overflows_horizontally(css("html, dialog"))
+    })
+  })
+}
