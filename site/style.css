@@ -26,6 +26,9 @@ hgroup, .invitation p, .team div { min-width: 0; overflow-wrap: anywhere }
 @media (width >= 60rem) { .with-aside { grid-template-columns: minmax(0, 1fr) 19rem } }
 @media (width < 48rem) { .stats dt + dd { font-size: 1.2rem } }
 .verdict { white-space: normal }
+
+/* The look would end these lines in "…", and many of them end in a time. */
+.list:not(.team) > li > div > * { white-space: normal }
 .short-form { max-width: 28rem }
 .field-pair { display: grid; grid-template-columns: repeat(auto-fit, minmax(9rem, 1fr)); gap: 1rem; align-items: start }
 .inline-form { display: flex; flex-flow: row wrap; align-items: end; gap: 0.5rem }
