@@ -9,7 +9,7 @@ import ../share/working_hours { WorkingHours }
 import ./board { estimated_chapter, textbook_chapter }
 import ./chapters { Details }
 import ./main { play }
-import ./pages
+import ./pages { cell, column }
 import ./studios { set_hours }
 import ./team { Crew, new_crew }
 import ./chapter
@@ -192,5 +192,31 @@ test "no time is cut short on any screen, for planned, started or finished work"
       expect tab.count(times) > 0 and not tab.overflows_horizontally(times)
       expect not tab.overflows_horizontally(css("html, dialog"))
     })
+  })
+}
+
+// ## Wherever the reader is
+
+fn tab_in(zone: Str, reader: scenarios.TestClient, path: Str) -> BrowserTab {
+  test_tabs.open_blank_tab(browser: zone).set_time_zone(zone)
+  reader.open_tab(path, browser: zone)
+}
+
+fn copy_cells(tab: BrowserTab) -> Text {
+  tab.press("ctrl+c")
+  tab.copied() else panic("nothing was copied")
+}
+
+test "a copied time reads as the sheet shows it, and its column sorts by time" with test_tabs {
+  play(() => {
+    crew = new_crew()
+    path = "/chapters/{textbook_chapter(crew)}?tab=estimates"
+    tab = tab_in(each("America/Los_Angeles", "UTC", "Asia/Tokyo"), crew.editor, path)
+    tab.click(css(cell(2, 7)))
+    expect copy_cells(tab) == "Tue 2 Mar, 13:00"
+    tab.press("shift+home")
+    expect copy_cells(tab) == "2\t1.00\t6.00\t\t1\tTo ink\tTue 2 Mar, 13:00"
+    tab.click(css("thead button", text: "Finished by"))
+    expect column(tab, 1) == ["2", "4", "3", "5", "1"]
   })
 }
