@@ -2,6 +2,7 @@
 import calls { Edit }
 import test_tabs { BrowserTab, css }
 import time
+import extra/data_table/clipboard_text
 import server/scenarios { wait }
 import ../share/hours { Estimate }
 import ../share/japan_time { JapanTime }
@@ -218,5 +219,38 @@ test "a copied time reads as the sheet shows it, and its column sorts by time" w
     expect copy_cells(tab) == "2\t1.00\t6.00\t\t1\tTo ink\tTue 2 Mar, 13:00"
     tab.click(css("thead button", text: "Finished by"))
     expect column(tab, 1) == ["2", "4", "3", "5", "1"]
+  })
+}
+
+test "every screen, and every time that's copied, reads the same in any time zone" with test_tabs {
+  set_time_limit(2m)
+  play(() => {
+    wait_until("2027-12-29T18:00")
+    crew = new_crew()
+    id = new_year_chapter(crew)
+
+    // A spreadsheet would run this note, unless the copy has a ' before each formula.
+    note = each("Rain", "=1,=2")
+    crew.artist.send(Server.pages.describe(id, [pages.NoteChange { page: 2, was: "", now: note }]))
+
+    // It's 2028 in Japan, and not yet in Los Angeles or Kathmandu.
+    wait_until("2028-01-01T00:00")
+    var seen = Set<List<Text>>()
+    for zone in ["Asia/Tokyo", "America/Los_Angeles", "Asia/Kathmandu"] {
+      tab = tab_in(zone, crew.artist, "/chapters/{id}?tab=estimates")
+      tab.click(css(cell(1, 1)))
+      tab.press("ctrl+a")
+      copied = copy_cells(tab)
+      rows = clipboard_text.read(copied)
+      expect rows.map(row => row[6]) == column(tab, 7) and rows[1][3] == note
+      expect copied.contains("\"'=1,'=2\"") == (note != "Rain")
+
+      var screens = List<Text>()
+      on_each_screen(tab, id, () => screens.push(tab.screen()))
+      tab.visit("/studios/{crew.studio}")
+      seen.add(screens + [tab.screen()])
+    }
+
+    expect seen.size == 1
   })
 }
