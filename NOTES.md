@@ -35,9 +35,10 @@ A studio has one artist, and any number of assistants and editors. One person ca
 14. A chapter is called finished just when every one of its pages is.
 15. A click, double click or tap on the sheet chooses the cell that was under the pointer when it began, and an entry changes only the cells that were chosen.
 16. No entry, by anyone, makes the sheet's rows change places. So typing down a column reaches the pages in the order that was seen at the start.
+17. Every time that's shown or copied is Japan time, wherever the reader is.
 
 ## Other rules that you'd notice
-- Every time is Japan time, wherever the reader is. A date that isn't in the current year there, by the server's clock, has its year after the month, as in "Fri 23 Nov 2029, 21:00".
+- A date that isn't in the current year in Japan, by the server's clock, has its year after the month, as in "Fri 23 Nov 2029, 21:00".
 - The artist and the assistants each have a weekly timetable, which starts as 10:00 to 22:00 every day. A side's working time is its timetable less its days off. Check-ins are accepted at any hour.
 - A day off is a date in Japan. It removes that side's working day that opens on that date, with its hours after midnight, in every chapter. It can be a date on which the timetable has no work, and then counts if the timetable changes.
 - A day off can be marked or cleared from today to 731 days ahead, and a side has at most 100 from today on. Marking a date that's marked, or clearing one that isn't, changes nothing. Past days off still count, but can't be changed and aren't listed.
@@ -58,6 +59,7 @@ A studio has one artist, and any number of assistants and editors. One person ca
 - An estimate is from 0 to 99 hours. It can be changed until that work is finished.
 - The sheet shows an entry at once. If it's refused, or the server is out of reach for 30 seconds, the cell goes back and the page says so.
 - The sheet is sorted only when a heading is clicked, though its figures update at once. If its rows are no longer in the order of the heading that has the arrow, a click there sorts them again in the same direction. Otherwise it turns the order round. Pages that are added meanwhile go at the bottom.
+- A time that's copied from the sheet reads as it's shown. If a note that's copied with it has a comma, a quotation mark or something like a formula, the cells are quoted for a spreadsheet.
 - Once you've pressed the sheet or typed in it, it stays where it is in the window. When a warning above it comes or goes, the window scrolls by as much, or a gap is left above the sheet.
 - A page with no estimate is planned at the average of that side's others, or at 3 hours if it has none.
 - Work that has run past its estimate is planned to take 15 more minutes.

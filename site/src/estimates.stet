@@ -1,6 +1,8 @@
 // Every page's estimates and note, as a sheet to type in. Each person edits only their own columns.
+import browser
 import fields
 import extra/data_table
+import extra/data_table/clipboard_text
 import extra/data_table/grid
 import ../../share/hours { Estimate }
 import ../../share/japan_time { moment_text }
@@ -19,7 +21,10 @@ pub data Row {
   note: Note?,
   place: Int,
   status: Text,
-  finish: Moment,
+
+  // The grid would copy a Moment in the reader's time zone, so the column has the text.
+  finish: Text,
+  finish_at: Moment,
 }
 
 pub Row is fields.Fields
@@ -34,7 +39,8 @@ fn rows_of(board: Board) -> List<Row> {
       note: if page.note.is_empty() { none } else { page.note },
       place: i + 1,
       status: wording.status(page),
-      finish: page.backgrounds.period.to,
+      finish: moment_text(page.backgrounds.period.to, board.this_year),
+      finish_at: page.backgrounds.period.to,
     })
   }
 
@@ -129,6 +135,23 @@ pub view Estimates(id: Text, board: Board) {
     on.edit: save(id, board.my_role, value),
   )
 
+  // The grid keeps its keys to itself, so this has to hear them first.
+  fn watch_for_copy(box: HTMLElement) {
+    box.on_keydown(event => if is_copy(event) { copy_times() }, capture: true)
+  }
+
+  // Lets the grid make its copy, and then replaces that if it has times in quotation marks.
+  action copy_times() {
+    overlap if running
+
+    _ = await Window.next_frame()
+    block = @cursor.block else return
+    chosen = @columns[block.left..=block.right]
+    if chosen.last()?.field != "finish" { return }
+    texts = @order.rows[block.top..=block.bottom].map(row => @table.cell_texts(row, chosen))
+    if unquoted(texts) is some(text) { _ = await Clipboard.write(text) }
+  }
+
   <section class="stack">
     <div class="row">
       <p class="muted">{instructions(board.my_role)}</p>
@@ -137,14 +160,18 @@ pub view Estimates(id: Text, board: Board) {
       }
     </div>
     <Steady cursor={@cursor}>
-      <grid.Grid table={@table} cursor={@cursor} label="Estimates" class="pin-first estimates">
+      <grid.Grid
+        table={@table}
+        cursor={@cursor}
+        label="Estimates"
+        class="pin-first estimates"
+        on.mount={watch_for_copy(element)}
+      >
         view cell(row, field) {
           if Side.from_name(field) is some(side) and page_of(@entered, row) is some(page) {
             <EstimateCell page={page} side={side} is_editable={can_edit(board, row, field)}/>
           } else if field == "finish" {
-            <span class.danger={row.finish > board.outlook.deadline}>
-              {moment_text(row.finish, board.this_year)}
-            </span>
+            <span class.danger={row.finish_at > board.outlook.deadline}>{row.finish}</span>
           } else {
             "{@table.cell_text(row, field)}"
           }
@@ -163,19 +190,42 @@ helper row_order(given: List<Row>, columns: [data_table.Column]) {
 
   pub live query = data_table.Query { sort: @sort }
   pub live rows = given.sorted_by(row => (@pages.find(row.page) else @pages.size, row.page))
-  live sorter = data_table.table(given, row => "{row.page}", columns, @query, is_paged: false)
+
+  // "Finished by" goes by time, and not by its text.
+  live sorter = data_table.table(
+    given,
+    row => "{row.page}",
+    columns + [data_table.column("finish_at", "")],
+    data_table.Query { sort: @sort.replace("finish", "finish_at") },
+    is_paged: false,
+  )
+
   live sorted_pages = @sorter.matching_rows().map(row => row.page)
 
   // A second click on a heading asks for the other direction, and a third for none. But if the rows
   // are no longer in that heading's order, the click just puts them back in it.
   pub fn sort_by(asked: Str) {
-    is_same_heading = data_table.read_sorts(asked).all(it => it.field == @sorter.sort?.field)
+    is_same_heading = data_table.read_sorts(asked).all(it => it.field == @query.order("").field)
     if not is_same_heading or @rows.map(row => row.page) == @sorted_pages {
       @sort = if asked.is_empty() { "page" } else { asked }
     }
 
     @pages = @sorted_pages
   }
+}
+
+// Ctrl+C on the cells, and not in a heading or a cell's field.
+fn is_copy(event: KeyboardEvent) -> Bool {
+  is_on_cells = event.target?.as<Element>()?.role == "grid"
+  is_on_cells and (event.ctrl_key or event.meta_key) and event.key is "c" | "C"
+}
+
+// The grid puts every copied cell in quotation marks if one has a comma, as a time does. This gives
+// rows that end in a time without them, unless another cell needs them too, as a note might.
+fn unquoted(rows: [List<Text>]) -> Text? {
+  without_times = rows.map(row => row[..row.size - 1] + ["time"])
+  if clipboard_text.write(without_times).has('"') { return none }
+  rows.map(row => row.join("\t")).join("\n")
 }
 
 table instructions(role: Role) -> Str {
