@@ -1,7 +1,7 @@
 # Notes
 
 ## Open questions
-- Should the artist be able to mark a page "No backgrounds" once the assistants have started or finished its backgrounds? For now that's refused, since the mark would set aside their check-ins, against rules 5, 6 and 8. If they undo their start, it can be marked.
+None.
 
 ## Rules that always hold
 A studio has one artist, and any number of assistants and editors. One person can have a different role in each studio. Anyone can join, and the server has no admin.
@@ -52,13 +52,13 @@ A studio has one artist, and any number of assistants and editors. One person ca
 - Each open chapter is planned as if it had the studio to itself, and the screens say so. A side can have a page in hand in each.
 - The order is advice. The artist can start any page, and the assistants any that's inked. It then goes next after those already started.
 - A page whose inking and backgrounds take equally long counts as quick inking. Pages that tie go by their numbers.
-- The "No backgrounds" mark is in a page's dialog, and can be put on or taken off before or after the page is inked. Doing either twice changes nothing. Every member sees it there, on the page's tile and on the Estimates sheet.
+- The "No backgrounds" mark is in a page's dialog, and can be put on or taken off before or after the page is inked. Doing either twice changes nothing. Every member sees it there, on the page's tile and on the Estimates sheet. A page whose backgrounds are in hand or finished can't be marked.
 - A marked page's backgrounds count as 0 hours and aren't a blank. The assistants' card leaves it out, and estimating or starting them is refused. An estimate that they already had is kept for when the mark comes off, and still counts in the guess for other pages.
 - A page is finished when its backgrounds are, even at 0 hours. A marked page is finished as of its inking's finish, whenever it was marked and whatever the assistants' hours or queue, with no check-in of its own. Taking the mark off, or undoing that finish, reopens the page and its chapter.
 - A finished chapter's date is that of the page that was finished last. If the server's clock was set back, that's the later of the assistants' last finish and the artist's last finish of a marked page.
 - An estimate is from 0 to 99 hours. It can be changed until that work is finished.
 - The sheet shows an entry at once. If it's refused, or the server is out of reach for 30 seconds, the cell goes back and the page says so.
-- The sheet is sorted only when a heading is clicked, though its figures update at once. If its rows are no longer in the order of the heading that has the arrow, a click there sorts them again in the same direction. Otherwise it turns the order round. Pages that are added meanwhile go at the bottom.
+- The sheet is sorted only when a heading is clicked, though its figures update at once. If its rows are no longer in the order of the heading that has the arrow, a click there sorts them again in the same direction. Otherwise a second click reverses them, and a third goes back to the page numbers. Pages that are added meanwhile go at the bottom.
 - A time that's copied from the sheet reads as it's shown. If a note that's copied with it has a comma, a quotation mark or something like a formula, the cells are quoted for a spreadsheet.
 - Once you've pressed the sheet or typed in it, it stays where it is in the window. When a warning above it comes or goes, the window scrolls by as much, or a gap is left above the sheet.
 - A page with no estimate is planned at the average of that side's others, or at 3 hours if it has none.

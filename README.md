@@ -61,11 +61,12 @@ The server checks these again as it saves. They trust Stet's libraries to say wh
 - That signing up takes the code that was mailed to the address.
 - That a studio and a chapter which earlier releases saved can be read, from bytes that they wrote.
 - The lists of latest check-ins and of days off, the counts of finished pages and of other open chapters, the warning of a guess, the chapters on the home screen, and everything that the page does with what it's sent, including how it writes a date, and that the assistants' card leaves out a marked page. The timeline's bars and shading are tested on generated timetables and days off. Tests in Chromium check that the timeline, the days off and dates with a year fit a phone, and that no page's number on the timeline is cut off by its bar or covered by another.
+- That a click or a tap on the Estimates sheet chooses the cell that it began on, that no entry moves the sheet's rows, and that shown and copied times are whole and in Japan time. Tests in Chromium draw windows, scroll positions and presses while other people make changes, and try each heading and several time zones. Touch is emulated, and a real phone with its keyboard hasn't been tried.
 
 ## The code
 - src/ is the server. Start with state.stet, studio_rules.stet and chapter_rules.stet for the data and its rules, and access.stet for who sees what. studio.stet has the punch clocks. A plan goes through workload, johnson, schedule, forecast and board, in that order, and stopwatch.stet turns each side's minutes into moments. optimality.stet is the proof that it's the soonest when both sides keep the same hours, and privacy.stet that outsiders are refused. plain_studio.tests is the model for the histories in forecast.tests.
 - site/ is the page, which starts in site/src/app.stet. share/ has what both need, such as the work clock. working_hours.stet has a timetable's, and working_time.stet takes out the days off. Their proofs are in open_minutes.stet and working_minutes.stet.
-- The page uses Stet's look, its data grid, dialogs, tabs, toasts, tooltips and icons. It leaves out extra/sortable, since the rule decides the order and nobody drags pages, and extra/zoomable, since the timeline wraps by day and fits a phone. The team and the days off are plain lists, with nothing to sort or filter.
+- The page uses Stet's look, its data grid, dialogs, tabs, toasts, tooltips and icons. site/src/steady.stet keeps the grid from moving under the pointer. It leaves out extra/sortable, since the rule decides the order and nobody drags pages, and extra/zoomable, since the timeline wraps by day and fits a phone. The team and the days off are plain lists, with nothing to sort or filter.
 
 ## Putting it online
 Stet's pages are experimental, and `stet doc KNOWN.pages` lists their known bugs.

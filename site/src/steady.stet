@@ -1,6 +1,5 @@
 // Keeps a grid where it is in the window once someone has begun to work in it. A grid takes
-// whichever cell is under the pointer, so if it moved during a click, that would choose other
-// cells.
+// whichever cell is under the pointer, so a move during a click would choose other cells.
 import browser
 import fields
 import extra/data_table/grid
@@ -26,6 +25,8 @@ pub view Steady<T: fields.Fields + Owned + Copy>(cursor: grid.cursor<T>, childre
 
   fn watch(frame: HTMLElement) {
     box = frame.query_selector(".data-grid") else panic("there's no grid")
+
+    // The person may scroll the grid, or resize the window, and it then stays at its new place.
     frame.on_pointerdown(_ => @place = place_of(box), capture: true)
     frame.on_keydown(_ => @place = place_of(box), capture: true)
     window.on_scroll(_ => @place = @place.map(_ => place_of(box)))
@@ -47,6 +48,8 @@ pub view Steady<T: fields.Fields + Owned + Copy>(cursor: grid.cursor<T>, childre
     // grid and of the cell. A tap sends a mousedown too.
     frame.on_mousedown(_ => @place = place_of(box), capture: true)
     frame.on_mousedown(_ => undo_scroll(frame, box))
+
+    // It also scrolls to show all of itself as a key ends an edit.
     frame.on_keydown(_ => if cursor.editing is not none { follow_key(frame, box) }, capture: true)
   }
 
@@ -59,7 +62,7 @@ pub view Steady<T: fields.Fields + Owned + Copy>(cursor: grid.cursor<T>, childre
     move_to(frame, box, was.top)
   }
 
-  // The grid also scrolls to show all of itself as a key ends an edit. Only its cursor has to show.
+  // Once the grid has had the key, this leaves it scrolled only as far as its cursor needs.
   action follow_key(frame: HTMLElement, box: Element) {
     skip if running
 
@@ -82,6 +85,6 @@ pub view Steady<T: fields.Fields + Owned + Copy>(cursor: grid.cursor<T>, childre
     @place = place_of(box)
   }
 
-  // The grid doesn't end a tap's drag, and would go on with it at the next touch.
+  // After a tap the grid is still dragging, and would select up to wherever it's next touched.
   <div class="stack frame" on.mount={watch(element)} on.mouseup={cursor.end_drag()}>children()</div>
 }
