@@ -2,16 +2,16 @@ import calls
 import server/access_test { Customer }
 import server/request_search
 import server/scenarios
-import ./account { joined }
-import ./board { undoing }
 import ./chapter { Title }
-import ./chapters { in_march, open_chapter }
-import ./check_ins { work_on }
+import ./chapters { in_march }
 import ./days_off
+import ./helpers/accounts { joined }
+import ./helpers/chapter_work { estimating, marking_page, open_chapter, undoing, work_on }
+import ./helpers/crew { address_of, Crew, hired, id_of }
 import ./main { play }
-import ./pages { estimating, NoteChange, PageEstimate }
+import ./pages { NoteChange, PageEstimate }
 import ./studios
-import ./team { address_of, Crew, hired, id_of }
+import ./team
 
 // This finds each export by itself, and fails if one studio's people can see or change another's.
 test "each route keeps studios apart" with scenarios {
@@ -69,7 +69,7 @@ fn set_up_chapter(name: Str, crew: Crew) {
   crew.assistant.send(estimating(id, :backgrounds, 3, none, 1.00))
   revised = calls.Edit.of(PageEstimate { hours: 1.00 }, PageEstimate { hours: 2.00 })
   _ = crew.assistant.send(Server.pages.revise(id, :backgrounds, 3, revised))
-  crew.artist.send(Server.pages.mark(id, 2, true))
+  crew.artist.send(marking_page(id, 2))
   work_on(crew.artist, id, :inking, 1)
   work_on(crew.assistant, id, :backgrounds, 1)
   work_on(crew.artist, id, :inking, 2)

@@ -5,49 +5,19 @@ import test_tabs { BrowserTab, css }
 import server/scenarios { anonymous, kill, move_clock, start, wait }
 import server/two_worlds
 import ../share/japan_time { moment_text }
-import ./account { joined }
-import ./chapters { open_chapter }
-import ./check_ins { refusal, work_on }
-import ./main { play }
-import ./pages { EstimateChange }
-import ./studios
-import ./team { Crew, new_crew }
 import ../share/working_hours { WorkingHours }
+import ./helpers/accounts { joined }
+import ./helpers/chapter_work {
+  board_of, estimated_chapter, estimating, open_chapter, order_of, textbook_chapter, undoing,
+  work_on,
+}
+import ./helpers/crew { address_of, id_of, new_crew, refusal }
+import ./main { play }
+import ./pages
+import ./studios
+import ./team
 
 with scenarios
-
-// Opens a chapter with these hours of inking and of backgrounds, and returns its id.
-pub fn estimated_chapter(
-  crew: Crew,
-  hours: [(Estimate, Estimate)],
-  title: chapter.Title = "The Night Ferry",
-) -> Text {
-  id = open_chapter(crew, hours.size, title)
-  var inking = List<EstimateChange>(), backgrounds = List<EstimateChange>()
-  for i, both in hours {
-    inking.push(EstimateChange { page: i + 1, was: none, now: both.0 })
-    backgrounds.push(EstimateChange { page: i + 1, was: none, now: both.1 })
-  }
-
-  crew.artist.send(Server.pages.estimate(id, :inking, inking))
-  crew.assistant.send(Server.pages.estimate(id, :backgrounds, backgrounds))
-  id
-}
-
-// Worked by hand, in working hours from Monday at 18:00, with days from 10:00 to 22:00:
-//
-//     page          2      4      3       5       1
-//     inking       0-1    1-4    4-13   13-23   23-28
-//     backgrounds  1-7    7-15  15-22   23-27   28-30
-//
-// By their numbers, the pages would take 34 hours.
-pub fn textbook_chapter(crew: Crew) -> Text {
-  estimated_chapter(crew, [(5.00, 2.00), (1.00, 6.00), (9.00, 7.00), (3.00, 8.00), (10.00, 4.00)])
-}
-
-fn board_of(crew: Crew, id: Str) -> Board { crew.editor.send(Server.board.show(id)) }
-
-fn order_of(crew: Crew, id: Str) -> List<Int> { board_of(crew, id).pages.map(page => page.number) }
 
 fn waits(board: Board) -> List<(Text, Int, Int?)> {
   board.idle.map(it => (moment_text(it.period.from, 2027), it.minutes, it.waiting_for))
@@ -74,8 +44,8 @@ test "a started page keeps its place through new estimates and a restart" {
     id = textbook_chapter(crew)
     crew.artist.send(Server.check_ins.start(id, :inking, 1))
     expect order_of(crew, id) == [1, 2, 4, 3, 5]
-    crew.artist.send(pages.estimating(id, :inking, 5, 10.00, 0.50))
-    crew.assistant.send(pages.estimating(id, :backgrounds, 1, 2.00, 0.00))
+    crew.artist.send(estimating(id, :inking, 5, 10.00, 0.50))
+    crew.assistant.send(estimating(id, :backgrounds, 1, 2.00, 0.00))
     kill()
     start([])
     expect order_of(crew, id) == [1, 5, 2, 4, 3]
@@ -150,11 +120,6 @@ test "a check-in can be undone for 15 minutes, by its own side, once" {
   })
 }
 
-pub fn undoing(crew: Crew, id: Str) -> calls.ExportCall<()> {
-  latest = crew.artist.send(Server.board.show(id)).undoable else panic("there's nothing to undo")
-  Server.check_ins.undo(id, :inking, calls.Seen.of(latest))
-}
-
 test "if the artist undoes a finish just as the assistants start that page, only one succeeds" {
   play(() => {
     crew = new_crew()
@@ -180,7 +145,7 @@ test "nobody outside the studio can tell what's in a chapter, even with an invit
     worlds => {
       crew = new_crew()
       id = open_chapter(crew, 2)
-      crew.artist.send(Server.team.invite(crew.studio, team.address_of("yui"), :assistant))
+      crew.artist.send(Server.team.invite(crew.studio, address_of("yui"), :assistant))
       spoiler = pages.NoteChange { page: 1, was: "", now: "The captain dies" }
       _ = worlds.secretly(
         owner: crew.artist,
@@ -200,7 +165,7 @@ test "a rival artist and someone who has left can't tell that a chapter exists" 
   set_time_limit(5m)
   two_worlds.run(play, worlds => {
     crew = new_crew()
-    crew.artist.send(Server.team.remove(crew.studio, team.id_of(crew.assistant, crew.studio)))
+    crew.artist.send(Server.team.remove(crew.studio, id_of(crew.assistant, crew.studio)))
     rival = joined("mal")
     details = Details { title: "One", page_count: 1 }
     for outsider in [copy rival, copy crew.assistant] {

@@ -1,11 +1,10 @@
 import test_tabs { css }
 import time
 import server/scenarios { wait }
-import ./account { joined }
-import ./board { textbook_chapter }
-import ./check_ins
+import ./helpers/accounts { joined }
+import ./helpers/chapter_work { open_chapter, textbook_chapter, work_on }
+import ./helpers/crew { Crew, new_crew }
 import ./main { play }
-import ./team { Crew, new_crew }
 import ./studios
 
 with scenarios
@@ -16,13 +15,6 @@ pub fn in_march(day: Int, hour: Int) -> JapanTime {
     date: time.Date.of(2027, 3, day) else never,
     time: time.TimeOfDay.of(hour, 0, 0) else never,
   }
-}
-
-// Returns the id of a chapter that's due on Thursday at 18:00.
-pub fn open_chapter(crew: Crew, page_count: PageCount, title: Title = "The Night Ferry") -> Text {
-  crew.artist.send(
-    Server.chapters.open(crew.studio, Details { title, page_count }, in_march(4, 18))
-  )
 }
 
 test "the artist or an editor opens a chapter, with a deadline that's still ahead" {
@@ -53,7 +45,7 @@ test "a studio keeps 250 chapters, and deleting one makes room" {
     }
 
     // The work goes on, and so does the artist's other series.
-    check_ins.work_on(crew.artist, ids[249], :inking, 1)
+    work_on(crew.artist, ids[249], :inking, 1)
     other_studio = crew.artist.send(Server.studios.start("Next"))
     _ = crew.artist.send(Server.chapters.open(other_studio, details, in_march(4, 18)))
 
@@ -166,9 +158,9 @@ test "the home screen lists open chapters by deadline, and folds the finished aw
     _ = crew.editor.send(
       Server.chapters.open(crew.studio, Details { title: "Rush", page_count: 2 }, in_march(2, 12))
     )
-    check_ins.work_on(crew.artist, ferry, :inking, 2)
-    check_ins.work_on(crew.artist, extra, :inking, 1)
-    check_ins.work_on(crew.assistant, extra, :backgrounds, 1)
+    work_on(crew.artist, ferry, :inking, 2)
+    work_on(crew.artist, extra, :inking, 1)
+    work_on(crew.assistant, extra, :backgrounds, 1)
 
     tab = crew.assistant.open_tab("/")
     expect not tab.is_visible("New chapter of Harbor Lights")

@@ -1,26 +1,14 @@
-import calls { ExportCall }
+import calls
 import tasks
 import test_tabs { BrowserTab, css }
-import server/scenarios { TestClient, kill, wait }
-import ./account { joined }
-import ./board { estimated_chapter, textbook_chapter }
-import ./chapters { Details, open_chapter }
+import server/scenarios { kill, wait }
+import ./chapters { Details }
+import ./helpers/accounts { joined }
+import ./helpers/chapter_work { estimated_chapter, open_chapter, textbook_chapter, work_on }
+import ./helpers/crew { hired, new_crew, refusal }
 import ./main { play }
-import ./team { hired, new_crew }
 
 with scenarios
-
-// Returns what they're told, or "" if the call works.
-pub fn refusal(person: TestClient, call: ExportCall<()>) -> Text {
-  person.send(call) catch e { return e.message }
-  ""
-}
-
-pub fn work_on(person: TestClient, id: Str, side: Side, page: Int, length: Duration = 0s) {
-  person.send(Server.check_ins.start(id, side, page))
-  wait(length)
-  person.send(Server.check_ins.finish(id, side, page))
-}
 
 test "only the side whose work it is checks in, and never the editor" {
   play(() => {

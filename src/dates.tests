@@ -7,14 +7,14 @@ import server/scenarios { wait }
 import ../share/hours { Estimate }
 import ../share/japan_time { JapanTime }
 import ../share/working_hours { WorkingHours }
-import ./board { estimated_chapter, textbook_chapter }
+import ./chapter
 import ./chapters { Details }
+import ./check_ins
+import ./helpers/chapter_work { estimated_chapter, textbook_chapter, work_on }
+import ./helpers/crew { Crew, new_crew }
 import ./main { play }
 import ./pages { cell, column }
 import ./studios { set_hours }
-import ./team { Crew, new_crew }
-import ./chapter
-import ./check_ins { work_on }
 
 with scenarios
 

@@ -4,12 +4,13 @@ import tasks
 import test_tabs { BrowserTab, css }
 import server/scenarios { kill, start }
 import ../share/working_hours { WorkingHours }
-import ./account { joined }
-import ./board { bars, estimated_chapter, textbook_chapter }
-import ./check_ins { refusal, work_on }
+import ./board { bars }
+import ./check_ins
+import ./helpers/accounts { joined }
+import ./helpers/chapter_work { estimated_chapter, textbook_chapter, work_on }
+import ./helpers/crew { Crew, hired, new_crew, refusal }
 import ./main { play }
 import ./studios { DayOff, expect_ends, set_timetables, wait_until }
-import ./team { Crew, hired, new_crew }
 import ./two_timetables { daytime, expect_finish, nights, shading }
 
 with scenarios

@@ -1,23 +1,23 @@
 // Pages that the artist has marked as having no backgrounds. A scene begins on Monday 1 March at
 // 18:00, and its chapter is due on Thursday at 18:00.
-import calls { Edit, ExportCall }
+import calls { Edit }
 import tasks
 import test_tabs { BrowserTab, css }
 import server/scenarios { kill, wait }
-import ./account { joined }
-import ./board { estimated_chapter, textbook_chapter }
-import ./chapters { Details, open_chapter }
-import ./check_ins { headlines, refusal, still_to_ink, work_on }
+import ./chapters { Details }
+import ./check_ins { headlines, still_to_ink }
+import ./helpers/accounts { joined }
+import ./helpers/chapter_work {
+  board_of, estimated_chapter, estimating, marking_page, open_chapter, textbook_chapter,
+  unmarking_page, work_on,
+}
+import ./helpers/crew { Crew, new_crew, refusal }
 import ./main { play }
-import ./pages { cell, column, estimating, PageEstimate }
+import ./pages { cell, column, PageEstimate }
 import ./studios { set_timetables }
-import ./team { Crew, new_crew }
 import ./two_timetables { daytime, expect_finish, nights }
 
 with scenarios
-
-fn marking(id: Str, page: Int) -> ExportCall<()> { Server.pages.mark(id, page, true) }
-fn unmarking(id: Str, page: Int) -> ExportCall<()> { Server.pages.mark(id, page, false) }
 
 const page_one_is_marked = "The artist has marked page 1 as having no backgrounds."
 const page_one_is_started = "The assistants have already started on page 1's backgrounds."
@@ -26,17 +26,17 @@ test "only the artist marks a page, and nobody estimates or starts its backgroun
   play(() => {
     crew = new_crew()
     (id, mal) = (open_chapter(crew, 3), joined("mal"))
-    crew.artist.send(marking(id, 1))
+    crew.artist.send(marking_page(id, 1))
     work_on(crew.artist, id, :inking, 1)
-    before = crew.editor.send(Server.board.show(id))
-    for call in [marking(id, 2), unmarking(id, 1)] {
+    before = board_of(crew, id)
+    for call in [marking_page(id, 2), unmarking_page(id, 1)] {
       expect crew.assistant.send(call) fails e and e.kind is :forbidden
       expect crew.editor.send(call) fails e and e.kind is :forbidden
       expect mal.send(call) fails e and e.kind is :not_found
     }
 
     for page in [0, 4] {
-      expect refusal(crew.artist, marking(id, page)) == "This chapter has no page {page}."
+      expect refusal(crew.artist, marking_page(id, page)) == "This chapter has no page {page}."
     }
 
     for call in [
@@ -50,7 +50,7 @@ test "only the artist marks a page, and nobody estimates or starts its backgroun
     revised = Edit.of(PageEstimate { hours: 0.00 }, PageEstimate { hours: 2.00 })
     expect crew.assistant.send(Server.pages.revise(id, :backgrounds, 1, revised)) fails e
       and e.message == page_one_is_marked
-    expect crew.editor.send(Server.board.show(id)) == before
+    expect board_of(crew, id) == before
   })
 }
 
@@ -64,8 +64,8 @@ test "a page whose backgrounds are in hand or finished can't be marked" {
       Server.check_ins.finish(id, :backgrounds, 1),
     ] {
       crew.assistant.send(check_in)
-      expect refusal(crew.artist, marking(id, 1)) == page_one_is_started
-      expect refusal(crew.artist, unmarking(id, 1)) == ""
+      expect refusal(crew.artist, marking_page(id, 1)) == page_one_is_started
+      expect refusal(crew.artist, unmarking_page(id, 1)) == ""
     }
   })
 }
@@ -76,7 +76,7 @@ test "if the artist marks a page just as the assistants start it, only one succe
     id = estimated_chapter(crew, [(1.00, 1.00)])
     work_on(crew.artist, id, :inking, 1)
     racers = [
-      (copy crew.artist, marking(id, 1)),
+      (copy crew.artist, marking_page(id, 1)),
       (copy crew.assistant, Server.check_ins.start(id, :backgrounds, 1)),
     ]
 
@@ -130,7 +130,7 @@ test "a marked page goes last, isn't a guess, and isn't on the assistants' card"
 fn finished_by_the_artist(crew: Crew) -> Text {
   id = estimated_chapter(crew, [(1.00, 2.00), (2.00, 0.00)])
   crew.assistant.send(estimating(id, :backgrounds, 2, 0.00, none))
-  crew.artist.send(marking(id, 2))
+  crew.artist.send(marking_page(id, 2))
   work_on(crew.artist, id, :inking, 1, 1h)
   crew.artist.send(Server.check_ins.start(id, :inking, 2))
   work_on(crew.assistant, id, :backgrounds, 1, 2h)
@@ -161,7 +161,7 @@ test "a chapter is finished when its last page is inked, and stays so" with test
     expect headlines(tab) == ["Every page is inked", "Every page is finished"]
     expect tab.texts(css("#activity span"))[..2]
       == ["Aoi finished inking page 2", "Ken finished page 1's backgrounds"]
-    expect crew.editor.send(Server.board.show(other)).other_open_chapters == 0
+    expect board_of(crew, other).other_open_chapters == 0
   })
 }
 
@@ -202,14 +202,14 @@ test "with its mark taken off, an inked page goes to the assistants" with test_t
     crew = new_crew()
     id = estimated_chapter(crew, [(1.00, 0.00), (1.00, 4.00), (1.00, 2.00)])
     crew.assistant.send(estimating(id, :backgrounds, 1, 0.00, none))
-    crew.artist.send(marking(id, 1))
+    crew.artist.send(marking_page(id, 1))
     for page in [1, 2] { work_on(crew.artist, id, :inking, page, 1h) }
     tab = crew.assistant.open_tab("/chapters/{id}")
     expect tab.texts(css("#progress dd"))[0] == "1 of 3"
       and headlines(tab)[1] == "Ready now: page 2"
     expect tab.texts(css("#finish dd"))[0] == "Tue 2 Mar, 14:00"
 
-    crew.artist.send(unmarking(id, 1))
+    crew.artist.send(unmarking_page(id, 1))
     wait(3s)
     expect tab.texts(css("#progress dd"))[0] == "0 of 3"
       and headlines(tab)[1] == "Ready now: page 1"
@@ -224,7 +224,7 @@ test "filling the blanks passes over a marked page, which keeps its mark while i
   play(() => {
     crew = new_crew()
     id = open_chapter(crew, 3, "One")
-    crew.artist.send(marking(id, 3))
+    crew.artist.send(marking_page(id, 3))
     tab = crew.assistant.open_tab("/chapters/{id}?tab=estimates")
     tab.type("Hours for each blank page", "2")
     tab.click("Fill 2 blanks")
@@ -236,7 +236,7 @@ test "filling the blanks passes over a marked page, which keeps its mark while i
 
     tab.reload()
     expect column(tab, 3) == ["2", "2", "No backgrounds"]
-    crew.artist.send(unmarking(id, 3))
+    crew.artist.send(unmarking_page(id, 3))
     wait(3s)
     expect column(tab, 3) == ["2", "2", "2h?"]
   })
@@ -248,7 +248,7 @@ test "a mark sets an estimate aside, changes no guess, and counts once" with tes
     id = estimated_chapter(crew, [(1.00, 8.00), (1.00, 2.00), (1.00, 0.00)])
     crew.assistant.send(estimating(id, :backgrounds, 3, 0.00, none))
     tab = crew.assistant.open_tab("/chapters/{id}?tab=estimates")
-    for (call, shown) in [(marking(id, 1), "No backgrounds"), (unmarking(id, 1), "8")] {
+    for (call, shown) in [(marking_page(id, 1), "No backgrounds"), (unmarking_page(id, 1), "8")] {
       for _ in 0..2 {
         crew.artist.send(call)
         tab.reload()
@@ -262,7 +262,7 @@ test "a column that's pasted over a marked page is saved for the others" with te
   play(() => {
     crew = new_crew()
     id = open_chapter(crew, 3)
-    crew.artist.send(marking(id, 2))
+    crew.artist.send(marking_page(id, 2))
     tab = crew.assistant.open_tab("/chapters/{id}?tab=estimates")
     tab.click(css(cell(1, 3)))
     tab.paste(css("[role=grid]"), "4\n5\n6")
@@ -276,7 +276,7 @@ test "every member sees the mark, and only the artist has its box" with test_tab
   play(() => {
     crew = new_crew()
     id = open_chapter(crew, 2)
-    crew.artist.send(marking(id, 1))
+    crew.artist.send(marking_page(id, 1))
     (person, is_artist) =
       each((copy crew.artist, true), (copy crew.assistant, false), (copy crew.editor, false))
     tab = person.open_tab("/chapters/{id}")
@@ -297,7 +297,7 @@ test "a marked page doesn't wait for the assistants' queue or their morning" wit
     crew = new_crew()
     set_timetables(crew, nights, daytime)
     id = estimated_chapter(crew, [(1.00, 6.00), (2.00, 3.00)])
-    crew.artist.send(marking(id, 2))
+    crew.artist.send(marking_page(id, 2))
     work_on(crew.artist, id, :inking, 1, 1h)
     tab = crew.artist.open_tab("/chapters/{id}")
     expect tab.is_visible("It takes 2h to ink, and has no backgrounds.")
@@ -323,8 +323,7 @@ test "on any line, the box shows each press at once, and the last is saved" with
     }
 
     wait(45s)
-    expect tab.is_checked(css(mark_box))
-      and crew.editor.send(Server.board.show(id)).pages[0].is_marked
+    expect tab.is_checked(css(mark_box)) and board_of(crew, id).pages[0].is_marked
   })
 }
 

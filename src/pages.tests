@@ -1,25 +1,16 @@
-import calls { ExportCall }
 import random
 import test_server { NetworkMode }
 import test_tabs { BrowserTab, css }
 import server/scenarios { wait }
-import ./board { estimated_chapter, textbook_chapter }
-import ./chapters { open_chapter }
-import ./check_ins { refusal, work_on }
+import ./chapters
+import ./check_ins
+import ./helpers/chapter_work {
+  estimated_chapter, estimating, open_chapter, textbook_chapter, work_on,
+}
+import ./helpers/crew { hired, new_crew, refusal }
 import ./main { play }
-import ./team { hired, new_crew }
 
 with scenarios
-
-pub fn estimating(
-  id: Str,
-  side: Side,
-  page: Int,
-  was: Estimate?,
-  now: Estimate?,
-) -> ExportCall<()> {
-  Server.pages.estimate(id, side, [EstimateChange { page, was, now }])
-}
 
 test "each side changes only its own estimates, and the editor none" {
   play(() => {

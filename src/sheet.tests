@@ -6,12 +6,12 @@ import test_tabs { BoundingBox, BrowserTab, css }
 import server/scenarios { TestClient, wait }
 import ../share/hours { Estimate }
 import ../share/roles { Side }
-import ./board { estimated_chapter }
 import ./chapter { Title }
-import ./chapters { Details, open_chapter }
+import ./chapters { Details }
+import ./helpers/chapter_work { board_of, estimated_chapter, estimating, open_chapter }
+import ./helpers/crew { Crew, new_crew }
 import ./main { play }
-import ./pages { cell, column, estimating }
-import ./team { Crew, new_crew }
+import ./pages { cell, column }
 import ./studios
 
 with scenarios
@@ -29,7 +29,7 @@ pub fn open_sheet(person: TestClient, id: Str, size: (Int, Int)) -> BrowserTab {
 // A side's hours as the server has them, by page number. A blank is "-".
 pub fn saved(crew: Crew, id: Str, side: Side) -> Text {
   wait(1s)
-  pages = crew.editor.send(Server.board.show(id)).pages.sorted_by(page => page.number)
+  pages = board_of(crew, id).pages.sorted_by(page => page.number)
   estimates =
     pages.map(it => if side is :inking { it.inking.estimate } else { it.backgrounds.estimate })
   estimates.map(it => it.map(hours => "{hours.units / 100}") else "-").join(" ")
@@ -255,7 +255,7 @@ test "however the sheet is scrolled, any press chooses just the cell that's unde
 type Upheaval = blank_inking | blank_backgrounds | long_title | other_chapter
 
 fn toggle(crew: Crew, id: Str, upheaval: Upheaval) {
-  board = crew.editor.send(Server.board.show(id))
+  board = board_of(crew, id)
   first = board.pages.first_where(page => page.number == 1) else panic("there's no page 1")
   match upheaval {
     :blank_inking | :blank_backgrounds => {

@@ -4,13 +4,12 @@ import random
 import test_tabs { BrowserTab, css }
 import server/scenarios { wait }
 import ../share/hours { Estimate, Hours }
-import ./board { estimated_chapter, textbook_chapter }
 import ./chapters { Details }
-import ./check_ins { work_on }
+import ./helpers/chapter_work { board_of, estimated_chapter, estimating, textbook_chapter, work_on }
+import ./helpers/crew { Crew, new_crew }
 import ./main { play }
-import ./pages { cell, column, estimating, NoteChange }
+import ./pages { cell, column, NoteChange }
 import ./sheet { backgrounds_column, inking_column, open_sheet, saved }
-import ./team { Crew, new_crew }
 
 with scenarios
 
@@ -68,8 +67,7 @@ const headings: List<Text> = [
 
 // The artist changes a page's inking hours, its note and its status.
 fn meddle(crew: Crew, id: Str, edit rng: random.Rng) {
-  waiting =
-    crew.artist.send(Server.board.show(id)).pages.filter(it => it.inking.progress is :waiting)
+  waiting = board_of(crew, id).pages.filter(it => it.inking.progress is :waiting)
   page = rng.choice(waiting) else panic("every page is inked")
   hours = Estimate(Hours.units(100 * rng.between(1, 9)))
   crew.artist.send(estimating(id, :inking, page.number, page.inking.estimate, hours))
@@ -118,7 +116,7 @@ test "pages that are added go below a sorted sheet's rows" with test_tabs {
     id = textbook_chapter(crew)
     tab = open_sheet(crew.assistant, id, laptop)
     sort_by(tab, "Order")
-    var details = crew.artist.send(Server.board.show(id)).details
+    var details = board_of(crew, id).details
     for (page_count, expected) in [(7, "2 4 3 5 1 6 7"), (3, "2 3 1")] {
       resized = Edit.of(details, Details { ..details, page_count })
       details = crew.artist.send(Server.chapters.change(id, resized))

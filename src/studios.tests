@@ -2,12 +2,13 @@ import tasks
 import test_tabs { css, open_tab }
 import server/scenarios { anonymous, kill, wait }
 import ../share/roles { Side }
-import ./account { join_by_form, joined }
-import ./board { estimated_chapter }
-import ./chapters { Details, in_march, open_chapter }
-import ./check_ins { work_on }
+import ./chapters { Details, in_march }
+import ./check_ins
+import ./helpers/accounts { join_by_form, joined }
+import ./helpers/chapter_work { estimated_chapter, open_chapter, work_on }
+import ./helpers/crew { address_of, Crew, new_crew }
 import ./main { play }
-import ./team { Crew, address_of, new_crew }
+import ./team
 
 with scenarios
 

@@ -3,11 +3,10 @@ import test_tabs { BoundingBox, BrowserTab, css }
 import server/scenarios { move_clock }
 import ../share/hours { Estimate, Hours }
 import ../share/working_hours { WorkingHours }
-import ./board { estimated_chapter }
-import ./check_ins { work_on }
+import ./helpers/chapter_work { estimated_chapter, work_on }
+import ./helpers/crew { new_crew }
 import ./main { play }
 import ./studios { set_hours }
-import ./team { new_crew }
 
 with scenarios
 

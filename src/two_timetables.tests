@@ -4,11 +4,11 @@ import test_tabs { BrowserTab, css }
 import server/scenarios
 import ../share/roles { Side }
 import ../share/working_hours { WorkingHours }
-import ./board { bars, estimated_chapter, textbook_chapter }
+import ./board { bars }
+import ./helpers/chapter_work { board_of, estimated_chapter, estimating, textbook_chapter }
+import ./helpers/crew { Crew, new_crew }
 import ./main { play }
-import ./pages { estimating }
 import ./studios { set_timetables }
-import ./team { Crew, new_crew }
 
 with scenarios
 
@@ -69,7 +69,7 @@ test "the board doesn't call its order sooner when the page numbers would be" wi
     crew = new_crew()
     set_timetables(crew, WorkingHours {}, daytime)
     id = estimated_chapter(crew, [(5.00, 4.00), (9.00, 5.00)])
-    shown = crew.editor.send(Server.board.show(id))
+    shown = board_of(crew, id)
     expect shown.pages.map(page => page.number) == [2, 1] and shown.minutes_saved == -60
     tab = expect_finish(crew, id, "Wed 3 Mar, 16:00", "10h of work to spare")
     expect tab.texts(css("#saving")) == ["Quick inking goes first, and quick backgrounds last."]
