@@ -1,6 +1,4 @@
-import ./japan_time { JapanTime, moment_text }
-
-fn in_japan(text: Str) -> Moment { time.parse("{text}:00+09:00") else panic("not a time") }
+import ./japan_time { in_japan, JapanTime, moment_text }
 
 test "work that doesn't fit in Friday goes on after the weekend" {
   hours = WorkingHours { days: [:friday, :monday] }

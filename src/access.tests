@@ -3,9 +3,10 @@ import server/access_test { Customer }
 import server/request_search
 import server/scenarios
 import ./chapter { Title }
-import ./chapters { in_march }
+import ./chapters
 import ./days_off
 import ./helpers/accounts { joined }
+import ./helpers/calendar { in_march, march }
 import ./helpers/chapter_work { estimating, marking_page, open_chapter, undoing, work_on }
 import ./helpers/crew { address_of, Crew, hired, id_of }
 import ./main { play }
@@ -37,9 +38,9 @@ fn set_up_studio(name: Str) -> Customer {
   leaver = hired(artist, studio, "left-{name}", :assistant)
   assistant = hired(artist, studio, "assistant-{name}", :assistant)
   editor = hired(artist, studio, "editor-{name}", :editor)
-  artist.send(Server.days_off.mark(studio, :inking, in_march(9, 0).date))
-  assistant.send(Server.days_off.mark(studio, :backgrounds, in_march(9, 0).date))
-  assistant.send(Server.days_off.clear(studio, :backgrounds, in_march(9, 0).date))
+  artist.send(Server.days_off.mark(studio, :inking, march(9)))
+  assistant.send(Server.days_off.mark(studio, :backgrounds, march(9)))
+  assistant.send(Server.days_off.clear(studio, :backgrounds, march(9)))
   set_up_chapter(name, Crew {
     studio,
     artist: copy artist,

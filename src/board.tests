@@ -7,11 +7,13 @@ import server/two_worlds
 import ../share/japan_time { moment_text }
 import ../share/working_hours { WorkingHours }
 import ./helpers/accounts { joined }
+import ./helpers/calendar { in_march }
 import ./helpers/chapter_work {
   board_of, estimated_chapter, estimating, open_chapter, order_of, textbook_chapter, undoing,
   work_on,
 }
 import ./helpers/crew { address_of, id_of, new_crew, refusal }
+import ./helpers/timetables { set_hours }
 import ./main { play }
 import ./pages
 import ./studios
@@ -170,16 +172,16 @@ test "a rival artist and someone who has left can't tell that a chapter exists" 
     details = Details { title: "One", page_count: 1 }
     for outsider in [copy rival, copy crew.assistant] {
       own_studio = outsider.send(Server.studios.start("Elsewhere"))
-      _ = outsider.send(Server.chapters.open(own_studio, details, chapters.in_march(4, 18)))
+      _ = outsider.send(Server.chapters.open(own_studio, details, in_march(4, 18)))
     }
 
-    opening = Server.chapters.open(crew.studio, details, chapters.in_march(9, 12))
+    opening = Server.chapters.open(crew.studio, details, in_march(9, 12))
     outsiders = [rival, copy crew.assistant]
     opened = worlds.secretly(owner: crew.artist, outsiders, () => crew.artist.post_call(opening))
 
     // The test can't make up these calls by itself.
     id = json.decode<Text>(opened.body)
-    moved = calls.Edit.of(chapters.in_march(9, 12), chapters.in_march(10, 12))
+    moved = calls.Edit.of(in_march(9, 12), in_march(10, 12))
     for outsider in outsiders {
       _ = outsider.post_call(Server.pages.describe(id, [
         pages.NoteChange { page: 1, was: "", now: "Rain" },
@@ -233,7 +235,7 @@ test "at night the timeline begins with the next working day, and skips days off
   play(() => {
     crew = new_crew()
     id = textbook_chapter(crew)
-    studios.set_hours(crew, WorkingHours { days: [:monday, :wednesday, :friday] })
+    set_hours(crew, WorkingHours { days: [:monday, :wednesday, :friday] })
     wait(5h)
     tab = crew.editor.open_tab("/chapters/{id}")
     expect tab.texts(css(".date")) == ["Wed 3 Mar", "Fri 5 Mar", "Mon 8 Mar"]
@@ -257,11 +259,11 @@ test "whatever the hours, the timeline's deadline reads as the real date and tim
       WorkingHours { days: [:monday, :tuesday, :friday] },
     )
 
-    studios.set_hours(crew, hours)
+    set_hours(crew, hours)
     tab = crew.editor.open_tab("/chapters/{id}")
-    var due = chapters.in_march(4, 18)
+    var due = in_march(4, 18)
     for (day, hour) in [(2, 15), (2, 23), (3, 0), (3, 2), (3, 9), (3, 10), (4, 9), (4, 22)] {
-      moved = calls.Edit.of(due, chapters.in_march(day, hour))
+      moved = calls.Edit.of(due, in_march(day, hour))
       due = crew.editor.send(Server.chapters.move_deadline(id, moved))
       tab.reload()
 

@@ -1,8 +1,7 @@
 // A chapter as the release without marks saved it. It wrote these bytes itself.
 import bytes
 import codec
-import time
-import ../share/japan_time { moment_text }
+import ../share/japan_time { in_japan, moment_text }
 import ./forecast { Forecast }
 import ./studio { Studio }
 
@@ -14,8 +13,7 @@ const saved_hex = "87aa026c2d894b2c735e9909dd4bdd1e00248e97dd6806434f6e651e00248
 test "a saved chapter has no marks, and its page of 0 hours stays open until it's marked" {
   var saved =
     bytes.read_row<Chapter>(codec.from_hex(saved_hex) else never) else panic("it can't be read")
-  (studio, friday) =
-    (Studio { name: "Harbor Lights" }, time.parse("2027-03-05T12:00:00+09:00") else never)
+  (studio, friday) = (Studio { name: "Harbor Lights" }, in_japan("2027-03-05T12:00"))
   expect saved.no_backgrounds.is_empty()
   open = Forecast(saved, studio, friday).outlook()
   expect not open.is_finished and open.spare_minutes == -6 * 60

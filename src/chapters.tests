@@ -2,20 +2,13 @@ import test_tabs { css }
 import time
 import server/scenarios { wait }
 import ./helpers/accounts { joined }
+import ./helpers/calendar { in_march }
 import ./helpers/chapter_work { open_chapter, textbook_chapter, work_on }
 import ./helpers/crew { Crew, new_crew }
 import ./main { play }
 import ./studios
 
 with scenarios
-
-// A scene starts just after 18:00 on Monday 1 March 2027, in Japan.
-pub fn in_march(day: Int, hour: Int) -> JapanTime {
-  JapanTime {
-    date: time.Date.of(2027, 3, day) else never,
-    time: time.TimeOfDay.of(hour, 0, 0) else never,
-  }
-}
 
 test "the artist or an editor opens a chapter, with a deadline that's still ahead" {
   play(() => {

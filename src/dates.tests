@@ -3,25 +3,21 @@ import calls { Edit }
 import test_tabs { BrowserTab, css }
 import time
 import extra/data_table/clipboard_text
-import server/scenarios { wait }
+import server/scenarios
 import ../share/hours { Estimate }
-import ../share/japan_time { JapanTime }
+import ../share/japan_time { in_japan, JapanTime }
 import ../share/working_hours { WorkingHours }
 import ./chapter
 import ./chapters { Details }
 import ./check_ins
+import ./helpers/calendar { wait_until }
 import ./helpers/chapter_work { estimated_chapter, textbook_chapter, work_on }
 import ./helpers/crew { Crew, new_crew }
+import ./helpers/timetables { set_hours }
 import ./main { play }
 import ./pages { cell, column }
-import ./studios { set_hours }
 
 with scenarios
-
-fn in_japan(text: Str) -> Moment { time.parse("{text}:00+09:00") else panic("not a time") }
-
-// Waits until halfway through that minute.
-fn wait_until(text: Str) { wait(in_japan(text) + 30s - Clock.now()) }
 
 fn chapter_due(crew: Crew, page_count: chapter.PageCount, due: Str) -> Text {
   details = Details { title: "The Night Ferry", page_count }

@@ -1,5 +1,4 @@
 // A scene begins on Monday 1 March 2027 at 18:00, and its chapter is due on Thursday at 18:00.
-import calls { ExportCall }
 import tasks
 import test_tabs { BrowserTab, css }
 import server/scenarios { kill, start }
@@ -7,24 +6,15 @@ import ../share/working_hours { WorkingHours }
 import ./board { bars }
 import ./check_ins
 import ./helpers/accounts { joined }
+import ./helpers/calendar { march, wait_until }
 import ./helpers/chapter_work { estimated_chapter, textbook_chapter, work_on }
 import ./helpers/crew { Crew, hired, new_crew, refusal }
+import ./helpers/timetables { clearing_day_off, daytime, marking_day_off, nights, set_timetables }
 import ./main { play }
-import ./studios { DayOff, expect_ends, set_timetables, wait_until }
-import ./two_timetables { daytime, expect_finish, nights, shading }
+import ./studios { DayOff, expect_ends }
+import ./two_timetables { expect_finish, shading }
 
 with scenarios
-
-// The 32nd is 1 April, and so on.
-fn march(day: Int) -> Date { Date.of(2027, 3, 1)?.plus_days(day - 1) else never }
-
-fn marking(crew: Crew, side: Side, date: Date) -> ExportCall<()> {
-  Server.days_off.mark(crew.studio, side, date)
-}
-
-fn clearing(crew: Crew, side: Side, date: Date) -> ExportCall<()> {
-  Server.days_off.clear(crew.studio, side, date)
-}
 
 fn listed(crew: Crew) -> List<DayOff> { crew.editor.send(Server.studios.one(crew.studio)).days_off }
 
@@ -67,7 +57,7 @@ test "a day off keeps the night before it, and still counts once it has passed" 
     crew = new_crew()
     set_timetables(crew, nights, daytime)
     id = estimated_chapter(crew, [(10.00, 2.00)])
-    crew.artist.send(marking(crew, :inking, march(2)))
+    crew.artist.send(marking_day_off(crew, :inking, march(2)))
     crew.artist.send(Server.check_ins.start(id, :inking, 1))
     expect_ends(crew, id, :inking, "Wed 3 Mar, 16:00", "Wed 3 Mar, 18:00")
     tab = crew.editor.open_tab("/chapters/{id}")
@@ -78,9 +68,9 @@ test "a day off keeps the night before it, and still counts once it has passed" 
     expect bars(tab, 2, :inking).is_empty() and bars(tab, 2, :backgrounds) == ["idle 0% 50%"]
 
     tab.close()
-    wait_until(3, 1)
+    wait_until("2027-03-03T01:00")
     expect_ends(crew, id, :inking, "Wed 3 Mar, 16:00", "Wed 3 Mar, 18:00")
-    expect refusal(crew.artist, clearing(crew, :inking, march(2)))
+    expect refusal(crew.artist, clearing_day_off(crew, :inking, march(2)))
       == "That date has already passed in Japan."
     expect listed(crew).is_empty()
   })
@@ -92,13 +82,13 @@ test "marking and clearing today keep the hours worked, through a restart" with 
     id = estimated_chapter(crew, [(1.00, 9.00)])
     work_on(crew.artist, id, :inking, 1)
     crew.assistant.send(Server.check_ins.start(id, :backgrounds, 1))
-    wait_until(2, 12)
-    crew.assistant.send(marking(crew, :backgrounds, march(2)))
+    wait_until("2027-03-02T12:00")
+    crew.assistant.send(marking_day_off(crew, :backgrounds, march(2)))
     expect_ends(crew, id, :backgrounds, "Wed 3 Mar, 13:00", "Wed 3 Mar, 13:00")
     kill()
     start([])
-    wait_until(2, 15)
-    crew.assistant.send(clearing(crew, :backgrounds, march(2)))
+    wait_until("2027-03-02T15:00")
+    crew.assistant.send(clearing_day_off(crew, :backgrounds, march(2)))
     expect_ends(crew, id, :backgrounds, "Tue 2 Mar, 18:00", "Tue 2 Mar, 18:00")
   })
 }
@@ -107,8 +97,8 @@ test "a past day off isn't counted in how late a chapter is" with test_tabs {
   play(() => {
     crew = new_crew()
     id = estimated_chapter(crew, [(1.00, 1.00)])
-    crew.assistant.send(marking(crew, :backgrounds, march(5)))
-    wait_until(6, 10)
+    crew.assistant.send(marking_day_off(crew, :backgrounds, march(5)))
+    wait_until("2027-03-06T10:00")
     _ = expect_finish(crew, id, "Sat 6 Mar, 12:00", "Late by 6h of work")
   })
 }
@@ -118,16 +108,16 @@ test "the timeline lists the days off up to the finish, and skips one that both 
   play(() => {
     crew = new_crew()
     id = textbook_chapter(crew)
-    for day in [7, 1, 3, 6] { crew.artist.send(marking(crew, :inking, march(day))) }
-    crew.assistant.send(marking(crew, :backgrounds, march(3)))
-    wait_until(2, 10)
+    for day in [7, 1, 3, 6] { crew.artist.send(marking_day_off(crew, :inking, march(day))) }
+    crew.assistant.send(marking_day_off(crew, :backgrounds, march(3)))
+    wait_until("2027-03-02T10:00")
     tab = expect_finish(crew, id, "Fri 5 Mar, 16:00", "Late by 10h of work")
     usual = "10:00 to 22:00 Japan time, every day"
     expect tab.texts(css(".date")) == ["Tue 2 Mar", "Thu 4 Mar", "Fri 5 Mar"]
     expect tab.texts(css("#timetables dd"))
       == [usual, "Days off: Wed 3 Mar", usual, "Days off: Wed 3 Mar"]
 
-    crew.assistant.send(marking(crew, :backgrounds, march(2)))
+    crew.assistant.send(marking_day_off(crew, :backgrounds, march(2)))
     tab.reload()
     expect tab.texts(css("#finish dd"))[0] == "Sat 6 Mar, 13:00"
     expect tab.texts(css("#timetables dd"))
@@ -141,16 +131,17 @@ test "the artist changes either side's days off, an assistant their own, and an 
   play(() => {
     crew = new_crew()
     side = each(Side.inking, :backgrounds)
-    crew.artist.send(marking(crew, side, march(2)))
+    crew.artist.send(marking_day_off(crew, side, march(2)))
     before = listed(crew)
-    for call in [marking(crew, side, march(3)), clearing(crew, side, march(2))] {
+    for call in [marking_day_off(crew, side, march(3)), clearing_day_off(crew, side, march(2))] {
       expect crew.editor.send(call) fails e and e.kind is :forbidden
       if side is :inking {
         expect crew.assistant.send(call) fails e and e.kind is :forbidden
       }
     }
 
-    expect joined("mal").send(marking(crew, side, march(3))) fails e and e.kind is :not_found
+    expect joined("mal").send(marking_day_off(crew, side, march(3))) fails e
+      and e.kind is :not_found
     expect listed(crew) == before
   })
 }
@@ -165,13 +156,13 @@ test "a date is from today in Japan to 731 days ahead" {
       ("9999-12-31", "A day off can be at most 731 days ahead."),
     ] {
       refused = Date.parse(date) else never
-      expect refusal(crew.artist, marking(crew, :inking, refused)) == reason
-      expect refusal(crew.artist, clearing(crew, :inking, refused)) == reason
+      expect refusal(crew.artist, marking_day_off(crew, :inking, refused)) == reason
+      expect refusal(crew.artist, clearing_day_off(crew, :inking, refused)) == reason
     }
 
     expect listed(crew).is_empty()
-    for day in [732, 1, 1] { crew.artist.send(marking(crew, :inking, march(day))) }
-    crew.artist.send(clearing(crew, :inking, march(2)))
+    for day in [732, 1, 1] { crew.artist.send(marking_day_off(crew, :inking, march(day))) }
+    crew.artist.send(clearing_day_off(crew, :inking, march(2)))
     expect listed(crew).map(it => "{it.date}") == ["2027-03-01", "2029-03-01"]
   })
 }
@@ -181,14 +172,17 @@ const too_many = "A side can have 100 days off from today on. Clear one first."
 test "each side has 100 days off from today on, and gets one back as a day passes" {
   play(() => {
     crew = new_crew()
-    for day in 1..=100 { crew.assistant.send(marking(crew, :backgrounds, march(day))) }
-    one_more = marking(crew, :backgrounds, march(101))
+    for day in 1..=100 {
+      crew.assistant.send(marking_day_off(crew, :backgrounds, march(day)))
+    }
+
+    one_more = marking_day_off(crew, :backgrounds, march(101))
     expect refusal(crew.assistant, one_more) == too_many
       and refusal(crew.artist, one_more) == too_many
-    crew.assistant.send(marking(crew, :backgrounds, march(100)))
-    crew.artist.send(marking(crew, :inking, march(101)))
+    crew.assistant.send(marking_day_off(crew, :backgrounds, march(100)))
+    crew.artist.send(marking_day_off(crew, :inking, march(101)))
     expect listed(crew).size == 101
-    wait_until(2, 0)
+    wait_until("2027-03-02T00:00")
     crew.assistant.send(one_more)
   })
 }
@@ -197,13 +191,16 @@ test "if two assistants go for the last day off as the hours change, one gets it
   play(() => {
     crew = new_crew()
     assistants = [copy crew.assistant, hired(crew.artist, crew.studio, "Yui", :assistant)]
-    for day in 1..=99 { crew.assistant.send(marking(crew, :backgrounds, march(day))) }
+    for day in 1..=99 {
+      crew.assistant.send(marking_day_off(crew, :backgrounds, march(day)))
+    }
+
     simulate(only: [], () => {
       refusals = tasks.map_index(3, i => if i == 2 {
         set_timetables(crew, nights, daytime)
         ""
       } else {
-        refusal(assistants[i], marking(crew, :backgrounds, march(100 + i)))
+        refusal(assistants[i], marking_day_off(crew, :backgrounds, march(100 + i)))
       })
 
       expect refusals == ["", too_many, ""] or refusals == [too_many, "", ""]
@@ -253,7 +250,9 @@ test "the most days off fit a phone, and the timeline begins after them" with te
     mondays = WorkingHours { days: [:monday] }
     set_timetables(crew, mondays, mondays)
     for week in 0..100 {
-      for side in Side.all { crew.artist.send(marking(crew, side, march(1 + 7 * week))) }
+      for side in Side.all {
+        crew.artist.send(marking_day_off(crew, side, march(1 + 7 * week)))
+      }
     }
 
     tab = crew.artist.open_tab("/chapters/{textbook_chapter(crew)}")

@@ -12,10 +12,10 @@ import ./helpers/chapter_work {
   unmarking_page, work_on,
 }
 import ./helpers/crew { Crew, new_crew, refusal }
+import ./helpers/timetables { daytime, nights, set_timetables }
 import ./main { play }
 import ./pages { cell, column, PageEstimate }
-import ./studios { set_timetables }
-import ./two_timetables { daytime, expect_finish, nights }
+import ./two_timetables { expect_finish }
 
 with scenarios
 

@@ -4,6 +4,7 @@ import test_tabs { BrowserTab, css }
 import server/scenarios { wait }
 import ./chapters
 import ./check_ins
+import ./helpers/calendar { in_march }
 import ./helpers/chapter_work {
   estimated_chapter, estimating, open_chapter, textbook_chapter, work_on,
 }
@@ -245,7 +246,7 @@ test "the sheet marks the pages that will miss the deadline" with test_tabs {
   play(() => {
     crew = new_crew()
     id = textbook_chapter(crew)
-    earlier = Edit.of(chapters.in_march(4, 18), chapters.in_march(3, 16))
+    earlier = Edit.of(in_march(4, 18), in_march(3, 16))
     _ = crew.editor.send(Server.chapters.move_deadline(id, earlier))
     tab = crew.editor.open_tab("/chapters/{id}?tab=estimates")
     expect column(tab, 7)[2] == "Wed 3 Mar, 16:00"

@@ -1,13 +1,10 @@
 // Studios as the release with one timetable saved them. It wrote these bytes itself.
 import bytes
 import codec
-import time
-import ../share/japan_time { moment_text }
+import ../share/japan_time { in_japan, moment_text }
 import ./chapter { Chapter }
 import ./desk { Started }
 import ./forecast { Forecast }
-
-fn in_japan(text: Str) -> Moment { time.parse("{text}:00+09:00") else panic("not a time") }
 
 fn read_saved(hex: Str) -> Studio {
   bytes.read_row<Studio>(codec.from_hex(hex) else never) else panic("it can't be read")

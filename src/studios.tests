@@ -1,12 +1,14 @@
 import tasks
 import test_tabs { css, open_tab }
-import server/scenarios { anonymous, kill, wait }
+import server/scenarios { anonymous, kill }
 import ../share/roles { Side }
-import ./chapters { Details, in_march }
+import ./chapters { Details }
 import ./check_ins
 import ./helpers/accounts { join_by_form, joined }
+import ./helpers/calendar { in_march, wait_until }
 import ./helpers/chapter_work { estimated_chapter, open_chapter, work_on }
 import ./helpers/crew { address_of, Crew, new_crew }
+import ./helpers/timetables { round_the_clock, set_hours, usual_hours }
 import ./main { play }
 import ./team
 
@@ -49,15 +51,15 @@ test "only the artist changes the working hours, and not from an old screen" {
     crew = new_crew()
     usual = crew.editor.send(Server.studios.one(crew.studio)).settings
     late = WorkingHours { opens: 13, closes: 3 }
-    nights =
+    changed =
       each(Settings { ..usual, inking_hours: late }, Settings { ..usual, backgrounds_hours: late })
-    change = Server.studios.change(crew.studio, Edit.of(usual, nights))
+    change = Server.studios.change(crew.studio, Edit.of(usual, changed))
     expect crew.editor.send(change) fails e and e.kind is :forbidden
     expect crew.assistant.send(change) fails e and e.kind is :forbidden
     _ = crew.artist.send(change)
     renaming = Edit.of(usual, Settings { ..usual, name: "Harbor" })
     expect crew.artist.send(Server.studios.change(crew.studio, renaming)) fails _
-    expect crew.editor.send(Server.studios.one(crew.studio)).settings == nights
+    expect crew.editor.send(Server.studios.one(crew.studio)).settings == changed
   })
 }
 
@@ -81,10 +83,10 @@ test "the artist sets night hours for either side, but can't take every day off"
     tab.click("Save")
 
     editor = crew.editor.open_tab("/studios/{crew.studio}")
-    nights = "13:00 to 03:00 the next day, Japan time, Tue, Fri"
+    late = "13:00 to 03:00 the next day, Japan time, Tue, Fri"
     expect editor.texts(css("#working-hours dt")) == ["Artist", "Assistants"]
     expect editor.texts(css("#working-hours dd"))
-      == if side is :inking { [nights, usual] } else { [usual, nights] }
+      == if side is :inking { [late, usual] } else { [usual, late] }
     expect not editor.is_visible("Save") and not editor.is_visible("Invite")
   })
 }
@@ -116,27 +118,10 @@ test "the artist deletes a studio once it has no chapters, and its invitations g
 
 // ## New hours, while a page is in hand
 
-const usual_hours = WorkingHours { opens: 10, closes: 22 }
-const round_the_clock = WorkingHours { opens: 0, closes: 0 }
-
-pub fn set_timetables(crew: Crew, inking_hours: WorkingHours, backgrounds_hours: WorkingHours) {
-  was = crew.artist.send(Server.studios.one(crew.studio)).settings
-  edited = Edit.of(was, Settings { ..was, inking_hours, backgrounds_hours })
-  _ = crew.artist.send(Server.studios.change(crew.studio, edited))
-}
-
-// For both sides.
-pub fn set_hours(crew: Crew, hours: WorkingHours) { set_timetables(crew, hours, hours) }
-
-// Waits until halfway through that minute, in March.
-pub fn wait_until(day: Int, hour: Int, minute: Int = 0) {
-  wait(in_march(day, hour).moment() + 1m * minute + 30s - Clock.now())
-}
-
 // Returns a chapter whose one page the artist starts on Monday at 21:00.
 fn started_on_monday(crew: Crew) -> Text {
   id = estimated_chapter(crew, [(9.00, 2.00)])
-  wait_until(1, 21)
+  wait_until("2027-03-01T21:00")
   crew.artist.send(Server.check_ins.start(id, :inking, 1))
   id
 }
@@ -155,7 +140,7 @@ test "going round the clock doesn't count last night as worked" with test_tabs {
   play(() => {
     crew = new_crew()
     id = started_on_monday(crew)
-    wait_until(2, 10)
+    wait_until("2027-03-02T10:00")
     set_hours(crew, round_the_clock)
     expect_ends(crew, id, :inking, "Tue 2 Mar, 18:00", "Tue 2 Mar, 20:00")
   })
@@ -166,7 +151,7 @@ test "going back to short hours keeps the night's work" with test_tabs {
     crew = new_crew()
     set_hours(crew, round_the_clock)
     id = started_on_monday(crew)
-    wait_until(2, 5)
+    wait_until("2027-03-02T05:00")
     set_hours(crew, usual_hours)
     expect_ends(crew, id, :inking, "Tue 2 Mar, 11:00", "Tue 2 Mar, 13:00")
   })
@@ -176,13 +161,13 @@ test "the hours worked last through two changes and a restart" with test_tabs {
   play(() => {
     crew = new_crew()
     id = started_on_monday(crew)
-    wait_until(1, 23)
+    wait_until("2027-03-01T23:00")
     set_hours(crew, round_the_clock)
-    wait_until(2, 2)
+    wait_until("2027-03-02T02:00")
     set_hours(crew, usual_hours)
     kill()
     scenarios.start([])
-    wait_until(2, 12)
+    wait_until("2027-03-02T12:00")
     expect_ends(crew, id, :inking, "Tue 2 Mar, 15:00", "Tue 2 Mar, 17:00")
   })
 }
@@ -192,13 +177,13 @@ test "a page that's put back in hand keeps its hours from before a change" with 
     crew = new_crew()
     id = estimated_chapter(crew, [(9.00, 4.00)])
     work_on(crew.artist, id, :inking, 1)
-    wait_until(1, 21)
+    wait_until("2027-03-01T21:00")
     crew.assistant.send(Server.check_ins.start(id, :backgrounds, 1))
-    wait_until(2, 10, 30)
+    wait_until("2027-03-02T10:30")
     crew.assistant.send(Server.check_ins.finish(id, :backgrounds, 1))
-    wait_until(2, 10, 35)
+    wait_until("2027-03-02T10:35")
     set_hours(crew, round_the_clock)
-    wait_until(2, 10, 40)
+    wait_until("2027-03-02T10:40")
     crew.assistant.open_tab("/chapters/{id}").click("Undo finish of page 1")
     expect_ends(crew, id, :backgrounds, "Tue 2 Mar, 13:00", "Tue 2 Mar, 13:00")
   })
@@ -210,7 +195,7 @@ test "new hours hold for every chapter, even one that's started just as they're 
     second = estimated_chapter(crew, [(0.00, 2.00)])
     work_on(crew.artist, second, :inking, 1)
     _ = started_on_monday(crew)
-    wait_until(1, 23)
+    wait_until("2027-03-01T23:00")
     simulate(only: [], () => {
       _ = tasks.map_index(2, i => if i == 0 {
         set_hours(crew, round_the_clock)
@@ -219,7 +204,7 @@ test "new hours hold for every chapter, even one that's started just as they're 
       })
 
       // The backgrounds have had one of their two hours, and the inking two of its nine.
-      wait_until(2, 0)
+      wait_until("2027-03-02T00:00")
       listed = crew.editor.send(Server.studios.mine())[0].chapters
       expect listed.map(it => it.outlook.finish)
         == [in_march(2, 1).moment(), in_march(2, 9).moment()]

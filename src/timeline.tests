@@ -2,11 +2,10 @@
 import test_tabs { BoundingBox, BrowserTab, css }
 import server/scenarios { move_clock }
 import ../share/hours { Estimate, Hours }
-import ../share/working_hours { WorkingHours }
 import ./helpers/chapter_work { estimated_chapter, work_on }
 import ./helpers/crew { new_crew }
+import ./helpers/timetables { round_the_clock, set_hours, usual_hours }
 import ./main { play }
-import ./studios { set_hours }
 
 with scenarios
 
@@ -51,7 +50,7 @@ test "a bar of any width shows all of its page's number, or none if there's no r
   set_time_limit(2m)
   play(() => {
     crew = new_crew()
-    set_hours(crew, each(WorkingHours {}, WorkingHours { opens: 0, closes: 0 }))
+    set_hours(crew, each(usual_hours, round_the_clock))
 
     // Pages with one, two and three digits each get lengths from a minute to over an hour.
     hours = List.filled_by(

@@ -7,18 +7,10 @@ import ../share/working_hours { WorkingHours }
 import ./board { bars }
 import ./helpers/chapter_work { board_of, estimated_chapter, estimating, textbook_chapter }
 import ./helpers/crew { Crew, new_crew }
+import ./helpers/timetables { daytime, nights, set_timetables, tuesday_to_saturday }
 import ./main { play }
-import ./studios { set_timetables }
 
 with scenarios
-
-pub const nights = WorkingHours { opens: 14, closes: 2 }
-pub const daytime = WorkingHours { opens: 10, closes: 18 }
-
-pub const tuesday_to_saturday = WorkingHours {
-  ..daytime,
-  days: [:tuesday, :wednesday, :thursday, :friday, :saturday],
-}
 
 // Reads the finish and the verdict from the home screen and the board, and returns the board.
 pub fn expect_finish(crew: Crew, id: Str, finish: Str, verdict: Str) -> BrowserTab {

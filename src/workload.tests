@@ -1,9 +1,9 @@
-import time
+import ../share/japan_time { in_japan }
 import ./desk { CheckIn, Finished, Started }
 
 const harbor_lights = Studio { name: "Harbor Lights" }
 
-fn on_monday(clock: Str) -> Moment { time.parse("2027-03-01T{clock}:00+09:00") else never }
+fn on_monday(clock: Str) -> Moment { in_japan("2027-03-01T{clock}") }
 
 fn check_in(clock: Str) -> CheckIn { CheckIn { by: "someone", at: on_monday(clock) } }
 

@@ -5,9 +5,10 @@ import ../../share/hours { Estimate }
 import ../../share/roles { Side }
 import ../board { Board }
 import ../chapter { PageCount, Title }
-import ../chapters { Details, in_march }
+import ../chapters { Details }
 import ../check_ins
 import ../pages { EstimateChange }
+import ./calendar { in_march }
 import ./crew { Crew }
 
 // Returns the id of a chapter that's due on Thursday at 18:00.
