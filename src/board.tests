@@ -1,12 +1,13 @@
 import calls
 import json
 import tasks
-import test_tabs { BrowserTab, css }
+import test_tabs { css }
 import server/scenarios { anonymous, kill, move_clock, start, wait }
 import server/two_worlds
 import ../share/japan_time { moment_text }
 import ../share/working_hours { WorkingHours }
 import ./helpers/accounts { joined }
+import ./helpers/board_screen { bars }
 import ./helpers/calendar { in_march }
 import ./helpers/chapter_work {
   board_of, estimated_chapter, estimating, open_chapter, order_of, textbook_chapter, undoing,
@@ -193,19 +194,6 @@ test "a rival artist and someone who has left can't tell that a chapter exists" 
 }
 
 // ## Through the page
-
-// Each bar in one lane of one day, as its label, left edge and width. The first day is 1.
-pub fn bars(tab: BrowserTab, day: Int, side: Side) -> List<Text> {
-  lane = ".day:nth-child({day + 1}) .lane-{side.name}"
-  var found = List<Text>()
-  for i, label in tab.texts(css("{lane} .bar")) {
-    style = tab.attribute(css("{lane} .bar:nth-child({i + 1})"), "style") else ""
-    place = style.replace("left: ", "").replace("width: ", "").replace(";", "")
-    found.push("{if label.is_empty() { "idle" } else { label }} {place}")
-  }
-
-  found
-}
 
 test "the timeline and the list of waits match the plan that was worked by hand" with test_tabs {
   play(() => {

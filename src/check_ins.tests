@@ -1,9 +1,10 @@
 import calls
 import tasks
-import test_tabs { BrowserTab, css }
+import test_tabs { css }
 import server/scenarios { kill, wait }
 import ./chapters { Details }
 import ./helpers/accounts { joined }
+import ./helpers/board_screen { headlines, still_to_ink }
 import ./helpers/chapter_work { estimated_chapter, open_chapter, textbook_chapter, work_on }
 import ./helpers/crew { hired, new_crew, refusal }
 import ./main { play }
@@ -100,10 +101,6 @@ test "a check-in is saved once, even if the server crashes or its disk fails" {
 }
 
 // ## Through the page
-
-pub fn headlines(tab: BrowserTab) -> List<Text> { tab.texts(css(".desk h2")) }
-
-pub fn still_to_ink(tab: BrowserTab) -> List<Text> { tab.texts(css("#waiting-pages text")) }
 
 test "a page passes from the artist to the assistants, while the editor watches" with test_tabs {
   play(() => {

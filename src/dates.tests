@@ -13,9 +13,10 @@ import ./check_ins
 import ./helpers/calendar { wait_until }
 import ./helpers/chapter_work { estimated_chapter, textbook_chapter, work_on }
 import ./helpers/crew { Crew, new_crew }
+import ./helpers/sheet { cell, Column, column, copy_cells, sort_by }
 import ./helpers/timetables { set_hours }
 import ./main { play }
-import ./pages { cell, column }
+import ./pages
 
 with scenarios
 
@@ -199,22 +200,17 @@ fn tab_in(zone: Str, reader: scenarios.TestClient, path: Str) -> BrowserTab {
   reader.open_tab(path, browser: zone)
 }
 
-fn copy_cells(tab: BrowserTab) -> Text {
-  tab.press("ctrl+c")
-  tab.copied() else panic("nothing was copied")
-}
-
 test "a copied time reads as the sheet shows it, and its column sorts by time" with test_tabs {
   play(() => {
     crew = new_crew()
     path = "/chapters/{textbook_chapter(crew)}?tab=estimates"
     tab = tab_in(each("America/Los_Angeles", "UTC", "Asia/Tokyo"), crew.editor, path)
-    tab.click(css(cell(2, 7)))
+    tab.click(css(cell(2, :finish)))
     expect copy_cells(tab) == "Tue 2 Mar, 13:00"
     tab.press("shift+home")
     expect copy_cells(tab) == "2\t1.00\t6.00\t\t1\tTo ink\tTue 2 Mar, 13:00"
-    tab.click(css("thead button", text: "Finished by"))
-    expect column(tab, 1) == ["2", "4", "3", "5", "1"]
+    sort_by(tab, :finish)
+    expect column(tab, :page) == ["2", "4", "3", "5", "1"]
   })
 }
 
@@ -234,11 +230,12 @@ test "every screen, and every time that's copied, reads the same in any time zon
     var seen = Set<List<Text>>()
     for zone in ["Asia/Tokyo", "America/Los_Angeles", "Asia/Kathmandu"] {
       tab = tab_in(zone, crew.artist, "/chapters/{id}?tab=estimates")
-      tab.click(css(cell(1, 1)))
+      tab.click(css(cell(1, :page)))
       tab.press("ctrl+a")
       copied = copy_cells(tab)
       rows = clipboard_text.read(copied)
-      expect rows.map(row => row[6]) == column(tab, 7) and rows[1][3] == note
+      expect rows.map(row => row[Int(Column.finish)]) == column(tab, :finish)
+        and rows[1][Int(Column.note)] == note
       expect copied.contains("\"'=1,'=2\"") == (note != "Rain")
 
       var screens = List<Text>()

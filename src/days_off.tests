@@ -3,16 +3,15 @@ import tasks
 import test_tabs { BrowserTab, css }
 import server/scenarios { kill, start }
 import ../share/working_hours { WorkingHours }
-import ./board { bars }
 import ./check_ins
 import ./helpers/accounts { joined }
+import ./helpers/board_screen { bars, expect_ends, expect_finish, shading }
 import ./helpers/calendar { march, wait_until }
 import ./helpers/chapter_work { estimated_chapter, textbook_chapter, work_on }
 import ./helpers/crew { Crew, hired, new_crew, refusal }
 import ./helpers/timetables { clearing_day_off, daytime, marking_day_off, nights, set_timetables }
 import ./main { play }
-import ./studios { DayOff, expect_ends }
-import ./two_timetables { expect_finish, shading }
+import ./studios { DayOff }
 
 with scenarios
 

@@ -5,17 +5,18 @@ import tasks
 import test_tabs { BrowserTab, css }
 import server/scenarios { kill, wait }
 import ./chapters { Details }
-import ./check_ins { headlines, still_to_ink }
+import ./check_ins
 import ./helpers/accounts { joined }
+import ./helpers/board_screen { expect_finish, headlines, still_to_ink }
 import ./helpers/chapter_work {
   board_of, estimated_chapter, estimating, marking_page, open_chapter, textbook_chapter,
   unmarking_page, work_on,
 }
 import ./helpers/crew { Crew, new_crew, refusal }
+import ./helpers/sheet { cell, column }
 import ./helpers/timetables { daytime, nights, set_timetables }
 import ./main { play }
-import ./pages { cell, column, PageEstimate }
-import ./two_timetables { expect_finish }
+import ./pages { PageEstimate }
 
 with scenarios
 
@@ -235,10 +236,10 @@ test "filling the blanks passes over a marked page, which keeps its mark while i
     }
 
     tab.reload()
-    expect column(tab, 3) == ["2", "2", "No backgrounds"]
+    expect column(tab, :backgrounds) == ["2", "2", "No backgrounds"]
     crew.artist.send(unmarking_page(id, 3))
     wait(3s)
-    expect column(tab, 3) == ["2", "2", "2h?"]
+    expect column(tab, :backgrounds) == ["2", "2", "2h?"]
   })
 }
 
@@ -252,7 +253,7 @@ test "a mark sets an estimate aside, changes no guess, and counts once" with tes
       for _ in 0..2 {
         crew.artist.send(call)
         tab.reload()
-        expect column(tab, 3) == [shown, "2", "5h?"]
+        expect column(tab, :backgrounds) == [shown, "2", "5h?"]
       }
     }
   })
@@ -264,11 +265,11 @@ test "a column that's pasted over a marked page is saved for the others" with te
     id = open_chapter(crew, 3)
     crew.artist.send(marking_page(id, 2))
     tab = crew.assistant.open_tab("/chapters/{id}?tab=estimates")
-    tab.click(css(cell(1, 3)))
+    tab.click(css(cell(1, :backgrounds)))
     tab.paste(css("[role=grid]"), "4\n5\n6")
     wait(3s)
     tab.reload()
-    expect column(tab, 3) == ["4", "No backgrounds", "6"]
+    expect column(tab, :backgrounds) == ["4", "No backgrounds", "6"]
   })
 }
 
@@ -286,8 +287,8 @@ test "every member sees the mark, and only the artist has its box" with test_tab
     expect tab.count(css(mark_box)) == Int(is_artist)
     expect tab.is_visible("Your estimate, in hours") == is_artist
     tab.visit("/chapters/{id}?tab=estimates")
-    expect column(tab, 3) == ["No backgrounds", "3h?"]
-    tab.double_click(css(cell(1, 3)))
+    expect column(tab, :backgrounds) == ["No backgrounds", "3h?"]
+    tab.double_click(css(cell(1, :backgrounds)))
     expect tab.count(css("tbody input")) == 0
   })
 }
@@ -302,11 +303,11 @@ test "a marked page doesn't wait for the assistants' queue or their morning" wit
     tab = crew.artist.open_tab("/chapters/{id}")
     expect tab.is_visible("It takes 2h to ink, and has no backgrounds.")
     tab.visit("/chapters/{id}?tab=estimates")
-    expect column(tab, 7) == ["Tue 2 Mar, 16:00", "Mon 1 Mar, 21:00"]
+    expect column(tab, :finish) == ["Tue 2 Mar, 16:00", "Mon 1 Mar, 21:00"]
     work_on(crew.artist, id, :inking, 2, 90m)
     tab.reload()
-    expect column(tab, 6) == ["Inked", "Finished"]
-    expect column(tab, 7) == ["Tue 2 Mar, 16:00", "Mon 1 Mar, 20:30"]
+    expect column(tab, :status) == ["Inked", "Finished"]
+    expect column(tab, :finish) == ["Tue 2 Mar, 16:00", "Mon 1 Mar, 20:30"]
   })
 }
 

@@ -1,6 +1,6 @@
 import random
 import test_server { NetworkMode }
-import test_tabs { BrowserTab, css }
+import test_tabs { css }
 import server/scenarios { wait }
 import ./chapters
 import ./check_ins
@@ -9,6 +9,7 @@ import ./helpers/chapter_work {
   estimated_chapter, estimating, open_chapter, textbook_chapter, work_on,
 }
 import ./helpers/crew { hired, new_crew, refusal }
+import ./helpers/sheet { cell, Column, column, enter }
 import ./main { play }
 
 with scenarios
@@ -76,39 +77,26 @@ test "only the artist writes a page's note" {
 
 // ## Through the page
 
-pub fn cell(row: Int, column: Int) -> Text {
-  "tbody tr[aria-rowindex='{row + 1}'] > :nth-child({column})"
-}
-
-fn enter(tab: BrowserTab, row: Int, column: Int, text: Str) {
-  tab.double_click(css(cell(row, column)))
-  tab.type(css("tbody input"), text)
-  tab.press("enter")
-}
-
-pub fn column(tab: BrowserTab, number: Int) -> List<Text> {
-  tab.texts(css("tbody tr[aria-rowindex] > :nth-child({number})"))
-}
-
 test "the plan is a guess until both sides have estimated" with test_tabs {
   play(() => {
     crew = new_crew()
     path = "/chapters/{open_chapter(crew, 3)}?tab=estimates"
     aoi = crew.artist.open_tab(path)
     expect aoi.has_text(css(".alert"), "for the inking of 3 pages or the backgrounds of 3 pages.")
-    enter(aoi, 3, 2, "1.5")
-    enter(aoi, 3, 4, "Harbor at dawn")
-    expect column(aoi, 2) == ["1h 30m?", "1h 30m?", "1.5"]
+    enter(aoi, 3, :inking, "1.5")
+    enter(aoi, 3, :note, "Harbor at dawn")
+    expect column(aoi, :inking) == ["1h 30m?", "1h 30m?", "1.5"]
     aoi.type("Hours for each blank page", "4")
     aoi.click("Fill 2 blanks")
-    expect column(aoi, 2) == ["4", "4", "1.5"]
+    expect column(aoi, :inking) == ["4", "4", "1.5"]
 
     ken = crew.assistant.open_tab(path)
     expect ken.has_text(css(".alert"), "There's no estimate yet for the backgrounds of 3 pages.")
-    for row, hours in ["1", "2", "6"] { enter(ken, row + 1, 3, hours) }
+    for row, hours in ["1", "2", "6"] { enter(ken, row + 1, :backgrounds, hours) }
     expect ken.count(css(".alert")) == 0
-    expect column(ken, 4) == ["", "", "Harbor at dawn"] and column(ken, 5) == ["3", "2", "1"]
-    expect column(ken, 7) == ["Tue 2 Mar, 16:30", "Tue 2 Mar, 15:30", "Tue 2 Mar, 13:30"]
+    expect column(ken, :note) == ["", "", "Harbor at dawn"]
+      and column(ken, :order) == ["3", "2", "1"]
+    expect column(ken, :finish) == ["Tue 2 Mar, 16:30", "Tue 2 Mar, 15:30", "Tue 2 Mar, 13:30"]
   })
 }
 
@@ -120,10 +108,10 @@ test "a slip that's corrected before it has been saved doesn't stay" with test_t
 
     // The cell had 2 to begin with.
     corrected = each("4", "2")
-    enter(tab, 1, 3, "40")
-    enter(tab, 1, 3, corrected)
+    enter(tab, 1, :backgrounds, "40")
+    enter(tab, 1, :backgrounds, corrected)
     wait(10s)
-    expect column(tab, 3)[0] == corrected
+    expect column(tab, :backgrounds)[0] == corrected
   })
 }
 
@@ -141,20 +129,20 @@ test "on any line, the sheet shows each entry at once, and saves each cell's las
       (row, pick) = (rng.below(2), rng.below(3))
       if rng.below(2) == 0 {
         hours[row] = ["1", "2.5", "40"][pick]
-        enter(tab, row + 1, 2, hours[row])
+        enter(tab, row + 1, :inking, hours[row])
       } else {
         notes[row] = ["", "Rain", "Fog"][pick]
-        enter(tab, row + 1, 4, notes[row])
+        enter(tab, row + 1, :note, notes[row])
       }
 
-      expect column(tab, 2) == hours and column(tab, 4) == notes
+      expect column(tab, :inking) == hours and column(tab, :note) == notes
       wait(1s * rng.below(2))
     }
 
     wait(30s)
     expect not tab.has_text(css("body"), "wasn't saved")
     tab.reload()
-    expect column(tab, 2) == hours and column(tab, 4) == notes
+    expect column(tab, :inking) == hours and column(tab, :note) == notes
   })
 }
 
@@ -171,12 +159,12 @@ test "a refused estimate gives way to the saved one, and its pasted note is kept
     id = textbook_chapter(crew)
     tab = crew.artist.open_tab("/chapters/{id}?tab=estimates")
     tab.set_network(:late_request(3s))
-    tab.click(css(cell(1, 2)))
+    tab.click(css(cell(1, :inking)))
     tab.paste(css("[role=grid]"), "1\t\tRain")
     crew.artist.send(estimating(id, :inking, 1, 5.00, 7.00))
     wait(10s)
     expect tab.is_visible("The estimate for page 1 was changed meanwhile, so yours wasn't saved.")
-    expect column(tab, 2)[0] == "7" and column(tab, 4)[0] == "Rain"
+    expect column(tab, :inking)[0] == "7" and column(tab, :note)[0] == "Rain"
   })
 }
 
@@ -185,18 +173,20 @@ test "the sheet lets each person into only their own cells" with test_tabs {
     crew = new_crew()
     id = textbook_chapter(crew)
     work_on(crew.artist, id, :inking, 1)
-    own_cells: List<(scenarios.TestClient, List<(Int, Int)>)> = [
-      (copy crew.artist, [(1, 4), (2, 2), (2, 4)]),
-      (copy crew.assistant, [(1, 3), (2, 3)]),
+    own_cells: List<(scenarios.TestClient, List<(Int, Column)>)> = [
+      (copy crew.artist, [(1, :note), (2, :inking), (2, :note)]),
+      (copy crew.assistant, [(1, :backgrounds), (2, :backgrounds)]),
       (copy crew.editor, []),
     ]
 
     for (person, expected) in own_cells {
       tab = person.open_tab("/chapters/{id}?tab=estimates")
-      for place in [(1, 2), (1, 3), (1, 4), (2, 2), (2, 3), (2, 4)] {
-        tab.double_click(css(cell(place.0, place.1)))
-        expect (tab.count(css("tbody input")) == 1) == expected.has(place)
-        tab.press("escape")
+      for row in 1..=2 {
+        for which in [Column.inking, :backgrounds, :note] {
+          tab.double_click(css(cell(row, which)))
+          expect (tab.count(css("tbody input")) == 1) == expected.has((row, which))
+          tab.press("escape")
+        }
       }
     }
   })
@@ -249,7 +239,7 @@ test "the sheet marks the pages that will miss the deadline" with test_tabs {
     earlier = Edit.of(in_march(4, 18), in_march(3, 16))
     _ = crew.editor.send(Server.chapters.move_deadline(id, earlier))
     tab = crew.editor.open_tab("/chapters/{id}?tab=estimates")
-    expect column(tab, 7)[2] == "Wed 3 Mar, 16:00"
+    expect column(tab, :finish)[2] == "Wed 3 Mar, 16:00"
     expect tab.texts(css("tbody .danger")) == ["Thu 4 Mar, 12:00", "Wed 3 Mar, 21:00"]
   })
 }

@@ -3,44 +3,25 @@
 import calls { Edit, Seen }
 import random
 import test_tabs { BoundingBox, BrowserTab, css }
-import server/scenarios { TestClient, wait }
+import server/scenarios { wait }
 import ../share/hours { Estimate }
 import ../share/roles { Side }
 import ./chapter { Title }
 import ./chapters { Details }
 import ./helpers/chapter_work { board_of, estimated_chapter, estimating, open_chapter }
 import ./helpers/crew { Crew, new_crew }
+import ./helpers/sheet { cell, Column, column, finish_entry, laptop, open_sheet, saved_hours }
 import ./main { play }
-import ./pages { cell, column }
 import ./studios
 
 with scenarios
-
-pub const inking_column = 2
-pub const backgrounds_column = 3
-
-pub fn open_sheet(person: TestClient, id: Str, size: (Int, Int)) -> BrowserTab {
-  tab = person.open_tab("/")
-  tab.resize(size.0, size.1)
-  tab.visit("/chapters/{id}?tab=estimates")
-  tab
-}
-
-// A side's hours as the server has them, by page number. A blank is "-".
-pub fn saved(crew: Crew, id: Str, side: Side) -> Text {
-  wait(1s)
-  pages = board_of(crew, id).pages.sorted_by(page => page.number)
-  estimates =
-    pages.map(it => if side is :inking { it.inking.estimate } else { it.backgrounds.estimate })
-  estimates.map(it => it.map(hours => "{hours.units / 100}") else "-").join(" ")
-}
 
 // A place in the window. A person's hand stays there if the page moves, where a step that names a
 // cell would follow it.
 data Spot { x: F64, y: F64 }
 
-fn middle_of(tab: BrowserTab, row: Int, column: Int) -> Spot {
-  box = tab.bounding_box(css(cell(row, column)))
+fn middle_of(tab: BrowserTab, row: Int, which: Column) -> Spot {
+  box = tab.bounding_box(css(cell(row, which)))
   Spot { x: box.x + box.width / 2.0, y: box.y + box.height / 2.0 }
 }
 
@@ -66,11 +47,6 @@ fn tap_at(tab: BrowserTab, spot: Spot) {
   tab.finger_up()
 }
 
-fn replace_text(tab: BrowserTab, text: Str) {
-  tab.type(css("tbody input"), text)
-  tab.press("enter")
-}
-
 fn nineteen_pages(crew: Crew) -> Text {
   estimated_chapter(crew, List.filled(19, (Estimate(2.00), Estimate(3.00))))
 }
@@ -82,7 +58,7 @@ test "a first double click or double tap edits the page that's under it" with te
     id = nineteen_pages(crew)
     (size, is_artist) = (each((1366, 768), (1920, 1080), (390, 800)), each(false, true))
     tab = open_sheet(if is_artist { crew.artist } else { crew.assistant }, id, size)
-    own = if is_artist { inking_column } else { backgrounds_column }
+    own: Column = if is_artist { :inking } else { :backgrounds }
     if size.0 == 390 {
       spot = middle_of(tab, 1, own)
       for _ in 0..2 { tap_at(tab, spot) }
@@ -93,9 +69,10 @@ test "a first double click or double tap edits the page that's under it" with te
       tab.double_click(css(cell(1, own)))
     }
 
-    replace_text(tab, "7")
-    expect saved(crew, id, :inking) == (if is_artist { "7" } else { "2" }) + " 2".repeat(18)
-    expect saved(crew, id, :backgrounds) == (if is_artist { "3" } else { "7" }) + " 3".repeat(18)
+    finish_entry(tab, "7")
+    expect saved_hours(crew, id, :inking) == (if is_artist { "7" } else { "2" }) + " 2".repeat(18)
+    expect saved_hours(crew, id, :backgrounds)
+      == (if is_artist { "3" } else { "7" }) + " 3".repeat(18)
   })
 }
 
@@ -103,11 +80,11 @@ test "a first click chooses one cell to clear or paste over" with test_tabs {
   play(() => {
     crew = new_crew()
     id = nineteen_pages(crew)
-    tab = open_sheet(crew.assistant, id, (1366, 768))
-    click_at(tab, middle_of(tab, 1, backgrounds_column))
+    tab = open_sheet(crew.assistant, id, laptop)
+    click_at(tab, middle_of(tab, 1, :backgrounds))
     entry = each("-", "7")
     if entry == "-" { tab.press("delete") } else { tab.paste(css("[role=grid]"), entry) }
-    expect saved(crew, id, :backgrounds) == entry + " 3".repeat(18)
+    expect saved_hours(crew, id, :backgrounds) == entry + " 3".repeat(18)
   })
 }
 
@@ -115,14 +92,14 @@ test "a first drag chooses just the cells that it covers" with test_tabs {
   play(() => {
     crew = new_crew()
     id = nineteen_pages(crew)
-    tab = open_sheet(crew.assistant, id, (1366, 768))
-    (from, to) = (middle_of(tab, 1, backgrounds_column), middle_of(tab, 3, backgrounds_column))
+    tab = open_sheet(crew.assistant, id, laptop)
+    (from, to) = (middle_of(tab, 1, :backgrounds), middle_of(tab, 3, :backgrounds))
     point_at(tab, from)
     tab.pointer_down()
     point_at(tab, to)
     tab.pointer_up()
     tab.press("delete")
-    expect saved(crew, id, :backgrounds) == "- - -" + " 3".repeat(16)
+    expect saved_hours(crew, id, :backgrounds) == "- - -" + " 3".repeat(16)
   })
 }
 
@@ -139,16 +116,16 @@ test "a click that saves the last blank, or the first, chooses the cell that's u
 
     tab = open_sheet(crew.assistant, id, (1920, 1080))
     if has_blank {
-      tab.click(css(cell(5, backgrounds_column)))
+      tab.click(css(cell(5, :backgrounds)))
       tab.press("7")
     } else {
-      tab.double_click(css(cell(1, backgrounds_column)))
+      tab.double_click(css(cell(1, :backgrounds)))
       tab.type(css("tbody input"), "")
     }
 
-    click_at(tab, middle_of(tab, if has_blank { 1 } else { 5 }, backgrounds_column))
+    click_at(tab, middle_of(tab, if has_blank { 1 } else { 5 }, :backgrounds))
     for key in ["9", "enter"] { tab.press(key) }
-    expect saved(crew, id, :backgrounds) == if has_blank { "9 1 1 1 7" } else { "- 1 1 1 9" }
+    expect saved_hours(crew, id, :backgrounds) == if has_blank { "9 1 1 1 7" } else { "- 1 1 1 9" }
     expect tab.count(css(".alert"), showing: "partly a guess") == Int(not has_blank)
   })
 }
@@ -185,13 +162,14 @@ fn cells_in_view(tab: BrowserTab, height: Int) -> List<(Text, BoundingBox)> {
   (left, right) = (corner.x + corner.width, sheet.x + sheet.width)
   top = max(bar.y + bar.height, corner.y + corner.height)
   bottom = min(F64(height), sheet.y + sheet.height)
-  pages = column(tab, 1).filter_map(text => text.to_int())
+  pages = column(tab, :page).filter_map(text => text.to_int())
   var found = List<(Text, BoundingBox)>()
   for i, box in tab.bounding_boxes(css("tbody tr[aria-rowindex] > *")) {
     (x, y) = (max(box.x, left), max(box.y, top))
     (wide, tall) = (min(box.x + box.width, right) - x, min(box.y + box.height, bottom) - y)
     if wide >= 8.0 and tall >= 8.0 {
-      found.push((cell(pages[i / 7], i % 7 + 1), BoundingBox { x, y, width: wide, height: tall }))
+      target = cell(pages[i / Column.all.size], Column.all[i % Column.all.size])
+      found.push((target, BoundingBox { x, y, width: wide, height: tall }))
     }
   }
 
@@ -332,13 +310,13 @@ test "typing down a long sheet scrolls it only to keep the cursor in view" with 
   play(() => {
     crew = new_crew()
     tab = open_sheet(crew.assistant, nineteen_pages(crew), (1366, 768))
-    first_row = middle_of(tab, 1, backgrounds_column)
+    first_row = middle_of(tab, 1, :backgrounds)
     click_at(tab, first_row)
     for row in 2..=12 {
       for key in ["4", "enter"] { tab.press(key) }
-      box = tab.bounding_box(css(cell(row, backgrounds_column)))
+      box = tab.bounding_box(css(cell(row, :backgrounds)))
       expect box.y + box.height <= 769.0
-      expect box.y + box.height >= 767.0 or middle_of(tab, 1, backgrounds_column) == first_row
+      expect box.y + box.height >= 767.0 or middle_of(tab, 1, :backgrounds) == first_row
     }
   })
 }

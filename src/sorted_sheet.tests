@@ -7,17 +7,11 @@ import ../share/hours { Estimate, Hours }
 import ./chapters { Details }
 import ./helpers/chapter_work { board_of, estimated_chapter, estimating, textbook_chapter, work_on }
 import ./helpers/crew { Crew, new_crew }
+import ./helpers/sheet { cell, Column, column, laptop, open_sheet, row_order, saved_hours, sort_by }
 import ./main { play }
-import ./pages { cell, column, NoteChange }
-import ./sheet { backgrounds_column, inking_column, open_sheet, saved }
+import ./pages { NoteChange }
 
 with scenarios
-
-const laptop = (1366, 768)
-
-fn sort_by(tab: BrowserTab, heading: Str) { tab.click(css("thead button", showing: heading)) }
-
-fn rows(tab: BrowserTab) -> Text { column(tab, 1).join(" ") }
 
 fn type_down(tab: BrowserTab, digits: Str) {
   for digit in digits.words() {
@@ -31,15 +25,15 @@ test "typing down a sheet that's sorted by Order reaches each page once" with te
     crew = new_crew()
     id = textbook_chapter(crew)
     tab = open_sheet(crew.assistant, id, laptop)
-    sort_by(tab, "Order")
-    tab.click(css(cell(1, backgrounds_column)))
+    sort_by(tab, :order)
+    tab.click(css(cell(1, :backgrounds)))
     type_down(tab, "1 2 3 4 5")
-    expect saved(crew, id, :backgrounds) == "5 1 3 2 4"
-    expect rows(tab) == "2 4 3 5 1" and column(tab, 5) == ["1", "5", "4", "3", "2"]
-    sort_by(tab, "Order")
-    expect rows(tab) == "2 1 5 3 4"
-    sort_by(tab, "Order")
-    expect rows(tab) == "4 3 5 1 2"
+    expect saved_hours(crew, id, :backgrounds) == "5 1 3 2 4"
+    expect row_order(tab) == "2 4 3 5 1" and column(tab, :order) == ["1", "5", "4", "3", "2"]
+    sort_by(tab, :order)
+    expect row_order(tab) == "2 1 5 3 4"
+    sort_by(tab, :order)
+    expect row_order(tab) == "4 3 5 1 2"
   })
 }
 
@@ -48,22 +42,18 @@ test "typing down the column that sorts the sheet reaches each page once" with t
     crew = new_crew()
     id = textbook_chapter(crew)
     tab = open_sheet(crew.artist, id, laptop)
-    sort_by(tab, "Inking (h)")
-    expect rows(tab) == "2 4 1 3 5"
-    tab.click(css(cell(1, inking_column)))
+    sort_by(tab, :inking)
+    expect row_order(tab) == "2 4 1 3 5"
+    tab.click(css(cell(1, :inking)))
     type_down(tab, "9 8")
     if each(false, true) {
       crew.assistant.send(estimating(id, :backgrounds, 4, 8.00, 1.00))
     }
 
     type_down(tab, "7 6 4")
-    expect saved(crew, id, :inking) == "7 9 6 8 4"
+    expect saved_hours(crew, id, :inking) == "7 9 6 8 4"
   })
 }
-
-const headings: List<Text> = [
-  "Page", "Inking (h)", "Backgrounds (h)", "What's on it", "Order", "Status", "Finished by",
-]
 
 // The artist changes a page's inking hours, its note and its status.
 fn meddle(crew: Crew, id: Str, edit rng: random.Rng) {
@@ -83,23 +73,23 @@ test "however it's sorted, no entry moves a row, until its heading is clicked" w
   play(() => {
     crew = new_crew()
     id = textbook_chapter(crew)
-    seed = each(0..2 * headings.size)
+    seed = each(0..2 * Column.all.size)
     var rng = random.new(seed)
-    (heading, clicks) = (headings[seed / 2], 1 + seed % 2)
+    (heading, clicks) = (Column.all[seed / 2], 1 + seed % 2)
     tab = open_sheet(crew.assistant, id, laptop)
     for _ in 0..clicks { sort_by(tab, heading) }
-    seen = column(tab, 1)
-    tab.click(css(cell(1, backgrounds_column)))
+    seen = column(tab, :page)
+    tab.click(css(cell(1, :backgrounds)))
     var typed = List.filled(5, Text(""))
     for page in seen {
       meddle(crew, id, edit rng)
       hours = "{rng.between(1, 9)}"
       typed[(page.to_int() else panic("a row has no number")) - 1] = hours
       type_down(tab, hours)
-      expect column(tab, 1) == seen
+      expect column(tab, :page) == seen
     }
 
-    expect saved(crew, id, :backgrounds) == typed.join(" ")
+    expect saved_hours(crew, id, :backgrounds) == typed.join(" ")
 
     // It has the same figures as a sheet that's just been opened and sorted in the same way.
     fresh = open_sheet(crew.editor, id, laptop)
@@ -115,13 +105,13 @@ test "pages that are added go below a sorted sheet's rows" with test_tabs {
     crew = new_crew()
     id = textbook_chapter(crew)
     tab = open_sheet(crew.assistant, id, laptop)
-    sort_by(tab, "Order")
+    sort_by(tab, :order)
     var details = board_of(crew, id).details
     for (page_count, expected) in [(7, "2 4 3 5 1 6 7"), (3, "2 3 1")] {
       resized = Edit.of(details, Details { ..details, page_count })
       details = crew.artist.send(Server.chapters.change(id, resized))
       wait(2s)
-      expect rows(tab) == expected
+      expect row_order(tab) == expected
     }
   })
 }
@@ -132,14 +122,14 @@ test "a heading that's clicked with Shift settles ties, and blanks go last" with
     id = estimated_chapter(crew, [(2.00, 10.00), (1.00, 5.00), (2.00, 9.00), (1.00, 4.00)])
     crew.assistant.send(estimating(id, :backgrounds, 4, 4.00, none))
     tab = open_sheet(crew.editor, id, laptop)
-    sort_by(tab, "Inking (h)")
+    sort_by(tab, :inking)
     tab.key_down("shift")
-    sort_by(tab, "Backgrounds (h)")
+    sort_by(tab, :backgrounds)
     tab.key_up("shift")
-    expect rows(tab) == "2 4 3 1"
+    expect row_order(tab) == "2 4 3 1"
     for expected in ["2 3 1 4", "1 3 2 4", "1 2 3 4"] {
-      sort_by(tab, "Backgrounds (h)")
-      expect rows(tab) == expected
+      sort_by(tab, :backgrounds)
+      expect row_order(tab) == expected
     }
   })
 }

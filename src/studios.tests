@@ -5,6 +5,7 @@ import ../share/roles { Side }
 import ./chapters { Details }
 import ./check_ins
 import ./helpers/accounts { join_by_form, joined }
+import ./helpers/board_screen { expect_ends }
 import ./helpers/calendar { in_march, wait_until }
 import ./helpers/chapter_work { estimated_chapter, open_chapter, work_on }
 import ./helpers/crew { address_of, Crew, new_crew }
@@ -124,16 +125,6 @@ fn started_on_monday(crew: Crew) -> Text {
   wait_until("2027-03-01T21:00")
   crew.artist.send(Server.check_ins.start(id, :inking, 1))
   id
-}
-
-// Reads the board and the home screen. An overdue page isn't said when it should be done.
-pub fn expect_ends(crew: Crew, id: Str, side: Side, page_end: Str, finish: Str) {
-  tab = crew.editor.open_tab("/chapters/{id}")
-  expect tab.has_text(css("#desk-{side.name}"), "It should be done {page_end}.")
-  expect tab.texts(css("#finish dd"))[0] == finish
-  tab.visit("/")
-  expect tab.texts(css(".finish-label + strong")) == [finish]
-  tab.close()  // Otherwise it's redrawn for each minute that the scene waits.
 }
 
 test "going round the clock doesn't count last night as worked" with test_tabs {

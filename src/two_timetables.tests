@@ -2,25 +2,14 @@
 // begins on Monday 1 March at 18:00, and its chapter is due on Thursday at 18:00.
 import test_tabs { BrowserTab, css }
 import server/scenarios
-import ../share/roles { Side }
 import ../share/working_hours { WorkingHours }
-import ./board { bars }
+import ./helpers/board_screen { bars, expect_finish, shading }
 import ./helpers/chapter_work { board_of, estimated_chapter, estimating, textbook_chapter }
-import ./helpers/crew { Crew, new_crew }
+import ./helpers/crew { new_crew }
 import ./helpers/timetables { daytime, nights, set_timetables, tuesday_to_saturday }
 import ./main { play }
 
 with scenarios
-
-// Reads the finish and the verdict from the home screen and the board, and returns the board.
-pub fn expect_finish(crew: Crew, id: Str, finish: Str, verdict: Str) -> BrowserTab {
-  tab = crew.editor.open_tab("/")
-  expect tab.texts(css(".finish-label + strong")) == [finish]
-  expect tab.texts(css(".verdict")) == [verdict]
-  tab.visit("/chapters/{id}")
-  expect tab.texts(css("#finish dd")) == [finish, verdict]
-  tab
-}
 
 // Reads a page's dialog.
 fn expect_planned(tab: BrowserTab, page: Int, inking: Str, backgrounds: Str) {
@@ -69,16 +58,6 @@ test "the board doesn't call its order sooner when the page numbers would be" wi
 }
 
 // ## The timeline
-
-// Each shaded part of one lane of one day, as its left edge and width. The first day is 1.
-pub fn shading(tab: BrowserTab, day: Int, side: Side) -> List<Text> {
-  lane = ".day:nth-child({day + 1}) .lane-{side.name}"
-  before = tab.count(css("{lane} .bar"))
-  List.filled_by(tab.count(css("{lane} .time-off")), i => {
-    style = tab.attribute(css("{lane} .time-off:nth-child({before + i + 1})"), "style") else ""
-    style.replace("left: ", "").replace("width: ", "").replace(";", "")
-  })
-}
 
 test "the timeline has a day on which only the artist works" with test_tabs {
   play(() => {
