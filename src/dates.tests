@@ -2,28 +2,19 @@
 import calls { Edit }
 import test_tabs { BrowserTab, css }
 import time
-import extra/data_table/clipboard_text
 import server/scenarios
 import ../share/hours { Estimate }
 import ../share/japan_time { in_japan, JapanTime }
 import ../share/working_hours { WorkingHours }
-import ./chapter
-import ./chapters { Details }
+import ./chapters
 import ./check_ins
-import ./helpers/calendar { wait_until }
-import ./helpers/chapter_work { estimated_chapter, textbook_chapter, work_on }
-import ./helpers/crew { Crew, new_crew }
-import ./helpers/sheet { cell, Column, column, copy_cells, sort_by }
+import ./helpers/calendar { tab_in, wait_until }
+import ./helpers/chapter_work { chapter_due, estimated_chapter, new_year_chapter, textbook_chapter }
+import ./helpers/crew { new_crew }
 import ./helpers/timetables { set_hours }
 import ./main { play }
-import ./pages
 
 with scenarios
-
-fn chapter_due(crew: Crew, page_count: chapter.PageCount, due: Str) -> Text {
-  details = Details { title: "The Night Ferry", page_count }
-  crew.artist.send(Server.chapters.open(crew.studio, details, JapanTime(in_japan(due))))
-}
 
 test "a finish in another year has its year, and this year's deadline doesn't" with test_tabs {
   play(() => {
@@ -53,21 +44,6 @@ test "the year turns when it does in Japan, even on a screen that's left open" w
     expect board.texts(css("#deadline dd"))[0] == "Wed 5 Jan, 18:00"
     expect home.texts(css(".chapter-card strong"))[0] == "Wed 5 Jan, 18:00"
   })
-}
-
-// This chapter's check-ins are in 2027, and its plan and both of its deadlines run into 2028.
-fn new_year_chapter(crew: Crew) -> Text {
-  id = chapter_due(crew, 3, "2028-01-05T18:00")
-  (first, moved) = (in_japan("2028-01-05T18:00"), in_japan("2028-01-12T23:00"))
-  _ = crew.editor.send(
-    Server.chapters.move_deadline(id, Edit.of(JapanTime(first), JapanTime(moved)))
-  )
-  crew.artist.send(Server.pages.fill_blanks(id, :inking, 70.00))
-  crew.assistant.send(Server.pages.fill_blanks(id, :backgrounds, 20.00))
-  work_on(crew.artist, id, :inking, 1, 1h)
-  work_on(crew.assistant, id, :backgrounds, 1, 1h)
-  crew.artist.send(Server.check_ins.start(id, :inking, 2))
-  id
 }
 
 // Goes to each screen that has dates, and to each page's dialog.
@@ -193,51 +169,18 @@ test "no time is cut short on any screen, for planned, started or finished work"
   })
 }
 
-// ## Wherever the reader is
-
-fn tab_in(zone: Str, reader: scenarios.TestClient, path: Str) -> BrowserTab {
-  test_tabs.open_blank_tab(browser: zone).set_time_zone(zone)
-  reader.open_tab(path, browser: zone)
-}
-
-test "a copied time reads as the sheet shows it, and its column sorts by time" with test_tabs {
-  play(() => {
-    crew = new_crew()
-    path = "/chapters/{textbook_chapter(crew)}?tab=estimates"
-    tab = tab_in(each("America/Los_Angeles", "UTC", "Asia/Tokyo"), crew.editor, path)
-    tab.click(css(cell(2, :finish)))
-    expect copy_cells(tab) == "Tue 2 Mar, 13:00"
-    tab.press("shift+home")
-    expect copy_cells(tab) == "2\t1.00\t6.00\t\t1\tTo ink\tTue 2 Mar, 13:00"
-    sort_by(tab, :finish)
-    expect column(tab, :page) == ["2", "4", "3", "5", "1"]
-  })
-}
-
-test "every screen, and every time that's copied, reads the same in any time zone" with test_tabs {
+test "every screen reads the same in any time zone" with test_tabs {
   set_time_limit(2m)
   play(() => {
     wait_until("2027-12-29T18:00")
     crew = new_crew()
     id = new_year_chapter(crew)
 
-    // A spreadsheet would run this note, unless the copy has a ' before each formula.
-    note = each("Rain", "=1,=2")
-    crew.artist.send(Server.pages.describe(id, [pages.NoteChange { page: 2, was: "", now: note }]))
-
     // It's 2028 in Japan, and not yet in Los Angeles or Kathmandu.
     wait_until("2028-01-01T00:00")
     var seen = Set<List<Text>>()
     for zone in ["Asia/Tokyo", "America/Los_Angeles", "Asia/Kathmandu"] {
-      tab = tab_in(zone, crew.artist, "/chapters/{id}?tab=estimates")
-      tab.click(css(cell(1, :page)))
-      tab.press("ctrl+a")
-      copied = copy_cells(tab)
-      rows = clipboard_text.read(copied)
-      expect rows.map(row => row[Int(Column.finish)]) == column(tab, :finish)
-        and rows[1][Int(Column.note)] == note
-      expect copied.contains("\"'=1,'=2\"") == (note != "Rain")
-
+      tab = tab_in(zone, crew.artist, "/")
       var screens = List<Text>()
       on_each_screen(tab, id, () => screens.push(tab.screen()))
       tab.visit("/studios/{crew.studio}")

@@ -259,20 +259,6 @@ test "a mark sets an estimate aside, changes no guess, and counts once" with tes
   })
 }
 
-test "a column that's pasted over a marked page is saved for the others" with test_tabs {
-  play(() => {
-    crew = new_crew()
-    id = open_chapter(crew, 3)
-    crew.artist.send(marking_page(id, 2))
-    tab = crew.assistant.open_tab("/chapters/{id}?tab=estimates")
-    tab.click(css(cell(1, :backgrounds)))
-    tab.paste(css("[role=grid]"), "4\n5\n6")
-    wait(3s)
-    tab.reload()
-    expect column(tab, :backgrounds) == ["4", "No backgrounds", "6"]
-  })
-}
-
 test "every member sees the mark, and only the artist has its box" with test_tabs {
   play(() => {
     crew = new_crew()

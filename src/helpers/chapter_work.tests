@@ -1,7 +1,8 @@
 // Opening a chapter, working on it and reading its board, all by calls to the server.
-import calls { ExportCall, Seen }
+import calls { Edit, ExportCall, Seen }
 import server/scenarios { TestClient, wait }
 import ../../share/hours { Estimate }
+import ../../share/japan_time { in_japan, JapanTime }
 import ../../share/roles { Side }
 import ../board { Board }
 import ../chapter { PageCount, Title }
@@ -45,6 +46,26 @@ pub fn estimated_chapter(
 // By their numbers, the pages would take 34 hours.
 pub fn textbook_chapter(crew: Crew) -> Text {
   estimated_chapter(crew, [(5.00, 2.00), (1.00, 6.00), (9.00, 7.00), (3.00, 8.00), (10.00, 4.00)])
+}
+
+pub fn chapter_due(crew: Crew, page_count: PageCount, due: Str) -> Text {
+  details = Details { title: "The Night Ferry", page_count }
+  crew.artist.send(Server.chapters.open(crew.studio, details, JapanTime(in_japan(due))))
+}
+
+// This chapter's check-ins are in 2027, and its plan and both of its deadlines run into 2028.
+pub fn new_year_chapter(crew: Crew) -> Text {
+  id = chapter_due(crew, 3, "2028-01-05T18:00")
+  (first, moved) = (in_japan("2028-01-05T18:00"), in_japan("2028-01-12T23:00"))
+  _ = crew.editor.send(
+    Server.chapters.move_deadline(id, Edit.of(JapanTime(first), JapanTime(moved)))
+  )
+  crew.artist.send(Server.pages.fill_blanks(id, :inking, 70.00))
+  crew.assistant.send(Server.pages.fill_blanks(id, :backgrounds, 20.00))
+  work_on(crew.artist, id, :inking, 1, 1h)
+  work_on(crew.assistant, id, :backgrounds, 1, 1h)
+  crew.artist.send(Server.check_ins.start(id, :inking, 2))
+  id
 }
 
 // The board as the editor gets it.

@@ -4,15 +4,15 @@ import calls { Edit, Seen }
 import random
 import test_tabs { BoundingBox, BrowserTab, css }
 import server/scenarios { wait }
-import ../share/hours { Estimate }
-import ../share/roles { Side }
-import ./chapter { Title }
-import ./chapters { Details }
-import ./helpers/chapter_work { board_of, estimated_chapter, estimating, open_chapter }
-import ./helpers/crew { Crew, new_crew }
-import ./helpers/sheet { cell, Column, column, finish_entry, laptop, open_sheet, saved_hours }
-import ./main { play }
-import ./studios
+import ../../share/hours { Estimate }
+import ../../share/roles { Side }
+import ../chapter { Title }
+import ../chapters { Details }
+import ../helpers/chapter_work { board_of, estimated_chapter, estimating, open_chapter }
+import ../helpers/crew { Crew, new_crew }
+import ../helpers/sheet { cell, Column, column, finish_entry, laptop, open_sheet, saved_hours }
+import ../main { play }
+import ../studios
 
 with scenarios
 

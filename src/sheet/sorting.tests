@@ -3,13 +3,17 @@ import calls { Edit }
 import random
 import test_tabs { BrowserTab, css }
 import server/scenarios { wait }
-import ../share/hours { Estimate, Hours }
-import ./chapters { Details }
-import ./helpers/chapter_work { board_of, estimated_chapter, estimating, textbook_chapter, work_on }
-import ./helpers/crew { Crew, new_crew }
-import ./helpers/sheet { cell, Column, column, laptop, open_sheet, row_order, saved_hours, sort_by }
-import ./main { play }
-import ./pages { NoteChange }
+import ../../share/hours { Estimate, Hours }
+import ../chapters { Details }
+import ../helpers/chapter_work {
+  board_of, estimated_chapter, estimating, textbook_chapter, work_on,
+}
+import ../helpers/crew { Crew, new_crew }
+import ../helpers/sheet {
+  cell, Column, column, laptop, open_sheet, row_order, saved_hours, sort_by,
+}
+import ../main { play }
+import ../pages { NoteChange }
 
 with scenarios
 
