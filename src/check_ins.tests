@@ -2,10 +2,13 @@ import calls
 import tasks
 import test_tabs { css }
 import server/scenarios { kill, wait }
+import ./board
 import ./chapters { Details }
 import ./helpers/accounts { joined }
 import ./helpers/board_screen { headlines, still_to_ink }
-import ./helpers/chapter_work { estimated_chapter, open_chapter, textbook_chapter, work_on }
+import ./helpers/chapter_work {
+  board_of, estimated_chapter, open_chapter, order_of, textbook_chapter, undoing, work_on,
+}
 import ./helpers/crew { hired, new_crew, refusal }
 import ./main { play }
 
@@ -97,6 +100,48 @@ test "a check-in is saved once, even if the server crashes or its disk fails" {
     kill()
     scenarios.start([])
     expect refusal(crew.artist, Server.check_ins.finish(id, :inking, 2)) == ""
+  })
+}
+
+// ## Undoing
+
+test "a check-in can be undone for 15 minutes, by its own side, once" {
+  play(() => {
+    crew = new_crew()
+    (id, aoi) = (textbook_chapter(crew), copy crew.artist)
+    work_on(aoi, id, :inking, 5)
+    undo_finish = undoing(crew, id)
+    expect crew.editor.send(undo_finish) fails e and e.kind is :forbidden
+    expect crew.assistant.send(undo_finish) fails e and e.kind is :forbidden
+    aoi.send(undo_finish)
+    expect refusal(aoi, undo_finish) == "That's no longer the latest check-in."
+    expect board_of(crew, id).pages[0].inking.progress is :under_way
+    aoi.send(undoing(crew, id))
+    expect order_of(crew, id) == [2, 4, 3, 5, 1]
+
+    aoi.send(Server.check_ins.start(id, :inking, 3))
+    too_late = undoing(crew, id)
+    wait(15m + 1s)
+    expect refusal(aoi, too_late) == "A check-in can only be undone for 15 minutes."
+    expect aoi.send(Server.board.show(id)).undoable is none
+  })
+}
+
+test "if the artist undoes a finish just as the assistants start that page, only one succeeds" {
+  play(() => {
+    crew = new_crew()
+    id = estimated_chapter(crew, [(1.00, 1.00)])
+    work_on(crew.artist, id, :inking, 1)
+    racers = [
+      (copy crew.artist, undoing(crew, id)),
+      (copy crew.assistant, Server.check_ins.start(id, :backgrounds, 1)),
+    ]
+
+    simulate(only: [], () => {
+      refusals = tasks.map_index(2, i => refusal(racers[i].0, racers[i].1))
+      expect refusals == ["", "Page 1 isn't inked yet, so its backgrounds have to wait."]
+        or refusals == ["The assistants have already started on that page.", ""]
+    })
   })
 }
 

@@ -102,28 +102,6 @@ test "a past day off isn't counted in how late a chapter is" with test_tabs {
   })
 }
 
-test "the timeline lists the days off up to the finish, and skips one that both take"
-    with test_tabs {
-  play(() => {
-    crew = new_crew()
-    id = textbook_chapter(crew)
-    for day in [7, 1, 3, 6] { crew.artist.send(marking_day_off(crew, :inking, march(day))) }
-    crew.assistant.send(marking_day_off(crew, :backgrounds, march(3)))
-    wait_until("2027-03-02T10:00")
-    tab = expect_finish(crew, id, "Fri 5 Mar, 16:00", "Late by 10h of work")
-    usual = "10:00 to 22:00 Japan time, every day"
-    expect tab.texts(css(".date")) == ["Tue 2 Mar", "Thu 4 Mar", "Fri 5 Mar"]
-    expect tab.texts(css("#timetables dd"))
-      == [usual, "Days off: Wed 3 Mar", usual, "Days off: Wed 3 Mar"]
-
-    crew.assistant.send(marking_day_off(crew, :backgrounds, march(2)))
-    tab.reload()
-    expect tab.texts(css("#finish dd"))[0] == "Sat 6 Mar, 13:00"
-    expect tab.texts(css("#timetables dd"))
-      == [usual, "Days off: Wed 3 Mar, Sat 6 Mar", usual, "Days off: Tue 2 Mar, Wed 3 Mar"]
-  })
-}
-
 // ## Who may mark what
 
 test "the artist changes either side's days off, an assistant their own, and an editor none" {

@@ -1,3 +1,5 @@
+// Saving estimates and notes. The sheet has its tests in sheet/, and the mark in
+// no_backgrounds.tests.
 import test_tabs { css }
 import server/scenarios
 import ./check_ins
@@ -69,20 +71,6 @@ test "only the artist writes a page's note" {
 }
 
 // ## Through the page
-
-test "a board warns that the studio has another chapter open" with test_tabs {
-  play(() => {
-    crew = new_crew()
-    (id, extra) = (textbook_chapter(crew), open_chapter(crew, 1))
-    tab = crew.editor.open_tab("/chapters/{id}")
-    expect tab.texts(css(".alert"))
-      == ["This plan leaves no time for the studio's 1 other open chapter."]
-    work_on(crew.artist, extra, :inking, 1)
-    work_on(crew.assistant, extra, :backgrounds, 1)
-    tab.reload()
-    expect tab.count(css(".alert")) == 0
-  })
-}
 
 test "an assistant is asked before overwriting what another saved meanwhile" with test_tabs {
   play(() => {

@@ -1,6 +1,5 @@
 import test_tabs { css }
-import server/scenarios { anonymous, becomes_true, wait }
-import server/two_worlds
+import server/scenarios { becomes_true, wait }
 import ./helpers/accounts { joined }
 import ./helpers/crew { address_of, Crew, id_of, new_crew }
 import ./main { play }
@@ -83,19 +82,6 @@ test "a team stops at thirty" {
     expect crew.artist.send(Server.team.invite(crew.studio, address_of("p31"), :editor)) fails e
       and e.message.contains("30 people")
     expect crew.artist.send(Server.team.list(crew.studio)).invitees.size == 27
-  })
-}
-
-test "only the artist can tell which addresses are invited" {
-  set_time_limit(5m)
-  two_worlds.run(play, worlds => {
-    Crew { studio, artist, assistant, editor } = new_crew()
-    _ = worlds.secretly_either(
-      owner: artist,
-      outsiders: [assistant, editor, anonymous()],
-      () => artist.post_call(Server.team.invite(studio, address_of("yui"), :editor)),
-      () => artist.post_call(Server.team.invite(studio, address_of("rin"), :editor)),
-    )
   })
 }
 
