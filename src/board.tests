@@ -2,10 +2,12 @@
 import test_tabs { css }
 import server/scenarios { kill, move_clock, start, wait }
 import ../share/japan_time { moment_text }
+import ./helpers/board_screen { headlines }
 import ./helpers/chapter_work {
   board_of, estimated_chapter, estimating, open_chapter, order_of, textbook_chapter, work_on,
 }
 import ./helpers/crew { new_crew }
+import ./helpers/sheet { column }
 import ./main { play }
 
 with scenarios
@@ -114,6 +116,20 @@ test "the latest check-ins come first" with test_tabs {
     // Today's finished work stays on the timeline, faded.
     expect tab.texts(css(".lane-inking .kind-done")) == ["2", "4"]
     expect tab.texts(css(".lane-backgrounds .kind-done")) == ["2"]
+  })
+}
+
+test "work that's finished with no estimate isn't a blank" with test_tabs {
+  play(() => {
+    crew = new_crew()
+    id = open_chapter(crew, 7)
+    work_on(crew.artist, id, :inking, 1)
+    tab = crew.artist.open_tab("/chapters/{id}")
+    expect tab.has_text(css(".alert"), "for the inking of 6 pages or the backgrounds of 7 pages.")
+    expect headlines(tab) == ["Ink next: page 2", "Ready now: page 1"]
+    expect tab.texts(css(".coming-up")) == ["Then 3, 4, 5, 6, 7", "Then 2, 3, 4, 5, 6…"]
+    tab.visit("/chapters/{id}?tab=estimates")
+    expect column(tab, :inking) == ["None", "3h?", "3h?", "3h?", "3h?", "3h?", "3h?"]
   })
 }
 

@@ -102,6 +102,19 @@ test "a past day off isn't counted in how late a chapter is" with test_tabs {
   })
 }
 
+test "inking with no time left is planned as done, even on the artist's days off" with test_tabs {
+  play(() => {
+    crew = new_crew()
+    id = estimated_chapter(crew, [(0.00, 20.00), (1.00, 1.00)])
+    for day in [1, 2] { crew.artist.send(marking_day_off(crew, :inking, march(day))) }
+    tab = expect_finish(crew, id, "Wed 3 Mar, 15:00", "15h of work to spare")
+    expect tab.texts(css("#idle dd")) == ["None"]
+    tab.close()
+    wait_until("2027-03-03T10:00")
+    _ = expect_finish(crew, id, "Thu 4 Mar, 19:00", "Late by 1h of work")
+  })
+}
+
 // ## Who may mark what
 
 test "the artist changes either side's days off, an assistant their own, and an editor none" {

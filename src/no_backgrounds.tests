@@ -14,7 +14,7 @@ import ./helpers/chapter_work {
 }
 import ./helpers/crew { Crew, new_crew, refusal }
 import ./helpers/sheet { cell, column }
-import ./helpers/timetables { daytime, nights, set_timetables }
+import ./helpers/timetables { daytime, nights, set_timetables, usual_hours }
 import ./main { play }
 import ./pages { PageEstimate }
 
@@ -294,6 +294,37 @@ test "a marked page doesn't wait for the assistants' queue or their morning" wit
     tab.reload()
     expect column(tab, :status) == ["Inked", "Finished"]
     expect column(tab, :finish) == ["Tue 2 Mar, 16:00", "Mon 1 Mar, 20:30"]
+  })
+}
+
+test "a marked page can end after the deadline with none of the assistants' time to count"
+    with test_tabs {
+  play(() => {
+    crew = new_crew()
+    set_timetables(crew, usual_hours, daytime)
+    id = estimated_chapter(crew, [(37.00, 1.00)])
+    crew.artist.send(marking_page(id, 1))
+    tab = expect_finish(crew, id, "Thu 4 Mar, 19:00", "After the deadline")
+    expect tab.texts(css("#waits :is(span, small)"))
+      == ["Tue 2 Mar, 10:00 to Thu 4 Mar, 18:00", "No page that's left needs backgrounds", "24h"]
+  })
+}
+
+test "another chapter is open until its marked page is inked, and again with the mark off"
+    with test_tabs {
+  play(() => {
+    crew = new_crew()
+    (id, other) = (textbook_chapter(crew), open_chapter(crew, 1, "Extra"))
+    crew.artist.send(marking_page(other, 1))
+    tab = crew.editor.open_tab("/chapters/{id}")
+    warning = "This plan leaves no time for the studio's 1 other open chapter."
+    expect tab.texts(css(".alert")) == [warning]
+    work_on(crew.artist, other, :inking, 1)
+    wait(3s)
+    expect tab.count(css(".alert")) == 0
+    crew.artist.send(unmarking_page(other, 1))
+    wait(3s)
+    expect tab.texts(css(".alert")) == [warning]
   })
 }
 

@@ -1,7 +1,7 @@
 import test_tabs { css }
 import server/scenarios { becomes_true, wait }
 import ./helpers/accounts { joined }
-import ./helpers/crew { address_of, Crew, id_of, new_crew }
+import ./helpers/crew { address_of, Crew, id_of, new_crew, refusal }
 import ./main { play }
 import ./studios
 
@@ -111,6 +111,21 @@ test "one newcomer joins and then leaves, and another declines" with test_tabs {
     yui.click("Leave")
     yui.click("Leave the studio")
     expect yui.is_visible("Are you the artist?")
+  })
+}
+
+test "the artist withdraws an invitation, once" with test_tabs {
+  play(() => {
+    crew = new_crew()
+    tab = crew.artist.open_tab("/studios/{crew.studio}")
+    tab.type("Their email", "yui@example.com")
+    tab.click("Invite")
+    expect tab.texts(css(".team small"))[3] == "Assistant, invited"
+    tab.click("Withdraw yui@example.com")
+    expect tab.texts(css(".team div span")) == ["Aoi", "Ken", "Emi"]
+    expect joined("yui").send(Server.team.my_invitations()).is_empty()
+    expect refusal(crew.artist, Server.team.withdraw(crew.studio, "yui@example.com"))
+      == "That invitation has already been answered or withdrawn."
   })
 }
 

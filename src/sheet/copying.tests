@@ -1,11 +1,11 @@
 // What's copied from the Estimates sheet.
 import test_tabs { css }
 import extra/data_table/clipboard_text
-import server/scenarios
+import server/scenarios { wait }
 import ../helpers/calendar { tab_in, wait_until }
-import ../helpers/chapter_work { new_year_chapter, textbook_chapter }
+import ../helpers/chapter_work { estimating, new_year_chapter, textbook_chapter }
 import ../helpers/crew { new_crew }
-import ../helpers/sheet { cell, Column, column, copy_cells, sort_by }
+import ../helpers/sheet { cell, Column, column, copy_cells, laptop, open_sheet, row_order, sort_by }
 import ../main { play }
 import ../pages { NoteChange }
 
@@ -53,5 +53,20 @@ test "in any time zone, every copied time reads as it's shown, and no note as a 
     }
 
     expect seen.size == 1
+  })
+}
+
+test "a sorted sheet is copied as it's seen, after someone else's entry" with test_tabs {
+  play(() => {
+    crew = new_crew()
+    id = textbook_chapter(crew)
+    tab = open_sheet(crew.editor, id, laptop)
+    sort_by(tab, :order)
+    crew.assistant.send(estimating(id, :backgrounds, 2, 6.00, 0.50))
+    wait(2s)
+    expect row_order(tab) == "2 4 3 5 1"
+    tab.click(css(cell(1, :order)))
+    for key in ["shift+end", "shift+down"] { tab.press(key) }
+    expect copy_cells(tab) == "5\tTo ink\tThu 4 Mar, 11:30\n1\tTo ink\tTue 2 Mar, 17:00"
   })
 }

@@ -156,3 +156,17 @@ test "a column that's pasted over a marked page is saved for the others" with te
     expect column(tab, :backgrounds) == ["4", "No backgrounds", "6"]
   })
 }
+
+test "a paste with one bad estimate changes nothing" with test_tabs {
+  play(() => {
+    crew = new_crew()
+    tab = crew.assistant.open_tab("/chapters/{textbook_chapter(crew)}?tab=estimates")
+    tab.click(css(cell(1, :backgrounds)))
+    tab.paste(css("[role=grid]"), "4\n100\n6")
+    expect tab.has_text(css("main"), "Nothing was changed")
+    expect tab.has_text(css("main"), "Enter from 0 to 99 hours.")
+    wait(3s)
+    tab.reload()
+    expect column(tab, :backgrounds) == ["2", "6", "7", "8", "4"]
+  })
+}

@@ -24,6 +24,17 @@ fn type_down(tab: BrowserTab, digits: Str) {
   }
 }
 
+test "clicks on a heading sort up, then down, and then by page again" with test_tabs {
+  play(() => {
+    crew = new_crew()
+    tab = open_sheet(crew.editor, textbook_chapter(crew), laptop)
+    for expected in ["2 4 3 5 1", "1 5 3 4 2", "1 2 3 4 5"] {
+      sort_by(tab, :finish)
+      expect row_order(tab) == expected
+    }
+  })
+}
+
 test "typing down a sheet that's sorted by Order reaches each page once" with test_tabs {
   play(() => {
     crew = new_crew()
