@@ -66,7 +66,7 @@ The server checks these again as it saves. They trust Stet's libraries to say wh
 ## The code
 - src/ is the server. Start with state.stet, studio_rules.stet and chapter_rules.stet for the data and its rules, and access.stet for who sees what. studio.stet has the punch clocks. A plan goes through workload, johnson, schedule, forecast and board, in that order, and stopwatch.stet turns each side's minutes into moments. optimality.stet is the proof that it's the soonest when both sides keep the same hours, and privacy.stet that outsiders are refused. plain_studio.tests is the model for the histories in forecast.tests.
 - site/ is the page, which starts in site/src/app.stet. share/ has what both need, such as the work clock. working_hours.stet has a timetable's, and working_time.stet takes out the days off. Their proofs are in open_minutes.stet and working_minutes.stet.
-- The page uses Stet's look, its data grid, dialogs, tabs, toasts, tooltips and icons. site/src/steady.stet keeps the grid from moving under the pointer. It leaves out extra/sortable, since the rule decides the order and nobody drags pages, and extra/zoomable, since the timeline wraps by day and fits a phone. The team and the days off are plain lists, with nothing to sort or filter.
+- The page uses Stet's look, its data grid, dialogs, tabs, toasts, tooltips and icons. site/src/sheet/steady.stet keeps the grid from moving under the pointer. It leaves out extra/sortable, since the rule decides the order and nobody drags pages, and extra/zoomable, since the timeline wraps by day and fits a phone. The team and the days off are plain lists, with nothing to sort or filter.
 
 ## Putting it online
 Stet's pages are experimental, and `stet doc KNOWN.pages` lists their known bugs.

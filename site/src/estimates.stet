@@ -1,121 +1,22 @@
 // Every page's estimates and note, as a sheet to type in. Each person edits only their own columns.
 import browser
-import fields
 import extra/data_table
 import extra/data_table/clipboard_text
 import extra/data_table/grid
-import ../../share/hours { Estimate }
-import ../../share/japan_time { moment_text }
 import ../../share/roles { Role, Side }
 import ../../src/board { Board, Page }
-import ../../src/pages { EstimateChange, Note, NoteChange }
 import ./layout { Field }
-import ./steady { Steady }
+import ./sheet/entries { can_edit, save, with_pending_entries }
+import ./sheet/rows { column_named, grid_columns, page_of, Row, rows_of }
+import ./sheet/steady { Steady }
 import ./wording
 import ./work { blank_count, work_of }
-
-pub data Row {
-  page: Int,
-  inking: Estimate?,
-  backgrounds: Estimate?,
-  note: Note?,
-  place: Int,
-  status: Text,
-
-  // The grid would copy a Moment in the reader's time zone, so the column has the text.
-  finish: Text,
-  finish_at: Moment,
-}
-
-pub Row is fields.Fields
-
-fn rows_of(board: Board) -> List<Row> {
-  var rows = List<Row>()
-  for i, page in board.pages {
-    rows.push(Row {
-      page: page.number,
-      inking: page.inking.estimate,
-      backgrounds: page.backgrounds.estimate,
-      note: if page.note.is_empty() { none } else { page.note },
-      place: i + 1,
-      status: wording.status(page),
-      finish: moment_text(page.backgrounds.period.to, board.this_year),
-      finish_at: page.backgrounds.period.to,
-    })
-  }
-
-  rows
-}
-
-fn Row.estimate(self, side: Side) -> Estimate? {
-  if side is :inking { @inking } else { @backgrounds }
-}
-
-fn page_of(board: Board, row: Row) -> Page? {
-  board.pages.first_where(page => page.number == row.page)
-}
-
-fn can_edit(board: Board, row: Row, field: Str) -> Bool {
-  if field == "note" { return board.my_role.may(:edit_chapter) }
-  side = Side.from_name(field) else return false
-  page = page_of(board, row) else return false
-  board.my_role.may(side.action) and work.can_estimate(page, side)
-}
-
-// The board as it will be once these entries are saved. The sheet is drawn from this, so that a
-// second entry in a cell starts from the first.
-fn with_entries(board: Board, estimates: [EstimateChange], notes: [NoteChange]) -> Board {
-  var entered = copy board
-  for edit page in entered.pages {
-    if estimates.last_where(it => it.page == page.number) is some(change) {
-      edit own = if board.my_role.side() == :inking { page.inking } else { page.backgrounds }
-      own.estimate = change.now
-    }
-
-    if notes.last_where(it => it.page == page.number) is some(change) { page.note = change.now }
-  }
-
-  entered
-}
-
-// These calls aren't awaited, so each is pending at once. They're sent in the order that they're
-// made.
-fn save(id: Text, role: Role, edits: [grid.Edit<Row>]) {
-  if role.side() is some(side) {
-    changes = edits.filter(it => it.fields.has(side.name)).map(it => EstimateChange {
-      page: it.before.page,
-      was: it.before.estimate(side),
-      now: it.after.estimate(side),
-    })
-
-    if not changes.is_empty() { Server.pages.estimate(id, side, changes) }
-  }
-
-  notes = edits.filter(it => it.fields.has("note")).map(it => NoteChange {
-    page: it.before.page,
-    was: it.before.note else "",
-    now: it.after.note else "",
-  })
-
-  if not notes.is_empty() { Server.pages.describe(id, notes) }
-}
+import ../../src/pages
 
 pub view Estimates(id: Text, board: Board) {
-  live entered = with_entries(
-    board,
-    Server.pages.estimate.pending.filter(it => it.args.id == id).flat_map(it => it.args.changes),
-    Server.pages.describe.pending.filter(it => it.args.id == id).flat_map(it => it.args.changes),
-  )
-  live columns = [
-    data_table.column("page", "Page", width: 72),
-    data_table.column("inking", "Inking (h)", width: 124),
-    data_table.column("backgrounds", "Backgrounds (h)", width: 156),
-    data_table.column("note", "What's on it"),
-    data_table.column("place", "Order", width: 90),
-    data_table.column("status", "Status", width: 170),
-    data_table.column("finish", "Finished by", width: 210),
-  ]
-  live rows = rows_of(@entered)
+  live entered = with_pending_entries(id, board)
+  live columns = grid_columns()
+  live rows = rows_of(@entered.board)
   live order = row_order(@rows, @columns)
 
   // A table that has a `server_total` leaves its rows in the order that it's given them.
@@ -131,7 +32,7 @@ pub view Estimates(id: Text, board: Board) {
   )
   live cursor = grid.cursor(
     @table,
-    can_edit: (row, field) => can_edit(board, row, field),
+    can_edit: (row, field) => can_edit(board, row, column_named(field)),
     on.edit: save(id, board.my_role, value),
   )
 
@@ -168,9 +69,10 @@ pub view Estimates(id: Text, board: Board) {
         on.mount={watch_for_copy(element)}
       >
         view cell(row, field) {
-          if Side.from_name(field) is some(side) and page_of(@entered, row) is some(page) {
-            <EstimateCell page={page} side={side} is_editable={can_edit(board, row, field)}/>
-          } else if field == "finish" {
+          column = column_named(field)
+          if column.side is some(side) and page_of(@entered.board, row) is some(page) {
+            <EstimateCell page={page} side={side} is_editable={can_edit(board, row, column)}/>
+          } else if column is :finish {
             <span class.danger={row.finish_at > board.outlook.deadline}>{row.finish}</span>
           } else {
             "{@table.cell_text(row, field)}"
