@@ -8,6 +8,7 @@ import ../../src/board { Board, Page }
 import ./layout { Field }
 import ./sheet/entries { can_edit, save, with_pending_entries }
 import ./sheet/rows { column_named, grid_columns, page_of, Row, rows_of }
+import ./sheet/sorting { row_order }
 import ./sheet/steady { Steady }
 import ./wording
 import ./work { blank_count, work_of }
@@ -16,8 +17,7 @@ import ../../src/pages
 pub view Estimates(id: Text, board: Board) {
   live entered = with_pending_entries(id, board)
   live columns = grid_columns()
-  live rows = rows_of(@entered.board)
-  live order = row_order(@rows, @columns)
+  live order = row_order(rows_of(@entered.board))
 
   // A table that has a `server_total` leaves its rows in the order that it's given them.
   live table = data_table.table(
@@ -26,7 +26,7 @@ pub view Estimates(id: Text, board: Board) {
     @columns,
     @order.query,
     is_paged: false,
-    server_total: @rows.size,
+    server_total: @order.rows.size,
     server_sorts: @columns.size,
     on.query: @order.sort_by(value.sort),
   )
@@ -81,39 +81,6 @@ pub view Estimates(id: Text, board: Board) {
       </grid.Grid>
     </Steady>
   </section>
-}
-
-// Sorts the rows only when a heading is clicked, so that no entry moves them under the cursor.
-helper row_order(given: List<Row>, columns: [data_table.Column]) {
-  var sort = "page"
-
-  // The page numbers as that click left them. Any other pages follow by their numbers.
-  var pages: List<Int> = []
-
-  pub live query = data_table.Query { sort: @sort }
-  pub live rows = given.sorted_by(row => (@pages.find(row.page) else @pages.size, row.page))
-
-  // "Finished by" goes by time, and not by its text.
-  live sorter = data_table.table(
-    given,
-    row => "{row.page}",
-    columns + [data_table.column("finish_at", "")],
-    data_table.Query { sort: @sort.replace("finish", "finish_at") },
-    is_paged: false,
-  )
-
-  live sorted_pages = @sorter.matching_rows().map(row => row.page)
-
-  // A second click on a heading asks for the other direction, and a third for none. But if the rows
-  // are no longer in that heading's order, the click just puts them back in it.
-  pub fn sort_by(asked: Str) {
-    is_same_heading = data_table.read_sorts(asked).all(it => it.field == @query.order("").field)
-    if not is_same_heading or @rows.map(row => row.page) == @sorted_pages {
-      @sort = if asked.is_empty() { "page" } else { asked }
-    }
-
-    @pages = @sorted_pages
-  }
 }
 
 // Ctrl+C on the cells, and not in a heading or a cell's field.

@@ -6,7 +6,7 @@ import server/scenarios { wait }
 import ../../share/hours { Estimate, Hours }
 import ../chapters { Details }
 import ../helpers/chapter_work {
-  board_of, estimated_chapter, estimating, textbook_chapter, work_on,
+  board_of, estimated_chapter, estimating, marking_page, textbook_chapter, work_on,
 }
 import ../helpers/crew { Crew, new_crew }
 import ../helpers/sheet {
@@ -31,6 +31,38 @@ test "clicks on a heading sort up, then down, and then by page again" with test_
     for expected in ["2 4 3 5 1", "1 5 3 4 2", "1 2 3 4 5"] {
       sort_by(tab, :finish)
       expect row_order(tab) == expected
+    }
+  })
+}
+
+// The order of inking is 3, 2, 1, 4. Page 4 is marked, so it counts as 0 hours of backgrounds.
+test "each column sorts by its own values, with blanks last and ties in the order of inking"
+    with test_tabs {
+  play(() => {
+    crew = new_crew()
+    id = estimated_chapter(crew, [(2.00, 10.00), (1.00, 5.00), (2.00, 9.00), (10.00, 7.00)])
+    crew.artist.send(Server.pages.describe(id, [
+      NoteChange { page: 1, was: "", now: "Panel 10" },
+      NoteChange { page: 3, was: "", now: "panel 2" },
+      NoteChange { page: 4, was: "", now: "Fog" },
+    ]))
+
+    crew.artist.send(marking_page(id, 4))
+    work_on(crew.artist, id, :inking, 3)
+    tab = open_sheet(crew.editor, id, laptop)
+    for (which, up, down) in [
+      (Column.inking, "2 3 1 4", "4 3 1 2"),
+      (Column.backgrounds, "4 2 3 1", "1 3 2 4"),
+      (Column.note, "4 3 1 2", "1 3 4 2"),
+      (Column.order, "3 2 1 4", "4 1 2 3"),
+      (Column.status, "3 2 1 4", "2 1 4 3"),
+      (Column.finish, "3 4 2 1", "1 2 4 3"),
+      (Column.page, "1 2 3 4", "4 3 2 1"),
+    ] {
+      for expected in [up, down] {
+        sort_by(tab, which)
+        expect row_order(tab) == expected
+      }
     }
   })
 }
