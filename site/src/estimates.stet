@@ -1,18 +1,18 @@
 // Every page's estimates and note, as a sheet to type in. Each person edits only their own columns.
-import browser
+import browser  // so that `element` is an HTMLElement
 import extra/data_table
-import extra/data_table/clipboard_text
 import extra/data_table/grid
 import ../../share/roles { Role, Side }
 import ../../src/board { Board, Page }
+import ../../src/pages
 import ./layout { Field }
+import ./sheet/copying { plain_copier }
 import ./sheet/entries { can_edit, save, with_pending_entries }
-import ./sheet/rows { column_named, grid_columns, page_of, Row, rows_of }
+import ./sheet/rows { column_named, grid_columns, page_of, rows_of }
 import ./sheet/sorting { row_order }
 import ./sheet/steady { Steady }
 import ./wording
 import ./work { blank_count, work_of }
-import ../../src/pages
 
 pub view Estimates(id: Text, board: Board) {
   live entered = with_pending_entries(id, board)
@@ -35,23 +35,7 @@ pub view Estimates(id: Text, board: Board) {
     can_edit: (row, field) => can_edit(board, row, column_named(field)),
     on.edit: save(id, board.my_role, value),
   )
-
-  // The grid keeps its keys to itself, so this has to hear them first.
-  fn watch_for_copy(box: HTMLElement) {
-    box.on_keydown(event => if is_copy(event) { copy_times() }, capture: true)
-  }
-
-  // Lets the grid make its copy, and then replaces that if it has times in quotation marks.
-  action copy_times() {
-    overlap if running
-
-    _ = await Window.next_frame()
-    block = @cursor.block else return
-    chosen = @columns[block.left..=block.right]
-    if chosen.last()?.field != "finish" { return }
-    texts = @order.rows[block.top..=block.bottom].map(row => @table.cell_texts(row, chosen))
-    if unquoted(texts) is some(text) { _ = await Clipboard.write(text) }
-  }
+  live copier = plain_copier(@table, @cursor)
 
   <section class="stack">
     <div class="row">
@@ -66,7 +50,7 @@ pub view Estimates(id: Text, board: Board) {
         cursor={@cursor}
         label="Estimates"
         class="pin-first estimates"
-        on.mount={watch_for_copy(element)}
+        on.mount={@copier.watch(element)}
       >
         view cell(row, field) {
           column = column_named(field)
@@ -81,20 +65,6 @@ pub view Estimates(id: Text, board: Board) {
       </grid.Grid>
     </Steady>
   </section>
-}
-
-// Ctrl+C on the cells, and not in a heading or a cell's field.
-fn is_copy(event: KeyboardEvent) -> Bool {
-  is_on_cells = event.target?.as<Element>()?.role == "grid"
-  is_on_cells and (event.ctrl_key or event.meta_key) and event.key is "c" | "C"
-}
-
-// The grid puts every copied cell in quotation marks if one has a comma, as a time does. This gives
-// rows that end in a time without them, unless another cell needs them too, as a note might.
-fn unquoted(rows: [List<Text>]) -> Text? {
-  without_times = rows.map(row => row[..row.size - 1] + ["time"])
-  if clipboard_text.write(without_times).has('"') { return none }
-  rows.map(row => row.join("\t")).join("\n")
 }
 
 table instructions(role: Role) -> Str {
