@@ -5,7 +5,7 @@ import ../../share/japan_time { moment_text }
 import ../../share/roles { Side }
 import ../../src/board { Board, Page, Progress }
 import ../../src/check_ins { Undoable }
-import ./page_sheet { PageSheet }
+import ./manuscript_page { ManuscriptPage }
 import ./wording { duration }
 import ./work { next_page, work_of }
 
@@ -14,7 +14,7 @@ pub view Desk(id: Text, board: Board, side: Side, on.open: Int) {
 
   <article id="desk-{side.name}" class="card desk {side.name}" class.mine={@is_mine}>
     if next_page(board, side) is some(page) {
-      <PageSheet page={page}/>
+      <ManuscriptPage page={page}/>
       <div class="desk-text">
         <small>{side.worker}</small>
         <PageInHand side={side} page={page} this_year={board.this_year}/>

@@ -1,7 +1,7 @@
 // Every page in the order of inking. Pressing one opens it.
 import icons { Icon }
 import ../../src/board { Board, Page }
-import ./page_sheet { PageSheet }
+import ./manuscript_page { ManuscriptPage }
 import ./wording { duration, planned_hours, status }
 
 pub view PageOrder(board: Board, on.open: Int) {
@@ -38,7 +38,7 @@ view PageTiles(pages: List<Page>, on.open: Int, ...ol) {
     for page in pages {
       <li>
         <button class="plain" aria-label="Page {page.number}" on.click={on.open(page.number)}>
-          <PageSheet page={page}/>
+          <ManuscriptPage page={page}/>
           if page.inking.progress is :waiting {
             <small class="hours inking">
               <Icon name={icons.pen_tool}/>{planned_hours(page.inking)}

@@ -1,5 +1,5 @@
 /* Paper is white in the dark too, and what isn't drawn yet is in blue pencil. */
-.sheet { display: block; width: 100%; --pencil: #a9cfee; --sumi: #22201e }
+.manuscript { display: block; width: 100%; --pencil: #a9cfee; --sumi: #22201e }
 .paper { fill: #fffefb; stroke: #b9b3a8 }
 .panel, .figure { fill: none; stroke: var(--pencil); stroke-linejoin: round }
 text { fill: var(--sumi); font: 700 23px var(--font-heading); font-variant-numeric: lining-nums }

@@ -2,9 +2,9 @@
 // tone, unless it has no backgrounds.
 import ../../src/board { Page }
 
-pub view PageSheet(page: Page) {
+pub view ManuscriptPage(page: Page) {
   <svg
-    class="sheet inking-{page.inking.progress.name} backgrounds-{page.backgrounds.progress.name}"
+    class="manuscript inking-{page.inking.progress.name} backgrounds-{page.backgrounds.progress.name}"
     class.marked={page.is_marked}
     viewBox="0 0 60 84"
     aria-hidden="true"
