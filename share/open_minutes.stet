@@ -64,17 +64,6 @@ pub proof fn ticks_while_open(hours: WorkingHours, minute: Int) {
     == days_worked(hours, day) + Int(works_on(hours, day.floor_mod(7)))
 }
 
-pub proof fn counts_open_minutes(hours: WorkingHours, from: Int, to: Int) {
-  require from <= to
-  claim reading(hours, to) - reading(hours, from)
-    == range_list(from, to).count(minute => is_open(hours, minute))
-  decreases to - from
-
-  if from == to { return }
-  ticks_while_open(hours, to - 1)
-  counts_open_minutes(hours, from, to - 1)
-}
-
 pub proof fn never_runs_back(hours: WorkingHours, earlier: Int, later: Int) {
   about reading(hours, earlier), reading(hours, later)
 

@@ -92,12 +92,3 @@ pub fn WorkingHours.start_at(self, clock: Int) -> Moment {
   proof open_minutes.is_open_by_day(self, day, clock.floor_mod(@day_length()))
   Moment.from_ms(minute * 60_000)
 }
-
-// When work that ends at this reading of the clock ends. Between days, that's at the closing.
-pub fn WorkingHours.end_at(self, clock: Int) -> Moment {
-  claim is_whole_minute(result)
-  claim reading(self, minute_of(result)) == clock
-    and open_minutes.is_open(self, minute_of(result) - 1)
-
-  Moment.from_ms(@start_at(clock - 1).ms() + 60_000)
-}

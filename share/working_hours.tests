@@ -1,19 +1,4 @@
-import ./japan_time { in_japan, JapanTime, moment_text }
-
-test "work that doesn't fit in Friday goes on after the weekend" {
-  hours = WorkingHours { days: [:friday, :monday] }
-  clock = hours.clock_at(in_japan("2027-03-05T20:30"))
-  expect moment_text(hours.end_at(clock + 90), 2027) == "Fri 5 Mar, 22:00"
-  expect moment_text(hours.start_at(clock + 90), 2027) == "Mon 8 Mar, 10:00"
-  expect moment_text(hours.end_at(clock + 120), 2027) == "Mon 8 Mar, 10:30"
-}
-
-test "a night's work belongs to the day that it began on" {
-  hours = WorkingHours { opens: 13, closes: 3, days: [:saturday] }
-  clock = hours.clock_at(in_japan("2027-03-07T01:00"))
-  expect moment_text(hours.end_at(clock + 120), 2027) == "Sun 7 Mar, 03:00"
-  expect moment_text(hours.end_at(clock + 121), 2027) == "Sat 13 Mar, 13:01"
-}
+import ./japan_time { JapanTime }
 
 // This reads the wall clock, and shares no arithmetic with the work clock.
 fn is_open(hours: WorkingHours, at: Moment) -> Bool {
@@ -36,10 +21,10 @@ test "the clock runs just while the studio is open" (hours: WorkingHours, minute
     clock = hours.clock_at(at)
     if is_open(hours, at) {
       expect hours.clock_at(at + 1m) == clock + 1
-      expect hours.start_at(clock) == at and hours.end_at(clock + 1) == at + 1m
+      expect hours.start_at(clock) == at
     } else {
       expect hours.clock_at(at + 1m) == clock
-      expect hours.end_at(clock) <= at < hours.start_at(clock)
+      expect hours.start_at(clock - 1) + 1m <= at < hours.start_at(clock)
     }
   }
 }

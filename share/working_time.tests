@@ -2,6 +2,21 @@ import ./japan_time { in_japan, JapanTime, moment_text, Weekday }
 
 fn date_of(at: Moment) -> DayNumber { JapanTime(at).date.day_number() }
 
+test "work that doesn't fit in Friday goes on after the weekend" {
+  clock = WorkClock(WorkingTime { hours: WorkingHours { days: [:friday, :monday] } })
+  reading = clock.clock_at(in_japan("2027-03-05T20:30"))
+  expect moment_text(clock.end_at(reading + 90), 2027) == "Fri 5 Mar, 22:00"
+  expect moment_text(clock.start_at(reading + 90), 2027) == "Mon 8 Mar, 10:00"
+  expect moment_text(clock.end_at(reading + 120), 2027) == "Mon 8 Mar, 10:30"
+}
+
+test "a night's work belongs to the day that it began on" {
+  clock = WorkClock(WorkingTime { hours: WorkingHours { opens: 13, closes: 3, days: [:saturday] } })
+  reading = clock.clock_at(in_japan("2027-03-07T01:00"))
+  expect moment_text(clock.end_at(reading + 120), 2027) == "Sun 7 Mar, 03:00"
+  expect moment_text(clock.end_at(reading + 121), 2027) == "Sat 13 Mar, 13:01"
+}
+
 test "a day off takes its hours after midnight, and leaves those of the night before" {
   tuesday = date_of(in_japan("2027-03-02T12:00"))
   nights =
