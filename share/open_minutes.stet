@@ -27,8 +27,8 @@ pub spec fn works_on(hours: WorkingHours, weekday: Int) -> Bool {
 // The opening hour on day 0, which is Monday 5 January 1970.
 spec fn first_opening(hours: WorkingHours) -> Int { (4 * 24 - 9 + hours.opens) * 60 }
 
-// What the work clock shows at the start of this minute.
-pub spec fn reading(hours: WorkingHours, minute: Int) -> Int {
+// What the timetable's clock shows at the start of this minute.
+pub spec fn timetable_reading(hours: WorkingHours, minute: Int) -> Int {
   opaque
   elapsed = minute - first_opening(hours)
   (day, into_day) = (elapsed.floor_div(24 * 60), elapsed.floor_mod(24 * 60))
@@ -55,7 +55,8 @@ pub proof fn is_open_by_day(hours: WorkingHours, day: Int, into_day: Int) {
 
 pub proof fn ticks_while_open(hours: WorkingHours, minute: Int) {
   about is_open(hours, minute)
-  claim reading(hours, minute + 1) == reading(hours, minute) + Int(is_open(hours, minute))
+  claim timetable_reading(hours, minute + 1)
+    == timetable_reading(hours, minute) + Int(is_open(hours, minute))
 
   elapsed = minute - first_opening(hours)
   (day, into_day) = (elapsed.floor_div(24 * 60), elapsed.floor_mod(24 * 60))
@@ -65,11 +66,11 @@ pub proof fn ticks_while_open(hours: WorkingHours, minute: Int) {
 }
 
 pub proof fn never_runs_back(hours: WorkingHours, earlier: Int, later: Int) {
-  about reading(hours, earlier), reading(hours, later)
+  about timetable_reading(hours, earlier), timetable_reading(hours, later)
 
   require earlier <= later
 
-  claim reading(hours, earlier) <= reading(hours, later)
+  claim timetable_reading(hours, earlier) <= timetable_reading(hours, later)
 
   decreases later - earlier
 

@@ -1,8 +1,16 @@
-// A side's weekly timetable. It has a clock that runs only during those hours, and this turns its
-// minutes into moments and back.
+// A side's weekly timetable, and the first of the four clocks. Each clock counts one side's
+// minutes, and what it shows is called a reading.
+//
+// 1. The timetable's clock, on `WorkingHours` below, runs in the side's weekly hours.
+// 2. A `WorkClock`, in working_time.stet, is the timetable's clock less the side's days off. Its
+//    readings jump if the hours or the days off change, so they can't be compared across a change.
+// 3. A `PunchClock`, in src/studio.stet, is a work clock plus a saved offset that takes up each
+//    jump. Check-ins save its reading, which gives the time that's been worked on a page.
+// 4. A `Stopwatch`, in src/stopwatch.stet, is a work clock that's set to zero now. A plan lays out
+//    the work that's left in its minutes.
 import time
 import ./japan_time { Weekday }
-import ./open_minutes { days_before, is_whole_minute, minute_of, reading }
+import ./open_minutes { days_before, is_whole_minute, minute_of, timetable_reading }
 
 pub type WorkingDays = List<Weekday>
   where not it.is_empty() and it.size <= 7, "Choose at least one day."
@@ -16,7 +24,7 @@ pub data WorkingHours {
 
 const minutes_a_day = 24 * 60
 
-// The work clock starts on Monday, 5 January 1970. This is that day's midnight in Japan, in
+// The timetable's clock starts on Monday, 5 January 1970. This is that day's midnight in Japan, in
 // minutes.
 const first_monday = 4 * minutes_a_day - 9 * 60
 
@@ -67,9 +75,9 @@ pub fn WorkingHours.opening_on(self, day: Int) -> Moment {
   Moment.from_ms((day * 24 - 9 + @opens) * 3_600_000)
 }
 
-// What the work clock shows at this moment. It stands still from closing until the next opening.
-pub fn WorkingHours.clock_at(self, at: Moment) -> Int {
-  claim result == reading(self, minute_of(at))
+// What the timetable's clock shows at this moment. It stands still from closing until opening.
+pub fn WorkingHours.reading_at(self, at: Moment) -> Int {
+  claim result == timetable_reading(self, minute_of(at))
 
   elapsed = at.ms().floor_div(60_000) - @first_opening()
   (day, into_day) = (elapsed.floor_div(minutes_a_day), elapsed.floor_mod(minutes_a_day))
@@ -79,16 +87,17 @@ pub fn WorkingHours.clock_at(self, at: Moment) -> Int {
   earlier_days * @day_length() + today
 }
 
-// When work that begins at this reading of the clock begins. Between days, that's at the opening.
-pub fn WorkingHours.start_at(self, clock: Int) -> Moment {
+// When work that begins at this reading begins. Between days, that's at the opening.
+pub fn WorkingHours.start_at(self, reading: Int) -> Moment {
   claim is_whole_minute(result)
-  claim reading(self, minute_of(result)) == clock and open_minutes.is_open(self, minute_of(result))
+  claim timetable_reading(self, minute_of(result)) == reading
+    and open_minutes.is_open(self, minute_of(result))
 
-  (working, nth_day) = (@day_numbers(), clock.floor_div(@day_length()))
+  (working, nth_day) = (@day_numbers(), reading.floor_div(@day_length()))
   day = nth_day.floor_div(working.size) * 7 + working[nth_day.floor_mod(working.size)]
-  minute = @first_opening() + day * minutes_a_day + clock.floor_mod(@day_length())
+  minute = @first_opening() + day * minutes_a_day + reading.floor_mod(@day_length())
   prove day.floor_mod(7) == working[nth_day.floor_mod(working.size)]
   prove open_minutes.days_worked(self, day) == nth_day
-  proof open_minutes.is_open_by_day(self, day, clock.floor_mod(@day_length()))
+  proof open_minutes.is_open_by_day(self, day, reading.floor_mod(@day_length()))
   Moment.from_ms(minute * 60_000)
 }

@@ -1,7 +1,7 @@
 // Which minutes a side works in, once its days off are taken out, and a proof that its work clock
 // counts just those. None of this is compiled.
 import time { DayNumber }
-import ./open_minutes { is_open, reading }
+import ./open_minutes { is_open, timetable_reading }
 import ./working_hours { WorkingHours }
 import ./working_time { is_ascending, WorkingTime }
 
@@ -23,27 +23,27 @@ spec fn is_off(days_off: [DayNumber], date: Int) -> Bool {
 
 // What the timetable's clock shows at this date's opening hour.
 pub spec fn opening_reading(hours: WorkingHours, day: Int) -> Int {
-  reading(hours, (day * 24 - 9 + hours.opens) * 60)
+  timetable_reading(hours, (day * 24 - 9 + hours.opens) * 60)
 }
 
 // How many minutes these days off have taken out by the time that the timetable's clock shows this.
-pub spec fn lost(hours: WorkingHours, days_off: [DayNumber], clock: Int) -> Int {
+pub spec fn lost(hours: WorkingHours, days_off: [DayNumber], reading: Int) -> Int {
   day = days_off.last() else return 0
-  lost(hours, days_off[..days_off.size - 1], clock)
-    + max(0, min(clock, opening_reading(hours, day + 1)) - opening_reading(hours, day))
+  lost(hours, days_off[..days_off.size - 1], reading)
+    + max(0, min(reading, opening_reading(hours, day + 1)) - opening_reading(hours, day))
 }
 
 // What the side's work clock shows at the start of this minute.
 pub spec fn worked(working: WorkingTime, minute: Int) -> Int {
   opaque
-  clock = reading(working.hours, minute)
-  clock - lost(working.hours, working.days_off, clock)
+  reading = timetable_reading(working.hours, minute)
+  reading - lost(working.hours, working.days_off, reading)
 }
 
 proof fn loses_days_off(hours: WorkingHours, days_off: [DayNumber], minute: Int) {
   require is_ascending(days_off)
-  claim lost(hours, days_off, reading(hours, minute + 1))
-    == lost(hours, days_off, reading(hours, minute))
+  claim lost(hours, days_off, timetable_reading(hours, minute + 1))
+    == lost(hours, days_off, timetable_reading(hours, minute))
       + Int(is_open(hours, minute) and is_off(days_off, opening_date(hours, minute)))
   decreases days_off.size
 

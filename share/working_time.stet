@@ -1,4 +1,5 @@
-// When one side works, which is its timetable less its days off.
+// When one side works, which is its timetable less its days off, and the work clock that counts
+// those minutes. working_hours.stet says how the clocks fit together.
 import time { DayNumber }
 import ./open_minutes { is_whole_minute, minute_of }
 import ./working_hours { WorkingHours }
@@ -45,50 +46,51 @@ pub fn WorkClock.new(take working: WorkingTime) -> WorkClock {
   claim never panics
 
   gaps = working.days_off.map(day => Gap {
-    from: working.hours.clock_at(working.hours.opening_on(day)),
-    to: working.hours.clock_at(working.hours.opening_on(day + 1)),
+    from: working.hours.reading_at(working.hours.opening_on(day)),
+    to: working.hours.reading_at(working.hours.opening_on(day + 1)),
   })
 
   WorkClock { time: working, gaps }
 }
 
-// What the clock shows at this moment.
-pub fn WorkClock.clock_at(self, at: Moment) -> Int {
+// What the work clock shows at this moment.
+pub fn WorkClock.reading_at(self, at: Moment) -> Int {
   claim result == worked(@time, minute_of(at)) and result.abs() <= 1 << 40
   claim never panics
 
-  reading = @time.hours.clock_at(at)
+  on_timetable = @time.hours.reading_at(at)
   var lost = 0
   for done, gap in @gaps {
-    invariant lost == working_minutes.lost(@time.hours, @time.days_off[..done], reading)
+    invariant lost == working_minutes.lost(@time.hours, @time.days_off[..done], on_timetable)
     invariant 0 <= lost <= (if done == 0 { 0 } else { @gaps[done - 1].to + (1 << 38) })
 
-    lost += max(0, min(reading, gap.to) - gap.from)
+    lost += max(0, min(on_timetable, gap.to) - gap.from)
   }
 
-  reading - lost
+  on_timetable - lost
 }
 
 // When work that begins at this reading begins. Across time off, that's at the next opening.
-pub fn WorkClock.start_at(self, clock: Int) -> Moment {
+pub fn WorkClock.start_at(self, reading: Int) -> Moment {
   claim is_whole_minute(result)
-  claim worked(@time, minute_of(result)) == clock and is_working(@time, minute_of(result))
+  claim worked(@time, minute_of(result)) == reading and is_working(@time, minute_of(result))
 
-  var reading = clock
+  var on_timetable = reading
   for done, gap in @gaps {
-    invariant reading == clock + working_minutes.lost(@time.hours, @time.days_off[..done], reading)
-    invariant every i in 0..done { not (@gaps[i].from <= reading < @gaps[i].to) }
+    invariant on_timetable
+      == reading + working_minutes.lost(@time.hours, @time.days_off[..done], on_timetable)
+    invariant every i in 0..done { not (@gaps[i].from <= on_timetable < @gaps[i].to) }
 
-    if gap.from <= reading { reading += gap.to - gap.from }
+    if gap.from <= on_timetable { on_timetable += gap.to - gap.from }
   }
 
-  @time.hours.start_at(reading)
+  @time.hours.start_at(on_timetable)
 }
 
 // When work that ends at this reading ends. Across time off, that's at the closing before it.
-pub fn WorkClock.end_at(self, clock: Int) -> Moment {
+pub fn WorkClock.end_at(self, reading: Int) -> Moment {
   claim is_whole_minute(result)
-  claim worked(@time, minute_of(result)) == clock and is_working(@time, minute_of(result) - 1)
+  claim worked(@time, minute_of(result)) == reading and is_working(@time, minute_of(result) - 1)
 
-  Moment.from_ms(@start_at(clock - 1).ms() + 60_000)
+  Moment.from_ms(@start_at(reading - 1).ms() + 60_000)
 }

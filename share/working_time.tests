@@ -4,7 +4,7 @@ fn date_of(at: Moment) -> DayNumber { JapanTime(at).date.day_number() }
 
 test "work that doesn't fit in Friday goes on after the weekend" {
   clock = WorkClock(WorkingTime { hours: WorkingHours { days: [:friday, :monday] } })
-  reading = clock.clock_at(in_japan("2027-03-05T20:30"))
+  reading = clock.reading_at(in_japan("2027-03-05T20:30"))
   expect moment_text(clock.end_at(reading + 90), 2027) == "Fri 5 Mar, 22:00"
   expect moment_text(clock.start_at(reading + 90), 2027) == "Mon 8 Mar, 10:00"
   expect moment_text(clock.end_at(reading + 120), 2027) == "Mon 8 Mar, 10:30"
@@ -12,7 +12,7 @@ test "work that doesn't fit in Friday goes on after the weekend" {
 
 test "a night's work belongs to the day that it began on" {
   clock = WorkClock(WorkingTime { hours: WorkingHours { opens: 13, closes: 3, days: [:saturday] } })
-  reading = clock.clock_at(in_japan("2027-03-07T01:00"))
+  reading = clock.reading_at(in_japan("2027-03-07T01:00"))
   expect moment_text(clock.end_at(reading + 120), 2027) == "Sun 7 Mar, 03:00"
   expect moment_text(clock.end_at(reading + 121), 2027) == "Sat 13 Mar, 13:01"
 }
@@ -21,18 +21,18 @@ test "a day off takes its hours after midnight, and leaves those of the night be
   tuesday = date_of(in_japan("2027-03-02T12:00"))
   nights =
     WorkClock(WorkingTime { hours: WorkingHours { opens: 14, closes: 2 }, days_off: [tuesday] })
-  clock = nights.clock_at(in_japan("2027-03-01T18:00"))
-  expect moment_text(nights.end_at(clock + 8 * 60), 2027) == "Tue 2 Mar, 02:00"
-  expect moment_text(nights.start_at(clock + 8 * 60), 2027) == "Wed 3 Mar, 14:00"
-  expect nights.clock_at(in_japan("2027-03-03T01:00")) == clock + 8 * 60
+  reading = nights.reading_at(in_japan("2027-03-01T18:00"))
+  expect moment_text(nights.end_at(reading + 8 * 60), 2027) == "Tue 2 Mar, 02:00"
+  expect moment_text(nights.start_at(reading + 8 * 60), 2027) == "Wed 3 Mar, 14:00"
+  expect nights.reading_at(in_japan("2027-03-03T01:00")) == reading + 8 * 60
 }
 
 test "a hundred days off put a side that works one day a week off for a hundred weeks" {
   monday = date_of(in_japan("2027-03-01T12:00"))
   days_off = DaysOff.of(List.filled_by(100, week => DayNumber(monday + 7 * week))) else never
   weekly = WorkClock(WorkingTime { hours: WorkingHours { days: [:monday] }, days_off })
-  clock = weekly.clock_at(in_japan("2027-03-01T18:00"))
-  expect moment_text(weekly.start_at(clock), 2027) == "Mon 29 Jan 2029, 10:00"
+  reading = weekly.reading_at(in_japan("2027-03-01T18:00"))
+  expect moment_text(weekly.start_at(reading), 2027) == "Mon 29 Jan 2029, 10:00"
 }
 
 // This reads the wall clock, and shares no arithmetic with the work clock.
@@ -52,19 +52,23 @@ fn works_on(working: WorkingTime, at: Moment) -> Bool {
 }
 
 // Each bit of `pattern` says whether a day is off, from four days before the first minute.
-test "the clock runs just while its side works" (hours: WorkingHours, minute: u32, pattern: u16) {
+test "a work clock runs just while its side works" (
+  hours: WorkingHours,
+  minute: u32,
+  pattern: u16,
+) {
   first = Moment.from_ms(Int(minute) / 8 * 60_000)
   days = List.filled_by(16, i => i).filter(i => ((pattern >> i) & 1) == 1)
   days_off = DaysOff.of(days.map(i => DayNumber(date_of(first) + i - 4))) else never
   clock = WorkClock(WorkingTime { hours, days_off })
   for step in 0..10 * 24 {
     at = first + 61m * step
-    reading = clock.clock_at(at)
+    reading = clock.reading_at(at)
     if is_at_work(clock.time, at) {
-      expect clock.clock_at(at + 1m) == reading + 1
+      expect clock.reading_at(at + 1m) == reading + 1
       expect clock.start_at(reading) == at and clock.end_at(reading + 1) == at + 1m
     } else {
-      expect clock.clock_at(at + 1m) == reading
+      expect clock.reading_at(at + 1m) == reading
       expect clock.end_at(reading) <= at < clock.start_at(reading)
     }
   }

@@ -326,7 +326,7 @@ fn State.may_join(self, studio_id: Str, person_id: Str, role: Role) -> Bool {
 
 // Each of the side's new check-ins has the caller, the time, and that side's punch clock's reading.
 fn is_signed(own_studio: Studio?, side: Side, was: Desk, now: Desk, tx: saved_state.Tx) -> Bool {
-  punched = own_studio.map(it => it.punch_clock(side, tx.now))
+  punched = own_studio.map(it => it.punch_reading(side, tx.now))
   chapter_rules.new_check_ins_are(CheckIn { by: tx.user_id, at: tx.now, punched }, was, now)
 }
 

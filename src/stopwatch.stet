@@ -1,24 +1,25 @@
 // One side's working minutes from now, which its part of a plan is laid out in.
+// share/working_hours.stet says how the clocks fit together.
 import ../share/open_minutes { is_whole_minute, minute_of }
 import ../share/working_minutes { is_working, worked }
 import ../share/working_time { WorkClock, WorkingTime }
 
-pub type Stopwatch { pub readonly now: Moment, clock: WorkClock, zero: Int }
-  claim is_whole_minute(@now) and @zero == worked(@clock.time, minute_of(@now))
+pub type Stopwatch { pub readonly now: Moment, work_clock: WorkClock, zero: Int }
+  claim is_whole_minute(@now) and @zero == worked(@work_clock.time, minute_of(@now))
 
 pub fn Stopwatch.new(take working: WorkingTime, now: Moment) -> Stopwatch {
   proved require is_whole_minute(now)
   claim result.time() == working and result.now == now
 
-  clock = WorkClock(working)
-  Stopwatch { now, zero: clock.clock_at(now), clock }
+  work_clock = WorkClock(working)
+  Stopwatch { now, zero: work_clock.reading_at(now), work_clock }
 }
 
 // This is negative for a moment before the side last worked.
 pub fn Stopwatch.minutes_to(self, at: Moment) -> Int {
   claim result == @worked_by(minute_of(at))
 
-  @clock.clock_at(at) - @zero
+  @work_clock.reading_at(at) - @zero
 }
 
 // The next minute that's worked after so many have been.
@@ -26,7 +27,7 @@ pub fn Stopwatch.start_after(self, minutes: Int) -> Moment {
   claim is_whole_minute(result)
   claim @worked_by(minute_of(result)) == minutes and is_working(@time(), minute_of(result))
 
-  @clock.start_at(@zero + minutes)
+  @work_clock.start_at(@zero + minutes)
 }
 
 // Work that takes no time ends when it's `ready`, and doesn't move to the side's next opening.
@@ -34,14 +35,14 @@ pub fn Stopwatch.end_after(self, minutes: Int, ready: Moment) -> Moment {
   proved require is_whole_minute(ready) and @worked_by(minute_of(ready)) <= minutes
   claim @is_first_with(result, minutes, ready)
 
-  max(ready, @clock.end_at(@zero + minutes))
+  max(ready, @work_clock.end_at(@zero + minutes))
 }
 
 pub data Stopwatches { artist: Stopwatch, assistants: Stopwatch } where artist.now == assistants.now
 
 // ## What the claims mean by a time
 
-pub spec fn Stopwatch.time(self) -> WorkingTime { @clock.time }
+pub spec fn Stopwatch.time(self) -> WorkingTime { @work_clock.time }
 
 // How many working minutes there are from now until this one.
 pub spec fn Stopwatch.worked_by(self, minute: Int) -> Int {

@@ -1,8 +1,6 @@
-// A studio as it's saved, with the clocks that measure how long a page has been worked on.
-//
-// Each side has a punch clock, which is read at its check-ins. It runs while that side works, and
-// carries on from the same reading when its hours or days off change. So no list of earlier hours
-// is needed.
+// A studio as it's saved, with a punch clock for each side. That carries on from the same reading
+// when the side's hours or days off change, so no list of earlier hours is needed.
+// share/working_hours.stet says how the clocks fit together.
 import server/store
 import ../share/open_minutes { minute_of }
 import ../share/roles { Side }
@@ -17,7 +15,7 @@ pub type StudioName = Text
 // It's `offset` minutes ahead of the work clock for `time`.
 pub data PunchClock { time: WorkingTime = WorkingTime {}, offset: ClockMinutes = 0 }
 
-fn PunchClock.reading(self, at: Moment) -> Int { WorkClock(@time).clock_at(at) + @offset }
+fn PunchClock.reading_at(self, at: Moment) -> Int { WorkClock(@time).reading_at(at) + @offset }
 
 pub data Studio {
   name: StudioName,
@@ -28,25 +26,27 @@ pub data Studio {
   first_hours: WorkingHours = WorkingHours {},
 }
 
-fn Studio.clock(self, side: Side) -> PunchClock {
+fn Studio.punch_clock(self, side: Side) -> PunchClock {
   match side {
     :inking => @inking
     :backgrounds => @backgrounds
   }
 }
 
-pub fn Studio.time(self, side: Side) -> WorkingTime { @clock(side).time }
+pub fn Studio.time(self, side: Side) -> WorkingTime { @punch_clock(side).time }
 
-pub fn Studio.punch_clock(self, side: Side, at: Moment) -> Int { @clock(side).reading(at) }
+pub fn Studio.punch_reading(self, side: Side, at: Moment) -> Int {
+  @punch_clock(side).reading_at(at)
+}
 
 pub fn Studio.check_in(self, side: Side, by: Str, at: Moment) -> CheckIn {
-  claim @punched_at(result) == @punch_clock(side, at) and @minutes_worked(side, result, at) == 0
+  claim @punched_at(result) == @punch_reading(side, at) and @minutes_worked(side, result, at) == 0
 
-  CheckIn { by, at, punched: @punch_clock(side, at) }
+  CheckIn { by, at, punched: @punch_reading(side, at) }
 }
 
 fn Studio.punched_at(self, made: CheckIn) -> Int {
-  made.punched else @first_hours.clock_at(made.at)
+  made.punched else @first_hours.reading_at(made.at)
 }
 
 // The side's working minutes since `start`. That's never negative, even if the server's clock is
@@ -54,20 +54,23 @@ fn Studio.punched_at(self, made: CheckIn) -> Int {
 pub fn Studio.minutes_worked(self, side: Side, start: CheckIn, now: Moment) -> Size {
   claim never panics
 
-  max(0, @punch_clock(side, now) - @punched_at(start))
+  max(0, @punch_reading(side, now) - @punched_at(start))
 }
 
 // The side's new working time applies from the minute that `now` is in.
 pub fn Studio.with_time(self, side: Side, working: WorkingTime, now: Moment) -> Studio {
   claim result.name == @name and result.time(side) == working
-  claim every other: Side { other == side or result.clock(other) == @clock(other) }
+  claim every other: Side {
+    other == side or result.punch_clock(other) == @punch_clock(other)
+  }
+
   claim every any_side: Side {
     every start: CheckIn {
       result.minutes_worked(any_side, start, now) == @minutes_worked(any_side, start, now)
     }
   }
 
-  offset = @punch_clock(side, now) - WorkClock(working).clock_at(now)
+  offset = @punch_reading(side, now) - WorkClock(working).reading_at(now)
   match side {
     :inking => Studio { ..self, inking: PunchClock { time: working, offset } }
     :backgrounds => Studio { ..self, backgrounds: PunchClock { time: working, offset } }
@@ -87,7 +90,7 @@ pub proof fn adds_working_minutes(
   from: Moment,
   to: Moment,
 ) {
-  require from <= to and studio.punched_at(start) <= studio.punch_clock(side, from)
+  require from <= to and studio.punched_at(start) <= studio.punch_reading(side, from)
   claim studio.minutes_worked(side, start, to)
     == studio.minutes_worked(side, start, from) + range_list(minute_of(from), minute_of(to))
       .count(minute => is_working(studio.time(side), minute))
@@ -133,6 +136,6 @@ fn with_two_clocks(was: StudioV1) -> Studio {
 
 // As the earlier release worked it out.
 spec fn StudioV1.minutes_worked(self, start: CheckIn, now: Moment) -> Int {
-  punched = start.punched else (@first_hours else @hours).clock_at(start.at)
-  max(0, @hours.clock_at(now) + @clock_offset - punched)
+  punched = start.punched else (@first_hours else @hours).reading_at(start.at)
+  max(0, @hours.reading_at(now) + @clock_offset - punched)
 }

@@ -15,8 +15,8 @@ pub fn may_change(role: Role?, was: Studio, now: Studio) -> Bool {
 
 // Check-ins are never rewritten, so these are all that the time worked on a page depends on.
 pub fn keeps_time_worked(was: Studio, now: Studio, at: Moment) -> Bool {
-  now.punch_clock(:inking, at) == was.punch_clock(:inking, at)
-    and now.punch_clock(:backgrounds, at) == was.punch_clock(:backgrounds, at)
+  now.punch_reading(:inking, at) == was.punch_reading(:inking, at)
+    and now.punch_reading(:backgrounds, at) == was.punch_reading(:backgrounds, at)
     and now.first_hours == was.first_hours
 }
 

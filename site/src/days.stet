@@ -42,7 +42,7 @@ pub fn hours_drawn(board: Board) -> WorkingHours {
 
 // The days from today to the finish, and on to the deadline if that's close behind.
 pub fn of(board: Board) -> List<Day> {
-  (openings, clocks, bars) = (next_openings(board), clocks_of(board), all_bars(board))
+  (openings, clocks, bars) = (next_openings(board), work_clocks_of(board), all_bars(board))
   (finish, deadline) =
     (day_ending(openings, board.outlook.finish), day_ending(openings, board.outlook.deadline))
   last = if finish < deadline <= finish + days_to_deadline { deadline } else { finish }
@@ -57,17 +57,17 @@ pub fn is_cut_short(board: Board) -> Bool {
 }
 
 // By side.
-fn clocks_of(board: Board) -> List<WorkClock> {
+fn work_clocks_of(board: Board) -> List<WorkClock> {
   Side.all.map(side => WorkClock(time_of(board, side)))
 }
 
 // When the rows open in which either side works, from the first that hasn't closed. There are
 // enough to tell a deadline that's just past the last row from one that's far past it.
 fn next_openings(board: Board) -> List<Moment> {
-  (drawn, clocks) = (hours_drawn(board), clocks_of(board))
+  (drawn, clocks) = (hours_drawn(board), work_clocks_of(board))
   var openings = List<Moment>(), from = row_opening(drawn, board.now)
   for _ in 0..=max_days + days_to_deadline {
-    next_work = clocks.map(clock => clock.start_at(clock.clock_at(from))).min() else never
+    next_work = clocks.map(clock => clock.start_at(clock.reading_at(from))).min() else never
     opens = row_opening(drawn, next_work)
     openings.push(opens)
     from = opens + 24h
@@ -78,7 +78,7 @@ fn next_openings(board: Board) -> List<Moment> {
 
 // A moment between two rows belongs to the later one.
 fn row_opening(drawn: WorkingHours, at: Moment) -> Moment {
-  drawn.start_at(drawn.clock_at(at).floor_div(drawn.day_length()) * drawn.day_length())
+  drawn.start_at(drawn.reading_at(at).floor_div(drawn.day_length()) * drawn.day_length())
 }
 
 // A moment between two rows counts as the end of the earlier one. Before the first, this is -1.
@@ -127,7 +127,7 @@ data Stretch { from: Int, to: Int, is_working: Bool }
 fn stretches(clock: WorkClock, opens: Moment, length: Int) -> List<Stretch> {
   var found = List<Stretch>()
   for from in 0..length by 60 {
-    is_working = clock.clock_at(opens + 1m * from) < clock.clock_at(opens + 1m * (from + 60))
+    is_working = clock.reading_at(opens + 1m * from) < clock.reading_at(opens + 1m * (from + 60))
     if found.last()?.is_working == is_working {
       found[found.size - 1].to += 60
     } else {

@@ -52,11 +52,11 @@ test "whatever their hours, each side's work fills its lane, apart from its time
       }
     }
 
-    expect drawn == clock.clock_at(finish) - clock.clock_at(now)
+    expect drawn == clock.reading_at(finish) - clock.reading_at(now)
   }
 }
 
 // The side's working minutes between two positions in a row.
 fn minutes_in(clock: WorkClock, row: Day, from: Int, to: Int) -> Int {
-  clock.clock_at(row.opens + 1m * to) - clock.clock_at(row.opens + 1m * from)
+  clock.reading_at(row.opens + 1m * to) - clock.reading_at(row.opens + 1m * from)
 }
