@@ -25,7 +25,8 @@ pub data Chapter {
   no_backgrounds: Set<Int> = Set(),
 }
 
-pub fn Chapter.desk(self, side: Side) -> Desk {
+// This borrows the desk, so asking for it once for each page copies nothing.
+pub fn Chapter.desk(self, side: Side) -> read Desk {
   match side {
     :inking => @inking
     :backgrounds => @backgrounds
@@ -56,8 +57,7 @@ pub fn Chapter.check_has_work(self, side: Side, page: Int) {
 
 // Whether this work is still to do, and has only a guess for its length.
 pub fn Chapter.lacks_estimate(self, side: Side, page: Int) -> Bool {
-  own = if side is :inking { @inking } else { @backgrounds }
-  @has_work(side, page) and own.lacks_estimate(page)
+  @has_work(side, page) and @desk(side).lacks_estimate(page)
 }
 
 // The plan's claims mean this by a finished page.

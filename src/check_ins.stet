@@ -12,7 +12,7 @@ export mutation start(user: User, edit db: State, edit tx: Tx, id: Text, side: S
   (viewer, saved) = access.chapter(db, user, id)
   viewer.permit(side.action)
   check_can_start(saved, side, page)
-  var own = saved.desk(side)
+  var own = copy saved.desk(side)
   own.current = Started { page, start: viewer.studio(db).check_in(side, user.id, tx.now) }
   viewer.save(edit db, id, saved.with_desk(side, own))
 }
@@ -42,7 +42,7 @@ fn check_can_start(chapter: Chapter, side: Side, page: Int) {
 export mutation finish(user: User, edit db: State, edit tx: Tx, id: Text, side: Side, page: Int) {
   (viewer, saved) = access.chapter(db, user, id)
   viewer.permit(side.action)
-  var own = saved.desk(side)
+  var own = copy saved.desk(side)
   if own.has_finished(page) { fail calls.invalid("Page {page} has already been finished.") }
   not_started = calls.invalid("Page {page} isn't under way. Start it first.")
   started = own.current.take() else fail not_started
@@ -86,7 +86,7 @@ export mutation undo(
 ) {
   (viewer, saved) = access.chapter(db, user, id)
   viewer.permit(side.action)
-  var own = saved.desk(side)
+  var own = copy saved.desk(side)
   latest = own.latest_entry() else fail calls.invalid("That check-in has already been undone.")
   seen.check_unchanged(Undoable(latest), "That's no longer the latest check-in.")
   if undo_refusal(saved, side, latest, tx.now) is some(reason) { fail calls.invalid(reason) }

@@ -368,7 +368,7 @@ fn History.with_pages_in_hand(hours: Timetables) -> History {
 fn History.drop_readings(edit self) {
   var saved = @chapter()
   for side in Side.all {
-    var own = saved.desk(side)
+    var own = copy saved.desk(side)
     for edit done in own.done { (done.start.punched, done.finish.punched) = (none, none) }
     if edit own.current is some(started) { started.start.punched = none }
     saved = saved.with_desk(side, own)

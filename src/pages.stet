@@ -21,7 +21,7 @@ export mutation estimate(
 ) {
   (viewer, saved) = access.chapter(db, user, id)
   viewer.permit(side.action)
-  var own = saved.desk(side)
+  var own = copy saved.desk(side)
   for EstimateChange { page, was, now } in changes {
     invariant keeps_finished_work(saved.desk(side), own)
     invariant keeps_marked_pages(saved, side, own)
@@ -48,7 +48,7 @@ export mutation revise(
   (viewer, saved) = access.chapter(db, user, id)
   viewer.permit(side.action)
   saved.check_has_work(side, page)
-  var own = saved.desk(side)
+  var own = copy saved.desk(side)
   revised = edited.over(PageEstimate { hours: own.estimates.get(page) })
   set_estimate(edit own, page, revised.hours)
   viewer.save(edit db, id, saved.with_desk(side, own))
@@ -71,7 +71,7 @@ fn set_estimate(edit own: Desk, page: Int, hours: Estimate?) {
 export mutation fill_blanks(user: User, edit db: State, id: Text, side: Side, hours: Estimate) {
   (viewer, saved) = access.chapter(db, user, id)
   viewer.permit(side.action)
-  var own = saved.desk(side)
+  var own = copy saved.desk(side)
   for page in 1..=saved.page_count {
     invariant keeps_finished_work(saved.desk(side), own)
     invariant keeps_marked_pages(saved, side, own)

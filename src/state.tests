@@ -422,7 +422,7 @@ test "a check-in has its own side's reading, and not the other's" {
   before.studios.put("s", Private("s", apart))
   (id, side) = each(("aoi", Side.inking), ("ken", Side.backgrounds))
   read_from = each(Side.inking, :backgrounds)
-  var own = edited.desk(side)
+  var own = copy edited.desk(side)
   finish_current(edit own, apart.check_in(read_from, id, Moment.epoch()))
   changed = Private("s", edited.with_desk(side, own))
   expect is_allowed_from(before, id, 0s, db => db.chapters.put("c", copy changed))
@@ -433,7 +433,7 @@ test "finished work keeps its estimate" {
   var estimated = sample_chapter(), before = sample_state()
   finish_current(edit estimated.backgrounds, made_by("ken"))
   (id, side) = each(("aoi", Side.inking), ("ken", Side.backgrounds))
-  var own = estimated.desk(side)
+  var own = copy estimated.desk(side)
   page = each(3, 4)
   own.estimates[page] = 1.00
   before.chapters.put("c", Private("s", estimated.with_desk(side, copy own)))

@@ -38,7 +38,7 @@ pub fn guess(own: Desk, page_count: Int) -> Minutes {
 }
 
 fn minutes_left(chapter: Chapter, side: Side, page: Int, studio: Studio, now: Moment) -> Minutes {
-  own = if side is :inking { chapter.inking } else { chapter.backgrounds }
+  own = chapter.desk(side)
   if own.has_finished(page) or not chapter.has_work(side, page) { return 0 }
   expected = expected_minutes(own, chapter.page_count, page)
   started = own.current else return expected
