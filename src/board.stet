@@ -28,7 +28,8 @@ pub data Work {
   started_by: Text? = none,
 }
 
-// If the artist has marked it as having no backgrounds, they take no time and end with its inking.
+// If the artist has marked it as having no backgrounds, `backgrounds` is a stand-in of 0 hours that
+// ends with its inking. So the page asks site/src/work.stet what's blank or finished, and when.
 pub data Page { key number: Int, note: Note, is_marked: Bool, inking: Work, backgrounds: Work }
 
 pub data Activity { who: Text, side: Side, step: Step, page: Int, at: Moment }
@@ -99,9 +100,8 @@ export query show(user: User, db: State, now: Now, id: Text) -> Board {
     minutes_saved: forecast.minutes_saved(),
     activity: latest_activity(db, chapter),
     undoable: undoable(chapter, viewer.role, now),
-    other_open_chapters: viewer.chapters(db).count(((other_id, other)) => {
-      other_id != id and other.finished_count() < other.page_count
-    }),
+    other_open_chapters: viewer.chapters(db)
+      .count(((other_id, other)) => { other_id != id and not other.is_finished() }),
   }
 }
 
@@ -175,7 +175,7 @@ fn shown_page(db: State, forecast: Forecast, number: Int) -> Page {
   note = forecast.chapter.notes.get(number) else ""
   if forecast.chapter.no_backgrounds.has(number) {
     inking = shown_work(db, forecast, :inking, number, forecast.now)
-    return Page { number, note, is_marked: true, inking, backgrounds: no_work_after(inking) }
+    return Page { number, note, is_marked: true, inking, backgrounds: stand_in_backgrounds(inking) }
   }
 
   backgrounds = shown_work(db, forecast, :backgrounds, number, forecast.now)
@@ -183,8 +183,9 @@ fn shown_page(db: State, forecast: Forecast, number: Int) -> Page {
   Page { number, note, is_marked: false, inking, backgrounds }
 }
 
-// A marked page doesn't wait for its turn in the assistants' queue.
-fn no_work_after(inking: Work) -> Work {
+// What's sent in place of a marked page's backgrounds. They don't wait for the assistants' queue,
+// and their 0 hours hide any estimate that's saved for when the mark comes off.
+fn stand_in_backgrounds(inking: Work) -> Work {
   Work {
     progress: if inking.progress is :done { :done } else { :waiting },
     period: Period { from: inking.period.to, to: inking.period.to },

@@ -80,6 +80,15 @@ pub fn Chapter.finished_count(self) -> Int {
   @backgrounds.done.size + @inking.done.count(it => @no_backgrounds.has(it.page))
 }
 
+// A chapter that isn't finished is called open.
+pub fn Chapter.is_finished(self) -> Bool {
+  claim if is_sound(self) {
+    result == every page in 1..=@page_count { @has_finished(page) }
+  }
+
+  @finished_count() >= @page_count
+}
+
 // When the latest page was finished, if any has been. Each side's check-ins are taken in the order
 // that they were made, in case the server's clock was set back.
 pub fn Chapter.last_finish(self) -> Moment? {

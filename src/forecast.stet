@@ -185,7 +185,7 @@ pub fn Forecast.outlook(self) -> Outlook {
       - @watches.assistants.worked_by(minute_of(result.finish))
 
   Chapter { deadline, page_count, inking, .. } = @chapter
-  finished_at = if @slots.is_empty() { @chapter.last_finish() } else { none }
+  finished_at = if @chapter.is_finished() { @chapter.last_finish() } else { none }
   finish = finished_at else @watches.assistants.end_after(schedule.end_of(@slots), @all_inked())
   Outlook {
     deadline,

@@ -6,7 +6,7 @@ import ../../share/working_time { WorkClock }
 import ../../src/board { Board }
 import ../../src/forecast { Period }
 import ./wording { duration }
-import ./work { time_of, work_of }
+import ./work { has_work, time_of, work_of }
 
 const max_days = 21
 
@@ -163,6 +163,7 @@ fn all_bars(board: Board) -> List<WholeBar> {
   var bars = List<WholeBar>()
   for page in board.pages {
     for side in Side.all {
+      if not has_work(page, side) { continue }
       own = work_of(page, side)
       kind: BarKind = match own.progress {
         :waiting => :planned

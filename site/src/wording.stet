@@ -4,6 +4,7 @@ import ../../share/japan_time { clock_text, JapanTime, moment_text, Weekday }
 import ../../share/working_hours { WorkingHours }
 import ../../src/board { Page, Work }
 import ../../src/forecast { Period }
+import ./work { is_finished }
 
 // As in "10:00 to 22:00 Japan time, every day".
 pub fn working_hours(open: WorkingHours) -> Text {
@@ -39,12 +40,12 @@ pub fn planned_hours(work: Work) -> Text {
 }
 
 pub fn status(page: Page) -> Str {
-  match (page.inking.progress, page.backgrounds.progress) {
-    (:waiting, _) => "To ink"
-    (:under_way, _) => "Inking"
-    (:done, :waiting) => "Inked"
-    (:done, :under_way) => "Backgrounds"
-    (:done, :done) => "Finished"
+  match page.inking.progress {
+    :waiting => "To ink"
+    :under_way => "Inking"
+    :done if is_finished(page) => "Finished"
+    :done if page.backgrounds.progress is :under_way => "Backgrounds"
+    :done => "Inked"
   }
 }
 

@@ -17,10 +17,25 @@ pub fn time_of(board: Board, side: Side) -> WorkingTime {
   }
 }
 
+// A marked page has none for the assistants, and its `backgrounds` are only a stand-in.
 pub fn has_work(page: Page, side: Side) -> Bool { side is :inking or not page.is_marked }
+
+fn last_work(page: Page) -> Work {
+  if has_work(page, :backgrounds) { page.backgrounds } else { page.inking }
+}
+
+pub fn is_finished(page: Page) -> Bool { last_work(page).progress is :done }
+
+// When the page was finished, or is planned to be.
+pub fn finish_of(page: Page) -> Moment { last_work(page).period.to }
 
 pub fn can_estimate(page: Page, side: Side) -> Bool {
   has_work(page, side) and work_of(page, side).progress is not :done
+}
+
+// Whether this work is still to do, and has only a guess for its length.
+fn lacks_estimate(page: Page, side: Side) -> Bool {
+  can_estimate(page, side) and work_of(page, side).estimate is none
 }
 
 fn is_to_start(page: Page, side: Side) -> Bool {
@@ -49,9 +64,6 @@ pub fn can_start(board: Board, side: Side, page: Page) -> Bool {
     and not board.pages.any(other => work_of(other, side).progress is :under_way)
 }
 
-// How many of a side's unfinished pages have no estimate.
 pub fn blank_count(board: Board, side: Side) -> Int {
-  board.pages
-    .map(page => work_of(page, side))
-    .count(it => it.estimate is none and it.progress is not :done)
+  board.pages.count(page => lacks_estimate(page, side))
 }

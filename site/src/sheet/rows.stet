@@ -7,6 +7,7 @@ import ../../../share/roles { Side }
 import ../../../src/board { Board, Page }
 import ../../../src/pages { Note }
 import ../wording
+import ../work { finish_of }
 
 // From left to right. The grid knows a column by its name, which is that of its field in `Row`.
 pub table Column | heading: Str      | width: Width? | side: Side? {
@@ -30,7 +31,7 @@ pub fn grid_columns() -> List<data_table.Column> {
 pub data Row {
   page: Int,
   inking: Estimate?,
-  backgrounds: Estimate?,
+  backgrounds: Estimate?,  // A marked page sorts and is copied as its stand-in's 0 hours.
   note: Note?,
   place: Int,
   status: Text,
@@ -53,8 +54,8 @@ pub fn rows_of(board: Board) -> List<Row> {
       note: if page.note.is_empty() { none } else { page.note },
       place: i + 1,
       status: wording.status(page),
-      finish: moment_text(page.backgrounds.period.to, board.this_year),
-      finish_at: page.backgrounds.period.to,
+      finish: moment_text(finish_of(page), board.this_year),
+      finish_at: finish_of(page),
     })
   }
 
