@@ -4,11 +4,14 @@ import server/private_rows { Private }
 import server/saved_state
 import server/store
 import ../share/roles { Role, Side }
+import ./account_rules
 import ./chapter { Chapter }
 import ./chapter_rules
 import ./desk { CheckIn, Desk }
+import ./limit_rules
 import ./studio { Studio }
 import ./studio_rules
+import ./team_rules
 
 // A form shows the message that follows each `where`.
 pub type UserName = Text
@@ -88,29 +91,9 @@ pub State is saved_state.Stored {
 
   // This runs after every change, and if a rule is broken, nothing is saved.
   fn rules(before: State, after: State, edit tx: saved_state.Tx) {
-    State { people, studios, team, invitations, chapters } = after
+    State { people: _, studios, team, invitations, chapters } = after
 
-    only_self = people.all_changes(before.people, (id, _, _) => id == tx.user_id)
-    kept_only_self = tx.keeps_rule("nobody changes someone else's name or address", only_self)
-    proved require kept_only_self
-
-    // An invitation goes by the address, so a new one would let its owner in on someone else's.
-    same_address = people.all_changes(before.people, (_, was, now) => {
-      was is none or now is none or was?.email == now?.email
-    })
-
-    kept_same_address =
-      tx.keeps_rule("an account keeps the address that it confirmed", same_address)
-    proved require kept_same_address
-
-    // The code to join was mailed to the member's name. Only ASCII capitals make no difference.
-    confirmed = people.all_changes(before.people, (id, was, now) => {
-      (none, some(added), some(member)) = (was, now, tx.members.get(id)) else return true
-      added.email == member.name.lower_ascii()
-    })
-
-    kept_confirmed = tx.keeps_rule("a new account has the address that it confirmed", confirmed)
-    proved require kept_confirmed
+    account_rules.enforce(before, after, edit tx)
 
     only_artist = studios.all_changes(before.studios, (id, old_row, new_row) => {
       was = old_row else return true
@@ -167,31 +150,7 @@ pub State is saved_state.Stored {
     kept_cleared = tx.keeps_rule("a deleted studio leaves no team or invitations", cleared)
     proved require kept_cleared
 
-    only_invited = team.all_changes(before.team, (key, old_role, new_role) => {
-      role = new_role else return true
-      key.1 == tx.user_id and old_role is none and before.may_join(key.0, tx.user_id, role)
-    })
-
-    kept_only_invited =
-      tx.keeps_rule("people join only as they're invited, and keep that role", only_invited)
-    proved require kept_only_invited
-
-    fair_removals = team.all_changes(before.team, (key, old_role, new_role) => {
-      may_remove = key.1 == tx.user_id or before.role_of(key.0, tx.user_id) == :artist
-      new_role is not none or (may_remove and (old_role != :artist or not studios.has(key.0)))
-    })
-
-    kept_fair_removals =
-      tx.keeps_rule("only the artist removes others, and the artist stays", fair_removals)
-    proved require kept_fair_removals
-
-    artist_invites = invitations.all_changes(before.invitations, (key, _, role) => {
-      is_answered = role is none and key.1 == before.email_of(tx.user_id)
-      is_answered or before.role_of(key.0, tx.user_id) == :artist
-    })
-
-    kept_artist_invites = tx.keeps_rule("only the artist invites people", artist_invites)
-    proved require kept_artist_invites
+    team_rules.enforce(before, after, edit tx)
 
     fair_lifetimes = chapters.all_changes(before.chapters, (_, was, now) => match (was, now) {
       (none, some(added)) =>
@@ -277,29 +236,7 @@ pub State is saved_state.Stored {
     kept_settled = tx.keeps_rule("finished work keeps its estimate", settled)
     proved require kept_settled
 
-    // Anyone can join, so each table that an account can add rows to needs a limit here.
-    few_studios = team.all_changes(before.team, (key, _, role) => {
-      role != :artist or team.count_by(it => it.artist, key.1) <= 10
-    })
-
-    kept_few_studios = tx.keeps_rule("an artist has at most 10 studios", few_studios)
-    proved require kept_few_studios
-
-    few_chapters = chapters.all_new_values(
-      before.chapters,
-      row => row.owner,
-      studio_id => chapters.count_by(it => it.studio, studio_id) <= 250,
-    )
-
-    kept_few_chapters = tx.keeps_rule("a studio has at most 250 chapters", few_chapters)
-    proved require kept_few_chapters
-
-    few_people = invitations.all_changes(before.invitations, (key, _, role) => {
-      role is none or team.count_under(key.0) + invitations.count_under(key.0) <= 30
-    })
-
-    kept_few_people = tx.keeps_rule("invitations stop at a team of 30", few_people)
-    proved require kept_few_people
+    limit_rules.enforce(before, after, edit tx)
   }
 
   // These run after every change too, and on all the saved rows when a new build first starts.
@@ -317,11 +254,6 @@ pub State is saved_state.Stored {
     kept_skipped = checks.keeps_rule("no marked page has its backgrounds started", skipped)
     proved require kept_skipped
   }
-}
-
-fn State.may_join(self, studio_id: Str, person_id: Str, role: Role) -> Bool {
-  if role is :artist { return not @studios.has(studio_id) }
-  @invitations.get((studio_id, @email_of(person_id))) is some(offered) and offered == role
 }
 
 // Each of the side's new check-ins has the caller, the time, and that side's punch clock's reading.
