@@ -94,64 +94,8 @@ pub State is saved_state.Stored {
     State { people: _, studios, team, invitations, chapters } = after
 
     account_rules.enforce(before, after, edit tx)
-
-    only_artist = studios.all_changes(before.studios, (id, old_row, new_row) => {
-      was = old_row else return true
-      role = before.role_of(id, tx.user_id)
-      now = new_row else return role == :artist
-      studio_rules.may_change(role, opened(was), opened(now))
-    })
-
-    kept_only_artist = tx.keeps_rule(
-      "only its artist changes a studio, apart from the assistants' days off",
-      only_artist,
-    )
-    proved require kept_only_artist
-
-    same_work = studios.all_changes(before.studios, (_, old_row, new_row) => {
-      (some(was), some(now)) = (old_row, new_row) else return true
-      studio_rules.keeps_time_worked(opened(was), opened(now), tx.now)
-    })
-
-    kept_same_work =
-      tx.keeps_rule("new hours or days off don't change the time already worked", same_work)
-    proved require kept_same_work
-
-    fair_days_off = studios.all_changes(before.studios, (_, old_row, new_row) => {
-      now = opened(new_row else return true)
-      was = old_row.map(row => opened(row)) else Studio { name: now.name }
-      studio_rules.are_fair_days_off(was.inking.time, now.inking.time, tx.now)
-        and studio_rules.are_fair_days_off(was.backgrounds.time, now.backgrounds.time, tx.now)
-    })
-
-    kept_fair_days_off =
-      tx.keeps_rule("days off change only in the next two years, and stop at 100", fair_days_off)
-    proved require kept_fair_days_off
-
-    has_artist = studios.all_changes(before.studios, (id, was, _) => {
-      was is not none or after.role_of(id, tx.user_id) == :artist
-    })
-
-    kept_has_artist = tx.keeps_rule("a new studio has its starter as its artist", has_artist)
-    proved require kept_has_artist
-
-    emptied = studios.all_changes(before.studios, (id, _, now) => {
-      now is not none or chapters.count_by(it => it.studio, id) == 0
-    })
-
-    kept_emptied = tx.keeps_rule("a studio that has chapters isn't deleted", emptied)
-    proved require kept_emptied
-
-    // The home screen of anyone who was left with a row would be refused from then on.
-    cleared = studios.all_changes(before.studios, (id, _, now) => {
-      now is not none or (team.count_under(id) == 0 and invitations.count_under(id) == 0)
-    })
-
-    kept_cleared = tx.keeps_rule("a deleted studio leaves no team or invitations", cleared)
-    proved require kept_cleared
-
+    studio_rules.enforce(before, after, edit tx)
     team_rules.enforce(before, after, edit tx)
-
     fair_lifetimes = chapters.all_changes(before.chapters, (_, was, now) => match (was, now) {
       (none, some(added)) =>
         chapter_rules.may_open(before.role_of(added.owner, tx.user_id), opened(added))
@@ -291,6 +235,6 @@ fn stays_true(before: State, after: State, property: fn(Chapter) -> Bool) -> Boo
 }
 
 // A claim in main.stet keeps this for the rules.
-fn opened<T: Copy>(stored: Private<T>) -> T {
+pub fn opened<T: Copy>(stored: Private<T>) -> T {
   stored.read(private_rows.read_as(stored.owner)) else never
 }
