@@ -1,12 +1,88 @@
-// How a saved chapter may change. `State.rules` holds every mutation to these. They don't use the
-// table of roles, so that a slip in it can't be in both.
+// How a saved chapter may change, apart from the two sides' work, which is in work_rules.stet.
+// These don't use the table of roles, so that a slip in it can't be in both.
+import server/saved_state { Tx }
 import ../share/roles { Role }
 import ./chapter { Chapter }
-import ./desk { CheckIn, Desk, Entry }
+import ./desk { Desk }
+import ./state { opened, State }
+
+pub fn enforce(before: State, after: State, edit tx: Tx) {
+  lifetimes = tx.keeps_rule(
+    "a chapter is opened by its artist or editor, and deleted by its artist",
+    lifetimes_are_fair(before, after, tx.user_id),
+  )
+  proved require lifetimes
+
+  insiders = tx.keeps_rule(
+    "nobody outside its studio changes a chapter",
+    every_edit_by(before, after, tx.user_id, only_insiders_edit),
+  )
+  proved require insiders
+
+  deadlines = tx.keeps_rule(
+    "only an editor moves a deadline",
+    every_edit_by(before, after, tx.user_id, only_editor_moves_deadline),
+  )
+  proved require deadlines
+
+  new_deadlines = tx.keeps_rule(
+    "a new deadline is in the next two years",
+    new_deadlines_are_fair(before, after, tx.now),
+  )
+  proved require new_deadlines
+
+  details = tx.keeps_rule(
+    "only the artist changes a chapter's details",
+    every_edit_by(before, after, tx.user_id, only_artist_edits),
+  )
+  proved require details
+
+  marks = tx.keeps_rule(
+    "only the artist marks a page, or takes its mark off",
+    every_edit_by(before, after, tx.user_id, only_artist_marks),
+  )
+  proved require marks
+
+  set_aside = tx.keeps_rule(
+    "a marked page's backgrounds aren't estimated",
+    every_edit(before, after, marked_estimates_stay),
+  )
+  proved require set_aside
+}
+
+// Tests each chapter that was edited, whoever edited it.
+pub fn every_edit(before: State, after: State, rule: fn(Chapter, Chapter) -> Bool) -> Bool {
+  after.chapters.all_changes(before.chapters, (_, old_row, new_row) => {
+    (some(was), some(now)) = (old_row, new_row) else return true
+    rule(opened(was), opened(now))
+  })
+}
+
+// The same, given the role that `user_id` has in the chapter's studio.
+pub fn every_edit_by(
+  before: State,
+  after: State,
+  user_id: Str,
+  rule: fn(Role?, Chapter, Chapter) -> Bool,
+) -> Bool {
+  after.chapters.all_changes(before.chapters, (_, old_row, new_row) => {
+    (some(was), some(now)) = (old_row, new_row) else return true
+    rule(before.role_of(was.owner, user_id), opened(was), opened(now))
+  })
+}
+
+// Between its opening and its deletion, a chapter stays in its studio.
+fn lifetimes_are_fair(before: State, after: State, user_id: Str) -> Bool {
+  after.chapters.all_changes(before.chapters, (_, was, now) => match (was, now) {
+    (none, some(added)) => may_open(before.role_of(added.owner, user_id), opened(added))
+    (some(removed), none) => before.role_of(removed.owner, user_id) == :artist
+    else => was?.owner == now?.owner
+  })
+}
 
 // Whoever opens a chapter can't bring in what isn't theirs to write: either side's work, the
 // artist's notes or marks, or a deadline that has already been moved.
-pub fn may_open(role: Role?, added: Chapter) -> Bool {
+fn may_open(role: Role?, added: Chapter) -> Bool {
   (role == :artist
       or (role == :editor and added.notes.is_empty() and added.no_backgrounds.is_empty()))
     and added.inking == Desk {}
@@ -14,40 +90,42 @@ pub fn may_open(role: Role?, added: Chapter) -> Bool {
     and added.deadline == added.first_deadline
 }
 
-// Tests a deadline that's set at this moment. Two years have at most 731 days.
-pub fn is_fair_deadline(deadline: Moment, at: Moment) -> Bool { at < deadline <= at + 24h * 731 }
+// The other rules go field by field, and this one covers a field that's added later too.
+fn only_insiders_edit(role: Role?, _was: Chapter, _now: Chapter) -> Bool { role is not none }
 
-pub fn only_editor_moves_deadline(role: Role?, was: Chapter, now: Chapter) -> Bool {
+fn only_editor_moves_deadline(role: Role?, was: Chapter, now: Chapter) -> Bool {
   now.first_deadline == was.first_deadline and (role == :editor or now.deadline == was.deadline)
 }
 
-pub fn only_artist_edits(role: Role?, was: Chapter, now: Chapter) -> Bool {
+// Two years have at most 731 days.
+fn new_deadlines_are_fair(before: State, after: State, at: Moment) -> Bool {
+  after.chapters.all_new_values(
+    before.chapters,
+    row => opened(row).deadline,
+    deadline => at < deadline <= at + 24h * 731,
+  )
+}
+
+fn only_artist_edits(role: Role?, was: Chapter, now: Chapter) -> Bool {
   role == :artist
     or (now.title == was.title and now.page_count == was.page_count and now.notes == was.notes)
 }
 
-pub fn only_artist_marks(role: Role?, was: Chapter, now: Chapter) -> Bool {
+fn only_artist_marks(role: Role?, was: Chapter, now: Chapter) -> Bool {
   role == :artist or now.no_backgrounds == was.no_backgrounds
 }
 
-pub fn each_side_keeps_its_own(role: Role?, was: Chapter, now: Chapter) -> Bool {
-  (role == :artist or now.inking == was.inking)
-    and (role == :assistant or now.backgrounds == was.backgrounds)
-}
-
-pub fn backgrounds_follow_inking(chapter: Chapter) -> Bool {
-  chapter.backgrounds.started_pages().all(page => chapter.inking.has_finished(page))
-}
-
-pub fn marked_pages_skip_backgrounds(chapter: Chapter) -> Bool {
-  chapter.backgrounds.started_pages().all(page => not chapter.no_backgrounds.has(page))
-}
-
 // What the assistants had estimated is still there when the mark comes off.
-pub fn marked_estimates_stay(was: Chapter, now: Chapter) -> Bool {
+fn marked_estimates_stay(was: Chapter, now: Chapter) -> Bool {
   was.no_backgrounds.all(
     page => now.backgrounds.estimates.get(page) == was.backgrounds.estimates.get(page)
   )
+}
+
+// ## What `State.invariants` keeps true of every saved chapter
+
+pub fn backgrounds_follow_inking(chapter: Chapter) -> Bool {
+  chapter.backgrounds.started_pages().all(page => chapter.inking.has_finished(page))
 }
 
 // The artist starts only pages that the chapter has, and neither side starts one twice.
@@ -69,61 +147,13 @@ fn has_no_repeats(pages: [Int]) -> Bool {
   true
 }
 
-// `State.invariants` keeps this true of every saved chapter, and the plan's claims rest on it.
+pub fn marked_pages_skip_backgrounds(chapter: Chapter) -> Bool {
+  chapter.backgrounds.started_pages().all(page => not chapter.no_backgrounds.has(page))
+}
+
+// The plan's claims rest on this.
 pub spec fn is_sound(chapter: Chapter) -> Bool {
   pages_start_once(chapter)
     and backgrounds_follow_inking(chapter)
     and marked_pages_skip_backgrounds(chapter)
-}
-
-pub fn started_pages_stay(was: Chapter, now: Chapter, at: Moment) -> Bool {
-  keeps_places(was.inking, now.inking, at)
-    and keeps_places(was.backgrounds, now.backgrounds, at)
-    and was.inking.started_pages().all(page => page > was.page_count or page <= now.page_count)
-}
-
-// New pages only go after the started ones. The one way out is to undo a start straight away.
-fn keeps_places(was: Desk, now: Desk, at: Moment) -> Bool {
-  is_undone = was.current is some(started)
-    and at <= started.start.at + 15m
-    and now.current is none
-    and now.done == was.done
-  is_undone or now.started_pages().starts_with(was.started_pages())
-}
-
-// ## One side's work
-
-// Every check-in stays just as it was made, apart from a latest one that's undone in time.
-pub fn check_ins_stand(was: Desk, now: Desk, at: Moment) -> Bool {
-  (earlier, later) = (log_of(was), log_of(now))
-  is_undone = earlier.last() is some(latest)
-    and at <= latest.check_in.at + 15m
-    and later == earlier[..earlier.size - 1]
-  is_undone or later.starts_with(earlier)
-}
-
-// Nobody checks in under another's name, or for another time.
-pub fn new_check_ins_are(made: CheckIn, was: Desk, now: Desk) -> Bool {
-  later = log_of(now)
-  later[min(log_of(was).size, later.size)..].all(entry => entry.check_in == made)
-}
-
-pub fn finished_estimates_stay(was: Desk, now: Desk) -> Bool {
-  was.done.all(finished => now.estimates.get(finished.page) == was.estimates.get(finished.page))
-}
-
-// The side's check-ins, oldest first. This is kept apart from `Desk.entries`, which the board uses.
-fn log_of(own: Desk) -> List<Entry> {
-  claim result.size == 2 * own.done.size + Int(own.current is not none)
-
-  var log = own.done.flat_map(it => [
-    Entry { page: it.page, step: :start, check_in: it.start },
-    Entry { page: it.page, step: :finish, check_in: it.finish },
-  ])
-
-  if own.current is some(it) {
-    log.push(Entry { page: it.page, step: :start, check_in: it.start })
-  }
-
-  log
 }

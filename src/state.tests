@@ -1,9 +1,10 @@
 // These tests break each rule in `State.rules` on purpose. The mutations never do, so nothing else
 // would notice if a rule were weakened or removed.
 import time
+import ../share/roles { Side }
 import ../share/working_hours { WorkingHours }
 import ../share/working_time { DaysOff, WorkingTime }
-import ./desk { Finished, Started }
+import ./desk { CheckIn, Desk, Finished, Started }
 import ./studio { PunchClock, StudioName }
 
 // Aoi is the artist of studio "s", where Ken assists and Emi edits. Mal is invited to edit too.
