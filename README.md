@@ -1,72 +1,67 @@
 # Which Page to Ink Next
 
-A progress board for a comic chapter. The artist inks each page's characters, and the assistants then finish its backgrounds, unless the artist marks it as having none. Each side has its own weekly timetable and days off, estimates its hours, and checks in as it works. The board orders the remaining pages by Johnson's rule, and shows the projected finish and every stretch when the assistants will have nothing to do. The editor follows along, and can move the deadline.
+This is a progress board for a comic chapter. The artist inks each page's characters, and the assistants then finish its backgrounds. Both sides estimate their hours for each page, and check in as they work. The board tells the artist which page to ink next, to keep the assistants supplied with work. It uses Johnson's rule, which puts quick inking first and quick backgrounds last. The editor sees the projected finish and every stretch when the assistants will have nothing to do, and can move the deadline.
 
-    stet run --watch    # serves it at http://127.0.0.1:8081, with no settings, and prints the mail
-    stet test           # checks the code and runs its tests, which need Node 22.15 or later and Chromium
-    stet prove          # proves the claims
+## Your first chapter
+You'll play Aoi, the artist, and Ken, her assistant. Give Ken another browser or a private window, so that both can be signed in.
 
-Create an account with the code that's printed, start a studio, and invite your assistants and your editor by their email addresses. Anyone can join, and sees only the studios that they're in. [NOTES.md](NOTES.md) says who may do what, and lists the rules.
+1. **Start the server.** Run `stet run --watch` in this folder, and open http://127.0.0.1:8081. It needs no settings. It saves in data/, and prints its mail in the terminal.
+2. **Join as Aoi.** Press "Create an account", enter `aoi@example.com`, `Aoi` and a password such as `a-password`, and press "Join". Type in the code that the terminal prints under "Your code to join", and press "Join" again.
+3. **Start a studio.** Enter `Harbor Lights` as its name, and press "Start as its artist". Under "Their email", enter `ken@example.com`, and press "Invite". You'd invite an editor here too.
+4. **Join as Ken** in his window, in the same way, with `ken@example.com`. Aoi's invitation is on his first screen, so press "Join" there.
+5. **Open a chapter.** As Aoi, press "New chapter". Enter the title `Low Tide`, 3 pages and a deadline a week from today, and press "Open chapter". The board warns that its plan is partly a guess.
+6. **Estimate the inking.** As Aoi, open the "Estimates" tab, and click page 1's "Inking (h)" cell. Type `5`, `3` and `1`, with Enter after each.
+7. **Estimate the backgrounds.** As Ken, open Low Tide and its "Estimates" tab, and click page 1's "Backgrounds (h)" cell. Type `1`, `4` and `3` in the same way.
+8. **Read the order** on the "Board" tab, in both windows. It's pages 3, 2 and 1, which finishes 5h sooner than going by their numbers. The assistants will wait 2h, in 2 stretches. The dates depend on when you try this, since both sides start out working from 10:00 to 22:00 every day, Japan time.
+9. **Check in.** Aoi's card says "Ink next: page 3", so press "Start page 3". Ken's board then shows "Inking page 3". Once Aoi presses "Finish page 3", his card says "Ready now: page 3", and he can start it.
+
+Each side's weekly hours and days off are under "Team and hours" on the first screen. Pressing a page on the board opens it, and the artist can mark it there as having "No backgrounds". [NOTES.md](NOTES.md) says who may do what, and has the other rules.
 
 ## What's proved
-**Of the board that the server sends,** for any estimates, check-ins, timetables and days off. The two sides are the artist and the assistants. A side's working time is its timetable less its days off, in Japan. **Each chapter is planned as if it had the studio to itself,** so none of this holds across two open chapters.
-- It lists each page once. The pages that the artist has started come first, in the order that they were started. The rest follow Johnson's rule, with ties by their numbers.
-- If both sides have the same timetable and days off, no other order of those pages would finish the chapter sooner. **If they differ, another order may,** since the rule only looks at the estimates.
-- Each unfinished page is planned exactly once, and neither side has two at a time. The assistants finish the page that they have in hand, and then take the others in the order of inking.
-- A page's backgrounds are never shown before its inking's end, and no work ends before it begins, whether it's finished, in hand or planned. This holds in dates and times, whatever the two sides' hours, and even if the server's clock is set back.
-- Work that isn't started is given its estimate, to the nearest minute, in its own side's working time. Finished work is given no more time.
-- Planned work can run across its side's time off, but doesn't begin or end there. The exception is work that takes no time, which ends as soon as it's ready.
-- The idle stretches cover just those of the assistants' working minutes before the finish in which they have no work. No stretch counts their time off in its length. That stretches never overlap, so that the total wait is right, is only tested.
-- In their own working time, the artist is never planned to pause between pages, and the assistants never to be idle while an inked page waits for them.
-- The projected finish is the first moment by which all the planned work is done, and the time to spare is the assistants' working minutes from then to the deadline.
-- The board shows the "No backgrounds" mark on just the pages that have it. Their backgrounds count as 0 hours, and not as a blank.
-- A marked page is finished when its inking is, and any other page when its backgrounds are.
-- A chapter is called finished just when every one of its pages is. Its date is that of the page that was finished last. If the server's clock was set back, it may be another of its pages' dates.
+Run `stet prove` to check these. The two sides are the artist and the assistants.
 
-The plan also rests on two figures that are only tested: the guess for a blank estimate, and the time that's left on a page in hand. And these proofs are about a board that is sent. That a member always gets one, and not an error, is only tested.
+**The plan.** These hold of every board that the server sends, for any estimates, check-ins, hours and days off. Each chapter is planned as if it had the studio to itself, so none of them holds across two open chapters.
+- The board lists each page once. Those that the artist has started come first, in the order that they were started, and the rest follow Johnson's rule.
+- If both sides have the same hours and days off, no other order of the rest would finish sooner. If they differ, another order may.
+- A page's backgrounds are never shown before its inking ends, and neither side is planned to have two pages at once.
+- Work that isn't started is given its estimate, to the nearest minute, in its own side's working time. The artist is never planned to pause between pages in that time, nor the assistants while an inked page waits.
+- The projected finish is the first moment by which all the planned work is done. The assistants' waits cover just those of their working minutes before then in which they have no work.
+- A page that's marked "No backgrounds" is finished when its inking is, and any other when its backgrounds are. A chapter is called finished just when all of its pages are.
 
-**Of the time worked on a page,** which is read from its side's punch clock, a running count of that side's working minutes:
-- It's nothing at the page's start, and then grows by just the minutes in which that side works, by the hours and days off then in force, as long as the server's clock isn't set back.
-- New hours or days off leave it as it was at that minute, for every page, including one that an earlier release saved.
-- Upgrading a studio that had one timetable gives it to both sides, and leaves every page's time as it was.
+**The time worked on a page** grows by just the minutes in which its side works, unless the server's clock is set back. New hours or days off never change the time that's already been worked. That the board reads this time from the right check-in and the right side is only tested.
 
-That the board takes this time from the right check-in and the right side's clock, and works out what's left and what's overdue from it, is only tested.
+**Every change that the server saves** follows these rules, and is checked again as it's saved. The proofs trust Stet's libraries to say who is calling, and to store the rows.
+- Nobody outside a studio changes its settings or its chapters, and nobody joins one except by starting it or in the role that its artist offered.
+- Only the artist changes the inking's estimates and check-ins, and only an assistant the backgrounds'. Only an editor moves a deadline.
+- Only the artist changes a studio's settings, or a chapter's title, length, notes and marks, except that an assistant can change the assistants' days off.
+- A check-in has its real author and time, and only a side's latest can be undone, within 15 minutes. Otherwise a started page keeps its place for as long as its chapter exists.
+- Backgrounds aren't started on a page that isn't inked, or that's marked.
+- No change goes past the limits on studios, chapters, invitations, deadlines and days off.
 
-**Of every change that the server saves,** whichever call makes it:
-- Nobody outside a studio changes its settings or its chapters.
-- Only the artist changes the inking's estimates and check-ins, and only an assistant the backgrounds'. So an editor can't mark work done. Finished work keeps its estimate.
-- Only the artist puts a page's mark on or takes it off. While it's on, the estimate for that page's backgrounds doesn't change.
-- Only the artist changes a studio's name, its timetables or the artist's days off. An assistant can change the assistants' days off and nothing else there, and an editor nothing.
-- A day off is marked or cleared only from today to 731 days ahead, and none is added beyond a side's 100th from today on.
-- No change to a studio, such as new hours or a day off, alters the time already worked on any of its pages.
-- A check-in has its caller's name, the server's time and its side's punch clock's reading, and is never rewritten. Only a side's latest can be taken back, within 15 minutes by the server's clock. So a started page keeps its place and stays in its chapter, unless its start is undone in that time, or the whole chapter is deleted.
-- A page's backgrounds aren't started unless its inking is finished, and no page has both a mark and backgrounds that are started. Only a chapter's own pages are started, and each side starts one at most once. The board's proofs rest on these, so they're also checked on the saved chapters when a new build first starts.
-- Only the artist or an editor opens a chapter, and it starts with no estimates or check-ins. Only the artist writes its notes, changes its title or length, or deletes it.
-- Only an editor moves a deadline. A new deadline is in the future, and at most 731 days away.
-- Nobody joins a studio except by starting it or by its artist's invitation, and in the role that was offered. An account is saved with the address that it signed up with, apart from ASCII capitals, and that's never edited. A studio keeps its artist, isn't deleted while it has chapters, and takes its team and invitations with it.
-- Nobody starts an 11th studio of their own, opens a studio's 251st chapter, or invites a team's 31st person. Nothing limits the number of accounts.
-
-The server checks these again as it saves. They trust Stet's libraries to say who is calling, and to store the rows.
-
-**Of who sees what:**
-- Someone outside a studio who asks for its board, its settings or its team gets exactly the refusal that they'd get if it didn't exist. This says nothing of how long that takes.
-- The home screen lists only studios that its reader is in, and a team's list has the invited addresses only for its artist.
-- The server's code can look inside a saved studio or chapter only through the check for a member, the check for an invitation, or the rules above. That someone who is only invited can't see into a chapter is only tested. Teams, invitations and people's addresses aren't locked in this way, so the two lines above are all that's proved about who sees them.
+**Who sees what.** An outsider who asks for a studio's board, settings or team gets exactly the refusal that they'd get if it didn't exist, though nothing is proved about how long that takes. The first screen lists only its reader's studios, and a team's list has the invited addresses only for its artist.
 
 ## What's only tested
-- The guess for a blank estimate, the time that's left on a page in hand and whether it's overdue, the page that an idle stretch waits for, the time that the order saves, and the times shown for work that has started. Generated histories compare all of these with a plain model, through undos, cleared estimates, marks, and changes of length, either side's hours, days off and the clock. Other tests use plans that were worked by hand.
-- That a fair change is accepted, and saves what was asked for, through races, lost replies, crashes and restarts. Only the checks on which pages can be started or marked, and which dates can be marked off, are proved exact.
-- That nothing else gives a studio away, such as a refused change, or a count on an outsider's own screens. Scenes are played with and without the secret, and compared.
-- That changing the hours over and over saves no more than changing them once.
-- That signing up takes the code that was mailed to the address.
-- That a studio and a chapter which earlier releases saved can be read, from bytes that they wrote.
-- The lists of latest check-ins and of days off, the counts of finished pages and of other open chapters, the warning of a guess, the chapters on the home screen, and everything that the page does with what it's sent, including how it writes a date, and that the assistants' card leaves out a marked page. The timeline's bars and shading are tested on generated timetables and days off. Tests in Chromium check that the timeline, the days off and dates with a year fit a phone, and that no page's number on the timeline is cut off by its bar or covered by another.
-- That a click or a tap on the Estimates sheet chooses the cell that it began on, that no entry moves the sheet's rows, and that shown and copied times are whole and in Japan time. Tests in Chromium draw windows, scroll positions and presses while other people make changes, and try each heading and several time zones. Touch is emulated, and a real phone with its keyboard hasn't been tried.
+Run `stet test` to check these. It needs Node 22.15 or later, and Chromium.
+- The plan rests on the guess for a blank estimate, and on the time that's left on a page in hand. Generated histories compare those with a plain model, along with what's overdue, the time that the order saves, the page that a wait is for, and the times shown for started work.
+- Other tests check that waits never overlap, so that their total is right.
+- A member always gets a board, and a fair change is accepted and saves what was asked for. That's tested through races, lost replies, crashes and restarts.
+- Nothing else, such as a refused change or an invitation, gives away what's in a chapter. Signing up takes the mailed code.
+- Studios and chapters that earlier releases saved can still be read, and changing the hours again and again saves no more than changing them once.
+- The board's other lists, counts and warnings are only tested, and so is all that the page does with what it's sent. That includes the timeline, the Estimates sheet, how times are written, and the example above. Touch is emulated, and a real phone hasn't been tried.
+
+## Known limits
+- An address with / or ? in it can join, but can't be invited.
+- An invitation doesn't show its sender's address, so a stranger's can look just like the artist's.
+- On the Estimates sheet, Enter doesn't move past a marked or finished page, and full-width digits are refused.
+- Start in a page's dialog doesn't save an estimate that's typed above it, so press Save first.
+- Inking with no time left is planned as done even on the artist's day off, which can hide a wait.
+- The time to spare is in the assistants' hours, even when the last work is the artist's.
+- After midnight, a night worker can't clear the day off that they're in.
 
 ## The code
-- src/ is the server. Start with state.stet, studio_rules.stet and chapter_rules.stet for the data and its rules, and access.stet for who sees what. studio.stet has the punch clocks. A plan goes through workload, johnson, schedule, forecast and board, in that order, and stopwatch.stet turns each side's minutes into moments. optimality.stet is the proof that it's the soonest when both sides keep the same hours, and privacy.stet that outsiders are refused. plain_studio.tests is the model for the histories in forecast.tests.
-- site/ is the page, which starts in site/src/app.stet. share/ has what both need, such as the work clock. working_hours.stet has a timetable's, and working_time.stet takes out the days off. Their proofs are in open_minutes.stet and working_minutes.stet.
-- The page uses Stet's look, its data grid, dialogs, tabs, toasts, tooltips and icons. site/src/sheet/steady.stet keeps the grid from moving under the pointer. It leaves out extra/sortable, since the rule decides the order and nobody drags pages, and extra/zoomable, since the timeline wraps by day and fits a phone. The team and the days off are plain lists, with nothing to sort or filter.
+The server is in src/, the page is in site/, and what both need is in share/. [AGENTS.md](AGENTS.md) says where to find things, and how to change them.
+
+The page uses Stet's look, its data grid, dialogs, tabs, toasts, tooltips and icons. It leaves out extra/sortable, since the rule decides the order and nobody drags pages, and extra/zoomable, since the timeline wraps by day and fits a phone. The team and the days off are plain lists, with nothing to sort or filter.
 
 ## Putting it online
 Stet's pages are experimental, and `stet doc KNOWN.pages` lists their known bugs.
