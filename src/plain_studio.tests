@@ -1,4 +1,4 @@
-// A plain model of one chapter, written from NOTES.md, for the generated histories in
+// A plain model of one chapter, written from NOTES.md and README.md, for the generated histories in
 // forecast.tests. Keep it apart from the code that it checks.
 import ../share/hours { Estimate }
 import ../share/japan_time { Weekday }
