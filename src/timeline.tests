@@ -209,9 +209,9 @@ test "ten minutes on page 18 don't read as page 1" with test_tabs {
 
 // No label is cut off by its own bar or covered by another. Returns each label and its bar's width.
 fn whole_labels(tab: BrowserTab) -> List<(Text, F64)> {
-  bars = css(".bar:not(.kind-idle)")
-  expect not tab.overflows_horizontally(bars)
-  (labels, boxes) = (tab.texts(bars), tab.bounding_boxes(bars))
+  work = css(".bar:not(.kind-idle)")
+  expect not tab.overflows_horizontally(work)
+  (labels, boxes) = (tab.texts(work), tab.bounding_boxes(work))
   expect labels.size == boxes.size
   for i, box in boxes {
     // A later bar is painted over an earlier one. Neighbors may share their borders.
